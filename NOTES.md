@@ -1,0 +1,24 @@
+# Notes
+
+## Open questions
+- **What does a notice look like?** SPEC.md gives no format and no sample. README.md says which
+  wordings and fields are read. They were chosen without real mail, so try them on a real archive.
+- **Two on-battery notices come before one on-mains notice. Which starts the outage?** The later
+  one does, and the earlier is reported as unpaired. Its own on-mains notice may have been lost, and
+  pairing it could count months on battery. A UPS that repeats its notice is undercounted.
+- **Is a notice from the same second "later"?** It is if it comes later in the mailbox. So an outage
+  can last zero seconds, and the mailbox's order also places a restart within its second.
+- **Which strings does a controller's restart affect?** Every string that it could be about: those
+  with its sender, unless both name a UPS or both name a string, and the names differ.
+
+## Rules that must always hold
+1. An outage is counted only between an on-battery notice and a later on-mains notice for the same
+   string, with no restart of that string between them.
+2. No notice belongs to two outages.
+3. Every on-battery or on-mains notice that isn't in an outage is reported, and is never counted.
+4. No outage has a negative duration.
+5. A string's total time on battery is exactly the sum of its counted outages.
+6. No real outage or self-test is dropped, and a mail that can't be used is listed with the reason.
+
+## Other rules
+- A self-test between an on-battery notice and an on-mains notice doesn't end the outage.
