@@ -16,3 +16,11 @@ pub type TestResult = passed | failed | aborted | other(Text)
 pub type Event = self_test(TestResult) | on_battery | on_mains | restart
 
 pub data Notice { mail: MailNumber, at: Time, source: Source, event: Event }
+
+// A name that only one side gives can't tell two sources apart. So a controller's restart that
+// names no string affects them all.
+pub fn Source.may_be(self, other: Source) -> Bool {
+  @sender == other.sender
+    and (@ups is none or other.ups is none or @ups == other.ups)
+    and (@string is none or other.string is none or @string == other.string)
+}

@@ -1,0 +1,90 @@
+// Sorts the notices of a whole mailbox into one history for each battery string.
+import ./history { History }
+import ./notice { Notice, Source }
+
+pub data Entry { source: Source, history: History }
+
+// Returns an entry for each string that has a self-test or a transfer.
+pub fn build(notices: [Notice]) -> List<Entry> {
+  // Every such string has exactly one entry.
+  claim every notice in notices {
+    if notice.event is not :restart {
+      any entry in result { entry.source == notice.source }
+    }
+  }
+
+  claim every later in 0..result.size {
+    every earlier in 0..later { result[earlier].source != result[later].source }
+  }
+
+  // A history holds the string's own notices and its restarts, each as often as the mailbox does.
+  claim every entry in result {
+    is_permutation(entry.history.notices, belonging_to(entry.source, notices))
+  }
+
+  restarts = notices.filter(notice => notice.event is :restart)
+  var entries = List<Entry>()
+  for source, own in group_by_string(notices) {
+    history = History.of(own + restarts.filter(restart => restart.source.may_be(source)))
+    entries.push(Entry { source, history })
+  }
+
+  entries
+}
+
+spec fn belonging_to(source: Source, notices: [Notice]) -> [Notice] {
+  own_notices(source, notices) + notices
+    .filter(notice => notice.event is :restart)
+    .filter(restart => restart.source.may_be(source))
+}
+
+spec fn own_notices(source: Source, notices: [Notice]) -> [Notice] {
+  notices.filter(notice => notice.event is not :restart and notice.source == source)
+}
+
+fn group_by_string(notices: [Notice]) -> Map<Source, List<Notice>> {
+  claim every source, own in result { own == own_notices(source, notices) }
+  claim every notice in notices { notice.event is :restart or result.has(notice.source) }
+
+  var groups = Map<Source, List<Notice>>()
+  for done, notice in notices {
+    invariant every source, own in groups { own == own_notices(source, notices[..done]) }
+    invariant every seen in notices[..done] { seen.event is :restart or groups.has(seen.source) }
+
+    if notice.event is not :restart { groups.get_or_insert(notice.source, []).push(notice) }
+  }
+
+  groups
+}
+
+// The harm that matters most, stated on the mailbox's notices and not on a history's positions.
+pub proof fn counts_only_real_outages(notices: [Notice]) {
+  claim every entry in build(notices) {
+    every outage in entry.history.outages {
+      is_real(entry.history.notices[outage.start], entry.history.notices[outage.end], notices)
+    }
+  }
+}
+
+spec fn is_real(start: Notice, end: Notice, notices: [Notice]) -> Bool {
+  notices.has(start)
+    and start.event is :on_battery
+    and notices.has(end)
+    and end.event is :on_mains
+    and start.source == end.source
+    and not is_before(end, start)
+    and every other in notices {
+      not (is_restart_of(start.source, other) and is_before(start, other) and is_before(other, end))
+    }
+}
+
+spec fn is_restart_of(string: Source, notice: Notice) -> Bool {
+  notice.event is :restart
+    and notice.source.sender == string.sender
+    and (notice.source.ups is none or notice.source.ups == string.ups)
+    and (notice.source.string is none or notice.source.string == string.string)
+}
+
+spec fn is_before(first: Notice, second: Notice) -> Bool {
+  first.at < second.at or (first.at == second.at and first.mail < second.mail)
+}

@@ -1,0 +1,35 @@
+import ./notice { Event }
+
+const string_a = Source { sender: "ups@example.com", ups: "EAST", string: "A" }
+
+// Returns string A's total, for a 60-second outage that has this event from `source` in its middle.
+fn total_despite(event: Event, source: Source) -> Int? {
+  entries = build([
+    Notice { mail: 1, at: 0, source: string_a, event: :on_battery },
+    Notice { mail: 2, at: 20, source, event },
+    Notice { mail: 3, at: 60, source: string_a, event: :on_mains },
+  ])
+  entries.first_where(entry => entry.source == string_a)?.history.total_seconds
+}
+
+test "a restart breaks the outage of every string that it may be about" {
+  source = Source { sender: "ups@example.com", ups: each(none, "EAST"), string: each(none, "A") }
+  expect total_despite(:restart, source) == 0
+}
+
+test "notices about other strings leave an outage alone" {
+  source = each(
+    Source { ..string_a, string: "B" },
+    Source { ..string_a, ups: "WEST" },
+    Source { ..string_a, sender: "other@example.com" },
+  )
+  expect total_despite(each(:restart, :on_battery, :on_mains), source) == 60
+}
+
+test "a transfer that names no string doesn't pair with one that does" {
+  expect total_despite(each(:on_battery, :on_mains), Source { ..string_a, string: none }) == 60
+}
+
+test "a restart alone makes no entry" {
+  expect build([Notice { mail: 1, at: 0, source: string_a, event: :restart }]).is_empty()
+}
