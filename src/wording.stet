@@ -1,0 +1,141 @@
+// Recognizes what one line of a notice says. Case, hyphens and spacing don't matter.
+import ./notice { Event, TestResult }
+
+const restart_phrases: List<Text> = [
+  "restart", "restarted", "restarting", "reboot", "rebooted", "rebooting",
+  "cold start", "coldstart", "warm start", "warmstart",
+]
+
+const test_phrases: List<Text> = ["self test", "selftest", "battery test"]
+
+const battery_phrases: List<Text> = [
+  "on battery",
+  "transfer to battery",
+  "transferred to battery",
+  "switched to battery",
+]
+
+const mains_phrases: List<Text> = [
+  "on mains",
+  "on line power",
+  "on utility power",
+  "no longer on battery",
+  "return to mains",
+  "returned to mains",
+  "back to mains",
+  "transfer to mains",
+  "transferred to mains",
+  "switched to mains",
+  "mains restored",
+  "power restored",
+]
+
+const passed_words: List<Text> = ["passed", "pass", "ok", "successful", "successfully"]
+const failed_words: List<Text> = ["failed", "fail", "failure"]
+const aborted_words: List<Text> = ["aborted", "canceled", "cancelled"]
+
+// After one of these, a phrase tells of something that didn't happen.
+const negations: List<Text> = [
+  "no", "not", "never", "cannot", "can't", "didn't", "couldn't", "hasn't", "failed to", "unable to",
+]
+
+// After one of these, a transfer is only mentioned, as in "low battery while on battery".
+const asides: List<Text> = [
+  "still", "while", "after", "if", "will", "last", "time", "runtime", "voltage", "fault",
+]
+
+// "On battery" is a state only at the end of a clause or before one of these words. That tells it
+// from "alarm on battery string 2".
+const state_followers: List<Text> = [
+  "power", "at", "after", "again", "because", "due", "since", "for",
+]
+
+const clause_ends = ascii_set(".,:;!?()[]|\"")
+const word_ends = ascii_set(" \t-_")
+
+// Returns the event that the line states, or both transfers if it states both.
+//
+// A restart outranks the rest, since missing one could count a false outage. A self-test outranks a
+// transfer, since going on battery for a test isn't an outage.
+pub fn events_in(line: Str) -> List<Event> {
+  clauses = clauses_of(line)
+  if clauses.any(clause => affirms(clause, restart_phrases)) { return [:restart] }
+  if clauses.any(clause => mentions(clause, test_phrases)) {
+    return [:self_test(test_result(line))]
+  }
+
+  var events = List<Event>()
+  if clauses.any(clause => states_transfer(clause, battery_phrases)) { events.push(:on_battery) }
+  if clauses.any(clause => states_transfer(clause, mains_phrases)) { events.push(:on_mains) }
+  events
+}
+
+// A result that is negated, mixed or unknown is kept in the line's own words.
+pub fn test_result(line: Str) -> TestResult {
+  clauses = clauses_of(line)
+  var results = List<TestResult>()
+  if clauses.any(clause => affirms(clause, passed_words)) { results.push(:passed) }
+  if clauses.any(clause => affirms(clause, failed_words)) { results.push(:failed) }
+  if clauses.any(clause => affirms(clause, aborted_words)) { results.push(:aborted) }
+  if results is [only] { only } else { :other(line) }
+}
+
+// Each clause is in lower case with one space around every word, so a search finds whole words.
+fn clauses_of(line: Str) -> List<Text> {
+  spelled = line.lower_ascii().replace(" - ", ",").replace("’", "'")
+  spelled.split_in(clause_ends).map(clause => {
+    words = clause.split_in(word_ends).filter(word => not word.is_empty())
+    " {words.join(" ")} "
+  })
+}
+
+// Returns the clause's words before and after the phrase, if it has the phrase.
+fn around(clause: Str, phrase: Str) -> (Str, Str)? {
+  at = try clause.find_bytes(" {phrase} ")
+  (clause[..at + 1], clause[at + phrase.size + 2..])
+}
+
+fn mentions(clause: Str, phrases: [Text]) -> Bool {
+  phrases.any(phrase => around(clause, phrase) is not none)
+}
+
+fn affirms(clause: Str, phrases: [Text]) -> Bool {
+  phrases.any(
+    phrase => around(clause, phrase) is some((before, _)) and not mentions(before, negations)
+  )
+}
+
+fn states_transfer(clause: Str, phrases: [Text]) -> Bool {
+  phrases.any(phrase => {
+    (before, after) = around(clause, phrase) else return false
+    if mentions(before, negations) or mentions(before, asides) { return false }
+    if phrase is not "on battery" | "on mains" { return true }
+
+    next_word = after.words().first() else return true
+    state_followers.has(next_word)
+  })
+}
+
+// These may follow the word "string" without being its name.
+const not_names: List<Text> = [
+  "is", "has", "was", "on", "no", "now", "back", "alert", "notice", "controller", "self",
+  "self-test", "selftest", "test", "passed", "failed", "transferred", "switched", "returned",
+  "restarted",
+]
+
+const around_names = ascii_set(".,:;!?()[]|\"'#-")
+
+// Returns each name that follows the word "string", as in "battery string 2 is on battery".
+pub fn string_names_in(line: Str) -> List<Text> {
+  words = line.words().list()
+  var names = List<Text>()
+  for next in 1..words.size {
+    label = words[next - 1].trim_prefix("(").trim_prefix("[").trim_suffix(":")
+    if not label.equals_no_case_ascii("string") { continue }
+
+    name = words[next].trim_chars(around_names)
+    if not name.is_empty() and not not_names.has(name.lower_ascii()) { names.push(name) }
+  }
+
+  names
+}

@@ -1,0 +1,77 @@
+test "transfers to battery" {
+  line = each(
+    "UPS on battery",
+    "ON_BATTERY",
+    "UPS: On battery power in response to an input power problem.",
+    "Mains failed, transferred to battery",
+    "No input voltage - on battery",
+    "On battery: string A",
+    "Switched to battery string 2",
+  )
+  expect events_in(line) == [:on_battery]
+}
+
+test "returns to mains" {
+  line = each(
+    "String A on mains",
+    "UPS: No longer on battery power.",
+    "UPS east on line power",
+    "Returned to mains after 5 minutes on battery",
+    "Power restored. Time on battery: 90 s",
+  )
+  expect events_in(line) == [:on_mains]
+}
+
+test "a restart outranks whatever else the line says" {
+  line = each(
+    "Controller restarted",
+    "System: Coldstart",
+    "On mains after restart",
+    "Reboot (on battery)",
+  )
+  expect events_in(line) == [:restart]
+}
+
+test "a mention of a transfer isn't one" {
+  line = each(
+    "",
+    "Failed to transfer to battery",
+    "Has not returned to mains",
+    "Couldn’t transfer to battery",
+    "Still on battery",
+    "Low battery while on battery",
+    "Alarm on battery string 2",
+    "Fault on mains input",
+    "Carbon battery offer",
+    "No restart is needed",
+  )
+  expect events_in(line).is_empty()
+}
+
+expect events_in("On battery, then on mains") == [:on_battery, :on_mains]
+
+test "self-tests and their results" {
+  expect events_in("UPS: Passed a self-test.") == [:self_test(:passed)]
+  expect events_in("Self test on battery string B FAILED") == [:self_test(:failed)]
+  expect events_in("Selftest passed, no failure found") == [:self_test(:passed)]
+  expect events_in("Battery test cancelled") == [:self_test(:aborted)]
+}
+
+test "an unclear result is never taken for a pass" {
+  line = each("Self-test did not pass", "Self-test: 3 passed, 1 failed", "On battery for self-test")
+  expect events_in(line) == [:self_test(:other(line))]
+}
+
+test "a string's name follows the word string" {
+  expect string_names_in("Battery string B2 is on battery") == ["B2"]
+  expect string_names_in("On mains (String #3).") == ["3"]
+  expect string_names_in("String: north, string south") == ["north", "south"]
+  expect string_names_in(
+    each("Battery string failed self-test", "Check the string. Soon", "string")
+  ).is_empty()
+}
+
+test "any line can be read" (line: Text) {
+  expect events_in(line).size <= 2
+  expect string_names_in(line).all(name => line.contains(name))
+}
