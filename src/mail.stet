@@ -1,0 +1,140 @@
+// Reads a notice out of one mail.
+import unicode
+import zone
+import extra/mbox
+import extra/mime
+import ./notice { Event, MailNumber, Notice, Source, TestResult, Time }
+import ./wording
+
+// Why a mail gives no notice. `is_fault` means that the ledger may be missing something.
+pub table Problem | message: Str                        | is_fault: Bool {
+  not_a_notice    | "not a notice"                      | false
+  several_events  | "states more than one event"        | true
+  several_names   | "names more than one UPS or string" | true
+  no_sender       | "has no single sender"              | true
+  no_date         | "has no readable date and time"     | true
+}
+
+// The values of a body's "Label: value" lines, and the first line that isn't one of those.
+type Body {
+  events: List<Text> = [],
+  results: List<Text> = [],
+  ups_names: List<Text> = [],
+  string_names: List<Text> = [],
+  first_line: Text? = none,
+}
+
+pub fn read_notice(number: MailNumber, message: mbox.Message) -> Notice {
+  (mail, _) = mime.parse(message.bytes, mime.Limits {})
+  body = Body.of(mail.body_parts("text/plain").map(part => part.text_lossy()).join("\n"))
+  headlines = [subject_of(mail.headers), body.first_line else ""]
+  event = event_of(body, headlines)
+
+  var string_names = body.string_names
+  if string_names.is_empty() {
+    string_names = (body.events + headlines).flat_map(line => wording.string_names_in(line))
+  }
+
+  source = Source {
+    sender: sender_of(mail.headers) else fail Problem.no_sender,
+    ups: single_name(body.ups_names),
+    string: single_name(string_names),
+  }
+
+  Notice { mail: number, at: date_of(mail.headers) else fail Problem.no_date, source, event }
+}
+
+pub fn subject_of(headers: mime.Headers) -> Text { headers.get_text("subject") else "" }
+
+fn Body.of(text: Str) -> Body {
+  var body = Body {}
+  for line in text.lines() {
+    if not unicode.trim(line).is_empty() and not body.add_field(line) and body.first_line is none {
+      body.first_line = unicode.trim(line)
+    }
+  }
+
+  body
+}
+
+// Returns false if the line isn't a field that notices have.
+fn Body.add_field(edit self, line: Str) -> Bool {
+  (label, some(rest)) = line.cut(':') else return false
+  value = unicode.trim(rest)
+  match unicode.trim(label).lower_ascii() {
+    "event" => @events.push(value)
+    "result" | "test result" => @results.push(value)
+
+    // "UPS: On battery" is a sentence, and not a name.
+    "ups" | "device" if wording.events_in(value).is_empty() => @ups_names.push(value)
+    "string" | "battery string" if wording.events_in(value).is_empty() => @string_names.push(value)
+    else => return false
+  }
+
+  true
+}
+
+// Event lines decide if there are any, and otherwise the first headline that states an event. The
+// rest of the body isn't searched, since footers and status dumps mention events too.
+fn event_of(body: Body, headlines: [Text]) -> Event {
+  var events = body.events.flat_map(line => wording.events_in(line))
+  if body.events.is_empty() {
+    events = headlines
+        .map(line => wording.events_in(line))
+        .first_where(found => not found.is_empty())
+      else []
+  }
+
+  if events.has(:restart) { return :restart }
+
+  event = events.first() else fail Problem.not_a_notice
+  if events.any(other => other != event) { fail Problem.several_events }
+
+  :self_test(stated) = event else return event
+  :self_test(result_of(stated, body))
+}
+
+// A subject such as "Self-test report" leaves the result to the body.
+fn result_of(stated: TestResult, body: Body) -> TestResult {
+  if not body.results.is_empty() { return wording.test_result(body.results.join("; ")) }
+
+  if stated is :other(_) and body.first_line is some(line) {
+    if wording.events_in(line) is [:self_test(result)] { return result }
+  }
+
+  stated
+}
+
+// Returns the one name that's given, in capitals, or none if none is.
+fn single_name(written: [Text]) -> Text? {
+  names = written
+    .flat_map(
+      list => list.replace(" and ", ",").replace("&", ",").split(',').map(name => canonical(name))
+    )
+    .filter(name => name is not "" | "ALL")
+  name = try names.first()
+  if names.any(other => other != name) { fail Problem.several_names }
+
+  name
+}
+
+fn canonical(name: Str) -> Text {
+  unicode.upper(unicode.name_key(name.words().list().join(" ")))
+}
+
+fn sender_of(headers: mime.Headers) -> Text? {
+  mailboxes = mime.parse_mailboxes_strict(try headers.get("from")) catch _ { return none }
+  [mailbox] = mailboxes else return none
+  if mailbox.address.is_empty() { none } else { unicode.name_key(mailbox.address) }
+}
+
+fn date_of(headers: mime.Headers) -> Time? {
+  written = try headers.get_text("date")
+
+  // The parser takes a day alone for its midnight, which would make up a duration.
+  if not written.has(':') { return none }
+
+  var date = try zone.parse_email_date(written)
+  date.offset = date.offset else 0  // RFC 5322 says to take an unknown zone as UTC.
+  Time.of((try date.moment()).seconds())
+}

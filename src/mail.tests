@@ -1,0 +1,68 @@
+const sender = "From: East UPS <UPS@Example.com>\n"
+const date = "Date: Fri, 1 Mar 2024 11:00:00 +0100\n"
+const usual = "{sender}{date}"
+
+fn read(headers: Str, subject: Str, body: Str) -> Notice {
+  read_notice(7, mbox.Message { bytes: concat([headers, "Subject: {subject}\n\n", body]) })
+}
+
+test "a notice with labeled lines" {
+  expect read(usual, "Alert", "UPS: east  wing\r\nstring : a\r\nEvent: On battery\r\n") == Notice {
+    mail: 7,
+    at: 1_709_287_200,
+    source: Source { sender: "ups@example.com", ups: "EAST WING", string: "A" },
+    event: :on_battery,
+  }
+}
+
+test "an Event line outranks the subject, which outranks the body's first line" {
+  expect read(usual, "On battery", "Event: on mains").event == :on_mains
+  expect read(usual, "On battery", "Event: low battery") fails Problem.not_a_notice
+  expect read(usual, "On battery", "Don't restart it.").event == :on_battery
+  expect read(usual, "Alert", "\nString: A\nBack on mains.").event == :on_mains
+  expect read(usual, "Weekly status", "All is well.\nStatus: on mains") fails Problem.not_a_notice
+}
+
+test "a string is named by its line, or else in passing" {
+  expect read(usual, "String 1 on battery", "Battery string: 2").source.string == "2"
+  expect read(usual, "String b on battery", "String B carries the load.").source.string == "B"
+  expect read(usual, "Alert", "String: A on battery").source.string == "A"
+  expect read(usual, "On battery", each("", "String:", "String: all")).source.string is none
+}
+
+test "a sentence that begins with UPS isn't a name" {
+  found = read(usual, "Alert", "UPS: No longer on battery power.")
+  expect found.event == :on_mains and found.source.ups is none
+}
+
+test "a self-test's result may be in the body" {
+  expect read(usual, "Self-test", "Result: FAIL").event == :self_test(:failed)
+  expect read(usual, "Self-test report", "The self-test passed.").event == :self_test(:passed)
+  expect read(usual, "Self-test", "Result: weak cell").event == :self_test(:other("weak cell"))
+}
+
+test "encoded subjects and bodies are decoded" {
+  headers = "{usual}Content-Transfer-Encoding: base64\n"
+  found = read(headers, "=?utf-8?Q?On_battery?=", "U3RyaW5nOiBzw7xk\n")
+  expect found.event == :on_battery and found.source.string == "SÜD"
+}
+
+test "a date without a known zone is in UTC" {
+  zone_name = each("", " IST")
+  expect read("{sender}Date: 1 Mar 2024 10:00:00{zone_name}\n", "On mains", "").at == 1_709_287_200
+}
+
+test "an unclear notice is refused" {
+  expect read(usual, "Alert", "Event: on battery\nEvent: on mains") fails Problem.several_events
+  expect read(
+    usual,
+    "On battery",
+    each("String: A, B", "String: A\nString: B", "UPS: 1 and 2"),
+  ) fails Problem.several_names
+
+  bad_sender = each("", "From: <a@b\n", "From: a@b, c@d\n", "From: <>\n")
+  expect read("{bad_sender}{date}", "On mains", "") fails Problem.no_sender
+
+  bad_date = each("", "Date: soon\n", "Date: 1 Mar 2024\n", "Date: 30 Feb 2024 10:00 +0000\n")
+  expect read("{sender}{bad_date}", "On mains", "") fails Problem.no_date
+}
