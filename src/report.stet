@@ -1,0 +1,105 @@
+// Writes the ledger as text.
+import printf
+import time
+import ./archive { Archive }
+import ./history { History, Outage, Unpaired }
+import ./ledger
+import ./notice { Notice, Source, TestResult, Time }
+
+pub fn text_of(archive: Archive) -> Text {
+  entries = ledger.build(archive.notices).sorted_by(entry => sort_key(entry.source))
+  var text = ""
+  for entry in entries {
+    text.add("{title(entry.source)}\n{history_text(entry.history)}\n")
+  }
+
+  if not archive.unused.is_empty() {
+    text.add("Mails not used\n")
+    for each in archive.unused {
+      text.add("  mail {each.mail}  {each.problem.message}: {quoted(each.subject)}\n")
+    }
+
+    text.add("\n")
+  }
+
+  mails = archive.mail_count.with_noun("mail", "mails")
+  notices = archive.notices.size.with_noun("notice", "notices")
+  strings = entries.size.with_noun("string", "strings")
+  text + "Read {mails}, with {notices} for {strings}. Times are UTC, and durations are h:mm:ss.\n"
+}
+
+// Shorter string names come first, so that string 2 is before string 10.
+fn sort_key(source: Source) -> (Text, Text, Int, Text) {
+  string = source.string else ""
+  (source.sender, source.ups else "", string.size, string)
+}
+
+fn title(source: Source) -> Text {
+  ups = if source.ups is some(name) { ", UPS {name}" } else { "" }
+  string = if source.string is some(name) { "string {name}" } else { "no string named" }
+  printf.replace_control_chars("{source.sender}{ups}, {string}")
+}
+
+fn history_text(history: History) -> Text {
+  notices = history.notices
+  outage_count = history.outages.size.with_noun("outage", "outages")
+  section("Self-tests", notices.filter_map(notice => test_line(notice)))
+    + section("Outages", history.outages.map(outage => outage_line(outage, notices)))
+    + section("Unpaired notices", history.unpaired.map(each => unpaired_line(each, notices)))
+    + "  Total on battery: {duration(history.total_seconds)} in {outage_count}\n"
+}
+
+fn section(heading: Str, lines: [Text]) -> Text {
+  if lines.is_empty() { return "  {heading}: none\n" }
+
+  "  {heading}:\n    {lines.join("\n    ")}\n"
+}
+
+fn test_line(notice: Notice) -> Text? {
+  :self_test(result) = notice.event else return none
+  "{timestamp(notice.at)}  {result_text(result)}  (mail {notice.mail})"
+}
+
+fn result_text(result: TestResult) -> Text {
+  match result {
+    :passed => "passed"
+    :failed => "FAILED"
+    :aborted => "aborted"
+    :other(words) => quoted(words)
+  }
+}
+
+fn outage_line(outage: Outage, notices: [Notice]) -> Text {
+  start = notices[outage.start]
+  end = notices[outage.end]
+  span = "{timestamp(start.at)} to {timestamp(end.at)}"
+  "{span}  {duration(outage.seconds)}  (mails {start.mail} and {end.mail})"
+}
+
+fn unpaired_line(unpaired: Unpaired, notices: [Notice]) -> Text {
+  notice = notices[unpaired.position]
+  what = match unpaired.reason {
+    :restarted(next) => "on battery, then a restart in mail {notices[next].mail}"
+    :on_battery_again(next) => "on battery, then on battery again in mail {notices[next].mail}"
+    :never_returned => "on battery, with no later on-mains notice"
+    :no_start => "on mains, with no outage open"
+  }
+
+  "{timestamp(notice.at)}  {what}  (mail {notice.mail})"
+}
+
+fn timestamp(at: Time) -> Text {
+  time.Timestamp.of(Moment.from_seconds(at)).format_fixed(0).replace("T", " ").trim_suffix("Z")
+}
+
+fn duration(seconds: Int) -> Text {
+  "{seconds / 3600}:{(seconds / 60 % 60).zero_pad(2)}:{(seconds % 60).zero_pad(2)}"
+}
+
+// Anyone can send mail, so its text mustn't reach the terminal with escapes or line breaks in it.
+fn quoted(text: Str) -> Text { "\"{printf.replace_control_chars(text)}\"" }
+
+expect duration(0) == "0:00:00"
+expect duration(100 * 3600 + 61) == "100:01:01"
+expect timestamp(-62_167_219_200) == "0000-01-01 00:00:00"
+expect timestamp(253_402_300_799) == "9999-12-31 23:59:59"
