@@ -2,14 +2,18 @@
 import extra/mbox
 import extra/mime
 import ./mail
-import ./notice { MailNumber, Notice }
+import ./notice { Event, MailNumber, Notice, Source, Time }
 
 pub data Unused { mail: MailNumber, subject: Text, problem: mail.Problem }
+
+// Some controllers give every mail the same Message-ID, so that alone doesn't make a copy.
+data Fingerprint { message_id: Text, at: Time, source: Source, event: Event }
 
 pub type Archive {
   pub readonly mail_count: Size = 0,
   pub readonly notices: List<Notice> = [],
   pub readonly unused: List<Unused> = [],
+  seen: Set<Fingerprint> = Set(),
 }
   // Every mail is accounted for.
   claim @mail_count == @notices.size + @unused.size
@@ -18,12 +22,29 @@ pub fn Archive.new() -> Archive { Archive {} }
 
 pub fn Archive.add(edit self, message: mbox.Message) {
   number = @mail_count + 1
-  @notices.push(mail.read_notice(number, message)) catch problem {
-    subject = mail.subject_of(mime.Headers.parse(message.bytes))
-    @unused.push(Unused { mail: number, subject, problem })
+  headers = mime.Headers.parse(message.bytes)
+  {
+    notice = mail.read_notice(number, message)
+    refuse_copy(edit @seen, notice, headers)
+    @notices.push(notice)
+  } catch problem {
+    @unused.push(Unused { mail: number, subject: mail.subject_of(headers), problem })
   }
 
   @mail_count = number
+}
+
+// Archives that were merged often hold a mail twice.
+fn refuse_copy(edit seen: Set<Fingerprint>, notice: Notice, headers: mime.Headers) {
+  message_id = headers.get_text("message-id") else return
+  fingerprint = Fingerprint {
+    message_id,
+    at: notice.at,
+    source: notice.source,
+    event: notice.event,
+  }
+
+  if not seen.add(fingerprint) { fail mail.Problem.duplicate }
 }
 
 pub fn Archive.has_faults(self) -> Bool { @unused.any(each => each.problem.is_fault) }

@@ -9,6 +9,8 @@ import ./wording
 // Why a mail gives no notice. `is_fault` means that the ledger may be missing something.
 pub table Problem | message: Str                        | is_fault: Bool {
   not_a_notice    | "not a notice"                      | false
+  secondhand      | "a reply, a forward or a bounce"    | false
+  duplicate       | "a copy of an earlier notice"       | false
   several_events  | "states more than one event"        | true
   several_names   | "names more than one UPS or string" | true
   no_sender       | "has no single sender"              | true
@@ -26,6 +28,8 @@ type Body {
 
 pub fn read_notice(number: MailNumber, message: mbox.Message) -> Notice {
   (mail, _) = mime.parse(message.bytes, mime.Limits {})
+  if is_secondhand(mail.headers) { fail Problem.secondhand }
+
   body = Body.of(mail.body_parts("text/plain").map(part => part.text_lossy()).join("\n"))
   headlines = [subject_of(mail.headers), body.first_line else ""]
   event = event_of(body, headlines)
@@ -45,6 +49,13 @@ pub fn read_notice(number: MailNumber, message: mbox.Message) -> Notice {
 }
 
 pub fn subject_of(headers: mime.Headers) -> Text { headers.get_text("subject") else "" }
+
+// Such a mail repeats a notice's words under another date, and often another sender.
+fn is_secondhand(headers: mime.Headers) -> Bool {
+  (prefix, rest) = subject_of(headers).lower_ascii().cut(':')
+  (rest is not none and prefix.trim() is "re" | "fw" | "fwd" | "undeliverable" | "automatic reply")
+    or headers.content_type() == "multipart/report"
+}
 
 fn Body.of(text: Str) -> Body {
   var body = Body {}

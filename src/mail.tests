@@ -66,3 +66,12 @@ test "an unclear notice is refused" {
   bad_date = each("", "Date: soon\n", "Date: 1 Mar 2024\n", "Date: 30 Feb 2024 10:00 +0000\n")
   expect read("{sender}{bad_date}", "On mains", "") fails Problem.no_date
 }
+
+test "a reply, a forward or a bounce isn't a notice" {
+  expect read(usual, each("Re: On battery", "FWD: On battery"), "") fails Problem.secondhand
+  expect read(
+    "{usual}Content-Type: multipart/report; boundary=b\n",
+    "On battery",
+    "",
+  ) fails Problem.secondhand
+}
