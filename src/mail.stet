@@ -26,6 +26,9 @@ type Body {
   first_line: Text? = none,
 }
 
+// What a mail calls its UPS, or its string.
+type Names { labeled: List<Text>, in_passing: List<Text> }
+
 pub fn read_notice(number: MailNumber, message: mbox.Message) -> Notice {
   (mail, _) = mime.parse(message.bytes, mime.Limits {})
   if is_secondhand(mail.headers) { fail Problem.secondhand }
@@ -34,15 +37,21 @@ pub fn read_notice(number: MailNumber, message: mbox.Message) -> Notice {
   headlines = [subject_of(mail.headers), body.first_line else ""]
   event = event_of(body, headlines)
 
-  var string_names = body.string_names
-  if string_names.is_empty() {
-    string_names = (body.events + headlines).flat_map(line => wording.string_names_in(line))
+  sentences = body.events + headlines
+  ups = Names {
+    labeled: body.ups_names,
+    in_passing: sentences.flat_map(line => wording.ups_names_in(line)),
+  }
+
+  string = Names {
+    labeled: body.string_names,
+    in_passing: sentences.flat_map(line => wording.string_names_in(line)),
   }
 
   source = Source {
     sender: sender_of(mail.headers) else fail Problem.no_sender,
-    ups: single_name(body.ups_names),
-    string: single_name(string_names),
+    ups: ups.only(),
+    string: string.only(),
   }
 
   Notice { mail: number, at: date_of(mail.headers) else fail Problem.no_date, source, event }
@@ -117,7 +126,8 @@ fn result_of(stated: TestResult, body: Body) -> TestResult {
 }
 
 // Returns the one name that's given, in capitals, or none if none is.
-fn single_name(written: [Text]) -> Text? {
+fn Names.only(self) -> Text? {
+  written = if @labeled.is_empty() { @in_passing } else { @labeled }
   names = written
     .flat_map(
       list => list.replace(" and ", ",").replace("&", ",").split(',').map(name => canonical(name))

@@ -30,6 +30,11 @@ test "a string is named by its line, or else in passing" {
   expect read(usual, "On battery", each("", "String:", "String: all")).source.string is none
 }
 
+test "a UPS is named in the same ways, so that several can share a sender" {
+  expect read(usual, "UPS 2 on battery", "Device: East").source.ups == "EAST"
+  expect read(usual, "UPS east@host on battery", "").source.ups == "EAST@HOST"
+}
+
 test "a sentence that begins with UPS isn't a name" {
   found = read(usual, "Alert", "UPS: No longer on battery power.")
   expect found.event == :on_mains and found.source.ups is none

@@ -126,15 +126,38 @@ const not_names: List<Text> = [
 const around_names = ascii_set(".,:;!?()[]|\"'#-")
 
 // Returns each name that follows the word "string", as in "battery string 2 is on battery".
-pub fn string_names_in(line: Str) -> List<Text> {
+pub fn string_names_in(line: Str) -> List<Text> { names_after("string", line) }
+
+// "UPS" is followed by all kinds of words, so only "UPS 2", "UPS east@host" or "UPS-2" names one.
+pub fn ups_names_in(line: Str) -> List<Text> {
+  var names = names_after("ups", line).filter(name => is_label(name))
+  for word in line.words() {
+    name = word.trim_chars(around_names)
+    if name.lower_ascii().starts_with("ups") and is_label(name) { names.push_unique(name) }
+  }
+
+  names
+}
+
+// Whether a word has to be a name, because it's one letter or has a digit or an @.
+pub fn is_label(word: Str) -> Bool {
+  word.char_count() == 1 or word.bytes.any(byte => byte.is_digit() or byte == '@')
+}
+
+fn names_after(noun: Str, line: Str) -> List<Text> {
   words = line.words().list()
   var names = List<Text>()
   for next in 1..words.size {
-    label = words[next - 1].trim_prefix("(").trim_prefix("[").trim_suffix(":")
-    if not label.equals_no_case_ascii("string") { continue }
+    before = words[next - 1].trim_prefix("(").trim_prefix("[").trim_suffix(":")
+    if not before.equals_no_case_ascii(noun) { continue }
 
     name = words[next].trim_chars(around_names)
-    if not name.is_empty() and not not_names.has(name.lower_ascii()) { names.push(name) }
+    if name.is_empty() or not_names.has(name.lower_ascii()) { continue }
+
+    names.push(name)
+    if words[next + 1..] is ["and" | "&", word, ..] and is_label(word.trim_chars(around_names)) {
+      names.push(word.trim_chars(around_names))
+    }
   }
 
   names

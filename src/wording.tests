@@ -71,6 +71,16 @@ test "a string's name follows the word string" {
   ).is_empty()
 }
 
+expect string_names_in("String A and B restarted") == ["A", "B"]
+
+test "a UPS is named in passing only by a word that has to be a name" {
+  expect ups_names_in("UPS 2 on battery") == ["2"]
+  expect ups_names_in("UPS east@host on battery") == ["east@host"]
+  expect ups_names_in("[UPS-2] on battery") == ["UPS-2"]
+  expect ups_names_in(each("UPS running on battery", "UPS: On battery", "Smart-UPS 1500"))
+    .is_empty()
+}
+
 test "any line can be read" (line: Text) {
   expect events_in(line).size <= 2
   expect string_names_in(line).all(name => line.contains(name))
