@@ -25,3 +25,7 @@
 - A reply, a forward or a bounce is never a notice, since its date isn't the event's.
 - A notice with the Message-ID, date, string and event of an earlier one is a copy, and isn't used.
 - A date with no time zone, or an unknown one, is in UTC. A date with no time of day is unreadable.
+- A self-test or a transfer is refused if its mail is damaged, has no date or single sender, or
+  names several strings or UPSes.
+- A restart isn't refused for those. A name that's in doubt is left out, so that it affects more
+  strings, and a missing date or sender is taken from the mailbox's "From " line if that has one.

@@ -11,6 +11,7 @@ pub table Problem | message: Str                        | is_fault: Bool {
   not_a_notice    | "not a notice"                      | false
   secondhand      | "a reply, a forward or a bounce"    | false
   duplicate       | "a copy of an earlier notice"       | false
+  damaged         | "is damaged or cut short"           | true
   several_events  | "states more than one event"        | true
   several_names   | "names more than one UPS or string" | true
   no_sender       | "has no single sender"              | true
@@ -30,12 +31,18 @@ type Body {
 type Names { labeled: List<Text>, in_passing: List<Text> }
 
 pub fn read_notice(number: MailNumber, message: mbox.Message) -> Notice {
-  (mail, _) = mime.parse(message.bytes, mime.Limits {})
+  (mail, flaws) = mime.parse(message.bytes, mime.Limits {})
   if is_secondhand(mail.headers) { fail Problem.secondhand }
 
-  body = Body.of(mail.body_parts("text/plain").map(part => part.text_lossy()).join("\n"))
+  parts = mail.body_parts("text/plain")
+  body = Body.of(parts.map(part => part.text_lossy()).join("\n"))
   headlines = [subject_of(mail.headers), body.first_line else ""]
-  event = event_of(body, headlines)
+
+  // Controllers often wrap a header line badly, which loses nothing.
+  is_damaged = flaws.any(flaw => flaw is not :stray_line) or parts.any(part => not is_intact(part))
+  event = event_of(body, headlines) catch problem {
+    fail if is_damaged { Problem.damaged } else { problem }
+  }
 
   sentences = body.events + headlines
   ups = Names {
@@ -47,6 +54,21 @@ pub fn read_notice(number: MailNumber, message: mbox.Message) -> Notice {
     labeled: body.string_names,
     in_passing: sentences.flat_map(line => wording.string_names_in(line)),
   }
+
+  // Refusing a restart could count a false outage. So a doubtful name is left out, which makes the
+  // restart affect more strings, and the mailbox's own record stands in for a missing header.
+  if event is :restart {
+    source = Source {
+      sender: sender_of(mail.headers) else (envelope_sender(message) else fail Problem.no_sender),
+      ups: if is_damaged { none } else { ups.certain() },
+      string: if is_damaged { none } else { string.certain() },
+    }
+
+    at = date_of(mail.headers) else (delivery_time(message) else fail Problem.no_date)
+    return Notice { mail: number, at, source, event }
+  }
+
+  if is_damaged { fail Problem.damaged }
 
   source = Source {
     sender: sender_of(mail.headers) else fail Problem.no_sender,
@@ -64,6 +86,11 @@ fn is_secondhand(headers: mime.Headers) -> Bool {
   (prefix, rest) = subject_of(headers).lower_ascii().cut(':')
   (rest is not none and prefix.trim() is "re" | "fw" | "fwd" | "undeliverable" | "automatic reply")
     or headers.content_type() == "multipart/report"
+}
+
+fn is_intact(part: mime.Part) -> Bool {
+  _ = part.decoded_body_strict() catch _ { return false }
+  true
 }
 
 fn Body.of(text: Str) -> Body {
@@ -139,6 +166,13 @@ fn Names.only(self) -> Text? {
   name
 }
 
+// Like `only`, but returns none if there are several names, or if it may be an ordinary word.
+fn Names.certain(self) -> Text? {
+  if @labeled.is_empty() and not @in_passing.all(name => wording.is_label(name)) { return none }
+
+  @only() catch :several_names { none }
+}
+
 fn canonical(name: Str) -> Text {
   unicode.upper(unicode.name_key(name.words().list().join(" ")))
 }
@@ -159,3 +193,9 @@ fn date_of(headers: mime.Headers) -> Time? {
   date.offset = date.offset else 0  // RFC 5322 says to take an unknown zone as UTC.
   Time.of((try date.moment()).seconds())
 }
+
+fn envelope_sender(message: mbox.Message) -> Text? {
+  if message.sender.has('@') { unicode.name_key(message.sender) } else { none }
+}
+
+fn delivery_time(message: mbox.Message) -> Time? { Time.of((try message.received_at).seconds()) }

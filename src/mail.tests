@@ -80,3 +80,40 @@ test "a reply, a forward or a bounce isn't a notice" {
     "",
   ) fails Problem.secondhand
 }
+
+const cut_short = "{usual}Content-Type: multipart/mixed; boundary=b\n"
+
+test "a damaged notice is refused" {
+  expect read(cut_short, each("On battery", "Alert"), "--b\n\nString: 1") fails Problem.damaged
+  expect read(
+    "{usual}Content-Transfer-Encoding: base64\n",
+    "On mains",
+    "U3R*a",
+  ) fails Problem.damaged
+}
+
+test "a restart is narrowed only by a name that's certain" {
+  expect read(usual, "String 2 restarted", "").source.string == "2"
+  expect read(usual, "Restart", "String: north").source.string == "NORTH"
+
+  whole = Source { sender: "ups@example.com" }
+  expect read(usual, "Restart", each("String: A, B", "UPS: 1\nUPS: 2")).source == whole
+  expect read(usual, each("String monitor restarted", "String A and B restarted"), "").source
+    == whole
+  expect read(cut_short, "Restart", "--b\n\nString: 1").source == whole
+}
+
+test "only a restart falls back on the mailbox's sender and date" {
+  var message = mbox.Message {
+    bytes: copy "Subject: Restart\n\n".bytes,
+    sender: "UPS@example.com",
+    received_at: Moment.from_seconds(500),
+  }
+
+  expect read_notice(1, message)
+    == Notice { mail: 1, at: 500, source: Source { sender: "ups@example.com" }, event: :restart }
+
+  message.bytes = concat([sender, "Subject: On mains\n\n"])
+  expect read_notice(1, message) fails Problem.no_date
+  expect read(sender, "Restart", "") fails Problem.no_date
+}
