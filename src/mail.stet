@@ -3,6 +3,7 @@ import unicode
 import zone
 import extra/mbox
 import extra/mime
+import ./html_text
 import ./notice { Event, MailNumber, Notice, Source, TestResult, Time }
 import ./wording
 
@@ -35,7 +36,7 @@ pub fn read_notice(number: MailNumber, message: mbox.Message) -> Notice {
   if is_secondhand(mail.headers) { fail Problem.secondhand }
 
   parts = mail.body_parts("text/plain")
-  body = Body.of(parts.map(part => part.text_lossy()).join("\n"))
+  body = Body.of(parts.map(part => text_of(part)).join("\n"))
   headlines = [subject_of(mail.headers), body.first_line else ""]
 
   // Controllers often wrap a header line badly, which loses nothing.
@@ -86,6 +87,11 @@ fn is_secondhand(headers: mime.Headers) -> Bool {
   (prefix, rest) = subject_of(headers).lower_ascii().cut(':')
   (rest is not none and prefix.trim() is "re" | "fw" | "fwd" | "undeliverable" | "automatic reply")
     or headers.content_type() == "multipart/report"
+}
+
+fn text_of(part: mime.Part) -> Text {
+  text = part.text_lossy()
+  if part.headers.content_type() == "text/html" { html_text.of(text) } else { text }
 }
 
 fn is_intact(part: mime.Part) -> Bool {

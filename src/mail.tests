@@ -117,3 +117,13 @@ test "only a restart falls back on the mailbox's sender and date" {
   expect read_notice(1, message) fails Problem.no_date
   expect read(sender, "Restart", "") fails Problem.no_date
 }
+
+test "a notice may be in HTML alone" {
+  page = each(
+    "<title>Restart</title><p>On&nbsp;<b>battery</b><br>String: A</p>",
+    "<table><tr><th>String:</th>\n<td>A</td></tr><tr><td>Event:<td>On\nbattery</table>",
+    "<pre>String: A\nEvent: On battery</pre>",
+  )
+  found = read("{usual}Content-Type: text/html\n", "Alert", page)
+  expect found.event == :on_battery and found.source.string == "A"
+}
