@@ -1,0 +1,115 @@
+// Checks the whole path from a mailbox's bytes to the report.
+import tasks
+import extra/mbox
+
+fn report_of(mailbox: [u8]) -> Text {
+  var archive = Archive.new()
+  for message in mbox.parse(mailbox) { archive.add(message) }
+  text_of(archive)
+}
+
+table Kind    | subject: Str {
+  test_passed | "Self-test passed"
+  battery     | "On battery"
+  mains       | "On mains"
+  restart     | "Restarted"
+  restart_all | "Restarted"
+}
+
+// There are few strings and few times, so that notices often meet and tie.
+type Second = Int where 0 <= it <= 9
+data Sent { kind: Kind, is_string_a: Bool, second: Second }
+
+fn Sent.string(self) -> Str {
+  if @is_string_a { "A" } else { "B" }
+}
+
+fn mailbox_of(mails: [Sent]) -> Text {
+  mails
+    .map(sent => {
+      body = if sent.kind is :restart_all { "" } else { "String: {sent.string()}" }
+      "From u@x Fri Mar  1 12:00:00 2024\nFrom: u@x\nDate: 1 Mar 2024 10:00:0{sent.second} +0000\n"
+        + "Subject: {sent.kind.subject}\n\n{body}\n\n"
+    })
+    .join("")
+}
+
+// The model tries every two mails against every third. It shares no code with the program.
+fn is_outage(mails: [Sent], start: Size, end: Size) -> Bool {
+  first = mails[start]
+  last = mails[end]
+  if first.kind != :battery or last.kind != :mains or first.string() != last.string() {
+    return false
+  }
+
+  if (first.second, start) > (last.second, end) { return false }
+
+  for index, other in mails {
+    interrupts = other.kind == :restart_all
+      or (other.string() == first.string() and other.kind != :test_passed)
+    place = (other.second, index)
+    if interrupts and (first.second, start) < place and place < (last.second, end) { return false }
+  }
+
+  true
+}
+
+test "the report matches a simple model" (mails: List<Sent>) {
+  report = report_of(mailbox_of(mails))
+  for string in ["A", "B"] {
+    var lines = List<Text>(), total = 0, count = 0
+    for index, sent in mails {
+      if sent.string() != string or sent.kind is :restart | :restart_all { continue }
+
+      var is_paired = false
+      for other, partner in mails {
+        if is_outage(mails, other, index) { is_paired = true }
+        if is_outage(mails, index, other) {
+          is_paired = true
+          seconds = partner.second - sent.second
+          lines.push("{sent.second} 0:00:0{seconds} (mails {index + 1} and {other + 1})")
+          total += seconds
+          count += 1
+        }
+      }
+
+      if not is_paired {
+        lines.push("{sent.second} {sent.kind.name} (mail {index + 1})")
+      }
+    }
+
+    (_, from_title) = report.cut_text("u@x, string {string}\n")
+    expect (from_title is none) == lines.is_empty()
+    block = (from_title else continue).cut_text("\n\n").0
+    expect block.lines().filter_map(line => gist(line)).sorted() == lines.sorted()
+    expect block.ends_with(
+      "Total on battery: 0:00:0{total} in {count.with_noun("outage", "outages")}"
+    )
+  }
+}
+
+// Cuts one of the report's dated lines down to the form that the model writes.
+fn gist(line: Str) -> Text? {
+  columns = (try line.strip_prefix("    2024-03-01 10:00:0")).split_text("  ").list()
+  [when, what, mails] = columns else panic("a dated line has three columns")
+  kind = match what.cut(',').0 {
+    "passed" => "test_passed"
+    "on battery" => "battery"
+    "on mains" => "mains"
+    else => what
+  }
+
+  "{when[..1]} {kind} {mails}"
+}
+
+const example: [u8] = embed "../example/alerts.mbox"
+
+test "a damaged mailbox doesn't crash or hang the program" (position: u16, new_byte: u8?) {
+  var input = copy example
+  index = Int(position) % input.size
+  if new_byte is some(byte) { input[index] = byte } else { input.truncate(index) }
+  _ = tasks.isolated(
+    limits: tasks.Limits { cpu: :total(1s), memory: 1 << 28 },
+    () => report_of(input) catch mbox.FormatError(_) { "" },
+  )
+}
