@@ -133,7 +133,7 @@ pub fn ups_names_in(line: Str) -> List<Text> {
   var names = names_after("ups", line).filter(name => is_label(name))
   for word in line.words() {
     name = word.trim_chars(around_names)
-    if name.lower_ascii().starts_with("ups") and is_label(name) { names.push_unique(name) }
+    if name.lower_ascii().starts_with("ups") and is_label(name) { names.push(name) }
   }
 
   names

@@ -85,3 +85,9 @@ test "any line can be read" (line: Text) {
   expect events_in(line).size <= 2
   expect string_names_in(line).all(name => line.contains(name))
 }
+
+test "a line with very many names is read in good time" {
+  var line = ""
+  for number in 0..50_000 { line.add("ups{number} ") }
+  expect ups_names_in(line).size == 50_000
+}
