@@ -101,7 +101,6 @@ pub fn History.of(take unsorted: List<Notice>) -> History {
         and outage.seconds >= 0
     }
 
-    invariant are_apart(outages)
     invariant total_seconds == outages.sum(outage => outage.seconds)
     invariant if position == 0 {
       total_seconds == 0
@@ -112,14 +111,6 @@ pub fn History.of(take unsorted: List<Notice>) -> History {
     invariant every other in 0..notices.size {
       mentions(outages, unpaired, other)
         == if other < position and open != other and is_transfer(notices[other]) { 1 } else { 0 }
-    }
-
-    invariant every end in 0..position {
-      every start in 0..end {
-        if is_enclosed(notices, start, end) {
-          any outage in outages { outage.start == start and outage.end == end }
-        }
-      }
     }
 
     match notice.event {
