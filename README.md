@@ -51,10 +51,10 @@ aside, such as "failed to transfer to battery" or "still on battery", isn't a tr
 **A test's result** is in a `Result:` line, or beside the event. If it isn't plainly passed, failed
 or aborted, it's quoted in the UPS's own words.
 
-**The string** is known by the sender's address, the UPS's name and the string's name, in any case.
+**The string** is known by the sender's address, the UPS's name and the string's name, ignoring case.
 The names are in `UPS:` (or `Device:`) and `String:` (or `Battery string:`) lines, or in passing, as
-in "UPS 2 string B on battery". Either may be missing. UPSes that share an address have to give
-their names, and a name in passing needs a digit or an @, or has to be one letter. A restart that
+in "UPS 2 string B on battery". Either may be missing, but UPSes that share an address have to give
+their names. In passing, a UPS's name has to be one letter, or have a digit or an @. A restart that
 names no string affects all of that UPS's strings.
 
 ## What's proved, and what's only tested
@@ -70,5 +70,5 @@ These are proved for any list of notices:
 - Each string with a self-test or a transfer has exactly one history, which has all of its notices.
 
 Turning mails into notices is only tested: their wording, names and dates, and spotting copies. So
-are the reason given for an unpaired notice and the printing of the report, which is compared with a
-simple model on generated mailboxes. The program can't write files or reach the network.
+are keeping another string's restart out of a history, the reason given for an unpaired notice, and
+the printing of the report, which is compared with a simple model on generated mailboxes.
