@@ -13,25 +13,76 @@ table Kind    | subject: Str {
   battery     | "On battery"
   mains       | "On mains"
   restart     | "Restarted"
-  restart_all | "Restarted"
 }
+
+table Word    | text: Str {
+  n_a         | "n/a"
+  no_name     | "none"
+  unknown     | "unknown"
+  everything  | "all"
+  all_strings | "all strings"
+}
+
+const marks: List<Text> = ["-", "?", "*", ".", ",", ":", "/", "&", "_", " ", "—", "…", "¿", "∅"]
+
+// A value that names nothing. Each bit of `capitals` gives the case of one letter.
+type Filler = word(Word, capitals: u16) | punctuation(List<u8>)
+
+fn Filler.text(self) -> Text {
+  match self {
+    :word(word, capitals) => {
+      var text = ""
+      for at, byte in word.text.bytes {
+        text.push_char(Char(if ((capitals >> at) & 1) == 1 { byte.upper_ascii() } else { byte }))
+      }
+
+      text
+    }
+    :punctuation(picks) => picks.map(pick => marks[Int(pick) % marks.size]).join("")
+  }
+}
+
+type Name = a | b | missing | filler(Filler)
 
 // There are few strings and few times, so that notices often meet and tie.
 type Second = Int where 0 <= it <= 9
-data Sent { kind: Kind, is_string_a: Bool, second: Second }
+data Sent { kind: Kind, name: Name, ups: Filler?, has_long_labels: Bool, second: Second }
 
+const unnamed = "no string named"
+
+// What the report should call the mail's string.
 fn Sent.string(self) -> Str {
-  if @is_string_a { "A" } else { "B" }
+  match @name {
+    :a => "string A"
+    :b => "string B"
+    :missing | :filler(_) => unnamed
+  }
+}
+
+fn Sent.body(self) -> Text {
+  (ups, string) = if @has_long_labels { ("Device", "Battery string") } else { ("UPS", "String") }
+  var body = if @ups is some(filler) { "{ups}: {filler.text()}\n" } else { "" }
+  match @name {
+    :a => body.add("{string}: A\n")
+    :b => body.add("{string}: B\n")
+    :filler(filler) => body.add("{string}: {filler.text()}\n")
+    :missing => {}
+  }
+
+  body
 }
 
 fn mailbox_of(mails: [Sent]) -> Text {
   mails
     .map(sent => {
-      body = if sent.kind is :restart_all { "" } else { "String: {sent.string()}" }
       "From u@x Fri Mar  1 12:00:00 2024\nFrom: u@x\nDate: 1 Mar 2024 10:00:0{sent.second} +0000\n"
-        + "Subject: {sent.kind.subject}\n\n{body}\n\n"
+        + "Subject: {sent.kind.subject}\n\n{sent.body()}\n"
     })
     .join("")
+}
+
+fn Sent.restarts(self, string: Str) -> Bool {
+  @kind == :restart and (@string() == string or @string() == unnamed or string == unnamed)
 }
 
 // The model tries every two mails against every third. It shares no code with the program.
@@ -45,7 +96,7 @@ fn is_outage(mails: [Sent], start: Size, end: Size) -> Bool {
   if (first.second, start) > (last.second, end) { return false }
 
   for index, other in mails {
-    interrupts = other.kind == :restart_all
+    interrupts = other.restarts(first.string())
       or (other.string() == first.string() and other.kind != :test_passed)
     place = (other.second, index)
     if interrupts and (first.second, start) < place and place < (last.second, end) { return false }
@@ -56,10 +107,10 @@ fn is_outage(mails: [Sent], start: Size, end: Size) -> Bool {
 
 test "the report matches a simple model" (mails: List<Sent>) {
   report = report_of(mailbox_of(mails))
-  for string in ["A", "B"] {
+  for string in ["string A", "string B", unnamed] {
     var lines = List<Text>(), total = 0, count = 0
     for index, sent in mails {
-      if sent.string() != string or sent.kind is :restart | :restart_all { continue }
+      if sent.string() != string or sent.kind is :restart { continue }
 
       var is_paired = false
       for other, partner in mails {
@@ -78,7 +129,7 @@ test "the report matches a simple model" (mails: List<Sent>) {
       }
     }
 
-    (_, from_title) = report.cut_text("u@x, string {string}\n")
+    (_, from_title) = report.cut_text("u@x, {string}\n")
     expect (from_title is none) == lines.is_empty()
     block = (from_title else continue).cut_text("\n\n").0
     expect block.lines().filter_map(line => gist(line)).sorted() == lines.sorted()
