@@ -29,3 +29,6 @@
   names several strings or UPSes.
 - A restart isn't refused for those. A name that's in doubt is left out, so that it affects more
   strings, and a missing date or sender is taken from the mailbox's "From " line if that has one.
+- A name line outranks a name in passing even if it's filler. So "String B on battery" with
+  `String: N/A` names no string. Beside a line that gives a name, a line of filler is ignored.
+- A numeral such as Ⅱ or ② counts as a digit, so it's a name and not filler.

@@ -57,6 +57,10 @@ in "UPS 2 string B on battery". Either may be missing, but UPSes that share an a
 their names. In passing, a UPS's name has to be one letter, or have a digit or an @. A restart that
 names no string affects all of that UPS's strings.
 
+One of those lines names nothing if its value has no letter or digit of any alphabet, or if the whole
+value, ignoring case, is `n/a`, `none`, `unknown`, `all` or `all strings`. Any other filler, such as
+`NA` or `not set`, is taken for a name.
+
 ## What's proved, and what's only tested
 
 These are proved for any list of notices:

@@ -160,7 +160,8 @@ fn result_of(stated: TestResult, body: Body) -> TestResult {
 
 // Returns the one name that's given, in capitals, or none if none is.
 fn Names.only(self) -> Text? {
-  written = if @labeled.is_empty() { @in_passing } else { @labeled }
+  given = @labeled.filter(value => not wording.is_filler(value))
+  written = if @labeled.is_empty() { @in_passing } else { given }
   names = written
     .flat_map(
       list => list.replace(" and ", ",").replace("&", ",").split(',').map(name => canonical(name))

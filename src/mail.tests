@@ -30,6 +30,25 @@ test "a string is named by its line, or else in passing" {
   expect read(usual, "On battery", each("", "String:", "String: all")).source.string is none
 }
 
+test "a line of filler acts as one that says all" {
+  line = "{each("String", "UPS")}: "
+  subject = "UPS 2 string B {each("restarted", "on battery")}"
+  other_line = each("", "String: A", "UPS: 1")
+  expect read(usual, subject, "{line}{each("N/A", "--", "All strings")}\n{other_line}")
+    == read(usual, subject, "{line}all\n{other_line}")
+}
+
+test "any other value is a name" {
+  name = each("NA", "N/A 2", "NONE.", "ALL UNITS", "-1", "Б", "東", "٣", "Ⅱ", "②")
+  source = read(usual, each("Restart", "On mains"), "UPS: {name}\nString: {name}").source
+  expect source.ups == name and source.string == name
+  expect read(
+    usual,
+    "On mains",
+    each("String: A, none", "String: A, -"),
+  ) fails Problem.several_names
+}
+
 test "a UPS is named in the same ways, so that several can share a sender" {
   expect read(usual, "UPS 2 on battery", "Device: East").source.ups == "EAST"
   expect read(usual, "UPS east@host on battery", "").source.ups == "EAST@HOST"

@@ -1,4 +1,5 @@
 // Recognizes what one line of a notice says. Case, hyphens and spacing don't matter.
+import unicode
 import ./notice { Event, TestResult }
 
 const restart_phrases: List<Text> = [
@@ -114,6 +115,20 @@ fn states_transfer(clause: Str, phrases: [Text]) -> Bool {
     next_word = after.words().first() else return true
     state_followers.has(next_word)
   })
+}
+
+const fillers: List<Text> = ["n/a", "none", "unknown", "all", "all strings"]
+
+// Whether the whole value of a line such as "String: N/A" names nothing.
+pub fn is_filler(value: Str) -> Bool {
+  not value.chars.any(char => is_letter_or_digit(char))
+    or fillers.any(filler => unicode.equals_no_case(value, filler))
+}
+
+// Numerals such as Ⅱ and ② count too, or strings that are named by them would be taken for one.
+fn is_letter_or_digit(char: Char) -> Bool {
+  unicode.is_letter(char)
+    or unicode.category(char) is :decimal_number | :letter_number | :other_number
 }
 
 // These may follow the word "string" without being its name.
