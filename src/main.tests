@@ -159,3 +159,53 @@ test "filler names no string in a self-test or a transfer either" with scenarios
       """,
   )
 }
+
+test "a restart in the subject breaks an outage, whatever the Event line says" with scenarios {
+  expect_report(
+    [
+      alert("10:00", "On battery", "String: A"),
+      alert("10:30", "Controller restarted", "Event: 0x0002"),
+      alert("11:00", "On mains", "String: A"),
+      alert("12:00", "On battery", "String: A"),
+      alert("12:30", "Controller restarted", "String: A\nEvent: on mains"),
+    ],
+    """
+      ups1@example.com, string A
+        Self-tests: none
+        Outages: none
+        Unpaired notices:
+          2024-03-12 10:00:00  on battery, then a restart in mail 2  (mail 1)
+          2024-03-12 11:00:00  on mains, with no outage open  (mail 3)
+          2024-03-12 12:00:00  on battery, then a restart in mail 5  (mail 4)
+        Total on battery: 0:00:00 in 0 outages
+
+      Read 5 mails, with 5 notices for 1 string. Times are UTC, and durations are h:mm:ss.
+      """,
+  )
+}
+
+test "a reply or a denial isn't a restart, and other subjects yield to an Event line"
+    with scenarios {
+  expect_report(
+    [
+      alert("10:00", "On battery", "String: A"),
+      alert("10:10", "Re: Controller restarted", "Event: 0x0002"),
+      alert("10:20", "No restart is needed", "Event: 0x0007"),
+      alert("11:00", "On battery", "String: A\nEvent: on mains"),
+    ],
+    """
+      ups1@example.com, string A
+        Self-tests: none
+        Outages:
+          2024-03-12 10:00:00 to 2024-03-12 11:00:00  1:00:00  (mails 1 and 4)
+        Unpaired notices: none
+        Total on battery: 1:00:00 in 1 outage
+
+      Mails not used
+        mail 2  a reply, a forward or a bounce: "Re: Controller restarted"
+        mail 3  not a notice: "No restart is needed"
+
+      Read 4 mails, with 2 notices for 1 string. Times are UTC, and durations are h:mm:ss.
+      """,
+  )
+}
