@@ -23,6 +23,23 @@ test "an Event line outranks the subject, which outranks the body's first line" 
   expect read(usual, "Weekly status", "All is well.\nStatus: on mains") fails Problem.not_a_notice
 }
 
+const statements: List<Text> = [
+  "On battery",
+  "On mains",
+  "Self-test passed",
+  "0x0002",
+  "No restart is needed",
+  "",
+]
+
+test "no other line hides a restart in the subject or an Event line" (picks: List<u8>, place: u8) {
+  // The first line is the subject, and the rest are Event lines.
+  var lines = picks.map(pick => statements[Int(pick) % statements.size])
+  lines.insert(Int(place) % (lines.size + 1), each("Controller restarted", "System: Coldstart"))
+  body = lines[1..].map(line => "Event: {line}\n").join("")
+  expect read(usual, lines[0], body).event == :restart
+}
+
 test "a string is named by its line, or else in passing" {
   expect read(usual, "String 1 on battery", "Battery string: 2").source.string == "2"
   expect read(usual, "String b on battery", "String B carries the load.").source.string == "B"

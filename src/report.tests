@@ -8,11 +8,12 @@ fn report_of(mailbox: [u8]) -> Text {
   text_of(archive)
 }
 
-table Kind    | subject: Str {
+table Kind    | words: Str {
   test_passed | "Self-test passed"
   battery     | "On battery"
   mains       | "On mains"
   restart     | "Restarted"
+  no_event    | "0x0002"
 }
 
 table Word    | text: Str {
@@ -46,7 +47,19 @@ type Name = a | b | missing | filler(Filler)
 
 // There are few strings and few times, so that notices often meet and tie.
 type Second = Int where 0 <= it <= 9
-data Sent { kind: Kind, name: Name, ups: Filler?, has_long_labels: Bool, second: Second }
+
+data Sent {
+  subject: Kind,
+  event_line: Kind?,
+  name: Name,
+  ups: Filler?,
+  has_long_labels: Bool,
+  second: Second,
+}
+
+fn Sent.kind(self) -> Kind {
+  if @subject == :restart { :restart } else { @event_line else @subject }
+}
 
 const unnamed = "no string named"
 
@@ -69,6 +82,7 @@ fn Sent.body(self) -> Text {
     :missing => {}
   }
 
+  if @event_line is some(event) { body.add("Event: {event.words}\n") }
   body
 }
 
@@ -76,20 +90,20 @@ fn mailbox_of(mails: [Sent]) -> Text {
   mails
     .map(sent => {
       "From u@x Fri Mar  1 12:00:00 2024\nFrom: u@x\nDate: 1 Mar 2024 10:00:0{sent.second} +0000\n"
-        + "Subject: {sent.kind.subject}\n\n{sent.body()}\n"
+        + "Subject: {sent.subject.words}\n\n{sent.body()}\n"
     })
     .join("")
 }
 
 fn Sent.restarts(self, string: Str) -> Bool {
-  @kind == :restart and (@string() == string or @string() == unnamed or string == unnamed)
+  @kind() == :restart and (@string() == string or @string() == unnamed or string == unnamed)
 }
 
 // The model tries every two mails against every third. It shares no code with the program.
 fn is_outage(mails: [Sent], start: Size, end: Size) -> Bool {
   first = mails[start]
   last = mails[end]
-  if first.kind != :battery or last.kind != :mains or first.string() != last.string() {
+  if first.kind() != :battery or last.kind() != :mains or first.string() != last.string() {
     return false
   }
 
@@ -97,7 +111,7 @@ fn is_outage(mails: [Sent], start: Size, end: Size) -> Bool {
 
   for index, other in mails {
     interrupts = other.restarts(first.string())
-      or (other.string() == first.string() and other.kind != :test_passed)
+      or (other.string() == first.string() and other.kind() is :battery | :mains)
     place = (other.second, index)
     if interrupts and (first.second, start) < place and place < (last.second, end) { return false }
   }
@@ -110,7 +124,7 @@ test "the report matches a simple model" (mails: List<Sent>) {
   for string in ["string A", "string B", unnamed] {
     var lines = List<Text>(), total = 0, count = 0
     for index, sent in mails {
-      if sent.string() != string or sent.kind is :restart { continue }
+      if sent.string() != string or sent.kind() is :restart | :no_event { continue }
 
       var is_paired = false
       for other, partner in mails {
@@ -125,7 +139,7 @@ test "the report matches a simple model" (mails: List<Sent>) {
       }
 
       if not is_paired {
-        lines.push("{sent.second} {sent.kind.name} (mail {index + 1})")
+        lines.push("{sent.second} {sent.kind().name} (mail {index + 1})")
       }
     }
 
