@@ -10,10 +10,13 @@
   can last zero seconds, and the mailbox's order also places a restart within its second.
 - **Which strings does a controller's restart affect?** Every string that it could be about: those
   with its sender, unless both name a UPS or both name a string, and the names differ.
+- **Does an `Event:` line that's overruled still name a string?** It does. With the subject
+  "Controller restarted" and `Event: string B on mains`, the restart affects only string B.
 
 ## Rules that must always hold
 1. An outage is counted only between an on-battery notice and a later on-mains notice for the same
-   string, with no restart of that string between them.
+   string, with no restart of that string between them. That holds whether the restart is stated in
+   the subject or in an `Event:` line, and whether its names are given, missing or filler.
 2. No notice belongs to two outages.
 3. Every on-battery or on-mains notice that isn't in an outage is reported, and is never counted.
 4. No outage has a negative duration.

@@ -37,15 +37,15 @@ pub fn read_notice(number: MailNumber, message: mbox.Message) -> Notice {
 
   parts = mail.body_parts("text/plain")
   body = Body.of(parts.map(part => text_of(part)).join("\n"))
-  headlines = [subject_of(mail.headers), body.first_line else ""]
+  subject = subject_of(mail.headers)
 
   // Controllers often wrap a header line badly, which loses nothing.
   is_damaged = flaws.any(flaw => flaw is not :stray_line) or parts.any(part => not is_intact(part))
-  event = event_of(body, headlines) catch problem {
+  event = event_of(subject, body) catch problem {
     fail if is_damaged { Problem.damaged } else { problem }
   }
 
-  sentences = body.events + headlines
+  sentences = body.events + [subject, body.first_line else ""]
   ups = Names {
     labeled: body.ups_names,
     in_passing: sentences.flat_map(line => wording.ups_names_in(line)),
@@ -127,15 +127,19 @@ fn Body.add_field(edit self, line: Str) -> Bool {
   true
 }
 
-// Event lines decide if there are any, and otherwise the first headline that states an event. The
-// rest of the body isn't searched, since footers and status dumps mention events too.
-fn event_of(body: Body, headlines: [Text]) -> Event {
-  var events = body.events.flat_map(line => wording.events_in(line))
-  if body.events.is_empty() {
-    events = headlines
-        .map(line => wording.events_in(line))
-        .first_where(found => not found.is_empty())
-      else []
+// A restart in the subject decides, since missing one could count a false outage. Otherwise Event
+// lines do if there are any, or else the subject, or else the body's first line. The rest of the
+// body isn't searched, since footers and status dumps mention events too.
+fn event_of(subject: Str, body: Body) -> Event {
+  in_subject = wording.events_in(subject)
+  if in_subject.has(:restart) { return :restart }
+
+  events = if not body.events.is_empty() {
+    body.events.flat_map(line => wording.events_in(line))
+  } else if not in_subject.is_empty() {
+    in_subject
+  } else {
+    wording.events_in(body.first_line else "")
   }
 
   if events.has(:restart) { return :restart }
