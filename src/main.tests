@@ -209,3 +209,75 @@ test "a reply or a denial isn't a restart, and other subjects yield to an Event 
       """,
   )
 }
+
+test "a restart of no known string is listed" with scenarios {
+  expect_report(
+    [
+      alert("10:00", "On battery", "String: A"),
+      alert("10:30", "Controller restarted", "String: A (rack 4)"),
+      alert("11:00", "On mains", "String: A"),
+    ],
+    """
+      ups1@example.com, string A
+        Self-tests: none
+        Outages:
+          2024-03-12 10:00:00 to 2024-03-12 11:00:00  1:00:00  (mails 1 and 3)
+        Unpaired notices: none
+        Total on battery: 1:00:00 in 1 outage
+
+      Mails not used
+        mail 2  a restart of no known string: "Controller restarted"
+
+      Read 3 mails, with 2 notices for 1 string. Times are UTC, and durations are h:mm:ss.
+      """,
+  )
+}
+
+test "such restarts are listed in mail order, and their copies as copies" with scenarios {
+  expect_report(
+    [
+      alert("05:00", "Controller restarted", "The controller has started up."),
+      alert(
+        "05:30",
+        "Controller restarted",
+        "The controller has started up.",
+        "From: ups2@example.com\nMessage-ID: <7@ups2>",
+      ),
+      alert("05:45", "Fan filter due", "Replace the fan filter."),
+      alert(
+        "05:30",
+        "Controller restarted",
+        "The controller has started up.",
+        "From: ups2@example.com\nMessage-ID: <7@ups2>",
+      ),
+      alert("06:00", "Self-test passed", "String: B"),
+      alert("10:00", "On battery", "String: A"),
+      alert("10:10", "Controller restarted", "String: B"),
+      alert("10:20", "Controller restarted", "String: C"),
+      alert("11:00", "On mains", "String: A"),
+    ],
+    """
+      ups1@example.com, string A
+        Self-tests: none
+        Outages:
+          2024-03-12 10:00:00 to 2024-03-12 11:00:00  1:00:00  (mails 6 and 9)
+        Unpaired notices: none
+        Total on battery: 1:00:00 in 1 outage
+
+      ups1@example.com, string B
+        Self-tests:
+          2024-03-12 06:00:00  passed  (mail 5)
+        Outages: none
+        Unpaired notices: none
+        Total on battery: 0:00:00 in 0 outages
+
+      Mails not used
+        mail 2  a restart of no known string: "Controller restarted"
+        mail 3  not a notice: "Fan filter due"
+        mail 4  a copy of an earlier notice: "Controller restarted"
+        mail 8  a restart of no known string: "Controller restarted"
+
+      Read 9 mails, with 5 notices for 2 strings. Times are UTC, and durations are h:mm:ss.
+      """,
+  )
+}
