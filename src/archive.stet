@@ -17,6 +17,10 @@ pub type Archive {
 }
   // Every mail is accounted for.
   claim @mail_count == @notices.size + @unused.size
+  claim every number: Int {
+    @notices.count(notice => notice.mail == number) + @unused.count(each => each.mail == number)
+      == if 1 <= number <= @mail_count { 1 } else { 0 }
+  }
 
 pub fn Archive.new() -> Archive { Archive {} }
 

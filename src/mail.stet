@@ -32,6 +32,8 @@ type Body {
 type Names { labeled: List<Text>, in_passing: List<Text> }
 
 pub fn read_notice(number: MailNumber, message: mbox.Message) -> Notice {
+  claim if succeeds { result.mail == number }
+
   (mail, flaws) = mime.parse(message.bytes, mime.Limits {})
   if is_secondhand(mail.headers) { fail Problem.secondhand }
 

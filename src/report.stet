@@ -1,21 +1,41 @@
 // Writes the ledger as text.
 import printf
 import time
-import ./archive { Archive }
+import ./archive { Archive, Unused }
 import ./history { History, Outage, Unpaired }
-import ./ledger
+import ./ledger { Entry }
 import ./notice { Notice, Source, TestResult, Time }
 
-pub fn text_of(archive: Archive) -> Text {
+// What the report shows. Both lists are in the order in which they're printed.
+data Contents { entries: List<Entry>, unused: List<Unused> }
+
+fn contents_of(archive: Archive) -> Contents {
+  // Every mail is either in some string's history or listed once as unused, and never both.
+  claim every mail in 1..=archive.mail_count {
+    result.unused.count(each => each.mail == mail)
+      == if is_in_a_history(mail, result.entries) { 0 } else { 1 }
+  }
+
   entries = ledger.build(archive.notices).sorted_by(entry => sort_key(entry.source))
+  Contents { entries, unused: archive.unused }
+}
+
+spec fn is_in_a_history(mail: Int, entries: [Entry]) -> Bool {
+  any entry in entries {
+    any notice in entry.history.notices { notice.mail == mail }
+  }
+}
+
+pub fn text_of(archive: Archive) -> Text {
+  Contents { entries, unused } = contents_of(archive)
   var text = ""
   for entry in entries {
     text.add("{title(entry.source)}\n{history_text(entry.history)}\n")
   }
 
-  if not archive.unused.is_empty() {
+  if not unused.is_empty() {
     text.add("Mails not used\n")
-    for each in archive.unused {
+    for each in unused {
       text.add("  mail {each.mail}  {each.problem.message}: {quoted(each.subject)}\n")
     }
 

@@ -153,6 +153,28 @@ test "the report matches a simple model" (mails: List<Sent>) {
   }
 }
 
+test "the report ends with the mails that are in no string's history" (mails: List<Sent>) {
+  strings = Set.of(
+    mails.filter(sent => sent.kind() is not :restart | :no_event).map(sent => sent.string())
+  ).keys()
+  var lines = List<Text>()
+  for index, sent in mails {
+    reason = match sent.kind() {
+      :no_event => "not a notice"
+      :restart if not strings.any(string => sent.restarts(string)) => "a restart of no known string"
+      else => continue
+    }
+
+    lines.push("  mail {index + 1}  {reason}: \"{sent.subject.words}\"\n")
+  }
+
+  report = report_of(mailbox_of(mails))
+  (rest, some(last_line)) = report.cut_text("Read ") else panic("the report has no last line")
+  expect rest.cut_text("Mails not used\n").1
+    == if lines.is_empty() { none } else { "{lines.join("")}\n" }
+  expect last_line.contains("with {(mails.size - lines.size).with_noun("notice", "notices")} for")
+}
+
 // Cuts one of the report's dated lines down to the form that the model writes.
 fn gist(line: Str) -> Text? {
   columns = (try line.strip_prefix("    2024-03-01 10:00:0")).split_text("  ").list()
