@@ -22,6 +22,8 @@
 4. No outage has a negative duration.
 5. A string's total time on battery is exactly the sum of its counted outages.
 6. No real outage or self-test is dropped, and a mail that can't be used is listed with the reason.
+7. Every mail either belongs to the history of at least one string in the report, or is listed once
+   under "Mails not used", and never both.
 
 ## Other rules
 - A self-test between an on-battery notice and an on-mains notice doesn't end the outage.

@@ -18,8 +18,10 @@ That prints [example/alerts.txt](example/alerts.txt), which begins:
       Total on battery: 0:17:30 in 1 outage
 
 Mails are numbered by their place in the mailbox. One that gives no notice is listed at the end,
-under "Mails not used", with the reason. **Read that list the first time:** a restart in a wording
-that isn't known ends up there, and doesn't break an outage.
+under "Mails not used", with the reason. So is a restart that affects none of the report's strings,
+as "a restart of no known string". That isn't counted as a notice, and doesn't change the exit code.
+**Read that list:** a restart ends up there, and doesn't break an outage, if its wording isn't known
+or it writes its string's name differently, as in `A (rack 4)` for `A`.
 
 The exit code is 0 for a full report, 1 if the report lacks notices that were damaged or unclear,
 2 if the command line or the mailbox can't be read, and 3 if the report can't be written.
@@ -74,6 +76,10 @@ These are proved for any list of notices:
   history always make an outage.
 - Each string with a self-test or a transfer has exactly one history, which has all of its notices.
 
-Turning mails into notices is only tested: their wording, names and dates, and spotting copies. So
-are keeping another string's restart out of a history, the reason given for an unpaired notice, and
-the printing of the report, which is compared with a simple model on generated mailboxes.
+It's also proved that every mail is either in some string's history or once in the list of mails not
+used, and never both.
+
+Turning mails into notices is only tested: their wording, names and dates, and spotting filler,
+restarts and copies. So are keeping another string's restart out of a history, the reasons given for
+unpaired notices and unused mails, the order of those mails, and the printing of the report, which is
+compared with a simple model on generated mailboxes.

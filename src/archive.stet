@@ -14,6 +14,8 @@ pub type Archive {
   pub readonly notices: List<Notice> = [],
   pub readonly unused: List<Unused> = [],
   seen: Set<Fingerprint> = Set(),
+  // Whether a restart affects any string isn't known until the whole mailbox has been read.
+  restart_subjects: Map<MailNumber, Text> = Map(),
 }
   // Every mail is accounted for.
   claim @mail_count == @notices.size + @unused.size
@@ -30,6 +32,7 @@ pub fn Archive.add(edit self, message: mbox.Message) {
   {
     notice = mail.read_notice(number, message)
     refuse_copy(edit @seen, notice, headers)
+    if notice.event is :restart { @restart_subjects[number] = mail.subject_of(headers) }
     @notices.push(notice)
   } catch problem {
     @unused.push(Unused { mail: number, subject: mail.subject_of(headers), problem })
@@ -49,6 +52,12 @@ fn refuse_copy(edit seen: Set<Fingerprint>, notice: Notice, headers: mime.Header
   }
 
   if not seen.add(fingerprint) { fail mail.Problem.duplicate }
+}
+
+// How the restart in this mail is listed, if it affects no string.
+pub fn Archive.unused_restart(self, number: MailNumber) -> Unused {
+  subject = @restart_subjects.get(number) else panic("every restart's subject is kept")
+  Unused { mail: number, subject, problem: :no_known_string }
 }
 
 pub fn Archive.has_faults(self) -> Bool { @unused.any(each => each.problem.is_fault) }

@@ -22,6 +22,11 @@ pub fn build(notices: [Notice]) -> List<Entry> {
     is_permutation(entry.history.notices, belonging_to(entry.source, notices))
   }
 
+  // Only a restart can be in no history.
+  claim every notice in notices {
+    notice.event is :restart or any entry in result { entry.history.notices.has(notice) }
+  }
+
   restarts = notices.filter(notice => notice.event is :restart)
   var entries = List<Entry>()
   for source, own in group_by_string(notices) {

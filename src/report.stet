@@ -4,7 +4,7 @@ import time
 import ./archive { Archive, Unused }
 import ./history { History, Outage, Unpaired }
 import ./ledger { Entry }
-import ./notice { Notice, Source, TestResult, Time }
+import ./notice { MailNumber, Notice, Source, TestResult, Time }
 
 // What the report shows. Both lists are in the order in which they're printed.
 data Contents { entries: List<Entry>, unused: List<Unused> }
@@ -17,7 +17,78 @@ fn contents_of(archive: Archive) -> Contents {
   }
 
   entries = ledger.build(archive.notices).sorted_by(entry => sort_key(entry.source))
-  Contents { entries, unused: archive.unused }
+  Contents { entries, unused: unused_mails(archive, entries) }
+}
+
+// Returns the mails that gave no notice, and the restarts that affect none of the entries.
+fn unused_mails(archive: Archive, entries: [Entry]) -> List<Unused> {
+  proved require every entry in entries {
+    every notice in entry.history.notices { archive.notices.has(notice) }
+  }
+
+  proved require every notice in archive.notices {
+    notice.event is :restart or any entry in entries { entry.history.notices.has(notice) }
+  }
+
+  claim every mail in 1..=archive.mail_count {
+    result.count(each => each.mail == mail) == if is_in_a_history(mail, entries) { 0 } else { 1 }
+  }
+
+  affecting = restarts_in(entries)
+  prove every a in archive.notices {
+    every b in archive.notices {
+      if a.mail == b.mail { a == b }
+    }
+  }
+
+  prove every notice in archive.notices {
+    (notice.event is :restart and not affecting.has(notice.mail))
+      == not is_in_a_history(notice.mail, entries)
+  }
+
+  var unused = archive.unused
+  for done, notice in archive.notices {
+    invariant every mail: Int {
+      unused.count(each => each.mail == mail)
+        == archive.unused.count(each => each.mail == mail)
+          + if is_in_a_history(mail, entries) {
+            0
+          } else {
+            archive.notices[..done].count(each => each.mail == mail)
+          }
+    }
+
+    if notice.event is :restart and not affecting.has(notice.mail) {
+      unused.push(archive.unused_restart(notice.mail))
+    }
+  }
+
+  prove every mail in 1..=archive.mail_count {
+    if is_in_a_history(mail, entries) { archive.notices.count(each => each.mail == mail) > 0 }
+  }
+
+  prove every mail in 1..=archive.mail_count {
+    unused.count(each => each.mail == mail) == if is_in_a_history(mail, entries) { 0 } else { 1 }
+  }
+
+  unused.sorted_by(each => each.mail)
+}
+
+fn restarts_in(entries: [Entry]) -> Set<MailNumber> {
+  claim every mail: MailNumber {
+    result.has(mail) == any entry in entries {
+      any notice in entry.history.notices { notice.event is :restart and notice.mail == mail }
+    }
+  }
+
+  var mails = Set<MailNumber>()
+  for entry in entries {
+    for notice in entry.history.notices {
+      if notice.event is :restart { mails.add(notice.mail) }
+    }
+  }
+
+  mails
 }
 
 spec fn is_in_a_history(mail: Int, entries: [Entry]) -> Bool {
@@ -43,7 +114,7 @@ pub fn text_of(archive: Archive) -> Text {
   }
 
   mails = archive.mail_count.with_noun("mail", "mails")
-  notices = archive.notices.size.with_noun("notice", "notices")
+  notices = (archive.mail_count - unused.size).with_noun("notice", "notices")
   strings = entries.size.with_noun("string", "strings")
   text + "Read {mails}, with {notices} for {strings}. Times are UTC, and durations are h:mm:ss.\n"
 }
