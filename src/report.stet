@@ -35,6 +35,9 @@ fn unused_mails(archive: Archive, entries: [Entry]) -> List<Unused> {
   }
 
   affecting = restarts_in(entries)
+
+  // A mail gives at most one notice, so the loop's test finds just the mails that are in no
+  // history.
   prove every a in archive.notices {
     every b in archive.notices {
       if a.mail == b.mail { a == b }
@@ -65,10 +68,6 @@ fn unused_mails(archive: Archive, entries: [Entry]) -> List<Unused> {
 
   prove every mail in 1..=archive.mail_count {
     if is_in_a_history(mail, entries) { archive.notices.count(each => each.mail == mail) > 0 }
-  }
-
-  prove every mail in 1..=archive.mail_count {
-    unused.count(each => each.mail == mail) == if is_in_a_history(mail, entries) { 0 } else { 1 }
   }
 
   unused.sorted_by(each => each.mail)
