@@ -6,7 +6,8 @@ pub data Entry { source: Source, history: History }
 
 // Returns an entry for each string that has a self-test or a transfer.
 pub fn build(notices: [Notice]) -> List<Entry> {
-  // Every such string has exactly one entry.
+  // Every such string has exactly one entry, and there are no others.
+  claim every entry in result { own_notices(entry.source, notices).size > 0 }
   claim every notice in notices {
     if notice.event is not :restart {
       any entry in result { entry.source == notice.source }
@@ -30,6 +31,7 @@ pub fn build(notices: [Notice]) -> List<Entry> {
   restarts = notices.filter(notice => notice.event is :restart)
   var entries = List<Entry>()
   for source, own in group_by_string(notices) {
+    proof may_be_finds_the_restarts(source, notices)
     history = History.of(own + restarts.filter(restart => restart.source.may_be(source)))
     entries.push(Entry { source, history })
   }
@@ -38,9 +40,33 @@ pub fn build(notices: [Notice]) -> List<Entry> {
 }
 
 spec fn belonging_to(source: Source, notices: [Notice]) -> [Notice] {
-  own_notices(source, notices) + notices
-    .filter(notice => notice.event is :restart)
-    .filter(restart => restart.source.may_be(source))
+  own_notices(source, notices) + notices.filter(notice => is_restart_of(source, notice))
+}
+
+// A restart is the string's unless something tells them apart. This mustn't call `may_be`, which is
+// the code that it checks.
+spec fn is_restart_of(string: Source, notice: Notice) -> Bool {
+  notice.event is :restart
+    and notice.source.sender == string.sender
+    and not are_different_names(notice.source.ups, string.ups)
+    and not are_different_names(notice.source.string, string.string)
+}
+
+spec fn are_different_names(first: Text?, second: Text?) -> Bool {
+  first is some(one) and second is some(other) and one != other
+}
+
+proof fn may_be_finds_the_restarts(source: Source, notices: [Notice]) {
+  claim identical(
+    notices
+      .filter(notice => notice.event is :restart)
+      .filter(restart => restart.source.may_be(source)),
+    notices.filter(notice => is_restart_of(source, notice)),
+  )
+
+  if notices.size > 0 {
+    may_be_finds_the_restarts(source, notices[..notices.size - 1])
+  }
 }
 
 spec fn own_notices(source: Source, notices: [Notice]) -> [Notice] {
@@ -48,12 +74,15 @@ spec fn own_notices(source: Source, notices: [Notice]) -> [Notice] {
 }
 
 fn group_by_string(notices: [Notice]) -> Map<Source, List<Notice>> {
-  claim every source, own in result { own == own_notices(source, notices) }
+  claim every source, own in result { own == own_notices(source, notices) and own.size > 0 }
   claim every notice in notices { notice.event is :restart or result.has(notice.source) }
 
   var groups = Map<Source, List<Notice>>()
   for done, notice in notices {
-    invariant every source, own in groups { own == own_notices(source, notices[..done]) }
+    invariant every source, own in groups {
+      own == own_notices(source, notices[..done]) and own.size > 0
+    }
+
     invariant every seen in notices[..done] { seen.event is :restart or groups.has(seen.source) }
 
     if notice.event is not :restart { groups.get_or_insert(notice.source, []).push(notice) }
@@ -81,13 +110,6 @@ spec fn is_real(start: Notice, end: Notice, notices: [Notice]) -> Bool {
     and every other in notices {
       not (is_restart_of(start.source, other) and is_before(start, other) and is_before(other, end))
     }
-}
-
-spec fn is_restart_of(string: Source, notice: Notice) -> Bool {
-  notice.event is :restart
-    and notice.source.sender == string.sender
-    and (notice.source.ups is none or notice.source.ups == string.ups)
-    and (notice.source.string is none or notice.source.string == string.string)
 }
 
 spec fn is_before(first: Notice, second: Notice) -> Bool {
