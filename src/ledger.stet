@@ -23,9 +23,11 @@ pub fn build(notices: [Notice]) -> List<Entry> {
     is_permutation(entry.history.notices, belonging_to(entry.source, notices))
   }
 
-  // Only a restart can be in no history.
+  // A self-test or a transfer is in its own string's history.
   claim every notice in notices {
-    notice.event is :restart or any entry in result { entry.history.notices.has(notice) }
+    notice.event is :restart or any entry in result {
+      entry.source == notice.source and entry.history.notices.has(notice)
+    }
   }
 
   restarts = notices.filter(notice => notice.event is :restart)

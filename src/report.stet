@@ -10,11 +10,23 @@ import ./notice { MailNumber, Notice, Source, TestResult, Time }
 data Contents { entries: List<Entry>, unused: List<Unused> }
 
 fn contents_of(archive: Archive) -> Contents {
+  // The entries are the ledger's, so all that's proved of those holds of the report.
+  claim is_permutation(result.entries, ledger.build(archive.notices))
+
+  // No self-test or transfer is left out of its string's history.
+  claim every notice in archive.notices {
+    notice.event is :restart or any entry in result.entries {
+      entry.source == notice.source and entry.history.notices.has(notice)
+    }
+  }
+
   // Every mail is either in some string's history or listed once as unused, and never both.
   claim every mail in 1..=archive.mail_count {
     result.unused.count(each => each.mail == mail)
       == if is_in_a_history(mail, result.entries) { 0 } else { 1 }
   }
+
+  claim lists_in_order_with_reasons(result.unused, archive)
 
   entries = ledger.build(archive.notices).sorted_by(entry => sort_key(entry.source))
   Contents { entries, unused: unused_mails(archive, entries) }
@@ -33,6 +45,8 @@ fn unused_mails(archive: Archive, entries: [Entry]) -> List<Unused> {
   claim every mail in 1..=archive.mail_count {
     result.count(each => each.mail == mail) == if is_in_a_history(mail, entries) { 0 } else { 1 }
   }
+
+  claim lists_in_order_with_reasons(result, archive)
 
   affecting = restarts_in(entries)
 
@@ -88,6 +102,19 @@ fn restarts_in(entries: [Entry]) -> Set<MailNumber> {
   }
 
   mails
+}
+
+// A mail that gave no notice keeps its reason. Any other that's listed is a restart, and says so.
+spec fn lists_in_order_with_reasons(unused: [Unused], archive: Archive) -> Bool {
+  (every later in 1..unused.size { unused[later - 1].mail <= unused[later].mail })
+    and every each in unused {
+      archive.unused.has(each) or is_listed_restart(each, archive.notices)
+    }
+}
+
+spec fn is_listed_restart(listed: Unused, notices: [Notice]) -> Bool {
+  listed.problem is :no_known_string
+    and any notice in notices { notice.mail == listed.mail and notice.event is :restart }
 }
 
 spec fn is_in_a_history(mail: Int, entries: [Entry]) -> Bool {
