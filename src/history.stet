@@ -35,6 +35,9 @@ pub type History {
     mentions(@outages, @unpaired, position) == if is_transfer(notice) { 1 } else { 0 }
   }
 
+  // The reason that's given for an unpaired notice is true.
+  claim every each in @unpaired { is_explained(@notices, each) }
+
   // No real outage is left out.
   claim every end in 0..@notices.size {
     every start in 0..end {
@@ -66,6 +69,22 @@ spec fn is_waiting(notices: [Notice], start: Int, now: Int) -> Bool {
   0 <= start < now <= notices.size
     and notices[start].event is :on_battery
     and every between in start + 1..now { notices[between].event is :self_test(_) }
+}
+
+spec fn is_explained(notices: [Notice], unpaired: Unpaired) -> Bool {
+  position = unpaired.position
+  match unpaired.reason {
+    :restarted(next) => next < notices.size
+      and is_waiting(notices, position, next)
+      and notices[next].event is :restart
+    :on_battery_again(next) => next < notices.size
+      and is_waiting(notices, position, next)
+      and notices[next].event is :on_battery
+    :never_returned => is_waiting(notices, position, notices.size)
+    :no_start => position < notices.size
+      and notices[position].event is :on_mains
+      and every start in 0..position { not is_waiting(notices, start, position) }
+  }
 }
 
 spec fn are_apart(outages: [Outage]) -> Bool {
@@ -101,6 +120,7 @@ pub fn History.of(take unsorted: List<Notice>) -> History {
         and outage.seconds >= 0
     }
 
+    invariant every each in unpaired { is_explained(notices, each) }
     invariant total_seconds == outages.sum(outage => outage.seconds)
     invariant if position == 0 {
       total_seconds == 0
