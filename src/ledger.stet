@@ -102,6 +102,60 @@ pub proof fn counts_only_real_outages(notices: [Notice]) {
   }
 }
 
+// The opposite harm: neither another string's notices nor the mailbox's order can lose an outage.
+pub proof fn counts_every_real_outage(notices: [Notice], start: Notice, end: Notice) {
+  require notices.has(start), start.event is :on_battery
+  require notices.has(end), end.event is :on_mains
+  require start.source == end.source, is_before(start, end)
+  require every other in notices {
+    if interrupts(start.source, other) {
+      other == start or other == end or is_before(other, start) or is_before(end, other)
+    }
+  }
+
+  claim any entry in build(notices) {
+    entry.source == start.source and counts(entry.history, start, end)
+  }
+
+  prove every entry in build(notices) {
+    if entry.source == start.source { counts(entry.history, start, end) }
+  } by {
+    pairs_neighbors(entry.history, start, end)
+  }
+}
+
+proof fn pairs_neighbors(history: History, start: Notice, end: Notice) {
+  require history.notices.has(start), start.event is :on_battery
+  require history.notices.has(end), end.event is :on_mains
+  require is_before(start, end)
+  require every other in history.notices {
+    other.event is :self_test(_)
+      or other == start
+      or other == end
+      or is_before(other, start)
+      or is_before(end, other)
+  }
+
+  claim counts(history, start, end)
+
+  if history.notices.find_last_where(notice => notice == start) is some(first)
+      and history.notices.find(end) is some(last) {
+    prove first < last
+    prove every between in first + 1..last { history.notices[between].event is :self_test(_) }
+  }
+}
+
+spec fn interrupts(string: Source, notice: Notice) -> Bool {
+  is_restart_of(string, notice)
+    or (notice.source == string and notice.event is :on_battery | :on_mains)
+}
+
+spec fn counts(history: History, start: Notice, end: Notice) -> Bool {
+  any outage in history.outages {
+    history.notices[outage.start] == start and history.notices[outage.end] == end
+  }
+}
+
 spec fn is_real(start: Notice, end: Notice, notices: [Notice]) -> Bool {
   notices.has(start)
     and start.event is :on_battery
