@@ -24,9 +24,33 @@ pub type Archive {
       == if 1 <= number <= @mail_count { 1 } else { 0 }
   }
 
+  claim every fingerprint in @seen {
+    any notice in @notices {
+      says(notice, fingerprint.at, fingerprint.source, fingerprint.event)
+    }
+  }
+
+spec fn says(notice: Notice, at: Time, source: Source, event: Event) -> Bool {
+  notice.at == at and notice.source == source and notice.event == event
+}
+
 pub fn Archive.new() -> Archive { Archive {} }
 
 pub fn Archive.add(edit self, message: mbox.Message) {
+  claim @mail_count == old @mail_count + 1
+
+  // What earlier mails gave is left alone.
+  claim @notices.starts_with(old @notices) and @unused.starts_with(old @unused)
+
+  // A notice is kept just as it was read, unless an earlier one says the same and it's a copy.
+  claim if mail.read_notice(@mail_count, message) returns notice {
+    @notices == old @notices + [notice]
+      or (@unused.last()?.problem == :duplicate
+        and any earlier in old @notices { says(earlier, notice.at, notice.source, notice.event) })
+  } else {
+    @notices == old @notices
+  }
+
   number = @mail_count + 1
   headers = mime.Headers.parse(message.bytes)
   {
