@@ -1,192 +1,324 @@
-// Checks the whole path from a mailbox's bytes to the report.
+// Checks the whole path from a mailbox's bytes to the report, against a slow model that shares no
+// code with the program.
 import tasks
+import time
 import extra/mbox
+import ./samples { Filler, Zone }
 
-fn report_of(mailbox: [u8]) -> Text {
+fn archive_of(mailbox: [u8]) -> Archive {
   var archive = Archive.new()
   for message in mbox.parse(mailbox) { archive.add(message) }
-  text_of(archive)
+  archive
 }
+
+fn report_of(mailbox: [u8]) -> Text { text_of(archive_of(mailbox)) }
 
 table Kind    | words: Str {
   test_passed | "Self-test passed"
+  test_failed | "Self-test failed"
   battery     | "On battery"
   mains       | "On mains"
   restart     | "Restarted"
   no_event    | "0x0002"
 }
 
-table Word    | text: Str {
-  n_a         | "n/a"
-  no_name     | "none"
-  unknown     | "unknown"
-  everything  | "all"
-  all_strings | "all strings"
-}
+// Each of these is in the report's order, where "" is no name.
+const senders: List<Text> = ["a@x", "b@x"]
+const ups_names: List<Text> = ["", "EAST", "WEST"]
+const string_names: List<Text> = ["", "2", "A", "10"]
 
-const marks: List<Text> = ["-", "?", "*", ".", ",", ":", "/", "&", "_", " ", "—", "…", "¿", "∅"]
+data Origin { sender: Text, ups: Text, string: Text }
 
-// A value that names nothing. Each bit of `capitals` gives the case of one letter.
-type Filler = word(Word, capitals: u16) | punctuation(List<u8>)
+type Flaw = reply | no_date | two_strings
 
-fn Filler.text(self) -> Text {
-  match self {
-    :word(word, capitals) => {
-      var text = ""
-      for at, byte in word.text.bytes {
-        text.push_char(Char(if ((capitals >> at) & 1) == 1 { byte.upper_ascii() } else { byte }))
-      }
-
-      text
-    }
-    :punctuation(picks) => picks.map(pick => marks[Int(pick) % marks.size]).join("")
-  }
-}
-
-type Name = a | b | missing | filler(Filler)
-
-// There are few strings and few times, so that notices often meet and tie.
-type Second = Int where 0 <= it <= 9
-
+// One mail, as its sender meant it.
 data Sent {
+  origin: Origin,
+  at: Int,
   subject: Kind,
   event_line: Kind?,
-  name: Name,
-  ups: Filler?,
+  message_id: Bool?,  // There are just two, so that different notices often share one.
+  flaw: Flaw?,
+  style: Style,
+}
+
+// How a mail is written, which mustn't change the report.
+data Style {
+  zone: Zone,
+  ups_filler: Filler?,
+  string_filler: Filler?,
   has_long_labels: Bool,
-  second: Second,
+  has_other_case: Bool,
 }
 
-fn Sent.kind(self) -> Kind {
-  if @subject == :restart { :restart } else { @event_line else @subject }
+// The time in each "From " line, which only a restart with no date may use.
+const delivered_at = 1_709_294_400
+
+fn Sent.text(self) -> Text {
+  Origin { sender, ups, string } = @origin
+  from = if @style.has_other_case { "UPS <{sender.upper_ascii()}>" } else { sender }
+  var text = "From mailer@x Fri Mar  1 12:00:00 2024\nFrom: {from}\nSubject: {@subject_line()}\n"
+  if @flaw != :no_date { text.add("Date: {samples.date_header(@at, @style.zone)}\n") }
+  if @message_id is some(id) { text.add("Message-ID: <{id}@x>\n") }
+
+  labels = if @style.has_long_labels { ("Device", "Battery string") } else { ("UPS", "String") }
+  text.add("\n{@style.name_line(labels.0, ups, @style.ups_filler)}")
+  text.add(@style.name_line(labels.1, string, @style.string_filler))
+  if @flaw == :two_strings { text.add("String: Y\nString: Z\n") }
+  if @event_line is some(event) { text.add("Event: {event.words}\n") }
+  text + "\n"
 }
 
-const unnamed = "no string named"
+fn Sent.subject_line(self) -> Text {
+  if @flaw == :reply { "Re: {@subject.words}" } else { @subject.words }
+}
 
-// What the report should call the mail's string.
-fn Sent.string(self) -> Str {
-  match @name {
-    :a => "string A"
-    :b => "string B"
-    :missing | :filler(_) => unnamed
+fn Style.name_line(self, label: Str, name: Str, filler: Filler?) -> Text {
+  if name != "" {
+    return "{label}: {if @has_other_case { name.lower_ascii() } else { name }}\n"
+  }
+
+  filler.map(value => "{label}: {value.text()}\n") else ""
+}
+
+// What a mail tells the model.
+data Fact { mail: Int, origin: Origin, at: Int, kind: Kind }
+
+fn Sent.fact(self, number: Int) -> Fact {
+  Fact {
+    mail: number,
+    origin: Origin { ..@origin, string: if @flaw == :two_strings { "" } else { @origin.string } },
+    at: if @flaw == :no_date { delivered_at } else { @at },
+    kind: if @subject == :restart { :restart } else { @event_line else @subject },
   }
 }
 
-fn Sent.body(self) -> Text {
-  (ups, string) = if @has_long_labels { ("Device", "Battery string") } else { ("UPS", "String") }
-  var body = if @ups is some(filler) { "{ups}: {filler.text()}\n" } else { "" }
-  match @name {
-    :a => body.add("{string}: A\n")
-    :b => body.add("{string}: B\n")
-    :filler(filler) => body.add("{string}: {filler.text()}\n")
-    :missing => {}
-  }
-
-  if @event_line is some(event) { body.add("Event: {event.words}\n") }
-  body
+table Refusal | words: Str                          | is_fault: Bool {
+  reply       | "a reply, a forward or a bounce"    | false
+  no_event    | "not a notice"                      | false
+  no_date     | "has no readable date and time"     | true
+  two_strings | "names more than one UPS or string" | true
+  repeated    | "a copy of an earlier notice"       | false
+  no_string   | "a restart of no known string"      | false
 }
 
-fn mailbox_of(mails: [Sent]) -> Text {
-  mails
-    .map(sent => {
-      "From u@x Fri Mar  1 12:00:00 2024\nFrom: u@x\nDate: 1 Mar 2024 10:00:0{sent.second} +0000\n"
-        + "Subject: {sent.subject.words}\n\n{sent.body()}\n"
-    })
-    .join("")
-}
+// `facts` has the notices that were read and aren't copies. `refusals` is by mail number.
+data Model { mails: List<Sent>, facts: List<Fact> = [], refusals: Map<Int, Refusal> = Map() }
 
-fn Sent.restarts(self, string: Str) -> Bool {
-  @kind() == :restart and (@string() == string or @string() == unnamed or string == unnamed)
-}
-
-// The model tries every two mails against every third. It shares no code with the program.
-fn is_outage(mails: [Sent], start: Size, end: Size) -> Bool {
-  first = mails[start]
-  last = mails[end]
-  if first.kind() != :battery or last.kind() != :mains or first.string() != last.string() {
-    return false
-  }
-
-  if (first.second, start) > (last.second, end) { return false }
-
-  for index, other in mails {
-    interrupts = other.restarts(first.string())
-      or (other.string() == first.string() and other.kind() is :battery | :mains)
-    place = (other.second, index)
-    if interrupts and (first.second, start) < place and place < (last.second, end) { return false }
-  }
-
-  true
-}
-
-test "the report matches a simple model" (mails: List<Sent>) {
-  report = report_of(mailbox_of(mails))
-  for string in ["string A", "string B", unnamed] {
-    var lines = List<Text>(), total = 0, count = 0
-    for index, sent in mails {
-      if sent.string() != string or sent.kind() is :restart | :no_event { continue }
-
-      var is_paired = false
-      for other, partner in mails {
-        if is_outage(mails, other, index) { is_paired = true }
-        if is_outage(mails, index, other) {
-          is_paired = true
-          seconds = partner.second - sent.second
-          lines.push("{sent.second} 0:00:0{seconds} (mails {index + 1} and {other + 1})")
-          total += seconds
-          count += 1
-        }
-      }
-
-      if not is_paired {
-        lines.push("{sent.second} {sent.kind().name} (mail {index + 1})")
-      }
-    }
-
-    (_, from_title) = report.cut_text("u@x, {string}\n")
-    expect (from_title is none) == lines.is_empty()
-    block = (from_title else continue).cut_text("\n\n").0
-    expect block.lines().filter_map(line => gist(line)).sorted() == lines.sorted()
-    expect block.ends_with(
-      "Total on battery: 0:00:0{total} in {count.with_noun("outage", "outages")}"
-    )
-  }
-}
-
-test "the report ends with the mails that are in no string's history" (mails: List<Sent>) {
-  strings = Set.of(
-    mails.filter(sent => sent.kind() is not :restart | :no_event).map(sent => sent.string())
-  ).keys()
-  var lines = List<Text>()
+fn Model.of(mails: [Sent]) -> Model {
+  var model = Model { mails }
   for index, sent in mails {
-    reason = match sent.kind() {
-      :no_event => "not a notice"
-      :restart if not strings.any(string => sent.restarts(string)) => "a restart of no known string"
-      else => continue
+    fact = sent.fact(index + 1)
+    if model.refusal(sent, fact) is some(reason) {
+      model.refusals[fact.mail] = reason
+    } else {
+      model.facts.push(fact)
     }
-
-    lines.push("  mail {index + 1}  {reason}: \"{sent.subject.words}\"\n")
   }
 
-  report = report_of(mailbox_of(mails))
-  (rest, some(last_line)) = report.cut_text("Read ") else panic("the report has no last line")
-  expect rest.cut_text("Mails not used\n").1
-    == if lines.is_empty() { none } else { "{lines.join("")}\n" }
-  expect last_line.contains("with {(mails.size - lines.size).with_noun("notice", "notices")} for")
+  strings = model.strings()
+  for fact in model.facts {
+    if fact.kind == :restart and not strings.any(string => fact.restarts(string)) {
+      model.refusals[fact.mail] = :no_string
+    }
+  }
+
+  model
 }
 
-// Cuts one of the report's dated lines down to the form that the model writes.
-fn gist(line: Str) -> Text? {
-  columns = (try line.strip_prefix("    2024-03-01 10:00:0")).split_text("  ").list()
-  [when, what, mails] = columns else panic("a dated line has three columns")
-  kind = match what.cut(',').0 {
-    "passed" => "test_passed"
-    "on battery" => "battery"
-    "on mains" => "mains"
-    else => what
+fn Model.refusal(self, sent: Sent, fact: Fact) -> Refusal? {
+  if sent.flaw == :reply { return :reply }
+  if fact.kind == :no_event { return :no_event }
+  if fact.kind != :restart and sent.flaw == :no_date { return :no_date }
+  if fact.kind != :restart and sent.flaw == :two_strings { return :two_strings }
+
+  is_copy = sent.message_id is not none
+    and @facts.any(
+      earlier => @mails[earlier.mail - 1].message_id == sent.message_id
+        and earlier == Fact { ..fact, mail: earlier.mail }
+    )
+  if is_copy { :repeated } else { none }
+}
+
+fn Model.strings(self) -> List<Origin> {
+  all_origins()
+    .filter(origin => @facts.any(fact => fact.origin == origin and fact.kind != :restart))
+}
+
+fn all_origins() -> List<Origin> {
+  senders.flat_map(sender => ups_names.flat_map(ups => string_names.map(string => Origin {
+    sender,
+    ups,
+    string,
+  })))
+}
+
+fn Fact.restarts(self, string: Origin) -> Bool {
+  @kind == :restart
+    and @origin.sender == string.sender
+    and Set.of([@origin.ups, string.ups]).count(name => name != "") <= 1
+    and Set.of([@origin.string, string.string]).count(name => name != "") <= 1
+}
+
+fn Fact.place(self) -> (Int, Int) { (@at, @mail) }
+
+// Returns the first transfer or restart of the notice's string that comes after it.
+fn Model.next_after(self, fact: Fact) -> Fact? {
+  @facts
+    .filter(other => other.place() > fact.place())
+    .filter(
+      other => other.restarts(fact.origin)
+        or (other.origin == fact.origin and other.kind is :battery | :mains)
+    )
+    .min_by(other => other.place())
+}
+
+fn Model.history(self, string: Origin) -> Text {
+  own = @facts.filter(fact => fact.origin == string).sorted_by(fact => fact.place())
+  var tests = "", outages = "", unpaired = "", total = 0, count = 0
+  for fact in own {
+    line = "\n    {written_time(fact.at)}"
+    mail = "(mail {fact.mail})"
+    match (fact.kind, @next_after(fact)) {
+      (:test_passed, _) => tests.add("{line}  passed  {mail}")
+      (:test_failed, _) => tests.add("{line}  FAILED  {mail}")
+      (:battery, some(end)) if end.kind == :mains => {
+        outages.add("{line} to {written_time(end.at)}  {written_duration(end.at - fact.at)}")
+        outages.add("  (mails {fact.mail} and {end.mail})")
+        total += end.at - fact.at
+        count += 1
+      }
+      (:battery, some(next)) => {
+        what = if next.kind == :restart { "a restart" } else { "on battery again" }
+        unpaired.add("{line}  on battery, then {what} in mail {next.mail}  {mail}")
+      }
+      (:battery, none) => unpaired.add("{line}  on battery, with no later on-mains notice  {mail}")
+      (:mains, _) => if not own.any(
+        start => start.kind == :battery and @next_after(start) == fact
+      ) {
+        unpaired.add("{line}  on mains, with no outage open  {mail}")
+      }
+      (:restart | :no_event, _) => {}
+    }
   }
 
-  "{when[..1]} {kind} {mails}"
+  ups = if string.ups == "" { "" } else { "UPS {string.ups}, " }
+  name = if string.string == "" { "no string named" } else { "string {string.string}" }
+  "{string.sender}, {ups}{name}\n  Self-tests:{or_none(tests)}\n  Outages:{or_none(outages)}\n"
+    + "  Unpaired notices:{or_none(unpaired)}\n"
+    + "  Total on battery: {written_duration(total)} in {count.with_noun("outage", "outages")}\n\n"
+}
+
+fn or_none(lines: Str) -> Str {
+  if lines == "" { " none" } else { lines }
+}
+
+fn written_time(at: Int) -> Text {
+  "{time.date(Moment.from_seconds(at))} {samples.clock(Moment.from_seconds(at))}"
+}
+
+fn written_duration(seconds: Int) -> Text {
+  "{seconds / 3600}{samples.clock(Moment.from_seconds(seconds % 3600))[2..]}"
+}
+
+fn Model.report(self) -> Text {
+  var unused = ""
+  for index, sent in @mails {
+    reason = @refusals.get(index + 1) else continue
+    unused.add("  mail {index + 1}  {reason.words}: \"{sent.subject_line()}\"\n")
+  }
+
+  @strings().map(string => @history(string)).join("")
+    + (if unused == "" { "" } else { "Mails not used\n{unused}\n" })
+    + "Read {@mails.size.with_noun("mail", "mails")}, "
+    + "with {(@mails.size - @refusals.size).with_noun("notice", "notices")} "
+    + "for {@strings().size.with_noun("string", "strings")}. "
+    + "Times are UTC, and durations are h:mm:ss.\n"
+}
+
+fn expect_model_agrees(mails: [Sent]) {
+  model = Model.of(mails)
+  archive = archive_of(mails.map(sent => sent.text()).join(""))
+  expect text_of(archive) == model.report()
+  expect archive.has_faults() == model.refusals.any((_, reason) => reason.is_fault)
+}
+
+// The years 1901 to 9998, which a Date header can give in any zone.
+type Instant = Int where -2_177_452_800 <= it < 253_370_764_800
+
+// A mailbox has three origins and two instants, so that its notices often meet and tie.
+data Setting { origins: [u8; 3], instants: [Instant; 2] }
+
+type Second = Int where 0 <= it <= 9
+
+data Draft {
+  origin: u8,
+  is_at_second_instant: Bool,
+  second: Second,
+  subject: Kind,
+  event_line: Kind?,
+  message_id: Bool?,
+  flaw: u8,
+  style: Style,
+}
+
+type Step = send(Draft) | send_again(u8, Style)
+
+fn Setting.mails(self, steps: [Step]) -> List<Sent> {
+  origins = @origins.map(pick => samples.pick(all_origins(), pick))
+  var mails = List<Sent>()
+  for step in steps {
+    match step {
+      :send(draft) => mails.push(Sent {
+        origin: samples.pick(origins, draft.origin),
+        at: @instants[if draft.is_at_second_instant { 1 } else { 0 }] + draft.second,
+        subject: draft.subject,
+        event_line: draft.event_line,
+        message_id: draft.message_id,
+        flaw: Flaw.all.get(Int(draft.flaw) % 16 - 5),  // Most mails have none.
+        style: draft.style,
+      })
+      :send_again(pick, style) => if not mails.is_empty() {
+        mails.push(Sent { ..samples.pick(mails, pick), style })
+      }
+    }
+  }
+
+  mails
+}
+
+test "the report matches a simple model" (setting: Setting, steps: List<Step>) {
+  expect_model_agrees(setting.mails(steps))
+}
+
+test "the model agrees on a notice from any origin inside an outage of any other" {
+  style = Style {
+    zone: 0,
+    ups_filler: none,
+    string_filler: none,
+    has_long_labels: false,
+    has_other_case: false,
+  }
+
+  start = Sent {
+    origin: each(all_origins()),
+    at: 0,
+    subject: :battery,
+    event_line: none,
+    message_id: none,
+    flaw: none,
+    style,
+  }
+
+  for origin in all_origins() {
+    for subject in Kind.all {
+      expect_model_agrees([
+        start,
+        Sent { ..start, origin, at: 1, subject },
+        Sent { ..start, at: 3, subject: :mains },
+      ])
+    }
+  }
 }
 
 const example: [u8] = embed "../example/alerts.mbox"

@@ -1,0 +1,50 @@
+// The parts from which the generated tests write their mails. None of it uses the program's code.
+import time
+
+pub table Word | text: Str {
+  n_a          | "n/a"
+  no_name      | "none"
+  unknown      | "unknown"
+  everything   | "all"
+  all_strings  | "all strings"
+}
+
+const marks: List<Text> = ["-", "?", "*", ".", ",", ":", "/", "&", "_", " ", "—", "…", "¿", "∅"]
+
+// A value that names nothing. Each bit of `capitals` gives the case of one letter.
+pub type Filler = word(Word, capitals: u16) | punctuation(List<u8>)
+
+pub fn Filler.text(self) -> Text {
+  match self {
+    :word(word, capitals) => {
+      var text = ""
+      for at, byte in word.text.bytes {
+        text.push_char(Char(if ((capitals >> at) & 1) == 1 { byte.upper_ascii() } else { byte }))
+      }
+
+      text
+    }
+    :punctuation(picks) => picks.map(pick => marks[Int(pick) % marks.size]).join("")
+  }
+}
+
+// An offset from UTC in minutes, which is less than a day.
+pub type Zone = Int where -1440 < it < 1440
+
+// Writes a time as the Date header of a sender in this zone would.
+pub fn date_header(at: Int, zone: Zone) -> Text {
+  local = Moment.from_seconds(at + zone * 60)
+  date = time.date(local)
+  sign = if zone < 0 { "-" } else { "+" }
+  offset = "{sign}{(zone.abs() / 60).zero_pad(2)}{(zone.abs() % 60).zero_pad(2)}"
+  "{date.day} {time.month_names[date.month - 1][..3]} {date.year} {clock(local)} {offset}"
+}
+
+pub fn clock(moment: Moment) -> Text {
+  now = time.time_of_day(moment)
+  "{now.hour.zero_pad(2)}:{now.minute.zero_pad(2)}:{now.second.zero_pad(2)}"
+}
+
+expect date_header(1_709_251_200, -210) == "29 Feb 2024 20:30:00 -0330"
+
+pub fn pick<T: Copy>(items: [T], choice: u8) -> T { items[Int(choice) % items.size] }
