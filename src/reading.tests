@@ -1,0 +1,171 @@
+// Writes a notice in each way that README.md allows, and checks that it's read back exactly. So no
+// restart or self-test is lost, and no notice goes to another string.
+import unicode
+import extra/mbox
+import ./mail
+import ./notice { Event, Notice, Source }
+import ./samples
+
+// These come from README.md, and mustn't be taken from the program's own lists.
+const wordings: List<(Text, Event)> = [
+  ("restart", :restart),
+  ("restarted", :restart),
+  ("restarting", :restart),
+  ("reboot", :restart),
+  ("rebooted", :restart),
+  ("rebooting", :restart),
+  ("cold start", :restart),
+  ("warm start", :restart),
+  ("self test passed", :self_test(:passed)),
+  ("self test failed", :self_test(:failed)),
+  ("self test aborted", :self_test(:aborted)),
+  ("battery test passed", :self_test(:passed)),
+  ("battery test failed", :self_test(:failed)),
+  ("battery test aborted", :self_test(:aborted)),
+  ("on battery", :on_battery),
+  ("transfer to battery", :on_battery),
+  ("transferred to battery", :on_battery),
+  ("switched to battery", :on_battery),
+  ("on mains", :on_mains),
+  ("on line power", :on_mains),
+  ("on utility power", :on_mains),
+  ("no longer on battery", :on_mains),
+  ("mains restored", :on_mains),
+  ("power restored", :on_mains),
+  ("return to mains", :on_mains),
+  ("returned to mains", :on_mains),
+  ("back to mains", :on_mains),
+  ("transfer to mains", :on_mains),
+  ("transferred to mains", :on_mains),
+  ("switched to mains", :on_mains),
+]
+
+// `is_certain` says that the name can't be an ordinary word.
+table Name | written: Str | known_as: Str | is_certain: Bool {
+  letter   | "b"          | "B"           | true
+  number   | "12"         | "12"          | true
+  code     | "c3"         | "C3"          | true
+  umlaut   | "ä"          | "Ä"           | true
+  address  | "east@host"  | "EAST@HOST"   | true
+  word     | "süd"        | "SÜD"         | false
+}
+
+type Naming = missing | line(Name, has_other_label: Bool) | in_passing(Name)
+
+type Place = event_line | subject | first_line
+type Shape = names_first | names_last | names_in_brackets | prose
+type Case = lower | upper | as_written
+
+table Gap    | text: Str {
+  space      | " "
+  hyphen     | "-"
+  underscore | "_"
+  two_spaces | "  "
+}
+
+data Draft {
+  wording: u8,
+  ups: Naming,
+  string: Naming,
+  place: Place,
+  shape: Shape,
+  case: Case,
+  gap: Gap,  // What separates the words of the event.
+  has_footer: Bool,
+}
+
+fn Draft.event(self) -> Event { samples.pick(wordings, @wording).1 }
+
+fn Draft.sentence(self) -> Text {
+  event = samples.pick(wordings, @wording).0.replace(" ", @gap.text)
+  var names = List<Text>()
+  if @ups is :in_passing(name) { names.push("UPS {name.written}") }
+  if @string is :in_passing(name) { names.push("string {name.written}") }
+  if names.is_empty() { return event }
+
+  match @shape {
+    :names_first => "{names.join(" ")} {event}"
+    :names_last => "{event}: {names.join(", ")}"
+    :names_in_brackets => "{event} ({names.join(" ")})"
+    :prose => "Please note that {names.join(", battery ")} is {event}."
+  }
+}
+
+fn Draft.subject(self) -> Text {
+  @case.apply(if @place == :subject { @sentence() } else { "Alert" })
+}
+
+fn Draft.body(self) -> List<Text> {
+  var lines = List<Text>()
+  if @ups is :line(name, has_other_label) {
+    lines.push("{if has_other_label { "Device" } else { "UPS" }}: {name.written}")
+  }
+
+  lines.push(if @place == :first_line { @sentence() } else { "This is an automatic message." })
+  if @string is :line(name, has_other_label) {
+    lines.push("{if has_other_label { "Battery string" } else { "String" }}: {name.written}")
+  }
+
+  if @place == :event_line { lines.push("Event: {@sentence()}") }
+  if @has_footer {
+    lines.extend(["", "Status: UPS 9 string Z on mains", "Last restart: 3 May"])
+  }
+
+  lines.map(line => @case.apply(line))
+}
+
+fn Case.apply(self, text: Str) -> Text {
+  match self {
+    :lower => unicode.lower(text)
+    :upper => unicode.upper(text)
+    :as_written => text
+  }
+}
+
+// In passing, an ordinary word never names a UPS, and doesn't narrow a restart to one string.
+fn Draft.source(self) -> Source {
+  Source {
+    sender: "ups@example.com",
+    ups: @ups.known_as(allows_words: false),
+    string: @string.known_as(allows_words: @event() != :restart),
+  }
+}
+
+fn Naming.known_as(self, allows_words: Bool) -> Text? {
+  match self {
+    :missing => none
+    :line(name, _) => name.known_as
+    :in_passing(name) => if name.is_certain or allows_words { name.known_as } else { none }
+  }
+}
+
+fn read(subject: Str, body: [Text]) -> Notice {
+  text =
+    "From: ups@example.com\nDate: 1 Jan 1970 00:01 +0000\nSubject: {subject}\n\n{body.join("\n")}\n"
+  mail.read_notice(1, mbox.Message { bytes: text.into_bytes() })
+}
+
+fn expect_read_back(draft: Draft) {
+  expect read(draft.subject(), draft.body())
+    == Notice { mail: 1, at: 60, source: draft.source(), event: draft.event() }
+}
+
+test "a notice is read back however it's worded" (draft: Draft) { expect_read_back(draft) }
+
+test "every wording is read in every place, beside names in passing" {
+  wording = u8(each(0..wordings.size))
+  for place in Place.all {
+    for shape in Shape.all {
+      expect_read_back(Draft {
+        wording,
+        ups: :in_passing(:number),
+        string: :in_passing(:letter),
+        place,
+        shape,
+        case: :as_written,
+        gap: :space,
+        has_footer: true,
+      })
+    }
+  }
+}
