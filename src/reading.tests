@@ -4,6 +4,7 @@ import unicode
 import extra/mbox
 import ./mail
 import ./notice { Event, Notice, Source }
+import ./packaging { Packaging }
 import ./samples
 
 // These come from README.md, and mustn't be taken from the program's own lists.
@@ -139,18 +140,19 @@ fn Naming.known_as(self, allows_words: Bool) -> Text? {
   }
 }
 
-fn read(subject: Str, body: [Text]) -> Notice {
-  text =
-    "From: ups@example.com\nDate: 1 Jan 1970 00:01 +0000\nSubject: {subject}\n\n{body.join("\n")}\n"
-  mail.read_notice(1, mbox.Message { bytes: text.into_bytes() })
+fn read(subject: Str, body: [Text], packaging: Packaging = Packaging {}) -> Notice {
+  headers = "From: ups@example.com\nDate: 1 Jan 1970 00:01 +0000\n"
+  mail.read_notice(1, mbox.Message { bytes: packaging.mail(headers, subject, body) })
 }
 
-fn expect_read_back(draft: Draft) {
-  expect read(draft.subject(), draft.body())
+fn expect_read_back(draft: Draft, packaging: Packaging = Packaging {}) {
+  expect read(draft.subject(), draft.body(), packaging)
     == Notice { mail: 1, at: 60, source: draft.source(), event: draft.event() }
 }
 
-test "a notice is read back however it's worded" (draft: Draft) { expect_read_back(draft) }
+test "a notice is read back however it's worded and encoded" (draft: Draft, packaging: Packaging) {
+  expect_read_back(draft, packaging)
+}
 
 test "every wording is read in every place, beside names in passing" {
   wording = u8(each(0..wordings.size))

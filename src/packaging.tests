@@ -1,0 +1,118 @@
+// Packs a subject and a body's lines into a mail, in the ways that mail programs do.
+import codec
+import smtp
+
+pub table Charset | label: Str {
+  utf_8           | "utf-8"
+  latin_1         | "iso-8859-1"
+  utf_16          | "utf-16le"
+}
+
+pub table Transfer | label: Str {
+  as_is            | "8bit"
+  base64           | "base64"
+  quoted_printable | "quoted-printable"
+}
+
+pub type Layout = plain | paragraphs | rows | alternatives | with_attachment
+pub type SubjectForm = raw | folded | b_encoded | q_encoded
+
+pub data Packaging {
+  subject_form: SubjectForm = :raw,
+  layout: Layout = :plain,
+  charset: Charset = :utf_8,
+  transfer: Transfer = :as_is,
+  has_crlf: Bool = false,
+}
+
+// `headers` are whole lines.
+pub fn Packaging.mail(self, headers: Str, subject: Str, lines: [Text]) -> List<u8> {
+  plain = @part("text/plain", lines.join("\n"))
+  paragraphs = @part("text/html", page(lines.map(line => "<p><b>{html_of(line)}</b></p>")))
+  content = match @layout {
+    :plain => plain
+    :paragraphs => paragraphs
+    :rows => {
+      rows = lines.map(line => "<tr><td>{html_of(line).replace(": ", ":</td>\n<td>")}</td></tr>")
+      @part("text/html", page(["<table>{rows.join("\n")}</table>"]))
+    }
+    :alternatives => multipart("alternative", plain, paragraphs)
+    :with_attachment => multipart("mixed", plain, attachment)
+  }
+
+  mail = concat([headers, "Subject: {@subject_form.encode(subject)}\n", content])
+  if @has_crlf { mail.replace("\n", "\r\n") } else { mail }
+}
+
+// Neither an attachment nor a page's title and style is part of the notice.
+const attachment = "Content-Disposition: attachment; filename=log.txt\n\nString: Z\nEvent: restart"
+
+fn page(elements: [Text]) -> Text {
+  "<html><head><title>String Z restarted</title><style>p \{ margin: 0 }</style></head>\n"
+    + "<body>{elements.join("\n")}</body></html>"
+}
+
+fn html_of(line: Str) -> Text {
+  line.replace("&", "&amp;").replace("<", "&lt;").replace("ä", "&auml;").replace("ü", "&#252;")
+}
+
+fn multipart(kind: Str, first: [u8], second: [u8]) -> List<u8> {
+  concat([
+    "Content-Type: multipart/{kind}; boundary=b\n\n--b\n",
+    first,
+    "\n--b\n",
+    second,
+    "\n--b--\n",
+  ])
+}
+
+fn Packaging.part(self, media_type: Str, text: Str) -> List<u8> {
+  // A sender picks a charset that has the text's characters, and UTF-16 is binary.
+  fits = @charset != :latin_1 or text.chars.all(char => Int(char) < 256)
+  charset = if fits { @charset } else { Charset.utf_8 }
+  transfer = if charset == :utf_16 { Transfer.base64 } else { @transfer }
+  concat([
+    "Content-Type: {media_type}; charset={charset.label}\n",
+    "Content-Transfer-Encoding: {transfer.label}\n\n",
+    transfer.encode(charset.encode(text)),
+  ])
+}
+
+fn Charset.encode(self, text: Str) -> List<u8> {
+  match self {
+    :utf_8 => copy text.bytes
+    :latin_1 => text.char_list().map(char => u8(Int(char)))
+    :utf_16 => text.to_utf16().flat_map(unit => copy unit.le_bytes()[..])
+  }
+}
+
+// Base64's lines are short here, so that words and characters are often split between two.
+fn Transfer.encode(self, bytes: [u8]) -> List<u8> {
+  match self {
+    :as_is => copy bytes
+    :base64 => bytes.chunks(15).map(chunk => codec.base64(chunk)).join("\n").into_bytes()
+    :quoted_printable => smtp.quoted_printable(bytes).replace("\r\n", "\n").into_bytes()
+  }
+}
+
+// An encoded subject has a word for every five characters, which the reader has to join up again.
+fn SubjectForm.encode(self, subject: Str) -> Text {
+  pieces = subject.char_list().chunks(5).map(chars => chars.map(char => "{char}").join(""))
+  match self {
+    :raw => subject
+    :folded => subject.words().list().join("\n ")
+    :b_encoded => pieces.map(piece => "=?UTF-8?B?{codec.base64(piece)}?=").join("\n ")
+    :q_encoded =>
+      pieces.map(piece => "=?utf-8?q?{piece.bytes.map(byte => q_form(byte)).join("")}?=").join(" ")
+  }
+}
+
+fn q_form(byte: u8) -> Text {
+  if byte == ' ' {
+    "_"
+  } else if byte.is_letter() {
+    "{Char(byte)}"
+  } else {
+    "={Int(byte).hex(2).upper_ascii()}"
+  }
+}
