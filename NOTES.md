@@ -37,3 +37,5 @@
 - A name line outranks a name in passing even if it's filler. So "String B on battery" with
   `String: N/A` names no string. Beside a line that gives a name, a line of filler is ignored.
 - A numeral such as Ⅱ or ② counts as a digit, so it's a name and not filler.
+- A denial hides a restart only up to punctuation or a word such as "after", "because" or "and". So
+  "No restart is needed" isn't a restart, and "Not on mains after restart" is one.

@@ -154,6 +154,33 @@ test "a notice is read back however it's worded and encoded" (draft: Draft, pack
   expect_read_back(draft, packaging)
 }
 
+table Link  | text: Str {
+  comma     | ", "
+  dash      | " - "
+  after     | " after "
+  following | " following a "
+  because   | " because it "
+  due_to    | " due to a "
+  and_then  | " and "
+  but       | " but "
+  so        | " so it "
+  then      | " then "
+}
+
+test "a restart is found beside another event, or the denial of one" {
+  restart = each(wordings.filter(wording => wording.1 == :restart)).0
+  others = wordings.map(wording => wording.0)
+    + ["No input", "Not on mains", "Failed to transfer to battery", "No restart was asked for"]
+  for other in others {
+    for link in Link.all {
+      for line in ["{other}{link.text}{restart}", "{restart}{link.text}{other}"] {
+        expect read(line, []).event == :restart
+        expect read("Alert", ["Event: {line}"]).event == :restart
+      }
+    }
+  }
+}
+
 test "every wording is read in every place, beside names in passing" {
   wording = u8(each(0..wordings.size))
   for place in Place.all {

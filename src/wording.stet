@@ -40,6 +40,24 @@ const negations: List<Text> = [
   "no", "not", "never", "cannot", "can't", "didn't", "couldn't", "hasn't", "failed to", "unable to",
 ]
 
+// A denial doesn't reach a restart past one of these, as in "not on mains after restart".
+const denial_ends: List<Text> = [
+  "no longer on battery",
+  "after",
+  "before",
+  "following",
+  "because",
+  "due to",
+  "since",
+  "during",
+  "when",
+  "until",
+  "and",
+  "but",
+  "so",
+  "then",
+]
+
 // After one of these, a transfer is only mentioned, as in "low battery while on battery".
 const asides: List<Text> = [
   "still", "while", "after", "if", "will", "last", "time", "runtime", "voltage", "fault",
@@ -60,7 +78,7 @@ const word_ends = ascii_set(" \t-_")
 // transfer, since going on battery for a test isn't an outage.
 pub fn events_in(line: Str) -> List<Event> {
   clauses = clauses_of(line)
-  if clauses.any(clause => affirms(clause, restart_phrases)) { return [:restart] }
+  if clauses.any(clause => states_restart(clause)) { return [:restart] }
   if clauses.any(clause => mentions(clause, test_phrases)) {
     return [:self_test(test_result(line))]
   }
@@ -104,6 +122,14 @@ fn affirms(clause: Str, phrases: [Text]) -> Bool {
   phrases.any(
     phrase => around(clause, phrase) is some((before, _)) and not mentions(before, negations)
   )
+}
+
+fn states_restart(clause: Str) -> Bool {
+  if not mentions(clause, restart_phrases) { return false }
+
+  var statements: Text = clause
+  for end in denial_ends { statements = statements.replace(" {end} ", " , ") }
+  statements.split(',').any(statement => affirms(statement, restart_phrases))
 }
 
 fn states_transfer(clause: Str, phrases: [Text]) -> Bool {

@@ -28,6 +28,8 @@ test "a restart outranks whatever else the line says" {
     "System: Coldstart",
     "On mains after restart",
     "Reboot (on battery)",
+    "No longer on battery after restart",
+    "UPS no longer on battery controller rebooted",
   )
   expect events_in(line) == [:restart]
 }
@@ -44,6 +46,8 @@ test "a mention of a transfer isn't one" {
     "Fault on mains input",
     "Carbon battery offer",
     "No restart is needed",
+    "There is no longer any need to restart",
+    "Lost contact but has not been restarted",
   )
   expect events_in(line).is_empty()
 }
