@@ -15,6 +15,8 @@ const wordings: List<(Text, Event)> = [
   ("reboot", :restart),
   ("rebooted", :restart),
   ("rebooting", :restart),
+  ("re start", :restart),
+  ("re booted", :restart),
   ("cold start", :restart),
   ("warm start", :restart),
   ("self test passed", :self_test(:passed)),
@@ -54,14 +56,19 @@ table Name | written: Str | known_as: Str | is_certain: Bool {
 type Naming = missing | line(Name, has_other_label: Bool) | in_passing(Name)
 
 type Place = event_line | subject | first_line
-type Shape = names_first | names_last | names_in_brackets | prose
+type Shape = names_first | names_last | names_in_brackets | prose | dashed | quoted
 type Case = lower | upper | as_written
 
-table Gap    | text: Str {
-  space      | " "
-  hyphen     | "-"
-  underscore | "_"
-  two_spaces | "  "
+table Gap     | text: Str {
+  space       | " "
+  hyphen      | "-"
+  underscore  | "_"
+  two_spaces  | "  "
+  no_break    | "\u{a0}"
+  thin_space  | "\u{202f}"
+  true_hyphen | "\u{2010}"
+  hard_hyphen | "\u{2011}"
+  en_dash     | "–"
 }
 
 data Draft {
@@ -80,8 +87,9 @@ fn Draft.event(self) -> Event { samples.pick(wordings, @wording).1 }
 fn Draft.sentence(self) -> Text {
   event = samples.pick(wordings, @wording).0.replace(" ", @gap.text)
   var names = List<Text>()
-  if @ups is :in_passing(name) { names.push("UPS {name.written}") }
-  if @string is :in_passing(name) { names.push("string {name.written}") }
+  space = if @gap == :no_break { @gap.text } else { " " }
+  if @ups is :in_passing(name) { names.push("UPS{space}{name.written}") }
+  if @string is :in_passing(name) { names.push("string{space}{name.written}") }
   if names.is_empty() { return event }
 
   match @shape {
@@ -89,6 +97,8 @@ fn Draft.sentence(self) -> Text {
     :names_last => "{event}: {names.join(", ")}"
     :names_in_brackets => "{event} ({names.join(" ")})"
     :prose => "Please note that {names.join(", battery ")} is {event}."
+    :dashed => "{names.join(" – ")}—{event}…"
+    :quoted => "“{names.join(" ")}” reports “{event}”"
   }
 }
 

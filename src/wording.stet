@@ -101,11 +101,33 @@ pub fn test_result(line: Str) -> TestResult {
 
 // Each clause is in lower case with one space around every word, so a search finds whole words.
 fn clauses_of(line: Str) -> List<Text> {
-  spelled = line.lower_ascii().replace(" - ", ",").replace("’", "'")
-  spelled.split_in(clause_ends).map(clause => {
+  var spelled = with_plain_punctuation(line).lower_ascii()
+  if not spelled.is_ascii() {
+    for hyphen in ["\u{2010}", "\u{2011}", "–"] { spelled = spelled.replace(hyphen, "-") }
+  }
+
+  spelled.replace(" - ", ",").split_in(clause_ends).map(clause => {
     words = clause.split_in(word_ends).filter(word => not word.is_empty())
     " {words.join(" ")} "
   })
+}
+
+// Hyphens are left as they are, since a name may have one and has to match its name line.
+fn with_plain_punctuation(line: Str) -> Text {
+  if line.is_ascii() { return line }
+
+  var plain = ""
+  for char in line.chars {
+    match char {
+      '—' => plain.add(" - ")
+      '…' => plain.add("... ")
+      '‘' | '’' => plain.add("'")
+      '“' | '”' => plain.add("\"")
+      else => plain.push_char(if char.is_space() { ' ' } else { char })
+    }
+  }
+
+  plain
 }
 
 // Returns the clause's words before and after the phrase, if it has the phrase.
@@ -125,9 +147,9 @@ fn affirms(clause: Str, phrases: [Text]) -> Bool {
 }
 
 fn states_restart(clause: Str) -> Bool {
-  if not mentions(clause, restart_phrases) { return false }
+  var statements = clause.replace(" re start", " restart").replace(" re boot", " reboot")
+  if not mentions(statements, restart_phrases) { return false }
 
-  var statements: Text = clause
   for end in denial_ends { statements = statements.replace(" {end} ", " , ") }
   statements.split(',').any(statement => affirms(statement, restart_phrases))
 }
@@ -167,12 +189,15 @@ const not_names: List<Text> = [
 const around_names = ascii_set(".,:;!?()[]|\"'#-")
 
 // Returns each name that follows the word "string", as in "battery string 2 is on battery".
-pub fn string_names_in(line: Str) -> List<Text> { names_after("string", line) }
+pub fn string_names_in(line: Str) -> List<Text> {
+  names_after("string", with_plain_punctuation(line))
+}
 
 // "UPS" is followed by all kinds of words, so only "UPS 2", "UPS east@host" or "UPS-2" names one.
 pub fn ups_names_in(line: Str) -> List<Text> {
-  var names = names_after("ups", line).filter(name => is_label(name))
-  for word in line.words() {
+  plain = with_plain_punctuation(line)
+  var names = names_after("ups", plain).filter(name => is_label(name))
+  for word in plain.words() {
     name = word.trim_chars(around_names)
     if name.lower_ascii().starts_with("ups") and is_label(name) { names.push(name) }
   }
@@ -189,7 +214,7 @@ fn names_after(noun: Str, line: Str) -> List<Text> {
   words = line.words().list()
   var names = List<Text>()
   for next in 1..words.size {
-    before = words[next - 1].trim_prefix("(").trim_prefix("[").trim_suffix(":")
+    before = words[next - 1].trim_prefix("(").trim_prefix("[").trim_prefix("\"").trim_suffix(":")
     if not before.equals_no_case_ascii(noun) { continue }
 
     name = words[next].trim_chars(around_names)

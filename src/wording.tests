@@ -26,6 +26,10 @@ test "a restart outranks whatever else the line says" {
   line = each(
     "Controller restarted",
     "System: Coldstart",
+    "Controller re-started",
+    "Alert re restart",
+    "Controller\u{a0}restarted",
+    "Restarted—check the log",
     "On mains after restart",
     "Reboot (on battery)",
     "No longer on battery after restart",
@@ -75,6 +79,7 @@ test "a string's name follows the word string" {
   ).is_empty()
 }
 
+expect string_names_in("\"String\u{a0}B\" on battery") == ["B"]
 expect string_names_in("String A and B restarted") == ["A", "B"]
 
 test "a UPS is named in passing only by a word that has to be a name" {
