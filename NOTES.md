@@ -39,3 +39,5 @@
 - A numeral such as Ⅱ or ② counts as a digit, so it's a name and not filler.
 - A denial hides a restart only up to punctuation or a word such as "after", "because" or "and". So
   "No restart is needed" isn't a restart, and "Not on mains after restart" is one.
+- In passing, a string's name is the word after "string", unless that begins the event, has no letter
+  or digit, or is a common word such as "is". So "Battery string transfer to battery" names none.

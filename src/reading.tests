@@ -191,6 +191,18 @@ test "a restart is found beside another event, or the denial of one" {
   }
 }
 
+test "what follows UPS or string isn't a name if it's the event, or only a mark" {
+  (words, event) = each(wordings)
+  for noun in ["UPS", "Battery string", "UPS string"] {
+    for mark in ["", "- ", "– ", "• ", "* ", "/ "] {
+      for gap in Gap.all {
+        found = read("{noun} {mark}{words.replace(" ", gap.text)}", [])
+        expect found.event == event and found.source == Source { sender: "ups@example.com" }
+      }
+    }
+  }
+}
+
 test "every wording is read in every place, beside names in passing" {
   wording = u8(each(0..wordings.size))
   for place in Place.all {

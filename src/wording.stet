@@ -35,6 +35,14 @@ const passed_words: List<Text> = ["passed", "pass", "ok", "successful", "success
 const failed_words: List<Text> = ["failed", "fail", "failure"]
 const aborted_words: List<Text> = ["aborted", "canceled", "cancelled"]
 
+const event_phrases: List<Text> = restart_phrases
+  + test_phrases
+  + battery_phrases
+  + mains_phrases
+  + passed_words
+  + failed_words
+  + aborted_words
+
 // After one of these, a phrase tells of something that didn't happen.
 const negations: List<Text> = [
   "no", "not", "never", "cannot", "can't", "didn't", "couldn't", "hasn't", "failed to", "unable to",
@@ -108,7 +116,10 @@ fn clauses_of(line: Str) -> List<Text> {
 
   spelled.replace(" - ", ",").split_in(clause_ends).map(clause => {
     words = clause.split_in(word_ends).filter(word => not word.is_empty())
-    " {words.join(" ")} "
+    spaced = " {words.join(" ")} "
+    if not words.has("re") { return spaced }
+
+    spaced.replace(" re start", " restart").replace(" re boot", " reboot")
   })
 }
 
@@ -147,9 +158,9 @@ fn affirms(clause: Str, phrases: [Text]) -> Bool {
 }
 
 fn states_restart(clause: Str) -> Bool {
-  var statements = clause.replace(" re start", " restart").replace(" re boot", " reboot")
-  if not mentions(statements, restart_phrases) { return false }
+  if not mentions(clause, restart_phrases) { return false }
 
+  var statements: Text = clause
   for end in denial_ends { statements = statements.replace(" {end} ", " , ") }
   statements.split(',').any(statement => affirms(statement, restart_phrases))
 }
@@ -207,7 +218,20 @@ pub fn ups_names_in(line: Str) -> List<Text> {
 
 // Whether a word has to be a name, because it's one letter or has a digit or an @.
 pub fn is_label(word: Str) -> Bool {
-  word.char_count() == 1 or word.bytes.any(byte => byte.is_digit() or byte == '@')
+  word.bytes.any(byte => byte.is_digit() or byte == '@')
+    or (word.char_count() == 1 and not is_filler(word))
+}
+
+// Whether the first word may be a name, and isn't the rest of the sentence, as in "battery string
+// transfer to battery".
+fn starts_with_name(words: [Str]) -> Bool {
+  name = (words.first() else return false).trim_chars(around_names)
+  if not name.chars.any(char => is_letter_or_digit(char)) or not_names.has(name.lower_ascii()) {
+    return false
+  }
+
+  clause = clauses_of(words.first_items(4).join(" "))[0]
+  not event_phrases.any(phrase => around(clause, phrase) is some((" ", _)))
 }
 
 fn names_after(noun: Str, line: Str) -> List<Text> {
@@ -218,7 +242,7 @@ fn names_after(noun: Str, line: Str) -> List<Text> {
     if not before.equals_no_case_ascii(noun) { continue }
 
     name = words[next].trim_chars(around_names)
-    if name.is_empty() or not_names.has(name.lower_ascii()) { continue }
+    if not is_label(name) and not starts_with_name(words[next..]) { continue }
 
     names.push(name)
     if words[next + 1..] is ["and" | "&", word, ..] and is_label(word.trim_chars(around_names)) {

@@ -80,6 +80,8 @@ test "a string's name follows the word string" {
 }
 
 expect string_names_in("\"String\u{a0}B\" on battery") == ["B"]
+expect string_names_in("Self-test of the string aborted").is_empty()
+expect string_names_in("String cold on battery") == ["cold"]
 expect string_names_in("String A and B restarted") == ["A", "B"]
 
 test "a UPS is named in passing only by a word that has to be a name" {
