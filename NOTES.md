@@ -41,3 +41,5 @@
   "No restart is needed" isn't a restart, and "Not on mains after restart" is one.
 - In passing, a string's name is the word after "string", unless that begins the event, has no letter
   or digit, or is a common word such as "is". So "Battery string transfer to battery" names none.
+- A list such as "string A and B" or "string A, B" names several. In passing, what follows a comma
+  has to look like the first name and stand alone, so "string 2, 5 minutes ago" names just one.

@@ -169,11 +169,7 @@ fn result_of(stated: TestResult, body: Body) -> TestResult {
 fn Names.only(self) -> Text? {
   given = @labeled.filter(value => not wording.is_filler(value))
   written = if @labeled.is_empty() { @in_passing } else { given }
-  names = written
-    .flat_map(
-      list => list.replace(" and ", ",").replace("&", ",").split(',').map(name => canonical(name))
-    )
-    .filter(name => name is not "" | "ALL")
+  names = written.flat_map(list => names_in(list)).filter(name => name is not "" | "ALL")
   name = try names.first()
   if names.any(other => other != name) { fail Problem.several_names }
 
@@ -185,6 +181,10 @@ fn Names.certain(self) -> Text? {
   if @labeled.is_empty() and not @in_passing.all(name => wording.is_label(name)) { return none }
 
   @only() catch :several_names { none }
+}
+
+fn names_in(list: Str) -> List<Text> {
+  list.lower_ascii().replace(" and ", ",").replace("&", ",").split(',').map(name => canonical(name))
 }
 
 fn canonical(name: Str) -> Text {

@@ -203,6 +203,28 @@ test "what follows UPS or string isn't a name if it's the event, or only a mark"
   }
 }
 
+test "a notice about several strings or UPSes never goes to just one" {
+  (words, event) = each(wordings)
+  for noun in ["UPS", "String"] {
+    for list in ["A and B", "A & B", "A, B", "A,B", "9, 10 and 11", "a1, a2, and a3"] {
+      for case in Case.all {
+        for (subject, line) in [
+          ("{noun} {list} {words}", ""),
+          ("{words}: {noun} {list}", ""),
+          (words, "{noun}: {list}"),
+        ] {
+          if event == :restart {
+            expect read(case.apply(subject), [case.apply(line)]).source
+              == Source { sender: "ups@example.com" }
+          } else {
+            expect read(case.apply(subject), [case.apply(line)]) fails mail.Problem.several_names
+          }
+        }
+      }
+    }
+  }
+}
+
 test "every wording is read in every place, beside names in passing" {
   wording = u8(each(0..wordings.size))
   for place in Place.all {

@@ -192,9 +192,9 @@ fn is_letter_or_digit(char: Char) -> Bool {
 
 // These may follow the word "string" without being its name.
 const not_names: List<Text> = [
-  "is", "has", "was", "on", "no", "now", "back", "alert", "notice", "controller", "self",
-  "self-test", "selftest", "test", "passed", "failed", "transferred", "switched", "returned",
-  "restarted",
+  "is", "are", "has", "have", "was", "were", "on", "no", "now", "back", "alert", "notice",
+  "controller", "self", "self-test", "selftest", "test", "passed", "failed", "transferred",
+  "switched", "returned", "restarted",
 ]
 
 const around_names = ascii_set(".,:;!?()[]|\"'#-")
@@ -207,7 +207,7 @@ pub fn string_names_in(line: Str) -> List<Text> {
 // "UPS" is followed by all kinds of words, so only "UPS 2", "UPS east@host" or "UPS-2" names one.
 pub fn ups_names_in(line: Str) -> List<Text> {
   plain = with_plain_punctuation(line)
-  var names = names_after("ups", plain).filter(name => is_label(name))
+  var names = names_after("ups", plain).filter(name => is_label(name) or is_list_of_labels(name))
   for word in plain.words() {
     name = word.trim_chars(around_names)
     if name.lower_ascii().starts_with("ups") and is_label(name) { names.push(name) }
@@ -221,6 +221,10 @@ pub fn is_label(word: Str) -> Bool {
   word.bytes.any(byte => byte.is_digit() or byte == '@')
     or (word.char_count() == 1 and not is_filler(word))
 }
+
+const list_marks = ascii_set(",&")
+
+fn is_list_of_labels(word: Str) -> Bool { word.split_in(list_marks).all(part => is_label(part)) }
 
 // Whether the first word may be a name, and isn't the rest of the sentence, as in "battery string
 // transfer to battery".
@@ -245,10 +249,37 @@ fn names_after(noun: Str, line: Str) -> List<Text> {
     if not is_label(name) and not starts_with_name(words[next..]) { continue }
 
     names.push(name)
-    if words[next + 1..] is ["and" | "&", word, ..] and is_label(word.trim_chars(around_names)) {
-      names.push(word.trim_chars(around_names))
-    }
+    if second_name(words[next..]) is some(second) { names.push(second) }
   }
 
   names
+}
+
+// Returns the second name if the words begin with a list of them, such as "A and B" or "1, 2 and
+// 3".
+fn second_name(words: [Str]) -> Str? {
+  [first, second, ..] = words else return none
+  if is_and(second) {
+    name = (try words.get(2)).trim_chars(around_names)
+    return if is_label(name) { name } else { none }
+  }
+
+  name = second.trim_chars(around_names)
+  if not first.ends_with(",") or not is_label(name) { return none }
+
+  // A comma may also begin something else, as in "string A, 230V" or "string 2, 5 minutes ago".
+  is_alike = form_of(name) == form_of(first.trim_chars(around_names))
+  is_whole = name != second
+    or words.get(2).map(word => is_and(word)) == true
+    or not starts_with_name(words[2..])
+  if is_alike and is_whole { name } else { none }
+}
+
+fn is_and(word: Str) -> Bool { word == "&" or word.equals_no_case_ascii("and") }
+
+const digits = ascii_set("0123456789")
+
+// Whether a name begins with a digit, and how long it is without the digits at its ends.
+fn form_of(name: Str) -> (Bool, Int) {
+  (name.bytes.skip(0, digits) > 0, name.trim_chars(digits).char_count())
 }

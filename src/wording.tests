@@ -84,6 +84,15 @@ expect string_names_in("Self-test of the string aborted").is_empty()
 expect string_names_in("String cold on battery") == ["cold"]
 expect string_names_in("String A and B restarted") == ["A", "B"]
 
+test string_names_in {
+  "STRING A AND B RESTARTED"                 => ["A", "B"]
+  "String A, B are on battery"               => ["A", "B"]
+  "On mains: string 2, 5 minutes on battery" => ["2"]
+  "On battery: string 2, 14:02"              => ["2"]
+  "On battery: string A, 230V"               => ["A"]
+  "On battery: string A, a low charge"       => ["A"]
+}
+
 test "a UPS is named in passing only by a word that has to be a name" {
   expect ups_names_in("UPS 2 on battery") == ["2"]
   expect ups_names_in("UPS east@host on battery") == ["east@host"]
