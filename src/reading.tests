@@ -225,6 +225,26 @@ test "a notice about several strings or UPSes never goes to just one" {
   }
 }
 
+const denials: List<Text> = [
+  "not", "never", "cannot", "failed to", "unable to", "isn't", "wasn't", "hasn't", "didn't",
+  "doesn't", "won't", "can't", "couldn’t",
+]
+
+test "a denied event is no notice, and a denied pass is no pass" {
+  denial = each(Case.all).apply(each(denials))
+  for (words, event) in wordings {
+    if event is not :self_test(_) {
+      expect read("String A {denial} {words}", []) fails mail.Problem.not_a_notice
+    }
+  }
+
+  for result in ["pass", "passed", "OK", "successful"] {
+    line = "Self-test {denial} {result}"
+    is_failure = denial.equals_no_case_ascii("failed to")
+    expect read(line, []).event == :self_test(if is_failure { :failed } else { :other(line) })
+  }
+}
+
 test "every wording is read in every place, beside names in passing" {
   wording = u8(each(0..wordings.size))
   for place in Place.all {

@@ -151,10 +151,15 @@ fn mentions(clause: Str, phrases: [Text]) -> Bool {
   phrases.any(phrase => around(clause, phrase) is not none)
 }
 
+// Takes the words before a phrase. Other words that end in "n't" have to be close to it, since
+// "mains isn't available so the UPS is on battery" is no denial.
+fn denies(before: Str) -> Bool {
+  mentions(before, negations)
+    or before.words().list().last_items(2).any(word => word.ends_with("n't"))
+}
+
 fn affirms(clause: Str, phrases: [Text]) -> Bool {
-  phrases.any(
-    phrase => around(clause, phrase) is some((before, _)) and not mentions(before, negations)
-  )
+  phrases.any(phrase => around(clause, phrase) is some((before, _)) and not denies(before))
 }
 
 fn states_restart(clause: Str) -> Bool {
@@ -168,7 +173,8 @@ fn states_restart(clause: Str) -> Bool {
 fn states_transfer(clause: Str, phrases: [Text]) -> Bool {
   phrases.any(phrase => {
     (before, after) = around(clause, phrase) else return false
-    if mentions(before, negations) or mentions(before, asides) { return false }
+    if denies(before) or mentions(before, asides) { return false }
+    if after.starts_with("failed ") or after.starts_with("has failed ") { return false }
     if phrase is not "on battery" | "on mains" { return true }
 
     next_word = after.words().first() else return true

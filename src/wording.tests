@@ -7,6 +7,8 @@ test "transfers to battery" {
     "No input voltage - on battery",
     "On battery: string A",
     "Switched to battery string 2",
+    "Switched to battery because mains failed",
+    "Mains isn't available so the UPS is on battery",
   )
   expect events_in(line) == [:on_battery]
 }
@@ -43,6 +45,10 @@ test "a mention of a transfer isn't one" {
     "",
     "Failed to transfer to battery",
     "Has not returned to mains",
+    "Transfer to battery failed",
+    "Return to mains has failed",
+    "UPS isn't on battery",
+    "UPS isn't back on mains",
     "Couldn’t transfer to battery",
     "Still on battery",
     "Low battery while on battery",
