@@ -143,6 +143,8 @@ fn with_plain_punctuation(line: Str) -> Text {
 
 // Returns the clause's words before and after the phrase, if it has the phrase.
 fn around(clause: Str, phrase: Str) -> (Str, Str)? {
+  if not clause.contains(phrase) { return none }  // This usually saves building the padded text.
+
   at = try clause.find_bytes(" {phrase} ")
   (clause[..at + 1], clause[at + phrase.size + 2..])
 }
@@ -207,13 +209,17 @@ const around_names = ascii_set(".,:;!?()[]|\"'#-")
 
 // Returns each name that follows the word "string", as in "battery string 2 is on battery".
 pub fn string_names_in(line: Str) -> List<Text> {
-  names_after("string", with_plain_punctuation(line))
+  names_after(
+    "string",
+    with_plain_punctuation(line),
+    (name, rest) => is_label(name) or starts_with_name(rest),
+  )
 }
 
 // "UPS" is followed by all kinds of words, so only "UPS 2", "UPS east@host" or "UPS-2" names one.
 pub fn ups_names_in(line: Str) -> List<Text> {
   plain = with_plain_punctuation(line)
-  var names = names_after("ups", plain).filter(name => is_label(name) or is_list_of_labels(name))
+  var names = names_after("ups", plain, (name, _) => is_label(name) or is_list_of_labels(name))
   for word in plain.words() {
     name = word.trim_chars(around_names)
     if name.lower_ascii().starts_with("ups") and is_label(name) { names.push(name) }
@@ -244,7 +250,8 @@ fn starts_with_name(words: [Str]) -> Bool {
   not event_phrases.any(phrase => around(clause, phrase) is some((" ", _)))
 }
 
-fn names_after(noun: Str, line: Str) -> List<Text> {
+// `is_name` gets the word that follows the noun, and the line's words from that one on.
+fn names_after(noun: Str, line: Str, is_name: fn(Str, [Str]) -> Bool) -> List<Text> {
   words = line.words().list()
   var names = List<Text>()
   for next in 1..words.size {
@@ -252,7 +259,7 @@ fn names_after(noun: Str, line: Str) -> List<Text> {
     if not before.equals_no_case_ascii(noun) { continue }
 
     name = words[next].trim_chars(around_names)
-    if not is_label(name) and not starts_with_name(words[next..]) { continue }
+    if not is_name(name, words[next..]) { continue }
 
     names.push(name)
     if second_name(words[next..]) is some(second) { names.push(second) }
