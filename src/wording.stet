@@ -292,7 +292,8 @@ fn is_and(word: Str) -> Bool { word == "&" or word.equals_no_case_ascii("and") }
 
 const digits = ascii_set("0123456789")
 
-// Whether a name begins with a digit, and how long it is without the digits at its ends.
-fn form_of(name: Str) -> (Bool, Int) {
-  (name.bytes.skip(0, digits) > 0, name.trim_chars(digits).char_count())
+// Whether a name is in capitals, whether it begins with a digit, and how long it is without the
+// digits at its ends.
+fn form_of(name: Str) -> (Bool, Bool, Int) {
+  (name == name.upper_ascii(), name.bytes.skip(0, digits) > 0, name.trim_chars(digits).char_count())
 }

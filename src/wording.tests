@@ -95,6 +95,7 @@ test string_names_in {
   "String A, B are on battery"               => ["A", "B"]
   "On mains: string 2, 5 minutes on battery" => ["2"]
   "On battery: string 2, 14:02"              => ["2"]
+  "String B, a self-test passed"             => ["B"]
   "On battery: string A, 230V"               => ["A"]
   "On battery: string A, a low charge"       => ["A"]
 }
