@@ -201,11 +201,16 @@ fn date_of(headers: mime.Headers) -> Time? {
   written = try headers.get_text("date")
 
   // The parser takes a day alone for its midnight, which would make up a duration.
-  if not written.has(':') { return none }
+  if not has_time_of_day(written) { return none }
 
   var date = try zone.parse_email_date(written)
   date.offset = date.offset else 0  // RFC 5322 says to take an unknown zone as UTC.
   Time.of((try date.moment()).seconds())
+}
+
+// A comment, such as "(GMT+01:00)", doesn't count.
+fn has_time_of_day(date: Str) -> Bool {
+  date.split('(').any(piece => (piece.cut_last(')').1 else piece).has(':'))
 }
 
 fn envelope_sender(message: mbox.Message) -> Text? {

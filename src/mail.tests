@@ -93,6 +93,12 @@ test "a date without a known zone is in UTC" {
   expect read("{sender}Date: 1 Mar 2024 10:00:00{zone_name}\n", "On mains", "").at == 1_709_287_200
 }
 
+test "a colon in a date's comment isn't a time of day" {
+  expect read("{sender}Date: 1 Mar 2024 (GMT+01:00)\n", "On mains", "") fails Problem.no_date
+  expect read("{sender}Date: 1 Mar 2024 (Fri) 11:00 +0100 (GMT+01:00)\n", "On mains", "").at
+    == 1_709_287_200
+}
+
 test "an unclear notice is refused" {
   expect read(usual, "Alert", "Event: on battery\nEvent: on mains") fails Problem.several_events
   expect read(
