@@ -40,6 +40,35 @@ test "an unreadable notice is listed, and the exit code is 1" with scenarios {
   })
 }
 
+test "each other kind of unreadable notice is listed with its reason" with scenarios {
+  date = "Date: 1 Mar 2024 10:00 +0000"
+  (input, listed) = each(
+    (
+      mail("{date}\nSubject: Alert", "Event: on battery\nEvent: on mains"),
+      "states more than one event: \"Alert\"",
+    ),
+    (
+      mail("{date}\nSubject: On mains\nContent-Transfer-Encoding: base64", "U3R*a"),
+      "is damaged or cut short: \"On mains\"",
+    ),
+    (
+      "From MAILER-DAEMON Fri Mar  1 12:00:00 2024\n{date}\nSubject: Restart\n\n",
+      "has no single sender: \"Restart\"",
+    ),
+  )
+  with_tool(() => {
+    run = run_command("", input: input)
+    expect run.exit_code == 1 and run.stdout.starts_with("Mails not used\n  mail 1  {listed}\n")
+  })
+}
+
+test "a command line that can't be read prints no ledger" with scenarios {
+  with_tool(() => {
+    run = run_command(each("--total alerts.mbox", "alerts.mbox alerts.mbox"))
+    expect run.exit_code == 2 and run.stdout == ""
+  })
+}
+
 test "a mailbox that can't be read prints no ledger" with scenarios {
   with_tool(() => {
     expect run_command("x")

@@ -13,13 +13,14 @@ fn archive_of(mailbox: [u8]) -> Archive {
 
 fn report_of(mailbox: [u8]) -> Text { text_of(archive_of(mailbox)) }
 
-table Kind    | words: Str {
-  test_passed | "Self-test passed"
-  test_failed | "Self-test failed"
-  battery     | "On battery"
-  mains       | "On mains"
-  restart     | "Restarted"
-  no_event    | "0x0002"
+table Kind     | words: Str {
+  test_passed  | "Self-test passed"
+  test_failed  | "Self-test failed"
+  test_aborted | "Self-test aborted"
+  battery      | "On battery"
+  mains        | "On mains"
+  restart      | "Restarted"
+  no_event     | "0x0002"
 }
 
 // Each of these is in the report's order, where "" is no name.
@@ -182,6 +183,7 @@ fn Model.history(self, string: Origin) -> Text {
     match (fact.kind, @next_after(fact)) {
       (:test_passed, _) => tests.add("{line}  passed  {mail}")
       (:test_failed, _) => tests.add("{line}  FAILED  {mail}")
+      (:test_aborted, _) => tests.add("{line}  aborted  {mail}")
       (:battery, some(end)) if end.kind == :mains => {
         outages.add("{line} to {written_time(end.at)}  {written_duration(end.at - fact.at)}")
         outages.add("  (mails {fact.mail} and {end.mail})")

@@ -96,6 +96,7 @@ test string_names_in {
   "On mains: string 2, 5 minutes on battery" => ["2"]
   "On battery: string 2, 14:02"              => ["2"]
   "String B, a self-test passed"             => ["B"]
+  "String A and its charger restarted"       => ["A"]
   "On battery: string A, 230V"               => ["A"]
   "On battery: string A, a low charge"       => ["A"]
 }
