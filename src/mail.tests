@@ -77,6 +77,7 @@ test "a sentence that begins with UPS isn't a name" {
 }
 
 test "a self-test's result may be in the body" {
+  expect read(usual, "Self-test", "Test result: OK").event == :self_test(:passed)
   expect read(usual, "Self-test", "Result: FAIL").event == :self_test(:failed)
   expect read(usual, "Self-test report", "The self-test passed.").event == :self_test(:passed)
   expect read(usual, "Self-test", "Result: weak cell").event == :self_test(:other("weak cell"))
@@ -115,7 +116,8 @@ test "an unclear notice is refused" {
 }
 
 test "a reply, a forward or a bounce isn't a notice" {
-  expect read(usual, each("Re: On battery", "FWD: On battery"), "") fails Problem.secondhand
+  prefix = each("Re", "FWD", "Fw", "Undeliverable", "Automatic reply")
+  expect read(usual, "{prefix}: On battery", "") fails Problem.secondhand
   expect read(
     "{usual}Content-Type: multipart/report; boundary=b\n",
     "On battery",
@@ -134,6 +136,10 @@ test "a damaged notice is refused" {
   ) fails Problem.damaged
 }
 
+test "a badly wrapped header isn't damage" {
+  expect read("X-Location: the east\nwing\n{usual}", "On mains", "String: A").source.string == "A"
+}
+
 test "a restart is narrowed only by a name that's certain" {
   expect read(usual, "String 2 restarted", "").source.string == "2"
   expect read(usual, "Restart", "String: north").source.string == "NORTH"
@@ -142,6 +148,7 @@ test "a restart is narrowed only by a name that's certain" {
   expect read(usual, "Restart", each("String: A, B", "UPS: 1\nUPS: 2")).source == whole
   expect read(usual, each("String monitor restarted", "String A and B restarted"), "").source
     == whole
+  expect read(cut_short, "Restart", "--b\n\nUPS: 1").source == whole
   expect read(cut_short, "Restart", "--b\n\nString: 1").source == whole
 }
 

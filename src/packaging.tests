@@ -44,12 +44,12 @@ pub fn Packaging.mail(self, headers: Str, subject: Str, lines: [Text]) -> List<u
   if @has_crlf { mail.replace("\n", "\r\n") } else { mail }
 }
 
-// Neither an attachment nor a page's title and style is part of the notice.
+// Neither an attachment nor a page's title, style or script is part of the notice.
 const attachment = "Content-Disposition: attachment; filename=log.txt\n\nString: Z\nEvent: restart"
 
 fn page(elements: [Text]) -> Text {
   "<html><head><title>String Z restarted</title><style>p \{ margin: 0 }</style></head>\n"
-    + "<body>{elements.join("\n")}</body></html>"
+    + "<body><script>restart()</script>{elements.join("\n")}</body></html>"
 }
 
 fn html_of(line: Str) -> Text {

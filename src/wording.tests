@@ -62,6 +62,34 @@ test "a mention of a transfer isn't one" {
   expect events_in(line).is_empty()
 }
 
+test "the words around a transfer tell a statement from an aside" {
+  aside = each(
+    "Still",
+    "While",
+    "After going",
+    "If",
+    "Will be",
+    "Last",
+    "Time",
+    "Runtime",
+    "Voltage",
+    "Fault",
+  )
+  expect events_in("{aside} on battery").is_empty()
+
+  detail = each(
+    "power",
+    "at 10:00",
+    "after a sag",
+    "again",
+    "because of a sag",
+    "due to a sag",
+    "since noon",
+    "for 5 s",
+  )
+  expect events_in("On battery {detail}") == [:on_battery]
+}
+
 expect events_in("On battery, then on mains") == [:on_battery, :on_mains]
 
 test "self-tests and their results" {
