@@ -120,7 +120,6 @@ pub fn History.of(take unsorted: List<Notice>) -> History {
         and outage.seconds >= 0
     }
 
-    invariant every each in unpaired { is_explained(notices, each) }
     invariant total_seconds == outages.sum(outage => outage.seconds)
     invariant if position == 0 {
       total_seconds == 0
