@@ -12,6 +12,9 @@
   with its sender, unless both name a UPS or both name a string, and the names differ.
 - **Does an `Event:` line that's overruled still name a string?** It does. With the subject
   "Controller restarted" and `Event: string B on mains`, the restart affects only string B.
+- **Should a transfer that names no string be paired if its UPS has several?** It is, with others
+  that name none. So "String-1 on battery" and "String-2 on mains", whose names aren't read, make an
+  outage under "no string named".
 
 ## Rules that must always hold
 1. An outage is counted only between an on-battery notice and a later on-mains notice for the same
@@ -39,7 +42,8 @@
 - A numeral such as Ⅱ or ② counts as a digit, so it's a name and not filler.
 - A denial hides a restart only up to punctuation or a word such as "after", "because" or "and". So
   "No restart is needed" isn't a restart, and "Not on mains after restart" is one.
-- In passing, a string's name is the word after "string", unless that begins the event, has no letter
-  or digit, or is a common word such as "is". So "Battery string transfer to battery" names none.
+- The word after "string" isn't a name if it begins the event, has no letter or digit, or is a
+  common word such as "is". So "Battery string transfer to battery" names no string.
 - A list such as "string A and B" or "string A, B" names several. In passing, what follows a comma
   has to look like the first name and stand alone, so "string 2, 5 minutes ago" names just one.
+- No-break spaces, and typeset hyphens, dashes and quotes, are read like plain ones in a sentence.

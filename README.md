@@ -60,26 +60,43 @@ in "UPS 2 string B on battery". Either may be missing, but UPSes that share an a
 their names. In passing, a UPS's name has to be one letter, or have a digit or an @. A restart that
 names no string affects all of that UPS's strings.
 
+A name has to be on its label's line, or be the next word after "UPS" or "string". A UPS may also be
+written `UPS-2`, which isn't the same name as `UPS 2`. Other forms, such as "String No. 2" and
+"String-2", name nothing. **Check a history with "no string named":** it may mix several strings.
+
 One of those lines names nothing if its value has no letter or digit of any alphabet, or if the whole
 value, ignoring case, is `n/a`, `none`, `unknown`, `all` or `all strings`. Any other filler, such as
 `NA` or `not set`, is taken for a name.
 
 ## What's proved, and what's only tested
 
-These are proved for any list of notices:
+**Proved** of the histories that go into the report, for any list of notices:
+- Each string with a self-test or a transfer has exactly one history, and there are no others. It
+  holds all of that string's notices and the restarts that affect it, and nothing else.
 - A counted outage runs from an on-battery notice to a later on-mains notice for the same string,
-  with no restart of that string between them.
-- Each on-battery and on-mains notice is either in exactly one outage, or listed once as unpaired.
+  with no restart of that string between them. That includes a restart that gives fewer names than
+  the transfers do, or more.
+- Two such notices always make an outage if no restart or transfer of that string comes between them.
+- Each on-battery and on-mains notice is either in exactly one outage, or listed once as unpaired,
+  with a reason that's true.
 - An outage's duration is exactly the time between its notices, and is never negative.
 - A string's total is exactly the sum of its outages, and no two of them overlap.
-- An on-battery notice and an on-mains notice with only self-tests between them in the string's
-  history always make an outage.
-- Each string with a self-test or a transfer has exactly one history, which has all of its notices.
 
-It's also proved that every mail is either in some string's history or once in the list of mails not
-used, and never both.
+**Proved** of the mails:
+- Every mail is either in some string's history or once in the list of mails not used, and never
+  both. That list is in the mailbox's order.
+- Once a mail has been read as a notice, it's left out only if an earlier notice has the same time,
+  string and event, or if it's a restart that affects none of the report's strings.
 
-Turning mails into notices is only tested: their wording, names and dates, and spotting filler,
-restarts and copies. So are keeping another string's restart out of a history, the reasons given for
-unpaired notices and unused mails, the order of those mails, and the printing of the report, which is
-compared with a simple model on generated mailboxes.
+The proofs begin after a mail has been read, and end before the report is turned into text. They
+don't rule out a panic: indexes, and the lookup of an unused restart's subject, are checked at run
+time.
+
+**Only tested:**
+- Reading a mail: its event, names, sender and date, and whether it's refused and why. Notices are
+  generated in each wording above, with names on lines or in passing, as plain text or HTML and in
+  several encodings, and have to be read back exactly. None of the tests uses real UPS mail.
+- Spotting a copy by its Message-ID, the order of the strings, and printing. The report's whole text
+  is compared with a simple model's, on generated mailboxes with several senders, UPSes, strings and
+  time zones, and with copies and refused mails.
+- Splitting the mailbox into mails, and the exit codes.
