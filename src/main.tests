@@ -310,3 +310,28 @@ test "such restarts are listed in mail order, and their copies as copies" with s
       """,
   )
 }
+
+test "a transfer that's denied afterward neither starts an outage nor ends one" with scenarios {
+  expect_report(
+    [
+      alert("10:00", "On battery", "String: A"),
+      alert("10:10", "Transfer to mains not possible", "String: A"),
+      alert("10:59", "Cleared: On battery", "String: A"),
+      alert("11:00", "On mains", "String: A"),
+    ],
+    """
+      ups1@example.com, string A
+        Self-tests: none
+        Outages:
+          2024-03-12 10:00:00 to 2024-03-12 11:00:00  1:00:00  (mails 1 and 4)
+        Unpaired notices: none
+        Total on battery: 1:00:00 in 1 outage
+
+      Mails not used
+        mail 2  not a notice: "Transfer to mains not possible"
+        mail 3  not a notice: "Cleared: On battery"
+
+      Read 4 mails, with 2 notices for 1 string. Times are UTC, and durations are h:mm:ss.
+      """,
+  )
+}
