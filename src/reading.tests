@@ -262,3 +262,33 @@ test "every wording is read in every place, beside names in passing" {
     }
   }
 }
+
+test "what follows a transfer can deny it, but other news doesn't" {
+  (words, event) = each(wordings.filter(wording => wording.1 is :on_battery | :on_mains))
+  for link in [" ", " is ", " was ", ": ", " - ", " ("] {
+    for setback in ["failed", "unsuccessful", "not possible", "not successful", "pending"] {
+      expect read("{words}{link}{setback}", []) fails mail.Problem.not_a_notice
+    }
+  }
+
+  for answer in ["no", "No.", "FALSE", "no (string A)"] {
+    expect read("{words}: {answer}", []) fails mail.Problem.not_a_notice
+  }
+
+  for news in ["yes", "no action needed", "No. 2", "fan failed", "fault cleared"] {
+    expect read("{words}: {news}", []).event == event
+  }
+}
+
+test "an alarm that's cleared doesn't start an outage, but may end one" {
+  (words, event) = each(wordings.filter(wording => wording.1 is :on_battery | :on_mains))
+  for state in ["Cleared", "RESOLVED"] {
+    for line in ["{state}: {words}", "[{state}] UPS 2 {words}", "{words} - {state}"] {
+      if event == :on_mains {
+        expect read(line, []).event == :on_mains
+      } else {
+        expect read(line, []) fails mail.Problem.not_a_notice
+      }
+    }
+  }
+}
