@@ -15,6 +15,8 @@
 - **Should a transfer that names no string be paired if its UPS has several?** It is, with others
   that name none. So "String-1 on battery" and "String-2 on mains", whose names aren't read, make an
   outage under "no string named".
+- **Does "Cleared: on battery" end an outage?** It doesn't, and is listed as not a notice, as is
+  "Resolved: on battery". So a UPS that reports its return only in that way has no outages.
 
 ## Rules that must always hold
 1. An outage is counted only between an on-battery notice and a later on-mains notice for the same
@@ -42,6 +44,7 @@
 - A numeral such as Ⅱ or ② counts as a digit, so it's a name and not filler.
 - A denial hides a restart only up to punctuation or a word such as "after", "because" or "and". So
   "No restart is needed" isn't a restart, and "Not on mains after restart" is one.
+- A denial may also follow a transfer, as in "On mains: no" or "Return to mains pending".
 - The word after "string" isn't a name if it begins the event, has no letter or digit, or is a
   common word such as "is". So "Battery string transfer to battery" names no string.
 - A list such as "string A and B" or "string A, B" names several. In passing, what follows a comma

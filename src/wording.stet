@@ -71,6 +71,9 @@ const asides: List<Text> = [
   "still", "while", "after", "if", "will", "last", "time", "runtime", "voltage", "fault",
 ]
 
+// Right after a transfer, one of these says that it didn't happen.
+const setbacks: List<Text> = ["failed", "unsuccessful", "not possible", "not successful", "pending"]
+
 // "On battery" is a state only at the end of a clause or before one of these words. That tells it
 // from "alarm on battery string 2".
 const state_followers: List<Text> = [
@@ -91,10 +94,32 @@ pub fn events_in(line: Str) -> List<Event> {
     return [:self_test(test_result(line))]
   }
 
+  is_cleared = clauses.any(clause => clause is " cleared " | " resolved ")
   var events = List<Event>()
-  if clauses.any(clause => states_transfer(clause, battery_phrases)) { events.push(:on_battery) }
-  if clauses.any(clause => states_transfer(clause, mains_phrases)) { events.push(:on_mains) }
+  if not is_cleared and any_upheld(clauses, clause => states_transfer(clause, battery_phrases)) {
+    events.push(:on_battery)
+  }
+
+  if any_upheld(clauses, clause => states_transfer(clause, mains_phrases)) {
+    events.push(:on_mains)
+  }
+
   events
+}
+
+// Whether a clause states something that the next one doesn't take back, as in "on mains: no".
+fn any_upheld(clauses: [Text], states: fn(Str) -> Bool) -> Bool {
+  for at, clause in clauses {
+    if states(clause) and not takes_back(clauses[at + 1..]) { return true }
+  }
+
+  false
+}
+
+fn takes_back(later: [Text]) -> Bool {
+  answer = (later.first() else return false).trim()
+  is_number = later.get(1)?.words().first().map(word => is_label(word)) == true  // As in "No. 2"
+  (answer == "no" and not is_number) or answer == "false" or setbacks.has(answer)
 }
 
 // A result that is negated, mixed or unknown is kept in the line's own words.
@@ -176,7 +201,9 @@ fn states_transfer(clause: Str, phrases: [Text]) -> Bool {
   phrases.any(phrase => {
     (before, after) = around(clause, phrase) else return false
     if denies(before) or mentions(before, asides) { return false }
-    if after.starts_with("failed ") or after.starts_with("has failed ") { return false }
+
+    outcome = after.trim_prefix("has ").trim_prefix("is ").trim_prefix("was ")
+    if setbacks.any(setback => outcome.starts_with("{setback} ")) { return false }
     if phrase is not "on battery" | "on mains" { return true }
 
     next_word = after.words().first() else return true
