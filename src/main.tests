@@ -335,3 +335,31 @@ test "a transfer that's denied afterward neither starts an outage nor ends one" 
       """,
   )
 }
+
+// A mail with this subject comes in the middle of string 2's hour on battery.
+fn expect_outage_is_broken_by(subject: Str) {
+  expect_report(
+    [
+      alert("10:00", "On battery", "String: 2"),
+      alert("10:30", subject, ""),
+      alert("11:00", "On mains", "String: 2"),
+    ],
+    """
+      ups1@example.com, string 2
+        Self-tests: none
+        Outages: none
+        Unpaired notices:
+          2024-03-12 10:00:00  on battery, then a restart in mail 2  (mail 1)
+          2024-03-12 11:00:00  on mains, with no outage open  (mail 3)
+        Total on battery: 0:00:00 in 0 outages
+
+      Read 3 mails, with 3 notices for 1 string. Times are UTC, and durations are h:mm:ss.
+      """,
+  )
+}
+
+test "a restart that touches a mark, or follows a number, breaks an outage" with scenarios {
+  expect_outage_is_broken_by(
+    each("*Restarted*", "Restart/reboot", "Not responding -- restarted", "String no 2 restarted")
+  )
+}
