@@ -39,7 +39,7 @@ The exit code is 0 for a full report, 1 if the report lacks notices that were da
 
 **The event** is in the body's `Event:` line. Without one, it's in the subject, or else in the body's
 first line that isn't one of the labeled lines here. But a mail whose subject states a restart is a
-restart, whatever its `Event:` lines say. Case and hyphens don't matter.
+restart, whatever its `Event:` lines say. Case, hyphens and marks such as `*` don't matter.
 
 | Event | Wordings |
 |-|-|

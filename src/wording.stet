@@ -81,7 +81,7 @@ const state_followers: List<Text> = [
 ]
 
 const clause_ends = ascii_set(".,:;!?()[]|\"")
-const word_ends = ascii_set(" \t-_")
+const word_ends = ascii_set(" \t-_*/\\<>\{}+&#$%^`~")
 
 // Returns the event that the line states, or both transfers if it states both.
 //
@@ -135,17 +135,40 @@ pub fn test_result(line: Str) -> TestResult {
 // Each clause is in lower case with one space around every word, so a search finds whole words.
 fn clauses_of(line: Str) -> List<Text> {
   var spelled = with_plain_punctuation(line).lower_ascii()
-  if not spelled.is_ascii() {
-    for hyphen in ["\u{2010}", "\u{2011}", "–"] { spelled = spelled.replace(hyphen, "-") }
+  if not spelled.is_ascii() { spelled = with_hyphens_for_marks(spelled) }
+  if spelled.contains("://") {
+    spelled = spelled.words().map(word => word.cut_text("://").0).join(" ")
   }
 
-  spelled.replace(" - ", ",").split_in(clause_ends).map(clause => {
-    words = clause.split_in(word_ends).filter(word => not word.is_empty())
+  for joint in [" - ", " -- ", "="] { spelled = spelled.replace(joint, ",") }
+  spelled.split_in(clause_ends).map(clause => {
+    var words = clause.split_in(word_ends).map(word => word.trim_chars("'"))
+    words.retain(word => not word.is_empty())
+    for at in 1..words.size {
+      if words[at - 1] is "string" | "ups" and starts_with_number(words[at..]) { words[at] = "#" }
+    }
+
     spaced = " {words.join(" ")} "
     if not words.has("re") { return spaced }
 
     spaced.replace(" re start", " restart").replace(" re boot", " reboot")
   })
+}
+
+// Whether the first word is a "no" that stands for "number", as in "no 2".
+fn starts_with_number(words: [Str]) -> Bool { words is ["no", next, ..] and is_label(next) }
+
+// Replaces each character outside ASCII that isn't part of a word. An accent that's typed apart
+// from its letter is part of one.
+fn with_hyphens_for_marks(line: Str) -> Text {
+  var plain = "", is_in_word = false
+  for char in line.chars {
+    is_in_word =
+      is_letter_or_digit(char) or (is_in_word and unicode.category(char) == :nonspacing_mark)
+    plain.push_char(if is_in_word or Int(char) < 128 { char } else { '-' })
+  }
+
+  plain
 }
 
 // Hyphens are left as they are, since a name may have one and has to match its name line.
@@ -192,7 +215,13 @@ fn affirms(clause: Str, phrases: [Text]) -> Bool {
 fn states_restart(clause: Str) -> Bool {
   if not mentions(clause, restart_phrases) { return false }
 
-  var statements: Text = clause
+  // Missing a restart could count a false outage, so here any noun may have a number.
+  var words = clause.words().list()
+  for at in 0..words.size {
+    if starts_with_number(words[at..]) { words[at] = "#" }
+  }
+
+  var statements = " {words.join(" ")} "
   for end in denial_ends { statements = statements.replace(" {end} ", " , ") }
   statements.split(',').any(statement => affirms(statement, restart_phrases))
 }
