@@ -363,3 +363,29 @@ test "a restart that touches a mark, or follows a number, breaks an outage" with
     each("*Restarted*", "Restart/reboot", "Not responding -- restarted", "String no 2 restarted")
   )
 }
+
+test "notices that write their strings' numbers in other ways aren't paired" with scenarios {
+  form = each("String-", "String No. ", "String number ", "Alarm:string ")
+  expect_report(
+    [alert("10:00", "{form}1 on battery", ""), alert("11:00", "{form}2 on mains", "")],
+    two_unpaired_strings,
+  )
+}
+
+const two_unpaired_strings = """
+  ups1@example.com, string 1
+    Self-tests: none
+    Outages: none
+    Unpaired notices:
+      2024-03-12 10:00:00  on battery, with no later on-mains notice  (mail 1)
+    Total on battery: 0:00:00 in 0 outages
+
+  ups1@example.com, string 2
+    Self-tests: none
+    Outages: none
+    Unpaired notices:
+      2024-03-12 11:00:00  on mains, with no outage open  (mail 2)
+    Total on battery: 0:00:00 in 0 outages
+
+  Read 2 mails, with 2 notices for 2 strings. Times are UTC, and durations are h:mm:ss.
+  """
