@@ -332,3 +332,44 @@ test "a number isn't a denial" {
     expect read("There is no 230 V {words}", []) fails mail.Problem.not_a_notice
   }
 }
+
+const number_signs: List<Text> = [
+  " No. ", " no ", " Nr. ", " number ", " # ", " ID ", " ID: ", " name: ", " = ", " № ",
+]
+
+// A name line may have the sign too, as in "String: No. 2", so a restart can't be sure of the name.
+test "a name is read however it's joined to its noun, but doesn't narrow a restart" {
+  (words, event) = each(wordings)
+  for name in ["2", "12", "B", "C3", "A-1"] {
+    expected: Text? = if event == :restart { none } else { name }
+    for sign in number_signs + ["-", "_", "#", ":", "="] {
+      for line in ["String{sign}{name} {words}", "{words} (string{sign}{name})"] {
+        expect read(line, []).source == Source { sender: "ups@example.com", string: expected }
+      }
+    }
+
+    for sign in number_signs {
+      expect read("UPS{sign}{name} {words}", []).source.ups == expected
+    }
+
+    expect read("STRING_{name}_{words.replace(" ", "_")}", []).source.string == expected
+  }
+}
+
+test "no mark before its noun hides a name" {
+  (words, event) = each(wordings)
+  for (open, close) in [("(", ")"), ("[", "]"), (":", ""), (",", ""), ("|", "|"), (": *", "*")] {
+    found = read("{words}{open}string B{close}", ["Alert{open}UPS 2{close}"])
+    expect found.event == event and found.source.ups == "2" and found.source.string == "B"
+  }
+
+  expect read("UPS2/String B {words}", []).source
+    == Source { sender: "ups@example.com", ups: "UPS2", string: "B" }
+}
+
+test "other words that hold or follow a noun name nothing" {
+  words = each(wordings).0
+  for phrase in ["String-level alarm", "Substring 2", "String no longer idle", "Smart-UPS 1500"] {
+    expect read("{phrase}: {words}", []).source == Source { sender: "ups@example.com" }
+  }
+}
