@@ -13,8 +13,11 @@
 - **Does an `Event:` line that's overruled still name a string?** It does. With the subject
   "Controller restarted" and `Event: string B on mains`, the restart affects only string B.
 - **Should a transfer that names no string be paired if its UPS has several?** It is, with others
-  that name none. So "String-1 on battery" and "String-2 on mains", whose names aren't read, make an
+  that name none. So "Bank 1 on battery" and "Bank 2 on mains", whose names aren't read, make an
   outage under "no string named".
+- **Should "String No. 2 restarted" or "String-2 restarted" affect only string 2?** It affects all of
+  that UPS's strings. Its transfers may say `String: No. 2`, which is another name than 2, and their
+  outage would then be counted across the restart.
 - **Does "Cleared: on battery" end an outage?** It doesn't, and is listed as not a notice, as is
   "Resolved: on battery". So a UPS that reports its return only in that way has no outages.
 

@@ -30,7 +30,7 @@ type Body {
 }
 
 // What a mail calls its UPS, or its string.
-type Names { labeled: List<Text>, in_passing: List<Text> }
+type Names { labeled: List<Text>, in_passing: List<wording.Mention> }
 
 pub fn read_notice(number: MailNumber, message: mbox.Message) -> Notice {
   claim if succeeds { result.mail == number }
@@ -51,12 +51,12 @@ pub fn read_notice(number: MailNumber, message: mbox.Message) -> Notice {
   sentences = body.events + [subject, body.first_line else ""]
   ups = Names {
     labeled: body.ups_names,
-    in_passing: sentences.flat_map(line => wording.ups_names_in(line)),
+    in_passing: sentences.flat_map(line => wording.upses_in(line)),
   }
 
   string = Names {
     labeled: body.string_names,
-    in_passing: sentences.flat_map(line => wording.string_names_in(line)),
+    in_passing: sentences.flat_map(line => wording.strings_in(line)),
   }
 
   // Refusing a restart could count a false outage. So a doubtful name is left out, which makes the
@@ -168,7 +168,7 @@ fn result_of(stated: TestResult, body: Body) -> TestResult {
 // Returns the one name that's given, in capitals, or none if none is.
 fn Names.only(self) -> Text? {
   given = @labeled.filter(value => not wording.is_filler(value))
-  written = if @labeled.is_empty() { @in_passing } else { given }
+  written = if @labeled.is_empty() { @in_passing.map(mention => mention.name) } else { given }
   names = written.flat_map(list => names_in(list)).filter(name => name is not "" | "ALL")
   name = try names.first()
   if names.any(other => other != name) { fail Problem.several_names }
@@ -176,9 +176,9 @@ fn Names.only(self) -> Text? {
   name
 }
 
-// Like `only`, but returns none if there are several names, or if it may be an ordinary word.
+// Like `only`, but returns none if there are several names, or if one in passing isn't certain.
 fn Names.certain(self) -> Text? {
-  if @labeled.is_empty() and not @in_passing.all(name => wording.is_label(name)) { return none }
+  if @labeled.is_empty() and not @in_passing.all(mention => mention.is_certain) { return none }
 
   @only() catch :several_names { none }
 }

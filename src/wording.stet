@@ -261,31 +261,66 @@ const not_names: List<Text> = [
   "switched", "returned", "restarted",
 ]
 
-const around_names = ascii_set(".,:;!?()[]|\"'#-")
+const around_names = ascii_set(".,:;!?()[]<>\{}|\"'#-_*/")
+
+// A name in passing. It isn't certain if it may be an ordinary word, or if a name line may spell it
+// differently, as "String: No. 2" does.
+pub data Mention { name: Text, is_certain: Bool }
 
 // Returns each name that follows the word "string", as in "battery string 2 is on battery".
-pub fn string_names_in(line: Str) -> List<Text> {
-  names_after(
-    "string",
-    with_plain_punctuation(line),
-    (name, rest) => is_label(name) or starts_with_name(rest),
-  )
+pub fn strings_in(line: Str) -> List<Mention> {
+  plain = with_plain_punctuation(line)
+  words = plain.words().list().flat_map(word => with_string_apart(word))
+  names_after("string", words, (name, rest) => is_label(name) or starts_with_name(rest))
 }
 
 // "UPS" is followed by all kinds of words, so only "UPS 2", "UPS east@host" or "UPS-2" names one.
-pub fn ups_names_in(line: Str) -> List<Text> {
+pub fn upses_in(line: Str) -> List<Mention> {
   plain = with_plain_punctuation(line)
-  var names = names_after("ups", plain, (name, _) => is_label(name) or is_list_of_labels(name))
-  for word in plain.words() {
+  words = plain.words().list().flat_map(word => with_string_apart(word))
+  var mentions = names_after("ups", words, (name, _) => is_label(name) or is_list_of_labels(name))
+  for word in words {
     name = word.trim_chars(around_names)
-    if name.lower_ascii().starts_with("ups") and is_label(name) { names.push(name) }
+    if name.lower_ascii().starts_with("ups") and is_label(name) {
+      mentions.push(Mention { name, is_certain: true })
+    }
   }
 
-  names
+  mentions
+}
+
+const name_joints = ascii_set("-_#:=")
+
+// Splits "UPS2/String" into "UPS2/" and "String", and "String-2" into "String", "#" and "2".
+fn with_string_apart(word: Str) -> List<Str> {
+  start = word.lower_ascii().find_bytes("string") else return [word]
+  (before, noun, after) = (word[..start], word[start..start + 6], word[start + 6..])
+  if before.chars.last().map(char => is_letter_or_digit(char)) == true { return [word] }
+
+  var words: List<Str> = if before.is_empty() { [noun] } else { [before, noun] }
+  if after is "" | ":" { return words }
+
+  name = joined_name(after) else return [word]
+  words.extend(["#", name])
+  words
+}
+
+// Returns the name at the start of text such as "-A-1," or "_2_ON_BATTERY".
+fn joined_name(text: Str) -> Str? {
+  start = text.bytes.skip(0, name_joints)
+  if start == 0 and text.bytes.skip(0, digits) == 0 { return none }
+
+  var end = start
+  for part in text[start..].split_in(name_joints) {
+    if not is_label(part.trim_chars(around_names)) { break }
+    end += part.size + 1
+  }
+
+  if end == start { none } else { text[start..end - 1] }
 }
 
 // Whether a word has to be a name, because it's one letter or has a digit or an @.
-pub fn is_label(word: Str) -> Bool {
+fn is_label(word: Str) -> Bool {
   word.bytes.any(byte => byte.is_digit() or byte == '@')
     or (word.char_count() == 1 and not is_filler(word))
 }
@@ -306,22 +341,39 @@ fn starts_with_name(words: [Str]) -> Bool {
   not event_phrases.any(phrase => around(clause, phrase) is some((" ", _)))
 }
 
-// `is_name` gets the word that follows the noun, and the line's words from that one on.
-fn names_after(noun: Str, line: Str, is_name: fn(Str, [Str]) -> Bool) -> List<Text> {
-  words = line.words().list()
-  var names = List<Text>()
+// These may come between a noun and its name, as in "string number 2".
+const number_signs: List<Text> = ["#", "=", "№", "no", "nr", "number", "id", "name"]
+
+// `is_name` gets a word that follows the noun, and the line's words from that one on.
+fn names_after(noun: Str, words: [Str], is_name: fn(Str, [Str]) -> Bool) -> List<Mention> {
+  var mentions = List<Mention>()
   for next in 1..words.size {
-    before = words[next - 1].trim_prefix("(").trim_prefix("[").trim_prefix("\"").trim_suffix(":")
-    if not before.equals_no_case_ascii(noun) { continue }
+    if not is_noun(words[next - 1], noun) { continue }
 
-    name = words[next].trim_chars(around_names)
-    if not is_name(name, words[next..]) { continue }
+    // "No" is also a word, as in "string no longer on battery".
+    sign = words[next].trim_suffix(":").trim_suffix(".").lower_ascii()
+    has_sign = number_signs.has(sign)
+      and words.get(next + 1)?.trim_chars(around_names) is some(following)
+      and is_name(following, words[next + 1..])
+      and (sign != "no" or is_label(following))
+    rest = words[if has_sign { next + 1 } else { next }..]
+    name = rest[0].trim_chars(around_names)
+    if not is_name(name, rest) { continue }
 
-    names.push(name)
-    if second_name(words[next..]) is some(second) { names.push(second) }
+    mentions.push(Mention { name, is_certain: is_label(name) and not has_sign })
+    if second_name(rest) is some(second) {
+      mentions.push(Mention { name: second, is_certain: true })
+    }
   }
 
-  names
+  mentions
+}
+
+// A hyphen isn't among these, since "Smart-UPS 1500" is a model.
+const before_nouns = ascii_set("([<\{|\"'*/,:;=")
+
+fn is_noun(word: Str, noun: Str) -> Bool {
+  word.trim_suffix(":").split_in(before_nouns).last()?.equals_no_case_ascii(noun) == true
 }
 
 // Returns the second name if the words begin with a list of them, such as "A and B" or "1, 2 and

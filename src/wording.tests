@@ -104,6 +104,9 @@ test "an unclear result is never taken for a pass" {
   expect events_in(line) == [:self_test(:other(line))]
 }
 
+fn string_names_in(line: Str) -> List<Text> { strings_in(line).map(mention => mention.name) }
+fn ups_names_in(line: Str) -> List<Text> { upses_in(line).map(mention => mention.name) }
+
 test "a string's name follows the word string" {
   expect string_names_in("Battery string B2 is on battery") == ["B2"]
   expect string_names_in("On mains (String #3).") == ["3"]
