@@ -364,6 +364,10 @@ test "a restart that touches a mark, or follows a number, breaks an outage" with
   )
 }
 
+test "a restart of a range of strings breaks the outage of one inside it" with scenarios {
+  expect_outage_is_broken_by(each("String 1 to 4 restarted", "String 1 or 2 restarted"))
+}
+
 test "notices that write their strings' numbers in other ways aren't paired" with scenarios {
   form = each("String-", "String No. ", "String number ", "Alarm:string ")
   expect_report(
