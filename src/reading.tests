@@ -373,3 +373,28 @@ test "other words that hold or follow a noun name nothing" {
     expect read("{phrase}: {words}", []).source == Source { sender: "ups@example.com" }
   }
 }
+
+test "nor does one about a range or a choice of them, or one that uses the plural" {
+  (words, event) = each(wordings)
+  for names in [
+    "String 1 to 4", "String A through D", "String A or B", "String 9 + 10", "UPS 1 or 2",
+    "Strings A and B", "Strings 1, 2 and 3", "Strings 1 to 4", "UPSes 1 and 2",
+  ] {
+    if event == :restart {
+      expect read("{names} {words}", []).source == Source { sender: "ups@example.com" }
+    } else {
+      expect read("{names} {words}", []) fails mail.Problem.several_names
+    }
+  }
+}
+
+test "a restart that may be about several strings isn't narrowed to one" {
+  restart = each(wordings.filter(wording => wording.1 == :restart)).0
+  for names in ["String 1 - 4", "String 1 – 4", "String A / B", "Strings 1-4"] {
+    expect read("{names} {restart}", []).source.string is none
+  }
+
+  for names in ["String B - UPS 2", "String B / 230V", "String B to a"] {
+    expect read("{names} {restart}", []).source.string == "B"
+  }
+}
