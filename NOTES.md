@@ -54,4 +54,6 @@
   common word such as "is". So "Battery string transfer to battery" names no string.
 - A list such as "string A and B" or "string A, B" names several. In passing, what follows a comma
   has to look like the first name and stand alone, so "string 2, 5 minutes ago" names just one.
+- In passing, "string 1 to 4", "string A or B" and "strings A and B" name several too. "String 1 - 4"
+  and "string A / B" name the first, but a restart that's written that way affects every string.
 - No-break spaces, and typeset hyphens, dashes and quotes, are read like plain ones in a sentence.

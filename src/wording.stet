@@ -272,6 +272,7 @@ pub fn strings_in(line: Str) -> List<Mention> {
   plain = with_plain_punctuation(line)
   words = plain.words().list().flat_map(word => with_string_apart(word))
   names_after("string", words, (name, rest) => is_label(name) or starts_with_name(rest))
+    + lists_after("strings", words)
 }
 
 // "UPS" is followed by all kinds of words, so only "UPS 2", "UPS east@host" or "UPS-2" names one.
@@ -279,6 +280,7 @@ pub fn upses_in(line: Str) -> List<Mention> {
   plain = with_plain_punctuation(line)
   words = plain.words().list().flat_map(word => with_string_apart(word))
   var mentions = names_after("ups", words, (name, _) => is_label(name) or is_list_of_labels(name))
+    + lists_after("upses", words)
   for word in words {
     name = word.trim_chars(around_names)
     if name.lower_ascii().starts_with("ups") and is_label(name) {
@@ -360,13 +362,19 @@ fn names_after(noun: Str, words: [Str], is_name: fn(Str, [Str]) -> Bool) -> List
     name = rest[0].trim_chars(around_names)
     if not is_name(name, rest) { continue }
 
-    mentions.push(Mention { name, is_certain: is_label(name) and not has_sign })
+    may_be_list = rest is [_, "-" | "–" | "/", other, ..] and are_alike(name, other)
+    mentions.push(Mention { name, is_certain: is_label(name) and not has_sign and not may_be_list })
     if second_name(rest) is some(second) {
       mentions.push(Mention { name: second, is_certain: true })
     }
   }
 
   mentions
+}
+
+// A plural never names just one, as "strings 1-4" would.
+fn lists_after(plural: Str, words: [Str]) -> List<Mention> {
+  names_after(plural, words, (name, rest) => is_label(name) and second_name(rest) is not none)
 }
 
 // A hyphen isn't among these, since "Smart-UPS 1500" is a model.
@@ -376,8 +384,8 @@ fn is_noun(word: Str, noun: Str) -> Bool {
   word.trim_suffix(":").split_in(before_nouns).last()?.equals_no_case_ascii(noun) == true
 }
 
-// Returns the second name if the words begin with a list of them, such as "A and B" or "1, 2 and
-// 3".
+// Returns the second name if the words begin with a list of them, such as "A and B", "1 to 4" or
+// "1, 2 and 3".
 fn second_name(words: [Str]) -> Str? {
   [first, second, ..] = words else return none
   if is_and(second) {
@@ -385,18 +393,28 @@ fn second_name(words: [Str]) -> Str? {
     return if is_label(name) { name } else { none }
   }
 
+  if second.lower_ascii() is "or" | "to" | "through" | "+" {
+    last = try words.get(2)
+    return if are_alike(first, last) { last.trim_chars(around_names) } else { none }
+  }
+
   name = second.trim_chars(around_names)
-  if not first.ends_with(",") or not is_label(name) { return none }
+  if not first.ends_with(",") { return none }
 
   // A comma may also begin something else, as in "string A, 230V" or "string 2, 5 minutes ago".
-  is_alike = form_of(name) == form_of(first.trim_chars(around_names))
   is_whole = name != second
     or words.get(2).map(word => is_and(word)) == true
     or not starts_with_name(words[2..])
-  if is_alike and is_whole { name } else { none }
+  if are_alike(first, second) and is_whole { name } else { none }
 }
 
 fn is_and(word: Str) -> Bool { word == "&" or word.equals_no_case_ascii("and") }
+
+// Whether the second word is a name of the same form as the first.
+fn are_alike(first: Str, second: Str) -> Bool {
+  name = second.trim_chars(around_names)
+  is_label(name) and form_of(name) == form_of(first.trim_chars(around_names))
+}
 
 const digits = ascii_set("0123456789")
 
