@@ -393,3 +393,16 @@ const two_unpaired_strings = """
 
   Read 2 mails, with 2 notices for 2 strings. Times are UTC, and durations are h:mm:ss.
   """
+
+const html_headers = "From: ups1@example.com\nContent-Type: text/html"
+
+test "an HTML table whose cells hold paragraphs names its string" with scenarios {
+  row = "<table><tr><td><p>String:</p></td><td><p>NAME</p></td></tr></table>"
+  expect_report(
+    [
+      alert("10:00", "On battery", row.replace("NAME", "1"), html_headers),
+      alert("11:00", "On mains", row.replace("NAME", "2"), html_headers),
+    ],
+    two_unpaired_strings,
+  )
+}
