@@ -176,3 +176,14 @@ test "a notice may be in HTML alone" {
   found = read("{usual}Content-Type: text/html\n", "Alert", page)
   expect found.event == :on_battery and found.source.string == "A"
 }
+
+test "only a label's own cell is joined to it" {
+  page = each(
+    "<tr><td><p>String:</p><td><p>&nbsp;</p><tr><td>Thank you</table><p>UPS: East",
+    "<tr><td><p>String:</p><tr><td>Thank you</table><p>UPS: East",
+    "<tr><td><p>String:</p><td></td></table><p>UPS: East",
+    "<tr><td><p>String: none</p><td><p>UPS: East</p><p>Thank you</p></table>",
+  )
+  found = read("{usual}Content-Type: text/html\n", "On battery", "<table>{page}")
+  expect found.source.string is none and found.source.ups == "EAST"
+}

@@ -14,7 +14,14 @@ pub table Transfer | label: Str {
   quoted_printable | "quoted-printable"
 }
 
-pub type Layout = plain | paragraphs | rows | alternatives | with_attachment
+pub table Cell | open: Str      | close: Str {
+  bare         | ""             | ""
+  paragraph    | "\n<p>"        | "</p>\n"
+  nested       | "<div><p><b> " | "</b></p></div>"
+  with_break   | ""             | "<br>"
+}
+
+pub type Layout = plain | paragraphs | rows(Cell) | definitions | alternatives | with_attachment
 pub type SubjectForm = raw | folded | b_encoded | q_encoded
 
 pub data Packaging {
@@ -32,9 +39,15 @@ pub fn Packaging.mail(self, headers: Str, subject: Str, lines: [Text]) -> List<u
   content = match @layout {
     :plain => plain
     :paragraphs => paragraphs
-    :rows => {
-      rows = lines.map(line => "<tr><td>{html_of(line).replace(": ", ":</td>\n<td>")}</td></tr>")
+    :rows(cell) => {
+      (open, close) = ("<td>{cell.open}", "{cell.close}</td>")
+      rows =
+        lines.map(line => "<tr>{open}{html_of(line).replace(": ", ":{close}\n{open}")}{close}</tr>")
       @part("text/html", page(["<table>{rows.join("\n")}</table>"]))
+    }
+    :definitions => {
+      terms = lines.map(line => "<dt>{html_of(line).replace(": ", ":</dt>\n<dd>")}")
+      @part("text/html", page(["<dl>{terms.join("\n")}</dl>"]))
     }
     :alternatives => multipart("alternative", plain, paragraphs)
     :with_attachment => multipart("mixed", plain, attachment)
