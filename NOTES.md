@@ -56,4 +56,5 @@
   has to look like the first name and stand alone, so "string 2, 5 minutes ago" names just one.
 - In passing, "string 1 to 4", "string A or B" and "strings A and B" name several too. "String 1 - 4"
   and "string A / B" name the first, but a restart that's written that way affects every string.
+- In HTML, a label such as `String:` takes its value from the next cell of its row.
 - No-break spaces, and typeset hyphens, dashes and quotes, are read like plain ones in a sentence.

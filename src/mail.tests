@@ -182,6 +182,7 @@ test "only a label's own cell is joined to it" {
     "<tr><td><p>String:</p><td><p>&nbsp;</p><tr><td>Thank you</table><p>UPS: East",
     "<tr><td><p>String:</p><tr><td>Thank you</table><p>UPS: East",
     "<tr><td><p>String:</p><td></td></table><p>UPS: East",
+    "<tr><td>Details:<td><p>UPS: East</p></table>",
     "<tr><td><p>String: none</p><td><p>UPS: East</p><p>Thank you</p></table>",
   )
   found = read("{usual}Content-Type: text/html\n", "On battery", "<table>{page}")
