@@ -188,3 +188,10 @@ test "only a label's own cell is joined to it" {
   found = read("{usual}Content-Type: text/html\n", "On battery", "<table>{page}")
   expect found.source.string is none and found.source.ups == "EAST"
 }
+
+test "a name that isn't in its mail's charset is damaged" {
+  // These are the strings Ä and Ö, in Latin-1.
+  letter: [u8; 1] = [each(0xc4, 0xd6)]
+  bytes = concat([usual, "Content-Type: text/plain; charset=utf-8\n\nOn mains\nString: ", letter])
+  expect read_notice(1, mbox.Message { bytes }) fails Problem.damaged
+}
