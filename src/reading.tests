@@ -398,3 +398,28 @@ test "a restart that may be about several strings isn't narrowed to one" {
     expect read("{names} {restart}", []).source.string == "B"
   }
 }
+
+test "a garbled name is never used, and other garbled text is harmless" (draft: Draft) {
+  headers = "From: ups@example.com\nDate: 1 Jan 1970 00:01 +0000\nSubject: {draft.subject()}\n"
+    + "Content-Type: text/plain; charset=utf-8\n\n"
+  not_utf_8: [u8; 1] = [0xe4]
+  var body = concat([draft.body().join("\n"), "\nIt's 20°C here."])
+  for char in ["ä", "Ä", "ü", "Ü", "°"] { body = body.replace(char, not_utf_8) }
+
+  found = mail.read_notice(1, mbox.Message { bytes: concat([headers, body]) }) catch problem {
+    expect problem == :damaged and draft.event() != :restart and draft.has_umlaut_in_body()
+    return
+  }
+
+  expect found.event == draft.event()
+  if draft.event() == :restart and draft.has_umlaut_in_body() {
+    expect found.source.ups is none or found.source.ups == draft.source().ups
+    expect found.source.string is none or found.source.string == draft.source().string
+  } else {
+    expect found.source == draft.source()
+  }
+}
+
+fn Draft.has_umlaut_in_body(self) -> Bool {
+  @body().any(line => unicode.lower(line).contains("ä") or unicode.lower(line).contains("ü"))
+}
