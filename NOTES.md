@@ -40,6 +40,7 @@
 - A date with no time zone, or an unknown one, is in UTC. A date with no time of day is unreadable.
 - A self-test or a transfer is refused if its mail is damaged, has no date or single sender, or
   names several strings or UPSes.
+- Bytes that aren't in a mail's charset count as damage only if they're in a name.
 - A restart isn't refused for those. A name that's in doubt is left out, so that it affects more
   strings, and a missing date or sender is taken from the mailbox's "From " line if that has one.
 - A name line outranks a name in passing even if it's filler. So "String B on battery" with

@@ -169,6 +169,8 @@ fn result_of(stated: TestResult, body: Body) -> TestResult {
 fn Names.only(self) -> Text? {
   given = @labeled.filter(value => not wording.is_filler(value))
   written = if @labeled.is_empty() { @in_passing.map(mention => mention.name) } else { given }
+  if written.any(name => wording.is_garbled(name)) { fail Problem.damaged }
+
   names = written.flat_map(list => names_in(list)).filter(name => name is not "" | "ALL")
   name = try names.first()
   if names.any(other => other != name) { fail Problem.several_names }
@@ -176,11 +178,11 @@ fn Names.only(self) -> Text? {
   name
 }
 
-// Like `only`, but returns none if there are several names, or if one in passing isn't certain.
+// Like `only`, but returns none where that fails, or if a name in passing isn't certain.
 fn Names.certain(self) -> Text? {
   if @labeled.is_empty() and not @in_passing.all(mention => mention.is_certain) { return none }
 
-  @only() catch :several_names { none }
+  @only() catch :several_names | :damaged { none }
 }
 
 fn names_in(list: Str) -> List<Text> {

@@ -244,9 +244,15 @@ const fillers: List<Text> = ["n/a", "none", "unknown", "all", "all strings"]
 
 // Whether the whole value of a line such as "String: N/A" names nothing.
 pub fn is_filler(value: Str) -> Bool {
-  not value.chars.any(char => is_letter_or_digit(char))
-    or fillers.any(filler => unicode.equals_no_case(value, filler))
+  has_only_marks(value) or fillers.any(filler => unicode.equals_no_case(value, filler))
 }
+
+fn has_only_marks(text: Str) -> Bool {
+  not text.chars.any(char => is_letter_or_digit(char)) and not is_garbled(text)
+}
+
+// Whether the text had bytes that weren't in its charset, and so may have lost a letter.
+pub fn is_garbled(text: Str) -> Bool { text.contains("\u{fffd}") }
 
 // Numerals such as Ⅱ and ② count too, or strings that are named by them would be taken for one.
 fn is_letter_or_digit(char: Char) -> Bool {
@@ -335,9 +341,7 @@ fn is_list_of_labels(word: Str) -> Bool { word.split_in(list_marks).all(part => 
 // transfer to battery".
 fn starts_with_name(words: [Str]) -> Bool {
   name = (words.first() else return false).trim_chars(around_names)
-  if not name.chars.any(char => is_letter_or_digit(char)) or not_names.has(name.lower_ascii()) {
-    return false
-  }
+  if has_only_marks(name) or not_names.has(name.lower_ascii()) { return false }
 
   clause = clauses_of(words.first_items(4).join(" "))[0]
   not event_phrases.any(phrase => around(clause, phrase) is some((" ", _)))
