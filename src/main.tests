@@ -406,3 +406,28 @@ test "an HTML table whose cells hold paragraphs names its string" with scenarios
     two_unpaired_strings,
   )
 }
+
+test "a reply or a forward isn't a notice, though its subject doesn't begin with Re or Fwd"
+    with scenarios {
+  subject = each("[EXT] Re: On battery", "AW: On battery", "On battery (fwd)")
+  expect_report(
+    [
+      alert("10:00", "On battery", "String: A"),
+      alert("10:55", subject, "String: A"),
+      alert("11:00", "On mains", "String: A"),
+    ],
+    """
+      ups1@example.com, string A
+        Self-tests: none
+        Outages:
+          2024-03-12 10:00:00 to 2024-03-12 11:00:00  1:00:00  (mails 1 and 3)
+        Unpaired notices: none
+        Total on battery: 1:00:00 in 1 outage
+
+      Mails not used
+        mail 2  a reply, a forward or a bounce: "{subject}"
+
+      Read 3 mails, with 2 notices for 1 string. Times are UTC, and durations are h:mm:ss.
+      """,
+  )
+}
