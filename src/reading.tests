@@ -423,3 +423,23 @@ test "a garbled name is never used, and other garbled text is harmless" (draft: 
 fn Draft.has_umlaut_in_body(self) -> Bool {
   @body().any(line => unicode.lower(line).contains("ä") or unicode.lower(line).contains("ü"))
 }
+
+// How mail programs mark a reply or a forward, where * is the first mail's subject.
+const secondhand_forms: List<Text> = [
+  "Re: *", "RE : *", "Re[2]: *", "Re(3): *", "Fw: *", "FWD: *", "[Fwd: *]", "* (fwd)", "AW: *",
+  "WG: *", "SV: *", "TR : *", "RV: *", "Antw: *", "Undeliverable: *", "Automatic reply: *",
+  "Out of Office: *", "Auto: *", "Read: *", "Not read: *",
+]
+
+test "the tags that gateways and lists add don't tell a notice from a reply" {
+  (words, event) = each(wordings)
+  for tags in ["", "[EXT] ", "[EXTERNAL]: ", "[ups-alerts][SPAM] ", "***SPAM*** ", "EXTERNAL: "] {
+    for form in secondhand_forms {
+      expect read(tags + form.replace("*", words), []) fails mail.Problem.secondhand
+    }
+
+    for lead in ["", "UPS: ", "Core: ", "[RE] ", "Alarm (FW 2.1): ", "UPS TR: "] {
+      expect read("{tags}{lead}{words}", []).event == event
+    }
+  }
+}
