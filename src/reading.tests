@@ -428,7 +428,7 @@ fn Draft.has_umlaut_in_body(self) -> Bool {
 const secondhand_forms: List<Text> = [
   "Re: *", "RE : *", "Re[2]: *", "Re(3): *", "Fw: *", "FWD: *", "[Fwd: *]", "* (fwd)", "AW: *",
   "WG: *", "SV: *", "TR : *", "RV: *", "Antw: *", "Undeliverable: *", "Automatic reply: *",
-  "Out of Office: *", "Auto: *", "Read: *", "Not read: *",
+  "Out of Office: *", "Read: *", "Not read: *",
 ]
 
 test "the tags that gateways and lists add don't tell a notice from a reply" {
@@ -438,7 +438,9 @@ test "the tags that gateways and lists add don't tell a notice from a reply" {
       expect read(tags + form.replace("*", words), []) fails mail.Problem.secondhand
     }
 
-    for lead in ["", "UPS: ", "Core: ", "[RE] ", "Alarm (FW 2.1): ", "UPS TR: "] {
+    for lead in [
+      "", "UPS: ", "Core: ", "[RE] ", "Alarm (FW 2.1): ", "UPS TR: ", "TR1: ", "Auto: ",
+    ] {
       expect read("{tags}{lead}{words}", []).event == event
     }
   }
