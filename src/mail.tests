@@ -195,3 +195,19 @@ test "a name that isn't in its mail's charset is damaged" {
   bytes = concat([usual, "Content-Type: text/plain; charset=utf-8\n\nOn mains\nString: ", letter])
   expect read_notice(1, mbox.Message { bytes }) fails Problem.damaged
 }
+
+test "a self-test isn't given a result that's about something else" {
+  line = each(
+    "Self-test unsuccessful, mains OK",
+    "Self-test successfully started",
+    "Self-test completed without failure",
+  )
+  expect read(usual, line, "").event == :self_test(:other(line))
+}
+
+test "another line doesn't hide a self-test's failure" {
+  expect read(usual, "Self-test failed", each("Result:", "Event: self-test")).event
+    == :self_test(:failed)
+  expect read(usual, "Self-test did not pass", "The last self-test passed on 3 May.").event
+    == :self_test(:other("Self-test did not pass"))
+}
