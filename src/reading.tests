@@ -3,7 +3,7 @@
 import unicode
 import extra/mbox
 import ./mail
-import ./notice { Event, Notice, Source }
+import ./notice { Event, Notice, Source, TestResult }
 import ./packaging { Packaging }
 import ./samples
 
@@ -443,5 +443,85 @@ test "the tags that gateways and lists add don't tell a notice from a reply" {
     ] {
       expect read("{tags}{lead}{words}", []).event == event
     }
+  }
+}
+
+const verdicts: List<(Text, TestResult)> = [
+  ("passed", :passed),
+  ("OK", :passed),
+  ("successful", :passed),
+  ("failed", :failed),
+  ("failure", :failed),
+  ("aborted", :aborted),
+]
+
+test "a result counts only if it's plainly the test's" {
+  (word, result) = each(verdicts)
+  for form in [
+    "Self-test *",
+    "Scheduled self-test of the east wing *",
+    "Self-test: *",
+    "*: self-test",
+    "Self-test: string north *",
+    "Self-test (string A): battery *",
+    "Self-test *, no errors",
+    "Self-test completed, result *",
+    "Self-test: UPS 2 has *",
+    "Self-test *: yes",
+  ] {
+    expect read(form.replace("*", word), []).event == :self_test(result)
+  }
+
+  for form in [
+    "Self-test postponed, mains *",
+    "Self-test: fan *",
+    "Self-test non-*",
+    "Self-test un-*",
+    "Self-test ended without *",
+    "Self-test ended without any *",
+    "Self-test *: no",
+    "Self-test *=false",
+    "Self-test: 0 *",
+  ] {
+    line = form.replace("*", word)
+    expect read(line, []).event == :self_test(:other(line))
+  }
+}
+
+test "a test that didn't end well is never shown as passed, whatever else its mail says" {
+  trouble = each("failed", "aborted", "did not pass", "unsuccessful", "error", "incomplete")
+  for comfort in ["OK", "battery OK", "the last self-test passed"] {
+    for (subject, line) in [
+      ("Self-test {trouble}, {comfort}", ""),
+      ("Self-test {trouble}", comfort),
+      ("Self-test {trouble}", "Result: {comfort}"),
+      ("Self-test {trouble}", "Result:"),
+      ("Self-test {trouble}", "Event: self-test"),
+      ("Self-test passed", "Event: self-test {trouble}"),
+      ("Self-test passed", "Result: {trouble}"),
+      ("Self-test report", "Result: {trouble}, {comfort}"),
+    ] {
+      :self_test(result) = read(subject, [line]).event else panic("it's a self-test")
+      expect match result {
+        :passed => false
+        :failed => trouble == "failed"
+        :aborted => trouble == "aborted"
+        :other(words) => words.contains(trouble)
+      }
+    }
+  }
+}
+
+test "a test that has only begun hasn't passed" {
+  for line in [
+    "Self-test started successfully",
+    "Successfully began self-test",
+    "Self-test started OK",
+  ] {
+    expect read(line, []).event == :self_test(:other(line))
+  }
+
+  for line in ["Self-test completed successfully", "Successfully finished self-test"] {
+    expect read(line, []).event == :self_test(:passed)
   }
 }
