@@ -167,32 +167,44 @@ fn event_of(subject: Str, body: Body) -> Event {
   in_subject = wording.events_in(subject)
   if in_subject.has(:restart) { return :restart }
 
-  events = if not body.events.is_empty() {
-    body.events.flat_map(line => wording.events_in(line))
+  lines: List<Text> = if not body.events.is_empty() {
+    body.events
   } else if not in_subject.is_empty() {
-    in_subject
+    [subject]
   } else {
-    wording.events_in(body.first_line else "")
+    [body.first_line else ""]
   }
 
+  events = lines.flat_map(line => wording.events_in(line))
   if events.has(:restart) { return :restart }
 
   event = events.first() else fail Problem.not_a_notice
   if events.any(other => other != event) { fail Problem.several_events }
+  if event is not :self_test(_) { return event }
 
-  :self_test(stated) = event else return event
-  :self_test(result_of(stated, body))
+  :self_test(result_of(lines, subject, body))
 }
 
-// A subject such as "Self-test report" leaves the result to the body.
-fn result_of(stated: TestResult, body: Body) -> TestResult {
-  if not body.results.is_empty() { return wording.test_result(body.results.join("; ")) }
-
-  if stated is :other(_) and body.first_line is some(line) {
-    if wording.events_in(line) is [:self_test(result)] { return result }
+// `lines` are the ones that stated the event. If they only name the test, as "Self-test report"
+// does, the body's first line or the subject gives the result. A Result line outranks them all, but
+// mustn't hide one that says that the test didn't pass.
+fn result_of(lines: [Text], subject: Str, body: Body) -> TestResult {
+  opening = about_tests([body.first_line else ""])
+  candidates = about_tests(lines) + opening + about_tests([subject])
+  telling = candidates.first_where(line => wording.tells_a_result(line))
+  written = body.results.filter(result => not result.is_empty()).join("; ")
+  if written == "" {
+    return wording.test_result(telling else (opening.first() else candidates[0]))
   }
 
-  stated
+  result = wording.test_result(written)
+  line = telling else return result
+  stated = wording.test_result(line)
+  if stated == :passed or stated == result { result } else { :other("{line}; {written}") }
+}
+
+fn about_tests(lines: [Text]) -> List<Text> {
+  lines.filter(line => wording.events_in(line) is [:self_test(_)])
 }
 
 // Returns the one name that's given, in capitals, or none if none is.

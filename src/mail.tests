@@ -80,6 +80,10 @@ test "a self-test's result may be in the body" {
   expect read(usual, "Self-test", "Test result: OK").event == :self_test(:passed)
   expect read(usual, "Self-test", "Result: FAIL").event == :self_test(:failed)
   expect read(usual, "Self-test report", "The self-test passed.").event == :self_test(:passed)
+  for line in ["The self-test found a weak cell.", "The last self-test passed on 3 May."] {
+    expect read(usual, "Self-test postponed", line).event == :self_test(:other(line))
+  }
+
   expect read(usual, "Self-test", "Result: weak cell").event == :self_test(:other("weak cell"))
 }
 

@@ -35,6 +35,24 @@ const passed_words: List<Text> = ["passed", "pass", "ok", "successful", "success
 const failed_words: List<Text> = ["failed", "fail", "failure"]
 const aborted_words: List<Text> = ["aborted", "canceled", "cancelled"]
 
+const result_words: List<(TestResult, List<Text>)> = [
+  (:passed, passed_words),
+  (:failed, failed_words),
+  (:aborted, aborted_words),
+]
+
+// Beside one of these, a test hasn't plainly passed.
+const trouble_words: List<Text> = ["unsuccessful", "incomplete", "error", "errors"]
+
+const earlier_tests: List<Text> =
+  test_phrases.flat_map(phrase => ["last {phrase}", "previous {phrase}"])
+
+// These may come before a result in a clause that doesn't name the test.
+const test_subjects: List<Text> = [
+  "the", "all", "test", "tests", "result", "status", "battery", "batteries", "string", "ups", "has",
+  "is", "was", "completed", "finished",
+]
+
 const event_phrases: List<Text> = restart_phrases
   + test_phrases
   + battery_phrases
@@ -122,14 +140,56 @@ fn takes_back(later: [Text]) -> Bool {
   (answer == "no" and not is_number) or answer == "false" or setbacks.has(answer)
 }
 
-// A result that is negated, mixed or unknown is kept in the line's own words.
+// A result that is negated, mixed, unknown or about something else is kept in the line's own words.
 pub fn test_result(line: Str) -> TestResult {
   clauses = clauses_of(line)
-  var results = List<TestResult>()
-  if clauses.any(clause => affirms(clause, passed_words)) { results.push(:passed) }
-  if clauses.any(clause => affirms(clause, failed_words)) { results.push(:failed) }
-  if clauses.any(clause => affirms(clause, aborted_words)) { results.push(:aborted) }
-  if results is [only] { only } else { :other(line) }
+  var results = List<(TestResult, Bool)>()
+  for (result, words) in result_words {
+    if clauses.any(clause => affirms(clause, words)) {
+      results.push((result, any_upheld(clauses, clause => is_said_of_the_test(clause, words))))
+    }
+  }
+
+  [(only, true)] = results else return :other(line)
+  if only == :passed and clauses.any(clause => doubts_a_pass(clause)) { :other(line) } else { only }
+}
+
+fn doubts_a_pass(clause: Str) -> Bool {
+  affirms(clause, trouble_words)
+    or (mentions(clause, passed_words) and not affirms(clause, passed_words))
+    or mentions(clause, earlier_tests)
+}
+
+// Whether the line says how a test ended, even unclearly, and isn't just a heading.
+pub fn tells_a_result(line: Str) -> Bool {
+  clauses_of(line).any(
+    clause => mentions(clause, trouble_words) or result_words.any(each => mentions(clause, each.1))
+  )
+}
+
+fn is_said_of_the_test(clause: Str, phrases: [Text]) -> Bool {
+  phrases.any(phrase => {
+    (before, after) = around(clause, phrase) else return false
+    words = before.words().list()
+    if denies(before) or words.last_items(2).has("without") { return false }
+    if words.last() is some("non" | "un") { return false }
+
+    // "Self-test started OK" doesn't say how it ended.
+    neighbors = [words.last(), after.words().first()]
+    if neighbors.any(word => word is some("started" | "began" | "initiated")) { return false }
+
+    mentions(clause, test_phrases) or is_subject_of_a_test(words)
+  })
+}
+
+// Whether the words are like "the battery" or "string north has", and not like "mains".
+fn is_subject_of_a_test(words: [Str]) -> Bool {
+  for at, word in words {
+    is_name = at > 0 and words[at - 1] is "string" | "ups" | "#"
+    if not is_name and not test_subjects.has(word) { return false }
+  }
+
+  true
 }
 
 // Each clause is in lower case with one space around every word, so a search finds whole words.
