@@ -431,3 +431,11 @@ test "a reply or a forward isn't a notice, though its subject doesn't begin with
       """,
   )
 }
+
+test "a mail isn't lost when it's joined to an archive with no last line break" with scenarios {
+  first = alert("10:00", "On battery", "String: 2\n\nRegards").trim_end()
+  with_tool(() => {
+    rest = alert("10:30", "Controller restarted", "") + alert("11:00", "On mains", "String: 2")
+    expect run_command("", input: "{first}{rest}") == run_command("", input: "{first}\n\n{rest}")
+  })
+}
