@@ -439,3 +439,32 @@ test "a mail isn't lost when it's joined to an archive with no last line break" 
     expect run_command("", input: "{first}{rest}") == run_command("", input: "{first}\n\n{rest}")
   })
 }
+
+test "an archive may end in any way, and the next may begin with a byte-order mark" with scenarios {
+  ending = each("", "\n", "\r\n", "\n\u{feff}", "\u{feff}", "\n\nRegards", "\n</html>", "\nFrom me")
+  mails = [
+    alert("10:00", "On battery", "String: A"),
+    alert("10:30", "Self-test passed", "String: A"),
+    alert("11:00", "On mains", "String: A"),
+  ]
+
+  with_tool(() => {
+    expect run_command("", input: mails.map(one => one.trim_end()).join(ending))
+      == run_command("", input: mails.join(""))
+  })
+}
+
+test "a mail that's quoted in another stays part of it" with scenarios {
+  inner = alert("10:30", "Controller restarted", "")
+  quoted = each(
+    ">{inner}",
+    ">>{inner}",
+    "> {inner}",
+    inner.lines().map(line => "|{line}\n").join(""),
+    "(From ups1@example.com at 10:30 in 2024)\nEvent: none",
+  )
+  with_tool(() => {
+    expect run_command("", input: alert("10:00", "Fwd: Restart", quoted)).stdout
+      .contains("Read 1 mail,")
+  })
+}
