@@ -42,6 +42,8 @@
 - A reply, a forward or a bounce is never a notice, since its date isn't the event's. It's known
   by a prefix such as "Re:", "AW:" or "Out of Office:", even after tags such as "[EXT]", or by "(fwd)".
 - A notice with the Message-ID, date, string and event of an earlier one is a copy, and isn't used.
+- A dated "From " line also begins a mail if it's stuck to the end of another line and a header
+  follows it. So archives can be joined even if one lacks its last line break.
 - A date with no time zone, or an unknown one, is in UTC. A date with no time of day is unreadable.
 - A self-test or a transfer is refused if its mail is damaged, has no date or single sender, or
   names several strings or UPSes.

@@ -6,6 +6,7 @@ import io
 import system
 import extra/mbox
 import ./archive { Archive }
+import ./mailbox
 import ./report
 
 // Prints each battery string's self-tests, outages and unpaired notices.
@@ -18,7 +19,10 @@ Options is cli.Cli { mailbox as "MAILBOX" }
 fn read_archive(path: Path?) -> Archive {
   var input = io.reader_or_stdin(path), reader = mbox.Reader.new(), archive = Archive.new()
   reader.max_message_bytes = system.no_limit
-  while reader.next(() => input.next()) is some(message) { archive.add(message) }
+  while reader.next(() => input.next()) is some(message) {
+    for mail in mailbox.separated(message) { archive.add(mail) }
+  }
+
   archive
 }
 
