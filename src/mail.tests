@@ -104,6 +104,10 @@ test "a colon in a date's comment isn't a time of day" {
     == 1_709_287_200
 }
 
+test "nor is one in a comment that holds another" {
+  expect read("{sender}Date: 1 Mar 2024 (GMT+01:00 (CET))\n", "On mains", "") fails Problem.no_date
+}
+
 test "an unclear notice is refused" {
   expect read(usual, "Alert", "Event: on battery\nEvent: on mains") fails Problem.several_events
   expect read(
