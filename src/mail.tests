@@ -108,6 +108,17 @@ test "nor is one in a comment that holds another" {
   expect read("{sender}Date: 1 Mar 2024 (GMT+01:00 (CET))\n", "On mains", "") fails Problem.no_date
 }
 
+test "no comment changes whether a date has a time of day" (depths: List<u8>) {
+  var comments = ""
+  for depth in depths {
+    times = Int(depth) % 3 + 1
+    comments.add(" {"(1:00 ".repeat(times)}{" 2:00)".repeat(times)}")
+  }
+
+  expect read("{sender}Date: 1 Mar 2024{comments}\n", "On mains", "") fails Problem.no_date
+  expect read("{sender}Date: 1 Mar 2024{comments} 10:00 GMT\n", "On mains", "").at == 1_709_287_200
+}
+
 test "an unclear notice is refused" {
   expect read(usual, "Alert", "Event: on battery\nEvent: on mains") fails Problem.several_events
   expect read(
