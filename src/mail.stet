@@ -254,7 +254,17 @@ fn date_of(headers: mime.Headers) -> Time? {
 
 // A comment, such as "(GMT+01:00)", doesn't count.
 fn has_time_of_day(date: Str) -> Bool {
-  date.split('(').any(piece => (piece.cut_last(')').1 else piece).has(':'))
+  var depth = 0
+  for byte in date.bytes {
+    match byte {
+      '(' => depth += 1
+      ')' => depth -= 1
+      ':' if depth == 0 => return true
+      else => {}
+    }
+  }
+
+  false
 }
 
 fn envelope_sender(message: mbox.Message) -> Text? {
