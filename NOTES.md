@@ -11,13 +11,25 @@
 - **Which strings does a controller's restart affect?** Every string that it could be about: those
   with its sender, unless both name a UPS or both name a string, and the names differ.
 - **Does an `Event:` line that's overruled still name a string?** It does. With the subject
-  "Controller restarted" and `Event: string B on mains`, the restart affects only string B.
+  "Controller restarted" and `Event: string B on mains`, the restart affects only string B. A first
+  line such as "String B has failed" narrows it too, so string A's outage is counted across it.
+- **Is "Restart required" or "Restart scheduled" a restart?** It is, since a restart may follow
+  unreported. So it breaks an outage, and "Self-test failed - restart required" shows no self-test.
+- **Should a restart that's only in the body's text count?** Only if it's in the first line, and
+  there's no `Event:` line and no event in the subject. So "On mains" above "Controller restarted"
+  ends an outage, which is counted.
+- **Is "On battery (last self-test passed)" a transfer?** It's a self-test, so its outage is lost.
+  But "On battery" above a body that says it's for a self-test is a transfer, and is counted.
+- **Is a repeated mail with no Message-ID a copy?** It isn't. So archives that overlap list such
+  self-tests twice, and such transfers once in an outage and once as unpaired.
+- **Is a last mail with no final line break damaged?** It isn't, since some files just end that way.
+  So a plain-text mail that's cut off at `String: 1`, of `String: 12`, goes to string 1.
 - **Should a transfer that names no string be paired if its UPS has several?** It is, with others
   that name none. So "Bank 1 on battery" and "Bank 2 on mains", whose names aren't read, make an
   outage under "no string named".
-- **Should "String No. 2 restarted" or "String-2 restarted" affect only string 2?** It affects all of
-  that UPS's strings. Its transfers may say `String: No. 2`, which is another name than 2, and their
-  outage would then be counted across the restart.
+- **Should "String No. 2 restarted" or "String-2 restarted" affect only string 2?** It affects all
+  of that UPS's strings. Its transfers may say `String: No. 2`, which is another name than 2, and
+  their outage would then be counted across the restart.
 - **Does "Cleared: on battery" end an outage?** It doesn't, and is listed as not a notice, as is
   "Resolved: on battery". So a UPS that reports its return only in that way has no outages.
 
@@ -39,8 +51,8 @@
   beside "error", "unsuccessful", "incomplete" or "last self-test".
 - If the event's line gives no result, the body's first line or the subject may. If that says that
   the test didn't pass and a `Result:` line says something else, both are quoted.
-- A reply, a forward or a bounce is never a notice, since its date isn't the event's. It's known
-  by a prefix such as "Re:", "AW:" or "Out of Office:", even after tags such as "[EXT]", or by "(fwd)".
+- A reply, a forward or a bounce is never a notice, since its date isn't the event's. It's known by
+  a prefix such as "Re:", "AW:" or "Out of Office:", even after tags such as "[EXT]", or by "(fwd)".
 - A notice with the Message-ID, date, string and event of an earlier one is a copy, and isn't used.
 - A dated "From " line also begins a mail if it's stuck to the end of another line and a header
   follows it. So archives can be joined even if one lacks its last line break.
@@ -59,10 +71,11 @@
 - A link or a mail address states no event.
 - A denial may also follow a transfer, as in "On mains: no" or "Return to mains pending".
 - The word after "string" isn't a name if it begins the event, has no letter or digit, or is a
-  common word such as "is". So "Battery string transfer to battery" names no string.
+  common word such as "is". So "Battery string transfer to battery" names no string. Other words
+  are names, so "Battery string went on battery" names a string WENT.
 - A list such as "string A and B" or "string A, B" names several. In passing, what follows a comma
   has to look like the first name and stand alone, so "string 2, 5 minutes ago" names just one.
-- In passing, "string 1 to 4", "string A or B" and "strings A and B" name several too. "String 1 - 4"
-  and "string A / B" name the first, but a restart that's written that way affects every string.
+- In passing, "string 1 to 4", "string A or B" and "strings A and B" name several too. "String 1 -
+  4" and "string A / B" name the first, but a restart that's written that way affects every string.
 - In HTML, a label such as `String:` takes its value from the next cell of its row.
 - No-break spaces, and typeset hyphens, dashes and quotes, are read like plain ones in a sentence.

@@ -37,9 +37,10 @@ The exit code is 0 for a full report, 1 if the report lacks notices that were da
 
 **The time** is the Date header's, so the UPS's clock has to be right.
 
-**The event** is in the body's `Event:` line. Without one, it's in the subject, or else in the body's
-first line that isn't one of the labeled lines here. But a mail whose subject states a restart is a
-restart, whatever its `Event:` lines say. Case, hyphens and marks such as `*` don't matter.
+**The event** is in the body's `Event:` line. Without one, it's in the subject, or else in the
+body's first line that isn't one of the labeled lines here. But a mail whose subject states a
+restart is a restart, whatever its `Event:` lines say. Case, hyphens and marks such as `*` don't
+matter.
 
 | Event | Wordings |
 |-|-|
@@ -49,16 +50,17 @@ restart, whatever its `Event:` lines say. Case, hyphens and marks such as `*` do
 | On mains | on mains, on line power, on utility power, no longer on battery, mains or power restored; return, returned, back, transfer, transferred or switched to mains |
 
 A restart outranks the other events in its line, and a self-test outranks a transfer. A denial or an
-aside, such as "failed to transfer to battery" or "still on battery", isn't a transfer.
+aside, such as "failed to transfer to battery", "on mains: no" or "still on battery", isn't a
+transfer.
 
 **A test's result** is in a `Result:` line, or beside the event. If it isn't plainly passed, failed
 or aborted, it's quoted in the UPS's own words.
 
-**The string** is known by the sender's address, the UPS's name and the string's name, ignoring case.
-The names are in `UPS:` (or `Device:`) and `String:` (or `Battery string:`) lines, or in passing, as
-in "UPS 2 string B on battery". Either may be missing, but UPSes that share an address have to give
-their names. In passing, a UPS's name has to be one letter, or have a digit or an @. A restart that
-names no string affects all of that UPS's strings.
+**The string** is known by the sender's address, the UPS's name and the string's name, ignoring
+case. The names are in `UPS:` (or `Device:`) and `String:` (or `Battery string:`) lines, or in
+passing, as in "UPS 2 string B on battery". Either may be missing, but UPSes that share an address
+have to give their names. In passing, a UPS's name has to be one letter, or have a digit or an @. A
+restart that names no string affects all of that UPS's strings.
 
 A name has to be on its label's line, or be the next word after "UPS" or "string". "String No. 2",
 "String number 2", "String ID: 2" and "String-2" name string 2 as well, though a restart that's
@@ -67,9 +69,9 @@ as `UPS 2`. Names in passing are read only in the subject, `Event:` lines and th
 Other forms, such as "Bank 2", name nothing. **Check a history with "no string named":** it may mix
 several strings.
 
-One of those lines names nothing if its value has no letter or digit of any alphabet, or if the whole
-value, ignoring case, is `n/a`, `none`, `unknown`, `all` or `all strings`. Any other filler, such as
-`NA` or `not set`, is taken for a name.
+One of those lines names nothing if its value has no letter or digit of any alphabet, or if the
+whole value, ignoring case, is `n/a`, `none`, `unknown`, `all` or `all strings`. Any other filler,
+such as `NA` or `not set`, is taken for a name.
 
 ## What's proved, and what's only tested
 
@@ -79,7 +81,8 @@ value, ignoring case, is `n/a`, `none`, `unknown`, `all` or `all strings`. Any o
 - A counted outage runs from an on-battery notice to a later on-mains notice for the same string,
   with no restart of that string between them. That includes a restart that gives fewer names than
   the transfers do, or more.
-- Two such notices always make an outage if no restart or transfer of that string comes between them.
+- Two such notices always make an outage if no restart or transfer of that string comes between
+  them.
 - Each on-battery and on-mains notice is either in exactly one outage, or listed once as unpaired,
   with a reason that's true.
 - An outage's duration is exactly the time between its notices, and is never negative.
@@ -91,9 +94,10 @@ value, ignoring case, is `n/a`, `none`, `unknown`, `all` or `all strings`. Any o
 - Once a mail has been read as a notice, it's left out only if an earlier notice has the same time,
   string and event, or if it's a restart that affects none of the report's strings.
 
-The proofs begin after a mail has been read, and end before the report is turned into text. They
-don't rule out a panic: indexes, and the lookup of an unused restart's subject, are checked at run
-time.
+The proofs begin after a mail has been read, and end before the report is turned into text. So they
+don't stop an outage from being counted across a restart whose wording or name was misread. A
+history's restarts are printed only where they broke an outage. The proofs don't rule out a panic:
+indexes, and the lookup of an unused restart's subject, are checked at run time.
 
 **Only tested:**
 - Reading a mail: its event, names, sender and date, and whether it's refused and why. Notices are
@@ -102,4 +106,4 @@ time.
 - Spotting a copy by its Message-ID, the order of the strings, and printing. The report's whole text
   is compared with a simple model's, on generated mailboxes with several senders, UPSes, strings and
   time zones, and with copies and refused mails.
-- Splitting the mailbox into mails, and the exit codes.
+- Splitting the mailbox into mails, including where archives were joined, and the exit codes.

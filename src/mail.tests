@@ -104,7 +104,7 @@ test "a colon in a date's comment isn't a time of day" {
     == 1_709_287_200
 }
 
-test "nor is one in a comment that holds another" {
+test "a colon in a nested comment isn't a time of day" {
   expect read("{sender}Date: 1 Mar 2024 (GMT+01:00 (CET))\n", "On mains", "") fails Problem.no_date
 }
 

@@ -374,7 +374,7 @@ test "other words that hold or follow a noun name nothing" {
   }
 }
 
-test "nor does one about a range or a choice of them, or one that uses the plural" {
+test "a notice about a range, a choice or a plural never goes to just one string" {
   (words, event) = each(wordings)
   for names in [
     "String 1 to 4", "String A through D", "String A or B", "String 9 + 10", "UPS 1 or 2",
