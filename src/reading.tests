@@ -525,3 +525,14 @@ test "a test that has only begun hasn't passed" {
     expect read(line, []).event == :self_test(:passed)
   }
 }
+
+test "a denial that's quoted or stressed doesn't reach a restart outside its marks" {
+  restart = each(wordings.filter(wording => wording.1 == :restart)).0
+  for (open, close) in [("'", "'"), ("*", "*"), ("<", ">"), ("‘", "’"), ("«", "»"), ("\"", "\"")] {
+    for denial in ["No input", "Not on mains", "Failed to respond"] {
+      expect read("{open}{denial}{close} controller {restart}", []).event == :restart
+    }
+
+    expect read("{open}No {restart}{close} is needed", []) fails mail.Problem.not_a_notice
+  }
+}
