@@ -68,7 +68,7 @@
 - A denial hides a restart only up to punctuation or a word such as "after", "because" or "and". So
   "No restart is needed" isn't a restart, and "Not on mains after restart" is one.
 - "No" before a number isn't a denial of a restart. Nor is it one of any event in "string no 2".
-- A link or a mail address states no event.
+- The words in a link state no event.
 - A denial may also follow a transfer, as in "On mains: no" or "Return to mains pending".
 - The word after "string" isn't a name if it begins the event, has no letter or digit, or is a
   common word such as "is". So "Battery string transfer to battery" names no string. Other words

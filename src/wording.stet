@@ -108,6 +108,11 @@ const word_ends = ascii_set(" \t-_*/\\<>\{}+&#$%^`~")
 pub fn events_in(line: Str) -> List<Event> {
   clauses = clauses_of(line)
   if clauses.any(clause => states_restart(clause)) { return [:restart] }
+  if clauses.any(clause => mentions(clause, restart_phrases))
+      and clauses_of(with_quotations_closed(line)).any(clause => states_restart(clause)) {
+    return [:restart]
+  }
+
   if clauses.any(clause => mentions(clause, test_phrases)) {
     return [:self_test(test_result(line))]
   }
@@ -284,6 +289,20 @@ fn states_restart(clause: Str) -> Bool {
   var statements = " {words.join(" ")} "
   for end in denial_ends { statements = statements.replace(" {end} ", " , ") }
   statements.split(',').any(statement => affirms(statement, restart_phrases))
+}
+
+// Ends a clause after several words in marks, so that the denial in "'No input' restart" stays
+// there.
+fn with_quotations_closed(line: Str) -> Text {
+  var closed = "", is_open = false
+  for word in line.words() {
+    ends_in_mark = word.chars.last().map(char => is_letter_or_digit(char)) == false
+    closed.add(if is_open and ends_in_mark { "{word}, " } else { "{word} " })
+    starts_with_mark = word.chars.first().map(char => is_letter_or_digit(char)) == false
+    is_open = (is_open or starts_with_mark) and not ends_in_mark
+  }
+
+  closed
 }
 
 fn states_transfer(clause: Str, phrases: [Text]) -> Bool {
