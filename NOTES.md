@@ -1,35 +1,15 @@
 # Notes
 
 ## Open questions
-- **What does a notice look like?** SPEC.md gives no format and no sample. README.md says which
-  wordings and fields are read. They were chosen without real mail, so try them on a real archive.
-- **Two on-battery notices come before one on-mains notice. Which starts the outage?** The later
-  one does, and the earlier is reported as unpaired. Its own on-mains notice may have been lost, and
-  pairing it could count months on battery. A UPS that repeats its notice is undercounted.
-- **Is a notice from the same second "later"?** It is if it comes later in the mailbox. So an outage
-  can last zero seconds, and the mailbox's order also places a restart within its second.
-- **Which strings does a controller's restart affect?** Every string that it could be about: those
-  with its sender, unless both name a UPS or both name a string, and the names differ.
 - **Does an `Event:` line that's overruled still name a string?** It does. With the subject
   "Controller restarted" and `Event: string B on mains`, the restart affects only string B. A first
   line such as "String B has failed" narrows it too, so string A's outage is counted across it.
-- **Is "Restart required" or "Restart scheduled" a restart?** It is, since a restart may follow
-  unreported. So it breaks an outage, and "Self-test failed - restart required" shows no self-test.
+- **Is "Restart required" a restart?** It is. So it breaks an outage, and "Self-test failed -
+  restart required" shows no self-test.
 - **Should a restart that's only in the body's text count?** Only if it's in the first line, and
   there's no `Event:` line and no event in the subject. So "On mains" above "Controller restarted"
   ends an outage, which is counted.
 - **Is "On battery (last self-test passed)" a transfer?** It's a self-test, so its outage is lost.
-  But "On battery" above a body that says it's for a self-test is a transfer, and is counted.
-- **Is a repeated mail with no Message-ID a copy?** It isn't. So archives that overlap list such
-  self-tests twice, and such transfers once in an outage and once as unpaired.
-- **Is a last mail with no final line break damaged?** It isn't, since some files just end that way.
-  So a plain-text mail that's cut off at `String: 1`, of `String: 12`, goes to string 1.
-- **Should a transfer that names no string be paired if its UPS has several?** It is, with others
-  that name none. So "Bank 1 on battery" and "Bank 2 on mains", whose names aren't read, make an
-  outage under "no string named".
-- **Should "String No. 2 restarted" or "String-2 restarted" affect only string 2?** It affects all
-  of that UPS's strings. Its transfers may say `String: No. 2`, which is another name than 2, and
-  their outage would then be counted across the restart.
 - **Does "Cleared: on battery" end an outage?** It doesn't, and is listed as not a notice, as is
   "Resolved: on battery". So a UPS that reports its return only in that way has no outages.
 
@@ -46,6 +26,16 @@
    under "Mails not used", and never both.
 
 ## Other rules
+- Of two on-battery notices before one on-mains notice, the later starts the outage, and the earlier
+  is unpaired. So a UPS that repeats its notice is undercounted.
+- Within one second, the mailbox's order says which notice is later. So an outage can last zero
+  seconds, and that order also places a restart.
+- A restart affects every string with its sender, unless both name a UPS or both name a string, and
+  the names differ.
+- A transfer that names no string pairs with others that name none, even if its UPS has several. So
+  "Bank 1 on battery" and "Bank 2 on mains" make an outage under "no string named".
+- "Restart scheduled" is a restart, since one may follow unreported.
+- "On battery" above a body that says it's for a self-test is a transfer, and is counted.
 - A self-test between an on-battery notice and an on-mains notice doesn't end the outage.
 - A result has to be said of the test, so "Self-test postponed, mains OK" is quoted. So is a pass
   beside "error", "unsuccessful", "incomplete" or "last self-test".
@@ -54,6 +44,9 @@
 - A reply, a forward or a bounce is never a notice, since its date isn't the event's. It's known by
   a prefix such as "Re:", "AW:" or "Out of Office:", even after tags such as "[EXT]", or by "(fwd)".
 - A notice with the Message-ID, date, string and event of an earlier one is a copy, and isn't used.
+  A mail with no Message-ID is never a copy, so archives that overlap list it twice.
+- A last mail with no final line break isn't damaged. So a plain-text mail that's cut off at
+  `String: 1`, of `String: 12`, goes to string 1.
 - A dated "From " line also begins a mail if it's stuck to the end of another line and a header
   follows it. So archives can be joined even if one lacks its last line break.
 - A date with no time zone, or an unknown one, is in UTC. A date with no time of day is unreadable.
@@ -66,7 +59,8 @@
   `String: N/A` names no string. Beside a line that gives a name, a line of filler is ignored.
 - A numeral such as Ⅱ or ② counts as a digit, so it's a name and not filler.
 - A denial hides a restart only up to punctuation or a word such as "after", "because" or "and". So
-  "No restart is needed" isn't a restart, and "Not on mains after restart" is one.
+  "No restart is needed" isn't a restart, and "Not on mains after restart" is one. "Failed to
+  respond controller restarted" is a denial.
 - "No" before a number isn't a denial of a restart. Nor is it one of any event in "string no 2".
 - The words in a link state no event.
 - A denial may also follow a transfer, as in "On mains: no" or "Return to mains pending".
