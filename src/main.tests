@@ -468,3 +468,36 @@ test "a mail that's quoted in another stays part of it" with scenarios {
       .contains("Read 1 mail,")
   })
 }
+
+test "a mention of a restart or of the last self-test isn't the event" with scenarios {
+  expect_report(
+    [
+      alert("06:00", "Self-test failed - restart required", "String: A"),
+      alert("10:00", "On battery (last self-test passed)", "String: A"),
+      alert("10:10", "Firmware staged, reboot is required", "String: A"),
+      alert("10:20", "On mains", "String: A\nLast restart: 2 January"),
+      alert("11:00", "On battery - load will restart when power returns", "String: A"),
+      alert("11:05", "On mains", "String: A"),
+      alert("12:00", "On battery", "String: A"),
+      alert("12:10", "Controller restarted, another restart required", "String: A"),
+      alert("12:20", "On mains", "String: A"),
+    ],
+    """
+      ups1@example.com, string A
+        Self-tests:
+          2024-03-12 06:00:00  FAILED  (mail 1)
+        Outages:
+          2024-03-12 10:00:00 to 2024-03-12 10:20:00  0:20:00  (mails 2 and 4)
+          2024-03-12 11:00:00 to 2024-03-12 11:05:00  0:05:00  (mails 5 and 6)
+        Unpaired notices:
+          2024-03-12 12:00:00  on battery, then a restart in mail 8  (mail 7)
+          2024-03-12 12:20:00  on mains, with no outage open  (mail 9)
+        Total on battery: 0:25:00 in 2 outages
+
+      Mails not used
+        mail 3  not a notice: "Firmware staged, reboot is required"
+
+      Read 9 mails, with 8 notices for 1 string. Times are UTC, and durations are h:mm:ss.
+      """,
+  )
+}
