@@ -536,3 +536,68 @@ test "a denial that's quoted or stressed doesn't reach a restart outside its mar
     expect read("{open}No {restart}{close} is needed", []) fails mail.Problem.not_a_notice
   }
 }
+
+// Returns a subject and a body for each place where a mail may state its event.
+fn in_each_place(line: Str) -> List<(Text, List<Text>)> {
+  [(line, []), ("Alert", ["Event: {line}"]), ("Alert", [line])]
+}
+
+const restart_mentions: List<Text> = [
+  "restart required",
+  "Restart is required",
+  "last restart",
+  "load will restart when cool",
+  "REBOOT_REQUIRED",
+  "reboot is required",
+  "Last reboot: 3 May",
+  "will reboot when cool",
+  "re-start required",
+  "*UPS restart* required",
+  "last restart required",
+  "last reboot last reboot last reboot",
+]
+
+test "a mention of a restart is no event, and leaves any other event as it is" {
+  mention = each(restart_mentions)
+  for (subject, body) in in_each_place(mention) {
+    expect read(subject, body) fails mail.Problem.not_a_notice
+  }
+
+  for (words, event) in wordings {
+    for line in ["{words} - {mention}", "{mention}, {words}"] {
+      for (subject, body) in in_each_place(line) { expect read(subject, body).event == event }
+    }
+
+    for line in [mention, "UPS: {mention}", "String: {mention}"] {
+      found = read(words, [line])
+      expect found.event == event and found.source.ups is none
+    }
+  }
+}
+
+test "only the listed phrases are mentions, and they hide no restart in their own clause" {
+  for line in [
+    "Restart scheduled",
+    "Will restart at noon",
+    "Last restarted at noon",
+    "Restart: required",
+    "Restart required restart done",
+    "Not ready will restart when rebooted",
+  ] {
+    expect read(line, []).event == :restart
+  }
+}
+
+test "an earlier self-test is only mentioned beside a transfer, and is a self-test elsewhere" {
+  earlier = "{each("last", "Previous")} {each("self-test", "selftest", "battery test")} failed"
+  expect read(earlier, []).event == :self_test(:failed)
+  for (words, event) in wordings.filter(wording => wording.1 is :on_battery | :on_mains) {
+    for line in ["{words} ({earlier})", "{earlier}; {words}", "{words}, {earlier} {earlier}"] {
+      for (subject, body) in in_each_place(line) { expect read(subject, body).event == event }
+    }
+
+    for line in ["Not {words} ({earlier})", "{words} for a self-test ({earlier})"] {
+      expect read(line, []).event == :self_test(:failed)
+    }
+  }
+}
