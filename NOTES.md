@@ -4,12 +4,9 @@
 - **Does an `Event:` line that's overruled still name a string?** It does. With the subject
   "Controller restarted" and `Event: string B on mains`, the restart affects only string B. A first
   line such as "String B has failed" narrows it too, so string A's outage is counted across it.
-- **Is "Restart required" a restart?** It is. So it breaks an outage, and "Self-test failed -
-  restart required" shows no self-test.
 - **Should a restart that's only in the body's text count?** Only if it's in the first line, and
   there's no `Event:` line and no event in the subject. So "On mains" above "Controller restarted"
   ends an outage, which is counted.
-- **Is "On battery (last self-test passed)" a transfer?** It's a self-test, so its outage is lost.
 - **Does "Cleared: on battery" end an outage?** It doesn't, and is listed as not a notice, as is
   "Resolved: on battery". So a UPS that reports its return only in that way has no outages.
 
@@ -62,6 +59,7 @@
   "No restart is needed" isn't a restart, and "Not on mains after restart" is one. "Failed to
   respond controller restarted" is a denial.
 - "No" before a number isn't a denial of a restart. Nor is it one of any event in "string no 2".
+- A line such as `UPS: On battery` or `UPS: Restart required` is a sentence, and not a name line.
 - The words in a link state no event.
 - A denial may also follow a transfer, as in "On mains: no" or "Return to mains pending".
 - The word after "string" isn't a name if it begins the event, has no letter or digit, or is a

@@ -53,6 +53,11 @@ A restart outranks the other events in its line, and a self-test outranks a tran
 aside, such as "failed to transfer to battery", "on mains: no" or "still on battery", isn't a
 transfer.
 
+Some phrases only mention an event. "Restart required", "restart is required", "last restart" and
+"will restart when" state no restart, and nor do the same with "reboot", though another wording of
+one in that mail still does. In a line that states a transfer, "last" or "previous" directly before
+a self-test's wording states no self-test.
+
 **A test's result** is in a `Result:` line, or beside the event. If it isn't plainly passed, failed
 or aborted, it's quoted in the UPS's own words.
 

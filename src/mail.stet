@@ -150,10 +150,8 @@ fn Body.add_field(edit self, line: Str) -> Bool {
   match unicode.trim(label).lower_ascii() {
     "event" => @events.push(value)
     "result" | "test result" => @results.push(value)
-
-    // "UPS: On battery" is a sentence, and not a name.
-    "ups" | "device" if wording.events_in(value).is_empty() => @ups_names.push(value)
-    "string" | "battery string" if wording.events_in(value).is_empty() => @string_names.push(value)
+    "ups" | "device" if not wording.is_sentence(value) => @ups_names.push(value)
+    "string" | "battery string" if not wording.is_sentence(value) => @string_names.push(value)
     else => return false
   }
 

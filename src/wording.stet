@@ -7,6 +7,14 @@ const restart_phrases: List<Text> = [
   "cold start", "coldstart", "warm start", "warmstart",
 ]
 
+// These tell of a restart that's past or still to come, and state none.
+const other_restarts: List<Text> = ["restart", "reboot"].flat_map(word => [
+  "{word} required",
+  "{word} is required",
+  "last {word}",
+  "will {word} when",
+])
+
 const test_phrases: List<Text> = ["self test", "selftest", "battery test"]
 
 const battery_phrases: List<Text> = [
@@ -105,18 +113,33 @@ const word_ends = ascii_set(" \t-_*/\\<>\{}+&#$%^`~")
 //
 // A restart outranks the rest, since missing one could count a false outage. A self-test outranks a
 // transfer, since going on battery for a test isn't an outage.
-pub fn events_in(line: Str) -> List<Event> {
-  clauses = clauses_of(line)
+pub fn events_in(line: Str) -> List<Event> { events_among(clauses_of(line), line) }
+
+// Whether the value of a line such as "UPS: On battery" is a sentence, and so not a name.
+pub fn is_sentence(value: Str) -> Bool {
+  clauses = clauses_of(value)
+  not events_among(clauses, value).is_empty()
+    or clauses.any(clause => mentions(clause, other_restarts))
+}
+
+fn events_among(clauses: [Text], line: Str) -> List<Event> {
   if clauses.any(clause => states_restart(clause)) { return [:restart] }
-  if clauses.any(clause => mentions(clause, restart_phrases))
+  if clauses.any(clause => mentions(without(other_restarts, clause), restart_phrases))
       and clauses_of(with_quotations_closed(line)).any(clause => states_restart(clause)) {
     return [:restart]
   }
 
-  if clauses.any(clause => mentions(clause, test_phrases)) {
-    return [:self_test(test_result(line))]
-  }
+  if states_test(clauses) { [:self_test(test_result(line))] } else { transfers_in(clauses) }
+}
 
+// Beside a transfer, "last self-test passed" is only background.
+fn states_test(clauses: [Text]) -> Bool {
+  clauses.any(clause => mentions(clause, test_phrases))
+    and (clauses.any(clause => mentions(without(earlier_tests, clause), test_phrases))
+      or transfers_in(clauses).is_empty())
+}
+
+fn transfers_in(clauses: [Text]) -> List<Event> {
   is_cleared = clauses.any(clause => clause is " cleared " | " resolved ")
   var events = List<Event>()
   if not is_cleared and any_upheld(clauses, clause => states_transfer(clause, battery_phrases)) {
@@ -266,6 +289,17 @@ fn mentions(clause: Str, phrases: [Text]) -> Bool {
   phrases.any(phrase => around(clause, phrase) is not none)
 }
 
+// Puts a # in place of each of the phrases.
+fn without(phrases: [Text], clause: Str) -> Text {
+  var rest: Text = clause
+  for phrase in phrases {
+    // Two in a row share a space, so one pass may leave some.
+    while around(rest, phrase) is not none { rest = rest.replace(" {phrase} ", " # ") }
+  }
+
+  rest
+}
+
 // Takes the words before a phrase. Other words that end in "n't" have to be close to it, since
 // "mains isn't available so the UPS is on battery" is no denial.
 fn denies(before: Str) -> Bool {
@@ -287,8 +321,9 @@ fn states_restart(clause: Str) -> Bool {
   }
 
   var statements = " {words.join(" ")} "
-  for end in denial_ends { statements = statements.replace(" {end} ", " , ") }
-  statements.split(',').any(statement => affirms(statement, restart_phrases))
+  for end in denial_ends { statements = statements.replace(" {end} ", " {end} , ") }
+  statements.split(',')
+    .any(statement => affirms(without(other_restarts, statement), restart_phrases))
 }
 
 // Ends a clause after several words in marks, so that the denial in "'No input' restart" stays
