@@ -501,3 +501,42 @@ test "a mention of a restart or of the last self-test isn't the event" with scen
       """,
   )
 }
+
+test "a restart isn't narrowed by another line's string, or by a name beside filler"
+    with scenarios {
+  expect_report(
+    [
+      alert("10:00", "On battery", "String: A"),
+      alert("10:10", "Controller restarted", "Event: string B on mains"),
+      alert("10:20", "On mains", "String: A"),
+      alert("11:00", "On battery", "String: A"),
+      alert("11:10", "Controller restarted", "String B has failed"),
+      alert("11:20", "On mains", "String: A"),
+      alert("12:00", "On battery", "String: A"),
+      alert("12:10", "Controller restarted", "String: B\nString: N/A"),
+      alert("12:20", "On mains", "String: A"),
+      alert("13:00", "On battery", "String: A"),
+      alert("13:10", "Alert", "Event: string B restarted"),
+      alert("13:20", "On mains", "String: A"),
+    ],
+    """
+      ups1@example.com, string A
+        Self-tests: none
+        Outages:
+          2024-03-12 13:00:00 to 2024-03-12 13:20:00  0:20:00  (mails 10 and 12)
+        Unpaired notices:
+          2024-03-12 10:00:00  on battery, then a restart in mail 2  (mail 1)
+          2024-03-12 10:20:00  on mains, with no outage open  (mail 3)
+          2024-03-12 11:00:00  on battery, then a restart in mail 5  (mail 4)
+          2024-03-12 11:20:00  on mains, with no outage open  (mail 6)
+          2024-03-12 12:00:00  on battery, then a restart in mail 8  (mail 7)
+          2024-03-12 12:20:00  on mains, with no outage open  (mail 9)
+        Total on battery: 0:20:00 in 1 outage
+
+      Mails not used
+        mail 11  a restart of no known string: "Alert"
+
+      Read 12 mails, with 11 notices for 1 string. Times are UTC, and durations are h:mm:ss.
+      """,
+  )
+}
