@@ -5,7 +5,7 @@ import extra/mbox
 import ./mail
 import ./notice { Event, Notice, Source, TestResult }
 import ./packaging { Packaging }
-import ./samples
+import ./samples { Filler }
 
 // These come from README.md, and mustn't be taken from the program's own lists.
 const wordings: List<(Text, Event)> = [
@@ -599,5 +599,42 @@ test "an earlier self-test is only mentioned beside a transfer, and is a self-te
     for line in ["Not {words} ({earlier})", "{words} for a self-test ({earlier})"] {
       expect read(line, []).event == :self_test(:failed)
     }
+  }
+}
+
+const other_news: List<Text> = [
+  "on mains", "on battery", "has failed", "restart required", "did not restart",
+]
+
+// Puts the lines in a subject, a body's first line and Event lines, in that order.
+fn read_lines(lines: [Text]) -> Notice {
+  read(lines[0], [lines[1]] + lines[2..].map(line => "Event: {line}"))
+}
+
+test "only the line that states a restart narrows it to a string" (news: [(Name, u8); 3]) {
+  (noun, string) = each(("Controller", none), ("String 7", some("7")))
+  var lines =
+    news[..].map(((name, pick)) => "String {name.written} {samples.pick(other_news, pick)}")
+  lines.insert(each(0, 2, 3), "{noun} restarted")
+  found = read_lines(lines)
+  expect found.event == :restart and found.source.string == string
+}
+
+test "any of its lines may name a restart's UPS" {
+  expect read("Controller restarted", [
+    each("UPS 2 has failed", "Event: UPS 2 on mains"),
+  ]).source.ups == "2"
+}
+
+test "a name line with filler widens a restart, but not another notice" (
+  filler: Filler,
+  name: Name,
+) {
+  (label, other_label) = each(("String", "Battery string"), ("UPS", "Device"))
+  var lines: List<Text> = ["{label}: {name.written}"]
+  lines.insert(each(0, 1), "{each(label, other_label)}: {filler.text()}")
+  expect read("Restarted", lines).source == Source { sender: "ups@example.com" }
+  for subject in ["On battery", "Self-test passed"] {
+    expect read(subject, lines) == read(subject, ["{label}: {name.written}"])
   }
 }
