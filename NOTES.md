@@ -1,9 +1,6 @@
 # Notes
 
 ## Open questions
-- **Does an `Event:` line that's overruled still name a string?** It does. With the subject
-  "Controller restarted" and `Event: string B on mains`, the restart affects only string B. A first
-  line such as "String B has failed" narrows it too, so string A's outage is counted across it.
 - **Should a restart that's only in the body's text count?** Only if it's in the first line, and
   there's no `Event:` line and no event in the subject. So "On mains" above "Controller restarted"
   ends an outage, which is counted.
@@ -53,7 +50,9 @@
 - A restart isn't refused for those. A name that's in doubt is left out, so that it affects more
   strings, and a missing date or sender is taken from the mailbox's "From " line if that has one.
 - A name line outranks a name in passing even if it's filler. So "String B on battery" with
-  `String: N/A` names no string. Beside a line that gives a name, a line of filler is ignored.
+  `String: N/A` names no string.
+- Beside a line that gives a name, a self-test or a transfer ignores a line of filler. A restart
+  ignores the name instead, so one with `String: A` and `String: N/A` affects every string.
 - A numeral such as Ⅱ or ② counts as a digit, so it's a name and not filler.
 - A denial hides a restart only up to punctuation or a word such as "after", "because" or "and". So
   "No restart is needed" isn't a restart, and "Not on mains after restart" is one. "Failed to

@@ -71,8 +71,8 @@ A name has to be on its label's line, or be the next word after "UPS" or "string
 "String number 2", "String ID: 2" and "String-2" name string 2 as well, though a restart that's
 written that way affects every string. A UPS may also be written `UPS-2`, which isn't the same name
 as `UPS 2`. Names in passing are read only in the subject, `Event:` lines and the body's first line.
-Other forms, such as "Bank 2", name nothing. **Check a history with "no string named":** it may mix
-several strings.
+A restart takes a string's name only from those of them that state the restart. Other forms, such as
+"Bank 2", name nothing. **Check a history with "no string named":** it may mix several strings.
 
 One of those lines names nothing if its value has no letter or digit of any alphabet, or if the
 whole value, ignoring case, is `n/a`, `none`, `unknown`, `all` or `all strings`. Any other filler,

@@ -54,9 +54,11 @@ pub fn read_notice(number: MailNumber, message: mbox.Message) -> Notice {
     in_passing: sentences.flat_map(line => wording.upses_in(line)),
   }
 
+  // Other news in a restart's mail, such as "String B has failed", doesn't say what restarted.
+  naming = sentences.filter(line => event != :restart or wording.events_in(line).has(:restart))
   string = Names {
     labeled: body.string_names,
-    in_passing: sentences.flat_map(line => wording.strings_in(line)),
+    in_passing: naming.flat_map(line => wording.strings_in(line)),
   }
 
   // Refusing a restart could count a false outage. So a doubtful name is left out, which makes the
@@ -218,8 +220,10 @@ fn Names.only(self) -> Text? {
   name
 }
 
-// Like `only`, but returns none where that fails, or if a name in passing isn't certain.
+// Like `only`, but returns none where that fails, if any name line is filler, or if a name in
+// passing isn't certain.
 fn Names.certain(self) -> Text? {
+  if @labeled.any(value => wording.is_filler(value)) { return none }
   if @labeled.is_empty() and not @in_passing.all(mention => mention.is_certain) { return none }
 
   @only() catch :several_names | :damaged { none }
