@@ -540,3 +540,51 @@ test "a restart isn't narrowed by another line's string, or by a name beside fil
       """,
   )
 }
+
+test "a restart's mail may be a self-test too, and its copy is listed once" with scenarios {
+  expect_report(
+    [
+      alert("10:00", "On battery", "String: A"),
+      alert(
+        "10:10",
+        "Self-test failed after restart",
+        "String: A",
+        "From: ups1@example.com\nMessage-ID: <4@ups1>",
+      ),
+      alert("10:20", "On mains", "String: A"),
+      alert(
+        "10:10",
+        "Self-test failed after restart",
+        "String: A",
+        "From: ups1@example.com\nMessage-ID: <4@ups1>",
+      ),
+      alert("11:00", "On battery", "String: B"),
+      alert("11:10", "Controller restarted", "Event: string A self-test passed"),
+      alert("11:20", "On mains", "String: B"),
+    ],
+    """
+      ups1@example.com, string A
+        Self-tests:
+          2024-03-12 10:10:00  FAILED  (mail 2)
+          2024-03-12 11:10:00  passed  (mail 6)
+        Outages: none
+        Unpaired notices:
+          2024-03-12 10:00:00  on battery, then a restart in mail 2  (mail 1)
+          2024-03-12 10:20:00  on mains, with no outage open  (mail 3)
+        Total on battery: 0:00:00 in 0 outages
+
+      ups1@example.com, string B
+        Self-tests: none
+        Outages: none
+        Unpaired notices:
+          2024-03-12 11:00:00  on battery, then a restart in mail 6  (mail 5)
+          2024-03-12 11:20:00  on mains, with no outage open  (mail 7)
+        Total on battery: 0:00:00 in 0 outages
+
+      Mails not used
+        mail 4  a copy of an earlier notice: "Self-test failed after restart"
+
+      Read 7 mails, with 8 notices for 2 strings. Times are UTC, and durations are h:mm:ss.
+      """,
+  )
+}
