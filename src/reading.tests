@@ -2,6 +2,7 @@
 // restart or self-test is lost, and no notice goes to another string.
 import unicode
 import extra/mbox
+import ./archive { Archive }
 import ./mail
 import ./notice { Event, Notice, Source, TestResult }
 import ./packaging { Packaging }
@@ -150,9 +151,13 @@ fn Naming.known_as(self, allows_words: Bool) -> Text? {
   }
 }
 
-fn read(subject: Str, body: [Text], packaging: Packaging = Packaging {}) -> Notice {
+fn message_of(subject: Str, body: [Text], packaging: Packaging = Packaging {}) -> mbox.Message {
   headers = "From: ups@example.com\nDate: 1 Jan 1970 00:01 +0000\n"
-  mail.read_notice(1, mbox.Message { bytes: packaging.mail(headers, subject, body) })
+  mbox.Message { bytes: packaging.mail(headers, subject, body) }
+}
+
+fn read(subject: Str, body: [Text], packaging: Packaging = Packaging {}) -> Notice {
+  mail.read_notice(1, message_of(subject, body, packaging))
 }
 
 fn expect_read_back(draft: Draft, packaging: Packaging = Packaging {}) {
@@ -637,4 +642,47 @@ test "a name line with filler widens a restart, but not another notice" (
   for subject in ["On battery", "Self-test passed"] {
     expect read(subject, lines) == read(subject, ["{label}: {name.written}"])
   }
+}
+
+fn notices_in(subject: Str, body: [Text]) -> List<Notice> {
+  var archive = Archive.new()
+  archive.add(message_of(subject, body))
+  archive.notices
+}
+
+test "a restart in its mail leaves a self-test as it was" (drawn: Draft) {
+  first_test = wordings.find_where(wording => wording.1 is :self_test(_)) else panic("there's one")
+  test_count = wordings.count(wording => wording.1 is :self_test(_))
+  draft = Draft { ..drawn, wording: u8(first_test + Int(drawn.wording) % test_count) }
+  (subject, body) = each(
+    ("{draft.subject()} - rebooted", draft.body()),
+    (draft.subject(), draft.body() + ["Event: controller restarted"]),
+    (draft.subject(), ["Event: restart after a self-test"] + draft.body()),
+  )
+  [restart, self_test] = notices_in(subject, body) else panic("the mail gives two notices")
+  expect restart.event == :restart and restart.source.may_be(self_test.source)
+  expect self_test == Notice { mail: 1, at: 60, source: draft.source(), event: draft.event() }
+}
+
+test "a restart and a self-test in one mail are each named by their own rules" {
+  (subject, line, restarted, tested) = each(
+    ("Restarted", "String B self-test failed", none, "B"),
+    ("String north self-test failed after restart", "", none, "NORTH"),
+    ("String B restarted", "Event: self-test failed\nEvent: on mains", some("B"), "B"),
+    ("Self-test failed after restart", "String: B\nString: N/A", none, "B"),
+  )
+  expect notices_in(subject, [line]).map(notice => (notice.event, notice.source.string))
+    == [(:restart, restarted), (:self_test(:failed), some(tested))]
+}
+
+test "a restart whose self-test would be refused, or is only mentioned, is only a restart" {
+  (subject, line) = each(
+    ("Self-test failed after restart", "String: A, B"),
+    ("Self-test failed after restart", "String: \u{fffd}"),
+    ("Restarted", "Event: self-test passed\nEvent: self-test failed"),
+    ("Alert", "Event: self-test passed\nEvent: self-test failed after restart"),
+    ("Restarted", "Please check the log.\nSelf-test failed"),
+    ("Restarted, on battery (last self-test passed)", ""),
+  )
+  expect notices_in(subject, [line]).map(notice => notice.event) == [:restart]
 }

@@ -85,12 +85,23 @@ fn Style.name_line(self, label: Str, name: Str, filler: Filler?) -> Text {
 // What a mail tells the model.
 data Fact { mail: Int, origin: Origin, at: Int, kind: Kind }
 
-fn Sent.fact(self, number: Int) -> Fact {
-  Fact {
+// What the mail's lines state, with the one that decides first.
+fn Sent.statements(self) -> List<Kind> { [@event_line, some(@subject)].filter_map(kind => kind) }
+
+fn Sent.facts(self, number: Int) -> List<Fact> {
+  statements = @statements()
+  fact = Fact {
     mail: number,
     origin: Origin { ..@origin, string: if @flaw == :two_strings { "" } else { @origin.string } },
     at: if @flaw == :no_date { delivered_at } else { @at },
-    kind: if @subject == :restart { :restart } else { @event_line else @subject },
+    kind: if statements.has(:restart) { :restart } else { statements[0] },
+  }
+
+  test_kind = statements.first_where(kind => kind is :test_passed | :test_failed | :test_aborted)
+  if fact.kind == :restart and @flaw is none and test_kind is some(kind) {
+    [fact, Fact { ..fact, kind }]
+  } else {
+    [fact]
   }
 }
 
@@ -109,11 +120,14 @@ data Model { mails: List<Sent>, facts: List<Fact> = [], refusals: Map<Int, Refus
 fn Model.of(mails: [Sent]) -> Model {
   var model = Model { mails }
   for index, sent in mails {
-    fact = sent.fact(index + 1)
-    if model.refusal(sent, fact) is some(reason) {
-      model.refusals[fact.mail] = reason
+    facts = sent.facts(index + 1)
+    new_facts = facts.filter(fact => not model.is_copy(sent, fact))
+    if sent.refusal(facts[0]) is some(reason) {
+      model.refusals[index + 1] = reason
+    } else if new_facts.is_empty() {
+      model.refusals[index + 1] = :repeated
     } else {
-      model.facts.push(fact)
+      model.facts.extend(new_facts)
     }
   }
 
@@ -127,18 +141,21 @@ fn Model.of(mails: [Sent]) -> Model {
   model
 }
 
-fn Model.refusal(self, sent: Sent, fact: Fact) -> Refusal? {
-  if sent.flaw == :reply { return :reply }
+fn Sent.refusal(self, fact: Fact) -> Refusal? {
+  if @flaw == :reply { return :reply }
   if fact.kind == :no_event { return :no_event }
-  if fact.kind != :restart and sent.flaw == :no_date { return :no_date }
-  if fact.kind != :restart and sent.flaw == :two_strings { return :two_strings }
+  if fact.kind != :restart and @flaw == :no_date { return :no_date }
+  if fact.kind != :restart and @flaw == :two_strings { return :two_strings }
 
-  is_copy = sent.message_id is not none
+  none
+}
+
+fn Model.is_copy(self, sent: Sent, fact: Fact) -> Bool {
+  sent.message_id is not none
     and @facts.any(
       earlier => @mails[earlier.mail - 1].message_id == sent.message_id
         and earlier == Fact { ..fact, mail: earlier.mail }
     )
-  if is_copy { :repeated } else { none }
 }
 
 fn Model.strings(self) -> List<Origin> {
@@ -230,10 +247,11 @@ fn Model.report(self) -> Text {
     unused.add("  mail {index + 1}  {reason.words}: \"{sent.subject_line()}\"\n")
   }
 
+  notice_count = @facts.count(fact => not @refusals.has(fact.mail))
   @strings().map(string => @history(string)).join("")
     + (if unused == "" { "" } else { "Mails not used\n{unused}\n" })
     + "Read {@mails.size.with_noun("mail", "mails")}, "
-    + "with {(@mails.size - @refusals.size).with_noun("notice", "notices")} "
+    + "with {notice_count.with_noun("notice", "notices")} "
     + "for {@strings().size.with_noun("string", "strings")}. "
     + "Times are UTC, and durations are h:mm:ss.\n"
 }
@@ -293,7 +311,7 @@ test "the report matches a simple model" (setting: Setting, steps: List<Step>) {
   expect_model_agrees(setting.mails(steps))
 }
 
-test "the model agrees on a notice from any origin inside an outage of any other" {
+fn plain_mail(origin: Origin, subject: Kind) -> Sent {
   style = Style {
     zone: 0,
     ups_filler: none,
@@ -302,16 +320,11 @@ test "the model agrees on a notice from any origin inside an outage of any other
     has_other_case: false,
   }
 
-  start = Sent {
-    origin: each(all_origins()),
-    at: 0,
-    subject: :battery,
-    event_line: none,
-    message_id: none,
-    flaw: none,
-    style,
-  }
+  Sent { origin, at: 0, subject, event_line: none, message_id: none, flaw: none, style }
+}
 
+test "the model agrees on a notice from any origin inside an outage of any other" {
+  start = plain_mail(each(all_origins()), :battery)
   for origin in all_origins() {
     for subject in Kind.all {
       expect_model_agrees([
@@ -319,6 +332,21 @@ test "the model agrees on a notice from any origin inside an outage of any other
         Sent { ..start, origin, at: 1, subject },
         Sent { ..start, at: 3, subject: :mains },
       ])
+    }
+  }
+}
+
+test "the model agrees on mails that share a Message-ID, and any of their notices" {
+  first = Sent {
+    ..plain_mail(all_origins()[1], each(Kind.all)),
+    event_line: each(none, :restart, :test_failed),
+    message_id: true,
+  }
+
+  for subject in Kind.all {
+    for event_line in Kind.all {
+      second = Sent { ..first, subject, event_line }
+      expect_model_agrees([first, second, second])
     }
   }
 }
