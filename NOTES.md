@@ -16,7 +16,8 @@
 4. No outage has a negative duration.
 5. A string's total time on battery is exactly the sum of its counted outages.
 6. No real outage or self-test is dropped, and a mail that can't be used is listed with the reason.
-7. Every mail either belongs to the history of at least one string in the report, or is listed once
+7. A restart in the same mail never hides a self-test that would otherwise be shown.
+8. Every mail either belongs to the history of at least one string in the report, or is listed once
    under "Mails not used", and never both.
 
 ## Other rules
@@ -39,13 +40,16 @@
   a prefix such as "Re:", "AW:" or "Out of Office:", even after tags such as "[EXT]", or by "(fwd)".
 - A notice with the Message-ID, date, string and event of an earlier one is a copy, and isn't used.
   A mail with no Message-ID is never a copy, so archives that overlap list it twice.
+- A mail with two notices is listed as a copy only if both are. If just one is, the other is used.
 - A last mail with no final line break isn't damaged. So a plain-text mail that's cut off at
   `String: 1`, of `String: 12`, goes to string 1.
 - A dated "From " line also begins a mail if it's stuck to the end of another line and a header
   follows it. So archives can be joined even if one lacks its last line break.
 - A date with no time zone, or an unknown one, is in UTC. A date with no time of day is unreadable.
 - A self-test or a transfer is refused if its mail is damaged, has no date or single sender, or
-  names several strings or UPSes.
+  names several strings or UPSes. So is a mail whose `Event:` lines disagree.
+- In a restart's mail, only `Event:` lines that state a self-test can disagree, and one such as
+  "restart after a self-test", which gives no result, disagrees with none.
 - Bytes that aren't in a mail's charset count as damage only if they're in a name.
 - A restart isn't refused for those. A name that's in doubt is left out, so that it affects more
   strings, and a missing date or sender is taken from the mailbox's "From " line if that has one.

@@ -49,9 +49,12 @@ matter.
 | On battery | on battery; transfer, transferred or switched to battery |
 | On mains | on mains, on line power, on utility power, no longer on battery, mains or power restored; return, returned, back, transfer, transferred or switched to mains |
 
-A restart outranks the other events in its line, and a self-test outranks a transfer. A denial or an
-aside, such as "failed to transfer to battery", "on mains: no" or "still on battery", isn't a
-transfer.
+A restart or a self-test outranks a transfer in its line. A denial or an aside, such as "failed to
+transfer to battery", "on mains: no" or "still on battery", isn't a transfer.
+
+A restart's mail is also a self-test if its subject, an `Event:` line or its first line states one.
+It then counts as two notices, each named by its own rules. If the self-test would be refused, the
+mail is only a restart.
 
 Some phrases only mention an event. "Restart required", "restart is required", "last restart" and
 "will restart when" state no restart, and nor do the same with "reboot", though another wording of

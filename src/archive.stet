@@ -9,6 +9,10 @@ pub data Unused { mail: MailNumber, subject: Text, problem: mail.Problem }
 // Some controllers give every mail the same Message-ID, so that alone doesn't make a copy.
 data Fingerprint { message_id: Text, at: Time, source: Source, event: Event }
 
+fn Fingerprint.of(notice: Notice, message_id: Str) -> Fingerprint {
+  Fingerprint { message_id, at: notice.at, source: notice.source, event: notice.event }
+}
+
 pub type Archive {
   pub readonly mail_count: Size = 0,
   pub readonly notices: List<Notice> = [],
@@ -17,11 +21,17 @@ pub type Archive {
   // Whether a restart affects any string isn't known until the whole mailbox has been read.
   restart_subjects: Map<MailNumber, Text> = Map(),
 }
-  // Every mail is accounted for.
-  claim @mail_count == @notices.size + @unused.size
+  // Every mail either gave notices or is listed once as unused, and never both.
   claim every number: Int {
-    @notices.count(notice => notice.mail == number) + @unused.count(each => each.mail == number)
+    @unused.count(each => each.mail == number)
+        + (if @notices.any(notice => notice.mail == number) { 1 } else { 0 })
       == if 1 <= number <= @mail_count { 1 } else { 0 }
+  }
+
+  // A mail gives at most one restart, and at most one other notice.
+  claim every number: Int {
+    @notices.count(notice => notice.mail == number and notice.event is :restart) <= 1
+      and @notices.count(notice => notice.mail == number and notice.event is not :restart) <= 1
   }
 
   claim every fingerprint in @seen {
@@ -42,11 +52,18 @@ pub fn Archive.add(edit self, message: mbox.Message) {
   // What earlier mails gave is left alone.
   claim @notices.starts_with(old @notices) and @unused.starts_with(old @unused)
 
-  // A notice is kept just as it was read, unless an earlier one says the same and it's a copy.
-  claim if mail.read_notice(@mail_count, message) returns notice {
-    @notices == old @notices + [notice]
-      or (@unused.last()?.problem == :duplicate
-        and any earlier in old @notices { says(earlier, notice.at, notice.source, notice.event) })
+  // Each notice is kept just as it was read, unless an earlier one says the same and it's a copy.
+  claim if mail.read_notices(@mail_count, message) returns read {
+    every notice in read {
+      @notices.has(notice)
+        or any earlier in old @notices { says(earlier, notice.at, notice.source, notice.event) }
+    }
+  }
+
+  // Nothing else is added, and a mail whose notices are all copies is listed as one.
+  claim if mail.read_notices(@mail_count, message) returns read {
+    (every added in @notices[(old @notices).size..] { read.has(added) })
+      and (@notices != old @notices or @unused.last()?.problem == :duplicate)
   } else {
     @notices == old @notices
   }
@@ -54,10 +71,12 @@ pub fn Archive.add(edit self, message: mbox.Message) {
   number = @mail_count + 1
   headers = mime.Headers.parse(message.bytes)
   {
-    notice = mail.read_notice(number, message)
-    refuse_copy(edit @seen, notice, headers)
-    if notice.event is :restart { @restart_subjects[number] = mail.subject_of(headers) }
-    @notices.push(notice)
+    notices = without_copies(edit @seen, mail.read_notices(number, message), headers)
+    if notices.any(notice => notice.event is :restart) {
+      @restart_subjects[number] = mail.subject_of(headers)
+    }
+
+    @notices.append(notices)
   } catch problem {
     @unused.push(Unused { mail: number, subject: mail.subject_of(headers), problem })
   }
@@ -65,17 +84,19 @@ pub fn Archive.add(edit self, message: mbox.Message) {
   @mail_count = number
 }
 
-// Archives that were merged often hold a mail twice.
-fn refuse_copy(edit seen: Set<Fingerprint>, notice: Notice, headers: mime.Headers) {
-  message_id = headers.get_text("message-id") else return
-  fingerprint = Fingerprint {
-    message_id,
-    at: notice.at,
-    source: notice.source,
-    event: notice.event,
-  }
+// Archives that were merged often hold a mail twice. Each notice is judged alone, so that a restart
+// that's a copy can't hide a self-test that's new.
+fn without_copies(
+  edit seen: Set<Fingerprint>,
+  notices: [Notice],
+  headers: mime.Headers,
+) -> List<Notice> {
+  message_id = headers.get_text("message-id") else return notices
+  originals = notices.filter(notice => not seen.has(Fingerprint.of(notice, message_id)))
+  if originals.is_empty() { fail mail.Problem.duplicate }
 
-  if not seen.add(fingerprint) { fail mail.Problem.duplicate }
+  for notice in originals { seen.add(Fingerprint.of(notice, message_id)) }
+  originals
 }
 
 // How the restart in this mail is listed, if it affects no string.

@@ -1,4 +1,4 @@
-// Reads a notice out of one mail.
+// Reads the notices out of one mail.
 import unicode
 import zone
 import extra/mbox
@@ -20,69 +20,109 @@ pub table Problem | message: Str                        | is_fault: Bool {
   no_date         | "has no readable date and time"     | true
 }
 
+// A line that may state an event, and the events that it does.
+type Sentence { text: Text = "", events: List<Event> = [] }
+
+fn Sentence.of(text: Str) -> Sentence { Sentence { text, events: wording.events_in(text) } }
+fn Sentence.states_restart(self) -> Bool { @events.has(:restart) }
+fn Sentence.states_test(self) -> Bool { @events.any(event => event is :self_test(_)) }
+
 // The values of a body's "Label: value" lines, and the first line that isn't one of those.
 type Body {
-  events: List<Text> = [],
+  event_lines: List<Sentence> = [],
   results: List<Text> = [],
   ups_names: List<Text> = [],
   string_names: List<Text> = [],
-  first_line: Text? = none,
+  first_line: Sentence = Sentence {},
 }
+
+// The parts of a mail that its notices are read from.
+type Alert { headers: mime.Headers, subject: Sentence, body: Body, is_damaged: Bool }
 
 // What a mail calls its UPS, or its string.
 type Names { labeled: List<Text>, in_passing: List<wording.Mention> }
 
-pub fn read_notice(number: MailNumber, message: mbox.Message) -> Notice {
-  claim if succeeds { result.mail == number }
+// Returns the mail's one notice, or its restart and its self-test.
+pub fn read_notices(number: MailNumber, message: mbox.Message) -> List<Notice> {
+  claim if succeeds {
+    every notice in result { notice.mail == number }
+  }
 
+  claim if succeeds {
+    result.size == 1
+      or (result.size == 2 and result[0].event is :restart and result[1].event is :self_test(_))
+  }
+
+  alert = Alert.of(message)
+  event = event_of(alert.subject, alert.body) catch problem {
+    fail if alert.is_damaged { Problem.damaged } else { problem }
+  }
+
+  if event is not :restart { return [alert.notice(number, event)] }
+
+  restart = alert.restart(number, message)
+  result = result_beside_restart(alert.subject, alert.body) else return [restart]
+  self_test = alert.notice(number, :self_test(result)) catch _ { return [restart] }
+  [restart, self_test]
+}
+
+fn Alert.of(message: mbox.Message) -> Alert {
   (mail, flaws) = mime.parse(message.bytes, mime.Limits {})
   if is_secondhand(mail.headers) { fail Problem.secondhand }
 
   parts = mail.body_parts("text/plain")
   body = Body.of(parts.map(part => text_of(part)).join("\n"))
-  subject = subject_of(mail.headers)
 
   // Controllers often wrap a header line badly, which loses nothing.
   is_damaged = flaws.any(flaw => flaw is not :stray_line) or parts.any(part => not is_intact(part))
-  event = event_of(subject, body) catch problem {
-    fail if is_damaged { Problem.damaged } else { problem }
-  }
+  Alert { subject: Sentence.of(subject_of(mail.headers)), headers: mail.headers, body, is_damaged }
+}
 
-  sentences = body.events + [subject, body.first_line else ""]
-  ups = Names {
-    labeled: body.ups_names,
-    in_passing: sentences.flat_map(line => wording.upses_in(line)),
-  }
+// A self-test or a transfer is refused if anything about it is in doubt.
+fn Alert.notice(self, number: MailNumber, event: Event) -> Notice {
+  if @is_damaged { fail Problem.damaged }
 
-  // Other news in a restart's mail, such as "String B has failed", doesn't say what restarted.
-  naming = sentences.filter(line => event != :restart or wording.events_in(line).has(:restart))
-  string = Names {
-    labeled: body.string_names,
-    in_passing: naming.flat_map(line => wording.strings_in(line)),
-  }
-
-  // Refusing a restart could count a false outage. So a doubtful name is left out, which makes the
-  // restart affect more strings, and the mailbox's own record stands in for a missing header.
-  if event is :restart {
-    source = Source {
-      sender: sender_of(mail.headers) else (envelope_sender(message) else fail Problem.no_sender),
-      ups: if is_damaged { none } else { ups.certain() },
-      string: if is_damaged { none } else { string.certain() },
-    }
-
-    at = date_of(mail.headers) else (delivery_time(message) else fail Problem.no_date)
-    return Notice { mail: number, at, source, event }
-  }
-
-  if is_damaged { fail Problem.damaged }
-
+  sentences = @sentences()
   source = Source {
-    sender: sender_of(mail.headers) else fail Problem.no_sender,
-    ups: ups.only(),
-    string: string.only(),
+    sender: sender_of(@headers) else fail Problem.no_sender,
+    ups: @ups_names(sentences).only(),
+    string: @string_names(sentences).only(),
   }
 
-  Notice { mail: number, at: date_of(mail.headers) else fail Problem.no_date, source, event }
+  Notice { mail: number, at: date_of(@headers) else fail Problem.no_date, source, event }
+}
+
+// Refusing a restart could count a false outage. So a doubtful name is left out, which makes the
+// restart affect more strings, and the mailbox's own record stands in for a missing header.
+fn Alert.restart(self, number: MailNumber, message: mbox.Message) -> Notice {
+  sentences = @sentences()
+
+  // Other news, such as "String B has failed", doesn't say which string restarted.
+  restarts = sentences.filter(line => line.states_restart())
+  source = Source {
+    sender: sender_of(@headers) else (envelope_sender(message) else fail Problem.no_sender),
+    ups: if @is_damaged { none } else { @ups_names(sentences).certain() },
+    string: if @is_damaged { none } else { @string_names(restarts).certain() },
+  }
+
+  at = date_of(@headers) else (delivery_time(message) else fail Problem.no_date)
+  Notice { mail: number, at, source, event: :restart }
+}
+
+fn Alert.sentences(self) -> List<Sentence> { @body.event_lines + [@subject, @body.first_line] }
+
+fn Alert.ups_names(self, lines: [Sentence]) -> Names {
+  Names {
+    labeled: @body.ups_names,
+    in_passing: lines.flat_map(line => wording.upses_in(line.text)),
+  }
+}
+
+fn Alert.string_names(self, lines: [Sentence]) -> Names {
+  Names {
+    labeled: @body.string_names,
+    in_passing: lines.flat_map(line => wording.strings_in(line.text)),
+  }
 }
 
 pub fn subject_of(headers: mime.Headers) -> Text { headers.get_text("subject") else "" }
@@ -137,8 +177,8 @@ fn is_intact(part: mime.Part) -> Bool {
 fn Body.of(text: Str) -> Body {
   var body = Body {}
   for line in text.lines() {
-    if not unicode.trim(line).is_empty() and not body.add_field(line) and body.first_line is none {
-      body.first_line = unicode.trim(line)
+    if not body.add_field(line) and body.first_line.text.is_empty() {
+      body.first_line = Sentence.of(unicode.trim(line))
     }
   }
 
@@ -150,7 +190,7 @@ fn Body.add_field(edit self, line: Str) -> Bool {
   (label, some(rest)) = line.cut(':') else return false
   value = unicode.trim(rest)
   match unicode.trim(label).lower_ascii() {
-    "event" => @events.push(value)
+    "event" => @event_lines.push(Sentence.of(value))
     "result" | "test result" => @results.push(value)
     "ups" | "device" if not wording.is_sentence(value) => @ups_names.push(value)
     "string" | "battery string" if not wording.is_sentence(value) => @string_names.push(value)
@@ -163,19 +203,18 @@ fn Body.add_field(edit self, line: Str) -> Bool {
 // A restart in the subject decides, since missing one could count a false outage. Otherwise Event
 // lines do if there are any, or else the subject, or else the body's first line. The rest of the
 // body isn't searched, since footers and status dumps mention events too.
-fn event_of(subject: Str, body: Body) -> Event {
-  in_subject = wording.events_in(subject)
-  if in_subject.has(:restart) { return :restart }
+fn event_of(subject: Sentence, body: Body) -> Event {
+  if subject.states_restart() { return :restart }
 
-  lines: List<Text> = if not body.events.is_empty() {
-    body.events
-  } else if not in_subject.is_empty() {
+  lines: List<Sentence> = if not body.event_lines.is_empty() {
+    body.event_lines
+  } else if not subject.events.is_empty() {
     [subject]
   } else {
-    [body.first_line else ""]
+    [body.first_line]
   }
 
-  events = lines.flat_map(line => wording.events_in(line))
+  events = lines.flat_map(line => line.events)
   if events.has(:restart) { return :restart }
 
   event = events.first() else fail Problem.not_a_notice
@@ -185,11 +224,24 @@ fn event_of(subject: Str, body: Body) -> Event {
   :self_test(result_of(lines, subject, body))
 }
 
+// Returns the result of the self-test in a restart's mail, or none if the mail states no self-test
+// or its Event lines disagree. One such as "restart after a self-test" disagrees with no other.
+fn result_beside_restart(subject: Sentence, body: Body) -> TestResult? {
+  lines = body.event_lines.filter(
+    line => line.states_test() and (not line.states_restart() or wording.tells_a_result(line.text))
+  )
+  if lines.any(line => line.events.last() != lines[0].events.last()) { return none }
+  if not lines.is_empty() { return result_of(lines, subject, body) }
+
+  others = [subject, body.first_line] + body.event_lines
+  if others.any(line => line.states_test()) { result_of(others, subject, body) } else { none }
+}
+
 // `lines` are the ones that stated the event. If they only name the test, as "Self-test report"
 // does, the body's first line or the subject gives the result. A Result line outranks them all, but
 // mustn't hide one that says that the test didn't pass.
-fn result_of(lines: [Text], subject: Str, body: Body) -> TestResult {
-  opening = about_tests([body.first_line else ""])
+fn result_of(lines: [Sentence], subject: Sentence, body: Body) -> TestResult {
+  opening = about_tests([body.first_line])
   candidates = about_tests(lines) + opening + about_tests([subject])
   telling = candidates.first_where(line => wording.tells_a_result(line))
   written = body.results.filter(result => not result.is_empty()).join("; ")
@@ -203,8 +255,8 @@ fn result_of(lines: [Text], subject: Str, body: Body) -> TestResult {
   if stated == :passed or stated == result { result } else { :other("{line}; {written}") }
 }
 
-fn about_tests(lines: [Text]) -> List<Text> {
-  lines.filter(line => wording.events_in(line) is [:self_test(_)])
+fn about_tests(lines: [Sentence]) -> List<Text> {
+  lines.filter(line => line.states_test()).map(line => line.text)
 }
 
 // Returns the one name that's given, in capitals, or none if none is.

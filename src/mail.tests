@@ -2,8 +2,13 @@ const sender = "From: East UPS <UPS@Example.com>\n"
 const date = "Date: Fri, 1 Mar 2024 11:00:00 +0100\n"
 const usual = "{sender}{date}"
 
+fn read_all(headers: Str, subject: Str, body: Str) -> List<Notice> {
+  read_notices(7, mbox.Message { bytes: concat([headers, "Subject: {subject}\n\n", body]) })
+}
+
 fn read(headers: Str, subject: Str, body: Str) -> Notice {
-  read_notice(7, mbox.Message { bytes: concat([headers, "Subject: {subject}\n\n", body]) })
+  [only] = read_all(headers, subject, body) else panic("the mail gives one notice")
+  only
 }
 
 test "a notice with labeled lines" {
@@ -37,7 +42,7 @@ test "no other line hides a restart in the subject or an Event line" (picks: Lis
   var lines = picks.map(pick => statements[Int(pick) % statements.size])
   lines.insert(Int(place) % (lines.size + 1), each("Controller restarted", "System: Coldstart"))
   body = lines[1..].map(line => "Event: {line}\n").join("")
-  expect read(usual, lines[0], body).event == :restart
+  expect read_all(usual, lines[0], body)[0].event == :restart
 }
 
 test "a string is named by its line, or else in passing" {
@@ -178,11 +183,11 @@ test "only a restart falls back on the mailbox's sender and date" {
     received_at: Moment.from_seconds(500),
   }
 
-  expect read_notice(1, message)
-    == Notice { mail: 1, at: 500, source: Source { sender: "ups@example.com" }, event: :restart }
+  expect read_notices(1, message)
+    == [Notice { mail: 1, at: 500, source: Source { sender: "ups@example.com" }, event: :restart }]
 
   message.bytes = concat([sender, "Subject: On mains\n\n"])
-  expect read_notice(1, message) fails Problem.no_date
+  expect read_notices(1, message) fails Problem.no_date
   expect read(sender, "Restart", "") fails Problem.no_date
 }
 
@@ -212,7 +217,7 @@ test "a name that isn't in its mail's charset is damaged" {
   // These are the strings Ä and Ö, in Latin-1.
   letter: [u8; 1] = [each(0xc4, 0xd6)]
   bytes = concat([usual, "Content-Type: text/plain; charset=utf-8\n\nOn mains\nString: ", letter])
-  expect read_notice(1, mbox.Message { bytes }) fails Problem.damaged
+  expect read_notices(1, mbox.Message { bytes }) fails Problem.damaged
 }
 
 test "a self-test isn't given a result that's about something else" {

@@ -2,7 +2,6 @@
 // restart or self-test is lost, and no notice goes to another string.
 import unicode
 import extra/mbox
-import ./archive { Archive }
 import ./mail
 import ./notice { Event, Notice, Source, TestResult }
 import ./packaging { Packaging }
@@ -156,13 +155,18 @@ fn message_of(subject: Str, body: [Text], packaging: Packaging = Packaging {}) -
   mbox.Message { bytes: packaging.mail(headers, subject, body) }
 }
 
-fn read(subject: Str, body: [Text], packaging: Packaging = Packaging {}) -> Notice {
-  mail.read_notice(1, message_of(subject, body, packaging))
+fn read_all(subject: Str, body: [Text], packaging: Packaging = Packaging {}) -> List<Notice> {
+  mail.read_notices(1, message_of(subject, body, packaging))
+}
+
+fn read(subject: Str, body: [Text]) -> Notice {
+  [only] = read_all(subject, body) else panic("the mail gives one notice")
+  only
 }
 
 fn expect_read_back(draft: Draft, packaging: Packaging = Packaging {}) {
-  expect read(draft.subject(), draft.body(), packaging)
-    == Notice { mail: 1, at: 60, source: draft.source(), event: draft.event() }
+  expect read_all(draft.subject(), draft.body(), packaging)
+    == [Notice { mail: 1, at: 60, source: draft.source(), event: draft.event() }]
 }
 
 test "a notice is read back however it's worded and encoded" (draft: Draft, packaging: Packaging) {
@@ -189,8 +193,8 @@ test "a restart is found beside another event, or the denial of one" {
   for other in others {
     for link in Link.all {
       for line in ["{other}{link.text}{restart}", "{restart}{link.text}{other}"] {
-        expect read(line, []).event == :restart
-        expect read("Alert", ["Event: {line}"]).event == :restart
+        expect read_all(line, [])[0].event == :restart
+        expect read_all("Alert", ["Event: {line}"])[0].event == :restart
       }
     }
   }
@@ -411,7 +415,7 @@ test "a garbled name is never used, and other garbled text is harmless" (draft: 
   var body = concat([draft.body().join("\n"), "\nIt's 20°C here."])
   for char in ["ä", "Ä", "ü", "Ü", "°"] { body = body.replace(char, not_utf_8) }
 
-  found = mail.read_notice(1, mbox.Message { bytes: concat([headers, body]) }) catch problem {
+  found = mail.read_notices(1, mbox.Message { bytes: concat([headers, body]) })[0] catch problem {
     expect problem == :damaged and draft.event() != :restart and draft.has_umlaut_in_body()
     return
   }
@@ -644,12 +648,6 @@ test "a name line with filler widens a restart, but not another notice" (
   }
 }
 
-fn notices_in(subject: Str, body: [Text]) -> List<Notice> {
-  var archive = Archive.new()
-  archive.add(message_of(subject, body))
-  archive.notices
-}
-
 test "a restart in its mail leaves a self-test as it was" (drawn: Draft) {
   first_test = wordings.find_where(wording => wording.1 is :self_test(_)) else panic("there's one")
   test_count = wordings.count(wording => wording.1 is :self_test(_))
@@ -659,7 +657,7 @@ test "a restart in its mail leaves a self-test as it was" (drawn: Draft) {
     (draft.subject(), draft.body() + ["Event: controller restarted"]),
     (draft.subject(), ["Event: restart after a self-test"] + draft.body()),
   )
-  [restart, self_test] = notices_in(subject, body) else panic("the mail gives two notices")
+  [restart, self_test] = read_all(subject, body) else panic("the mail gives two notices")
   expect restart.event == :restart and restart.source.may_be(self_test.source)
   expect self_test == Notice { mail: 1, at: 60, source: draft.source(), event: draft.event() }
 }
@@ -671,7 +669,7 @@ test "a restart and a self-test in one mail are each named by their own rules" {
     ("String B restarted", "Event: self-test failed\nEvent: on mains", some("B"), "B"),
     ("Self-test failed after restart", "String: B\nString: N/A", none, "B"),
   )
-  expect notices_in(subject, [line]).map(notice => (notice.event, notice.source.string))
+  expect read_all(subject, [line]).map(notice => (notice.event, notice.source.string))
     == [(:restart, restarted), (:self_test(:failed), some(tested))]
 }
 
@@ -684,5 +682,5 @@ test "a restart whose self-test would be refused, or is only mentioned, is only 
     ("Restarted", "Please check the log.\nSelf-test failed"),
     ("Restarted, on battery (last self-test passed)", ""),
   )
-  expect notices_in(subject, [line]).map(notice => notice.event) == [:restart]
+  expect read_all(subject, [line]).map(notice => notice.event) == [:restart]
 }

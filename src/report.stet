@@ -48,21 +48,7 @@ fn unused_mails(archive: Archive, entries: [Entry]) -> List<Unused> {
 
   claim lists_in_order_with_reasons(result, archive)
 
-  affecting = restarts_in(entries)
-
-  // A mail gives at most one notice, so the loop's test finds just the mails that are in no
-  // history.
-  prove every a in archive.notices {
-    every b in archive.notices {
-      if a.mail == b.mail { a == b }
-    }
-  }
-
-  prove every notice in archive.notices {
-    (notice.event is :restart and not affecting.has(notice.mail))
-      == not is_in_a_history(notice.mail, entries)
-  }
-
+  used = mails_in(entries)
   var unused = archive.unused
   for done, notice in archive.notices {
     invariant every mail: Int {
@@ -71,34 +57,24 @@ fn unused_mails(archive: Archive, entries: [Entry]) -> List<Unused> {
           + if is_in_a_history(mail, entries) {
             0
           } else {
-            archive.notices[..done].count(each => each.mail == mail)
+            archive.notices[..done].count(each => each.mail == mail and each.event is :restart)
           }
     }
 
-    if notice.event is :restart and not affecting.has(notice.mail) {
+    if notice.event is :restart and not used.has(notice.mail) {
       unused.push(archive.unused_restart(notice.mail))
     }
-  }
-
-  prove every mail in 1..=archive.mail_count {
-    if is_in_a_history(mail, entries) { archive.notices.count(each => each.mail == mail) > 0 }
   }
 
   unused.sorted_by(each => each.mail)
 }
 
-fn restarts_in(entries: [Entry]) -> Set<MailNumber> {
-  claim every mail: MailNumber {
-    result.has(mail) == any entry in entries {
-      any notice in entry.history.notices { notice.event is :restart and notice.mail == mail }
-    }
-  }
+fn mails_in(entries: [Entry]) -> Set<MailNumber> {
+  claim every mail: MailNumber { result.has(mail) == is_in_a_history(mail, entries) }
 
   var mails = Set<MailNumber>()
   for entry in entries {
-    for notice in entry.history.notices {
-      if notice.event is :restart { mails.add(notice.mail) }
-    }
+    for notice in entry.history.notices { mails.add(notice.mail) }
   }
 
   mails
@@ -140,7 +116,8 @@ pub fn text_of(archive: Archive) -> Text {
   }
 
   mails = archive.mail_count.with_noun("mail", "mails")
-  notices = (archive.mail_count - unused.size).with_noun("notice", "notices")
+  unused_restarts = unused.count(each => each.problem is :no_known_string)
+  notices = (archive.notices.size - unused_restarts).with_noun("notice", "notices")
   strings = entries.size.with_noun("string", "strings")
   text + "Read {mails}, with {notices} for {strings}. Times are UTC, and durations are h:mm:ss.\n"
 }

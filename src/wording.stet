@@ -109,10 +109,10 @@ const state_followers: List<Text> = [
 const clause_ends = ascii_set(".,:;!?()[]|\"")
 const word_ends = ascii_set(" \t-_*/\\<>\{}+&#$%^`~")
 
-// Returns the event that the line states, or both transfers if it states both.
+// Returns the event that the line states, or both transfers, or a restart and then a self-test.
 //
-// A restart outranks the rest, since missing one could count a false outage. A self-test outranks a
-// transfer, since going on battery for a test isn't an outage.
+// A restart outranks a transfer, since missing one could count a false outage. So does a self-test,
+// since going on battery for a test isn't an outage.
 pub fn events_in(line: Str) -> List<Event> { events_among(clauses_of(line), line) }
 
 // Whether the value of a line such as "UPS: On battery" is a sentence, and so not a name.
@@ -123,13 +123,16 @@ pub fn is_sentence(value: Str) -> Bool {
 }
 
 fn events_among(clauses: [Text], line: Str) -> List<Event> {
-  if clauses.any(clause => states_restart(clause)) { return [:restart] }
-  if clauses.any(clause => mentions(without(other_restarts, clause), restart_phrases))
-      and clauses_of(with_quotations_closed(line)).any(clause => states_restart(clause)) {
-    return [:restart]
-  }
+  var events = List<Event>()
+  if has_restart(clauses, line) { events.push(:restart) }
+  if states_test(clauses) { events.push(:self_test(test_result(line))) }
+  if events.is_empty() { transfers_in(clauses) } else { events }
+}
 
-  if states_test(clauses) { [:self_test(test_result(line))] } else { transfers_in(clauses) }
+fn has_restart(clauses: [Text], line: Str) -> Bool {
+  clauses.any(clause => states_restart(clause))
+    or (clauses.any(clause => mentions(without(other_restarts, clause), restart_phrases))
+      and clauses_of(with_quotations_closed(line)).any(clause => states_restart(clause)))
 }
 
 // Beside a transfer, "last self-test passed" is only background.
