@@ -588,3 +588,35 @@ test "a restart's mail may be a self-test too, and its copy is listed once" with
       """,
   )
 }
+
+test "a restart in the body's first line breaks an outage, and one further down doesn't"
+    with scenarios {
+  expect_report(
+    [
+      alert("10:00", "On battery", "String: A"),
+      alert("10:30", "On mains", "Controller restarted\nString: A"),
+      alert("11:00", "On battery", "String: A"),
+      alert("11:10", "Alert", "Event: 0x0002\nThe controller has restarted."),
+      alert("11:20", "On mains", "String: A"),
+      alert("12:00", "On battery", "String: A"),
+      alert(
+        "12:20",
+        "On mains",
+        "String: A\nInput power is back.\nThe controller was restarted in January.",
+      ),
+    ],
+    """
+      ups1@example.com, string A
+        Self-tests: none
+        Outages:
+          2024-03-12 12:00:00 to 2024-03-12 12:20:00  0:20:00  (mails 6 and 7)
+        Unpaired notices:
+          2024-03-12 10:00:00  on battery, then a restart in mail 2  (mail 1)
+          2024-03-12 11:00:00  on battery, then a restart in mail 4  (mail 3)
+          2024-03-12 11:20:00  on mains, with no outage open  (mail 5)
+        Total on battery: 0:20:00 in 1 outage
+
+      Read 7 mails, with 7 notices for 1 string. Times are UTC, and durations are h:mm:ss.
+      """,
+  )
+}
