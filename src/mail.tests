@@ -37,12 +37,17 @@ const statements: List<Text> = [
   "",
 ]
 
-test "no other line hides a restart in the subject or an Event line" (picks: List<u8>, place: u8) {
-  // The first line is the subject, and the rest are Event lines.
+test "no other line hides a restart in the subject, the first line or an Event line" (
+  picks: List<u8>,
+  place: u8,
+) {
+  // The subject comes first, then the body's first line, and the rest are Event lines.
   var lines = picks.map(pick => statements[Int(pick) % statements.size])
   lines.insert(Int(place) % (lines.size + 1), each("Controller restarted", "System: Coldstart"))
-  body = lines[1..].map(line => "Event: {line}\n").join("")
-  expect read_all(usual, lines[0], body)[0].event == :restart
+  lines.grow_to(2, "")
+  var body = lines[2..].map(line => "Event: {line}")
+  body.insert(each(0, body.size), lines[1])
+  expect read_all(usual, lines[0], body.join("\n"))[0].event == :restart
 }
 
 test "a string is named by its line, or else in passing" {

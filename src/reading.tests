@@ -624,7 +624,7 @@ test "only the line that states a restart narrows it to a string" (news: [(Name,
   (noun, string) = each(("Controller", none), ("String 7", some("7")))
   var lines =
     news[..].map(((name, pick)) => "String {name.written} {samples.pick(other_news, pick)}")
-  lines.insert(each(0, 2, 3), "{noun} restarted")
+  lines.insert(each(0..4), "{noun} restarted")
   found = read_lines(lines)
   expect found.event == :restart and found.source.string == string
 }
@@ -652,10 +652,17 @@ test "a restart in its mail leaves a self-test as it was" (drawn: Draft) {
   first_test = wordings.find_where(wording => wording.1 is :self_test(_)) else panic("there's one")
   test_count = wordings.count(wording => wording.1 is :self_test(_))
   draft = Draft { ..drawn, wording: u8(first_test + Int(drawn.wording) % test_count) }
+  first_line = if draft.place == :first_line {
+    "Restarted; {draft.sentence()}"
+  } else {
+    "Restarted"
+  }
+
   (subject, body) = each(
     ("{draft.subject()} - rebooted", draft.body()),
     (draft.subject(), draft.body() + ["Event: controller restarted"]),
     (draft.subject(), ["Event: restart after a self-test"] + draft.body()),
+    (draft.subject(), [first_line] + draft.body()),
   )
   [restart, self_test] = read_all(subject, body) else panic("the mail gives two notices")
   expect restart.event == :restart and restart.source.may_be(self_test.source)

@@ -38,6 +38,7 @@ data Sent {
   at: Int,
   subject: Kind,
   event_line: Kind?,
+  first_line: Kind?,
   message_id: Bool?,  // There are just two, so that different notices often share one.
   flaw: Flaw?,
   style: Style,
@@ -67,6 +68,10 @@ fn Sent.text(self) -> Text {
   text.add(@style.name_line(labels.1, string, @style.string_filler))
   if @flaw == :two_strings { text.add("String: Y\nString: Z\n") }
   if @event_line is some(event) { text.add("Event: {event.words}\n") }
+  if @first_line is some(line) {
+    text.add("{line.words}\nString Z restarted after a self-test\n")
+  }
+
   text + "\n"
 }
 
@@ -86,7 +91,10 @@ fn Style.name_line(self, label: Str, name: Str, filler: Filler?) -> Text {
 data Fact { mail: Int, origin: Origin, at: Int, kind: Kind }
 
 // What the mail's lines state, with the one that decides first.
-fn Sent.statements(self) -> List<Kind> { [@event_line, some(@subject)].filter_map(kind => kind) }
+fn Sent.statements(self) -> List<Kind> {
+  subject: Kind? = if @subject == :no_event { none } else { @subject }
+  [@event_line, subject, @first_line].filter_map(kind => kind)
+}
 
 fn Sent.facts(self, number: Int) -> List<Fact> {
   statements = @statements()
@@ -94,7 +102,7 @@ fn Sent.facts(self, number: Int) -> List<Fact> {
     mail: number,
     origin: Origin { ..@origin, string: if @flaw == :two_strings { "" } else { @origin.string } },
     at: if @flaw == :no_date { delivered_at } else { @at },
-    kind: if statements.has(:restart) { :restart } else { statements[0] },
+    kind: if statements.has(:restart) { :restart } else { statements.first() else :no_event },
   }
 
   test_kind = statements.first_where(kind => kind is :test_passed | :test_failed | :test_aborted)
@@ -277,6 +285,7 @@ data Draft {
   second: Second,
   subject: Kind,
   event_line: Kind?,
+  first_line: Kind?,
   message_id: Bool?,
   flaw: u8,
   style: Style,
@@ -294,6 +303,7 @@ fn Setting.mails(self, steps: [Step]) -> List<Sent> {
         at: @instants[if draft.is_at_second_instant { 1 } else { 0 }] + draft.second,
         subject: draft.subject,
         event_line: draft.event_line,
+        first_line: draft.first_line,
         message_id: draft.message_id,
         flaw: Flaw.all.get(Int(draft.flaw) % 16 - 5),  // Most mails have none.
         style: draft.style,
@@ -320,7 +330,16 @@ fn plain_mail(origin: Origin, subject: Kind) -> Sent {
     has_other_case: false,
   }
 
-  Sent { origin, at: 0, subject, event_line: none, message_id: none, flaw: none, style }
+  Sent {
+    origin,
+    at: 0,
+    subject,
+    event_line: none,
+    first_line: none,
+    message_id: none,
+    flaw: none,
+    style,
+  }
 }
 
 test "the model agrees on a notice from any origin inside an outage of any other" {
@@ -330,6 +349,20 @@ test "the model agrees on a notice from any origin inside an outage of any other
       expect_model_agrees([
         start,
         Sent { ..start, origin, at: 1, subject },
+        Sent { ..start, at: 3, subject: :mains },
+      ])
+    }
+  }
+}
+
+test "the model agrees on any events in a mail's three places, inside an outage" {
+  start = plain_mail(all_origins()[1], :battery)
+  subject = each(Kind.all)
+  for event_line in Kind.all.map(kind => some(kind)) + [none] {
+    for first_line in Kind.all {
+      expect_model_agrees([
+        start,
+        Sent { ..start, at: 1, subject, event_line, first_line },
         Sent { ..start, at: 3, subject: :mains },
       ])
     }
