@@ -1,16 +1,14 @@
 # Notes
 
 ## Open questions
-- **Should a restart that's only in the body's text count?** Only if it's in the first line, and
-  there's no `Event:` line and no event in the subject. So "On mains" above "Controller restarted"
-  ends an outage, which is counted.
 - **Does "Cleared: on battery" end an outage?** It doesn't, and is listed as not a notice, as is
   "Resolved: on battery". So a UPS that reports its return only in that way has no outages.
 
 ## Rules that must always hold
 1. An outage is counted only between an on-battery notice and a later on-mains notice for the same
    string, with no restart of that string between them. That holds whether the restart is stated in
-   the subject or in an `Event:` line, and whether its names are given, missing or filler.
+   the subject, an `Event:` line or the body's first line, and whether its names are given, missing
+   or filler.
 2. No notice belongs to two outages.
 3. Every on-battery or on-mains notice that isn't in an outage is reported, and is never counted.
 4. No outage has a negative duration.

@@ -38,8 +38,8 @@ The exit code is 0 for a full report, 1 if the report lacks notices that were da
 **The time** is the Date header's, so the UPS's clock has to be right.
 
 **The event** is in the body's `Event:` line. Without one, it's in the subject, or else in the
-body's first line that isn't one of the labeled lines here. But a mail whose subject states a
-restart is a restart, whatever its `Event:` lines say. Case, hyphens and marks such as `*` don't
+body's first line that isn't one of the labeled lines here. But a restart in any of those places
+outranks the others. The rest of the body isn't searched. Case, hyphens and marks such as `*` don't
 matter.
 
 | Event | Wordings |

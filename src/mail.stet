@@ -54,11 +54,15 @@ pub fn read_notices(number: MailNumber, message: mbox.Message) -> List<Notice> {
   }
 
   alert = Alert.of(message)
-  event = event_of(alert.subject, alert.body) catch problem {
-    fail if alert.is_damaged { Problem.damaged } else { problem }
-  }
 
-  if event is not :restart { return [alert.notice(number, event)] }
+  // A restart outranks what any other line states, since missing one could count a false outage.
+  if not alert.sentences().any(line => line.states_restart()) {
+    event = event_of(alert.subject, alert.body) catch problem {
+      fail if alert.is_damaged { Problem.damaged } else { problem }
+    }
+
+    return [alert.notice(number, event)]
+  }
 
   restart = alert.restart(number, message)
   result = result_beside_restart(alert.subject, alert.body) else return [restart]
@@ -109,6 +113,7 @@ fn Alert.restart(self, number: MailNumber, message: mbox.Message) -> Notice {
   Notice { mail: number, at, source, event: :restart }
 }
 
+// The rest of the body isn't searched, since footers and status dumps mention events too.
 fn Alert.sentences(self) -> List<Sentence> { @body.event_lines + [@subject, @body.first_line] }
 
 fn Alert.ups_names(self, lines: [Sentence]) -> Names {
@@ -200,12 +205,9 @@ fn Body.add_field(edit self, line: Str) -> Bool {
   true
 }
 
-// A restart in the subject decides, since missing one could count a false outage. Otherwise Event
-// lines do if there are any, or else the subject, or else the body's first line. The rest of the
-// body isn't searched, since footers and status dumps mention events too.
+// For a mail with no restart. Event lines decide if there are any, or else the subject, or else the
+// body's first line.
 fn event_of(subject: Sentence, body: Body) -> Event {
-  if subject.states_restart() { return :restart }
-
   lines: List<Sentence> = if not body.event_lines.is_empty() {
     body.event_lines
   } else if not subject.events.is_empty() {
@@ -215,8 +217,6 @@ fn event_of(subject: Sentence, body: Body) -> Event {
   }
 
   events = lines.flat_map(line => line.events)
-  if events.has(:restart) { return :restart }
-
   event = events.first() else fail Problem.not_a_notice
   if events.any(other => other != event) { fail Problem.several_events }
   if event is not :self_test(_) { return event }
