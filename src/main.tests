@@ -620,3 +620,64 @@ test "a restart in the body's first line breaks an outage, and one further down 
       """,
   )
 }
+
+test "filler hides a name in passing only from a restart" with scenarios {
+  expect_report(
+    [
+      alert("10:00", "String A on battery", "String: N/A"),
+      alert("10:20", "String B on mains", "String: N/A"),
+      alert("10:30", "String A on mains", "String: N/A"),
+      alert("11:00", "On battery", "String: A"),
+      alert("11:10", "String B restarted", "String: N/A"),
+      alert("11:20", "On mains", "String: A"),
+    ],
+    """
+      ups1@example.com, string A
+        Self-tests: none
+        Outages:
+          2024-03-12 10:00:00 to 2024-03-12 10:30:00  0:30:00  (mails 1 and 3)
+        Unpaired notices:
+          2024-03-12 11:00:00  on battery, then a restart in mail 5  (mail 4)
+          2024-03-12 11:20:00  on mains, with no outage open  (mail 6)
+        Total on battery: 0:30:00 in 1 outage
+
+      ups1@example.com, string B
+        Self-tests: none
+        Outages: none
+        Unpaired notices:
+          2024-03-12 10:20:00  on mains, with no outage open  (mail 2)
+        Total on battery: 0:00:00 in 0 outages
+
+      Read 6 mails, with 6 notices for 2 strings. Times are UTC, and durations are h:mm:ss.
+      """,
+  )
+}
+
+test "a UPS and its string may be named on one line, or in one row" with scenarios {
+  expect_report(
+    [
+      alert("10:00", "On battery", "UPS: East  String: A"),
+      alert("10:10", "Controller restarted", "UPS: East"),
+      alert("10:20", "On mains", "UPS: East  String: A"),
+      alert(
+        "11:00",
+        "On battery",
+        "<table><tr><td>UPS:</td><td>East</td><td>String:</td><td>A</td></tr></table>",
+        html_headers,
+      ),
+      alert("11:15", "On mains", "Battery string: A, Device: East"),
+    ],
+    """
+      ups1@example.com, UPS EAST, string A
+        Self-tests: none
+        Outages:
+          2024-03-12 11:00:00 to 2024-03-12 11:15:00  0:15:00  (mails 4 and 5)
+        Unpaired notices:
+          2024-03-12 10:00:00  on battery, then a restart in mail 2  (mail 1)
+          2024-03-12 10:20:00  on mains, with no outage open  (mail 3)
+        Total on battery: 0:15:00 in 1 outage
+
+      Read 5 mails, with 5 notices for 1 string. Times are UTC, and durations are h:mm:ss.
+      """,
+  )
+}
