@@ -691,3 +691,74 @@ test "a restart whose self-test would be refused, or is only mentioned, is only 
   )
   expect read_all(subject, [line]).map(notice => notice.event) == [:restart]
 }
+
+test "filler hides a name in passing only from a restart" (draft: Draft, filler: Filler) {
+  var body = draft.body(), expected = draft.source()
+  if draft.ups is not :line(_, _) { body.push("UPS: {filler.text()}") }
+  if draft.string is not :line(_, _) { body.push("String: {filler.text()}") }
+  if draft.event() == :restart {
+    if draft.ups is :in_passing(_) { expected.ups = none }
+    if draft.string is :in_passing(_) { expected.string = none }
+  }
+
+  expect read(draft.subject(), body).source == expected
+}
+
+test "filler that the subject repeats is still no name" {
+  filler = each("N/A", "unknown", "None")
+  expect read("On battery (string {filler})", ["String: {filler}"]).source.string is none
+}
+
+table Label      | text: Str {
+  ups            | "UPS"
+  device         | "Device"
+  string         | "String"
+  battery_string | "Battery string"
+}
+
+table Joint | text: Str {
+  space     | " "
+  spaces    | "  "
+  tab       | "\t"
+  no_break  | "\u{a0}"
+  comma     | ","
+  semicolon | " ; "
+}
+
+// No name stands for filler.
+data Field { label: Label, name: Name?, has_space_before_colon: Bool }
+
+fn Field.text(self) -> Text {
+  "{@label.text}{if @has_space_before_colon { " " } else { "" }}: {@name?.written else "N/A"}"
+}
+
+fn outcome_of(subject: Str, body: [Text], packaging: Packaging) -> (List<Notice>, mail.Problem?) {
+  (read_all(subject, body, packaging) catch problem { return ([], problem) }, none)
+}
+
+test "names on one line are read as if each had its own" (
+  fields: List<Field>,
+  joint: Joint,
+  case: Case,
+  packaging: Packaging,
+) {
+  subject = each("On battery", "Self-test failed after restart")
+  lines = fields.map(field => case.apply(field.text()))
+  expect outcome_of(subject, [lines.join(joint.text)], packaging)
+    == outcome_of(subject, lines, packaging)
+}
+
+test "only a whole label with its colon begins a new field" {
+  for name in [
+    "EAST STRING A", "EAST BACKUPS: 2", "APC SMART-UPS: 2", "EAST SUBSTRING: 2", "EAST RACK: 4",
+  ] {
+    expect read("On battery", ["Device: {name}"]).source
+      == Source { sender: "ups@example.com", ups: name }
+  }
+}
+
+test "a line that states an event stays one sentence, whatever labels it holds" {
+  found = read("Alert", [each("UPS: No input, String: A restarted", "UPS: Restarted, String: A")])
+  expect found.event == :restart
+    and found.source == Source { sender: "ups@example.com", string: "A" }
+}
