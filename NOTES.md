@@ -1,6 +1,9 @@
 # Notes
 
 ## Open questions
+- **Should a label begin a new field in a line or a table row that isn't a name line?** It doesn't.
+  One that begins with another label or states an event stays whole, and gives only names in
+  passing. So `Site: 4  UPS: East` and `UPS: East  String: A on battery` name no UPS.
 - **Does "Cleared: on battery" end an outage?** It doesn't, and is listed as not a notice, as is
   "Resolved: on battery". So a UPS that reports its return only in that way has no outages.
 
@@ -51,8 +54,9 @@
 - Bytes that aren't in a mail's charset count as damage only if they're in a name.
 - A restart isn't refused for those. A name that's in doubt is left out, so that it affects more
   strings, and a missing date or sender is taken from the mailbox's "From " line if that has one.
-- A name line outranks a name in passing even if it's filler. So "String B on battery" with
-  `String: N/A` names no string.
+- A name line outranks a name in passing, but filler does so only in a restart. So with
+  `String: N/A`, "String B on battery" names string B, and "String B restarted" affects every string.
+  Beside such a line, filler in passing, as in "String N/A on battery", names nothing either.
 - Beside a line that gives a name, a self-test or a transfer ignores a line of filler. A restart
   ignores the name instead, so one with `String: A` and `String: N/A` affects every string.
 - A numeral such as Ⅱ or ② counts as a digit, so it's a name and not filler.
@@ -70,5 +74,7 @@
   has to look like the first name and stand alone, so "string 2, 5 minutes ago" names just one.
 - In passing, "string 1 to 4", "string A or B" and "strings A and B" name several too. "String 1 -
   4" and "string A / B" name the first, but a restart that's written that way affects every string.
+- Within a name line, a label begins a new field after a space, a comma, a semicolon, `|` or `/`. So
+  `Device: Smart-UPS: 2` is one name.
 - In HTML, a label such as `String:` takes its value from the next cell of its row.
 - No-break spaces, and typeset hyphens, dashes and quotes, are read like plain ones in a sentence.

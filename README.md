@@ -70,6 +70,9 @@ passing, as in "UPS 2 string B on battery". Either may be missing, but UPSes tha
 have to give their names. In passing, a UPS's name has to be one letter, or have a digit or an @. A
 restart that names no string affects all of that UPS's strings.
 
+A name line or table row may hold several of those four labels, as in `UPS: East, String: A`. Each
+begins a new field, and a comma or semicolon before it is dropped.
+
 A name has to be on its label's line, or be the next word after "UPS" or "string". "String No. 2",
 "String number 2", "String ID: 2" and "String-2" name string 2 as well, though a restart that's
 written that way affects every string. A UPS may also be written `UPS-2`, which isn't the same name

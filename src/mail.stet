@@ -182,12 +182,53 @@ fn is_intact(part: mime.Part) -> Bool {
 fn Body.of(text: Str) -> Body {
   var body = Body {}
   for line in text.lines() {
-    if not body.add_field(line) and body.first_line.text.is_empty() {
-      body.first_line = Sentence.of(unicode.trim(line))
+    for field in fields_in(line) {
+      if not body.add_field(field) and body.first_line.text.is_empty() {
+        body.first_line = Sentence.of(unicode.trim(field))
+      }
     }
   }
 
   body
+}
+
+// "Battery string" has to be tried before "string".
+const name_labels: List<Text> = ["ups", "device", "battery string", "string"]
+
+// Splits a name line such as "UPS: East, String: A" before each label. Any other line stays whole.
+fn fields_in(line: Str) -> List<Str> {
+  (label, some(value)) = line.cut(':') else return [line]
+  (middle, some(_)) = value.cut_last(':') else return [line]
+  if not name_labels.has(unicode.trim(label).lower_ascii()) or wording.is_sentence(value) {
+    return [line]
+  }
+
+  var fields = List<Str>(), start = 0, piece_start = label.size + 1
+  for piece in middle.split(':') {
+    if find_final_label(piece) is some(at) {
+      field = unicode.trim(line[start..piece_start + at])
+      fields.push(field.strip_suffix(",") else field.trim_suffix(";"))
+      start = piece_start + at
+    }
+
+    piece_start += piece.size + 1
+  }
+
+  fields.push(line[start..])
+  fields
+}
+
+// Returns where a name's label begins, if the text ends with one. "Smart-UPS" isn't one.
+fn find_final_label(text: Str) -> Size? {
+  lower = text.lower_ascii()
+  for label in name_labels {
+    at = lower.find_last_bytes(label) else continue
+    previous = lower[..at].chars.last() else ' '
+    is_apart = previous.is_space() or previous is ',' | ';' | '|' | '/'
+    if is_apart and unicode.trim(lower[at..]) == label { return at }
+  }
+
+  none
 }
 
 // Returns false if the line isn't a field that notices have.
@@ -261,8 +302,11 @@ fn about_tests(lines: [Sentence]) -> List<Text> {
 
 // Returns the one name that's given, in capitals, or none if none is.
 fn Names.only(self) -> Text? {
-  given = @labeled.filter(value => not wording.is_filler(value))
-  written = if @labeled.is_empty() { @in_passing.map(mention => mention.name) } else { given }
+  var written = @labeled.filter(value => not wording.is_filler(value))
+  if written.is_empty() { written = @in_passing.map(mention => mention.name) }
+
+  // A subject may repeat a line's filler, as in "String N/A on battery".
+  if not @labeled.is_empty() { written.retain(name => not wording.is_filler(name)) }
   if written.any(name => wording.is_garbled(name)) { fail Problem.damaged }
 
   names = written.flat_map(list => names_in(list)).filter(name => name is not "" | "ALL")
