@@ -681,3 +681,32 @@ test "a UPS and its string may be named on one line, or in one row" with scenari
       """,
   )
 }
+
+test "an on-battery alarm that's cleared ends its outage" with scenarios {
+  expect_report(
+    [
+      alert("10:00", "On battery", "String: A"),
+      alert("10:20", "Cleared: On battery", "String: A"),
+      alert("11:00", "Active: On battery", "String: A\nEvent: on battery"),
+      alert("11:05", "[Resolved] On battery", "String: A\nEvent: on battery"),
+      alert("12:00", "On battery, overload cleared", "String: A"),
+      alert("12:01", "Alert", "String: A\nEvent: on battery (cleared)"),
+      alert("13:00", "Cleared: Fan failure", "String: A"),
+    ],
+    """
+      ups1@example.com, string A
+        Self-tests: none
+        Outages:
+          2024-03-12 10:00:00 to 2024-03-12 10:20:00  0:20:00  (mails 1 and 2)
+          2024-03-12 11:00:00 to 2024-03-12 11:05:00  0:05:00  (mails 3 and 4)
+          2024-03-12 12:00:00 to 2024-03-12 12:01:00  0:01:00  (mails 5 and 6)
+        Unpaired notices: none
+        Total on battery: 0:26:00 in 3 outages
+
+      Mails not used
+        mail 7  not a notice: "Cleared: Fan failure"
+
+      Read 7 mails, with 6 notices for 1 string. Times are UTC, and durations are h:mm:ss.
+      """,
+  )
+}
