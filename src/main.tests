@@ -316,7 +316,7 @@ test "a transfer that's denied afterward neither starts an outage nor ends one" 
     [
       alert("10:00", "On battery", "String: A"),
       alert("10:10", "Transfer to mains not possible", "String: A"),
-      alert("10:59", "Cleared: On battery", "String: A"),
+      alert("10:59", "On battery: no", "String: A"),
       alert("11:00", "On mains", "String: A"),
     ],
     """
@@ -329,7 +329,7 @@ test "a transfer that's denied afterward neither starts an outage nor ends one" 
 
       Mails not used
         mail 2  not a notice: "Transfer to mains not possible"
-        mail 3  not a notice: "Cleared: On battery"
+        mail 3  not a notice: "On battery: no"
 
       Read 4 mails, with 2 notices for 1 string. Times are UTC, and durations are h:mm:ss.
       """,

@@ -289,17 +289,49 @@ test "what follows a transfer can deny it, but other news doesn't" {
   }
 }
 
-test "an alarm that's cleared doesn't start an outage, but may end one" {
-  (words, event) = each(wordings.filter(wording => wording.1 is :on_battery | :on_mains))
+test "a transfer that's cleared is on mains, in any place" {
+  words = each(wordings.filter(wording => wording.1 is :on_battery | :on_mains)).0
   for state in ["Cleared", "RESOLVED"] {
-    for line in ["{state}: {words}", "[{state}] UPS 2 {words}", "{words} - {state}"] {
-      if event == :on_mains {
-        expect read(line, []).event == :on_mains
-      } else {
-        expect read(line, []) fails mail.Problem.not_a_notice
-      }
+    for line in [
+      "{state}: {words}",
+      "[{state}] UPS 2 {words}",
+      "{words} - {state}",
+      "{words} ({state}), on mains",
+      "{state}: {words} (last self-test passed)",
+    ] {
+      for (subject, body) in in_each_place(line) { expect read(subject, body).event == :on_mains }
     }
   }
+}
+
+test "clearing something else, or not clearing, ends no outage" {
+  words = each(wordings.filter(wording => wording.1 == :on_battery)).0
+  for line in ["{words}, overload cleared", "{words} (not resolved)", "Fault cleared: {words}"] {
+    expect read(line, []).event == :on_battery
+  }
+
+  for line in ["Cleared: fan failure", "Cleared: not {words}", "{words}, resolved: no"] {
+    expect read(line, []) fails mail.Problem.not_a_notice
+  }
+}
+
+test "a subject that clears on battery yields to any Event line but on battery" {
+  battery = each(wordings.filter(wording => wording.1 == :on_battery)).0
+  for (words, event) in wordings {
+    expect read("[Resolved] {battery}", ["Event: {words}"]).event
+      == if event == :on_battery { :on_mains } else { event }
+    for subject in [
+      "On mains",
+      "Cleared: on mains",
+      "Cleared",
+      "Cleared: {battery} for self-test",
+    ] {
+      expect read_all(subject, ["Event: {words}"])[0].event == event
+    }
+  }
+
+  expect read("Cleared: {battery}", ["Event: {battery}", "Event: on mains"]).event == :on_mains
+  expect read("Cleared: {battery}", ["Event: 0x0002"]) fails mail.Problem.not_a_notice
 }
 
 test "no mark hides an event, or its denial" {
