@@ -4,8 +4,6 @@
 - **Should a label begin a new field in a line or a table row that isn't a name line?** It doesn't.
   One that begins with another label or states an event stays whole, and gives only names in
   passing. So `Site: 4  UPS: East` and `UPS: East  String: A on battery` name no UPS.
-- **Does "Cleared: on battery" end an outage?** It doesn't, and is listed as not a notice, as is
-  "Resolved: on battery". So a UPS that reports its return only in that way has no outages.
 
 ## Rules that must always hold
 1. An outage is counted only between an on-battery notice and a later on-mains notice for the same
@@ -66,7 +64,8 @@
 - "No" before a number isn't a denial of a restart. Nor is it one of any event in "string no 2".
 - A line such as `UPS: On battery` or `UPS: Restart required` is a sentence, and not a name line.
 - The words in a link state no event.
-- A denial may also follow a transfer, as in "On mains: no" or "Return to mains pending".
+- A denial may also follow a transfer, as in "On mains: no" or "Return to mains pending". With a
+  denial after "cleared" or "resolved", as in "On battery, resolved: no", a line states no event.
 - The word after "string" isn't a name if it begins the event, has no letter or digit, or is a
   common word such as "is". So "Battery string transfer to battery" names no string. Other words
   are names, so "Battery string went on battery" names a string WENT.

@@ -52,6 +52,10 @@ matter.
 A restart or a self-test outranks a transfer in its line. A denial or an aside, such as "failed to
 transfer to battery", "on mains: no" or "still on battery", isn't a transfer.
 
+A line that would state on battery, but for a lone "cleared" or "resolved" set off by punctuation,
+states on mains, as "Cleared: On battery" does. If that's the subject, an `Event:` line that says on
+battery doesn't overrule it. "On battery, overload cleared" is still on battery.
+
 A restart's mail is also a self-test if its subject, an `Event:` line or its first line states one.
 It then counts as two notices, each named by its own rules. If the self-test would be refused, the
 mail is only a restart.

@@ -257,7 +257,13 @@ fn event_of(subject: Sentence, body: Body) -> Event {
     [body.first_line]
   }
 
-  events = lines.flat_map(line => line.events)
+  var events = lines.flat_map(line => line.events)
+
+  // Below "Cleared: On battery", an Event line only says which alarm was cleared.
+  if not body.event_lines.is_empty() and wording.is_cleared_on_battery(subject.text) {
+    events = events.map(event => if event == :on_battery { :on_mains } else { event })
+  }
+
   event = events.first() else fail Problem.not_a_notice
   if events.any(other => other != event) { fail Problem.several_events }
   if event is not :self_test(_) { return event }

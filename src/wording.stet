@@ -143,17 +143,32 @@ fn states_test(clauses: [Text]) -> Bool {
 }
 
 fn transfers_in(clauses: [Text]) -> List<Event> {
-  is_cleared = clauses.any(clause => clause is " cleared " | " resolved ")
+  if clears_on_battery(clauses) { return [:on_mains] }
+
   var events = List<Event>()
-  if not is_cleared and any_upheld(clauses, clause => states_transfer(clause, battery_phrases)) {
+  if not clauses.any(clause => is_clearing(clause)) and has_transfer(clauses, battery_phrases) {
     events.push(:on_battery)
   }
 
-  if any_upheld(clauses, clause => states_transfer(clause, mains_phrases)) {
-    events.push(:on_mains)
-  }
-
+  if has_transfer(clauses, mains_phrases) { events.push(:on_mains) }
   events
+}
+
+// Whether the line states on mains in the way that "Cleared: On battery" does.
+pub fn is_cleared_on_battery(line: Str) -> Bool {
+  clauses = clauses_of(line)
+  clears_on_battery(clauses) and events_among(clauses, line) == [:on_mains]
+}
+
+fn clears_on_battery(clauses: [Text]) -> Bool {
+  any_upheld(clauses, clause => is_clearing(clause)) and has_transfer(clauses, battery_phrases)
+}
+
+// The word has to stand alone, since "overload cleared" is about something else.
+fn is_clearing(clause: Str) -> Bool { clause is " cleared " | " resolved " }
+
+fn has_transfer(clauses: [Text], phrases: [Text]) -> Bool {
+  any_upheld(clauses, clause => states_transfer(clause, phrases))
 }
 
 // Whether a clause states something that the next one doesn't take back, as in "on mains: no".
