@@ -260,7 +260,9 @@ fn event_of(subject: Sentence, body: Body) -> Event {
   var events = lines.flat_map(line => line.events)
 
   // Below "Cleared: On battery", an Event line only says which alarm was cleared.
-  if not body.event_lines.is_empty() and wording.is_cleared_on_battery(subject.text) {
+  if events.has(:on_battery)
+      and subject.events == [:on_mains]
+      and wording.is_cleared_on_battery(subject.text) {
     events = events.map(event => if event == :on_battery { :on_mains } else { event })
   }
 

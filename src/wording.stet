@@ -154,11 +154,8 @@ fn transfers_in(clauses: [Text]) -> List<Event> {
   events
 }
 
-// Whether the line states on mains in the way that "Cleared: On battery" does.
-pub fn is_cleared_on_battery(line: Str) -> Bool {
-  clauses = clauses_of(line)
-  clears_on_battery(clauses) and events_among(clauses, line) == [:on_mains]
-}
+// Tells "Cleared: On battery" from the other lines that state on mains.
+pub fn is_cleared_on_battery(line: Str) -> Bool { clears_on_battery(clauses_of(line)) }
 
 fn clears_on_battery(clauses: [Text]) -> Bool {
   any_upheld(clauses, clause => is_clearing(clause)) and has_transfer(clauses, battery_phrases)
