@@ -4,6 +4,9 @@
 - **Should a label begin a new field in a line or a table row that isn't a name line?** It doesn't.
   One that begins with another label or states an event stays whole, and gives only names in
   passing. So `Site: 4  UPS: East` and `UPS: East  String: A on battery` name no UPS.
+- **Should a restart's line name the self-test in its mail?** It does, as any of those lines would.
+  So "String B restarted" above "String A self-test failed" names two strings, and is only a
+  restart.
 
 ## Rules that must always hold
 1. An outage is counted only between an on-battery notice and a later on-mains notice for the same
@@ -15,6 +18,7 @@
 4. No outage has a negative duration.
 5. A string's total time on battery is exactly the sum of its counted outages.
 6. No real outage or self-test is dropped, and a mail that can't be used is listed with the reason.
+   But a restart's mail whose self-test would be refused is only a restart, and isn't listed for it.
 7. A restart in the same mail never hides a self-test that would otherwise be shown.
 8. Every mail either belongs to the history of at least one string in the report, or is listed once
    under "Mails not used", and never both.
@@ -53,8 +57,9 @@
 - A restart isn't refused for those. A name that's in doubt is left out, so that it affects more
   strings, and a missing date or sender is taken from the mailbox's "From " line if that has one.
 - A name line outranks a name in passing, but filler does so only in a restart. So with
-  `String: N/A`, "String B on battery" names string B, and "String B restarted" affects every string.
-  Beside such a line, filler in passing, as in "String N/A on battery", names nothing either.
+  `String: N/A`, "String B on battery" names string B, and "String B restarted" affects every
+  string. Beside such a line, filler in passing, as in "String N/A on battery", names nothing
+  either.
 - Beside a line that gives a name, a self-test or a transfer ignores a line of filler. A restart
   ignores the name instead, so one with `String: A` and `String: N/A` affects every string.
 - A numeral such as Ⅱ or ② counts as a digit, so it's a name and not filler.

@@ -74,8 +74,8 @@ passing, as in "UPS 2 string B on battery". Either may be missing, but UPSes tha
 have to give their names. In passing, a UPS's name has to be one letter, or have a digit or an @. A
 restart that names no string affects all of that UPS's strings.
 
-A name line or table row may hold several of those four labels, as in `UPS: East, String: A`. Each
-begins a new field, and a comma or semicolon before it is dropped.
+A name line, or a table row that begins like one, may hold several of those four labels, as in
+`UPS: East, String: A`. Each begins a new field, and a comma or semicolon before it is dropped.
 
 A name has to be on its label's line, or be the next word after "UPS" or "string". "String No. 2",
 "String number 2", "String ID: 2" and "String-2" name string 2 as well, though a restart that's
@@ -84,9 +84,40 @@ as `UPS 2`. Names in passing are read only in the subject, `Event:` lines and th
 A restart takes a string's name only from those of them that state the restart. Other forms, such as
 "Bank 2", name nothing. **Check a history with "no string named":** it may mix several strings.
 
-One of those lines names nothing if its value has no letter or digit of any alphabet, or if the
+A name line names nothing if its value has no letter or digit of any alphabet, or if the
 whole value, ignoring case, is `n/a`, `none`, `unknown`, `all` or `all strings`. Any other filler,
 such as `NA` or `not set`, is taken for a name.
+
+## Where these rules fall short
+
+Wording can't always settle what a mail means, and the rules above are kept simple.
+
+A false outage may be counted:
+- across a restart that's further down the body than its first line, even just below a greeting.
+- across a restart that reads as a denial or a mention, such as "Failed to respond controller
+  restarted" or "Last restart: just now", or one that follows "Restart required" and sends no mail.
+- across a restart whose own line names another string, as in "Controller restarted, string B has
+  failed", or whose subject, `Event:` line or first line names another UPS.
+- from "On battery" above a body that says it's for a self-test, or from "Previous self-test ran on
+  battery", which reads as a transfer.
+- between strings whose names aren't read. Only a line or a row that begins with a name's label and
+  states no event is split into fields, so `Site: 4  UPS: East` names no UPS.
+
+A real outage may be lost or cut short:
+- by any other mention of a restart, such as "Restart scheduled", "Will restart at noon" or "Last
+  restarted in May", even in the body's first line.
+- by any other mention of a self-test beside its transfer, as in "On battery (latest self-test OK)".
+- by "On battery, overload: cleared", which is on mains, or by "On battery cleared", which is no
+  notice. A space, a hyphen or a mark such as `*` doesn't set the word off, so "\*Cleared\* on
+  battery" is on battery.
+- by a repeated on-battery notice, since the later one starts the outage.
+
+In a restart's mail:
+- a self-test that would be refused is shown nowhere, and doesn't change the exit code. That
+  includes "String B restarted" above "String A self-test failed", which names two strings.
+- any mention of a self-test is listed as one, unless it's the last or previous one beside a
+  transfer. A result in its clause is taken for the test's, so "Restarted successfully after
+  self-test" is a pass.
 
 ## What's proved, and what's only tested
 
@@ -106,19 +137,23 @@ such as `NA` or `not set`, is taken for a name.
 **Proved** of the mails:
 - Every mail is either in some string's history or once in the list of mails not used, and never
   both. That list is in the mailbox's order.
-- Once a mail has been read as a notice, it's left out only if an earlier notice has the same time,
-  string and event, or if it's a restart that affects none of the report's strings.
+- Once a notice has been read, it's left out only if an earlier notice has the same time, string and
+  event, or if it's a restart that affects none of the report's strings. That holds for each of a
+  mail's two notices, whatever becomes of the other.
 
 The proofs begin after a mail has been read, and end before the report is turned into text. So they
-don't stop an outage from being counted across a restart whose wording or name was misread. A
-history's restarts are printed only where they broke an outage. The proofs don't rule out a panic:
-indexes, and the lookup of an unused restart's subject, are checked at run time.
+don't stop an outage from being counted across a restart whose wording or name was misread, or a
+self-test from being missed in a restart's mail. A history's restarts are printed only where they
+broke an outage. The proofs don't rule out a panic: indexes, and the lookup of an unused restart's
+subject, are checked at run time.
 
 **Only tested:**
 - Reading a mail: its event, names, sender and date, and whether it's refused and why. Notices are
   generated in each wording above, with names on lines or in passing, as plain text or HTML and in
-  several encodings, and have to be read back exactly. None of the tests uses real UPS mail.
-- Spotting a copy by its Message-ID, the order of the strings, and printing. The report's whole text
-  is compared with a simple model's, on generated mailboxes with several senders, UPSes, strings and
-  time zones, and with copies and refused mails.
+  several encodings, and have to be read back exactly. A self-test also has to be read back when a
+  restart is added to its mail. None of the tests uses real UPS mail.
+- Spotting a copy by its Message-ID, the order of the strings, the count of notices, and printing.
+  The report's whole text is compared with a simple model's, on generated mailboxes with several
+  senders, UPSes, strings and time zones, with copies and refused mails, and with any events in a
+  mail's subject, `Event:` line and first line.
 - Splitting the mailbox into mails, including where archives were joined, and the exit codes.

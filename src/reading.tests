@@ -794,3 +794,26 @@ test "a line that states an event stays one sentence, whatever labels it holds" 
   expect found.event == :restart
     and found.source == Source { sender: "ups@example.com", string: "A" }
 }
+
+fn events_of(subject: Str, line: Str) -> List<Event> {
+  (read_all(subject, [line]) catch :not_a_notice { return [] }).map(notice => notice.event)
+}
+
+// README.md gives these as the limits of its rules.
+test events_of {
+  "On mains", "Hello,\nController restarted"        => [:on_mains]
+  "Failed to respond controller restarted", ""      => []
+  "Last restart: just now", ""                      => []
+  "On battery", "This is for a self-test."          => [:on_battery]
+  "Previous self-test ran on battery", ""           => [:on_battery]
+  "On battery", "Last restarted in May"             => [:restart]
+  "On battery (latest self-test OK)", ""            => [:self_test(:passed)]
+  "On battery, overload: cleared", ""               => [:on_mains]
+  "On battery cleared", ""                          => []
+  "*Cleared* on battery", ""                        => [:on_battery]
+  "String B restarted", "String A self-test failed" => [:restart]
+  "Restarted successfully after self-test", ""      => [:restart, :self_test(:passed)]
+}
+
+expect read("Controller restarted, string B has failed", []).source.string == "B"
+expect read("On battery", ["Site: 4  UPS: East"]).source.ups is none
