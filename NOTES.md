@@ -1,18 +1,21 @@
 # Notes
 
 ## Open questions
-- **Should a label begin a new field in a line or a table row that isn't a name line?** It doesn't.
-  One that begins with another label or states an event stays whole, and gives only names in
-  passing. So `Site: 4  UPS: East` and `UPS: East  String: A on battery` name no UPS.
-- **Should a restart's line name the self-test in its mail?** It does, as any of those lines would.
-  So "String B restarted" above "String A self-test failed" names two strings, and is only a
-  restart.
+- **Should a restart of no known string be shown if its mail's self-test is used?** It isn't, since
+  rule 8 forbids listing that mail. So if string B has no history, "String B restarted" above
+  "String A self-test failed" shows only the test, and still counts as two notices.
+- **Should a site's wording give a self-test's result?** Its words do, as any others would, so that
+  "Diagnostics failed" can be a wording. But then "Power failure test" alone is a failed test, and
+  "Power failure test passed" is quoted.
+- **Is a self-test's wording inside a site's restart wording a self-test?** It isn't, since only the
+  longer counts. So with `restart: Power-on self-test`, that mail is only a restart. Rule 7 is taken
+  to be about self-tests whose wording counts.
 
 ## Rules that must always hold
 1. An outage is counted only between an on-battery notice and a later on-mains notice for the same
    string, with no restart of that string between them. That holds whether the restart is stated in
-   the subject, an `Event:` line or the body's first line, and whether its names are given, missing
-   or filler.
+   the subject, an `Event:` line or the body's first line, whether its wording is built in or the
+   site's, and whether its names are given, missing or filler.
 2. No notice belongs to two outages.
 3. Every on-battery or on-mains notice that isn't in an outage is reported, and is never counted.
 4. No outage has a negative duration.
@@ -22,6 +25,10 @@
 7. A restart in the same mail never hides a self-test that would otherwise be shown.
 8. Every mail either belongs to the history of at least one string in the report, or is listed once
    under "Mails not used", and never both.
+9. Names that the site file calls the same never have separate histories, and a restart under either
+   breaks an outage under either.
+10. An empty site file gives the same report as none, in the same time.
+11. A site file that's unreadable, or has a bad line, gives exit code 2 and no report.
 
 ## Other rules
 - Of two on-battery notices before one on-mains notice, the later starts the outage, and the earlier
@@ -31,7 +38,8 @@
 - A restart affects every string with its sender, unless both name a UPS or both name a string, and
   the names differ.
 - A transfer that names no string pairs with others that name none, even if its UPS has several. So
-  "Bank 1 on battery" and "Bank 2 on mains" make an outage under "no string named".
+  without `string label: Bank`, "Bank 1 on battery" and "Bank 2 on mains" make an outage under "no
+  string named".
 - "Restart scheduled" is a restart, since one may follow unreported.
 - "On battery" above a body that says it's for a self-test is a transfer, and is counted.
 - A self-test between an on-battery notice and an on-mains notice doesn't end the outage.
@@ -53,6 +61,8 @@
   names several strings or UPSes. So is a mail whose `Event:` lines disagree.
 - In a restart's mail, only `Event:` lines that state a self-test can disagree, and one such as
   "restart after a self-test", which gives no result, disagrees with none.
+- If a restart's mail names several strings in passing, its self-test takes its string only from
+  lines that state a self-test, and has none if they name none. The same goes, separately, for UPSes.
 - Bytes that aren't in a mail's charset count as damage only if they're in a name.
 - A restart isn't refused for those. A name that's in doubt is left out, so that it affects more
   strings, and a missing date or sender is taken from the mailbox's "From " line if that has one.
@@ -80,5 +90,21 @@
   4" and "string A / B" name the first, but a restart that's written that way affects every string.
 - Within a name line, a label begins a new field after a space, a comma, a semicolon, `|` or `/`. So
   `Device: Smart-UPS: 2` is one name.
+- A line or a table row that begins with another label, or states an event, isn't split into fields.
+  So `Site: 4  UPS: East` and `UPS: East  String: A on battery` name no UPS.
 - In HTML, a label such as `String:` takes its value from the next cell of its row.
 - No-break spaces, and typeset hyphens, dashes and quotes, are read like plain ones in a sentence.
+- A site's rule that repeats a built-in one changes nothing. So with `restart: restart`, "Restart
+  required" is still only a mention.
+- A site's transfer is denied by a following "not", "no" or "never" too, as in "Power failure not
+  detected". A site's restart isn't denied by what follows it, and no phrase makes it a mention.
+- Of two wordings that only overlap, both count.
+- A site's wording with " - " in it also matches with other punctuation there, or with none.
+- The word after "string" or "UPS" isn't a name if it begins a site's wording. Further inside one,
+  it's a name only if it's one letter or has a digit or an @.
+- A one-word string label has a plural in "s", so "Banks 1 and 2" names several strings.
+- A site's filler names nothing in passing either, and a restart that has it there isn't narrowed.
+- In passing, a name may have several words if the site file gives it as filler or in an alias.
+- `Result` and `Test result` are built-in labels, so a site can't give them another use.
+- In a site's label, hyphens matter, and where one label ends another, the longer begins the field.
+- A line of the site file that isn't UTF-8 is a bad line, even if it's a comment.
