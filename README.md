@@ -57,8 +57,10 @@ states on mains, as "Cleared: On battery" does. If that's the subject, an `Event
 battery doesn't overrule it. "On battery, overload cleared" is still on battery.
 
 A restart's mail is also a self-test if its subject, an `Event:` line or its first line states one.
-It then counts as two notices, each named by its own rules. If the self-test would be refused, the
-mail is only a restart.
+It then counts as two notices, each named by its own rules. If the mail names several strings or
+UPSes in passing, the self-test takes those only from lines that state a self-test. So "String B
+restarted" above "String A self-test failed" shows A's failure. If the self-test would still be
+refused, the mail is only a restart.
 
 Some phrases only mention an event. "Restart required", "restart is required", "last restart" and
 "will restart when" state no restart, and nor do the same with "reboot", though another wording of
@@ -114,7 +116,8 @@ A real outage may be lost or cut short:
 
 In a restart's mail:
 - a self-test that would be refused is shown nowhere, and doesn't change the exit code. That
-  includes "String B restarted" above "String A self-test failed", which names two strings.
+  includes "String B restarted, string A self-test failed", which names two strings in one line.
+- a restart of no known string isn't listed if the mail's self-test is used.
 - any mention of a self-test is listed as one, unless it's the last or previous one beside a
   transfer. A result in its clause is taken for the test's, so "Restarted successfully after
   self-test" is a pass.

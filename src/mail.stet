@@ -87,10 +87,19 @@ fn Alert.notice(self, number: MailNumber, event: Event) -> Notice {
   if @is_damaged { fail Problem.damaged }
 
   sentences = @sentences()
+  var upses = @ups_names(sentences), strings = @string_names(sentences)
+
+  // Beside a restart the event is a self-test, and the restart may be of another string or UPS.
+  if sentences.any(line => line.states_restart()) {
+    tests = sentences.filter(line => line.states_test())
+    if upses.are_several() { upses = @ups_names(tests) }
+    if strings.are_several() { strings = @string_names(tests) }
+  }
+
   source = Source {
     sender: sender_of(@headers) else fail Problem.no_sender,
-    ups: @ups_names(sentences).only(),
-    string: @string_names(sentences).only(),
+    ups: upses.only(),
+    string: strings.only(),
   }
 
   Notice { mail: number, at: date_of(@headers) else fail Problem.no_date, source, event }
@@ -308,16 +317,24 @@ fn about_tests(lines: [Sentence]) -> List<Text> {
   lines.filter(line => line.states_test()).map(line => line.text)
 }
 
-// Returns the one name that's given, in capitals, or none if none is.
-fn Names.only(self) -> Text? {
+// Returns each name that's given, in capitals, as often as it's given.
+fn Names.given(self) -> List<Text> {
   var written = @labeled.filter(value => not wording.is_filler(value))
   if written.is_empty() { written = @in_passing.map(mention => mention.name) }
 
   // A subject may repeat a line's filler, as in "String N/A on battery".
   if not @labeled.is_empty() { written.retain(name => not wording.is_filler(name)) }
-  if written.any(name => wording.is_garbled(name)) { fail Problem.damaged }
 
-  names = written.flat_map(list => names_in(list)).filter(name => name is not "" | "ALL")
+  written.flat_map(list => names_in(list)).filter(name => name is not "" | "ALL")
+}
+
+fn Names.are_several(self) -> Bool { Set.of(@given()).size > 1 }
+
+// Returns the one name that's given, or none if none is.
+fn Names.only(self) -> Text? {
+  names = @given()
+  if names.any(name => wording.is_garbled(name)) { fail Problem.damaged }
+
   name = try names.first()
   if names.any(other => other != name) { fail Problem.several_names }
 

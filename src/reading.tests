@@ -712,8 +712,32 @@ test "a restart and a self-test in one mail are each named by their own rules" {
     == [(:restart, restarted), (:self_test(:failed), some(tested))]
 }
 
+test "of several names in a restart's mail, its self-test takes those in its own lines" {
+  (subject, line, ups, string) = each(
+    ("String B restarted", "String A self-test failed", none, some("A")),
+    ("String A self-test failed", "Event: string B restarted", none, "A"),
+    ("String \u{fffd} restarted", "String A self-test failed", none, "A"),
+    ("UPS 1 restarted", "UPS 2 self-test failed", some("2"), none),
+    ("UPS 1 string B restarted", "String A self-test failed", "1", "A"),
+    ("UPS 1 string B restarted", "UPS 2 self-test failed", "2", "B"),
+    ("String A and B restarted", "Self-test failed", none, none),
+    ("String B restarted", "String A self-test failed\nString: C", none, "C"),
+  )
+  [restart, self_test] = read_all(subject, [line]) else panic("the mail gives two notices")
+  expect restart.event == :restart and self_test.event == :self_test(:failed)
+  expect self_test.source == Source { sender: "ups@example.com", ups, string }
+}
+
+test "without a restart, a self-test is refused if another line names another string" {
+  expect read("String B on mains", [
+    "Event: string A self-test failed",
+  ]) fails mail.Problem.several_names
+}
+
 test "a restart whose self-test would be refused, or is only mentioned, is only a restart" {
   (subject, line) = each(
+    ("String B restarted, string A self-test failed", ""),
+    ("String \u{fffd} restarted", "Self-test failed"),
     ("Self-test failed after restart", "String: A, B"),
     ("Self-test failed after restart", "String: \u{fffd}"),
     ("Restarted", "Event: self-test passed\nEvent: self-test failed"),
@@ -801,18 +825,17 @@ fn events_of(subject: Str, line: Str) -> List<Event> {
 
 // README.md gives these as the limits of its rules.
 test events_of {
-  "On mains", "Hello,\nController restarted"        => [:on_mains]
-  "Failed to respond controller restarted", ""      => []
-  "Last restart: just now", ""                      => []
-  "On battery", "This is for a self-test."          => [:on_battery]
-  "Previous self-test ran on battery", ""           => [:on_battery]
-  "On battery", "Last restarted in May"             => [:restart]
-  "On battery (latest self-test OK)", ""            => [:self_test(:passed)]
-  "On battery, overload: cleared", ""               => [:on_mains]
-  "On battery cleared", ""                          => []
-  "*Cleared* on battery", ""                        => [:on_battery]
-  "String B restarted", "String A self-test failed" => [:restart]
-  "Restarted successfully after self-test", ""      => [:restart, :self_test(:passed)]
+  "On mains", "Hello,\nController restarted"   => [:on_mains]
+  "Failed to respond controller restarted", "" => []
+  "Last restart: just now", ""                 => []
+  "On battery", "This is for a self-test."     => [:on_battery]
+  "Previous self-test ran on battery", ""      => [:on_battery]
+  "On battery", "Last restarted in May"        => [:restart]
+  "On battery (latest self-test OK)", ""       => [:self_test(:passed)]
+  "On battery, overload: cleared", ""          => [:on_mains]
+  "On battery cleared", ""                     => []
+  "*Cleared* on battery", ""                   => [:on_battery]
+  "Restarted successfully after self-test", "" => [:restart, :self_test(:passed)]
 }
 
 expect read("Controller restarted, string B has failed", []).source.string == "B"
