@@ -3,6 +3,7 @@ import extra/mbox
 import extra/mime
 import ./mail
 import ./notice { Event, MailNumber, Notice, Source, Time }
+import ./site { Site }
 
 pub data Unused { mail: MailNumber, subject: Text, problem: mail.Problem }
 
@@ -14,6 +15,7 @@ fn Fingerprint.of(notice: Notice, message_id: Str) -> Fingerprint {
 }
 
 pub type Archive {
+  pub readonly site: Site,
   pub readonly mail_count: Size = 0,
   pub readonly notices: List<Notice> = [],
   pub readonly unused: List<Unused> = [],
@@ -44,7 +46,7 @@ spec fn says(notice: Notice, at: Time, source: Source, event: Event) -> Bool {
   notice.at == at and notice.source == source and notice.event == event
 }
 
-pub fn Archive.new() -> Archive { Archive {} }
+pub fn Archive.new(take site: Site) -> Archive { Archive { site } }
 
 pub fn Archive.add(edit self, message: mbox.Message) {
   claim @mail_count == old @mail_count + 1
@@ -53,7 +55,7 @@ pub fn Archive.add(edit self, message: mbox.Message) {
   claim @notices.starts_with(old @notices) and @unused.starts_with(old @unused)
 
   // Each notice is kept just as it was read, unless an earlier one says the same and it's a copy.
-  claim if mail.read_notices(@mail_count, message) returns read {
+  claim if mail.read_notices(@mail_count, message, @site) returns read {
     every notice in read {
       @notices.has(notice)
         or any earlier in old @notices { says(earlier, notice.at, notice.source, notice.event) }
@@ -61,7 +63,7 @@ pub fn Archive.add(edit self, message: mbox.Message) {
   }
 
   // Nothing else is added, and a mail whose notices are all copies is listed as one.
-  claim if mail.read_notices(@mail_count, message) returns read {
+  claim if mail.read_notices(@mail_count, message, @site) returns read {
     (every added in @notices[(old @notices).size..] { read.has(added) })
       and (@notices != old @notices or @unused.last()?.problem == :duplicate)
   } else {
@@ -71,7 +73,7 @@ pub fn Archive.add(edit self, message: mbox.Message) {
   number = @mail_count + 1
   headers = mime.Headers.parse(message.bytes)
   {
-    notices = without_copies(edit @seen, mail.read_notices(number, message), headers)
+    notices = without_copies(edit @seen, mail.read_notices(number, message, @site), headers)
     if notices.any(notice => notice.event is :restart) {
       @restart_subjects[number] = mail.subject_of(headers)
     }

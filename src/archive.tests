@@ -1,6 +1,6 @@
 // Reads mails that have one sender and one date, and these other headers.
 fn archive_of(headers: [Str]) -> Archive {
-  var archive = Archive.new()
+  var archive = Archive.new(Site {})
   for own in headers {
     text = "From: ups@example.com\nDate: 1 Mar 2024 10:00 +0000\n{own}\n\n"
     archive.add(mbox.Message { bytes: text.into_bytes() })

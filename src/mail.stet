@@ -3,8 +3,11 @@ import unicode
 import zone
 import extra/mbox
 import extra/mime
+import ./aliases { Aliases }
 import ./html_text
+import ./names { names_in }
 import ./notice { Event, MailNumber, Notice, Source, TestResult, Time }
+import ./site { Site }
 import ./wording
 
 // Why a mail isn't used. `is_fault` means that the ledger may be missing something.
@@ -37,13 +40,19 @@ type Body {
 }
 
 // The parts of a mail that its notices are read from.
-type Alert { headers: mime.Headers, subject: Sentence, body: Body, is_damaged: Bool }
+type Alert {
+  headers: mime.Headers,
+  subject: Sentence,
+  body: Body,
+  is_damaged: Bool,
+  site: read Site,
+}
 
 // What a mail calls its UPS, or its string.
-type Names { labeled: List<Text>, in_passing: List<wording.Mention> }
+type Names { labeled: List<Text>, in_passing: List<wording.Mention>, aliases: read Aliases }
 
 // Returns the mail's one notice, or its restart and its self-test.
-pub fn read_notices(number: MailNumber, message: mbox.Message) -> List<Notice> {
+pub fn read_notices(number: MailNumber, message: mbox.Message, site: Site) -> List<Notice> {
   claim if succeeds {
     every notice in result { notice.mail == number }
   }
@@ -53,7 +62,7 @@ pub fn read_notices(number: MailNumber, message: mbox.Message) -> List<Notice> {
       or (result.size == 2 and result[0].event is :restart and result[1].event is :self_test(_))
   }
 
-  alert = Alert.of(message)
+  alert = Alert.of(message, site)
 
   // A restart outranks what any other line states, since missing one could count a false outage.
   if not alert.sentences().any(line => line.states_restart()) {
@@ -70,7 +79,7 @@ pub fn read_notices(number: MailNumber, message: mbox.Message) -> List<Notice> {
   [restart, self_test]
 }
 
-fn Alert.of(message: mbox.Message) -> Alert {
+fn Alert.of(message: mbox.Message, site: Site) -> Alert {
   (mail, flaws) = mime.parse(message.bytes, mime.Limits {})
   if is_secondhand(mail.headers) { fail Problem.secondhand }
 
@@ -79,7 +88,13 @@ fn Alert.of(message: mbox.Message) -> Alert {
 
   // Controllers often wrap a header line badly, which loses nothing.
   is_damaged = flaws.any(flaw => flaw is not :stray_line) or parts.any(part => not is_intact(part))
-  Alert { subject: Sentence.of(subject_of(mail.headers)), headers: mail.headers, body, is_damaged }
+  Alert {
+    subject: Sentence.of(subject_of(mail.headers)),
+    headers: mail.headers,
+    body,
+    is_damaged,
+    site,
+  }
 }
 
 // A self-test or a transfer is refused if anything about it is in doubt.
@@ -97,7 +112,7 @@ fn Alert.notice(self, number: MailNumber, event: Event) -> Notice {
   }
 
   source = Source {
-    sender: sender_of(@headers) else fail Problem.no_sender,
+    sender: @site.senders.resolve(sender_of(@headers) else fail Problem.no_sender),
     ups: upses.only(),
     string: strings.only(),
   }
@@ -112,8 +127,9 @@ fn Alert.restart(self, number: MailNumber, message: mbox.Message) -> Notice {
 
   // Other news, such as "String B has failed", doesn't say which string restarted.
   restarts = sentences.filter(line => line.states_restart())
+  sender = sender_of(@headers) else (envelope_sender(message) else fail Problem.no_sender)
   source = Source {
-    sender: sender_of(@headers) else (envelope_sender(message) else fail Problem.no_sender),
+    sender: @site.senders.resolve(sender),
     ups: if @is_damaged { none } else { @ups_names(sentences).certain() },
     string: if @is_damaged { none } else { @string_names(restarts).certain() },
   }
@@ -126,16 +142,22 @@ fn Alert.restart(self, number: MailNumber, message: mbox.Message) -> Notice {
 fn Alert.sentences(self) -> List<Sentence> { @body.event_lines + [@subject, @body.first_line] }
 
 fn Alert.ups_names(self, lines: [Sentence]) -> Names {
+  from self
+
   Names {
     labeled: @body.ups_names,
     in_passing: lines.flat_map(line => wording.upses_in(line.text)),
+    aliases: @site.upses,
   }
 }
 
 fn Alert.string_names(self, lines: [Sentence]) -> Names {
+  from self
+
   Names {
     labeled: @body.string_names,
     in_passing: lines.flat_map(line => wording.strings_in(line.text)),
+    aliases: @site.strings,
   }
 }
 
@@ -317,7 +339,7 @@ fn about_tests(lines: [Sentence]) -> List<Text> {
   lines.filter(line => line.states_test()).map(line => line.text)
 }
 
-// Returns each name that's given, in capitals, as often as it's given.
+// Returns each name that's given, or its replacement, in capitals.
 fn Names.given(self) -> List<Text> {
   var written = @labeled.filter(value => not wording.is_filler(value))
   if written.is_empty() { written = @in_passing.map(mention => mention.name) }
@@ -325,7 +347,10 @@ fn Names.given(self) -> List<Text> {
   // A subject may repeat a line's filler, as in "String N/A on battery".
   if not @labeled.is_empty() { written.retain(name => not wording.is_filler(name)) }
 
-  written.flat_map(list => names_in(list)).filter(name => name is not "" | "ALL")
+  written
+    .flat_map(list => names_in(list))
+    .filter(name => name is not "" | "ALL")
+    .map(name => @aliases.resolve(name))
 }
 
 fn Names.are_several(self) -> Bool { Set.of(@given()).size > 1 }
@@ -350,16 +375,11 @@ fn Names.certain(self) -> Text? {
   @only() catch :several_names | :damaged { none }
 }
 
-fn names_in(list: Str) -> List<Text> {
-  list.lower_ascii().replace(" and ", ",").replace("&", ",").split(',').map(name => canonical(name))
-}
+fn sender_of(headers: mime.Headers) -> Text? { address_in(try headers.get("from")) }
 
-fn canonical(name: Str) -> Text {
-  unicode.upper(unicode.name_key(name.words().list().join(" ")))
-}
-
-fn sender_of(headers: mime.Headers) -> Text? {
-  mailboxes = mime.parse_mailboxes_strict(try headers.get("from")) catch _ { return none }
+// Returns the one address in a value such as "East UPS <ups@example.com>".
+pub fn address_in(value: [u8]) -> Text? {
+  mailboxes = mime.parse_mailboxes_strict(value) catch _ { return none }
   [mailbox] = mailboxes else return none
   if mailbox.address.is_empty() { none } else { unicode.name_key(mailbox.address) }
 }

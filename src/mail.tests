@@ -3,7 +3,11 @@ const date = "Date: Fri, 1 Mar 2024 11:00:00 +0100\n"
 const usual = "{sender}{date}"
 
 fn read_all(headers: Str, subject: Str, body: Str) -> List<Notice> {
-  read_notices(7, mbox.Message { bytes: concat([headers, "Subject: {subject}\n\n", body]) })
+  read_notices(
+    7,
+    mbox.Message { bytes: concat([headers, "Subject: {subject}\n\n", body]) },
+    Site {},
+  )
 }
 
 fn read(headers: Str, subject: Str, body: Str) -> Notice {
@@ -188,11 +192,11 @@ test "only a restart falls back on the mailbox's sender and date" {
     received_at: Moment.from_seconds(500),
   }
 
-  expect read_notices(1, message)
+  expect read_notices(1, message, Site {})
     == [Notice { mail: 1, at: 500, source: Source { sender: "ups@example.com" }, event: :restart }]
 
   message.bytes = concat([sender, "Subject: On mains\n\n"])
-  expect read_notices(1, message) fails Problem.no_date
+  expect read_notices(1, message, Site {}) fails Problem.no_date
   expect read(sender, "Restart", "") fails Problem.no_date
 }
 
@@ -222,7 +226,7 @@ test "a name that isn't in its mail's charset is damaged" {
   // These are the strings Ä and Ö, in Latin-1.
   letter: [u8; 1] = [each(0xc4, 0xd6)]
   bytes = concat([usual, "Content-Type: text/plain; charset=utf-8\n\nOn mains\nString: ", letter])
-  expect read_notices(1, mbox.Message { bytes }) fails Problem.damaged
+  expect read_notices(1, mbox.Message { bytes }, Site {}) fails Problem.damaged
 }
 
 test "a self-test isn't given a result that's about something else" {

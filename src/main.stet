@@ -1,4 +1,4 @@
-// ups-ledger [MAILBOX]
+// ups-ledger [--site FILE] [MAILBOX]
 //
 // Reads an mbox file of UPS alert mails, and prints each battery string's history.
 import cli
@@ -8,16 +8,23 @@ import extra/mbox
 import ./archive { Archive }
 import ./mailbox
 import ./report
+import ./site { Site }
+import ./site_file { BadLine }
 
 // Prints each battery string's self-tests, outages and unpaired notices.
 data Options {
   mailbox: cli.FileOrDash?,  // an mbox file of UPS alert mails (default: standard input)
+  site: cli.File?,           // a file of this site's own wordings, labels and aliases
 }
 
-Options is cli.Cli { mailbox as "MAILBOX" }
+Options is cli.Cli { mailbox as "MAILBOX", site as "--site FILE" }
 
-fn read_archive(path: Path?) -> Archive {
-  var input = io.reader_or_stdin(path), reader = mbox.Reader.new(), archive = Archive.new()
+fn read_site(file: cli.File?) -> Site {
+  site_file.parse(io.read((file else return Site {}).path()))
+}
+
+fn read_archive(path: Path?, take site: Site) -> Archive {
+  var input = io.reader_or_stdin(path), reader = mbox.Reader.new(), archive = Archive.new(site)
   reader.max_message_bytes = system.no_limit
   while reader.next(() => input.next()) is some(message) {
     for mail in mailbox.separated(message) { archive.add(mail) }
@@ -28,7 +35,17 @@ fn read_archive(path: Path?) -> Archive {
 
 fn main() -> u8 {
   options = cli.read<Options>("ups-ledger") catch e { return cli.report(e) }
-  archive = read_archive(options.mailbox?.path()) catch e { return io.report(2, "ups-ledger: {e}") }
+  site = read_site(options.site) catch e {
+    return match e {
+      BadLine(bad) =>
+        io.report(2, "ups-ledger: site file, line {bad.number}: {bad.mistake.message}")
+      io.Error(reason) => io.report(2, "ups-ledger: {reason}")
+    }
+  }
+
+  archive = read_archive(options.mailbox?.path(), site) catch e {
+    return io.report(2, "ups-ledger: {e}")
+  }
 
   io.with_stdout(add => add(report.text_of(archive))) catch e {
     return io.report(3, "ups-ledger: the output is incomplete: {e}")

@@ -1,5 +1,5 @@
 // These tests run the real main on a simulated machine.
-import server/scenarios { CommandResult, run_command, start_command }
+import server/scenarios { CommandResult, run_command, start_command, write_file }
 
 const example: [u8] = embed "../example/alerts.mbox"
 const example_report: [u8] = embed "../example/alerts.txt"
@@ -103,10 +103,13 @@ fn alert(time: Str, subject: Str, body: Str, headers: Str = "From: ups1@example.
     + "Date: Tue, 12 Mar 2024 {time}:00 +0000\nSubject: {subject}\n\n{body}\n\n"
 }
 
-// The tool has to print just this report, and exit with 0.
+// The tool has to print just this report, and exit with 0, with no site file or an empty one.
 fn expect_report(mails: [Text], expected: Str) {
   with_tool(() => {
-    expect run_command("", input: mails.join("")) == CommandResult { stdout: "{expected}\n" }
+    write_file("site.txt", "# Nothing yet\n")
+    for args in ["", "--site site.txt"] {
+      expect run_command(args, input: mails.join("")) == CommandResult { stdout: "{expected}\n" }
+    }
   })
 }
 
@@ -754,4 +757,112 @@ test "a mail whose self-test is used isn't listed, though its restart is of no k
 
     Read 1 mail, with 2 notices for 1 string. Times are UTC, and durations are h:mm:ss.
     """)
+}
+
+fn expect_site_report(site: Str, mails: [Text], expected: Str) {
+  with_tool(() => {
+    write_file("site.txt", site)
+    write_file("alerts.mbox", mails.join(""))
+    expect run_command("--site site.txt alerts.mbox") == CommandResult { stdout: "{expected}\n" }
+  })
+}
+
+test "aliases are replaced before names, copies, restarts and pairs are judged" with scenarios {
+  expect_site_report(
+    """
+      same sender: Old@example.com = ups1@example.com
+      same ups: UPS-2 = 2
+      same string: A (rack 4) = A
+      same string: Alpha=a
+      """,
+    [
+      alert(
+        "10:00",
+        "UPS-2 on battery",
+        "String: A (rack 4)",
+        "From: old@example.com\nMessage-ID: <1@example.com>",
+      ),
+      alert(
+        "10:00",
+        "UPS-2 on battery",
+        "String: A",
+        "From: ups1@example.com\nMessage-ID: <1@example.com>",
+      ),
+      alert("10:30", "On mains", "UPS: 2\nString: A\nBattery string: alpha"),
+      alert("11:00", "On battery", "UPS: 2\nString: A"),
+      alert(
+        "11:10",
+        "Controller restarted",
+        "UPS: ups-2\nString: A (rack 4)",
+        "From: old@example.com",
+      ),
+      alert("11:20", "On mains", "UPS: 2\nString: A"),
+      alert("12:00", "Self-test passed", "UPS: 2\nString: A (rack 5)", "From: old@example.com"),
+    ],
+    """
+      ups1@example.com, UPS 2, string A
+        Self-tests: none
+        Outages:
+          2024-03-12 10:00:00 to 2024-03-12 10:30:00  0:30:00  (mails 1 and 3)
+        Unpaired notices:
+          2024-03-12 11:00:00  on battery, then a restart in mail 5  (mail 4)
+          2024-03-12 11:20:00  on mains, with no outage open  (mail 6)
+        Total on battery: 0:30:00 in 1 outage
+
+      ups1@example.com, UPS 2, string A (RACK 5)
+        Self-tests:
+          2024-03-12 12:00:00  passed  (mail 7)
+        Outages: none
+        Unpaired notices: none
+        Total on battery: 0:00:00 in 0 outages
+
+      Mails not used
+        mail 2  a copy of an earlier notice: "UPS-2 on battery"
+
+      Read 7 mails, with 6 notices for 2 strings. Times are UTC, and durations are h:mm:ss.
+      """,
+  )
+}
+
+test "a restart's address is replaced even if it comes from the mailbox's From line"
+    with scenarios {
+  expect_site_report(
+    "same sender: ups1@example.com = new@example.com",
+    [
+      alert("10:00", "On battery", "", "From: new@example.com"),
+      alert("10:10", "Restarted", "", "To: staff@example.com"),
+    ],
+    """
+      new@example.com, no string named
+        Self-tests: none
+        Outages: none
+        Unpaired notices:
+          2024-03-12 10:00:00  on battery, then a restart in mail 2  (mail 1)
+        Total on battery: 0:00:00 in 0 outages
+
+      Read 2 mails, with 2 notices for 1 string. Times are UTC, and durations are h:mm:ss.
+      """,
+  )
+}
+
+test "a site file's first bad line is given, and there's no report" with scenarios {
+  (site, message) = each(
+    (
+      "same string: Alpha = A\nsame ups: A = East\nsame string: a = 1\n",
+      "line 3: it puts a name on both the left and the right of aliases",
+    ),
+    ("\r\nsame ups: 1\r\nsame ups:", "line 2: an alias needs exactly one ="),
+  )
+  with_tool(() => {
+    write_file("site.txt", site)
+    expect run_command("--site site.txt alerts.mbox")
+      == CommandResult { exit_code: 2, stderr: "ups-ledger: site file, {message}\n" }
+  })
+}
+
+test "a site file that can't be read prints no ledger" with scenarios {
+  with_tool(() => {
+    expect run_command("--site x alerts.mbox")
+      == CommandResult { exit_code: 2, stderr: "ups-ledger: \"x\": no such file or folder\n" }
+  })
 }

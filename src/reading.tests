@@ -6,6 +6,7 @@ import ./mail
 import ./notice { Event, Notice, Source, TestResult }
 import ./packaging { Packaging }
 import ./samples { Filler }
+import ./site { Site }
 
 // These come from README.md, and mustn't be taken from the program's own lists.
 const wordings: List<(Text, Event)> = [
@@ -156,7 +157,7 @@ fn message_of(subject: Str, body: [Text], packaging: Packaging = Packaging {}) -
 }
 
 fn read_all(subject: Str, body: [Text], packaging: Packaging = Packaging {}) -> List<Notice> {
-  mail.read_notices(1, message_of(subject, body, packaging))
+  mail.read_notices(1, message_of(subject, body, packaging), Site {})
 }
 
 fn read(subject: Str, body: [Text]) -> Notice {
@@ -447,7 +448,11 @@ test "a garbled name is never used, and other garbled text is harmless" (draft: 
   var body = concat([draft.body().join("\n"), "\nIt's 20°C here."])
   for char in ["ä", "Ä", "ü", "Ü", "°"] { body = body.replace(char, not_utf_8) }
 
-  found = mail.read_notices(1, mbox.Message { bytes: concat([headers, body]) })[0] catch problem {
+  found = mail.read_notices(
+    1,
+    mbox.Message { bytes: concat([headers, body]) },
+    Site {},
+  )[0] catch problem {
     expect problem == :damaged and draft.event() != :restart and draft.has_umlaut_in_body()
     return
   }

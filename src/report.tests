@@ -4,9 +4,10 @@ import tasks
 import time
 import extra/mbox
 import ./samples { Filler, Zone }
+import ./site { Site }
 
 fn archive_of(mailbox: [u8]) -> Archive {
-  var archive = Archive.new()
+  var archive = Archive.new(Site {})
   for message in mbox.parse(mailbox) { archive.add(message) }
   archive
 }

@@ -384,7 +384,7 @@ fn has_only_marks(text: Str) -> Bool {
 pub fn is_garbled(text: Str) -> Bool { text.contains("\u{fffd}") }
 
 // Numerals such as Ⅱ and ② count too, or strings that are named by them would be taken for one.
-fn is_letter_or_digit(char: Char) -> Bool {
+pub fn is_letter_or_digit(char: Char) -> Bool {
   unicode.is_letter(char)
     or unicode.category(char) is :decimal_number | :letter_number | :other_number
 }

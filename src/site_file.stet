@@ -1,0 +1,80 @@
+// Reads a site file, which has one rule such as "same string: Alpha = A" on each line.
+import unicode
+import ./aliases { Aliases }
+import ./mail
+import ./names
+import ./site { Site }
+import ./wording
+
+pub table Mistake  | message: LogLine {
+  not_utf_8        | "it isn't UTF-8"
+  unknown_kind     | "it doesn't begin with a known kind of rule and a colon"
+  no_value         | "its value has no letter or digit"
+  not_one_equals   | "an alias needs exactly one ="
+  filler_in_alias  | "filler can't be a side of an alias"
+  list_in_alias    | "a list of names can't be a side of an alias"
+  two_replacements | "its name already has another replacement"
+  both_sides       | "it puts a name on both the left and the right of aliases"
+}
+
+// Lines are counted from 1.
+pub data BadLine { number: Int, mistake: Mistake }
+
+// Fails with the first bad line.
+pub fn parse(file: [u8]) -> Site {
+  var site = Site {}
+  for index, line in file.split('\n').list() {
+    add_line(edit site, line) catch mistake { fail BadLine { number: index + 1, mistake } }
+  }
+
+  site
+}
+
+fn add_line(edit site: Site, bytes: [u8]) {
+  line = unicode.trim((bytes.utf8() else fail Mistake.not_utf_8).trim_prefix("\u{feff}"))
+  if line.is_empty() or line.starts_with("#") { return }
+
+  (kind, some(rest)) = line.cut(':') else fail Mistake.unknown_kind
+  match unicode.words(kind).join(" ").lower_ascii() {
+    "same sender" => add_alias(edit site.senders, rest, side => address_in(side))
+    "same ups" => add_alias(edit site.upses, rest, side => name_in(side))
+    "same string" => add_alias(edit site.strings, rest, side => name_in(side))
+    else => fail Mistake.unknown_kind
+  }
+}
+
+fn value_in(rest: Str) -> Str {
+  if not rest.chars.any(char => wording.is_letter_or_digit(char)) { fail Mistake.no_value }
+
+  unicode.trim(rest)
+}
+
+fn add_alias(edit same: Aliases, rest: Str, key_of: fn(Str) -> Text fails Mistake) {
+  [left, right] =
+    value_in(rest).split('=').map(side => unicode.trim(side)) else fail Mistake.not_one_equals
+  if wording.is_filler(left) or wording.is_filler(right) { fail Mistake.filler_in_alias }
+
+  (from, to) = (key_of(left), key_of(right))
+  if wording.is_filler(from) or wording.is_filler(to) { fail Mistake.filler_in_alias }
+
+  same.add(from, to) catch clash {
+    fail match clash {
+      :two_replacements => Mistake.two_replacements
+      :both_sides => Mistake.both_sides
+    }
+  }
+}
+
+fn name_in(side: Str) -> Text {
+  [name] = names.names_in(side).filter(name => name != "") else fail Mistake.list_in_alias
+  name
+}
+
+// An & may be part of an address, as in r&d@example.com.
+fn address_in(side: Str) -> Text {
+  parts = names.names_in(side.replace(" & ", ",").replace("&", ""))
+  if parts.size > 1 or side.count("@") > 1 { fail Mistake.list_in_alias }
+
+  named = if side.has('<') { mail.address_in(side) } else { none }
+  named else unicode.name_key(side)
+}

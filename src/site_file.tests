@@ -1,0 +1,70 @@
+// Puts the lines below a comment and a blank line, which count too.
+fn last_is_bad(lines: Str) -> Mistake? {
+  _ = parse("# Ours\n\n{lines}\nbad too") catch bad {
+    return if bad.number == 3 + lines.count("\n") { bad.mistake } else { none }
+  }
+
+  panic("the line after them is bad")
+}
+
+test last_is_bad {
+  "same strings: A = B"                        => :unknown_kind
+  "same string A = B"                          => :unknown_kind
+  ": A"                                        => :unknown_kind
+  "same string:"                               => :no_value
+  "same ups: - = ?"                            => :no_value
+  "same string: A"                             => :not_one_equals
+  "same string: A == B"                        => :not_one_equals
+  "same sender: a@x = b@x = c@x"               => :not_one_equals
+  "same string: A ="                           => :filler_in_alias
+  "same string: n/a = A"                       => :filler_in_alias
+  "same ups: A = All  strings"                 => :filler_in_alias
+  "same string: A = all,"                      => :filler_in_alias
+  "same sender: Unknown = a@x"                 => :filler_in_alias
+  "same string: A, B = C"                      => :list_in_alias
+  "same string: C = A AND B"                   => :list_in_alias
+  "same ups: R&D = 1"                          => :list_in_alias
+  "same sender: a@x, b@x = c@x"                => :list_in_alias
+  "same sender: c@x = a@x b@x"                 => :list_in_alias
+  "same sender: root & ups = c@x"              => :list_in_alias
+  "same sender: r&d@x = c@x"                   => none
+  "same ups: 1 = A\nsame ups: 1 = B"           => :two_replacements
+  "same sender: a@x=b@x\nsame sender: A@X=c@x" => :two_replacements
+  "same string: a = A"                         => :both_sides
+  "same string: Ä = B\nsame string: C = ä"     => :both_sides
+  "same string: A = B\nsame string: B = C"     => :both_sides
+  "same string: A = B\nsame ups: B = A"        => none
+  "same string: A = C\nsame string: B = C"     => none
+  "same string: A = B\nSAME STRING:a=b"        => none
+}
+
+test "a line that isn't UTF-8 is bad" {
+  latin_1: [u8; 1] = [0xe4]
+  expect parse(concat(["\n", each("# ", "same ups: 1 = "), latin_1])) fails BadLine {
+    number: 2,
+    mistake: :not_utf_8,
+  }
+}
+
+test "case, space, comments, line ends and a byte-order mark don't matter" {
+  site = parse(
+    each(
+      "same string: Süd wing = A",
+      "\u{feff}SAME STRING:SÜD WING=a\r\n",
+      "\u{feff}# a = b\r\n \r\n  # Ours\n\tSame  string\u{a0}:  süd  wing  =  A \n\n",
+    )
+  )
+  expect site.strings.replacements == Map.of_pairs([("SÜD WING", "A")])
+}
+
+test "an address may be copied with its name" {
+  site = parse("same sender: East UPS <Old@x> = New@x")
+  expect site.senders.resolve("old@x") == "new@x"
+}
+
+test "any file is read, or refused at one of its lines" (file: List<u8>) {
+  _ = parse(file) catch bad {
+    expect 1 <= bad.number <= file.count(byte => byte == '\n') + 1
+    return
+  }
+}
