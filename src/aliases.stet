@@ -15,3 +15,6 @@ pub fn Aliases.add(edit self, left: Str, right: Str) {
 }
 
 pub fn Aliases.resolve(self, take name: Text) -> Text { @replacements.get(name) else name }
+
+// Whether the name is on either side of an alias.
+pub fn Aliases.has(self, name: Str) -> Bool { @replacements.has(name) or @rights.has(name) }

@@ -49,7 +49,12 @@ type Alert {
 }
 
 // What a mail calls its UPS, or its string.
-type Names { labeled: List<Text>, in_passing: List<wording.Mention>, aliases: read Aliases }
+type Names {
+  labeled: List<Text>,
+  in_passing: List<wording.Mention>,
+  site: read Site,
+  aliases: read Aliases,
+}
 
 // Returns the mail's one notice, or its restart and its self-test.
 pub fn read_notices(number: MailNumber, message: mbox.Message, site: Site) -> List<Notice> {
@@ -147,6 +152,7 @@ fn Alert.ups_names(self, lines: [Sentence]) -> Names {
   Names {
     labeled: @body.ups_names,
     in_passing: lines.flat_map(line => wording.upses_in(line.text)),
+    site: @site,
     aliases: @site.upses,
   }
 }
@@ -157,6 +163,7 @@ fn Alert.string_names(self, lines: [Sentence]) -> Names {
   Names {
     labeled: @body.string_names,
     in_passing: lines.flat_map(line => wording.strings_in(line.text)),
+    site: @site,
     aliases: @site.strings,
   }
 }
@@ -341,8 +348,10 @@ fn about_tests(lines: [Sentence]) -> List<Text> {
 
 // Returns each name that's given, or its replacement, in capitals.
 fn Names.given(self) -> List<Text> {
-  var written = @labeled.filter(value => not wording.is_filler(value))
-  if written.is_empty() { written = @in_passing.map(mention => mention.name) }
+  var written = @labeled.filter(value => not @is_filler(value))
+  if written.is_empty() {
+    written = @in_passing.map(mention => mention.name).filter(name => not @site.has_filler(name))
+  }
 
   // A subject may repeat a line's filler, as in "String N/A on battery".
   if not @labeled.is_empty() { written.retain(name => not wording.is_filler(name)) }
@@ -352,6 +361,8 @@ fn Names.given(self) -> List<Text> {
     .filter(name => name is not "" | "ALL")
     .map(name => @aliases.resolve(name))
 }
+
+fn Names.is_filler(self, value: Str) -> Bool { wording.is_filler(value) or @site.has_filler(value) }
 
 fn Names.are_several(self) -> Bool { Set.of(@given()).size > 1 }
 
@@ -367,10 +378,13 @@ fn Names.only(self) -> Text? {
 }
 
 // Like `only`, but returns none where that fails, if any name line is filler, or if a name in
-// passing isn't certain.
+// passing is filler or isn't certain.
 fn Names.certain(self) -> Text? {
-  if @labeled.any(value => wording.is_filler(value)) { return none }
-  if @labeled.is_empty() and not @in_passing.all(mention => mention.is_certain) { return none }
+  if @labeled.any(value => @is_filler(value)) { return none }
+  if @labeled.is_empty()
+      and @in_passing.any(mention => not mention.is_certain or @site.has_filler(mention.name)) {
+    return none
+  }
 
   @only() catch :several_names | :damaged { none }
 }

@@ -36,9 +36,10 @@ fn add_line(edit site: Site, bytes: [u8]) {
 
   (kind, some(rest)) = line.cut(':') else fail Mistake.unknown_kind
   match unicode.words(kind).join(" ").lower_ascii() {
-    "same sender" => add_alias(edit site.senders, rest, side => address_in(side))
-    "same ups" => add_alias(edit site.upses, rest, side => name_in(side))
-    "same string" => add_alias(edit site.strings, rest, side => name_in(side))
+    "filler" => add_filler(edit site, value_in(rest))
+    "same sender" => add_alias(edit site.senders, sides_of(rest, site, side => address_in(side)))
+    "same ups" => add_alias(edit site.upses, sides_of(rest, site, side => name_in(side)))
+    "same string" => add_alias(edit site.strings, sides_of(rest, site, side => name_in(side)))
     else => fail Mistake.unknown_kind
   }
 }
@@ -49,15 +50,33 @@ fn value_in(rest: Str) -> Str {
   unicode.trim(rest)
 }
 
-fn add_alias(edit same: Aliases, rest: Str, key_of: fn(Str) -> Text fails Mistake) {
+fn add_filler(edit site: Site, value: Str) {
+  if wording.is_filler(value) { return }
+
+  name = names.canonical(value)
+  if site.senders.has(unicode.name_key(value)) or site.upses.has(name) or site.strings.has(name) {
+    fail Mistake.filler_in_alias
+  }
+
+  site.fillers.add(name)
+}
+
+// Returns an alias's two sides, in the form in which they're compared.
+fn sides_of(rest: Str, site: Site, key_of: fn(Str) -> Text fails Mistake) -> (Text, Text) {
   [left, right] =
     value_in(rest).split('=').map(side => unicode.trim(side)) else fail Mistake.not_one_equals
   if wording.is_filler(left) or wording.is_filler(right) { fail Mistake.filler_in_alias }
 
   (from, to) = (key_of(left), key_of(right))
-  if wording.is_filler(from) or wording.is_filler(to) { fail Mistake.filler_in_alias }
+  if [from, to].any(key => wording.is_filler(key) or site.has_filler(key)) {
+    fail Mistake.filler_in_alias
+  }
 
-  same.add(from, to) catch clash {
+  (from, to)
+}
+
+fn add_alias(edit same: Aliases, sides: (Text, Text)) {
+  same.add(sides.0, sides.1) catch clash {
     fail match clash {
       :two_replacements => Mistake.two_replacements
       :both_sides => Mistake.both_sides

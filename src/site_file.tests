@@ -21,6 +21,13 @@ test last_is_bad {
   "same ups: A = All  strings"                 => :filler_in_alias
   "same string: A = all,"                      => :filler_in_alias
   "same sender: Unknown = a@x"                 => :filler_in_alias
+  "filler: --"                                 => :no_value
+  "filler: x\nsame ups: 1 = X"                 => :filler_in_alias
+  "filler: A@x\nsame sender: a@X = b@x"        => :filler_in_alias
+  "same ups: 1 = X\nfiller: x"                 => :filler_in_alias
+  "same string: a  b = C\nfiller: A b"         => :filler_in_alias
+  "same sender: a@X = b@x\nfiller: A@x"        => :filler_in_alias
+  "filler: N/A\nfiller: x\nfiller: X"          => none
   "same string: A, B = C"                      => :list_in_alias
   "same string: C = A AND B"                   => :list_in_alias
   "same ups: R&D = 1"                          => :list_in_alias

@@ -1,0 +1,73 @@
+// Checks that what a site file teaches is read just as the built-in rules are.
+import extra/mbox
+import ./mail
+import ./notice { Event, Source }
+import ./packaging { Packaging }
+import ./site_file
+
+// A mail's notices, or why it has none.
+type Reading = notices(List<(Event, Source)>) | refused(mail.Problem)
+
+fn read(rules: Str, subject: Str, body: Str = "", packaging: Packaging = Packaging {}) -> Reading {
+  site = site_file.parse(rules) catch _ { panic("the rules are good") }
+  headers = "From: ups@example.com\nDate: 1 Jan 1970 00:01 +0000\n"
+  message = mbox.Message {
+    bytes: packaging.mail(headers, subject, body.lines().map(line => copy line)),
+  }
+
+  notices = mail.read_notices(1, message, site) catch problem { return :refused(problem) }
+  :notices(notices.map(notice => (notice.event, notice.source)))
+}
+
+fn one(event: Event, ups: Text? = none, string: Text? = none) -> Reading {
+  :notices([(event, Source { sender: "ups@example.com", ups, string })])
+}
+
+const subjects: List<Text> = [
+  "On battery",
+  "Restarted",
+  "Self-test failed after restart",
+  "UPS 2 string B on mains",
+  "UPS 2 string B restarted",
+]
+
+test "a site's filler on a name line acts as N/A does" {
+  (rule, written) =
+    each(("not set", "Not  Set"), ("0", "0"), ("(nicht verfügbar)", "(NICHT VERFÜGBAR)"))
+  for subject in subjects {
+    for body in ["String: *", "UPS: *", "String: A\nString: *", "UPS: *, String: A", "UPS: 1, *"] {
+      expect read("filler: {rule}", subject, body.replace("*", written))
+        == read("", subject, body.replace("*", "N/A"))
+    }
+  }
+}
+
+test "a site's filler names nothing in passing, and doesn't narrow a restart" {
+  expect read("filler: 0", "UPS 0 string 0 on battery") == one(:on_battery)
+  expect read("filler: 0", each("UPS 0 string 0 restarted", "String 0 and 1 restarted"))
+    == one(:restart)
+  expect read("filler: 0", "On battery", "String: 01") == one(:on_battery, string: "01")
+}
+
+test "an alias replaces a whole name of its own kind, wherever it's given" {
+  rules = "same string: 1 = North\nsame ups: UPS-2 = East"
+  (words, event) = each(("on battery", Event.on_battery), ("restarted", :restart))
+  for (subject, body) in [
+    ("UPS-2 string 1 {words}", ""),
+    (words, "Device: ups-2\nString: 1"),
+    (words, "UPS: East and UPS-2\nString: north, 1"),
+  ] {
+    expect read(rules, subject, body) == one(event, "EAST", "NORTH")
+  }
+
+  expect read(rules, words, "UPS: 1\nString: 1 B") == one(event, "1", "1 B")
+}
+
+test "names that are the same aren't several in a restart's mail" {
+  source = Source { sender: "ups@example.com", string: "A" }
+  expect read(
+    "same string: 1 = A",
+    "String 1 restarted",
+    "String A restarted\nEvent: self-test failed",
+  ) == :notices([(:restart, source), (:self_test(:failed), source)])
+}
