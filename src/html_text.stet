@@ -1,10 +1,11 @@
 // Turns an HTML body into lines of plain text, for controllers that send no plain version.
 import html
 import html/appearance
+import ./site { Site }
 
 // A table's row becomes one line, so a label and its value may be in separate cells. That holds
 // even if those cells have paragraphs in them.
-pub fn of(page: Str) -> Text {
+pub fn of(page: Str, site: Site) -> Text {
   var text = "", is_hidden = false, keeps_lines = false
   var label_end: Size? = none  // Set if the row's text so far ends with a colon.
   var is_in_next_cell = false, joints = List<Size>()
@@ -36,7 +37,7 @@ pub fn of(page: Str) -> Text {
     }
   }
 
-  joined_at(joints, text)
+  joined_at(joints, text, site)
 }
 
 // A cell that begins with one of these keeps its own line, as it may after "Details:".
@@ -45,17 +46,24 @@ const labels: List<Text> = [
 ]
 
 // Takes the line breaks out of the gap that follows each of these positions.
-fn joined_at(joints: [Size], text: Str) -> Text {
+fn joined_at(joints: [Size], text: Str, site: Site) -> Text {
   var joined = "", start = 0
   for joint in joints {
     rest = text[joint..].trim_start()
-    if labels.any(label => rest.first_bytes(label.size).equals_no_case_ascii(label)) { continue }
+    if starts_with_label(rest, site) { continue }
 
     joined.add("{text[start..joint]} ")
     start = text.size - rest.size
   }
 
   joined + text[start..]
+}
+
+fn starts_with_label(text: Str, site: Site) -> Bool {
+  labels.any(label => text.first_bytes(label.size).equals_no_case_ascii(label))
+    or (text.cut(':') is (label, some(_))
+      and not label.has('\n')
+      and site.own_field(label) is not none)
 }
 
 fn separator(element: Str) -> Str {

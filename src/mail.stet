@@ -89,7 +89,7 @@ fn Alert.of(message: mbox.Message, site: Site) -> Alert {
   if is_secondhand(mail.headers) { fail Problem.secondhand }
 
   parts = mail.body_parts("text/plain")
-  body = Body.of(parts.map(part => text_of(part)).join("\n"))
+  body = Body.of(parts.map(part => text_of(part, site)).join("\n"), site)
 
   // Controllers often wrap a header line badly, which loses nothing.
   is_damaged = flaws.any(flaw => flaw is not :stray_line) or parts.any(part => not is_intact(part))
@@ -207,9 +207,9 @@ fn without_tags(subject: Str) -> Str {
   }
 }
 
-fn text_of(part: mime.Part) -> Text {
+fn text_of(part: mime.Part, site: Site) -> Text {
   text = part.text_lossy()
-  if part.headers.content_type() == "text/html" { html_text.of(text) } else { text }
+  if part.headers.content_type() == "text/html" { html_text.of(text, site) } else { text }
 }
 
 fn is_intact(part: mime.Part) -> Bool {
@@ -217,11 +217,11 @@ fn is_intact(part: mime.Part) -> Bool {
   true
 }
 
-fn Body.of(text: Str) -> Body {
+fn Body.of(text: Str, site: Site) -> Body {
   var body = Body {}
   for line in text.lines() {
-    for field in fields_in(line) {
-      if not body.add_field(field) and body.first_line.text.is_empty() {
+    for field in fields_in(line, site) {
+      if not body.add_field(field, site) and body.first_line.text.is_empty() {
         body.first_line = Sentence.of(unicode.trim(field))
       }
     }
@@ -230,20 +230,15 @@ fn Body.of(text: Str) -> Body {
   body
 }
 
-// "Battery string" has to be tried before "string".
-const name_labels: List<Text> = ["ups", "device", "battery string", "string"]
-
 // Splits a name line such as "UPS: East, String: A" before each label. Any other line stays whole.
-fn fields_in(line: Str) -> List<Str> {
+fn fields_in(line: Str, site: Site) -> List<Str> {
   (label, some(value)) = line.cut(':') else return [line]
   (middle, some(_)) = value.cut_last(':') else return [line]
-  if not name_labels.has(unicode.trim(label).lower_ascii()) or wording.is_sentence(value) {
-    return [line]
-  }
+  if not site.is_name_label(label) or wording.is_sentence(value) { return [line] }
 
   var fields = List<Str>(), start = 0, piece_start = label.size + 1
   for piece in middle.split(':') {
-    if find_final_label(piece) is some(at) {
+    if find_final_label(piece, site) is some(at) {
       field = unicode.trim(line[start..piece_start + at])
       fields.push(field.strip_suffix(",") else field.trim_suffix(";"))
       start = piece_start + at
@@ -257,27 +252,27 @@ fn fields_in(line: Str) -> List<Str> {
 }
 
 // Returns where a name's label begins, if the text ends with one. "Smart-UPS" isn't one.
-fn find_final_label(text: Str) -> Size? {
-  lower = text.lower_ascii()
-  for label in name_labels {
-    at = lower.find_last_bytes(label) else continue
-    previous = lower[..at].chars.last() else ' '
-    is_apart = previous.is_space() or previous is ',' | ';' | '|' | '/'
-    if is_apart and unicode.trim(lower[at..]) == label { return at }
+fn find_final_label(text: Str, site: Site) -> Size? {
+  var word_starts = List<Size>(), is_apart = true
+  for (at, char) in unicode.char_indices(text) {
+    if is_apart and not char.is_space() { word_starts.push(at) }
+    is_apart = char.is_space() or char is ',' | ';' | '|' | '/'
   }
 
-  none
+  // The longest is tried first, so "Battery string" is found and not just "string".
+  word_starts.last_items(site.most_label_words).first_where(at => site.is_name_label(text[at..]))
 }
 
 // Returns false if the line isn't a field that notices have.
-fn Body.add_field(edit self, line: Str) -> Bool {
+fn Body.add_field(edit self, line: Str, site: Site) -> Bool {
   (label, some(rest)) = line.cut(':') else return false
+  field = site.field_of(label) else return false
   value = unicode.trim(rest)
-  match unicode.trim(label).lower_ascii() {
-    "event" => @event_lines.push(Sentence.of(value))
-    "result" | "test result" => @results.push(value)
-    "ups" | "device" if not wording.is_sentence(value) => @ups_names.push(value)
-    "string" | "battery string" if not wording.is_sentence(value) => @string_names.push(value)
+  match field {
+    :event => @event_lines.push(Sentence.of(value))
+    :result => @results.push(value)
+    :ups if not wording.is_sentence(value) => @ups_names.push(value)
+    :string if not wording.is_sentence(value) => @string_names.push(value)
     else => return false
   }
 

@@ -1,14 +1,38 @@
 // What a site has taught the program, beyond the built-in rules.
+import unicode
 import ./aliases { Aliases }
 import ./names
 
-// Addresses are kept by `unicode.name_key`, and names and filler by `names.canonical`.
+// What a line such as "Label: value" gives.
+pub type Field = ups | string | event | result
+
+table built_in_field(label: Str) -> Field? {
+  "ups" or "device"            => :ups
+  "string" or "battery string" => :string
+  "event"                      => :event
+  "result" or "test result"    => :result
+  else                         => none
+}
+
+// Addresses are kept by `unicode.name_key`, and labels, filler and names by `names.canonical`.
 pub data Site {
+  labels: Map<Text, Field> = Map(),
+  most_label_words: Size = 2,  // This covers the built-in labels too.
   fillers: Set<Text> = Set(),
   senders: Aliases = Aliases.new(),
   upses: Aliases = Aliases.new(),
   strings: Aliases = Aliases.new(),
 }
+
+pub fn Site.field_of(self, label: Str) -> Field? {
+  built_in_field(unicode.trim(label).lower_ascii()) else @own_field(label)
+}
+
+pub fn Site.own_field(self, label: Str) -> Field? {
+  if @labels.is_empty() { none } else { @labels.get(names.canonical(label)) }
+}
+
+pub fn Site.is_name_label(self, label: Str) -> Bool { @field_of(label) is some(:ups | :string) }
 
 pub fn Site.has_filler(self, value: Str) -> Bool {
   not @fillers.is_empty() and @fillers.has(names.canonical(value))

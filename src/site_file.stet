@@ -3,13 +3,15 @@ import unicode
 import ./aliases { Aliases }
 import ./mail
 import ./names
-import ./site { Site }
+import ./site { Field, Site }
 import ./wording
 
 pub table Mistake  | message: LogLine {
   not_utf_8        | "it isn't UTF-8"
   unknown_kind     | "it doesn't begin with a known kind of rule and a colon"
   no_value         | "its value has no letter or digit"
+  not_plain        | "a wording or a label may have only letters, digits, spaces and hyphens"
+  two_uses         | "its label already has another use"
   not_one_equals   | "an alias needs exactly one ="
   filler_in_alias  | "filler can't be a side of an alias"
   list_in_alias    | "a list of names can't be a side of an alias"
@@ -36,6 +38,9 @@ fn add_line(edit site: Site, bytes: [u8]) {
 
   (kind, some(rest)) = line.cut(':') else fail Mistake.unknown_kind
   match unicode.words(kind).join(" ").lower_ascii() {
+    "ups label" => add_label(edit site, plain_value_in(rest), :ups)
+    "string label" => add_label(edit site, plain_value_in(rest), :string)
+    "event label" => add_label(edit site, plain_value_in(rest), :event)
     "filler" => add_filler(edit site, value_in(rest))
     "same sender" => add_alias(edit site.senders, sides_of(rest, site, side => address_in(side)))
     "same ups" => add_alias(edit site.upses, sides_of(rest, site, side => name_in(side)))
@@ -48,6 +53,32 @@ fn value_in(rest: Str) -> Str {
   if not rest.chars.any(char => wording.is_letter_or_digit(char)) { fail Mistake.no_value }
 
   unicode.trim(rest)
+}
+
+fn plain_value_in(rest: Str) -> Str {
+  value = value_in(rest)
+  var is_in_word = false
+  for char in value.chars {
+    // An accent or a vowel sign is part of the letter before it.
+    is_in_word = wording.is_letter_or_digit(char)
+      or (is_in_word and unicode.category(char) is :nonspacing_mark | :spacing_mark)
+    if not is_in_word and not char.is_space() and char is not '-' | '\u{2010}' | '\u{2011}' {
+      fail Mistake.not_plain
+    }
+  }
+
+  value
+}
+
+fn add_label(edit site: Site, value: Str, field: Field) {
+  label = names.canonical(value)
+  if site.field_of(label) is some(earlier) {
+    if earlier != field { fail Mistake.two_uses }
+    return
+  }
+
+  site.labels[label] = field
+  site.most_label_words = max(site.most_label_words, unicode.words(label).size)
 }
 
 fn add_filler(edit site: Site, value: Str) {

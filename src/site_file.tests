@@ -21,6 +21,18 @@ test last_is_bad {
   "same ups: A = All  strings"                 => :filler_in_alias
   "same string: A = all,"                      => :filler_in_alias
   "same sender: Unknown = a@x"                 => :filler_in_alias
+  "ups label: -"                               => :no_value
+  "ups label: Name:"                           => :not_plain
+  "string label: Bank #"                       => :not_plain
+  "event label: alarm_text"                    => :not_plain
+  "event label: Ale\u{301}rte-2 घटना"          => none
+  "ups label: String"                          => :two_uses
+  "ups label: Battery  string"                 => :two_uses
+  "string label: device"                       => :two_uses
+  "string label: Event"                        => :two_uses
+  "event label: Test result"                   => :two_uses
+  "ups label: Gerät\nstring label: GERÄT"      => :two_uses
+  "ups label: Name\nups label: NAME\nups label: UPS" => none
   "filler: --"                                 => :no_value
   "filler: x\nsame ups: 1 = X"                 => :filler_in_alias
   "filler: A@x\nsame sender: a@X = b@x"        => :filler_in_alias

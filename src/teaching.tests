@@ -1,4 +1,5 @@
 // Checks that what a site file teaches is read just as the built-in rules are.
+import unicode
 import extra/mbox
 import ./mail
 import ./notice { Event, Source }
@@ -70,4 +71,43 @@ test "names that are the same aren't several in a restart's mail" {
     "String 1 restarted",
     "String A restarted\nEvent: self-test failed",
   ) == :notices([(:restart, source), (:self_test(:failed), source)])
+}
+
+// Each has the labels for a UPS, a string and an event. Some end in another label.
+const label_sets: List<[Text; 3]> = [
+  ["Name", "Bank", "Alarm"],
+  ["Gerät", "Name of the Gerät", "Last event"],
+  ["Main device", "Batt-Unit 2", "СОБЫТИЕ"],
+]
+
+const labeled_bodies: List<Text> = [
+  "<u>: East\n<s>: A",
+  "<u> : East\n<e>: on mains\nString: 2",
+  "<u>: East, <s>: A",
+  "<s>: A; Device: East  <u>: east",
+  "UPS: East/<s>: N/A",
+  "<u>: East\nDevice: West",
+  "<u>: No longer on battery",
+  "<u>: East, <e>: 2",
+  "Site: 4  <u>: East",
+  "<e>: 0x0002\n<s>: B\nRestarted",
+  "<e>: self-test failed\nEvent: on battery",
+  "Details: <u>: East",
+]
+
+test "a site's label is read as a built-in one is" (packaging: Packaging) {
+  [ups, string, event] = each(label_sets)
+  rules = unicode.upper("ups label: {ups}\nstring label: {string}\nevent label: {event}")
+  for subject in subjects {
+    for body in labeled_bodies {
+      own = body.replace("<u>", ups).replace("<s>", string).replace("<e>", event)
+      built_in = body.replace("<u>", "UPS").replace("<s>", "String").replace("<e>", "Event")
+      expect read(rules, subject, own, packaging) == read("", subject, built_in, packaging)
+    }
+  }
+}
+
+test "only a site's whole label begins a field" {
+  expect read("ups label: Name", "On battery", "Device: East Hostname: x\nNames: West")
+    == one(:on_battery, "EAST HOSTNAME: X")
 }
