@@ -26,7 +26,10 @@ pub table Problem | message: Str                        | is_fault: Bool {
 // A line that may state an event, and the events that it does.
 type Sentence { text: Text = "", events: List<Event> = [] }
 
-fn Sentence.of(text: Str) -> Sentence { Sentence { text, events: wording.events_in(text) } }
+fn Sentence.of(text: Str, site: Site) -> Sentence {
+  Sentence { text, events: wording.events_in(text, site) }
+}
+
 fn Sentence.states_restart(self) -> Bool { @events.has(:restart) }
 fn Sentence.states_test(self) -> Bool { @events.any(event => event is :self_test(_)) }
 
@@ -71,7 +74,7 @@ pub fn read_notices(number: MailNumber, message: mbox.Message, site: Site) -> Li
 
   // A restart outranks what any other line states, since missing one could count a false outage.
   if not alert.sentences().any(line => line.states_restart()) {
-    event = event_of(alert.subject, alert.body) catch problem {
+    event = event_of(alert.subject, alert.body, site) catch problem {
       fail if alert.is_damaged { Problem.damaged } else { problem }
     }
 
@@ -79,7 +82,7 @@ pub fn read_notices(number: MailNumber, message: mbox.Message, site: Site) -> Li
   }
 
   restart = alert.restart(number, message)
-  result = result_beside_restart(alert.subject, alert.body) else return [restart]
+  result = result_beside_restart(alert.subject, alert.body, site) else return [restart]
   self_test = alert.notice(number, :self_test(result)) catch _ { return [restart] }
   [restart, self_test]
 }
@@ -94,7 +97,7 @@ fn Alert.of(message: mbox.Message, site: Site) -> Alert {
   // Controllers often wrap a header line badly, which loses nothing.
   is_damaged = flaws.any(flaw => flaw is not :stray_line) or parts.any(part => not is_intact(part))
   Alert {
-    subject: Sentence.of(subject_of(mail.headers)),
+    subject: Sentence.of(subject_of(mail.headers), site),
     headers: mail.headers,
     body,
     is_damaged,
@@ -151,7 +154,7 @@ fn Alert.ups_names(self, lines: [Sentence]) -> Names {
 
   Names {
     labeled: @body.ups_names,
-    in_passing: lines.flat_map(line => wording.upses_in(line.text)),
+    in_passing: lines.flat_map(line => wording.upses_in(line.text, @site)),
     site: @site,
     aliases: @site.upses,
   }
@@ -162,7 +165,7 @@ fn Alert.string_names(self, lines: [Sentence]) -> Names {
 
   Names {
     labeled: @body.string_names,
-    in_passing: lines.flat_map(line => wording.strings_in(line.text)),
+    in_passing: lines.flat_map(line => wording.strings_in(line.text, @site)),
     site: @site,
     aliases: @site.strings,
   }
@@ -222,7 +225,7 @@ fn Body.of(text: Str, site: Site) -> Body {
   for line in text.lines() {
     for field in fields_in(line, site) {
       if not body.add_field(field, site) and body.first_line.text.is_empty() {
-        body.first_line = Sentence.of(unicode.trim(field))
+        body.first_line = Sentence.of(unicode.trim(field), site)
       }
     }
   }
@@ -234,7 +237,7 @@ fn Body.of(text: Str, site: Site) -> Body {
 fn fields_in(line: Str, site: Site) -> List<Str> {
   (label, some(value)) = line.cut(':') else return [line]
   (middle, some(_)) = value.cut_last(':') else return [line]
-  if not site.is_name_label(label) or wording.is_sentence(value) { return [line] }
+  if not site.is_name_label(label) or wording.is_sentence(value, site) { return [line] }
 
   var fields = List<Str>(), start = 0, piece_start = label.size + 1
   for piece in middle.split(':') {
@@ -269,10 +272,10 @@ fn Body.add_field(edit self, line: Str, site: Site) -> Bool {
   field = site.field_of(label) else return false
   value = unicode.trim(rest)
   match field {
-    :event => @event_lines.push(Sentence.of(value))
+    :event => @event_lines.push(Sentence.of(value, site))
     :result => @results.push(value)
-    :ups if not wording.is_sentence(value) => @ups_names.push(value)
-    :string if not wording.is_sentence(value) => @string_names.push(value)
+    :ups if not wording.is_sentence(value, site) => @ups_names.push(value)
+    :string if not wording.is_sentence(value, site) => @string_names.push(value)
     else => return false
   }
 
@@ -281,7 +284,7 @@ fn Body.add_field(edit self, line: Str, site: Site) -> Bool {
 
 // For a mail with no restart. Event lines decide if there are any, or else the subject, or else the
 // body's first line.
-fn event_of(subject: Sentence, body: Body) -> Event {
+fn event_of(subject: Sentence, body: Body, site: Site) -> Event {
   lines: List<Sentence> = if not body.event_lines.is_empty() {
     body.event_lines
   } else if not subject.events.is_empty() {
@@ -295,7 +298,7 @@ fn event_of(subject: Sentence, body: Body) -> Event {
   // Below "Cleared: On battery", an Event line only says which alarm was cleared.
   if events.has(:on_battery)
       and subject.events == [:on_mains]
-      and wording.is_cleared_on_battery(subject.text) {
+      and wording.is_cleared_on_battery(subject.text, site) {
     events = events.map(event => if event == :on_battery { :on_mains } else { event })
   }
 
@@ -303,37 +306,38 @@ fn event_of(subject: Sentence, body: Body) -> Event {
   if events.any(other => other != event) { fail Problem.several_events }
   if event is not :self_test(_) { return event }
 
-  :self_test(result_of(lines, subject, body))
+  :self_test(result_of(lines, subject, body, site))
 }
 
 // Returns the result of the self-test in a restart's mail, or none if the mail states no self-test
 // or its Event lines disagree. One such as "restart after a self-test" disagrees with no other.
-fn result_beside_restart(subject: Sentence, body: Body) -> TestResult? {
+fn result_beside_restart(subject: Sentence, body: Body, site: Site) -> TestResult? {
   lines = body.event_lines.filter(
-    line => line.states_test() and (not line.states_restart() or wording.tells_a_result(line.text))
+    line => line.states_test()
+      and (not line.states_restart() or wording.tells_a_result(line.text, site))
   )
   if lines.any(line => line.events.last() != lines[0].events.last()) { return none }
-  if not lines.is_empty() { return result_of(lines, subject, body) }
+  if not lines.is_empty() { return result_of(lines, subject, body, site) }
 
   others = [subject, body.first_line] + body.event_lines
-  if others.any(line => line.states_test()) { result_of(others, subject, body) } else { none }
+  if others.any(line => line.states_test()) { result_of(others, subject, body, site) } else { none }
 }
 
 // `lines` are the ones that stated the event. If they only name the test, as "Self-test report"
 // does, the body's first line or the subject gives the result. A Result line outranks them all, but
 // mustn't hide one that says that the test didn't pass.
-fn result_of(lines: [Sentence], subject: Sentence, body: Body) -> TestResult {
+fn result_of(lines: [Sentence], subject: Sentence, body: Body, site: Site) -> TestResult {
   opening = about_tests([body.first_line])
   candidates = about_tests(lines) + opening + about_tests([subject])
-  telling = candidates.first_where(line => wording.tells_a_result(line))
+  telling = candidates.first_where(line => wording.tells_a_result(line, site))
   written = body.results.filter(result => not result.is_empty()).join("; ")
   if written == "" {
-    return wording.test_result(telling else (opening.first() else candidates[0]))
+    return wording.test_result(telling else (opening.first() else candidates[0]), site)
   }
 
-  result = wording.test_result(written)
+  result = wording.test_result(written, site)
   line = telling else return result
-  stated = wording.test_result(line)
+  stated = wording.test_result(line, site)
   if stated == :passed or stated == result { result } else { :other("{line}; {written}") }
 }
 

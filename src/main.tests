@@ -866,3 +866,48 @@ test "a site file that can't be read prints no ledger" with scenarios {
       == CommandResult { exit_code: 2, stderr: "ups-ledger: \"x\": no such file or folder\n" }
   })
 }
+
+test "a site's labels and filler keep its strings apart" with scenarios {
+  expect_site_report(
+    "ups label: Name\r\nstring label: bank\r\nevent label: Alarm\r\nfiller: not set\r\n",
+    [
+      alert("10:00", "Bank 1 on battery", "Name : east"),
+      alert("10:01", "Alert", "Name : west\nBank: 1\nAlarm: on battery"),
+      alert("10:02", "On battery", "Name: east, Bank: 2"),
+      alert("10:10", "Controller restarted", "Name : west"),
+      alert("10:20", "Bank 1 on mains", "Name : east"),
+      alert("10:21", "Bank 1 on mains", "Name : west"),
+      alert("10:32", "String 2 on mains", "UPS: East"),
+      alert("11:00", "Bank 1 on battery", "Name : east"),
+      alert("11:10", "Controller restarted", "Name : east\nBank: Not set"),
+      alert("11:20", "Bank 1 on mains", "Name : east"),
+    ],
+    """
+      ups1@example.com, UPS EAST, string 1
+        Self-tests: none
+        Outages:
+          2024-03-12 10:00:00 to 2024-03-12 10:20:00  0:20:00  (mails 1 and 5)
+        Unpaired notices:
+          2024-03-12 11:00:00  on battery, then a restart in mail 9  (mail 8)
+          2024-03-12 11:20:00  on mains, with no outage open  (mail 10)
+        Total on battery: 0:20:00 in 1 outage
+
+      ups1@example.com, UPS EAST, string 2
+        Self-tests: none
+        Outages:
+          2024-03-12 10:02:00 to 2024-03-12 10:32:00  0:30:00  (mails 3 and 7)
+        Unpaired notices: none
+        Total on battery: 0:30:00 in 1 outage
+
+      ups1@example.com, UPS WEST, string 1
+        Self-tests: none
+        Outages: none
+        Unpaired notices:
+          2024-03-12 10:01:00  on battery, then a restart in mail 4  (mail 2)
+          2024-03-12 10:21:00  on mains, with no outage open  (mail 6)
+        Total on battery: 0:00:00 in 0 outages
+
+      Read 10 mails, with 10 notices for 3 strings. Times are UTC, and durations are h:mm:ss.
+      """,
+  )
+}

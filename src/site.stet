@@ -18,6 +18,8 @@ table built_in_field(label: Str) -> Field? {
 pub data Site {
   labels: Map<Text, Field> = Map(),
   most_label_words: Size = 2,  // This covers the built-in labels too.
+  // The one-word string labels, by `unicode.fold_simple`, with the longest first.
+  string_nouns: List<Text> = [],
   fillers: Set<Text> = Set(),
   senders: Aliases = Aliases.new(),
   upses: Aliases = Aliases.new(),
@@ -33,6 +35,11 @@ pub fn Site.own_field(self, label: Str) -> Field? {
 }
 
 pub fn Site.is_name_label(self, label: Str) -> Bool { @field_of(label) is some(:ups | :string) }
+
+// Whether the site uses this word as it would "string".
+pub fn Site.has_string_noun(self, word: Str) -> Bool {
+  not @string_nouns.is_empty() and @own_field(word) == :string
+}
 
 pub fn Site.has_filler(self, value: Str) -> Bool {
   not @fillers.is_empty() and @fillers.has(names.canonical(value))

@@ -29,6 +29,7 @@ pub fn parse(file: [u8]) -> Site {
     add_line(edit site, line) catch mistake { fail BadLine { number: index + 1, mistake } }
   }
 
+  site.string_nouns.sort_by(noun => -noun.size)
   site
 }
 
@@ -78,7 +79,9 @@ fn add_label(edit site: Site, value: Str, field: Field) {
   }
 
   site.labels[label] = field
-  site.most_label_words = max(site.most_label_words, unicode.words(label).size)
+  word_count = unicode.words(label).size
+  site.most_label_words = max(site.most_label_words, word_count)
+  if field == :string and word_count == 1 { site.string_nouns.push(unicode.fold_simple(value)) }
 }
 
 fn add_filler(edit site: Site, value: Str) {

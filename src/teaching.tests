@@ -111,3 +111,33 @@ test "only a site's whole label begins a field" {
   expect read("ups label: Name", "On battery", "Device: East Hostname: x\nNames: West")
     == one(:on_battery, "EAST HOSTNAME: X")
 }
+
+const passing_forms: List<Text> = [
+  "* 2", "Battery * north", "UPS 1 * B", "(*: B)", "* No. 2", "* no 2", "*-2", "*2", "*_A-1",
+  "UPS2/* B", "* A and B", "* 1 - 4", "*s 1 and 2", "*s 1-4", "*", "* N/A", "Sub* 2", "*-level",
+  "İ/*-2",
+]
+
+test "a one-word string label names a string in passing, as the word string does" {
+  (rule, written) =
+    each(("Bank", "bank"), ("chaîne", "CHAÎNE"), ("ЛИНИЯ", "Линия"), ("kx", "\u{212a}X"))
+  for form in passing_forms {
+    for sentence in ["<> on battery", "On mains: <>", "<> restarted", "Self-test: <> passed"] {
+      line = sentence.replace("<>", form)
+      own = read("string label: {rule}", line.replace("*", written))
+      expect "{own}".replace(written, "string") == "{read("", line.replace("*", "string"))}"
+    }
+  }
+}
+
+test "no other label names anything in passing" {
+  rules = "string label: Battery bank\nups label: Unit\nevent label: Alarm"
+  expect read(rules, "Unit 1 alarm 3 battery bank 2 on battery") == one(:on_battery)
+}
+
+test "a site's word and the word string may stand together" {
+  expect read(
+    "string label: Battery",
+    each("Battery string 2 on mains", "String battery 2 on mains"),
+  ) == one(:on_mains, string: "2")
+}

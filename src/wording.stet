@@ -1,6 +1,7 @@
 // Recognizes what one line of a notice says. Case, hyphens and spacing don't matter.
 import unicode
 import ./notice { Event, TestResult }
+import ./site { Site }
 
 const restart_phrases: List<Text> = [
   "restart", "restarted", "restarting", "reboot", "rebooted", "rebooting",
@@ -113,26 +114,28 @@ const word_ends = ascii_set(" \t-_*/\\<>\{}+&#$%^`~")
 //
 // A restart outranks a transfer, since missing one could count a false outage. So does a self-test,
 // since going on battery for a test isn't an outage.
-pub fn events_in(line: Str) -> List<Event> { events_among(clauses_of(line), line) }
+pub fn events_in(line: Str, site: Site) -> List<Event> {
+  events_among(clauses_of(line, site), line, site)
+}
 
 // Whether the value of a line such as "UPS: On battery" is a sentence, and so not a name.
-pub fn is_sentence(value: Str) -> Bool {
-  clauses = clauses_of(value)
-  not events_among(clauses, value).is_empty()
+pub fn is_sentence(value: Str, site: Site) -> Bool {
+  clauses = clauses_of(value, site)
+  not events_among(clauses, value, site).is_empty()
     or clauses.any(clause => mentions(clause, other_restarts))
 }
 
-fn events_among(clauses: [Text], line: Str) -> List<Event> {
+fn events_among(clauses: [Text], line: Str, site: Site) -> List<Event> {
   var events = List<Event>()
-  if has_restart(clauses, line) { events.push(:restart) }
-  if states_test(clauses) { events.push(:self_test(test_result(line))) }
+  if has_restart(clauses, line, site) { events.push(:restart) }
+  if states_test(clauses) { events.push(:self_test(test_result(line, site))) }
   if events.is_empty() { transfers_in(clauses) } else { events }
 }
 
-fn has_restart(clauses: [Text], line: Str) -> Bool {
+fn has_restart(clauses: [Text], line: Str, site: Site) -> Bool {
   clauses.any(clause => states_restart(clause))
     or (clauses.any(clause => mentions(without(other_restarts, clause), restart_phrases))
-      and clauses_of(with_quotations_closed(line)).any(clause => states_restart(clause)))
+      and clauses_of(with_quotations_closed(line), site).any(clause => states_restart(clause)))
 }
 
 // Beside a transfer, "last self-test passed" is only background.
@@ -155,7 +158,9 @@ fn transfers_in(clauses: [Text]) -> List<Event> {
 }
 
 // Tells "Cleared: On battery" from the other lines that state on mains.
-pub fn is_cleared_on_battery(line: Str) -> Bool { clears_on_battery(clauses_of(line)) }
+pub fn is_cleared_on_battery(line: Str, site: Site) -> Bool {
+  clears_on_battery(clauses_of(line, site))
+}
 
 fn clears_on_battery(clauses: [Text]) -> Bool {
   any_upheld(clauses, clause => is_clearing(clause)) and has_transfer(clauses, battery_phrases)
@@ -184,12 +189,14 @@ fn takes_back(later: [Text]) -> Bool {
 }
 
 // A result that is negated, mixed, unknown or about something else is kept in the line's own words.
-pub fn test_result(line: Str) -> TestResult {
-  clauses = clauses_of(line)
+pub fn test_result(line: Str, site: Site) -> TestResult {
+  clauses = clauses_of(line, site)
   var results = List<(TestResult, Bool)>()
   for (result, words) in result_words {
     if clauses.any(clause => affirms(clause, words)) {
-      results.push((result, any_upheld(clauses, clause => is_said_of_the_test(clause, words))))
+      results.push(
+        (result, any_upheld(clauses, clause => is_said_of_the_test(clause, words, site)))
+      )
     }
   }
 
@@ -204,13 +211,13 @@ fn doubts_a_pass(clause: Str) -> Bool {
 }
 
 // Whether the line says how a test ended, even unclearly, and isn't just a heading.
-pub fn tells_a_result(line: Str) -> Bool {
-  clauses_of(line).any(
+pub fn tells_a_result(line: Str, site: Site) -> Bool {
+  clauses_of(line, site).any(
     clause => mentions(clause, trouble_words) or result_words.any(each => mentions(clause, each.1))
   )
 }
 
-fn is_said_of_the_test(clause: Str, phrases: [Text]) -> Bool {
+fn is_said_of_the_test(clause: Str, phrases: [Text], site: Site) -> Bool {
   phrases.any(phrase => {
     (before, after) = around(clause, phrase) else return false
     words = before.words().list()
@@ -221,22 +228,25 @@ fn is_said_of_the_test(clause: Str, phrases: [Text]) -> Bool {
     neighbors = [words.last(), after.words().first()]
     if neighbors.any(word => word is some("started" | "began" | "initiated")) { return false }
 
-    mentions(clause, test_phrases) or is_subject_of_a_test(words)
+    mentions(clause, test_phrases) or is_subject_of_a_test(words, site)
   })
 }
 
 // Whether the words are like "the battery" or "string north has", and not like "mains".
-fn is_subject_of_a_test(words: [Str]) -> Bool {
+fn is_subject_of_a_test(words: [Str], site: Site) -> Bool {
   for at, word in words {
-    is_name = at > 0 and words[at - 1] is "string" | "ups" | "#"
-    if not is_name and not test_subjects.has(word) { return false }
+    is_name = at > 0 and (is_noun(words[at - 1], site) or words[at - 1] == "#")
+    if not is_name and not is_noun(word, site) and not test_subjects.has(word) { return false }
   }
 
   true
 }
 
+// Whether a name may follow this word of a clause.
+fn is_noun(word: Str, site: Site) -> Bool { word is "string" | "ups" or site.has_string_noun(word) }
+
 // Each clause is in lower case with one space around every word, so a search finds whole words.
-fn clauses_of(line: Str) -> List<Text> {
+fn clauses_of(line: Str, site: Site) -> List<Text> {
   var spelled = with_plain_punctuation(line).lower_ascii()
   if not spelled.is_ascii() { spelled = with_hyphens_for_marks(spelled) }
   if spelled.contains("://") {
@@ -248,7 +258,7 @@ fn clauses_of(line: Str) -> List<Text> {
     var words = clause.split_in(word_ends).map(word => word.trim_chars("'"))
     words.retain(word => not word.is_empty())
     for at in 1..words.size {
-      if words[at - 1] is "string" | "ups" and starts_with_number(words[at..]) { words[at] = "#" }
+      if starts_with_number(words[at..]) and is_noun(words[at - 1], site) { words[at] = "#" }
     }
 
     spaced = " {words.join(" ")} "
@@ -402,20 +412,43 @@ const around_names = ascii_set(".,:;!?()[]<>\{}|\"'#-_*/")
 // differently, as "String: No. 2" does.
 pub data Mention { name: Text, is_certain: Bool }
 
-// Returns each name that follows the word "string", as in "battery string 2 is on battery".
-pub fn strings_in(line: Str) -> List<Mention> {
+// Returns each name that follows the word "string", as in "battery string 2 is on battery", or a
+// site's own word for it.
+pub fn strings_in(line: Str, site: Site) -> List<Mention> {
   plain = with_plain_punctuation(line)
-  words = plain.words().list().flat_map(word => with_string_apart(word))
-  names_after("string", words, (name, rest) => is_label(name) or starts_with_name(rest))
-    + lists_after("strings", words)
+  words = plain.words().list().flat_map(word => with_string_apart(word, site))
+  names_after(
+    noun => means_string(noun, site),
+    words,
+    site,
+    (name, rest) => is_label(name)
+      or (starts_with_name(rest, site) and not is_second_noun(name, site)),
+  ) + lists_after(noun => means_strings(noun, site), words, site)
+}
+
+fn means_string(word: Str, site: Site) -> Bool {
+  word.equals_no_case_ascii("string") or site.has_string_noun(word)
+}
+
+fn means_strings(word: Str, site: Site) -> Bool {
+  (word.strip_suffix("s") else word.strip_suffix("S")) is some(noun) and means_string(noun, site)
+}
+
+// Where a site calls its strings "battery", "battery string 2" still names just one.
+fn is_second_noun(word: Str, site: Site) -> Bool {
+  not site.string_nouns.is_empty() and (means_string(word, site) or means_strings(word, site))
 }
 
 // "UPS" is followed by all kinds of words, so only "UPS 2", "UPS east@host" or "UPS-2" names one.
-pub fn upses_in(line: Str) -> List<Mention> {
+pub fn upses_in(line: Str, site: Site) -> List<Mention> {
   plain = with_plain_punctuation(line)
-  words = plain.words().list().flat_map(word => with_string_apart(word))
-  var mentions = names_after("ups", words, (name, _) => is_label(name) or is_list_of_labels(name))
-    + lists_after("upses", words)
+  words = plain.words().list().flat_map(word => with_string_apart(word, site))
+  var mentions = names_after(
+    noun => noun.equals_no_case_ascii("ups"),
+    words,
+    site,
+    (name, _) => is_label(name) or is_list_of_labels(name),
+  ) + lists_after(noun => noun.equals_no_case_ascii("upses"), words, site)
   for word in words {
     name = word.trim_chars(around_names)
     if name.lower_ascii().starts_with("ups") and is_label(name) {
@@ -429,16 +462,29 @@ pub fn upses_in(line: Str) -> List<Mention> {
 const name_joints = ascii_set("-_#:=")
 
 // Splits "UPS2/String" into "UPS2/" and "String", and "String-2" into "String", "#" and "2".
-fn with_string_apart(word: Str) -> List<Str> {
-  start = word.lower_ascii().find_bytes("string") else return [word]
-  (before, noun, after) = (word[..start], word[start..start + 6], word[start + 6..])
-  if before.chars.last().map(char => is_letter_or_digit(char)) == true { return [word] }
+fn with_string_apart(word: Str, site: Site) -> List<Str> {
+  if word.lower_ascii().find_bytes("string") is some(start)
+      and with_noun_apart(word, start, 6) is some(words) {
+    return words
+  }
+
+  for noun in site.string_nouns {
+    // Folding keeps a word's count of characters, but not its size.
+    (before, some(_)) = unicode.fold_simple(word).cut_text(noun) else continue
+    start = word.first_chars(before.char_count()).size
+    size = word[start..].first_chars(noun.char_count()).size
+    if with_noun_apart(word, start, size) is some(words) { return words }
+  }
+
+  [word]
+}
+
+fn with_noun_apart(word: Str, start: Size, size: Size) -> List<Str>? {
+  (before, noun, after) = (word[..start], word[start..start + size], word[start + size..])
+  if before.chars.last().map(char => is_letter_or_digit(char)) == true { return none }
 
   var words: List<Str> = if before.is_empty() { [noun] } else { [before, noun] }
-  if after is "" | ":" { return words }
-
-  name = joined_name(after) else return [word]
-  words.extend(["#", name])
+  if after is not "" | ":" { words.extend(["#", try joined_name(after)]) }
   words
 }
 
@@ -468,11 +514,11 @@ fn is_list_of_labels(word: Str) -> Bool { word.split_in(list_marks).all(part => 
 
 // Whether the first word may be a name, and isn't the rest of the sentence, as in "battery string
 // transfer to battery".
-fn starts_with_name(words: [Str]) -> Bool {
+fn starts_with_name(words: [Str], site: Site) -> Bool {
   name = (words.first() else return false).trim_chars(around_names)
   if has_only_marks(name) or not_names.has(name.lower_ascii()) { return false }
 
-  clause = clauses_of(words.first_items(4).join(" "))[0]
+  clause = clauses_of(words.first_items(4).join(" "), site)[0]
   not event_phrases.any(phrase => around(clause, phrase) is some((" ", _)))
 }
 
@@ -480,10 +526,15 @@ fn starts_with_name(words: [Str]) -> Bool {
 const number_signs: List<Text> = ["#", "=", "№", "no", "nr", "number", "id", "name"]
 
 // `is_name` gets a word that follows the noun, and the line's words from that one on.
-fn names_after(noun: Str, words: [Str], is_name: fn(Str, [Str]) -> Bool) -> List<Mention> {
+fn names_after(
+  is_its_noun: fn(Str) -> Bool,
+  words: [Str],
+  site: Site,
+  is_name: fn(Str, [Str]) -> Bool,
+) -> List<Mention> {
   var mentions = List<Mention>()
   for next in 1..words.size {
-    if not is_noun(words[next - 1], noun) { continue }
+    if not is_its_noun(noun_in(words[next - 1])) { continue }
 
     // "No" is also a word, as in "string no longer on battery".
     sign = words[next].trim_suffix(":").trim_suffix(".").lower_ascii()
@@ -497,7 +548,7 @@ fn names_after(noun: Str, words: [Str], is_name: fn(Str, [Str]) -> Bool) -> List
 
     may_be_list = rest is [_, "-" | "–" | "/", other, ..] and are_alike(name, other)
     mentions.push(Mention { name, is_certain: is_label(name) and not has_sign and not may_be_list })
-    if second_name(rest) is some(second) {
+    if second_name(rest, site) is some(second) {
       mentions.push(Mention { name: second, is_certain: true })
     }
   }
@@ -506,20 +557,23 @@ fn names_after(noun: Str, words: [Str], is_name: fn(Str, [Str]) -> Bool) -> List
 }
 
 // A plural never names just one, as "strings 1-4" would.
-fn lists_after(plural: Str, words: [Str]) -> List<Mention> {
-  names_after(plural, words, (name, rest) => is_label(name) and second_name(rest) is not none)
+fn lists_after(is_plural: fn(Str) -> Bool, words: [Str], site: Site) -> List<Mention> {
+  names_after(
+    is_plural,
+    words,
+    site,
+    (name, rest) => is_label(name) and second_name(rest, site) is not none,
+  )
 }
 
 // A hyphen isn't among these, since "Smart-UPS 1500" is a model.
 const before_nouns = ascii_set("([<\{|\"'*/,:;=")
 
-fn is_noun(word: Str, noun: Str) -> Bool {
-  word.trim_suffix(":").split_in(before_nouns).last()?.equals_no_case_ascii(noun) == true
-}
+fn noun_in(word: Str) -> Str { word.trim_suffix(":").split_in(before_nouns).last() else "" }
 
 // Returns the second name if the words begin with a list of them, such as "A and B", "1 to 4" or
 // "1, 2 and 3".
-fn second_name(words: [Str]) -> Str? {
+fn second_name(words: [Str], site: Site) -> Str? {
   [first, second, ..] = words else return none
   if is_and(second) {
     name = (try words.get(2)).trim_chars(around_names)
@@ -537,7 +591,7 @@ fn second_name(words: [Str]) -> Str? {
   // A comma may also begin something else, as in "string A, 230V" or "string 2, 5 minutes ago".
   is_whole = name != second
     or words.get(2).map(word => is_and(word)) == true
-    or not starts_with_name(words[2..])
+    or not starts_with_name(words[2..], site)
   if are_alike(first, second) and is_whole { name } else { none }
 }
 

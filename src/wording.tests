@@ -10,7 +10,7 @@ test "transfers to battery" {
     "Switched to battery because mains failed",
     "Mains isn't available so the UPS is on battery",
   )
-  expect events_in(line) == [:on_battery]
+  expect events_in(line, Site {}) == [:on_battery]
 }
 
 test "returns to mains" {
@@ -21,7 +21,7 @@ test "returns to mains" {
     "Returned to mains after 5 minutes on battery",
     "Power restored. Time on battery: 90 s",
   )
-  expect events_in(line) == [:on_mains]
+  expect events_in(line, Site {}) == [:on_mains]
 }
 
 test "a restart outranks whatever else the line says" {
@@ -37,7 +37,7 @@ test "a restart outranks whatever else the line says" {
     "No longer on battery after restart",
     "UPS no longer on battery controller rebooted",
   )
-  expect events_in(line) == [:restart]
+  expect events_in(line, Site {}) == [:restart]
 }
 
 test "a mention of a transfer isn't one" {
@@ -59,7 +59,7 @@ test "a mention of a transfer isn't one" {
     "There is no longer any need to restart",
     "Lost contact but has not been restarted",
   )
-  expect events_in(line).is_empty()
+  expect events_in(line, Site {}).is_empty()
 }
 
 test "the words around a transfer tell a statement from an aside" {
@@ -75,7 +75,7 @@ test "the words around a transfer tell a statement from an aside" {
     "Voltage",
     "Fault",
   )
-  expect events_in("{aside} on battery").is_empty()
+  expect events_in("{aside} on battery", Site {}).is_empty()
 
   detail = each(
     "power",
@@ -87,25 +87,28 @@ test "the words around a transfer tell a statement from an aside" {
     "since noon",
     "for 5 s",
   )
-  expect events_in("On battery {detail}") == [:on_battery]
+  expect events_in("On battery {detail}", Site {}) == [:on_battery]
 }
 
-expect events_in("On battery, then on mains") == [:on_battery, :on_mains]
+expect events_in("On battery, then on mains", Site {}) == [:on_battery, :on_mains]
 
 test "self-tests and their results" {
-  expect events_in("UPS: Passed a self-test.") == [:self_test(:passed)]
-  expect events_in("Self test on battery string B FAILED") == [:self_test(:failed)]
-  expect events_in("Selftest passed, no failure found") == [:self_test(:passed)]
-  expect events_in("Battery test cancelled") == [:self_test(:aborted)]
+  expect events_in("UPS: Passed a self-test.", Site {}) == [:self_test(:passed)]
+  expect events_in("Self test on battery string B FAILED", Site {}) == [:self_test(:failed)]
+  expect events_in("Selftest passed, no failure found", Site {}) == [:self_test(:passed)]
+  expect events_in("Battery test cancelled", Site {}) == [:self_test(:aborted)]
 }
 
 test "an unclear result is never taken for a pass" {
   line = each("Self-test did not pass", "Self-test: 3 passed, 1 failed", "On battery for self-test")
-  expect events_in(line) == [:self_test(:other(line))]
+  expect events_in(line, Site {}) == [:self_test(:other(line))]
 }
 
-fn string_names_in(line: Str) -> List<Text> { strings_in(line).map(mention => mention.name) }
-fn ups_names_in(line: Str) -> List<Text> { upses_in(line).map(mention => mention.name) }
+fn string_names_in(line: Str) -> List<Text> {
+  strings_in(line, Site {}).map(mention => mention.name)
+}
+
+fn ups_names_in(line: Str) -> List<Text> { upses_in(line, Site {}).map(mention => mention.name) }
 
 test "a string's name follows the word string" {
   expect string_names_in("Battery string B2 is on battery") == ["B2"]
@@ -141,7 +144,7 @@ test "a UPS is named in passing only by a word that has to be a name" {
 }
 
 test "any line can be read" (line: Text) {
-  expect events_in(line).size <= 2
+  expect events_in(line, Site {}).size <= 2
   expect string_names_in(line).all(name => line.contains(name))
 }
 
