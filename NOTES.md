@@ -4,9 +4,9 @@
 - **Should a restart of no known string be shown if its mail's self-test is used?** It isn't, since
   rule 8 forbids listing that mail. So if string B has no history, "String B restarted" above
   "String A self-test failed" shows only the test, and still counts as two notices.
-- **Should a site's wording give a self-test's result?** Its words do, as any others would, so that
-  "Diagnostics failed" can be a wording. But then "Power failure test" alone is a failed test, and
-  "Power failure test passed" is quoted.
+- **Should a site's wording give a self-test's result?** Only a self-test's wording does, and only if
+  the next word isn't a result. So "Diagnostics failed" can be a wording, and "Power failure test
+  passed" is a pass. But "Power failure test" alone is then a failed test.
 - **Is a self-test's wording inside a site's restart wording a self-test?** It isn't, since only the
   longer counts. So with `restart: Power-on self-test`, that mail is only a restart. Rule 7 is taken
   to be about self-tests whose wording counts.

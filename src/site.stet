@@ -2,6 +2,7 @@
 import unicode
 import ./aliases { Aliases }
 import ./names
+import ./phrases { Phrases }
 
 // What a line such as "Label: value" gives.
 pub type Field = ups | string | event | result
@@ -16,6 +17,7 @@ table built_in_field(label: Str) -> Field? {
 
 // Addresses are kept by `unicode.name_key`, and labels, filler and names by `names.canonical`.
 pub data Site {
+  wordings: Phrases = Phrases.new(),  // None of these is built in.
   labels: Map<Text, Field> = Map(),
   most_label_words: Size = 2,  // This covers the built-in labels too.
   // The one-word string labels, by `unicode.fold_simple`, with the longest first.

@@ -3,6 +3,7 @@ import unicode
 import ./aliases { Aliases }
 import ./mail
 import ./names
+import ./phrases { Kind }
 import ./site { Field, Site }
 import ./wording
 
@@ -11,6 +12,7 @@ pub table Mistake  | message: LogLine {
   unknown_kind     | "it doesn't begin with a known kind of rule and a colon"
   no_value         | "its value has no letter or digit"
   not_plain        | "a wording or a label may have only letters, digits, spaces and hyphens"
+  two_events       | "its wording already states another event"
   two_uses         | "its label already has another use"
   not_one_equals   | "an alias needs exactly one ="
   filler_in_alias  | "filler can't be a side of an alias"
@@ -39,6 +41,10 @@ fn add_line(edit site: Site, bytes: [u8]) {
 
   (kind, some(rest)) = line.cut(':') else fail Mistake.unknown_kind
   match unicode.words(kind).join(" ").lower_ascii() {
+    "on battery" => add_wording(edit site, plain_value_in(rest), :on_battery)
+    "on mains" => add_wording(edit site, plain_value_in(rest), :on_mains)
+    "restart" => add_wording(edit site, plain_value_in(rest), :restart)
+    "self-test" => add_wording(edit site, plain_value_in(rest), :self_test)
     "ups label" => add_label(edit site, plain_value_in(rest), :ups)
     "string label" => add_label(edit site, plain_value_in(rest), :string)
     "event label" => add_label(edit site, plain_value_in(rest), :event)
@@ -69,6 +75,17 @@ fn plain_value_in(rest: Str) -> Str {
   }
 
   value
+}
+
+fn add_wording(edit site: Site, value: Str, kind: Kind) {
+  for words in wording.spellings_of(value) {
+    earlier = wording.built_in_kind(words) else site.wordings.kind_of(words)
+    if earlier is none {
+      site.wordings.add(words, kind)
+    } else if earlier != kind {
+      fail Mistake.two_events
+    }
+  }
 }
 
 fn add_label(edit site: Site, value: Str, field: Field) {

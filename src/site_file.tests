@@ -21,6 +21,17 @@ test last_is_bad {
   "same ups: A = All  strings"                 => :filler_in_alias
   "same string: A = all,"                      => :filler_in_alias
   "same sender: Unknown = a@x"                 => :filler_in_alias
+  "on batery: AC failure"                      => :unknown_kind
+  "restart:"                                   => :no_value
+  "on battery: Power failure!"                 => :not_plain
+  "on mains: it's back"                        => :not_plain
+  "on mains: On-Battery"                       => :two_events
+  "on battery: no longer  on battery"          => :two_events
+  "self-test: Re-start"                        => :two_events
+  "restart: selftest"                          => :two_events
+  "on battery: Сбой 2\nrestart: СБОЙ-2"        => :two_events
+  "on battery: a - b\non mains: A B"           => :two_events
+  "on battery: a b\non battery: A-B\nrestart: reboot" => none
   "ups label: -"                               => :no_value
   "ups label: Name:"                           => :not_plain
   "string label: Bank #"                       => :not_plain

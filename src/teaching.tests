@@ -141,3 +141,142 @@ test "a site's word and the word string may stand together" {
     each("Battery string 2 on mains", "String battery 2 on mains"),
   ) == one(:on_mains, string: "2")
 }
+
+// Each has a kind of rule, a built-in wording of it, and a site's wording with a denial or an
+// aside.
+const wording_pairs: List<[Text; 3]> = [
+  ["on battery", "switched to battery", "no input voltage"],
+  ["on battery", "switched to battery", "failed to find input"],
+  ["on battery", "switched to battery", "СБОЙ питания"],
+  ["on mains", "returned to mains", "input not at fault after all"],
+  ["restart", "rebooted", "no agent was running"],
+  ["restart", "rebooted", "system - started"],
+  ["self-test", "selftest", "runtime check without load"],
+  ["self-test", "selftest", "no load check"],
+]
+
+const wording_forms: List<Text> = [
+  "*",
+  "East * !!!",
+  "String A: * now",
+  "Not *",
+  "UPS isn't *",
+  "Still *",
+  "* failed",
+  "* is pending",
+  "*: no",
+  "*: yes",
+  "Cleared: *",
+  "* - resolved",
+  "*, resolved: no",
+  "*, overload cleared",
+  "* passed",
+  "*: OK",
+  "* run did not pass, battery OK",
+  "* started OK",
+  "* controller restarted",
+  "* self-test passed",
+  "On battery, *",
+  "On battery (last * passed)",
+  "Not on mains after *",
+  "'No input' *",
+  "UPS: *",
+  "x*",
+  "*x",
+  "See http://example.com/*",
+]
+
+// Leaves out a result's own words, which differ.
+fn Reading.unquoted(self) -> Reading {
+  :notices(notices) = self else return self
+  :notices(
+    notices.map(
+      ((event, source)) => (
+        if event is :self_test(:other(_)) { Event.self_test(:other("")) } else { event },
+        source,
+      )
+    )
+  )
+}
+
+test "a site's wording follows the rules of a built-in one, in every place" {
+  [kind, built_in, own] = each(wording_pairs)
+  rule = "{kind}: {unicode.upper(own)}"
+  for form in wording_forms {
+    for (subject, body) in [
+      (form, ""),
+      ("Alert", form),
+      ("Alert", "Event: {form}"),
+      ("Cleared: *", "Event: {form}"),
+    ] {
+      expect read(rule, subject.replace("*", own), body.replace("*", own)).unquoted()
+        == read("", subject.replace("*", built_in), body.replace("*", built_in)).unquoted()
+    }
+  }
+}
+
+const site_wordings = """
+  on battery: power failure
+  on battery: mains not OK
+  on battery: line power
+  on battery: overload restart required
+  on mains: recovered from power failure
+  on mains: battery test finished
+  on mains: power back after card reset
+  on mains: back with no restart
+  on mains: failure cleared
+  on mains: resolved
+  restart: card reset
+  restart: reboot required
+  restart: power-on self-test
+  restart: system - up
+  self-test: power failure drill
+  self-test: diagnostics failed
+  self-test: diagnostics not OK
+  on battery: on battery
+  restart: restart
+  """
+
+fn events_of(line: Str) -> List<Event> {
+  :notices(notices) = read(site_wordings, line) else return []
+  notices.map(notice => notice.0)
+}
+
+test events_of {
+  "Power failure detected"                      => [:on_battery]
+  "POWER_FAILURE"                               => [:on_battery]
+  "Power failure no 2"                          => [:on_battery]
+  "Power failure mains not OK"                  => [:on_battery]
+  "Power failure not detected"                  => []
+  "Power failure is no longer present"          => []
+  "Power failure did not occur"                 => []
+  "Power: failure"                              => []
+  "Recovered from power failure"                => [:on_mains]
+  "Not recovered from power failure"            => []
+  "Recovered from power failure, power failure" => []
+  "Power failure cleared"                       => []
+  "On line power"                               => [:on_mains]
+  "Battery test finished"                       => [:on_mains]
+  "Resolved"                                    => [:on_mains]
+  "Resolved: power failure"                     => [:on_mains]
+  "Power back after card reset"                 => [:restart]
+  "Not power back after card reset"             => [:restart]
+  "Back with no restart"                        => [:restart]
+  "Mains not OK card reset"                     => [:restart]
+  "Overload restart required"                   => [:on_battery]
+  "Reboot required"                             => [:restart]
+  "Card reset required"                         => [:restart]
+  "System - up"                                 => [:restart]
+  "System: up"                                  => [:restart]
+  "System up"                                   => [:restart]
+  "Power-on self-test passed"                   => [:restart]
+  "Diagnostics failed"                          => [:self_test(:failed)]
+  "Diagnostics not OK, battery OK"              => [:self_test(:other("Diagnostics not OK, battery OK"))]
+  "Power failure drill"                         => [:self_test(:failed)]
+  "Power failure drill passed"                  => [:self_test(:passed)]
+  "Diagnostics failed, battery OK"              => [:self_test(:other("Diagnostics failed, battery OK"))]
+  "Self-test passed after power failure"        => [:self_test(:passed)]
+  "Power failure during self-test"              => [:self_test(:other("Power failure during self-test"))]
+  "Alarm on battery string 2"                   => []
+  "Restart required"                            => []
+}

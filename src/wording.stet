@@ -1,11 +1,23 @@
 // Recognizes what one line of a notice says. Case, hyphens and spacing don't matter.
+part site_wording
+
 import unicode
 import ./notice { Event, TestResult }
+import ./phrases { Kind, Phrases }
 import ./site { Site }
 
 const restart_phrases: List<Text> = [
-  "restart", "restarted", "restarting", "reboot", "rebooted", "rebooting",
-  "cold start", "coldstart", "warm start", "warmstart",
+  "restart",
+  "restarted",
+  "restarting",
+  "reboot",
+  "rebooted",
+  "rebooting",
+  "cold start",
+  "coldstart",
+  "warm start",
+  "warmstart",
+  Kind.restart.mark,
 ]
 
 // These tell of a restart that's past or still to come, and state none.
@@ -16,13 +28,14 @@ const other_restarts: List<Text> = ["restart", "reboot"].flat_map(word => [
   "will {word} when",
 ])
 
-const test_phrases: List<Text> = ["self test", "selftest", "battery test"]
+const test_phrases: List<Text> = ["self test", "selftest", "battery test", Kind.self_test.mark]
 
 const battery_phrases: List<Text> = [
   "on battery",
   "transfer to battery",
   "transferred to battery",
   "switched to battery",
+  Kind.on_battery.mark,
 ]
 
 const mains_phrases: List<Text> = [
@@ -38,6 +51,7 @@ const mains_phrases: List<Text> = [
   "switched to mains",
   "mains restored",
   "power restored",
+  Kind.on_mains.mark,
 ]
 
 const passed_words: List<Text> = ["passed", "pass", "ok", "successful", "successfully"]
@@ -125,45 +139,63 @@ pub fn is_sentence(value: Str, site: Site) -> Bool {
     or clauses.any(clause => mentions(clause, other_restarts))
 }
 
+// Here and below, `worded` is `clauses` with the site's wordings marked.
 fn events_among(clauses: [Text], line: Str, site: Site) -> List<Event> {
+  marked = with_wordings_marked(clauses, site)
+  worded = marked else clauses
   var events = List<Event>()
   if has_restart(clauses, line, site) { events.push(:restart) }
-  if states_test(clauses) { events.push(:self_test(test_result(line, site))) }
-  if events.is_empty() { transfers_in(clauses) } else { events }
+  if states_test(clauses, worded) { events.push(:self_test(test_result(line, site))) }
+  if events.is_empty() { transfers_in(clauses, worded) } else { events }
 }
 
 fn has_restart(clauses: [Text], line: Str, site: Site) -> Bool {
-  clauses.any(clause => states_restart(clause))
-    or (clauses.any(clause => mentions(without(other_restarts, clause), restart_phrases))
-      and clauses_of(with_quotations_closed(line), site).any(clause => states_restart(clause)))
+  any_reading(clauses, site, clause => states_restart(clause))
+    or (any_reading(
+      clauses,
+      site,
+      clause => mentions(without(other_restarts, clause), restart_phrases),
+    )
+      and any_reading(
+        clauses_of(with_quotations_closed(line), site),
+        site,
+        clause => states_restart(clause),
+      ))
+}
+
+// The clauses are also read as they are, so that no site's wording can hide a restart.
+fn any_reading(clauses: [Text], site: Site, holds: fn(Str) -> Bool) -> Bool {
+  clauses.any(clause => holds(clause))
+    or (with_restarts_marked(clauses, site) is some(marked) and marked.any(clause => holds(clause)))
 }
 
 // Beside a transfer, "last self-test passed" is only background.
-fn states_test(clauses: [Text]) -> Bool {
-  clauses.any(clause => mentions(clause, test_phrases))
-    and (clauses.any(clause => mentions(without(earlier_tests, clause), test_phrases))
-      or transfers_in(clauses).is_empty())
+fn states_test(clauses: [Text], worded: [Text]) -> Bool {
+  worded.any(clause => mentions(clause, test_phrases))
+    and (worded.any(clause => mentions(without(earlier_tests, clause), test_phrases))
+      or transfers_in(clauses, worded).is_empty())
 }
 
-fn transfers_in(clauses: [Text]) -> List<Event> {
-  if clears_on_battery(clauses) { return [:on_mains] }
+fn transfers_in(clauses: [Text], worded: [Text]) -> List<Event> {
+  if clears_on_battery(clauses, worded) { return [:on_mains] }
 
   var events = List<Event>()
-  if not clauses.any(clause => is_clearing(clause)) and has_transfer(clauses, battery_phrases) {
+  if not clauses.any(clause => is_clearing(clause)) and has_transfer(worded, battery_phrases) {
     events.push(:on_battery)
   }
 
-  if has_transfer(clauses, mains_phrases) { events.push(:on_mains) }
+  if has_transfer(worded, mains_phrases) { events.push(:on_mains) }
   events
 }
 
 // Tells "Cleared: On battery" from the other lines that state on mains.
 pub fn is_cleared_on_battery(line: Str, site: Site) -> Bool {
-  clears_on_battery(clauses_of(line, site))
+  clauses = clauses_of(line, site)
+  clears_on_battery(clauses, with_wordings_marked(clauses, site) else clauses)
 }
 
-fn clears_on_battery(clauses: [Text]) -> Bool {
-  any_upheld(clauses, clause => is_clearing(clause)) and has_transfer(clauses, battery_phrases)
+fn clears_on_battery(clauses: [Text], worded: [Text]) -> Bool {
+  any_upheld(clauses, clause => is_clearing(clause)) and has_transfer(worded, battery_phrases)
 }
 
 // The word has to stand alone, since "overload cleared" is about something else.
@@ -190,7 +222,7 @@ fn takes_back(later: [Text]) -> Bool {
 
 // A result that is negated, mixed, unknown or about something else is kept in the line's own words.
 pub fn test_result(line: Str, site: Site) -> TestResult {
-  clauses = clauses_of(line, site)
+  clauses = clauses_for_result(line, site)
   var results = List<(TestResult, Bool)>()
   for (result, words) in result_words {
     if clauses.any(clause => affirms(clause, words)) {
@@ -212,9 +244,16 @@ fn doubts_a_pass(clause: Str) -> Bool {
 
 // Whether the line says how a test ended, even unclearly, and isn't just a heading.
 pub fn tells_a_result(line: Str, site: Site) -> Bool {
-  clauses_of(line, site).any(
-    clause => mentions(clause, trouble_words) or result_words.any(each => mentions(clause, each.1))
-  )
+  clauses_for_result(line, site).any(clause => has_result(clause))
+}
+
+fn clauses_for_result(line: Str, site: Site) -> List<Text> {
+  clauses = clauses_of(line, site)
+  with_wordings_marked(clauses, site, keeps_results: true) else clauses
+}
+
+fn has_result(clause: Str) -> Bool {
+  mentions(clause, trouble_words) or result_words.any(each => mentions(clause, each.1))
 }
 
 fn is_said_of_the_test(clause: Str, phrases: [Text], site: Site) -> Bool {
@@ -372,6 +411,7 @@ fn states_transfer(clause: Str, phrases: [Text]) -> Bool {
 
     outcome = after.trim_prefix("has ").trim_prefix("is ").trim_prefix("was ")
     if setbacks.any(setback => outcome.starts_with("{setback} ")) { return false }
+    if phrase.starts_with("%") { return not starts_with_denial(outcome) }
     if phrase is not "on battery" | "on mains" { return true }
 
     next_word = after.words().first() else return true

@@ -1,0 +1,38 @@
+// Wordings of events, to be found in a line as whole words.
+
+// A mark stands for a site's wording in a clause. No word of a mail can have a %.
+pub table Kind | mark: Str {
+  restart      | "%restart"
+  self_test    | "%test"
+  on_battery   | "%battery"
+  on_mains     | "%mains"
+}
+
+pub type Phrases { kinds: Map<List<Text>, Kind> = Map(), sizes: List<Size> = [] }
+
+// `start..end` are the positions of a wording's words.
+pub data Found { start: Size, end: Size, kind: Kind }
+
+pub fn Phrases.new() -> Phrases { Phrases {} }
+pub fn Phrases.is_empty(self) -> Bool { @sizes.is_empty() }
+pub fn Phrases.kind_of(self, words: [Text]) -> Kind? { @kinds.get(words) }
+
+pub fn Phrases.add(edit self, take words: List<Text>, kind: Kind) {
+  _ = @sizes.push_unique(words.size)
+  @kinds[words] = kind
+}
+
+// Returns every place where one of them stands, even inside another.
+pub fn Phrases.find_in(self, words: [Text]) -> List<Found> {
+  var found = List<Found>()
+  for start in 0..words.size {
+    for size in @sizes {
+      end = start + size
+      if end <= words.size and @kind_of(words[start..end]) is some(kind) {
+        found.push(Found { start, end, kind })
+      }
+    }
+  }
+
+  found
+}

@@ -1,0 +1,118 @@
+// Puts marks for a site's wordings into a line's clauses, so that the built-in rules apply to them.
+part of wording
+
+const built_in_wordings: Phrases = built_in_phrases()
+
+fn built_in_phrases() -> Phrases {
+  var phrases = Phrases.new()
+  for (kind, list) in [
+    (Kind.restart, restart_phrases),
+    (Kind.self_test, test_phrases),
+    (Kind.on_battery, battery_phrases),
+    (Kind.on_mains, mains_phrases),
+  ] {
+    for phrase in list { phrases.add(phrase.words().map(word => copy word), kind) }
+  }
+
+  phrases
+}
+
+pub fn built_in_kind(words: [Text]) -> Kind? { built_in_wordings.kind_of(words) }
+
+// Returns the words that a site's wording stands for. A spaced hyphen ends a clause in a mail, so
+// "System - started" is spelled both with that break and without it.
+pub fn spellings_of(value: Str) -> List<List<Text>> {
+  keys = keys_of(words_of(clauses_of(value, Site {}).filter(clause => not clause.is_blank())))
+  [keys.filter(key => key != ","), keys]
+}
+
+// A comma stands between two clauses.
+fn words_of(clauses: [Text]) -> List<Text> { clauses.join(",").words().map(word => copy word) }
+
+fn clauses_from(words: [Text]) -> List<Text> {
+  " {words.join(" ")} ".split(',').map(clause => copy clause)
+}
+
+// Clauses are in lower case only within ASCII, and may have a # for "no".
+fn keys_of(words: [Text]) -> List<Text> {
+  words.map(word => if word == "#" {
+    "no"
+  } else if word.is_ascii() {
+    word
+  } else {
+    unicode.name_key(word)
+  })
+}
+
+// Replaces each of the site's wordings by its mark, and leaves out any wording that's inside a
+// longer one. Returns none if the line has none of the site's.
+fn with_wordings_marked(clauses: [Text], site: Site, keeps_results: Bool = false) -> List<Text>? {
+  if site.wordings.is_empty() { return none }
+
+  words = words_of(clauses)
+  keys = keys_of(words)
+  own = site.wordings.find_in(keys)
+  if own.is_empty() { return none }
+
+  var marked = List<Text>(), done = 0
+  found = own + built_in_wordings.find_in(keys)
+  for each in found.sorted_by(each => (each.start, -each.end)) {
+    if each.end <= done { continue }
+
+    if done < each.start { marked.extend(words[done..each.start]) }
+    if built_in_kind(keys[each.start..each.end]) is none {
+      marked.push(each.kind.mark)
+      if keeps_results and each.kind == :self_test {
+        marked.extend(words_for_result(words[each.start..each.end], words.get(each.end) else ""))
+      }
+    } else {
+      marked.extend(words[each.start..each.end])
+    }
+
+    done = each.end
+  }
+
+  marked.extend(words[done..])
+  clauses_from(marked)
+}
+
+// Each of these begins a denial, of an event or of a result.
+const denial_words: List<Text> =
+  negations.map(negation => copy negation.cut(' ').0) + ["without", "non", "un"]
+
+// Returns the words of a site's self-test wording that bear on its result. One such as "diagnostics
+// not OK" is a result as it stands, but "power failure test" isn't if "passed" is next.
+fn words_for_result(own: [Text], next: Str) -> List<Text> {
+  if not has_result(" {own.join(" ")} ") { return own.filter(word => not denial_words.has(word)) }
+
+  if has_result(" {next} ") { [] } else { own }
+}
+
+// A restart counts even inside another wording. So here the site's wordings keep their words, but
+// for denials, and each restart gets its mark before it.
+fn with_restarts_marked(clauses: [Text], site: Site) -> List<Text>? {
+  if site.wordings.is_empty() { return none }
+
+  var words = words_of(clauses)
+  own = site.wordings.find_in(keys_of(words))
+  if own.is_empty() { return none }
+
+  for each in own {
+    for edit word in words[each.start..each.end] {
+      if denial_words.has(word) { word = "#" }
+    }
+  }
+
+  for each in own {
+    if each.kind == :restart { words[each.start] = "{each.kind.mark} {words[each.start]}" }
+  }
+
+  clauses_from(words)
+}
+
+// Takes the words after a site's transfer, as in "power failure not detected".
+fn starts_with_denial(after: Str) -> Bool {
+  words = after.trim_prefix("did ").words().list()
+  first = words.first() else return false
+  denies(" {first} ") and not starts_with_number(words)
+}
