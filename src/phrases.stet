@@ -15,6 +15,7 @@ pub data Found { start: Size, end: Size, kind: Kind }
 
 pub fn Phrases.new() -> Phrases { Phrases {} }
 pub fn Phrases.is_empty(self) -> Bool { @sizes.is_empty() }
+pub fn Phrases.most_words(self) -> Size? { @sizes.max() }
 pub fn Phrases.kind_of(self, words: [Text]) -> Kind? { @kinds.get(words) }
 
 pub fn Phrases.add(edit self, take words: List<Text>, kind: Kind) {

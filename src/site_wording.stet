@@ -110,6 +110,20 @@ fn with_restarts_marked(clauses: [Text], site: Site) -> List<Text>? {
   clauses_from(words)
 }
 
+// Takes a line's words as they're written, and returns how many words of a site's wording come
+// before the one at `at`. Returns none if that one isn't in such a wording.
+fn place_in_wording(words: [Str], at: Size, site: Site) -> Int? {
+  reach = try site.wordings.most_words()
+  onward = words[at..].first_items(reach).join(" ")
+  keys = keys_of(words_of(clauses_of("{words[..at].last_items(reach).join(" ")} {onward}", site)))
+  later = words_of(clauses_of(onward, site))
+  position = keys.size - later.size + try later.find_where(word => word != ",")
+  site.wordings.find_in(keys)
+    .filter(each => each.start <= position < each.end)
+    .map(each => position - each.start)
+    .min()
+}
+
 // Takes the words after a site's transfer, as in "power failure not detected".
 fn starts_with_denial(after: Str) -> Bool {
   words = after.trim_prefix("did ").words().list()

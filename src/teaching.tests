@@ -280,3 +280,24 @@ test events_of {
   "Alarm on battery string 2"                   => []
   "Restart required"                            => []
 }
+
+test "the words of a site's wording aren't a name, unless one has to be" {
+  (wording, line, string) = each(
+    ("power failure", "Battery string power failure", none),
+    ("power failure", "Bank: (power failure)", none),
+    ("power failure", "String power on battery", some("POWER")),
+    ("power failure", "String north power failure", "NORTH"),
+    ("a loss of all input power", "UPS: A loss of all input power", none),
+    ("12V supply lost", "UPS 12V supply lost", none),
+    ("no 12V supply", "String no 12V supply", none),
+    ("string discharging", "Battery string discharging", none),
+    ("bank 2 on bypass", "Bank 2 on bypass", "2"),
+    ("lost power on string", "Lost power on string north", "NORTH"),
+  )
+  expect read("on battery: {wording}\nstring label: bank", line) == one(:on_battery, string: string)
+}
+
+test "a list of names may end where a site's wording begins" {
+  expect read("on battery: input lost", "String A, B input lost") == :refused(:several_names)
+  expect read("restart: card reset", "String A, B card reset") == one(:restart)
+}

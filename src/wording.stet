@@ -557,6 +557,7 @@ fn is_list_of_labels(word: Str) -> Bool { word.split_in(list_marks).all(part => 
 fn starts_with_name(words: [Str], site: Site) -> Bool {
   name = (words.first() else return false).trim_chars(around_names)
   if has_only_marks(name) or not_names.has(name.lower_ascii()) { return false }
+  if place_in_wording(words, 0, site) == 0 { return false }
 
   clause = clauses_of(words.first_items(4).join(" "), site)[0]
   not event_phrases.any(phrase => around(clause, phrase) is some((" ", _)))
@@ -585,6 +586,11 @@ fn names_after(
     rest = words[if has_sign { next + 1 } else { next }..]
     name = rest[0].trim_chars(around_names)
     if not is_name(name, rest) { continue }
+
+    // A site's wording may hold the noun, as "string discharging" and "string 2 on bypass" do.
+    if place_in_wording(words, next, site) is some(place) and (place == 0 or not is_label(name)) {
+      continue
+    }
 
     may_be_list = rest is [_, "-" | "–" | "/", other, ..] and are_alike(name, other)
     mentions.push(Mention { name, is_certain: is_label(name) and not has_sign and not may_be_list })
