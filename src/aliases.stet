@@ -18,3 +18,5 @@ pub fn Aliases.resolve(self, take name: Text) -> Text { @replacements.get(name) 
 
 // Whether the name is on either side of an alias.
 pub fn Aliases.has(self, name: Str) -> Bool { @replacements.has(name) or @rights.has(name) }
+
+pub fn Aliases.names(self) -> List<Text> { @replacements.keys() + @rights.keys() }

@@ -23,6 +23,9 @@ pub data Site {
   // The one-word string labels, by `unicode.fold_simple`, with the longest first.
   string_nouns: List<Text> = [],
   fillers: Set<Text> = Set(),
+  // The filler and the aliases' names that have several words, by `wording.bare_name`.
+  long_names: Map<Text, Text> = Map(),
+  most_name_words: Size = 1,
   senders: Aliases = Aliases.new(),
   upses: Aliases = Aliases.new(),
   strings: Aliases = Aliases.new(),

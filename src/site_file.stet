@@ -32,7 +32,19 @@ pub fn parse(file: [u8]) -> Site {
   }
 
   site.string_nouns.sort_by(noun => -noun.size)
+  for name in site.fillers.keys() + site.upses.names() + site.strings.names() {
+    add_if_long(edit site, name)
+  }
+
   site
+}
+
+fn add_if_long(edit site: Site, name: Str) {
+  word_count = name.words().count()
+  if word_count < 2 { return }
+
+  site.long_names[wording.bare_name(name)] = name
+  site.most_name_words = max(site.most_name_words, word_count)
 }
 
 fn add_line(edit site: Site, bytes: [u8]) {

@@ -301,3 +301,22 @@ test "a list of names may end where a site's wording begins" {
   expect read("on battery: input lost", "String A, B input lost") == :refused(:several_names)
   expect read("restart: card reset", "String A, B card reset") == one(:restart)
 }
+
+test "a name of several words is read in passing if an alias has it, on either side" {
+  (rule, string) = each(("A (rack 4) = B", "B"), ("B = A (rack 4)", "A (RACK 4)"))
+  rules = "same string: {rule}\nsame string: A (rack = C"
+  for (words, event) in [("on battery", Event.on_battery), ("restarted", :restart)] {
+    for line in ["String A (rack 4) {words}", "{words} (string a (Rack 4)).", "String B {words}"] {
+      expect read(rules, line) == one(event, string: string)
+    }
+
+    expect read(rules, "String A (row 4) {words}") == one(event, string: "A")
+  }
+
+  expect read(rules, "String A (rack 4) and D restarted") == one(:restart)
+}
+
+test "filler of several words names nothing in passing" {
+  expect read("filler: not set", "On battery (string not set)", each("", "String: not set"))
+    == one(:on_battery)
+}

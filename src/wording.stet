@@ -2,6 +2,7 @@
 part site_wording
 
 import unicode
+import ./names
 import ./notice { Event, TestResult }
 import ./phrases { Kind, Phrases }
 import ./site { Site }
@@ -593,14 +594,32 @@ fn names_after(
     }
 
     may_be_list = rest is [_, "-" | "–" | "/", other, ..] and are_alike(name, other)
-    mentions.push(Mention { name, is_certain: is_label(name) and not has_sign and not may_be_list })
-    if second_name(rest, site) is some(second) {
+    (whole, size) = long_name_at(rest, site) else (name, 1)
+    mentions.push(Mention {
+      name: whole,
+      is_certain: is_label(name) and not has_sign and not may_be_list,
+    })
+
+    if second_name(rest[size - 1..], site) is some(second) {
       mentions.push(Mention { name: second, is_certain: true })
     }
   }
 
   mentions
 }
+
+// Returns the site's longest name or filler of several words that these begin with, and its count
+// of words.
+fn long_name_at(words: [Str], site: Site) -> (Text, Int)? {
+  for size in reverse 2..min(words.size, site.most_name_words) + 1 {
+    if site.long_names.get(bare_name(words[..size].join(" "))) is some(name) { return (name, size) }
+  }
+
+  none
+}
+
+// A sentence may put marks around a name, and a name such as "A (rack 4)" may end in one.
+pub fn bare_name(text: Str) -> Text { names.canonical(text.trim_chars(around_names)) }
 
 // A plural never names just one, as "strings 1-4" would.
 fn lists_after(is_plural: fn(Str) -> Bool, words: [Str], site: Site) -> List<Mention> {
