@@ -5,23 +5,65 @@ import time
 import extra/mbox
 import ./samples { Filler, Zone }
 import ./site { Site }
+import ./site_file
 
-fn archive_of(mailbox: [u8]) -> Archive {
-  var archive = Archive.new(Site {})
+fn archive_of(mailbox: [u8], take site: Site = Site {}) -> Archive {
+  var archive = Archive.new(site)
   for message in mbox.parse(mailbox) { archive.add(message) }
   archive
 }
 
 fn report_of(mailbox: [u8]) -> Text { text_of(archive_of(mailbox)) }
 
-table Kind     | words: Str {
-  test_passed  | "Self-test passed"
-  test_failed  | "Self-test failed"
-  test_aborted | "Self-test aborted"
-  battery      | "On battery"
-  mains        | "On mains"
-  restart      | "Restarted"
-  no_event     | "0x0002"
+table Kind     | words: Str          | site_words: Str {
+  test_passed  | "Self-test passed"  | "No load check passed"
+  test_failed  | "Self-test failed"  | "No load check failed"
+  test_aborted | "Self-test aborted" | "No load check aborted"
+  battery      | "On battery"        | "No input power detected"
+  mains        | "On mains"          | "Recovered from no input power"
+  restart      | "Restarted"         | "Recovered from card reset"
+  no_event     | "0x0002"            | "No card reset"
+}
+
+const site_rules: List<Text> = [
+  "self-test: no load check",
+  "on battery: no input power",
+  "on mains: recovered from no input power",
+  "on mains: recovered from card reset",
+  "restart: card reset",
+  "ups label: Name",
+  "string label: Bank",
+  "event label: Alarm",
+  "filler: not set",
+  "same sender: old.a@x = a@x",
+  "same sender: old.b@x = b@x",
+  "same ups: old east = east",
+  "same ups: old west = west",
+  "same string: old 2 = 2",
+  "same string: old a = a",
+  "same string: old 10 = 10",
+]
+
+// Which of those rules a mail relies on. It mustn't change the report, but for a quoted subject.
+data Dialect {
+  has_wordings: Bool = false,
+  has_labels: Bool = false,
+  has_filler: Bool = false,
+  has_old_sender: Bool = false,
+  has_old_ups: Bool = false,
+  has_old_string: Bool = false,
+}
+
+fn Dialect.words(self, kind: Kind) -> Text {
+  if @has_wordings { kind.site_words } else { kind.words }
+}
+
+fn Dialect.name(self, name: Str, is_old: Bool) -> Text {
+  if name == "" {
+    return if @has_filler { "Not set" } else { "" }
+  }
+
+  if is_old { "Old {name}" } else { name }
 }
 
 // Each of these is in the report's order, where "" is no name.
@@ -43,6 +85,7 @@ data Sent {
   message_id: Bool?,  // There are just two, so that different notices often share one.
   flaw: Flaw?,
   style: Style,
+  dialect: Dialect = Dialect {},
 }
 
 // How a mail is written, which mustn't change the report.
@@ -58,26 +101,36 @@ data Style {
 const delivered_at = 1_709_294_400
 
 fn Sent.text(self) -> Text {
-  Origin { sender, ups, string } = @origin
+  sender = "{if @dialect.has_old_sender { "old." } else { "" }}{@origin.sender}"
+  ups = @dialect.name(@origin.ups, @dialect.has_old_ups)
+  string = @dialect.name(@origin.string, @dialect.has_old_string)
   from = if @style.has_other_case { "UPS <{sender.upper_ascii()}>" } else { sender }
   var text = "From mailer@x Fri Mar  1 12:00:00 2024\nFrom: {from}\nSubject: {@subject_line()}\n"
   if @flaw != :no_date { text.add("Date: {samples.date_header(@at, @style.zone)}\n") }
   if @message_id is some(id) { text.add("Message-ID: <{id}@x>\n") }
 
-  labels = if @style.has_long_labels { ("Device", "Battery string") } else { ("UPS", "String") }
+  labels = if @dialect.has_labels {
+    ("Name", "Bank", "Alarm")
+  } else if @style.has_long_labels {
+    ("Device", "Battery string", "Event")
+  } else {
+    ("UPS", "String", "Event")
+  }
+
   text.add("\n{@style.name_line(labels.0, ups, @style.ups_filler)}")
   text.add(@style.name_line(labels.1, string, @style.string_filler))
   if @flaw == :two_strings { text.add("String: Y\nString: Z\n") }
-  if @event_line is some(event) { text.add("Event: {event.words}\n") }
+  if @event_line is some(event) { text.add("{labels.2}: {@dialect.words(event)}\n") }
   if @first_line is some(line) {
-    text.add("{line.words}\nString Z restarted after a self-test\n")
+    text.add("{@dialect.words(line)}\nString Z restarted after a self-test\n")
   }
 
   text + "\n"
 }
 
 fn Sent.subject_line(self) -> Text {
-  if @flaw == :reply { "Re: {@subject.words}" } else { @subject.words }
+  words = @dialect.words(@subject)
+  if @flaw == :reply { "Re: {words}" } else { words }
 }
 
 fn Style.name_line(self, label: Str, name: Str, filler: Filler?) -> Text {
@@ -265,9 +318,9 @@ fn Model.report(self) -> Text {
     + "Times are UTC, and durations are h:mm:ss.\n"
 }
 
-fn expect_model_agrees(mails: [Sent]) {
+fn expect_model_agrees(mails: [Sent], take site: Site = Site {}) {
   model = Model.of(mails)
-  archive = archive_of(mails.map(sent => sent.text()).join(""))
+  archive = archive_of(mails.map(sent => sent.text()).join(""), site)
   expect text_of(archive) == model.report()
   expect archive.has_faults() == model.refusals.any((_, reason) => reason.is_fault)
 }
@@ -322,6 +375,19 @@ test "the report matches a simple model" (setting: Setting, steps: List<Step>) {
   expect_model_agrees(setting.mails(steps))
 }
 
+test "the report matches the model in any mix of a site's words, with its rules in any order" (
+  setting: Setting,
+  steps: List<Step>,
+  dialects: [Dialect; 7],
+  picks: List<u8>,
+) {
+  var mails = setting.mails(steps)
+  for at in 0..mails.size { mails[at].dialect = dialects[at % dialects.size] }
+
+  rules = picks.map(pick => samples.pick(site_rules, pick)) + site_rules
+  expect_model_agrees(mails, site_file.parse(rules.join("\n")))
+}
+
 fn plain_mail(origin: Origin, subject: Kind) -> Sent {
   style = Style {
     zone: 0,
@@ -352,6 +418,37 @@ test "the model agrees on a notice from any origin inside an outage of any other
         Sent { ..start, origin, at: 1, subject },
         Sent { ..start, at: 3, subject: :mains },
       ])
+    }
+  }
+}
+
+test "the model agrees on any notice inside an outage, whichever of them uses the site's words" {
+  site = site_file.parse(site_rules.join("\n"))
+  own = Dialect {
+    has_wordings: true,
+    has_labels: true,
+    has_filler: true,
+    has_old_sender: true,
+    has_old_ups: true,
+    has_old_string: true,
+  }
+
+  start = Sent {
+    ..plain_mail(Origin { sender: "a@x", ups: "EAST", string: "A" }, :battery),
+    dialect: each(own, Dialect {}),
+  }
+
+  (inner, last) = (each(own, Dialect {}), each(own, Dialect {}))
+  for origin in all_origins() {
+    for subject in Kind.all {
+      expect_model_agrees(
+        [
+          start,
+          Sent { ..start, origin, at: 1, subject, dialect: inner },
+          Sent { ..start, at: 3, subject: :mains, dialect: last },
+        ],
+        site,
+      )
     }
   }
 }

@@ -4,6 +4,7 @@ import extra/mbox
 import ./mail
 import ./notice { Event, Source }
 import ./packaging { Packaging }
+import ./samples
 import ./site_file
 
 // A mail's notices, or why it has none.
@@ -319,4 +320,33 @@ test "a name of several words is read in passing if an alias has it, on either s
 test "filler of several words names nothing in passing" {
   expect read("filler: not set", "On battery (string not set)", each("", "String: not set"))
     == one(:on_battery)
+}
+
+const vocabulary: List<Text> = [
+  "no", "not", "failed", "to", "after", "due", "longer", "on", "battery", "mains", "restart",
+  "cold", "start", "last", "required", "self-test", "string", "2", "ä", "-",
+]
+
+fn phrase_of(picks: [u8]) -> Text { picks.map(pick => samples.pick(vocabulary, pick)).join(" ") }
+
+fn is_restart(reading: Reading) -> Bool { reading is :notices([(:restart, _), ..]) }
+
+test "no other wording hides a restart, built in or the site's" (
+  picks: List<u8>,
+  cuts: [(u8, u8); 3],
+) {
+  var rules = "restart: card reset"
+  for (start, size) in cuts {
+    own = picks[min(Int(start) % 8, picks.size)..].first_items(Int(size) % 5)
+    longer =
+      "{rules}\n{samples.pick(["on battery", "on mains", "self-test"], start)}: {phrase_of(own)}"
+    _ = site_file.parse(longer) catch _ { continue }
+    rules = longer
+  }
+
+  line = phrase_of(picks)
+  if is_restart(read("", line)) { expect is_restart(read(rules, line)) }
+  if is_restart(read("", "{line} rebooted")) and not is_restart(read("", line)) {
+    expect is_restart(read(rules, "{line} card reset"))
+  }
 }
