@@ -3,7 +3,7 @@ import extra/mbox
 import extra/mime
 import ./mail
 import ./notice { Event, MailNumber, Notice, Source, Time }
-import ./site { Site }
+import ./site { Site, is_resolved }
 
 pub data Unused { mail: MailNumber, subject: Text, problem: mail.Problem }
 
@@ -36,6 +36,9 @@ pub type Archive {
       and @notices.count(notice => notice.mail == number and notice.event is not :restart) <= 1
   }
 
+  // No notice keeps a name that the site replaces, so neither does a history or a restart in one.
+  claim every notice in @notices { is_resolved(notice.source, @site) }
+
   claim every fingerprint in @seen {
     any notice in @notices {
       says(notice, fingerprint.at, fingerprint.source, fingerprint.event)
@@ -49,7 +52,7 @@ spec fn says(notice: Notice, at: Time, source: Source, event: Event) -> Bool {
 pub fn Archive.new(take site: Site) -> Archive { Archive { site } }
 
 pub fn Archive.add(edit self, message: mbox.Message) {
-  claim @mail_count == old @mail_count + 1
+  claim @mail_count == old @mail_count + 1 and identical(@site, old @site)
 
   // What earlier mails gave is left alone.
   claim @notices.starts_with(old @notices) and @unused.starts_with(old @unused)

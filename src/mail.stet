@@ -7,7 +7,7 @@ import ./aliases { Aliases }
 import ./html_text
 import ./names { names_in }
 import ./notice { Event, MailNumber, Notice, Source, TestResult, Time }
-import ./site { Site }
+import ./site { Site, is_resolved }
 import ./wording
 
 // Why a mail isn't used. `is_fault` means that the ledger may be missing something.
@@ -62,7 +62,7 @@ type Names {
 // Returns the mail's one notice, or its restart and its self-test.
 pub fn read_notices(number: MailNumber, message: mbox.Message, site: Site) -> List<Notice> {
   claim if succeeds {
-    every notice in result { notice.mail == number }
+    every notice in result { notice.mail == number and is_resolved(notice.source, site) }
   }
 
   claim if succeeds {
@@ -347,6 +347,8 @@ fn about_tests(lines: [Sentence]) -> List<Text> {
 
 // Returns each name that's given, or its replacement, in capitals.
 fn Names.given(self) -> List<Text> {
+  claim every name in result { not @aliases.replacements.has(name) }
+
   var written = @labeled.filter(value => not @is_filler(value))
   if written.is_empty() {
     written = @in_passing.map(mention => mention.name).filter(name => not @site.has_filler(name))

@@ -5,6 +5,7 @@ import ./archive { Archive, Unused }
 import ./history { History, Outage, Unpaired }
 import ./ledger { Entry }
 import ./notice { MailNumber, Notice, Source, TestResult, Time }
+import ./site { is_resolved }
 
 // What the report shows. Both lists are in the order in which they're printed.
 data Contents { entries: List<Entry>, unused: List<Unused> }
@@ -12,6 +13,9 @@ data Contents { entries: List<Entry>, unused: List<Unused> }
 fn contents_of(archive: Archive) -> Contents {
   // The entries are the ledger's, so all that's proved of those holds of the report.
   claim is_permutation(result.entries, ledger.build(archive.notices))
+
+  // A name that the site replaces has no history of its own.
+  claim every entry in result.entries { is_resolved(entry.source, archive.site) }
 
   // No self-test or transfer is left out of its string's history.
   claim every notice in archive.notices {

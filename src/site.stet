@@ -2,6 +2,7 @@
 import unicode
 import ./aliases { Aliases }
 import ./names
+import ./notice { Source }
 import ./phrases { Phrases }
 
 // What a line such as "Label: value" gives.
@@ -48,4 +49,11 @@ pub fn Site.has_string_noun(self, word: Str) -> Bool {
 
 pub fn Site.has_filler(self, value: Str) -> Bool {
   not @fillers.is_empty() and @fillers.has(names.canonical(value))
+}
+
+// Whether the source has no address or name that's on the left of an alias.
+pub spec fn is_resolved(source: Source, site: Site) -> Bool {
+  not site.senders.replacements.has(source.sender)
+    and not (source.ups is some(ups) and site.upses.replacements.has(ups))
+    and not (source.string is some(string) and site.strings.replacements.has(string))
 }
