@@ -344,7 +344,8 @@ fn with_plain_punctuation(line: Str) -> Text {
 
 // Returns the clause's words before and after the phrase, if it has the phrase.
 fn around(clause: Str, phrase: Str) -> (Str, Str)? {
-  if not clause.contains(phrase) { return none }  // This usually saves building the padded text.
+  // This usually saves building the padded text.
+  if clause.size < phrase.size + 2 or not clause.contains(phrase) { return none }
 
   at = try clause.find_bytes(" {phrase} ")
   (clause[..at + 1], clause[at + phrase.size + 2..])
