@@ -4,8 +4,8 @@
 - **Should a restart of no known string be shown if its mail's self-test is used?** It isn't, since
   rule 8 forbids listing that mail. So if string B has no history, "String B restarted" above
   "String A self-test failed" shows only the test, and still counts as two notices.
-- **Should a site's wording give a self-test's result?** Only a self-test's wording does, and only if
-  the next word isn't a result. So "Diagnostics failed" can be a wording, and "Power failure test
+- **Should a site's wording give a self-test's result?** Only a self-test's wording does, and only
+  if the next word isn't a result. So "Diagnostics failed" can be a wording, and "Power failure test
   passed" is a pass. But "Power failure test" alone is then a failed test.
 - **Is a self-test's wording inside a site's restart wording a self-test?** It isn't, since only the
   longer counts. So with `restart: Power-on self-test`, that mail is only a restart. Rule 7 is taken
@@ -62,7 +62,8 @@
 - In a restart's mail, only `Event:` lines that state a self-test can disagree, and one such as
   "restart after a self-test", which gives no result, disagrees with none.
 - If a restart's mail names several strings in passing, its self-test takes its string only from
-  lines that state a self-test, and has none if they name none. The same goes, separately, for UPSes.
+  lines that state a self-test, and has none if they name none. The same goes, separately, for
+  UPSes.
 - Bytes that aren't in a mail's charset count as damage only if they're in a name.
 - A restart isn't refused for those. A name that's in doubt is left out, so that it affects more
   strings, and a missing date or sender is taken from the mailbox's "From " line if that has one.

@@ -7,7 +7,10 @@ their results, the real outages with their durations, and every notice that it c
     tmp/main example/alerts.mbox
     cat example/*.mbox | tmp/main    # standard input, so several archives can be joined
 
-That prints [example/alerts.txt](example/alerts.txt), which begins:
+If your UPSes use other wordings or names than those below, add `--site FILE`, as in
+[Teaching it a site's words](#teaching-it-a-sites-words).
+
+The example prints [example/alerts.txt](example/alerts.txt), which begins:
 
     ups1@example.com, string A
       Self-tests:
@@ -24,7 +27,8 @@ as "a restart of no known string". That isn't counted as a notice, and doesn't c
 or it writes its string's name differently, as in `A (rack 4)` for `A`.
 
 The exit code is 0 for a full report, 1 if the report lacks notices that were damaged or unclear,
-2 if the command line or the mailbox can't be read, and 3 if the report can't be written.
+2 if the command line, the site file or the mailbox can't be read, and 3 if the report can't be
+written.
 
 ## What a notice looks like
 
@@ -84,11 +88,60 @@ A name has to be on its label's line, or be the next word after "UPS" or "string
 written that way affects every string. A UPS may also be written `UPS-2`, which isn't the same name
 as `UPS 2`. Names in passing are read only in the subject, `Event:` lines and the body's first line.
 A restart takes a string's name only from those of them that state the restart. Other forms, such as
-"Bank 2", name nothing. **Check a history with "no string named":** it may mix several strings.
+"Bank 2", name nothing without a site file. **Check a history with "no string named":** it may mix
+several strings.
 
 A name line names nothing if its value has no letter or digit of any alphabet, or if the
 whole value, ignoring case, is `n/a`, `none`, `unknown`, `all` or `all strings`. Any other filler,
-such as `NA` or `not set`, is taken for a name.
+such as `NA` or `not set`, is taken for a name, unless a site file lists it.
+
+## Teaching it a site's words
+
+    tmp/main --site example/site/rules.txt example/site/alerts.mbox
+
+That prints [example/site/alerts.txt](example/site/alerts.txt). Its site file has each kind of rule:
+
+    # Our controllers
+    on battery: Power Failure
+    on mains: Power has returned
+    restart: Network service started
+    self-test: Battery check
+    ups label: Name
+    string label: Bank
+    event label: Alarm
+    filler: not set
+    same sender: old@example.com = new@example.com
+    same ups: UPS-2 = 2
+    same string: A (rack 4) = A
+
+The file is UTF-8, with one rule on a line, in any order, and each kind any number of times. Case,
+space around the parts, blank lines, lines that begin with `#`, CR LF and a byte-order mark don't
+matter. Repeating a rule, or a built-in one, changes nothing.
+
+**Wordings.** The first four kinds add a wording of that event. It's matched as whole words, where
+the built-in ones are, with their rules for rank, denials, asides, results and "Cleared". Any word
+may follow it, but a denial undoes a transfer, as in "Power failure not detected". Its own words are
+never a denial or an aside, so "No input power" can be on battery. Where a line has one wording
+inside a longer one, only the longer counts, so "Recovered from power failure" can be on mains. But
+a restart's wording always counts, even inside another.
+
+**Labels.** A label's lines are read just as `UPS:`, `String:` or `Event:` lines are. A one-word
+string label also names a string in passing, as "string" does, so "Bank 2 on battery" names string
+2. `filler` adds a value that names nothing, as `N/A` does.
+
+**Aliases.** `same` replaces the whole name or address on the left with the one on the right, in
+every mail. That happens before several names, copies, restarts and pairing are judged. Write a name
+as the report shows it after "UPS" or "string", in any case. The report then shows the right-hand
+name, and quotes subjects as written.
+
+**Mistakes.** An unreadable file or a bad line gives exit code 2 and no report. The message gives
+the first bad line as "line N", counting every line from 1, and says what's wrong. A line is bad if:
+- its kind is unknown, or its value has no letter or digit.
+- its wording or label has anything but letters, digits, spaces and hyphens.
+- its alias lacks exactly one `=`, or has a side that's filler or a list of names.
+- it contradicts a built-in rule or an earlier line: one wording for two events, one label for two
+  uses, two replacements for one name, or filler that's in an alias.
+- it puts a name on both the left and the right among aliases of one kind.
 
 ## Where these rules fall short
 
@@ -122,6 +175,21 @@ In a restart's mail:
   transfer. A result in its clause is taken for the test's, so "Restarted successfully after
   self-test" is a pass.
 
+With a site file:
+- a wording has no patterns or other forms, so "Power failure" misses "Power failures" and "Power:
+  failure". Below the body's first line, it's found only in an event's line.
+- since any word may follow a wording, "Power failure alarm disabled" and "Power failure cleared"
+  are on battery, and "Card reset required" is a restart if "Card reset" is. Add the longer wording
+  if it's another event. No rule takes a wording away.
+- a self-test's wording may give its result, so "Power failure test" alone is a failed test.
+- a one-word string label takes the next word for a name wherever it stands. So with
+  `string label: Battery`, "On battery power" names a string POWER.
+- a label begins a field after any space, so with `ups label: Name`, the line
+  `String: A, Host name: x` names two strings.
+- an alias holds for every sender and UPS, so it can't rename just one UPS's string A. It replaces
+  only names that are read, and "UPS East on battery" still names no UPS. Nothing warns of a rule
+  that no mail uses.
+
 ## What's proved, and what's only tested
 
 **Proved** of the histories that go into the report, for any list of notices:
@@ -144,9 +212,15 @@ In a restart's mail:
   event, or if it's a restart that affects none of the report's strings. That holds for each of a
   mail's two notices, whatever becomes of the other.
 
-The proofs begin after a mail has been read, and end before the report is turned into text. So they
-don't stop an outage from being counted across a restart whose wording or name was misread, or a
-self-test from being missed in a restart's mail. A history's restarts are printed only where they
+**Proved** of a site's aliases, once their lines have been read:
+- An alias is refused just if it would give a name two replacements, or put one on both sides.
+  Otherwise its left name is replaced by its right one, and no other replacement changes.
+- No notice, whether a restart or not, and no history has a name or an address that's on the left of
+  an alias. That a mail gets the replacement of the name that it gave is only tested.
+
+The other proofs begin after a mail has been read, and end before the report is turned into text. So
+they don't stop an outage from being counted across a restart whose wording or name was misread, or
+a self-test from being missed in a restart's mail. A history's restarts are printed only where they
 broke an outage. The proofs don't rule out a panic: indexes, and the lookup of an unused restart's
 subject, are checked at run time.
 
@@ -155,8 +229,11 @@ subject, are checked at run time.
   generated in each wording above, with names on lines or in passing, as plain text or HTML and in
   several encodings, and have to be read back exactly. A self-test also has to be read back when a
   restart is added to its mail. None of the tests uses real UPS mail.
+- Reading a site file, and its wordings, labels and filler. Mails that use them have to be read as
+  the same mails with built-in ones are. No other wording may hide a restart, in generated lines.
 - Spotting a copy by its Message-ID, the order of the strings, the count of notices, and printing.
   The report's whole text is compared with a simple model's, on generated mailboxes with several
   senders, UPSes, strings and time zones, with copies and refused mails, and with any events in a
-  mail's subject, `Event:` line and first line.
+  mail's subject, `Event:` line and first line. That's also done with a site file, on mails in any
+  mix of its words and the built-in ones.
 - Splitting the mailbox into mails, including where archives were joined, and the exit codes.

@@ -350,3 +350,15 @@ test "no other wording hides a restart, built in or the site's" (
     expect is_restart(read(rules, "{line} card reset"))
   }
 }
+
+test "a site's rules have the limits that README.md gives" {
+  for line in ["Power failure alarm disabled", "Power failure cleared"] {
+    expect read("on battery: power failure", line) == one(:on_battery)
+  }
+
+  expect read("on battery: power failure", "Alert", "Hello,\nPower failure")
+    == :refused(:not_a_notice)
+  expect read("string label: Battery", "On battery power") == one(:on_battery, string: "POWER")
+  expect read("ups label: Name", "On mains", "String: A, Host name: x") == :refused(:several_names)
+  expect read("same ups: East = 2", "UPS East on battery") == one(:on_battery)
+}
