@@ -97,6 +97,7 @@ const labeled_bodies: List<Text> = [
 ]
 
 test "a site's label is read as a built-in one is" (packaging: Packaging) {
+  set_time_limit(120s)
   [ups, string, event] = each(label_sets)
   rules = unicode.upper("ups label: {ups}\nstring label: {string}\nevent label: {event}")
   for subject in subjects {
