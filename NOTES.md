@@ -1,21 +1,16 @@
 # Notes
 
 ## Open questions
-- **Should a restart of no known string be shown if its mail's self-test is used?** It isn't, since
-  rule 8 forbids listing that mail. So if string B has no history, "String B restarted" above
-  "String A self-test failed" shows only the test, and still counts as two notices.
-- **Should a site's wording give a self-test's result?** Only a self-test's wording does, and only
-  if the next word isn't a result. So "Diagnostics failed" can be a wording, and "Power failure test
-  passed" is a pass. But "Power failure test" alone is then a failed test.
-- **Is a self-test's wording inside a site's restart wording a self-test?** It isn't, since only the
-  longer counts. So with `restart: Power-on self-test`, that mail is only a restart. Rule 7 is taken
-  to be about self-tests whose wording counts.
+- **Should a restart end every run of reminders?** A reminder may follow a restart, but rule 1
+  forbids an outage across one. So a run that would start an outage is split at its last restart.
+  The outage starts at the next on-battery notice, and the notices before that are an unpaired run.
+  A run that's unpaired anyway isn't split, so its line doesn't show a restart inside it.
 
 ## Rules that must always hold
 1. An outage is counted only between an on-battery notice and a later on-mains notice for the same
    string, with no restart of that string between them. That holds whether the restart is stated in
    the subject, an `Event:` line or the body's first line, whether its wording is built in or the
-   site's, and whether its names are given, missing or filler.
+   site's, and whether its names are given, missing or filler. It holds with `--repeat` too.
 2. No notice belongs to two outages.
 3. Every on-battery or on-mains notice that isn't in an outage is reported, and is never counted.
 4. No outage has a negative duration.
@@ -29,10 +24,16 @@
    breaks an outage under either.
 10. An empty site file gives the same report as none, in the same time.
 11. A site file that's unreadable, or has a bad line, gives exit code 2 and no report.
+12. Every reminder is shown exactly once, on its own run's line.
 
 ## Other rules
 - Of two on-battery notices before one on-mains notice, the later starts the outage, and the earlier
-  is unpaired. So a UPS that repeats its notice is undercounted.
+  is unpaired, unless `--repeat` makes the later a reminder. Then the outage starts at their run's
+  first notice.
+- A reminder comes at most `--repeat` minutes after its string's previous on-battery notice, with no
+  on-mains notice of that string between them. A self-test doesn't end a run, and a copy doesn't
+  prolong one.
+- A run that starts no outage is listed once, under its first notice, with its last notice's reason.
 - Within one second, the mailbox's order says which notice is later. So an outage can last zero
   seconds, and that order also places a restart.
 - A restart affects every string with its sender, unless both name a UPS or both name a string, and
@@ -51,6 +52,7 @@
   a prefix such as "Re:", "AW:" or "Out of Office:", even after tags such as "[EXT]", or by "(fwd)".
 - A notice with the Message-ID, date, string and event of an earlier one is a copy, and isn't used.
   A mail with no Message-ID is never a copy, so archives that overlap list it twice.
+- A restart of no known string still counts as a notice if its mail's self-test is used.
 - A mail with two notices is listed as a copy only if both are. If just one is, the other is used.
 - A last mail with no final line break isn't damaged. So a plain-text mail that's cut off at
   `String: 1`, of `String: 12`, goes to string 1.
@@ -100,6 +102,11 @@
 - A site's transfer is denied by a following "not", "no" or "never" too, as in "Power failure not
   detected". A site's restart isn't denied by what follows it, and no phrase makes it a mention.
 - Of two wordings that only overlap, both count.
+- A self-test's wording inside a site's restart wording states no self-test, so rule 7 doesn't cover
+  it. With `restart: Power-on self-test`, that mail is only a restart.
+- A site's self-test wording gives a result only by its last word, and only if the next word isn't a
+  result. The rest of it can still cast doubt on that word, so the wordings "Diagnostics not OK",
+  "Diagnostics failed to pass" and "Diagnostics incomplete but OK" are quoted.
 - A site's wording with " - " in it also matches with other punctuation there, or with none.
 - The word after "string" or "UPS" isn't a name if it begins a site's wording. Further inside one,
   it's a name only if it's one letter or has a digit or an @.
