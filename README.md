@@ -125,6 +125,9 @@ never a denial or an aside, so "No input power" can be on battery. Where a line 
 inside a longer one, only the longer counts, so "Recovered from power failure" can be on mains. But
 a restart's wording always counts, even inside another.
 
+A self-test's wording gives a result only by its last word. So "Diagnostics failed" is a failure,
+but "Power failure test" alone is quoted.
+
 **Labels.** A label's lines are read just as `UPS:`, `String:` or `Event:` lines are. A one-word
 string label also names a string in passing, as "string" does, so "Bank 2 on battery" names string
 2. `filler` adds a value that names nothing, as `N/A` does.
@@ -181,7 +184,8 @@ With a site file:
 - since any word may follow a wording, "Power failure alarm disabled" and "Power failure cleared"
   are on battery, and "Card reset required" is a restart if "Card reset" is. Add the longer wording
   if it's another event. No rule takes a wording away.
-- a self-test's wording may give its result, so "Power failure test" alone is a failed test.
+- a result before a wording's last word isn't read. So if "Diagnostics failed today" is a wording,
+  "Diagnostics failed today, battery OK" is a pass. End such a wording at its result.
 - a one-word string label takes the next word for a name wherever it stands. So with
   `string label: Battery`, "On battery power" names a string POWER.
 - a label begins a field after any space, so with `ups label: Name`, the line

@@ -994,3 +994,33 @@ test "only the longer of two wordings counts, unless the shorter is a restart's"
       """,
   )
 }
+
+test "a site's self-test wording gives a result only by its last word" with scenarios {
+  expect_site_report(
+    "self-test: Power failure test\nself-test: Diagnostics failed\n",
+    [
+      alert("06:00", "Power failure test", "String: A"),
+      alert("07:00", "Power failure test passed", "String: A"),
+      alert("08:00", "Power failure test failed", "String: A"),
+      alert("09:00", "Diagnostics failed", "String: A"),
+      alert("10:00", "On battery", "String: A"),
+      alert("10:10", "On battery", "String: A"),
+      alert("10:15", "On mains", "String: A"),
+    ],
+    """
+      ups1@example.com, string A
+        Self-tests:
+          2024-03-12 06:00:00  "Power failure test"  (mail 1)
+          2024-03-12 07:00:00  passed  (mail 2)
+          2024-03-12 08:00:00  FAILED  (mail 3)
+          2024-03-12 09:00:00  FAILED  (mail 4)
+        Outages:
+          2024-03-12 10:10:00 to 2024-03-12 10:15:00  0:05:00  (mails 6 and 7)
+        Unpaired notices:
+          2024-03-12 10:00:00  on battery, then on battery again in mail 6  (mail 5)
+        Total on battery: 0:05:00 in 1 outage
+
+      Read 7 mails, with 7 notices for 1 string. Times are UTC, and durations are h:mm:ss.
+      """,
+  )
+}

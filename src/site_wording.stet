@@ -80,12 +80,19 @@ fn with_wordings_marked(clauses: [Text], site: Site, keeps_results: Bool = false
 const denial_words: List<Text> =
   negations.map(negation => copy negation.cut(' ').0) + ["without", "non", "un"]
 
-// Returns the words of a site's self-test wording that bear on its result. One such as "diagnostics
-// not OK" is a result as it stands, but "power failure test" isn't if "passed" is next.
+// Returns the words of a site's self-test wording that bear on its result. Only its last word can
+// give one, and not if another is next, as in "power failure" before "passed".
 fn words_for_result(own: [Text], next: Str) -> List<Text> {
-  if not has_result(" {own.join(" ")} ") { return own.filter(word => not denial_words.has(word)) }
+  if has_result(" {own.join(" ")} ") and has_result(" {next} ") { return [] }
 
-  if has_result(" {next} ") { [] } else { own }
+  last = own[own.size - 1]
+  if not has_result(" {last} ") {
+    return own.filter(word => not denial_words.has(word) and not has_result(" {word} "))
+  }
+
+  // The other words may still cast doubt on it, as in "not OK" or "failed to pass".
+  others = " {own[..own.size - 1].join(" ")} ".replace(" failed to ", " unable to ")
+  words_of([others]).filter(word => not result_words.any(each => each.1.has(word))) + [last]
 }
 
 // A restart counts even inside another wording. So here the site's wordings keep their words, but

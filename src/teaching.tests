@@ -2,7 +2,7 @@
 import unicode
 import extra/mbox
 import ./mail
-import ./notice { Event, Source }
+import ./notice { Event, Source, TestResult }
 import ./packaging { Packaging }
 import ./samples
 import ./site_file
@@ -274,13 +274,54 @@ test events_of {
   "Power-on self-test passed"                   => [:restart]
   "Diagnostics failed"                          => [:self_test(:failed)]
   "Diagnostics not OK, battery OK"              => [:self_test(:other("Diagnostics not OK, battery OK"))]
-  "Power failure drill"                         => [:self_test(:failed)]
+  "Power failure drill"                         => [:self_test(:other("Power failure drill"))]
   "Power failure drill passed"                  => [:self_test(:passed)]
   "Diagnostics failed, battery OK"              => [:self_test(:other("Diagnostics failed, battery OK"))]
   "Self-test passed after power failure"        => [:self_test(:passed)]
   "Power failure during self-test"              => [:self_test(:other("Power failure during self-test"))]
   "Alarm on battery string 2"                   => []
   "Restart required"                            => []
+}
+
+test "a self-test's wording gives a result only by its last word" {
+  for (wording, result) in [
+    ("Diagnostics failed", TestResult.failed),
+    ("Power failure test passed", :passed),
+    ("Power failure test - OK", :passed),
+    ("Power failure test aborted", :aborted),
+    ("Pass through test failed", :failed),
+  ] {
+    expect read("self-test: {wording}", wording) == one(:self_test(result))
+  }
+
+  for wording in ["Power failure test", "Pass through test", "Diagnostics failed today"] {
+    expect read("self-test: {wording}", wording) == one(:self_test(:other(wording)))
+  }
+}
+
+test "a wording's last word isn't a pass if the others cast doubt on it" {
+  doubt = each("not OK", "did not fully pass", "failed to pass", "non-OK", "incomplete but OK")
+  wording = "Diagnostics {doubt}"
+  expect read("self-test: {wording}", wording) == one(:self_test(:other(wording)))
+}
+
+test "a result inside a wording doesn't change the one that its mail gives" {
+  wording = each("Power failure test", "Pass through test", "No error check")
+  for (word, result) in [
+    ("passed", TestResult.passed),
+    ("failed", :failed),
+    ("aborted", :aborted),
+  ] {
+    for (subject, body) in [
+      ("{wording} {word}", ""),
+      ("{wording}: {word}", ""),
+      ("{wording} has {word}", ""),
+      (wording, "Result: {word}"),
+      (wording, "Self-test {word}"),
+    ] {
+      expect read("self-test: {wording}", subject, body) == one(:self_test(result))
+    }
+  }
 }
 
 test "the words of a site's wording aren't a name, unless one has to be" {
@@ -359,6 +400,8 @@ test "a site's rules have the limits that README.md gives" {
 
   expect read("on battery: power failure", "Alert", "Hello,\nPower failure")
     == :refused(:not_a_notice)
+  expect read("self-test: Diagnostics failed today", "Diagnostics failed today, battery OK")
+    == one(:self_test(:passed))
   expect read("string label: Battery", "On battery power") == one(:on_battery, string: "POWER")
   expect read("ups label: Name", "On mains", "String: A, Host name: x") == :refused(:several_names)
   expect read("same ups: East = 2", "UPS East on battery") == one(:on_battery)
