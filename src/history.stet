@@ -1,26 +1,36 @@
 // One battery string's history: pairs its on-battery and on-mains notices into outages.
 import ./notice { Notice }
 
-// Here and below, a position is an index into the history's `notices`.
-pub data Outage { start: Size, end: Size, seconds: Int }
+// How long after an on-battery notice another may be its reminder.
+pub type Minutes = Int where 1 <= it <= 1440
 
-// Why a notice has no partner. The first two hold the position of the notice that came instead.
+// Here and below, a position is an index into the history's `notices`.
+//
+// The on-battery notices after `first`, up to and including `last`, are the reminders of `first`. A
+// notice that has none is a run by itself, and so is an unpaired on-mains notice.
+pub data Run { first: Size, last: Size }
+
+pub data Outage { run: Run, end: Size, seconds: Int }
+
+// Why a run's last notice has no partner. The first two hold the position of what came instead.
 pub type Reason = restarted(Size) | on_battery_again(Size) | never_returned | no_start
 
-pub data Unpaired { position: Size, reason: Reason }
+pub data Unpaired { run: Run, reason: Reason }
 
 pub type History {
   pub readonly notices: List<Notice>,
+  pub readonly repeat: Minutes?,
   pub readonly outages: List<Outage>,
   pub readonly unpaired: List<Unpaired>,
   pub readonly total_seconds: Int,
 }
   claim is_in_time_order(@notices)
-  claim every outage in @outages { is_enclosed(@notices, outage.start, outage.end) }
+  claim every outage in @outages { is_outage(@notices, outage, @repeat) }
 
   // Durations are exact and never negative, and so is their total.
   claim every outage in @outages {
-    outage.seconds == @notices[outage.end].at - @notices[outage.start].at and outage.seconds >= 0
+    outage.seconds == @notices[outage.end].at - @notices[outage.run.first].at
+      and outage.seconds >= 0
   }
   claim @total_seconds == @outages.sum(outage => outage.seconds)
 
@@ -32,17 +42,19 @@ pub type History {
 
   // Each transfer is either counted once or reported once, and nothing else is either.
   claim every position, notice in @notices {
-    mentions(@outages, @unpaired, position) == if is_transfer(notice) { 1 } else { 0 }
+    mentions(@notices, @outages, @unpaired, position) == if is_transfer(notice) { 1 } else { 0 }
   }
 
-  // The reason that's given for an unpaired notice is true.
-  claim every each in @unpaired { is_explained(@notices, each) }
+  // The reason that's given for an unpaired run is true of its last notice.
+  claim every each in @unpaired {
+    is_run(@notices, each.run, @repeat) and is_explained(@notices, each)
+  }
 
   // No real outage is left out.
   claim every end in 0..@notices.size {
     every start in 0..end {
       if is_enclosed(@notices, start, end) {
-        any outage in @outages { outage.start == start and outage.end == end }
+        any outage in @outages { outage.run.last == start and outage.end == end }
       }
     }
   }
@@ -57,7 +69,38 @@ spec fn is_in_time_order(notices: [Notice]) -> Bool {
   }
 }
 
-// Only self-tests may come between the two ends of an outage, which rules out a restart.
+// No restart or on-mains notice comes between the two ends of an outage.
+spec fn is_outage(notices: [Notice], outage: Outage, repeat: Minutes?) -> Bool {
+  is_run(notices, outage.run, repeat)
+    and is_enclosed(notices, outage.run.last, outage.end)
+    and is_unbroken(notices, outage.run)
+}
+
+spec fn is_unbroken(notices: [Notice], run: Run) -> Bool {
+  every inside in run.first..=run.last { notices[inside].event is :on_battery | :self_test(_) }
+}
+
+spec fn is_run(notices: [Notice], run: Run, repeat: Minutes?) -> Bool {
+  run.first <= run.last < notices.size
+    and (run.first == run.last
+      or (notices[run.first].event is :on_battery and notices[run.last].event is :on_battery))
+    and every later in run.first + 1..=run.last {
+      notices[later].event is :self_test(_) | :restart
+        or any earlier in run.first..later { is_reminder_of(notices, earlier, later, repeat) }
+    }
+}
+
+// This mustn't call `repeats`, which is the code that it checks.
+spec fn is_reminder_of(notices: [Notice], earlier: Int, later: Int, repeat: Minutes?) -> Bool {
+  0 <= earlier < later < notices.size
+    and notices[earlier].event is :on_battery
+    and notices[later].event is :on_battery
+    and repeat is some(minutes)
+    and notices[later].at <= notices[earlier].at + 60 * minutes
+    and every between in earlier + 1..later { not is_transfer(notices[between]) }
+}
+
+// Only self-tests may come between these two, which rules out a restart.
 spec fn is_enclosed(notices: [Notice], start: Int, end: Int) -> Bool {
   0 <= start < end < notices.size
     and notices[start].event is :on_battery
@@ -72,7 +115,7 @@ spec fn is_waiting(notices: [Notice], start: Int, now: Int) -> Bool {
 }
 
 spec fn is_explained(notices: [Notice], unpaired: Unpaired) -> Bool {
-  position = unpaired.position
+  position = unpaired.run.last
   match unpaired.reason {
     :restarted(next) => next < notices.size
       and is_waiting(notices, position, next)
@@ -89,34 +132,45 @@ spec fn is_explained(notices: [Notice], unpaired: Unpaired) -> Bool {
 
 spec fn are_apart(outages: [Outage]) -> Bool {
   every later in 0..outages.size {
-    every earlier in 0..later { outages[earlier].end < outages[later].start }
+    every earlier in 0..later { outages[earlier].end < outages[later].run.first }
   }
 }
 
 spec fn is_transfer(notice: Notice) -> Bool { notice.event is :on_battery | :on_mains }
 
-spec fn mentions(outages: [Outage], unpaired: [Unpaired], position: Int) -> Int {
-  outages.count(outage => outage.start == position or outage.end == position)
-    + unpaired.count(each => each.position == position)
+spec fn mentions(notices: [Notice], outages: [Outage], unpaired: [Unpaired], position: Int) -> Int {
+  outages.count(outage => shows(notices, outage.run, position) or outage.end == position)
+    + unpaired.count(each => shows(notices, each.run, position))
 }
 
-// Takes one string's notices and the restarts that affect it, in any order.
-pub fn History.of(take unsorted: List<Notice>) -> History {
-  claim is_permutation(result.notices, old unsorted)
+spec fn shows(notices: [Notice], run: Run, position: Int) -> Bool {
+  position == run.first
+    or (run.first < position <= run.last and notices.get(position)?.event == :on_battery)
+}
+
+// Takes one string's notices and the restarts that affect it, in any order. With no `repeat`, no
+// notice is a reminder.
+pub fn History.of(take unsorted: List<Notice>, repeat: Minutes?) -> History {
+  claim is_permutation(result.notices, old unsorted) and result.repeat == repeat
 
   notices = unsorted.sorted_by(notice => (notice.at, notice.mail))
   var outages = List<Outage>(), unpaired = List<Unpaired>(), total_seconds = 0
-  var open: Size? = none  // The on-battery notice that is waiting for its partner.
+  var open: Run? = none  // The on-battery notices that are waiting for their partner.
   for position, notice in notices {
-    invariant if open is some(start) { is_waiting(notices, start, position) }
+    invariant if open is some(run) {
+      is_run(notices, run, repeat)
+        and is_unbroken(notices, run)
+        and is_waiting(notices, run.last, position)
+    }
+
     invariant every start in 0..position {
-      if is_waiting(notices, start, position) { open == start }
+      if is_waiting(notices, start, position) { open?.last == start }
     }
 
     invariant every outage in outages {
-      is_enclosed(notices, outage.start, outage.end)
-        and outage.end < (open else position)
-        and outage.seconds == notices[outage.end].at - notices[outage.start].at
+      is_outage(notices, outage, repeat)
+        and outage.end < (open?.first else position)
+        and outage.seconds == notices[outage.end].at - notices[outage.run.first].at
         and outage.seconds >= 0
     }
 
@@ -124,37 +178,41 @@ pub fn History.of(take unsorted: List<Notice>) -> History {
     invariant if position == 0 {
       total_seconds == 0
     } else {
-      0 <= total_seconds <= notices[open else (position - 1)].at - notices[0].at
+      0 <= total_seconds <= notices[open?.first else (position - 1)].at - notices[0].at
     }
 
     invariant every other in 0..notices.size {
-      mentions(outages, unpaired, other)
-        == if other < position and open != other and is_transfer(notices[other]) { 1 } else { 0 }
+      mentions(notices, outages, unpaired, other)
+        == if other < (open?.first else position) and is_transfer(notices[other]) { 1 } else { 0 }
     }
 
+    alone = Run { first: position, last: position }
     match notice.event {
       :self_test(_) => {}
+      :on_battery if open is some(run) and repeats(notices, run.last, position, repeat) => {
+        open = Run { ..run, last: position }
+      }
       :on_battery => {
-        if open is some(start) {
-          unpaired.push(Unpaired { position: start, reason: :on_battery_again(position) })
+        if open is some(run) {
+          unpaired.push(Unpaired { run, reason: :on_battery_again(position) })
         }
 
-        open = position
+        open = alone
       }
       :on_mains => {
-        if open is some(start) {
-          seconds = notice.at - notices[start].at
-          outages.push(Outage { start, end: position, seconds })
+        if open is some(run) {
+          seconds = notice.at - notices[run.first].at
+          outages.push(Outage { run, end: position, seconds })
           total_seconds += seconds
         } else {
-          unpaired.push(Unpaired { position, reason: :no_start })
+          unpaired.push(Unpaired { run: alone, reason: :no_start })
         }
 
         open = none
       }
       :restart => {
-        if open is some(start) {
-          unpaired.push(Unpaired { position: start, reason: :restarted(position) })
+        if open is some(run) {
+          unpaired.push(Unpaired { run, reason: :restarted(position) })
         }
 
         open = none
@@ -162,9 +220,12 @@ pub fn History.of(take unsorted: List<Notice>) -> History {
     }
   }
 
-  if open is some(start) {
-    unpaired.push(Unpaired { position: start, reason: :never_returned })
-  }
+  if open is some(run) { unpaired.push(Unpaired { run, reason: :never_returned }) }
 
-  History { notices, outages, unpaired, total_seconds }
+  History { notices, repeat, outages, unpaired, total_seconds }
+}
+
+// Whether the later of two on-battery notices in a row is a reminder.
+fn repeats(notices: [Notice], earlier: Size, later: Size, repeat: Minutes?) -> Bool {
+  repeat is some(minutes) and notices[later].at - notices[earlier].at <= minutes * 60
 }

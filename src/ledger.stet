@@ -1,11 +1,11 @@
 // Sorts the notices of a whole mailbox into one history for each battery string.
-import ./history { History }
+import ./history { History, Minutes }
 import ./notice { Notice, Source }
 
 pub data Entry { source: Source, history: History }
 
 // Returns an entry for each string that has a self-test or a transfer.
-pub fn build(notices: [Notice]) -> List<Entry> {
+pub fn build(notices: [Notice], repeat: Minutes?) -> List<Entry> {
   // Every such string has exactly one entry, and there are no others.
   claim every entry in result { own_notices(entry.source, notices).size > 0 }
   claim every notice in notices {
@@ -21,6 +21,7 @@ pub fn build(notices: [Notice]) -> List<Entry> {
   // A history holds the string's own notices and its restarts, each as often as the mailbox does.
   claim every entry in result {
     is_permutation(entry.history.notices, belonging_to(entry.source, notices))
+      and entry.history.repeat == repeat
   }
 
   // A self-test or a transfer is in its own string's history.
@@ -34,7 +35,7 @@ pub fn build(notices: [Notice]) -> List<Entry> {
   var entries = List<Entry>()
   for source, own in group_by_string(notices) {
     proof may_be_finds_the_restarts(source, notices)
-    history = History.of(own + restarts.filter(restart => restart.source.may_be(source)))
+    history = History.of(own + restarts.filter(restart => restart.source.may_be(source)), repeat)
     entries.push(Entry { source, history })
   }
 
@@ -94,16 +95,21 @@ fn group_by_string(notices: [Notice]) -> Map<Source, List<Notice>> {
 }
 
 // The harm that matters most, stated on the mailbox's notices and not on a history's positions.
-pub proof fn counts_only_real_outages(notices: [Notice]) {
-  claim every entry in build(notices) {
+pub proof fn counts_only_real_outages(notices: [Notice], repeat: Minutes?) {
+  claim every entry in build(notices, repeat) {
     every outage in entry.history.outages {
-      is_real(entry.history.notices[outage.start], entry.history.notices[outage.end], notices)
+      is_real(entry.history.notices[outage.run.first], entry.history.notices[outage.end], notices)
     }
   }
 }
 
 // The opposite harm: neither another string's notices nor the mailbox's order can lose an outage.
-pub proof fn counts_every_real_outage(notices: [Notice], start: Notice, end: Notice) {
+pub proof fn counts_every_real_outage(
+  notices: [Notice],
+  repeat: Minutes?,
+  start: Notice,
+  end: Notice,
+) {
   require notices.has(start), start.event is :on_battery
   require notices.has(end), end.event is :on_mains
   require start.source == end.source, is_before(start, end)
@@ -113,11 +119,11 @@ pub proof fn counts_every_real_outage(notices: [Notice], start: Notice, end: Not
     }
   }
 
-  claim any entry in build(notices) {
+  claim any entry in build(notices, repeat) {
     entry.source == start.source and counts(entry.history, start, end)
   }
 
-  prove every entry in build(notices) {
+  prove every entry in build(notices, repeat) {
     if entry.source == start.source { counts(entry.history, start, end) }
   } by {
     pairs_neighbors(entry.history, start, end)
@@ -150,9 +156,12 @@ spec fn interrupts(string: Source, notice: Notice) -> Bool {
     or (notice.source == string and notice.event is :on_battery | :on_mains)
 }
 
+// The outage may begin before `start` only if that can be a reminder.
 spec fn counts(history: History, start: Notice, end: Notice) -> Bool {
   any outage in history.outages {
-    history.notices[outage.start] == start and history.notices[outage.end] == end
+    history.notices[outage.run.last] == start
+      and history.notices[outage.end] == end
+      and (history.repeat is not none or outage.run.first == outage.run.last)
   }
 }
 

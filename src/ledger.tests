@@ -4,11 +4,14 @@ const string_a = Source { sender: "ups@example.com", ups: "EAST", string: "A" }
 
 // Returns the string's total, for a 60-second outage with this event from `source` in its middle.
 fn total_despite(event: Event, source: Source, string: Source = string_a) -> Int? {
-  entries = build([
-    Notice { mail: 1, at: 0, source: string, event: :on_battery },
-    Notice { mail: 2, at: 20, source, event },
-    Notice { mail: 3, at: 60, source: string, event: :on_mains },
-  ])
+  entries = build(
+    [
+      Notice { mail: 1, at: 0, source: string, event: :on_battery },
+      Notice { mail: 2, at: 20, source, event },
+      Notice { mail: 3, at: 60, source: string, event: :on_mains },
+    ],
+    none,
+  )
   entries.first_where(entry => entry.source == string)?.history.total_seconds
 }
 
@@ -36,5 +39,5 @@ test "a transfer that names no string doesn't pair with one that does" {
 }
 
 test "a restart alone makes no entry" {
-  expect build([Notice { mail: 1, at: 0, source: string_a, event: :restart }]).is_empty()
+  expect build([Notice { mail: 1, at: 0, source: string_a, event: :restart }], none).is_empty()
 }

@@ -1,4 +1,4 @@
-// ups-ledger [--site FILE] [MAILBOX]
+// ups-ledger [--site FILE] [--repeat MINUTES] [MAILBOX]
 //
 // Reads an mbox file of UPS alert mails, and prints each battery string's history.
 import cli
@@ -6,6 +6,7 @@ import io
 import system
 import extra/mbox
 import ./archive { Archive }
+import ./history { Minutes }
 import ./mailbox
 import ./report
 import ./site { Site }
@@ -15,9 +16,12 @@ import ./site_file { BadLine }
 data Options {
   mailbox: cli.FileOrDash?,  // an mbox file of UPS alert mails (default: standard input)
   site: cli.File?,           // a file of this site's own wordings, labels and aliases
+  repeat: Minutes?,          // take an on-battery notice this soon after the last for a reminder
 }
 
-Options is cli.Cli { mailbox as "MAILBOX", site as "--site FILE" }
+Options is cli.Cli {
+  mailbox as "MAILBOX", site as "--site FILE", repeat as "--repeat MINUTES"
+}
 
 fn read_site(file: cli.File?) -> Site {
   site_file.parse(io.read((file else return Site {}).path()))
@@ -47,7 +51,7 @@ fn main() -> u8 {
     return io.report(2, "ups-ledger: {e}")
   }
 
-  io.with_stdout(add => add(report.text_of(archive))) catch e {
+  io.with_stdout(add => add(report.text_of(archive, options.repeat))) catch e {
     return io.report(3, "ups-ledger: the output is incomplete: {e}")
   }
 

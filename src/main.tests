@@ -1024,3 +1024,178 @@ test "a site's self-test wording gives a result only by its last word" with scen
       """,
   )
 }
+
+// A mail about string A. `at` is a day in March 2024 and a time, such as "12 10:00:30".
+fn alert_at(at: Str, subject: Str) -> Text {
+  "From ups1@example.com Tue Mar 12 00:00:00 2024\nFrom: ups1@example.com\n"
+    + "Date: {at.replace(" ", " Mar 2024 ")} +0000\nSubject: {subject}\n\nString: A\n\n"
+}
+
+fn expect_repeat_report(minutes: Int, mails: [Text], expected: Str, site: Str? = none) {
+  with_tool(() => {
+    write_file("site.txt", site else "")
+    write_file("alerts.mbox", mails.join(""))
+    site_option = if site is none { "" } else { " --site site.txt" }
+    expect run_command("--repeat {minutes}{site_option} alerts.mbox")
+      == CommandResult { stdout: "{expected}\n" }
+  })
+}
+
+test "a run has one line, as an outage or as unpaired" with scenarios {
+  expect_repeat_report(
+    10,
+    [
+      alert_at("12 10:00:00", "On battery"),
+      alert_at("12 10:10:00", "On battery"),
+      alert_at("12 10:20:00", "On battery"),
+      alert_at("12 10:25:00", "On mains"),
+      alert_at("12 12:00:00", "On battery"),
+      alert_at("12 12:10:00", "On battery"),
+    ],
+    """
+      ups1@example.com, string A
+        Self-tests: none
+        Outages:
+          2024-03-12 10:00:00 to 2024-03-12 10:25:00  0:25:00  (mails 1 and 4; repeated in 2, 3)
+        Unpaired notices:
+          2024-03-12 12:00:00  on battery, with no later on-mains notice  (mail 5; repeated in 6)
+        Total on battery: 0:25:00 in 1 outage
+
+      Read 6 mails, with 6 notices for 1 string. Times are UTC, and durations are h:mm:ss.
+      """,
+  )
+}
+
+test "a notice that's a second too late begins another run" with scenarios {
+  expect_repeat_report(
+    10,
+    [
+      alert_at("12 10:00:00", "On battery"),
+      alert_at("12 10:10:00", "On battery"),
+      alert_at("12 10:20:01", "On battery"),
+      alert_at("12 10:30:01", "On battery"),
+      alert_at("12 11:30:00", "On mains"),
+    ],
+    """
+      ups1@example.com, string A
+        Self-tests: none
+        Outages:
+          2024-03-12 10:20:01 to 2024-03-12 11:30:00  1:09:59  (mails 3 and 5; repeated in 4)
+        Unpaired notices:
+          2024-03-12 10:00:00  on battery, then on battery again in mail 3  (mail 1; repeated in 2)
+        Total on battery: 1:09:59 in 1 outage
+
+      Read 5 mails, with 5 notices for 1 string. Times are UTC, and durations are h:mm:ss.
+      """,
+  )
+}
+
+test "an on-mains notice ends a run, and a reminder may come at once or a day later"
+    with scenarios {
+  expect_repeat_report(
+    1440,
+    [
+      alert_at("12 10:00:00", "On battery"),
+      alert_at("12 10:01:00", "On mains"),
+      alert_at("12 10:02:00", "On battery"),
+      alert_at("12 10:02:00", "On battery"),
+      alert_at("12 10:03:00", "On mains"),
+      alert_at("12 10:04:00", "On mains"),
+      alert_at("12 11:00:00", "On battery"),
+      alert_at("13 11:00:00", "On battery"),
+      alert_at("13 12:00:00", "On mains"),
+    ],
+    """
+      ups1@example.com, string A
+        Self-tests: none
+        Outages:
+          2024-03-12 10:00:00 to 2024-03-12 10:01:00  0:01:00  (mails 1 and 2)
+          2024-03-12 10:02:00 to 2024-03-12 10:03:00  0:01:00  (mails 3 and 5; repeated in 4)
+          2024-03-12 11:00:00 to 2024-03-13 12:00:00  25:00:00  (mails 7 and 9; repeated in 8)
+        Unpaired notices:
+          2024-03-12 10:04:00  on mains, with no outage open  (mail 6)
+        Total on battery: 25:02:00 in 3 outages
+
+      Read 9 mails, with 9 notices for 1 string. Times are UTC, and durations are h:mm:ss.
+      """,
+  )
+}
+
+test "reminders are in time order, whatever else comes between them, and a copy isn't one"
+    with scenarios {
+  expect_repeat_report(
+    15,
+    [
+      alert("10:20", "On battery", "String: A"),
+      alert("10:00", "On battery", "String: A"),
+      alert("10:05", "On battery", "String: B"),
+      alert(
+        "10:10",
+        "On battery",
+        "String: A",
+        "From: ups1@example.com\nMessage-ID: <7@example.com>",
+      ),
+      alert("10:12", "Self-test passed", "String: A"),
+      alert("10:15", "On mains", "String: B"),
+      alert(
+        "10:10",
+        "On battery",
+        "String: A",
+        "From: ups1@example.com\nMessage-ID: <7@example.com>",
+      ),
+      alert("10:25", "On mains", "String: A"),
+    ],
+    """
+      ups1@example.com, string A
+        Self-tests:
+          2024-03-12 10:12:00  passed  (mail 5)
+        Outages:
+          2024-03-12 10:00:00 to 2024-03-12 10:25:00  0:25:00  (mails 2 and 8; repeated in 4, 1)
+        Unpaired notices: none
+        Total on battery: 0:25:00 in 1 outage
+
+      ups1@example.com, string B
+        Self-tests: none
+        Outages:
+          2024-03-12 10:05:00 to 2024-03-12 10:15:00  0:10:00  (mails 3 and 6)
+        Unpaired notices: none
+        Total on battery: 0:10:00 in 1 outage
+
+      Mails not used
+        mail 7  a copy of an earlier notice: "On battery"
+
+      Read 8 mails, with 7 notices for 2 strings. Times are UTC, and durations are h:mm:ss.
+      """,
+  )
+}
+
+test "a reminder may be in a site's words and names" with scenarios {
+  expect_repeat_report(
+    1,
+    [
+      alert("10:00", "Power Failure", "String: A", "From: old@example.com"),
+      alert("10:01", "On battery", "String: A"),
+      alert("10:02", "Power Failure", "String: 01"),
+      alert_at("12 10:02:30", "On mains"),
+    ],
+    """
+      ups1@example.com, string A
+        Self-tests: none
+        Outages:
+          2024-03-12 10:00:00 to 2024-03-12 10:02:30  0:02:30  (mails 1 and 4; repeated in 2, 3)
+        Unpaired notices: none
+        Total on battery: 0:02:30 in 1 outage
+
+      Read 4 mails, with 4 notices for 1 string. Times are UTC, and durations are h:mm:ss.
+      """,
+    site: "on battery: Power Failure\nsame sender: old@example.com = ups1@example.com\nsame string: 01 = A\n",
+  )
+}
+
+test "--repeat takes only a whole number from 1 to 1440" with scenarios {
+  value = each("0", "1441", "-5", "1.5", "10m", "1e1", "0x10", "ten", "", "99999999999999999999")
+  with_tool(() => {
+    run = run_command("alerts.mbox --repeat={value}")
+    expect run.exit_code == 2 and run.stdout == "" and run.stderr.contains("repeat")
+  })
+}

@@ -2,7 +2,7 @@
 import printf
 import time
 import ./archive { Archive, Unused }
-import ./history { History, Outage, Unpaired }
+import ./history { History, Minutes, Outage, Run, Unpaired }
 import ./ledger { Entry }
 import ./notice { MailNumber, Notice, Source, TestResult, Time }
 import ./site { is_resolved }
@@ -10,9 +10,9 @@ import ./site { is_resolved }
 // What the report shows. Both lists are in the order in which they're printed.
 data Contents { entries: List<Entry>, unused: List<Unused> }
 
-fn contents_of(archive: Archive) -> Contents {
+fn contents_of(archive: Archive, repeat: Minutes?) -> Contents {
   // The entries are the ledger's, so all that's proved of those holds of the report.
-  claim is_permutation(result.entries, ledger.build(archive.notices))
+  claim is_permutation(result.entries, ledger.build(archive.notices, repeat))
 
   // A name that the site replaces has no history of its own.
   claim every entry in result.entries { is_resolved(entry.source, archive.site) }
@@ -32,7 +32,7 @@ fn contents_of(archive: Archive) -> Contents {
 
   claim lists_in_order_with_reasons(result.unused, archive)
 
-  entries = ledger.build(archive.notices).sorted_by(entry => sort_key(entry.source))
+  entries = ledger.build(archive.notices, repeat).sorted_by(entry => sort_key(entry.source))
   Contents { entries, unused: unused_mails(archive, entries) }
 }
 
@@ -103,8 +103,8 @@ spec fn is_in_a_history(mail: Int, entries: [Entry]) -> Bool {
   }
 }
 
-pub fn text_of(archive: Archive) -> Text {
-  Contents { entries, unused } = contents_of(archive)
+pub fn text_of(archive: Archive, repeat: Minutes?) -> Text {
+  Contents { entries, unused } = contents_of(archive, repeat)
   var text = ""
   for entry in entries {
     text.add("{title(entry.source)}\n{history_text(entry.history)}\n")
@@ -168,14 +168,15 @@ fn result_text(result: TestResult) -> Text {
 }
 
 fn outage_line(outage: Outage, notices: [Notice]) -> Text {
-  start = notices[outage.start]
+  start = notices[outage.run.first]
   end = notices[outage.end]
   span = "{timestamp(start.at)} to {timestamp(end.at)}"
-  "{span}  {duration(outage.seconds)}  (mails {start.mail} and {end.mail})"
+  repeated = reminders_text(outage.run, notices)
+  "{span}  {duration(outage.seconds)}  (mails {start.mail} and {end.mail}{repeated})"
 }
 
 fn unpaired_line(unpaired: Unpaired, notices: [Notice]) -> Text {
-  notice = notices[unpaired.position]
+  notice = notices[unpaired.run.first]
   what = match unpaired.reason {
     :restarted(next) => "on battery, then a restart in mail {notices[next].mail}"
     :on_battery_again(next) => "on battery, then on battery again in mail {notices[next].mail}"
@@ -183,7 +184,14 @@ fn unpaired_line(unpaired: Unpaired, notices: [Notice]) -> Text {
     :no_start => "on mains, with no outage open"
   }
 
-  "{timestamp(notice.at)}  {what}  (mail {notice.mail})"
+  "{timestamp(notice.at)}  {what}  (mail {notice.mail}{reminders_text(unpaired.run, notices)})"
+}
+
+fn reminders_text(run: Run, notices: [Notice]) -> Text {
+  if run.first == run.last { return "" }
+
+  reminders = notices[run.first + 1..run.last + 1].filter(notice => notice.event is :on_battery)
+  "; repeated in {reminders.map(notice => "{notice.mail}").join(", ")}"
 }
 
 fn timestamp(at: Time) -> Text {

@@ -13,7 +13,7 @@ fn archive_of(mailbox: [u8], take site: Site = Site {}) -> Archive {
   archive
 }
 
-fn report_of(mailbox: [u8]) -> Text { text_of(archive_of(mailbox)) }
+fn report_of(mailbox: [u8]) -> Text { text_of(archive_of(mailbox), none) }
 
 table Kind     | words: Str          | site_words: Str {
   test_passed  | "Self-test passed"  | "No load check passed"
@@ -321,7 +321,7 @@ fn Model.report(self) -> Text {
 fn expect_model_agrees(mails: [Sent], take site: Site = Site {}) {
   model = Model.of(mails)
   archive = archive_of(mails.map(sent => sent.text()).join(""), site)
-  expect text_of(archive) == model.report()
+  expect text_of(archive, none) == model.report()
   expect archive.has_faults() == model.refusals.any((_, reason) => reason.is_fault)
 }
 
