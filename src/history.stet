@@ -194,7 +194,7 @@ pub fn History.of(take unsorted: List<Notice>, repeat: Minutes?) -> History {
       }
       :on_battery => {
         if open is some(run) {
-          unpaired.push(Unpaired { run, reason: :on_battery_again(position) })
+          add_run(edit unpaired, run, :on_battery_again(position), notices, repeat)
         }
 
         open = alone
@@ -212,7 +212,7 @@ pub fn History.of(take unsorted: List<Notice>, repeat: Minutes?) -> History {
       }
       :restart => {
         if open is some(run) {
-          unpaired.push(Unpaired { run, reason: :restarted(position) })
+          add_run(edit unpaired, run, :restarted(position), notices, repeat)
         }
 
         open = none
@@ -220,12 +220,33 @@ pub fn History.of(take unsorted: List<Notice>, repeat: Minutes?) -> History {
     }
   }
 
-  if open is some(run) { unpaired.push(Unpaired { run, reason: :never_returned }) }
+  if open is some(run) {
+    add_run(edit unpaired, run, :never_returned, notices, repeat)
+  }
 
   History { notices, repeat, outages, unpaired, total_seconds }
 }
 
-// Whether the later of two on-battery notices in a row is a reminder.
+// A restart cuts a run only to keep an outage from crossing it. So if the part after the restart is
+// unpaired too, the two are listed as one.
+fn add_run(
+  edit unpaired: List<Unpaired>,
+  run: Run,
+  reason: Reason,
+  notices: [Notice],
+  repeat: Minutes?,
+) {
+  if edit unpaired.last() is some(before) and repeats(notices, before.run.last, run.first, repeat) {
+    before = Unpaired { run: Run { ..before.run, last: run.last }, reason }
+  } else {
+    unpaired.push(Unpaired { run, reason })
+  }
+}
+
+// Whether the on-battery notice at `later` is a reminder of the notice at `earlier`.
 fn repeats(notices: [Notice], earlier: Size, later: Size, repeat: Minutes?) -> Bool {
-  repeat is some(minutes) and notices[later].at - notices[earlier].at <= minutes * 60
+  repeat is some(minutes)
+    and notices[earlier].event is :on_battery
+    and notices[later].at - notices[earlier].at <= minutes * 60
+    and notices[earlier + 1..later].all(notice => notice.event is :self_test(_) | :restart)
 }

@@ -92,3 +92,21 @@ test "reminders don't stretch an outage back across a restart" {
   expect history.outages == [Outage { run: Run { first: 3, last: 4 }, end: 5, seconds: 20 }]
   expect history.unpaired == [Unpaired { run: Run { first: 0, last: 1 }, reason: :restarted(2) }]
 }
+
+test "a run that starts no outage is listed once, even with a restart inside it" {
+  events: List<(Time, Event)> = [(0, :on_battery), (10, :restart), (60, :on_battery)]
+  run = Run { first: 0, last: 2 }
+  expect history_of(events, 1).unpaired == [Unpaired { run, reason: :never_returned }]
+  expect history_of(events + [(70, :restart)], 1).unpaired
+    == [Unpaired { run, reason: :restarted(3) }]
+  expect history_of(events + [(121, :on_battery), (122, :on_mains)], 1).unpaired
+    == [Unpaired { run, reason: :on_battery_again(3) }]
+}
+
+test "unpaired runs aren't joined across an outage" {
+  events: List<(Time, Event)> = [(0, :on_battery), (1, :restart), (2, :on_battery), (3, :on_mains)]
+  expect history_of(events + [(4, :on_battery)], 1).unpaired == [
+    Unpaired { run: lone(0), reason: :restarted(1) },
+    Unpaired { run: lone(4), reason: :never_returned },
+  ]
+}

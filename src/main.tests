@@ -1199,3 +1199,33 @@ test "--repeat takes only a whole number from 1 to 1440" with scenarios {
     expect run.exit_code == 2 and run.stdout == "" and run.stderr.contains("repeat")
   })
 }
+
+test "a run that would start an outage is split at its last restart" with scenarios {
+  expect_repeat_report(
+    10,
+    [
+      alert("10:00", "On battery", "String: A"),
+      alert("10:05", "Restarted", "String: A"),
+      alert("10:10", "On battery", "String: A"),
+      alert("10:15", "Controller restarted", ""),
+      alert("10:20", "On battery", "String: A"),
+      alert("10:25", "Restarted", "String: B"),
+      alert("10:30", "On battery", "String: A"),
+      alert("10:35", "On mains", "String: A"),
+    ],
+    """
+      ups1@example.com, string A
+        Self-tests: none
+        Outages:
+          2024-03-12 10:20:00 to 2024-03-12 10:35:00  0:15:00  (mails 5 and 8; repeated in 7)
+        Unpaired notices:
+          2024-03-12 10:00:00  on battery, then a restart in mail 4  (mail 1; repeated in 3)
+        Total on battery: 0:15:00 in 1 outage
+
+      Mails not used
+        mail 6  a restart of no known string: "Restarted"
+
+      Read 8 mails, with 7 notices for 1 string. Times are UTC, and durations are h:mm:ss.
+      """,
+  )
+}
