@@ -253,19 +253,53 @@ fn Model.next_after(self, fact: Fact) -> Fact? {
     .min_by(other => other.place())
 }
 
-fn Model.history(self, string: Origin) -> Text {
+// Takes one string's notices in time order, and returns each first notice with its reminders.
+fn Model.runs(self, own: [Fact], repeat: Minutes?) -> List<List<Fact>> {
+  transfers = own.filter(fact => fact.kind is :battery | :mains)
+  var runs = List<List<Fact>>()
+  for index, fact in transfers {
+    if fact.kind == :mains { continue }
+
+    is_reminder = repeat is some(minutes)
+      and transfers.get(index - 1) is some(previous)
+      and previous.kind == :battery
+      and (fact.at - previous.at).ceil_div(60) <= minutes
+    if is_reminder { runs[runs.size - 1].push(fact) } else { runs.push([fact]) }
+  }
+
+  runs.flat_map(run => @split_by_rule_one(run))
+}
+
+// Notices that come before a restart can't be part of an outage that ends after it.
+fn Model.split_by_rule_one(self, run: [Fact]) -> List<List<Fact>> {
+  end = @next_after(run[run.size - 1]) else return [run]
+  cut = run.count(
+    fact => @facts.any(
+      other => other.restarts(fact.origin) and fact.place() < other.place() < end.place()
+    )
+  )
+  if end.kind == :mains and cut > 0 { [run[..cut], run[cut..]] } else { [run] }
+}
+
+fn Model.history(self, string: Origin, repeat: Minutes?) -> Text {
   own = @facts.filter(fact => fact.origin == string).sorted_by(fact => fact.place())
+  runs = @runs(own, repeat)
   var tests = "", outages = "", unpaired = "", total = 0, count = 0
   for fact in own {
+    run: List<Fact> = runs.first_where(each => each.has(fact)) else [fact]
+    if fact != run[0] { continue }
+
+    reminders = run[1..].map(each => "{each.mail}").join(", ")
+    repeated = if reminders == "" { "" } else { "; repeated in {reminders}" }
     line = "\n    {written_time(fact.at)}"
-    mail = "(mail {fact.mail})"
-    match (fact.kind, @next_after(fact)) {
+    mail = "(mail {fact.mail}{repeated})"
+    match (fact.kind, @next_after(run[run.size - 1])) {
       (:test_passed, _) => tests.add("{line}  passed  {mail}")
       (:test_failed, _) => tests.add("{line}  FAILED  {mail}")
       (:test_aborted, _) => tests.add("{line}  aborted  {mail}")
       (:battery, some(end)) if end.kind == :mains => {
         outages.add("{line} to {written_time(end.at)}  {written_duration(end.at - fact.at)}")
-        outages.add("  (mails {fact.mail} and {end.mail})")
+        outages.add("  (mails {fact.mail} and {end.mail}{repeated})")
         total += end.at - fact.at
         count += 1
       }
@@ -302,7 +336,7 @@ fn written_duration(seconds: Int) -> Text {
   "{seconds / 3600}{samples.clock(Moment.from_seconds(seconds % 3600))[2..]}"
 }
 
-fn Model.report(self) -> Text {
+fn Model.report(self, repeat: Minutes?) -> Text {
   var unused = ""
   for index, sent in @mails {
     reason = @refusals.get(index + 1) else continue
@@ -310,7 +344,7 @@ fn Model.report(self) -> Text {
   }
 
   notice_count = @facts.count(fact => not @refusals.has(fact.mail))
-  @strings().map(string => @history(string)).join("")
+  @strings().map(string => @history(string, repeat)).join("")
     + (if unused == "" { "" } else { "Mails not used\n{unused}\n" })
     + "Read {@mails.size.with_noun("mail", "mails")}, "
     + "with {notice_count.with_noun("notice", "notices")} "
@@ -318,10 +352,10 @@ fn Model.report(self) -> Text {
     + "Times are UTC, and durations are h:mm:ss.\n"
 }
 
-fn expect_model_agrees(mails: [Sent], take site: Site = Site {}) {
+fn expect_model_agrees(mails: [Sent], take site: Site = Site {}, repeat: Minutes? = none) {
   model = Model.of(mails)
   archive = archive_of(mails.map(sent => sent.text()).join(""), site)
-  expect text_of(archive, none) == model.report()
+  expect text_of(archive, repeat) == model.report(repeat)
   expect archive.has_faults() == model.refusals.any((_, reason) => reason.is_fault)
 }
 
@@ -386,6 +420,21 @@ test "the report matches the model in any mix of a site's words, with its rules 
 
   rules = picks.map(pick => samples.pick(site_rules, pick)) + site_rules
   expect_model_agrees(mails, site_file.parse(rules.join("\n")))
+}
+
+test "the report matches the model with reminders, in any mix of a site's words" (
+  setting: Setting,
+  steps: List<Step>,
+  dialects: [Dialect; 7],
+  repeat: Minutes,
+) {
+  // With the instants this far apart, a few seconds decide whether a notice is a reminder.
+  first = setting.instants[0]
+  second = Instant.of(first + repeat * 60) else (first - repeat * 60)
+  var mails = Setting { ..setting, instants: [first, second] }.mails(steps)
+  for at in 0..mails.size { mails[at].dialect = dialects[at % dialects.size] }
+
+  expect_model_agrees(mails, site_file.parse(site_rules.join("\n")), repeat)
 }
 
 fn plain_mail(origin: Origin, subject: Kind) -> Sent {
@@ -479,6 +528,27 @@ test "the model agrees on mails that share a Message-ID, and any of their notice
       second = Sent { ..first, subject, event_line }
       expect_model_agrees([first, second, second])
     }
+  }
+}
+
+// Each is a notice, and how many seconds it comes after the one before it.
+const run_steps: List<(Kind, Int)> = [
+  (:battery, 59),
+  (:battery, 60),
+  (:mains, 1),
+  (:restart, 1),
+  (:test_passed, 1),
+]
+
+test "the model agrees on any five notices after an on-battery one, near a reminder's limit" {
+  for choices in 0..run_steps.size.pow(5) {
+    var mails: List<Sent> = [plain_mail(all_origins()[1], :battery)]
+    for place in 0..5 {
+      (subject, gap) = run_steps[choices / run_steps.size.pow(place) % run_steps.size]
+      mails.push(Sent { ..mails[place], subject, at: mails[place].at + gap })
+    }
+
+    expect_model_agrees(mails, repeat: 1)
   }
 }
 
