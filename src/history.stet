@@ -50,6 +50,10 @@ pub type History {
     is_run(@notices, each.run, @repeat) and is_explained(@notices, each)
   }
 
+  // A reminder never begins a line of its own, except to start an outage after a restart.
+  claim every each in @unpaired { is_first_notice(@notices, each.run.first, @repeat) }
+  claim every outage in @outages { is_first_since_restart(@notices, outage.run.first, @repeat) }
+
   // No real outage is left out.
   claim every end in 0..@notices.size {
     every start in 0..end {
@@ -90,14 +94,24 @@ spec fn is_run(notices: [Notice], run: Run, repeat: Minutes?) -> Bool {
     }
 }
 
+spec fn is_first_notice(notices: [Notice], position: Int, repeat: Minutes?) -> Bool {
+  every earlier in 0..position { not is_reminder_of(notices, earlier, position, repeat) }
+}
+
+spec fn is_first_since_restart(notices: [Notice], position: Int, repeat: Minutes?) -> Bool {
+  every earlier in 0..position {
+    not (is_reminder_of(notices, earlier, position, repeat)
+      and is_waiting(notices, earlier, position))
+  }
+}
+
 // This mustn't call `repeats`, which is the code that it checks.
 spec fn is_reminder_of(notices: [Notice], earlier: Int, later: Int, repeat: Minutes?) -> Bool {
-  0 <= earlier < later < notices.size
-    and notices[earlier].event is :on_battery
+  is_latest(notices, earlier, later)
+    and later < notices.size
     and notices[later].event is :on_battery
     and repeat is some(minutes)
     and notices[later].at <= notices[earlier].at + 60 * minutes
-    and every between in earlier + 1..later { not is_transfer(notices[between]) }
 }
 
 // Only self-tests may come between these two, which rules out a restart.
@@ -112,6 +126,13 @@ spec fn is_waiting(notices: [Notice], start: Int, now: Int) -> Bool {
   0 <= start < now <= notices.size
     and notices[start].event is :on_battery
     and every between in start + 1..now { notices[between].event is :self_test(_) }
+}
+
+// Whether the last transfer before `now` is an on-battery notice at `start`.
+spec fn is_latest(notices: [Notice], start: Int, now: Int) -> Bool {
+  0 <= start < now <= notices.size
+    and notices[start].event is :on_battery
+    and every between in start + 1..now { not is_transfer(notices[between]) }
 }
 
 spec fn is_explained(notices: [Notice], unpaired: Unpaired) -> Bool {
@@ -161,6 +182,7 @@ pub fn History.of(take unsorted: List<Notice>, repeat: Minutes?) -> History {
       is_run(notices, run, repeat)
         and is_unbroken(notices, run)
         and is_waiting(notices, run.last, position)
+        and is_first_since_restart(notices, run.first, repeat)
     }
 
     invariant every start in 0..position {
@@ -172,6 +194,17 @@ pub fn History.of(take unsorted: List<Notice>, repeat: Minutes?) -> History {
         and outage.end < (open?.first else position)
         and outage.seconds == notices[outage.end].at - notices[outage.run.first].at
         and outage.seconds >= 0
+    }
+
+    invariant every each in unpaired {
+      is_run(notices, each.run, repeat)
+        and is_explained(notices, each)
+        and is_first_notice(notices, each.run.first, repeat)
+        and each.run.last < (open?.first else position)
+    }
+
+    invariant every start in 0..position {
+      if is_latest(notices, start, open?.first else position) { unpaired.last()?.run.last == start }
     }
 
     invariant total_seconds == outages.sum(outage => outage.seconds)
@@ -245,6 +278,10 @@ fn add_run(
 
 // Whether the on-battery notice at `later` is a reminder of the notice at `earlier`.
 fn repeats(notices: [Notice], earlier: Size, later: Size, repeat: Minutes?) -> Bool {
+  claim if earlier < later < notices.size and notices[later].event is :on_battery {
+    result == is_reminder_of(notices, earlier, later, repeat)
+  }
+
   repeat is some(minutes)
     and notices[earlier].event is :on_battery
     and notices[later].at - notices[earlier].at <= minutes * 60

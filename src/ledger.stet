@@ -101,6 +101,35 @@ pub proof fn counts_only_real_outages(notices: [Notice], repeat: Minutes?) {
       is_real(entry.history.notices[outage.run.first], entry.history.notices[outage.end], notices)
     }
   }
+
+  prove every entry in build(notices, repeat) {
+    every outage in entry.history.outages {
+      is_real(entry.history.notices[outage.run.first], entry.history.notices[outage.end], notices)
+    }
+  } by {
+    outages_are_real(entry, notices)
+  }
+}
+
+proof fn outages_are_real(entry: Entry, notices: [Notice]) {
+  require is_permutation(entry.history.notices, belonging_to(entry.source, notices))
+
+  claim every outage in entry.history.outages {
+    is_real(entry.history.notices[outage.run.first], entry.history.notices[outage.end], notices)
+  }
+
+  spec own = entry.history.notices
+  prove every other in notices {
+    if ends_an_outage(entry.source, other) { own.has(other) }
+  }
+
+  prove every outage in entry.history.outages {
+    every other in own {
+      if is_before(own[outage.run.first], other) and is_before(other, own[outage.end]) {
+        other.event is :on_battery | :self_test(_)
+      }
+    }
+  }
 }
 
 // The opposite harm: neither another string's notices nor the mailbox's order can lose an outage.
@@ -173,8 +202,14 @@ spec fn is_real(start: Notice, end: Notice, notices: [Notice]) -> Bool {
     and start.source == end.source
     and not is_before(end, start)
     and every other in notices {
-      not (is_restart_of(start.source, other) and is_before(start, other) and is_before(other, end))
+      not (ends_an_outage(start.source, other)
+        and is_before(start, other)
+        and is_before(other, end))
     }
+}
+
+spec fn ends_an_outage(string: Source, notice: Notice) -> Bool {
+  is_restart_of(string, notice) or (notice.source == string and notice.event is :on_mains)
 }
 
 spec fn is_before(first: Notice, second: Notice) -> Bool {
