@@ -8,7 +8,8 @@ their results, the real outages with their durations, and every notice that it c
     cat example/*.mbox | tmp/main    # standard input, so several archives can be joined
 
 If your UPSes use other wordings or names than those below, add `--site FILE`, as in
-[Teaching it a site's words](#teaching-it-a-sites-words).
+[Teaching it a site's words](#teaching-it-a-sites-words). If they repeat their on-battery notice,
+add `--repeat MINUTES`, as in [Reminders](#reminders).
 
 The example prints [example/alerts.txt](example/alerts.txt), which begins:
 
@@ -95,6 +96,34 @@ A name line names nothing if its value has no letter or digit of any alphabet, o
 whole value, ignoring case, is `n/a`, `none`, `unknown`, `all` or `all strings`. Any other filler,
 such as `NA` or `not set`, is taken for a name, unless a site file lists it.
 
+## Reminders
+
+Some UPSes repeat their on-battery notice until mains returns. Ordinarily only the last one starts
+the outage, and the others are unpaired. To count from the first, give the longest gap between them:
+
+    tmp/main --repeat 10 alerts.mbox
+
+MINUTES is a whole number from 1 to 1440. Any other value gives exit code 2 and no report. The
+option works with or without `--site`.
+
+An on-battery notice is then a reminder if it comes at most MINUTES after its string's previous
+on-battery notice, with no on-mains notice of that string between them. That previous notice may be
+a reminder itself. Exactly MINUTES counts and a second more doesn't, so allow a minute extra if the
+UPS's timing drifts. A copy is still unused, and is never a reminder.
+
+A first notice and its reminders make a run, which has one line. If the run's last notice would
+start an outage, that outage starts at the first. Otherwise the run is unpaired, under its first
+notice's time and mail, with its last notice's reason. The reminders end the line, in time order,
+and still count as notices in the report's last line:
+
+    2024-03-12 10:00:00 to 2024-03-12 10:25:00  0:25:00  (mails 1 and 4; repeated in 2, 3)
+    2024-03-12 12:00:00  on battery, with no later on-mains notice  (mail 5; repeated in 6)
+
+**An outage still never crosses a restart.** A run that would start one is split at its last
+restart. The outage starts at the next on-battery notice, and the notices before that are an
+unpaired run. A run that's unpaired anyway isn't split, and its line doesn't show a restart inside
+it.
+
 ## Teaching it a site's words
 
     tmp/main --site example/site/rules.txt example/site/alerts.mbox
@@ -160,6 +189,8 @@ A false outage may be counted:
   battery", which reads as a transfer.
 - between strings whose names aren't read. Only a line or a row that begins with a name's label and
   states no event is split into fields, so `Site: 4  UPS: East` names no UPS.
+- with `--repeat`, across a return to mains whose notice is missing, if the next outage begins
+  within MINUTES of the last on-battery notice. The two are then counted as one.
 
 A real outage may be lost or cut short:
 - by any other mention of a restart, such as "Restart scheduled", "Will restart at noon" or "Last
@@ -168,7 +199,8 @@ A real outage may be lost or cut short:
 - by "On battery, overload: cleared", which is on mains, or by "On battery cleared", which is no
   notice. A space, a hyphen or a mark such as `*` doesn't set the word off, so "\*Cleared\* on
   battery" is on battery.
-- by a repeated on-battery notice, since the later one starts the outage.
+- by a repeated on-battery notice, since the later one starts the outage, unless `--repeat` makes it
+  a reminder.
 
 In a restart's mail:
 - a self-test that would be refused is shown nowhere, and doesn't change the exit code. That
@@ -196,16 +228,19 @@ With a site file:
 
 ## What's proved, and what's only tested
 
-**Proved** of the histories that go into the report, for any list of notices:
+**Proved** of the histories that go into the report, for any list of notices, with any `--repeat`
+or none:
 - Each string with a self-test or a transfer has exactly one history, and there are no others. It
   holds all of that string's notices and the restarts that affect it, and nothing else.
 - A counted outage runs from an on-battery notice to a later on-mains notice for the same string,
-  with no restart of that string between them. That includes a restart that gives fewer names than
-  the transfers do, or more.
+  with no restart or on-mains notice of that string between them. That includes a restart that gives
+  fewer names than the transfers do, or more.
 - Two such notices always make an outage if no restart or transfer of that string comes between
-  them.
-- Each on-battery and on-mains notice is either in exactly one outage, or listed once as unpaired,
-  with a reason that's true.
+  them. It starts at the first of the two, unless that's a reminder.
+- Each on-battery and on-mains notice is in exactly one outage or unpaired entry, as one of its ends
+  or as a reminder. An unpaired entry's reason is true of its last notice.
+- Each notice of a run but the first is a reminder of the one before it. No reminder begins a run,
+  except to start an outage after a restart. Without `--repeat`, there are no reminders.
 - An outage's duration is exactly the time between its notices, and is never negative.
 - A string's total is exactly the sum of its outages, and no two of them overlap.
 
@@ -239,5 +274,7 @@ subject, are checked at run time.
   The report's whole text is compared with a simple model's, on generated mailboxes with several
   senders, UPSes, strings and time zones, with copies and refused mails, and with any events in a
   mail's subject, `Event:` line and first line. That's also done with a site file, on mails in any
-  mix of its words and the built-in ones.
-- Splitting the mailbox into mails, including where archives were joined, and the exit codes.
+  mix of its words and the built-in ones, and with `--repeat`, on notices near its limit. So that
+  each reminder is printed once, on its run's line, is only tested.
+- Splitting the mailbox into mails, including where archives were joined, the command line, and the
+  exit codes.
