@@ -228,48 +228,52 @@ With a site file:
 
 ## What's proved, and what's only tested
 
-**Proved** of the histories that go into the report, for any list of notices, with any `--repeat`
-or none:
+The proofs begin once the mailbox has been split into mails and each mail has been read, and they
+end before the report is turned into text. So they don't stop a mail from being lost where archives
+were joined, a self-test from being missed or given the wrong result, or an outage from being
+counted across a restart that was misread. [REVIEWS.md](REVIEWS.md) has cases of each. Nor do they
+rule out a crash.
+
+**Proved** of each string's history, with or without `--repeat`:
 - Each string with a self-test or a transfer has exactly one history, and there are no others. It
-  holds all of that string's notices and the restarts that affect it, and nothing else.
+  holds all of that string's notices and the restarts that affect it, and nothing else. A restart
+  affects every string with its sender, unless the two name different UPSes or different strings.
 - A counted outage runs from an on-battery notice to a later on-mains notice for the same string,
-  with no restart or on-mains notice of that string between them. That includes a restart that gives
-  fewer names than the transfers do, or more.
-- Two such notices always make an outage if no restart or transfer of that string comes between
-  them. It starts at the first of the two, unless that's a reminder.
-- Each on-battery and on-mains notice is in exactly one outage or unpaired entry, as one of its ends
-  or as a reminder. An unpaired entry's reason is true of its last notice.
-- Each notice of a run but the first is a reminder of the one before it. No reminder begins a run,
-  except to start an outage after a restart. Without `--repeat`, there are no reminders.
-- An outage's duration is exactly the time between its notices, and is never negative.
+  with no restart or on-mains notice of that string between them.
+- An on-battery notice and a later on-mains notice for the same string always make an outage, if no
+  restart or transfer of that string comes between them. If the on-battery notice is a reminder, the
+  outage may start earlier in its run.
+- Each on-battery and on-mains notice is in exactly one outage or unpaired entry. The reason given
+  for an unpaired entry is true of its last notice.
+- In a run, each notice after the first is a reminder of the one before it. A reminder never begins
+  a run, except to start an outage after a restart. Without `--repeat`, there are no reminders.
+- An outage's duration is exactly the time from its first on-battery notice to its on-mains notice,
+  and is never negative.
 - A string's total is exactly the sum of its outages, and no two of them overlap.
 
 **Proved** of the mails:
 - Every mail is either in some string's history or once in the list of mails not used, and never
-  both. That list is in the mailbox's order.
-- Once a notice has been read, it's left out only if an earlier notice has the same time, string and
-  event, or if it's a restart that affects none of the report's strings. That holds for each of a
-  mail's two notices, whatever becomes of the other.
+  both. That list is in the mailbox's order. You won't see every mail's number, though, since a
+  restart in a history is printed only as the reason for an unpaired entry.
+- A notice that has been read is left out only if an earlier one has the same time, string and
+  event, or if it's a restart that affects none of the report's strings. If a mail has two notices,
+  that holds for each.
 
 **Proved** of a site's aliases, once their lines have been read:
-- An alias is refused just if it would give a name two replacements, or put one on both sides.
-  Otherwise its left name is replaced by its right one, and no other replacement changes.
-- No notice, whether a restart or not, and no history has a name or an address that's on the left of
-  an alias. That a mail gets the replacement of the name that it gave is only tested.
-
-The other proofs begin after a mail has been read, and end before the report is turned into text. So
-they don't stop an outage from being counted across a restart whose wording or name was misread, or
-a self-test from being missed in a restart's mail. A history's restarts are printed only where they
-broke an outage. The proofs don't rule out a panic: indexes, and the lookup of an unused restart's
-subject, are checked at run time.
+- A well-formed alias is refused only if it would give a name two replacements, or put a name on
+  both the left and the right. Those two are always refused. Any other is recorded, and changes no
+  other name's replacement.
+- No notice or history keeps a name or an address that's on the left of a recorded alias. That it
+  gets the right replacement, and so joins the right history, is only tested.
 
 **Only tested:**
-- Reading a mail: its event, names, sender and date, and whether it's refused and why. Notices are
-  generated in each wording above, with names on lines or in passing, as plain text or HTML and in
-  several encodings, and have to be read back exactly. A self-test also has to be read back when a
-  restart is added to its mail. None of the tests uses real UPS mail.
-- Reading a site file, and its wordings, labels and filler. Mails that use them have to be read as
-  the same mails with built-in ones are. No other wording may hide a restart, in generated lines.
+- Reading a mail: its event, test result, names, sender and date, and whether it's refused and why.
+  Notices are generated in each wording above, with names on lines or in passing, as plain text or
+  HTML and in several encodings, and have to be read back exactly. A self-test also has to be read
+  back when a restart is added to its mail. None of the tests uses real UPS mail.
+- Reading a site file, refusing its other bad lines, and using its wordings, labels and filler.
+  Mails that use them have to be read as the same mails with built-in ones are. No other wording may
+  hide a restart, in generated lines.
 - Spotting a copy by its Message-ID, the order of the strings, the count of notices, and printing.
   The report's whole text is compared with a simple model's, on generated mailboxes with several
   senders, UPSes, strings and time zones, with copies and refused mails, and with any events in a
