@@ -111,3 +111,105 @@ With a sign of it in the report:
 
 Memory grows with strings times the restarts that affect them all. 2,000 strings and 5,000 such
 restarts from one address took 1.2 GB.
+
+## 2027-01-07, second review, at 603cec9
+
+The code is as it was above, so bugs 1 to 6 stand, and the numbers go on from there. This review
+looked where that one didn't: multipart mails, charsets and encodings, nested and hidden HTML, forms
+of the "From " line, sender and time zone, bounces and auto-replies, words that deny a transfer or
+look like a name, a mailbox that's newest first, and repeated options. It ran about 400 hand-made
+mailboxes through the built program, and lines of up to 20,000 repeated phrases, each in under a
+second. Nothing panicked. Charsets and encodings were read rightly, and so were pairing and totals
+for the notices that were read. None of this was real UPS mail. Mails are described as above, and
+the exit code was 0 unless it's given.
+
+### Bugs, worst first
+
+7. **A transfer that didn't happen is counted.** Send "String A transfer to battery did not occur"
+   at 10:00, and "String A on mains" at 11:00.
+   - Right: no outage. README.md says that a denial isn't a transfer, and NOTES.md that a denial may
+     follow one. "String A transfer to mains failed" is rightly no notice.
+   - Got: an outage of 1:00:00, with no warning. So do "String A transfer to battery inhibited", and
+     `Event: transfer to battery` above `Result: failed`.
+   - Mid-outage, each of these ends the outage at 0:30:00: "String A transfer to mains not
+     completed", "String A transfer to mains aborted", "String A return to mains delayed", "String A
+     on line power lost", and `Event: transfer to mains` above `Result: failed`.
+
+8. **An HTML body isn't read if its plain version is blank.** The mail is `multipart/alternative`,
+   with an empty `text/plain` part and then a `text/html` part. Mid-outage, its subject is "String A
+   on mains" and its HTML is `<p>Controller restarted</p>`.
+   - Right: no outage, by rule 1, as when the same HTML is the only part.
+   - Got: an outage of 0:30:00, and the restart is shown nowhere. In such mails, `String: A` pairs
+     with `String: B`, and `Result: failed` is lost. A plain part that says only "Please view this
+     mail in HTML" does the same.
+
+9. **An address that begins with "ups" is taken for a UPS's name.** The transfers have `UPS: East`
+   and `String: A`. Mid-outage, "Controller restarted" has the body `Contact ups-team@example.com
+   for help.`
+   - Right: no outage, as with `power-team@example.com`. That address names no UPS. README.md wants
+     a name to be on its label's line, to follow the word "UPS", or to be like `UPS-2`.
+   - Got: 1:00:00, and "a restart of no known string". `Sent by ups1@example.com` does the same.
+     Above the contact line, "UPS 2 string A self-test failed" is refused as naming several, with
+     exit code 1. So is "Upstream-1 feed lost, UPS 2 on battery".
+
+10. **Joining archives loses a mail for a second reason.** As in bug 1, but the first archive ends
+    in `Load 40%`, with no space and no line break. The second begins with the line
+    `From alerts@example.com Tue Mar 12 10:30:00 CET 2024`.
+    - Right: 4 mails and no outage. NOTES.md says that a dated "From " line begins a mail even if
+      it's stuck to another line, and that line does begin one after a line break.
+    - Got: "Read 3 mails" and 1:00:00. The restart is shown nowhere. The same goes for `UTC` in
+      place of `CET`, and for `Tue Mar 12 10:30 2024`, which has no seconds.
+
+11. **Bounces and replies make outages.** At 10:05 and 11:05, `Mailer-Daemon@mx.example.com` sends
+    plain-text mails, "Mail delivery failed: returning message to sender". They quote a notice with
+    the lines `String: A` and `Event: on battery`, and one with `String: A` and `Event: on mains`.
+    - Right: both are unused, since NOTES.md says that a reply or a bounce is never a notice.
+    - Got: a history for `mailer-daemon@mx.example.com, string A`, with an outage of 1:00:00.
+    - Such mails from a person get an outage too, if their subjects begin with "Out of
+      Office AutoReply:", "Returned mail:", "(External) Re:", "[EXTERNAL] - RE:" or
+      "\*\*\*\*\*SPAM\*\*\*\*\* Re:". From the UPS's own address, such a reply cut the real outage
+      short.
+
+12. **Strings pair up if an HTML cell holds its value in an inner table.** "On battery" at 10:00 has
+    `<table><tr><td>String:</td><td><table><tr><td>A</td></tr></table></td></tr></table>`, and "On
+    mains" at 11:00 has the same with B.
+    - Right: two unpaired notices, as with `<p>A</p>` in that cell. NOTES.md says that a label takes
+      its value from the next cell of its row.
+    - Got: an outage of 1:00:00 under "no string named". `Result:` loses "failed" in the same way.
+
+13. **A restart in the first line that a reader sees is missed.** Mid-outage, "String A on mains"
+    has the HTML `<div style="display:none">UPS notification</div><p>Controller restarted</p>`.
+    - Right: no outage, by rule 1.
+    - Got: 0:30:00, and the restart is shown nowhere. The same goes for `<p>&zwnj;</p>` in place of
+      the `div`, and for a `format=flowed` first line that's wrapped just before "restarted".
+
+### For the owner to decide
+
+These follow README.md or NOTES.md, or neither settles them. Each was tried, and could hurt a user.
+
+With no warning in the report:
+- **A mailbox that's newest first** reverses notices that share a second. Two outages of zero
+  seconds, a week apart, became one of 168:00:00.
+- **An unknown time zone is UTC,** even across a change of clocks. On 31 March, `01:55:00 MEZ` to
+  `03:05:00 MESZ` is 10 minutes, and was counted as 1:10:00. So was `(GMT+01:00)` to `(GMT+02:00)`.
+- **A restart reaches only string B** in "String B, A both restarted" and "All strings except string
+  B restarted". String A's outage was counted.
+- **Different strings pair up** if `String ID: 1` or `- String: 1` is below the first line, or if an
+  HTML table has its labels in a row above its values.
+- **Only the last of a repeated option counts.** `--site a.txt --site b.txt` drops the first file's
+  rules, even if it doesn't exist, and `--repeat 0 --repeat 5` is accepted.
+- **A gzipped archive** that's joined after a plain one is taken for part of the last mail.
+- **"Cleared: String A self-test failed"** is a second failure, and "String A self-test partially
+  successful" is a pass.
+
+With a sign of it in the report:
+- **A reading after "UPS" is its name,** so the outage is lost between "String A on battery, UPS 80%
+  charged" and "String A on mains, UPS 35% charged". So is a time, as in "UPS: 10:00:00 String A on
+  battery". "String A's self-test failed" goes to a string `A'S`.
+- **"String A on mains, restart not required"** is a restart, and its outage is lost.
+- **One Message-ID for every mail, with dates in whole minutes,** makes a copy of a real notice. On
+  battery, on mains and on battery, all at 10:00, then on mains at 11:00, gave a total of 0:00:00.
+- **A comment after an alias becomes part of it.** `same sender: old@example.com = ups1@example.com
+  # moved`, on one line, is accepted, and the history stays split.
+- **An archive that begins with a byte-order mark** gives exit code 2, unless it's joined after
+  another. A transfer with `Content-Transfer-Encoding: 8-bit` is refused as damaged, with code 1.
