@@ -1,10 +1,7 @@
 # Notes
 
 ## Open questions
-- **Should a restart end every run of reminders?** A reminder may follow a restart, but rule 1
-  forbids an outage across one. So a run that would start an outage is split at its last restart.
-  The outage starts at the next on-battery notice, and the notices before that are an unpaired run.
-  A run that's unpaired anyway isn't split, so its line doesn't show a restart inside it.
+None.
 
 ## Rules that must always hold
 1. An outage is counted only between an on-battery notice and a later on-mains notice for the same
