@@ -1229,3 +1229,37 @@ test "a run that would start an outage is split at its last restart" with scenar
       """,
   )
 }
+
+test "a result isn't the self-test's if other words come between them" with scenarios {
+  expect_report(
+    [
+      alert("01:00", "Self-test: battery bad, UPS OK", "String: A"),
+      alert("02:00", "Self-test skipped, battery OK", "String: A"),
+      alert("03:00", "Self-test postponed due to mains failure", "String: A"),
+      alert("04:00", "Self-test scheduled successfully", "String: A"),
+      alert("05:00", "Self-test", "String: A\nResult: battery bad, UPS OK"),
+      alert("06:00", "Self-test of string A completed successfully", "String: A"),
+      alert("07:00", "UPS: Passed a self-test.", "String: A"),
+      alert("08:00", "Self-test has failed after 20 seconds", "String: A"),
+      alert("09:00", "Self-test aborted by user", "String: A"),
+    ],
+    """
+      ups1@example.com, string A
+        Self-tests:
+          2024-03-12 01:00:00  "Self-test: battery bad, UPS OK"  (mail 1)
+          2024-03-12 02:00:00  "Self-test skipped, battery OK"  (mail 2)
+          2024-03-12 03:00:00  "Self-test postponed due to mains failure"  (mail 3)
+          2024-03-12 04:00:00  "Self-test scheduled successfully"  (mail 4)
+          2024-03-12 05:00:00  "battery bad, UPS OK"  (mail 5)
+          2024-03-12 06:00:00  passed  (mail 6)
+          2024-03-12 07:00:00  passed  (mail 7)
+          2024-03-12 08:00:00  FAILED  (mail 8)
+          2024-03-12 09:00:00  aborted  (mail 9)
+        Outages: none
+        Unpaired notices: none
+        Total on battery: 0:00:00 in 0 outages
+
+      Read 9 mails, with 9 notices for 1 string. Times are UTC, and durations are h:mm:ss.
+      """,
+  )
+}
