@@ -43,8 +43,12 @@ None.
 - A self-test between an on-battery notice and an on-mains notice doesn't end the outage.
 - A result has to be said of the test, so "Self-test postponed, mains OK" is quoted. So is a pass
   beside "error", "unsuccessful", "incomplete" or "last self-test".
+- Between a test and its result, a site's word for "string" is a linking word, and a sign such as
+  "No." is part of its name. A name in passing that a name line outranks is just another word.
 - If the event's line gives no result, the body's first line or the subject may. If that says that
-  the test didn't pass and a `Result:` line says something else, both are quoted.
+  the test didn't pass and a `Result:` line says something else, both are quoted. Whether its own
+  result is linked doesn't matter there, so "Self-test of the east wing passed" above `Result: OK`
+  is a pass.
 - A reply, a forward or a bounce is never a notice, since its date isn't the event's. It's known by
   a prefix such as "Re:", "AW:" or "Out of Office:", even after tags such as "[EXT]", or by "(fwd)".
 - A notice with the Message-ID, date, string and event of an earlier one is a copy, and isn't used.

@@ -73,7 +73,16 @@ one in that mail still does. In a line that states a transfer, "last" or "previo
 a self-test's wording states no self-test.
 
 **A test's result** is in a `Result:` line, or beside the event. If it isn't plainly passed, failed
-or aborted, it's quoted in the UPS's own words.
+or aborted, it's quoted in the UPS's own words. It counts only if nothing but names, numbers,
+punctuation and linking words stands between it and the test's wording or its `Result:` label. So
+"Self-test of string A completed successfully" is a pass, and "Self-test skipped, battery OK" is
+quoted. The linking words are:
+
+> a, the, its, all, of, on, for, at, with, and, has, been, is, was, battery, batteries, string, UPS,
+> test, tests, result, results, report, status, complete, completed, done, ended, finished
+
+A name is one that the mail gives its UPS or string, as below, or any word that's one letter or has
+a digit or an @.
 
 **The string** is known by the sender's address, the UPS's name and the string's name, ignoring
 case. The names are in `UPS:` (or `Device:`) and `String:` (or `Battery string:`) lines, or in
@@ -202,13 +211,21 @@ A real outage may be lost or cut short:
 - by a repeated on-battery notice, since the later one starts the outage, unless `--repeat` makes it
   a reminder.
 
+A self-test's result:
+- is quoted if any other word is in the way, however harmless, as in "Self-test of the east wing
+  passed". "Self-test of UPS East passed" is a pass only beside `UPS: East`.
+- may be wrong if the word that matters isn't between them. "Battery OK, self-test skipped" is a
+  pass, and "Mains failure self-test postponed" is a failure.
+- may be wrong if that word is taken for a name. "Self-test E42, UPS OK" is a pass. Without a
+  `String:` line, so is "Self-test of string skipped, UPS OK", for a string SKIPPED.
+
 In a restart's mail:
 - a self-test that would be refused is shown nowhere, and doesn't change the exit code. That
   includes "String B restarted, string A self-test failed", which names two strings in one line.
 - a restart of no known string isn't listed if the mail's self-test is used.
 - any mention of a self-test is listed as one, unless it's the last or previous one beside a
-  transfer. A result in its clause is taken for the test's, so "Restarted successfully after
-  self-test" is a pass.
+  transfer. A result that's linked to it is taken for the test's, so "Restarted OK with self-test"
+  is a pass.
 
 With a site file:
 - a wording has no patterns or other forms, so "Power failure" misses "Power failures" and "Power:

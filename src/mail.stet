@@ -74,7 +74,7 @@ pub fn read_notices(number: MailNumber, message: mbox.Message, site: Site) -> Li
 
   // A restart outranks what any other line states, since missing one could count a false outage.
   if not alert.sentences().any(line => line.states_restart()) {
-    event = event_of(alert.subject, alert.body, site) catch problem {
+    event = alert.event() catch problem {
       fail if alert.is_damaged { Problem.damaged } else { problem }
     }
 
@@ -82,7 +82,7 @@ pub fn read_notices(number: MailNumber, message: mbox.Message, site: Site) -> Li
   }
 
   restart = alert.restart(number, message)
-  result = result_beside_restart(alert.subject, alert.body, site) else return [restart]
+  result = alert.result_beside_restart() else return [restart]
   self_test = alert.notice(number, :self_test(result)) catch _ { return [restart] }
   [restart, self_test]
 }
@@ -109,6 +109,20 @@ fn Alert.of(message: mbox.Message, site: Site) -> Alert {
 fn Alert.notice(self, number: MailNumber, event: Event) -> Notice {
   if @is_damaged { fail Problem.damaged }
 
+  (upses, strings) = @names()
+  source = Source {
+    sender: @site.senders.resolve(sender_of(@headers) else fail Problem.no_sender),
+    ups: upses.only(),
+    string: strings.only(),
+  }
+
+  Notice { mail: number, at: date_of(@headers) else fail Problem.no_date, source, event }
+}
+
+// Returns what the mail calls the UPS and the string of its self-test or transfer.
+fn Alert.names(self) -> (Names, Names) {
+  from self
+
   sentences = @sentences()
   var upses = @ups_names(sentences), strings = @string_names(sentences)
 
@@ -119,13 +133,7 @@ fn Alert.notice(self, number: MailNumber, event: Event) -> Notice {
     if strings.are_several() { strings = @string_names(tests) }
   }
 
-  source = Source {
-    sender: @site.senders.resolve(sender_of(@headers) else fail Problem.no_sender),
-    ups: upses.only(),
-    string: strings.only(),
-  }
-
-  Notice { mail: number, at: date_of(@headers) else fail Problem.no_date, source, event }
+  (upses, strings)
 }
 
 // Refusing a restart could count a false outage. So a doubtful name is left out, which makes the
@@ -284,21 +292,21 @@ fn Body.add_field(edit self, line: Str, site: Site) -> Bool {
 
 // For a mail with no restart. Event lines decide if there are any, or else the subject, or else the
 // body's first line.
-fn event_of(subject: Sentence, body: Body, site: Site) -> Event {
-  lines: List<Sentence> = if not body.event_lines.is_empty() {
-    body.event_lines
-  } else if not subject.events.is_empty() {
-    [subject]
+fn Alert.event(self) -> Event {
+  lines: List<Sentence> = if not @body.event_lines.is_empty() {
+    @body.event_lines
+  } else if not @subject.events.is_empty() {
+    [@subject]
   } else {
-    [body.first_line]
+    [@body.first_line]
   }
 
   var events = lines.flat_map(line => line.events)
 
   // Below "Cleared: On battery", an Event line only says which alarm was cleared.
   if events.has(:on_battery)
-      and subject.events == [:on_mains]
-      and wording.is_cleared_on_battery(subject.text, site) {
+      and @subject.events == [:on_mains]
+      and wording.is_cleared_on_battery(@subject.text, @site) {
     events = events.map(event => if event == :on_battery { :on_mains } else { event })
   }
 
@@ -306,43 +314,60 @@ fn event_of(subject: Sentence, body: Body, site: Site) -> Event {
   if events.any(other => other != event) { fail Problem.several_events }
   if event is not :self_test(_) { return event }
 
-  :self_test(result_of(lines, subject, body, site))
+  :self_test(@result_of(lines))
 }
 
 // Returns the result of the self-test in a restart's mail, or none if the mail states no self-test
 // or its Event lines disagree. One such as "restart after a self-test" disagrees with no other.
-fn result_beside_restart(subject: Sentence, body: Body, site: Site) -> TestResult? {
-  lines = body.event_lines.filter(
+fn Alert.result_beside_restart(self) -> TestResult? {
+  lines = @body.event_lines.filter(
     line => line.states_test()
-      and (not line.states_restart() or wording.tells_a_result(line.text, site))
+      and (not line.states_restart() or wording.tells_a_result(line.text, @site))
   )
   if lines.any(line => line.events.last() != lines[0].events.last()) { return none }
-  if not lines.is_empty() { return result_of(lines, subject, body, site) }
+  if not lines.is_empty() { return @result_of(lines) }
 
-  others = [subject, body.first_line] + body.event_lines
-  if others.any(line => line.states_test()) { result_of(others, subject, body, site) } else { none }
+  others = [@subject, @body.first_line] + @body.event_lines
+  if others.any(line => line.states_test()) { @result_of(others) } else { none }
 }
 
 // `lines` are the ones that stated the event. If they only name the test, as "Self-test report"
 // does, the body's first line or the subject gives the result. A Result line outranks them all, but
 // mustn't hide one that says that the test didn't pass.
-fn result_of(lines: [Sentence], subject: Sentence, body: Body, site: Site) -> TestResult {
-  opening = about_tests([body.first_line])
-  candidates = about_tests(lines) + opening + about_tests([subject])
-  telling = candidates.first_where(line => wording.tells_a_result(line, site))
-  written = body.results.filter(result => not result.is_empty()).join("; ")
-  if written == "" {
-    return wording.test_result(telling else (opening.first() else candidates[0]), site)
-  }
+fn Alert.result_of(self, lines: [Sentence]) -> TestResult {
+  opening = about_tests([@body.first_line])
+  candidates = about_tests(lines) + opening + about_tests([@subject])
+  telling = candidates.first_where(each => wording.tells_a_result(each.0, @site))
+  (line, stated) = telling else (opening.first() else candidates[0])
+  values = @body.results.filter(result => not result.is_empty())
+  if values.is_empty() { return @if_linked(stated, [line], are_values: false) }
 
-  result = wording.test_result(written, site)
-  line = telling else return result
-  stated = wording.test_result(line, site)
-  if stated == :passed or stated == result { result } else { :other("{line}; {written}") }
+  written = values.join("; ")
+  result = @if_linked(wording.apparent_result(written, @site), values, are_values: true)
+  if telling is none or stated == :passed or stated == result { return result }
+
+  :other("{line}; {written}")
 }
 
-fn about_tests(lines: [Sentence]) -> List<Text> {
-  lines.filter(line => line.states_test()).map(line => line.text)
+// Returns the text and the apparent result of each line that states a self-test.
+fn about_tests(lines: [Sentence]) -> List<(Text, TestResult)> {
+  lines.filter_map(line => if line.events.last() is some(:self_test(result)) {
+    (line.text, result)
+  } else {
+    none
+  })
+}
+
+// Quotes the lines unless their apparent result is linked to the test.
+fn Alert.if_linked(self, apparent: TestResult, lines: [Text], are_values: Bool) -> TestResult {
+  // Most need no names, which are slow to read.
+  if apparent is :other(_) or wording.linked_result(lines, are_values, [], @site) == apparent {
+    return apparent
+  }
+
+  (upses, strings) = @names()
+  linked = wording.linked_result(lines, are_values, upses.spellings() + strings.spellings(), @site)
+  if linked == apparent { apparent } else { :other(lines.join("; ")) }
 }
 
 // Returns each name that's given, or its replacement, in capitals.
@@ -376,6 +401,13 @@ fn Names.only(self) -> Text? {
   if names.any(other => other != name) { fail Problem.several_names }
 
   name
+}
+
+// Returns each way in which the mail writes that one name.
+fn Names.spellings(self) -> List<Text> {
+  name = (@only() catch :several_names | :damaged { none }) else return []
+  written = (@labeled + @in_passing.map(mention => mention.name)).flat_map(list => names_in(list))
+  Set.of(written.filter(each => @aliases.resolve(each) == name)).keys()
 }
 
 // Like `only`, but returns none where that fails, if any name line is filler, or if a name in

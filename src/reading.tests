@@ -505,7 +505,7 @@ test "a result counts only if it's plainly the test's" {
   (word, result) = each(verdicts)
   for form in [
     "Self-test *",
-    "Scheduled self-test of the east wing *",
+    "Scheduled self-test of the battery *",
     "Self-test: *",
     "*: self-test",
     "Self-test: string north *",
@@ -519,6 +519,7 @@ test "a result counts only if it's plainly the test's" {
   }
 
   for form in [
+    "Scheduled self-test of the east wing *",
     "Self-test postponed, mains *",
     "Self-test: fan *",
     "Self-test non-*",
@@ -840,7 +841,11 @@ test events_of {
   "On battery, overload: cleared", ""          => [:on_mains]
   "On battery cleared", ""                     => []
   "*Cleared* on battery", ""                   => [:on_battery]
-  "Restarted successfully after self-test", "" => [:restart, :self_test(:passed)]
+  "Restarted OK with self-test", ""            => [:restart, :self_test(:passed)]
+  "Battery OK, self-test skipped", ""          => [:self_test(:passed)]
+  "Mains failure self-test postponed", ""      => [:self_test(:failed)]
+  "Self-test E42, UPS OK", ""                  => [:self_test(:passed)]
+  "Self-test of string skipped, UPS OK", ""    => [:self_test(:passed)]
 }
 
 expect read("Controller restarted, string B has failed", []).source.string == "B"

@@ -118,6 +118,7 @@ test "a word is a name only if its mail gives that name" {
     ("Self-test of UPS East passed", ""),
     ("Self-test of battery string skipped, UPS OK", "String: A"),
     ("Self-test: battery bad, UPS OK", "UPS: Bad Homburg"),
+    ("Self-test skipped, battery OK", "UPS: OK"),
   ] {
     expect result_in(line, body) == :other(line)
   }
@@ -136,5 +137,6 @@ test result_in {
   "Self-test of the east wing failed", "Result: failed", ""   => :failed
   "Self-test passed", "Result: cell bad, UPS OK", ""          => :other("cell bad, UPS OK")
   "Self-test failed", "Result: fan bad, UPS failure", ""      => :other("Self-test failed; fan bad, UPS failure")
+  "Restarted successfully after self-test", "", ""            => :other("Restarted successfully after self-test")
   "Restarted", "Self-test skipped, battery OK", ""            => :other("Self-test skipped, battery OK")
 }

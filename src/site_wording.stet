@@ -92,7 +92,7 @@ fn words_for_result(own: [Text], next: Str) -> List<Text> {
 
   // The other words may still cast doubt on it, as in "not OK" or "failed to pass".
   others = " {own[..own.size - 1].join(" ")} ".replace(" failed to ", " unable to ")
-  words_of([others]).filter(word => not result_words.any(each => each.1.has(word))) + [last]
+  words_of([others]).filter(word => not is_result_word(word)) + [last]
 }
 
 // A restart counts even inside another wording. So here the site's wordings keep their words, but

@@ -1,5 +1,5 @@
 // Recognizes what one line of a notice says. Case, hyphens and spacing don't matter.
-part site_wording
+part result_wording, site_wording
 
 import unicode
 import ./names
@@ -128,7 +128,7 @@ const word_ends = ascii_set(" \t-_*/\\<>\{}+&#$%^`~")
 // Returns the event that the line states, or both transfers, or a restart and then a self-test.
 //
 // A restart outranks a transfer, since missing one could count a false outage. So does a self-test,
-// since going on battery for a test isn't an outage.
+// since going on battery for a test isn't an outage. A self-test has its `apparent_result`.
 pub fn events_in(line: Str, site: Site) -> List<Event> {
   events_among(clauses_of(line, site), line, site)
 }
@@ -146,7 +146,10 @@ fn events_among(clauses: [Text], line: Str, site: Site) -> List<Event> {
   worded = marked else clauses
   var events = List<Event>()
   if has_restart(clauses, line, site) { events.push(:restart) }
-  if states_test(clauses, worded) { events.push(:self_test(test_result(line, site))) }
+  if states_test(clauses, worded) {
+    events.push(:self_test(result_among(clauses, site) else :other(line)))
+  }
+
   if events.is_empty() { transfers_in(clauses, worded) } else { events }
 }
 
@@ -222,8 +225,14 @@ fn takes_back(later: [Text]) -> Bool {
 }
 
 // A result that is negated, mixed, unknown or about something else is kept in the line's own words.
-pub fn test_result(line: Str, site: Site) -> TestResult {
-  clauses = clauses_for_result(line, site)
+// Any other still has to agree with `linked_result` before it's shown.
+pub fn apparent_result(line: Str, site: Site) -> TestResult {
+  result_among(clauses_of(line, site), site) else :other(line)
+}
+
+fn result_among(written: [Text], site: Site) -> TestResult? {
+  marked = with_wordings_marked(written, site, keeps_results: true)
+  clauses = marked else written
   var results = List<(TestResult, Bool)>()
   for (result, words) in result_words {
     if clauses.any(clause => affirms(clause, words)) {
@@ -233,8 +242,8 @@ pub fn test_result(line: Str, site: Site) -> TestResult {
     }
   }
 
-  [(only, true)] = results else return :other(line)
-  if only == :passed and clauses.any(clause => doubts_a_pass(clause)) { :other(line) } else { only }
+  [(only, true)] = results else return none
+  if only == :passed and clauses.any(clause => doubts_a_pass(clause)) { none } else { only }
 }
 
 fn doubts_a_pass(clause: Str) -> Bool {

@@ -1,0 +1,81 @@
+// Judges whether the result that a line appears to give is its self-test's.
+part of wording
+
+// Besides names, numbers and punctuation, only these may stand between a test and its result.
+const linking_words: List<Text> = [
+  "a", "the", "its", "all", "of", "on", "for", "at", "with", "and", "has", "been", "is", "was",
+  "battery", "batteries", "string", "ups", "test", "tests", "result", "results", "report", "status",
+  "complete", "completed", "done", "ended", "finished",
+]
+
+// Returns the result that the lines still give once each result that isn't linked to a test's
+// wording is left out. If they're the values of Result lines, it may be linked to their start.
+pub fn linked_result(lines: [Text], are_values: Bool, names: [Text], site: Site) -> TestResult? {
+  result_among(
+    lines.flat_map(line => without_unlinked_results(line, are_values, names, site)),
+    site,
+  )
+}
+
+// A result has to be next to an anchor, but for links.
+type Role = anchor | link | result | other
+
+// Returns the line's clauses, with a % in place of each such result.
+fn without_unlinked_results(line: Str, is_value: Bool, names: [Text], site: Site) -> List<Text> {
+  var words = words_of(clauses_of(line, site))
+  roles = roles_of(words, names, site)
+  for at, role in roles {
+    if role != :result { continue }
+
+    before =
+      roles[..at].last_where(each => each != :link) else (if is_value { :anchor } else { :other })
+    after = roles[at + 1..].first_where(each => each != :link) else :other
+    if before != :anchor and after != :anchor { words[at] = "%" }
+  }
+
+  clauses_from(words)
+}
+
+fn roles_of(words: [Text], names: [Text], site: Site) -> List<Role> {
+  var roles = List.filled_by(words.size, at => if is_result_word(words[at]) {
+    Role.result
+  } else if is_link(words, at, site) {
+    :link
+  } else {
+    :other
+  })
+
+  keys = keys_of(words)
+  for name in names.flat_map(name => spellings_of(name)) {
+    for at in 0..keys.size {
+      if not keys[at..].starts_with(name) { continue }
+
+      for edit role in roles[at..at + name.size] {
+        if role == :other { role = :link }
+      }
+    }
+  }
+
+  // Another event's wording has to stay whole, even if it's "power failure".
+  for found in site.wordings.find_in(keys) + built_in_wordings.find_in(keys) {
+    for edit role in roles[found.start..found.end] {
+      if found.kind == :self_test { role = :anchor } else if role == :result { role = :other }
+    }
+  }
+
+  roles
+}
+
+fn is_link(words: [Text], at: Size, site: Site) -> Bool {
+  word = words[at]
+  if word == "," or linking_words.has(word) or is_label(word) or is_noun(word, site) { return true }
+
+  // A sign belongs to its name, as in "string No. 2".
+  number_signs.has(word)
+    and at > 0
+    and is_noun(words[at - 1], site)
+    and (word != "no"
+      or words[at + 1..].first_where(next => next != ",") is some(next) and is_label(next))
+}
+
+fn is_result_word(word: Str) -> Bool { result_words.any(each => each.1.has(word)) }
