@@ -1263,3 +1263,28 @@ test "a result isn't the self-test's if other words come between them" with scen
       """,
   )
 }
+
+test "a line that says that a self-test failed is quoted before one that says that it passed"
+    with scenarios {
+  expect_report(
+    [
+      alert("01:00", "String A self-test completed successfully", "Self-test result: FAILED"),
+      alert("02:00", "String A self-test failed", "Event: self-test passed"),
+      alert("03:00", "String A self-test passed", "Event: self-test failed"),
+      alert("04:00", "String A self-test passed", "Self-test result: OK"),
+    ],
+    """
+      ups1@example.com, string A
+        Self-tests:
+          2024-03-12 01:00:00  "Self-test result: FAILED; String A self-test completed successfully"  (mail 1)
+          2024-03-12 02:00:00  "String A self-test failed; self-test passed"  (mail 2)
+          2024-03-12 03:00:00  FAILED  (mail 3)
+          2024-03-12 04:00:00  passed  (mail 4)
+        Outages: none
+        Unpaired notices: none
+        Total on battery: 0:00:00 in 0 outages
+
+      Read 4 mails, with 4 notices for 1 string. Times are UTC, and durations are h:mm:ss.
+      """,
+  )
+}
