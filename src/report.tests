@@ -44,7 +44,7 @@ const site_rules: List<Text> = [
   "same string: old 10 = 10",
 ]
 
-// Which of those rules a mail relies on. It mustn't change the report, but for a quoted subject.
+// Which of those rules a mail relies on. It mustn't change the report, but for what's quoted.
 data Dialect {
   has_wordings: Bool = false,
   has_labels: Bool = false,
@@ -142,7 +142,8 @@ fn Style.name_line(self, label: Str, name: Str, filler: Filler?) -> Text {
 }
 
 // What a mail tells the model.
-data Fact { mail: Int, origin: Origin, at: Int, kind: Kind }
+// `quoted` is what's shown in place of a pass that another line contradicts.
+data Fact { mail: Int, origin: Origin, at: Int, kind: Kind, quoted: Text? = none }
 
 // What the mail's lines state, with the one that decides first.
 fn Sent.statements(self) -> List<Kind> {
@@ -161,10 +162,20 @@ fn Sent.facts(self, number: Int) -> List<Fact> {
 
   test_kind = statements.first_where(kind => kind is :test_passed | :test_failed | :test_aborted)
   if fact.kind == :restart and @flaw is none and test_kind is some(kind) {
-    [fact, Fact { ..fact, kind }]
+    [fact, @with_doubt(Fact { ..fact, kind })]
   } else {
-    [fact]
+    [@with_doubt(fact)]
   }
+}
+
+fn Sent.with_doubt(self, fact: Fact) -> Fact {
+  if fact.kind != :test_passed { return fact }
+
+  failure = [some(@subject), @first_line, @event_line]
+      .filter_map(kind => kind)
+      .first_where(kind => kind is :test_failed | :test_aborted)
+    else return fact
+  Fact { ..fact, quoted: "\"{@dialect.words(failure)}; {@dialect.words(:test_passed)}\"" }
 }
 
 table Refusal | words: Str                          | is_fault: Bool {
@@ -294,7 +305,7 @@ fn Model.history(self, string: Origin, repeat: Minutes?) -> Text {
     line = "\n    {written_time(fact.at)}"
     mail = "(mail {fact.mail}{repeated})"
     match (fact.kind, @next_after(run[run.size - 1])) {
-      (:test_passed, _) => tests.add("{line}  passed  {mail}")
+      (:test_passed, _) => tests.add("{line}  {fact.quoted else "passed"}  {mail}")
       (:test_failed, _) => tests.add("{line}  FAILED  {mail}")
       (:test_aborted, _) => tests.add("{line}  aborted  {mail}")
       (:battery, some(end)) if end.kind == :mains => {

@@ -6,10 +6,17 @@ import ./samples
 import ./site_file
 
 fn result_in(subject: Str, body: Str = "", rules: Str = "") -> TestResult {
+  try_result_in(subject, body, rules) else panic("the mail shows a self-test")
+}
+
+fn try_result_in(subject: Str, body: Str, rules: Str) -> TestResult? {
   site = site_file.parse(rules) catch _ { panic("the rules are good") }
   text = "From: ups@example.com\nDate: 1 Jan 1970 00:01 +0000\nSubject: {subject}\n\n{body}"
-  notices = mail.read_notices(1, mbox.Message { bytes: text.into_bytes() }, site)
-  some(:self_test(result)) = notices.last()?.event else panic("the mail states a self-test")
+  notices = mail.read_notices(1, mbox.Message { bytes: text.into_bytes() }, site) catch _ {
+    return none
+  }
+
+  some(:self_test(result)) = notices.last()?.event else return none
   result
 }
 
@@ -139,4 +146,89 @@ test result_in {
   "Self-test failed", "Result: fan bad, UPS failure", ""      => :other("Self-test failed; fan bad, UPS failure")
   "Restarted successfully after self-test", "", ""            => :other("Restarted successfully after self-test")
   "Restarted", "Self-test skipped, battery OK", ""            => :other("Self-test skipped, battery OK")
+}
+
+const failures: List<Text> = [
+  "Self-test failed",
+  "Self-test result: FAILED",
+  "Self-test aborted by user",
+  "UPS fails self-test",
+  "Self-test of the east wing failed",
+  "Self-test at 10:00 failed",
+  "Self-test: cell 3 failure",
+  "Self-test failed, battery OK",
+  "Self-test: 3 passed, 1 failed",
+  "Self-test did not pass",
+  "Self-test hasn't been successful",
+  "Self-test passed: no",
+  "Self-test unsuccessful",
+  "Self-test with no load failed",
+  "Self-test with no load failed, battery OK",
+  "Battery OK, self-test fails",
+  "Self-test did not complete and was canceled",
+  "Self-test of string 0 failed",
+  "Self-test failed: 0",
+  "Power failure drill failed",
+  "The test has failed",
+  "Status: FAILED",
+]
+
+const other_lines: List<Text> = [
+  "Self-test passed",
+  "Self-test OK, no cells failed",
+  "Self-test skipped, battery OK",
+  "Self-test report",
+  "Self-test",
+  "Power failure drill",
+  "Self-test completed without any errors",
+  "Self-test: 4 passed, 0 failed",
+  "Self-test has not been aborted",
+  "Self-test failed: no",
+  "Self-test complete, errors: 0",
+  "Self-test with no load passed",
+  "Fan failed",
+  "Mains failure",
+  "Battery string has failed",
+  "Failed login",
+  "Controller restarted",
+  "Alert",
+]
+
+// The lines are a mail's subject, first line and Event lines. Returns none if it shows no
+// self-test.
+fn result_of_lines(lines: [Text], written: Str) -> TestResult? {
+  body = [lines[1], "Result: {written}"] + lines[2..].map(line => "Event: {line}")
+  try_result_in(lines[0], body.join("\n"), "self-test: power failure drill")
+}
+
+test "no mail is shown as passed if one of its lines says that the test failed" (
+  picks: List<u8>,
+  failure: u8,
+  place: u8,
+) {
+  var lines = picks.first_items(3).map(pick => samples.pick(other_lines, pick))
+  lines.grow_to(1, "Self-test passed")
+  lines.insert(Int(place) % (lines.size + 1), samples.pick(failures, failure))
+  expect result_of_lines(lines, each("", "OK")) != :passed
+}
+
+test "a failure is quoted before the pass that outranks it, and no other line is" {
+  line = each(failures + other_lines)
+  for pass in ["Self-test passed", "Self-test of the east wing passed"] {
+    for lines in [[line, "Hello", pass], ["Alert", line, pass]] {
+      plain = result_of_lines(["Alert", "Hello", pass], "")
+      expect result_of_lines(lines, "")
+        == if failures.has(line) { :other("{line}; {pass}") } else { plain }
+      expect result_of_lines(lines, "OK")
+        == if failures.has(line) { :other("{line}; OK") } else { :passed }
+    }
+  }
+}
+
+test "of several lines that say that a test failed, the subject is quoted, or else the first line" {
+  subject = each("Self-test aborted", "Alert")
+  expect result_of_lines([subject, "Test failed", "self-test OK", "aborted"], "")
+    == :other("{if subject == "Alert" { "Test failed" } else { subject }}; self-test OK")
+  expect result_of_lines(["Alert", "Hello", "self-test OK", "aborted"], "")
+    == :other("aborted; self-test OK")
 }
