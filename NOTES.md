@@ -22,6 +22,8 @@ None.
 10. An empty site file gives the same report as none, in the same time.
 11. A site file that's unreadable, or has a bad line, gives exit code 2 and no report.
 12. Every reminder is shown exactly once, on its own run's line.
+13. A self-test is never shown as passed if its subject, first line or an `Event:` line plainly says
+    that it failed.
 
 ## Other rules
 - Of two on-battery notices before one on-mains notice, the later starts the outage, and the earlier
@@ -42,7 +44,8 @@ None.
 - "On battery" above a body that says it's for a self-test is a transfer, and is counted.
 - A self-test between an on-battery notice and an on-mains notice doesn't end the outage.
 - A result has to be said of the test, so "Self-test postponed, mains OK" is quoted. So is a pass
-  beside "error", "unsuccessful", "incomplete" or "last self-test".
+  beside "error", "unsuccessful", "incomplete", "fails" or "last self-test".
+- Where a pass comes from a `Result:` line, that line's value is what's quoted after a failing line.
 - Between a test and its result, a site's word for "string" is a linking word, and a sign such as
   "No." is part of its name. A name in passing that a name line outranks is just another word.
 - If the event's line gives no result, the body's first line or the subject may. If that says that

@@ -84,6 +84,13 @@ quoted. The linking words are:
 A name is one that the mail gives its UPS or string, as below, or any word that's one letter or has
 a digit or an @.
 
+A pass doesn't count if the subject, the first line or an `Event:` line says that the test failed or
+was aborted, even in words that would be quoted. The first such line is then quoted, with "; " and
+the passing line after it. A line says so if it has a self-test's wording or the word "test", and
+either denies a pass or has failed, fail, fails, failure, aborted, canceled, cancelled,
+unsuccessful, incomplete, error or errors without a denial. So does a line of just one of those
+words, with or without "Status".
+
 **The string** is known by the sender's address, the UPS's name and the string's name, ignoring
 case. The names are in `UPS:` (or `Device:`) and `String:` (or `Battery string:`) lines, or in
 passing, as in "UPS 2 string B on battery". Either may be missing, but UPSes that share an address
@@ -218,6 +225,10 @@ A self-test's result:
   pass, and "Mains failure self-test postponed" is a failure.
 - may be wrong if that word is taken for a name. "Self-test E42, UPS OK" is a pass. Without a
   `String:` line, so is "Self-test of string skipped, UPS OK", for a string SKIPPED.
+- is a pass if another line tells of its failure in other words, such as "Self-test interrupted" or
+  "Battery failed", or further down than the first line.
+- isn't shown as a pass beside a line about a test and some other failure, such as "Self-test after
+  mains failure" or "Previous self-test failed". Both lines are quoted.
 
 In a restart's mail:
 - a self-test that would be refused is shown nowhere, and doesn't change the exit code. That

@@ -340,13 +340,29 @@ fn Alert.result_of(self, lines: [Sentence]) -> TestResult {
   telling = candidates.first_where(each => wording.tells_a_result(each.0, @site))
   (line, stated) = telling else (opening.first() else candidates[0])
   values = @body.results.filter(result => not result.is_empty())
-  if values.is_empty() { return @if_linked(stated, [line], are_values: false) }
+  if values.is_empty() {
+    return @contradiction_of(stated, line) else @if_linked(stated, [line], are_values: false)
+  }
 
   written = values.join("; ")
-  result = @if_linked(wording.apparent_result(written, @site), values, are_values: true)
-  if telling is none or stated == :passed or stated == result { return result }
+  apparent = wording.apparent_result(written, @site)
+  result = @if_linked(apparent, values, are_values: true)
+  if telling is not none and stated != :passed and stated != result {
+    return :other("{line}; {written}")
+  }
 
-  :other("{line}; {written}")
+  @contradiction_of(apparent, written) else result
+}
+
+// If the line appears to give a pass and another says that the test failed, quotes them both.
+fn Alert.contradiction_of(self, apparent: TestResult, line: Str) -> TestResult? {
+  if apparent != :passed { return none }
+
+  others =
+    [@subject.text[..], @body.first_line.text[..]] + @body.event_lines.map(each => each.text[..])
+  failure =
+    try others.first_where(other => other != line and wording.says_test_failed(other, @site))
+  :other("{failure}; {line}")
 }
 
 // Returns the text and the apparent result of each line that states a self-test.

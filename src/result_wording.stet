@@ -1,4 +1,4 @@
-// Judges whether the result that a line appears to give is its self-test's.
+// Keeps a self-test from being shown with a result that it didn't have.
 part of wording
 
 // Besides names, numbers and punctuation, only these may stand between a test and its result.
@@ -79,3 +79,51 @@ fn is_link(words: [Text], at: Size, site: Site) -> Bool {
 }
 
 fn is_result_word(word: Str) -> Bool { result_words.any(each => each.1.has(word)) }
+
+const bad_endings: List<Text> = failed_words + aborted_words + trouble_words + ["fails"]
+
+// Whether the line says that a test failed or was aborted, even unclearly. This errs toward yes,
+// since it only gets a pass quoted.
+pub fn says_test_failed(line: Str, site: Site) -> Bool {
+  clauses = clauses_for_result(line, site)
+  if not is_about_a_test(clauses) { return false }
+  if not tells_of_failure(clauses) { return apparent_result(line, site) is :failed | :aborted }
+
+  // "Self-test OK, no cells failed" is a pass.
+  linked_result([line], false, [], site) != :passed
+}
+
+// "Test failed" and "Status: failed" are, and "Fan failed" isn't.
+fn is_about_a_test(clauses: [Text]) -> Bool {
+  clauses.any(clause => mentions(clause, test_phrases) or around(clause, "test") is not none)
+    or clauses.all(clause => clause.words().all(word => word == "status" or bad_endings.has(word)))
+}
+
+fn tells_of_failure(clauses: [Text]) -> Bool {
+  for at, clause in clauses {
+    is_so = answer_in(clauses[at + 1..]) is not some("no" | "false" | "none" | "0")
+    for word in bad_endings {
+      if around(clause, word) is some((before, _)) and is_so and not rules_out(before, word) {
+        return true
+      }
+    }
+
+    for word in passed_words {
+      if around(clause, word) is some((before, _)) and (not is_so or rules_out(before, word)) {
+        return true
+      }
+    }
+  }
+
+  false
+}
+
+// Unlike `denies`, this takes only a denial that's close to the word. So "self-test with no load
+// failed" is a failure, and "without any errors" isn't.
+fn rules_out(before: Str, word: Str) -> Bool {
+  words = before.words().filter(each => each != "been")
+  near = words.last_items(if word is "failure" | "error" | "errors" | "pass" { 2 } else { 1 })
+  words is ["0"] | [.., "with", "0"]
+    or denies(" {near.join(" ")} ")
+    or near.any(each => each is "without" | "non" | "un")
+}

@@ -165,6 +165,7 @@ const failures: List<Text> = [
   "Self-test with no load failed",
   "Self-test with no load failed, battery OK",
   "Battery OK, self-test fails",
+  "Battery OK, no-load self-test failed",
   "Self-test did not complete and was canceled",
   "Self-test of string 0 failed",
   "Self-test failed: 0",

@@ -219,9 +219,15 @@ fn any_upheld(clauses: [Text], states: fn(Str) -> Bool) -> Bool {
 }
 
 fn takes_back(later: [Text]) -> Bool {
-  answer = (later.first() else return false).trim()
-  is_number = later.get(1)?.words().first().map(word => is_label(word)) == true  // As in "No. 2"
-  (answer == "no" and not is_number) or answer == "false" or setbacks.has(answer)
+  answer_in(later) is some(answer) and (answer is "no" | "false" or setbacks.has(answer))
+}
+
+// Returns the first clause's words, unless they only begin a number, as in "No. 2" or "0.5".
+fn answer_in(later: [Text]) -> Str? {
+  answer = (try later.first()).trim()
+  is_number =
+    answer is "no" | "0" and later.get(1)?.words().first().map(word => is_label(word)) == true
+  if is_number { none } else { answer }
 }
 
 // A result that is negated, mixed, unknown or about something else is kept in the line's own words.
@@ -247,9 +253,12 @@ fn result_among(written: [Text], site: Site) -> TestResult? {
 }
 
 fn doubts_a_pass(clause: Str) -> Bool {
-  affirms(clause, trouble_words)
+  affirms(clause, bad_endings)
     or (mentions(clause, passed_words) and not affirms(clause, passed_words))
     or mentions(clause, earlier_tests)
+    or (not mentions(clause, passed_words)
+      and mentions(clause, test_phrases)
+      and tells_of_failure([clause]))
 }
 
 // Whether the line says how a test ended, even unclearly, and isn't just a heading.
