@@ -1288,3 +1288,63 @@ test "a line that says that a self-test failed is quoted before one that says th
       """,
   )
 }
+
+test "a transfer to battery that didn't happen starts no outage" with scenarios {
+  expect_report(
+    [
+      alert("10:00", "String A transfer to battery did not occur", ""),
+      alert("10:10", "String A transfer to battery inhibited", ""),
+      alert("10:20", "UPS alert", "String: A\nEvent: transfer to battery\nResult: failed"),
+      alert("11:00", "String A on mains", ""),
+      alert("12:00", "String A switched to battery, mains lost", "Test result: failed"),
+      alert("12:05", "String A on mains, not on battery", ""),
+    ],
+    """
+      ups1@example.com, string A
+        Self-tests: none
+        Outages:
+          2024-03-12 12:00:00 to 2024-03-12 12:05:00  0:05:00  (mails 5 and 6)
+        Unpaired notices:
+          2024-03-12 11:00:00  on mains, with no outage open  (mail 4)
+        Total on battery: 0:05:00 in 1 outage
+
+      Mails not used
+        mail 1  not a notice: "String A transfer to battery did not occur"
+        mail 2  not a notice: "String A transfer to battery inhibited"
+        mail 3  not a notice: "UPS alert"
+
+      Read 6 mails, with 3 notices for 1 string. Times are UTC, and durations are h:mm:ss.
+      """,
+  )
+}
+
+test "a transfer to mains that didn't happen ends no outage" with scenarios {
+  expect_report(
+    [
+      alert("10:00", "String A on battery", ""),
+      alert("10:10", "String A transfer to mains not completed", ""),
+      alert("10:20", "String A transfer to mains aborted", ""),
+      alert("10:30", "String A return to mains was delayed", ""),
+      alert("10:40", "String A on line power lost", ""),
+      alert("10:50", "UPS alert", "String: A\nEvent: transfer to mains\nResult: aborted"),
+      alert("11:00", "UPS alert", "String: A\nEvent: transfer to mains\nResult: OK"),
+    ],
+    """
+      ups1@example.com, string A
+        Self-tests: none
+        Outages:
+          2024-03-12 10:00:00 to 2024-03-12 11:00:00  1:00:00  (mails 1 and 7)
+        Unpaired notices: none
+        Total on battery: 1:00:00 in 1 outage
+
+      Mails not used
+        mail 2  not a notice: "String A transfer to mains not completed"
+        mail 3  not a notice: "String A transfer to mains aborted"
+        mail 4  not a notice: "String A return to mains was delayed"
+        mail 5  not a notice: "String A on line power lost"
+        mail 6  not a notice: "UPS alert"
+
+      Read 7 mails, with 2 notices for 1 string. Times are UTC, and durations are h:mm:ss.
+      """,
+  )
+}
