@@ -290,6 +290,64 @@ test "what follows a transfer can deny it, but other news doesn't" {
   }
 }
 
+const transfer_denials: List<Text> = [
+  "failed", "not", "never", "aborted", "canceled", "cancelled", "inhibited", "delayed", "lost",
+]
+
+fn Draft.as_transfer(self) -> Draft {
+  first = wordings.find_where(wording => wording.1 == :on_battery) else panic("there's one")
+  Draft { ..self, wording: u8(first + Int(@wording) % (wordings.size - first)) }
+}
+
+test "each denial undoes any transfer that it follows, and none that it doesn't" {
+  (words, event) = each(wordings.filter(wording => wording.1 is :on_battery | :on_mains))
+  for denial in transfer_denials {
+    for form in [" *", " is *", " was * today", " has * occurred", " did * occur", ": *", " (*)"] {
+      for (subject, body) in in_each_place("String A {words}{form.replace("*", denial)}") {
+        expect read(subject, body) fails mail.Problem.not_a_notice
+      }
+    }
+
+    for form in [", input *", ", * input", ": yes, *"] {
+      expect read("{words}{form.replace("*", denial)}", []).event == event
+    }
+  }
+}
+
+test "a Result line that begins with a denial undoes any transfer, and no other line does" (
+  drawn: Draft,
+  denial: u8,
+  packaging: Packaging,
+) {
+  draft = drawn.as_transfer()
+  word = samples.pick(transfer_denials, denial)
+  for form in ["*", "* (code 7)", "[*]", "did * occur"] {
+    line = draft.case.apply("Result: {form.replace("*", word)}")
+    for body in [[line] + draft.body(), draft.body() + ["Result: OK", line]] {
+      expect read_all(draft.subject(), body, packaging) fails mail.Problem.not_a_notice
+    }
+  }
+
+  for form in ["Test result: *", "Result: OK, *", "Result: *able", "Result:"] {
+    expect read_all(draft.subject(), draft.body() + [form.replace("*", word)], packaging)
+      == read_all(draft.subject(), draft.body(), packaging)
+  }
+}
+
+test "a transfer's denial undoes no restart and no self-test's result" {
+  denial = each(transfer_denials)
+  expect read("Restarted {denial}", ["Result: {denial}"]).event == :restart
+  expect read("Self-test", ["Result: {denial}"]).event is :self_test(_)
+  expect read("Alert", [
+    "Event: self-test",
+    "Event: on mains",
+    "Result: {denial}",
+  ]) fails mail.Problem.several_events
+  if denial is "inhibited" | "delayed" | "lost" {
+    expect read("Self-test failed ({denial})", []).event == :self_test(:failed)
+  }
+}
+
 test "a transfer that's cleared is on mains, in any place" {
   words = each(wordings.filter(wording => wording.1 is :on_battery | :on_mains)).0
   for state in ["Cleared", "RESOLVED"] {

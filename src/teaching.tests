@@ -166,6 +166,9 @@ const wording_forms: List<Text> = [
   "Still *",
   "* failed",
   "* is pending",
+  "* was inhibited",
+  "* did not occur",
+  "*: aborted",
   "*: no",
   "*: yes",
   "Cleared: *",
