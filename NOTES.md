@@ -64,7 +64,8 @@ None.
   follows it. So archives can be joined even if one lacks its last line break.
 - A date with no time zone, or an unknown one, is in UTC. A date with no time of day is unreadable.
 - A self-test or a transfer is refused if its mail is damaged, has no date or single sender, or
-  names several strings or UPSes. So is a mail whose `Event:` lines disagree.
+  names several strings or UPSes. So is a mail whose `Event:` lines disagree, even if a `Result:`
+  line denies a transfer.
 - In a restart's mail, only `Event:` lines that state a self-test can disagree, and one such as
   "restart after a self-test", which gives no result, disagrees with none.
 - If a restart's mail names several strings in passing, its self-test takes its string only from
@@ -103,8 +104,8 @@ None.
 - No-break spaces, and typeset hyphens, dashes and quotes, are read like plain ones in a sentence.
 - A site's rule that repeats a built-in one changes nothing. So with `restart: restart`, "Restart
   required" is still only a mention.
-- A site's transfer is denied by a following "not", "no" or "never" too, as in "Power failure not
-  detected". A site's restart isn't denied by what follows it, and no phrase makes it a mention.
+- A site's transfer is denied by a following "no" or "isn't" too, as in "Power failure is no longer
+  present". A site's restart isn't denied by what follows it, and no phrase makes it a mention.
 - Of two wordings that only overlap, both count.
 - A self-test's wording inside a site's restart wording states no self-test, so rule 7 doesn't cover
   it. With `restart: Power-on self-test`, that mail is only a restart.

@@ -57,6 +57,13 @@ matter.
 A restart or a self-test outranks a transfer in its line. A denial or an aside, such as "failed to
 transfer to battery", "on mains: no" or "still on battery", isn't a transfer.
 
+These words deny a transfer that they follow: failed, not, never, aborted, canceled, cancelled,
+inhibited, delayed and lost. The word has to come next, or after "has", "is", "was" or "did", or
+stand alone after punctuation. So "Transfer to battery did not occur" and "Transfer to mains:
+aborted" are no notices, but "Switched to battery, mains lost" and "On mains, not on battery" are
+transfers. A `Result:` line that begins with one of those words, even after "did", denies its mail's
+transfer too. A `Test result:` line doesn't.
+
 A line that would state on battery, but for a lone "cleared" or "resolved" set off by punctuation,
 states on mains, as "Cleared: On battery" does. If that's the subject, an `Event:` line that says on
 battery doesn't overrule it. "On battery, overload cleared" is still on battery.
@@ -203,6 +210,8 @@ A false outage may be counted:
   failed", or whose subject, `Event:` line or first line names another UPS.
 - from "On battery" above a body that says it's for a self-test, or from "Previous self-test ran on
   battery", which reads as a transfer.
+- from a transfer that's denied in another way, such as "Transfer to battery didn't occur", "… has
+  been aborted", "…: not completed", "Transfer to battery power aborted" or `Result: unsuccessful`.
 - between strings whose names aren't read. Only a line or a row that begins with a name's label and
   states no event is split into fields, so `Site: 4  UPS: East` names no UPS.
 - with `--repeat`, across a return to mains whose notice is missing, if the next outage begins
@@ -215,6 +224,9 @@ A real outage may be lost or cut short:
 - by "On battery, overload: cleared", which is on mains, or by "On battery cleared", which is no
   notice. A space, a hyphen or a mark such as `*` doesn't set the word off, so "\*Cleared\* on
   battery" is on battery.
+- by a transfer to mains that's denied in one of those other ways, or by "On mains power lost".
+- by a denial that's about something else, as in "Switched to battery lost mains", or in a
+  `Result: failed` or `Result: not applicable` that's meant for a self-test.
 - by a repeated on-battery notice, since the later one starts the outage, unless `--repeat` makes it
   a reminder.
 

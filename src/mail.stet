@@ -37,6 +37,7 @@ fn Sentence.states_test(self) -> Bool { @events.any(event => event is :self_test
 type Body {
   event_lines: List<Sentence> = [],
   results: List<Text> = [],
+  transfer_results: List<Text> = [],  // Those that aren't labeled "Test result".
   ups_names: List<Text> = [],
   string_names: List<Text> = [],
   first_line: Sentence = Sentence {},
@@ -281,7 +282,10 @@ fn Body.add_field(edit self, line: Str, site: Site) -> Bool {
   value = unicode.trim(rest)
   match field {
     :event => @event_lines.push(Sentence.of(value, site))
-    :result => @results.push(value)
+    :result | :test_result => {
+      @results.push(value)
+      if field == :result { @transfer_results.push(value) }
+    }
     :ups if not wording.is_sentence(value, site) => @ups_names.push(value)
     :string if not wording.is_sentence(value, site) => @string_names.push(value)
     else => return false
@@ -312,9 +316,12 @@ fn Alert.event(self) -> Event {
 
   event = events.first() else fail Problem.not_a_notice
   if events.any(other => other != event) { fail Problem.several_events }
-  if event is not :self_test(_) { return event }
+  if event is :self_test(_) { return :self_test(@result_of(lines)) }
+  if @body.transfer_results.any(value => wording.denies_transfer(value, @site)) {
+    fail Problem.not_a_notice
+  }
 
-  :self_test(@result_of(lines))
+  event
 }
 
 // Returns the result of the self-test in a restart's mail, or none if the mail states no self-test

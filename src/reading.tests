@@ -889,21 +889,29 @@ fn events_of(subject: Str, line: Str) -> List<Event> {
 
 // README.md gives these as the limits of its rules.
 test events_of {
-  "On mains", "Hello,\nController restarted"   => [:on_mains]
-  "Failed to respond controller restarted", "" => []
-  "Last restart: just now", ""                 => []
-  "On battery", "This is for a self-test."     => [:on_battery]
-  "Previous self-test ran on battery", ""      => [:on_battery]
-  "On battery", "Last restarted in May"        => [:restart]
-  "On battery (latest self-test OK)", ""       => [:self_test(:passed)]
-  "On battery, overload: cleared", ""          => [:on_mains]
-  "On battery cleared", ""                     => []
-  "*Cleared* on battery", ""                   => [:on_battery]
-  "Restarted OK with self-test", ""            => [:restart, :self_test(:passed)]
-  "Battery OK, self-test skipped", ""          => [:self_test(:passed)]
-  "Mains failure self-test postponed", ""      => [:self_test(:failed)]
-  "Self-test E42, UPS OK", ""                  => [:self_test(:passed)]
-  "Self-test of string skipped, UPS OK", ""    => [:self_test(:passed)]
+  "On mains", "Hello,\nController restarted"    => [:on_mains]
+  "Failed to respond controller restarted", ""  => []
+  "Last restart: just now", ""                  => []
+  "On battery", "This is for a self-test."      => [:on_battery]
+  "Previous self-test ran on battery", ""       => [:on_battery]
+  "On battery", "Last restarted in May"         => [:restart]
+  "On battery (latest self-test OK)", ""        => [:self_test(:passed)]
+  "On battery, overload: cleared", ""           => [:on_mains]
+  "Transfer to battery didn't occur", ""        => [:on_battery]
+  "Transfer to battery has been aborted", ""    => [:on_battery]
+  "Transfer to battery: not completed", ""      => [:on_battery]
+  "Transfer to battery power aborted", ""       => [:on_battery]
+  "Transfer to battery", "Result: unsuccessful" => [:on_battery]
+  "On mains power lost", ""                     => [:on_mains]
+  "Switched to battery lost mains", ""          => []
+  "On battery", "Result: not applicable"        => []
+  "On battery cleared", ""                      => []
+  "*Cleared* on battery", ""                    => [:on_battery]
+  "Restarted OK with self-test", ""             => [:restart, :self_test(:passed)]
+  "Battery OK, self-test skipped", ""           => [:self_test(:passed)]
+  "Mains failure self-test postponed", ""       => [:self_test(:failed)]
+  "Self-test E42, UPS OK", ""                   => [:self_test(:passed)]
+  "Self-test of string skipped, UPS OK", ""     => [:self_test(:passed)]
 }
 
 expect read("Controller restarted, string B has failed", []).source.string == "B"

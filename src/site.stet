@@ -6,13 +6,14 @@ import ./notice { Source }
 import ./phrases { Phrases }
 
 // What a line such as "Label: value" gives.
-pub type Field = ups | string | event | result
+pub type Field = ups | string | event | result | test_result
 
 table built_in_field(label: Str) -> Field? {
   "ups" or "device"            => :ups
   "string" or "battery string" => :string
   "event"                      => :event
-  "result" or "test result"    => :result
+  "result"                     => :result
+  "test result"                => :test_result
   else                         => none
 }
 

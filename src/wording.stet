@@ -113,8 +113,16 @@ const asides: List<Text> = [
   "still", "while", "after", "if", "will", "last", "time", "runtime", "voltage", "fault",
 ]
 
-// Right after a transfer, one of these says that it didn't happen.
+// As the next clause, one of these takes back a result.
 const setbacks: List<Text> = ["failed", "unsuccessful", "not possible", "not successful", "pending"]
+
+// At the start of a Result line, one of these says that its mail's transfer didn't happen.
+const transfer_denials: List<Text> = [
+  "failed", "not", "never", "aborted", "canceled", "cancelled", "inhibited", "delayed", "lost",
+]
+
+// Right after a transfer, or as the next clause, one of these says that it didn't happen.
+const transfer_setbacks: List<Text> = setbacks + transfer_denials
 
 // "On battery" is a state only at the end of a clause or before one of these words. That tells it
 // from "alarm on battery string 2".
@@ -199,27 +207,28 @@ pub fn is_cleared_on_battery(line: Str, site: Site) -> Bool {
 }
 
 fn clears_on_battery(clauses: [Text], worded: [Text]) -> Bool {
-  any_upheld(clauses, clause => is_clearing(clause)) and has_transfer(worded, battery_phrases)
+  any_upheld(clauses, transfer_setbacks, clause => is_clearing(clause))
+    and has_transfer(worded, battery_phrases)
 }
 
 // The word has to stand alone, since "overload cleared" is about something else.
 fn is_clearing(clause: Str) -> Bool { clause is " cleared " | " resolved " }
 
 fn has_transfer(clauses: [Text], phrases: [Text]) -> Bool {
-  any_upheld(clauses, clause => states_transfer(clause, phrases))
+  any_upheld(clauses, transfer_setbacks, clause => states_transfer(clause, phrases))
 }
 
 // Whether a clause states something that the next one doesn't take back, as in "on mains: no".
-fn any_upheld(clauses: [Text], states: fn(Str) -> Bool) -> Bool {
+fn any_upheld(clauses: [Text], denials: [Text], states: fn(Str) -> Bool) -> Bool {
   for at, clause in clauses {
-    if states(clause) and not takes_back(clauses[at + 1..]) { return true }
+    if states(clause) and not takes_back(clauses[at + 1..], denials) { return true }
   }
 
   false
 }
 
-fn takes_back(later: [Text]) -> Bool {
-  answer_in(later) is some(answer) and (answer is "no" | "false" or setbacks.has(answer))
+fn takes_back(later: [Text], denials: [Text]) -> Bool {
+  answer_in(later) is some(answer) and (answer is "no" | "false" or denials.has(answer))
 }
 
 // Returns the first clause's words, unless they only begin a number, as in "No. 2" or "0.5".
@@ -243,7 +252,7 @@ fn result_among(written: [Text], site: Site) -> TestResult? {
   for (result, words) in result_words {
     if clauses.any(clause => affirms(clause, words)) {
       results.push(
-        (result, any_upheld(clauses, clause => is_said_of_the_test(clause, words, site)))
+        (result, any_upheld(clauses, setbacks, clause => is_said_of_the_test(clause, words, site)))
       )
     }
   }
@@ -430,13 +439,25 @@ fn states_transfer(clause: Str, phrases: [Text]) -> Bool {
     if denies(before) or mentions(before, asides) { return false }
 
     outcome = after.trim_prefix("has ").trim_prefix("is ").trim_prefix("was ")
-    if setbacks.any(setback => outcome.starts_with("{setback} ")) { return false }
+    if starts_with_any(outcome, transfer_setbacks) { return false }
     if phrase.starts_with("%") { return not starts_with_denial(outcome) }
     if phrase is not "on battery" | "on mains" { return true }
 
     next_word = after.words().first() else return true
     state_followers.has(next_word)
   })
+}
+
+// Whether the value of a Result line says that its mail's transfer didn't happen.
+pub fn denies_transfer(value: Str, site: Site) -> Bool {
+  clauses_of(value, site).first_where(clause => not clause.is_blank()) is some(clause)
+    and starts_with_any(clause[1..], transfer_denials)
+}
+
+// Takes the rest of a clause, from a word on. A "did" may come before the phrase.
+fn starts_with_any(words: Str, phrases: [Text]) -> Bool {
+  rest = words.trim_prefix("did ")
+  phrases.any(phrase => rest.starts_with(phrase) and rest.get(phrase.size) == ' ')
 }
 
 const fillers: List<Text> = ["n/a", "none", "unknown", "all", "all strings"]
