@@ -1348,3 +1348,63 @@ test "a transfer to mains that didn't happen ends no outage" with scenarios {
       """,
   )
 }
+
+fn two_versions(time: Str, subject: Str, plain: Str, html: Str) -> Text {
+  alert(
+    time,
+    subject,
+    "--b\nContent-Type: text/plain\n\n{plain}\n--b\nContent-Type: text/html\n\n{html}\n--b--",
+    "From: ups1@example.com\nMIME-Version: 1.0\nContent-Type: multipart/alternative; boundary=b",
+  )
+}
+
+test "a restart in HTML breaks an outage, beside an empty plain version" with scenarios {
+  expect_report(
+    [
+      alert("10:00", "String A on battery", ""),
+      two_versions("10:30", "String A on mains", "", "<p>Controller restarted</p>"),
+      alert("11:00", "String A on mains", ""),
+    ],
+    """
+      ups1@example.com, string A
+        Self-tests: none
+        Outages: none
+        Unpaired notices:
+          2024-03-12 10:00:00  on battery, then a restart in mail 2  (mail 1)
+          2024-03-12 11:00:00  on mains, with no outage open  (mail 3)
+        Total on battery: 0:00:00 in 0 outages
+
+      Read 3 mails, with 3 notices for 1 string. Times are UTC, and durations are h:mm:ss.
+      """,
+  )
+}
+
+test "names and results are read from HTML, unless the plain version has any" with scenarios {
+  plain = "Please view this mail in HTML"
+  expect_report(
+    [
+      two_versions("06:00", "Self-test", plain, "<p>String: B</p><p>Result: failed</p>"),
+      two_versions("10:00", "On battery", plain, "<p>String: A</p>"),
+      two_versions("10:30", "On mains", plain, "<p>String: B</p>"),
+      two_versions("11:00", "On mains", "String: A", "<p>String: C</p>"),
+    ],
+    """
+      ups1@example.com, string A
+        Self-tests: none
+        Outages:
+          2024-03-12 10:00:00 to 2024-03-12 11:00:00  1:00:00  (mails 2 and 4)
+        Unpaired notices: none
+        Total on battery: 1:00:00 in 1 outage
+
+      ups1@example.com, string B
+        Self-tests:
+          2024-03-12 06:00:00  FAILED  (mail 1)
+        Outages: none
+        Unpaired notices:
+          2024-03-12 10:30:00  on mains, with no outage open  (mail 3)
+        Total on battery: 0:00:00 in 0 outages
+
+      Read 4 mails, with 4 notices for 2 strings. Times are UTC, and durations are h:mm:ss.
+      """,
+  )
+}
