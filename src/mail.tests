@@ -1,3 +1,5 @@
+import ./site_file
+
 const sender = "From: East UPS <UPS@Example.com>\n"
 const date = "Date: Fri, 1 Mar 2024 11:00:00 +0100\n"
 const usual = "{sender}{date}"
@@ -243,4 +245,42 @@ test "another line doesn't hide a self-test's failure" {
     == :self_test(:failed)
   expect read(usual, "Self-test did not pass", "The last self-test passed on 3 May.").event
     == :self_test(:other("Self-test did not pass"))
+}
+
+fn read_versions(subject: Str, plain: Str, html: Str, site: Site = Site {}) -> List<Notice> {
+  text = "{usual}Subject: {subject}\nContent-Type: multipart/alternative; boundary=b\n\n"
+    + "--b\nContent-Type: text/plain\n{plain}\n--b\nContent-Type: text/html\n{html}\n--b--\n"
+  read_notices(7, mbox.Message { bytes: text.into_bytes() }, site)
+}
+
+test "a plain version decides if it has a labeled line, or an event or a name in its first line" {
+  plain = each(
+    "Hello\nString: A",
+    "Hello\nDevice: N/A",
+    "Event: on mains",
+    "Result:",
+    "Test result: OK",
+    "On battery",
+    "Self-test passed",
+    "From string north",
+    "UPS 2 reports",
+    "UPS-2",
+  )
+  expect read_versions("On mains", "\n{plain}", "\n<p>Restarted</p><p>String: C</p>")
+    == read_all(usual, "On mains", plain)
+}
+
+test "a site's labels, wordings and filler count in a plain version too" {
+  site = site_file.parse("ups label: Name\nstring label: Bank\non mains: AC normal\nfiller: 0")
+  for plain in ["Name: East", "AC normal", "Bank 2", "Bank 0"] {
+    expect read_versions("On mains", "\n{plain}", "\nRestarted", site)[0].event
+      == if plain == "Bank 0" { :restart } else { :on_mains }
+  }
+}
+
+test "only the version that's read can be damaged" {
+  damaged = "Content-Transfer-Encoding: base64\n\nU3R*a"
+  expect read_versions("On mains", damaged, "\nString: A")[0].source.string == "A"
+  expect read_versions("On mains", "\nString: A", damaged)[0].source.string == "A"
+  expect read_versions("On mains", "\nHello", damaged) fails Problem.damaged
 }

@@ -21,7 +21,23 @@ pub table Cell | open: Str      | close: Str {
   with_break   | ""             | "<br>"
 }
 
-pub type Layout = plain | paragraphs | rows(Cell) | definitions | alternatives | with_attachment
+// A plain version with no labeled line, and no event or name in its first line.
+pub table Stub | text: Str {
+  empty        | ""
+  blank        | " \n\u{a0}\n"
+  pointer      | "Please view this mail in HTML"
+  heading      | "UPS notification\nString Z restarted\nSite: 4"
+}
+
+pub type Layout =
+  | plain
+  | paragraphs
+  | rows(Cell)
+  | definitions
+  | alternatives
+  | beside_stub(Stub, is_html_first: Bool)
+  | with_attachment
+
 pub type SubjectForm = raw | folded | b_encoded | q_encoded
 
 pub data Packaging {
@@ -50,6 +66,14 @@ pub fn Packaging.mail(self, headers: Str, subject: Str, lines: [Text]) -> List<u
       @part("text/html", page(["<dl>{terms.join("\n")}</dl>"]))
     }
     :alternatives => multipart("alternative", plain, paragraphs)
+    :beside_stub(stub, is_html_first) => {
+      other = @part("text/plain", stub.text)
+      if is_html_first {
+        multipart("alternative", paragraphs, other)
+      } else {
+        multipart("alternative", other, paragraphs)
+      }
+    }
     :with_attachment => multipart("mixed", plain, attachment)
   }
 
