@@ -42,6 +42,10 @@ written.
 
 **The time** is the Date header's, so the UPS's clock has to be right.
 
+**The body** is the plain version, if the mail has both that and HTML. But if the plain version has
+none of the labeled lines here, and its first line gives no event or name, the HTML is read as if it
+were the only one.
+
 **The event** is in the body's `Event:` line. Without one, it's in the subject, or else in the
 body's first line that isn't one of the labeled lines here. But a restart in any of those places
 outranks the others. The rest of the body isn't searched. Case, hyphens and marks such as `*` don't
@@ -204,6 +208,9 @@ Wording can't always settle what a mail means, and the rules above are kept simp
 
 A false outage may be counted:
 - across a restart that's further down the body than its first line, even just below a greeting.
+- across a restart that's only in the HTML, if the plain version has a labeled line, even
+  `String: N/A`, or an event or a name in its first line. The HTML's names and results are then
+  lost too.
 - across a restart that reads as a denial or a mention, such as "Failed to respond controller
   restarted" or "Last restart: just now", or one that follows "Restart required" and sends no mail.
 - across a restart whose own line names another string, as in "Controller restarted, string B has

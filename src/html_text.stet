@@ -1,4 +1,5 @@
-// Turns an HTML body into lines of plain text, for controllers that send no plain version.
+// Turns an HTML body into lines of plain text, for mails whose plain version is missing or says
+// nothing.
 import html
 import html/appearance
 import ./site { Site }

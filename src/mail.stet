@@ -92,8 +92,14 @@ fn Alert.of(message: mbox.Message, site: Site) -> Alert {
   (mail, flaws) = mime.parse(message.bytes, mime.Limits {})
   if is_secondhand(mail.headers) { fail Problem.secondhand }
 
-  parts = mail.body_parts("text/plain")
-  body = Body.of(parts.map(part => text_of(part, site)).join("\n"), site)
+  var parts = mail.body_parts("text/plain"), body = Body.of(parts, site)
+  if mail.is_multipart and body.says_nothing(site) {
+    html = mail.body_parts("text/html")
+    if html.map(part => part.start) != parts.map(part => part.start) {
+      body = Body.of(html, site)
+      parts = html
+    }
+  }
 
   // Controllers often wrap a header line badly, which loses nothing.
   is_damaged = flaws.any(flaw => flaw is not :stray_line) or parts.any(part => not is_intact(part))
@@ -229,7 +235,8 @@ fn is_intact(part: mime.Part) -> Bool {
   true
 }
 
-fn Body.of(text: Str, site: Site) -> Body {
+fn Body.of(parts: [mime.Part], site: Site) -> Body {
+  text = parts.map(part => text_of(part, site)).join("\n")
   var body = Body {}
   for line in text.lines() {
     for field in fields_in(line, site) {
@@ -240,6 +247,18 @@ fn Body.of(text: Str, site: Site) -> Body {
   }
 
   body
+}
+
+// Whether it has no labeled line, and its first line gives no event or name.
+fn Body.says_nothing(self, site: Site) -> Bool {
+  @event_lines.is_empty()
+    and @results.is_empty()
+    and @ups_names.is_empty()
+    and @string_names.is_empty()
+    and @first_line.events.is_empty()
+    and (wording.upses_in(@first_line.text, site) + wording.strings_in(@first_line.text, site)).all(
+      mention => site.has_filler(mention.name)
+    )
 }
 
 // Splits a name line such as "UPS: East, String: A" before each label. Any other line stays whole.
