@@ -1408,3 +1408,33 @@ test "names and results are read from HTML, unless the plain version has any" wi
       """,
   )
 }
+
+test "a mail isn't lost when it's joined to an archive that ends in a space or a tab"
+    with scenarios {
+  expect_report(
+    [
+      alert("10:00", "String A on battery", ""),
+      alert("10:10", "String A self-test passed", "Load 40%\nRegards").trim_end() + " ",
+      alert("10:30", "Controller restarted", ""),
+      alert("11:00", "String A on mains", "Regards").trim_end() + "\t",
+      alert("12:00", "String A self-test failed", ""),
+      alert("13:00", "Fwd: last week", ">" + alert("10:02", "String A on mains", "").trim_end()),
+    ],
+    """
+      ups1@example.com, string A
+        Self-tests:
+          2024-03-12 10:10:00  passed  (mail 2)
+          2024-03-12 12:00:00  FAILED  (mail 5)
+        Outages: none
+        Unpaired notices:
+          2024-03-12 10:00:00  on battery, then a restart in mail 3  (mail 1)
+          2024-03-12 11:00:00  on mains, with no outage open  (mail 4)
+        Total on battery: 0:00:00 in 0 outages
+
+      Mails not used
+        mail 6  a reply, a forward or a bounce: "Fwd: last week"
+
+      Read 6 mails, with 5 notices for 1 string. Times are UTC, and durations are h:mm:ss.
+      """,
+  )
+}
