@@ -1,5 +1,6 @@
 // These tests run the real main on a simulated machine.
 import server/scenarios { CommandResult, run_command, start_command, write_file }
+import ./samples
 
 const example: [u8] = embed "../example/alerts.mbox"
 const example_report: [u8] = embed "../example/alerts.txt"
@@ -1437,4 +1438,72 @@ test "a mail isn't lost when it's joined to an archive that ends in a space or a
       Read 6 mails, with 5 notices for 1 string. Times are UTC, and durations are h:mm:ss.
       """,
   )
+}
+
+const line_pieces: List<Text> = [
+  "Regards",
+  " ",
+  "\t",
+  "\r",
+  ">",
+  "From ",
+  "From",
+  "me",
+  "String: B",
+  "restarted",
+  "ä",
+  "\u{a0}",
+  "=",
+  "10:30 2024",
+]
+
+const dated_from_lines: List<Text> = [
+  "From ups1@example.com Tue Mar 12 10:30:00 2024",
+  "From ups1@example.com  Tue Mar 12 10:30:00 2024\r",
+  "From ups1@example.com Tue Mar 12 10:30:00 CET 2024",
+  "From ups1@example.com Tue Mar 12 10:30:00 +0100 2024",
+  "From ups1@example.com Tue Mar 12 10:30 2024",
+  "From ups1@example.com 12-Mar-2024 10:30:00 +0000",
+  "From ups1@example.com 2024-03-12T10:30:00Z",
+  "\u{feff}From ups1@example.com Tue Mar 12 10:30:00 2024",
+  "From - Tue Mar 12 10:30:00 2024",
+  "From Tue Mar 12 10:30:00 2024",
+]
+
+// One has to take its sender and date from its "From " line, and one holds such a line unquoted.
+const next_mails: List<Text> = [
+  "From: ups1@example.com\nDate: 12 Mar 2024 10:30 +0000\nSubject: Restarted\n\n",
+  "X_Mailer.v2: UPS\nSubject: Restarted\n\n",
+  "Content-Length: 41\nSubject: Restarted\n\nFrom a@x Tue Mar 12 10:40:00 2024\nTo: me\n\n",
+]
+
+fn expect_joins_cleanly(last_line: Str, from_line: Str, next_mail: Str) {
+  first = "{alert("10:00", "String A on battery", "").trim_end()}\n\n{last_line}"
+  second = "{from_line}\n{next_mail}{alert("11:00", "String A on mains", "")}"
+  expect run_command("", input: "{first}{second}") == run_command("", input: "{first}\n{second}")
+}
+
+test "archives give the same report with or without a last line break, but after > marks" (
+  pieces: List<u8>,
+  picks: (u8, u8),
+) with scenarios {
+  last_line = pieces.map(piece => samples.pick(line_pieces, piece)).join("")
+  if last_line.bytes.all(byte => byte == '>') { return }
+
+  with_tool(
+    () => expect_joins_cleanly(
+      last_line,
+      samples.pick(dated_from_lines, picks.0),
+      samples.pick(next_mails, picks.1),
+    )
+  )
+}
+
+test "each dated From line begins a mail after other text" with scenarios {
+  from_line = each(dated_from_lines)
+  with_tool(() => {
+    for last_line in ["Load 40%", " ", "> ", "From me", ">From me: restarted"] {
+      for next_mail in next_mails { expect_joins_cleanly(last_line, from_line, next_mail) }
+    }
+  })
 }
