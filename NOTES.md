@@ -1,7 +1,11 @@
 # Notes
 
 ## Open questions
-None.
+- **Should an undated "From " line begin a mail after other text?** Rule 14 would need that, for an
+  archive that begins with a line such as `From ups@example.com`. But a notice's own "Sent From
+  ups@example.com" above `String: A` would then split it. So only a dated line does.
+- **Is "> " only ">" marks?** It's taken not to be, since an archive may end in that. A quotation
+  that puts "> " before every line is still safe, because no header follows its "From " line.
 
 ## Rules that must always hold
 1. An outage is counted only between an on-battery notice and a later on-mains notice for the same
@@ -24,6 +28,8 @@ None.
 12. Every reminder is shown exactly once, on its own run's line.
 13. A self-test is never shown as passed if its subject, first line or an `Event:` line plainly says
     that it failed.
+14. Archives that are joined without a last line break give the same report as with one, unless
+    that last line has only ">" marks. The next has to begin with a dated "From " line and a header.
 
 ## Other rules
 - Of two on-battery notices before one on-mains notice, the later starts the outage, and the earlier
@@ -60,8 +66,9 @@ None.
 - A mail with two notices is listed as a copy only if both are. If just one is, the other is used.
 - A last mail with no final line break isn't damaged. So a plain-text mail that's cut off at
   `String: 1`, of `String: 12`, goes to string 1.
-- A dated "From " line also begins a mail if it's stuck to the end of another line and a header
-  follows it. So archives can be joined even if one lacks its last line break.
+- A "From " line is dated if it has a day of the month, a time and a year. A byte-order mark before
+  one is dropped, even at the start of the mailbox.
+- A header after such a line is a name of letters, digits, `-`, `_` and `.`, and then a colon.
 - A date with no time zone, or an unknown one, is in UTC. A date with no time of day is unreadable.
 - A self-test or a transfer is refused if its mail is damaged, has no date or single sender, or
   names several strings or UPSes. So is a mail whose `Event:` lines disagree, even if a `Result:`

@@ -27,6 +27,9 @@ as "a restart of no known string". That isn't counted as a notice, and doesn't c
 **Read that list:** a restart ends up there, and doesn't break an outage, if its wording isn't known
 or it writes its string's name differently, as in `A (rack 4)` for `A`.
 
+An archive needn't end in a line break before it's joined. A dated "From " line begins a mail after
+other text too, if a header follows it. After nothing but ">" marks, it's a quotation.
+
 The exit code is 0 for a full report, 1 if the report lacks notices that were damaged or unclear,
 2 if the command line, the site file or the mailbox can't be read, and 3 if the report can't be
 written.
@@ -256,6 +259,14 @@ In a restart's mail:
 - any mention of a self-test is listed as one, unless it's the last or previous one beside a
   transfer. A result that's linked to it is taken for the test's, so "Restarted OK with self-test"
   is a pass.
+
+Where archives are joined:
+- without a last line break, the next one's first mail is lost if the last line has only ">" marks,
+  or if that mail's "From " line has no date.
+- any "From " with a date and a time after it looks like a joint, if the next line looks like a
+  header. So "Sent From East on 12 March 2024 10:30" above `String: A` splits its mail in two, and
+  so does a header such as `Received: From …` with its date on that line. A mail whose source is
+  pasted into a forward is read as a mail of its own, unless it's quoted with ">".
 
 With a site file:
 - a wording has no patterns or other forms, so "Power failure" misses "Power failures" and "Power:

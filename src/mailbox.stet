@@ -1,46 +1,82 @@
-// Finds the mails that ran together when archives were joined.
+// Puts back the line breaks that were missing where archives were joined.
+//
+// If an archive has no last line break, or the next has a byte-order mark, `cat` leaves a separator
+// in the middle of a line, where the mbox reader would miss or misread it.
 import extra/mbox
 
 const byte_order_mark = "\u{feff}"
 
-// If an archive has no last line break, or the next has a byte-order mark, `cat` leaves a separator
-// in the middle of a line. The mbox reader then returns both mails as one.
-pub fn separated(message: mbox.Message) -> List<mbox.Message> {
-  bytes = message.bytes
-  var mails = List<mbox.Message>()
-  var current = mbox.Message { bytes: [], sender: message.sender, received_at: message.received_at }
-  var mail_start = 0, line_start = 0
-  for line in bytes.split('\n') {
-    next_line = line_start + line.size + 1
-    if next_line < bytes.size
-        and separator_in(line) is some((at, next))
-        and starts_with_header(bytes[next_line..]) {
-      own = bytes[mail_start..line_start + at]
-      current.bytes = copy (own.strip_suffix(byte_order_mark) else own)
-      mails.push(replace(edit current, next))
-      mail_start = next_line
+// `held` is the input that hasn't been returned yet, and begins at the start of a line.
+pub type Mender { held: List<u8> = [], is_at_end: Bool = false }
+
+pub fn Mender.new() -> Mender { Mender {} }
+
+// Returns the next chunk of the mended mailbox, or none at its end.
+pub fn Mender.next<E>(edit self, source: fn() -> List<u8>? fails E) -> List<u8>? {
+  while not @is_at_end {
+    chunk = source() else {
+      @is_at_end = true
+      return @take_lines(@held.size)
     }
 
-    line_start = next_line
+    @held.extend(chunk)
+
+    // A line can't be judged until the next is whole, since that has to be a header.
+    if chunk.has('\n')
+        and @held.find_last('\n') is some(last_break)
+        and @held[..last_break].find_last('\n') is some(end) {
+      return @take_lines(end + 1)
+    }
   }
 
-  current.bytes = copy bytes[mail_start..]
-  mails.push(current)
-  mails
+  none
 }
 
-// Returns where a separator begins inside the line, and an empty mail with its sender and date. One
-// that follows a space or only > marks is a quotation.
-fn separator_in(line: [u8]) -> (Size, mbox.Message)? {
+// Removes and mends the held lines that come before `end`.
+fn Mender.take_lines(edit self, end: Size) -> List<u8> {
+  var mended = List<u8>(), done = 0, searched = 0
+  while @held[searched..end].find_bytes("From ") is some(found) {
+    start = @held[..searched + found].find_last('\n').map(at => at + 1) else 0
+    searched = start + (@held[start..end].find('\n') else break) + 1
+    at = separator_in(@held[start..searched]) else continue
+    if not starts_with_header(@held[searched..]) { continue }
+
+    mended.extend(@held[done..start])
+    text = @held[start..start + at]
+    own = text.strip_suffix(byte_order_mark) else text
+    if not own.is_empty() { mended.extend(concat([own, "\n"])) }
+    done = start + at
+  }
+
+  mended.extend(@held[done..end])
+  @held.remove_range(0, end)
+  mended
+}
+
+// Returns where a dated separator begins inside the line. One that follows only > marks is a
+// quotation.
+fn separator_in(line: [u8]) -> Size? {
   at = try line.find_last_bytes("From ")
-  before = line[..at]
-  if before.all(byte => byte == '>') or before.last()?.is_space() == true { return none }
+  if line[..at].all(byte => byte == '>') { return none }
 
-  [mail] = (mbox.parse(concat([line[at..], "\n"])) catch _ { return none }) else return none
-  if mail.received_at is none { none } else { (at, mail) }
+  rest = line[at + "From ".size..]
+  if has_day(rest) and has_time_and_year(rest) { at } else { none }
 }
 
-const header_name = ascii_set_where(byte => byte.is_letter() or byte.is_digit() or byte == '-')
+const between_numbers = ascii_set(" \t\r\n-/.,")
+
+fn has_day(text: [u8]) -> Bool {
+  text.split_in(between_numbers).any(part => part.to_int() is some(day) and 1 <= day <= 31)
+}
+
+// The reader asks just that of a separator, unless its first word is a lone address or a dash.
+fn has_time_and_year(text: [u8]) -> Bool {
+  _ = mbox.parse(concat(["From x ", text])) catch _ { return false }
+  true
+}
+
+const header_name =
+  ascii_set_where(byte => byte.is_letter() or byte.is_digit() or byte is '-' | '_' | '.')
 
 fn starts_with_header(bytes: [u8]) -> Bool {
   end = bytes.skip(0, header_name)

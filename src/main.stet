@@ -29,10 +29,9 @@ fn read_site(file: cli.File?) -> Site {
 
 fn read_archive(path: Path?, take site: Site) -> Archive {
   var input = io.reader_or_stdin(path), reader = mbox.Reader.new(), archive = Archive.new(site)
+  var mender = mailbox.Mender.new()
   reader.max_message_bytes = system.no_limit
-  while reader.next(() => input.next()) is some(message) {
-    for mail in mailbox.separated(message) { archive.add(mail) }
-  }
+  while reader.next(() => mender.next(() => input.next())) is some(message) { archive.add(message) }
 
   archive
 }

@@ -463,7 +463,7 @@ test "a mail that's quoted in another stays part of it" with scenarios {
   quoted = each(
     ">{inner}",
     ">>{inner}",
-    "> {inner}",
+    inner.lines().map(line => "> {line}\n").join(""),
     inner.lines().map(line => "|{line}\n").join(""),
     "(From ups1@example.com at 10:30 in 2024)\nEvent: none",
   )
