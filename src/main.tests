@@ -1507,3 +1507,32 @@ test "each dated From line begins a mail after other text" with scenarios {
     }
   })
 }
+
+test "a transfer may be followed by now, backup, with or and" with scenarios {
+  expect_report(
+    [
+      alert("10:00", "String A is on battery now", ""),
+      alert("11:00", "String A is on mains now", ""),
+      alert("12:00", "String A on battery with 20 minutes left", ""),
+      alert("12:05", "High temperature on battery pack 2", "String: A"),
+      alert("12:10", "String A on mains and charging", ""),
+      alert("13:00", "UPS on battery backup", "String: A"),
+      alert("13:01", "String A on mains", ""),
+    ],
+    """
+      ups1@example.com, string A
+        Self-tests: none
+        Outages:
+          2024-03-12 10:00:00 to 2024-03-12 11:00:00  1:00:00  (mails 1 and 2)
+          2024-03-12 12:00:00 to 2024-03-12 12:10:00  0:10:00  (mails 3 and 5)
+          2024-03-12 13:00:00 to 2024-03-12 13:01:00  0:01:00  (mails 6 and 7)
+        Unpaired notices: none
+        Total on battery: 1:11:00 in 3 outages
+
+      Mails not used
+        mail 4  not a notice: "High temperature on battery pack 2"
+
+      Read 7 mails, with 6 notices for 1 string. Times are UTC, and durations are h:mm:ss.
+      """,
+  )
+}
