@@ -348,6 +348,36 @@ test "a transfer's denial undoes no restart and no self-test's result" {
   }
 }
 
+// These come from README.md.
+const followers: List<Text> = [
+  "now", "backup", "with", "and", "power", "at", "after", "again", "because", "due", "since", "for",
+]
+
+test "each word that may follow a transfer leaves it as it was, in any place" {
+  (words, event) = each(wordings.filter(wording => wording.1 is :on_battery | :on_mains))
+  for follower in followers {
+    for line in ["String A is {words} {follower}", "{words} {follower} 20 minutes left"] {
+      for (subject, body) in in_each_place(line) { expect read(subject, body).event == event }
+    }
+
+    expect read("Still {words} {follower}", []) fails mail.Problem.not_a_notice
+    expect read("{words} {follower}: no", []) fails mail.Problem.not_a_notice
+  }
+}
+
+test "no other word may follow on battery or on mains, and no denial may follow now or backup" {
+  state = each("on battery", "on mains")
+  for rest in ["pack 2", "input", "nowhere", "backups", "without load", "android"] {
+    expect read("Alarm {state} {rest}", []) fails mail.Problem.not_a_notice
+  }
+
+  for denial in transfer_denials {
+    for link in ["now", "backup", "backup is", "backup now"] {
+      expect read("String A {state} {link} {denial}", []) fails mail.Problem.not_a_notice
+    }
+  }
+}
+
 test "a transfer that's cleared is on mains, in any place" {
   words = each(wordings.filter(wording => wording.1 is :on_battery | :on_mains)).0
   for state in ["Cleared", "RESOLVED"] {
