@@ -96,6 +96,8 @@
 - The words in a link state no event.
 - A denial may also follow a transfer, as in "On mains: no" or "Return to mains pending". With a
   denial after "cleared" or "resolved", as in "On battery, resolved: no", a line states no event.
+- A denial reaches "on battery" or "on mains" past "backup" and "now", so "On battery backup failed"
+  is no notice.
 - The word after "string" isn't a name if it begins the event, has no letter or digit, or is a
   common word such as "is". So "Battery string transfer to battery" names no string. Other words
   are names, so "Battery string went on battery" names a string WENT.

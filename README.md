@@ -61,6 +61,10 @@ matter.
 | On battery | on battery; transfer, transferred or switched to battery |
 | On mains | on mains, on line power, on utility power, no longer on battery, mains or power restored; return, returned, back, transfer, transferred or switched to mains |
 
+"On battery" and "on mains" have to end their clause, or be followed by power, backup, now, again,
+with, and, at, after, because, due, since or for. So "High temperature on battery pack 2" is no
+notice. Any word may follow the other wordings.
+
 A restart or a self-test outranks a transfer in its line. A denial or an aside, such as "failed to
 transfer to battery", "on mains: no" or "still on battery", isn't a transfer.
 
@@ -222,6 +226,7 @@ A false outage may be counted:
   battery", which reads as a transfer.
 - from a transfer that's denied in another way, such as "Transfer to battery didn't occur", "… has
   been aborted", "…: not completed", "Transfer to battery power aborted" or `Result: unsuccessful`.
+- from other news that has a transfer's words, such as "Alarm on battery and charger".
 - between strings whose names aren't read. Only a line or a row that begins with a name's label and
   states no event is split into fields, so `Site: 4  UPS: East` names no UPS.
 - with `--repeat`, across a return to mains whose notice is missing, if the next outage begins
@@ -234,6 +239,8 @@ A real outage may be lost or cut short:
 - by "On battery, overload: cleared", which is on mains, or by "On battery cleared", which is no
   notice. A space, a hyphen or a mark such as `*` doesn't set the word off, so "\*Cleared\* on
   battery" is on battery.
+- by any other word after "on battery" or "on mains", as in "On battery mode", which is no notice.
+- by "Was on battery and is now on mains", which states both, and so is refused.
 - by a transfer to mains that's denied in one of those other ways, or by "On mains power lost".
 - by a denial that's about something else, as in "Switched to battery lost mains", or in a
   `Result: failed` or `Result: not applicable` that's meant for a self-test.

@@ -935,6 +935,8 @@ test events_of {
   "On mains power lost", ""                     => [:on_mains]
   "Switched to battery lost mains", ""          => []
   "On battery", "Result: not applicable"        => []
+  "Alarm on battery and charger", ""            => [:on_battery]
+  "On battery mode", ""                         => []
   "On battery cleared", ""                      => []
   "*Cleared* on battery", ""                    => [:on_battery]
   "Restarted OK with self-test", ""             => [:restart, :self_test(:passed)]
@@ -945,4 +947,5 @@ test events_of {
 }
 
 expect read("Controller restarted, string B has failed", []).source.string == "B"
+expect read("Was on battery and is now on mains", []) fails mail.Problem.several_events
 expect read("On battery", ["Site: 4  UPS: East"]).source.ups is none

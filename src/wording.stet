@@ -127,7 +127,7 @@ const transfer_setbacks: List<Text> = setbacks + transfer_denials
 // "On battery" is a state only at the end of a clause or before one of these words. That tells it
 // from "alarm on battery string 2".
 const state_followers: List<Text> = [
-  "power", "at", "after", "again", "because", "due", "since", "for",
+  "power", "at", "after", "again", "because", "due", "since", "for", "now", "backup", "with", "and",
 ]
 
 const clause_ends = ascii_set(".,:;!?()[]|\"")
@@ -438,10 +438,13 @@ fn states_transfer(clause: Str, phrases: [Text]) -> Bool {
     (before, after) = around(clause, phrase) else return false
     if denies(before) or mentions(before, asides) { return false }
 
-    outcome = after.trim_prefix("has ").trim_prefix("is ").trim_prefix("was ")
+    // These are part of a state, so "on battery backup failed" is denied too.
+    is_state = phrase is "on battery" | "on mains"
+    rest = if is_state { after.trim_prefix("backup ").trim_prefix("now ") } else { after }
+    outcome = rest.trim_prefix("has ").trim_prefix("is ").trim_prefix("was ")
     if starts_with_any(outcome, transfer_setbacks) { return false }
     if phrase.starts_with("%") { return not starts_with_denial(outcome) }
-    if phrase is not "on battery" | "on mains" { return true }
+    if not is_state { return true }
 
     next_word = after.words().first() else return true
     state_followers.has(next_word)
