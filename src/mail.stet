@@ -363,7 +363,9 @@ fn Alert.result_beside_restart(self) -> TestResult? {
 fn Alert.result_of(self, lines: [Sentence]) -> TestResult {
   opening = about_tests([@body.first_line])
   candidates = about_tests(lines) + opening + about_tests([@subject])
-  telling = candidates.first_where(each => wording.tells_a_result(each.0, @site))
+  telling = candidates.first_where(
+    ((text, result)) => result is not :other(_) or wording.tells_a_result(text, @site)
+  )
   (line, stated) = telling else (opening.first() else candidates[0])
   values = @body.results.filter(result => not result.is_empty())
   if values.is_empty() {
@@ -403,13 +405,17 @@ fn about_tests(lines: [Sentence]) -> List<(Text, TestResult)> {
 // Quotes the lines unless their apparent result is linked to the test.
 fn Alert.if_linked(self, apparent: TestResult, lines: [Text], are_values: Bool) -> TestResult {
   // Most need no names, which are slow to read.
-  if apparent is :other(_) or wording.linked_result(lines, are_values, [], @site) == apparent {
+  if apparent is :other(_) or wording.is_linked(apparent, lines, are_values, [], @site) {
     return apparent
   }
 
   (upses, strings) = @names()
-  linked = wording.linked_result(lines, are_values, upses.spellings() + strings.spellings(), @site)
-  if linked == apparent { apparent } else { :other(lines.join("; ")) }
+  names = upses.spellings() + strings.spellings()
+  if wording.is_linked(apparent, lines, are_values, names, @site) {
+    apparent
+  } else {
+    :other(lines.join("; "))
+  }
 }
 
 // Returns each name that's given, or its replacement, in capitals.

@@ -8,13 +8,17 @@ const linking_words: List<Text> = [
   "complete", "completed", "done", "ended", "finished",
 ]
 
-// Returns the result that the lines still give once each result that isn't linked to a test's
+// Whether the lines still give their apparent result once each result that isn't linked to a test's
 // wording is left out. If they're the values of Result lines, it may be linked to their start.
-pub fn linked_result(lines: [Text], are_values: Bool, names: [Text], site: Site) -> TestResult? {
-  result_among(
-    lines.flat_map(line => without_unlinked_results(line, are_values, names, site)),
-    site,
-  )
+pub fn is_linked(
+  apparent: TestResult,
+  lines: [Text],
+  are_values: Bool,
+  names: [Text],
+  site: Site,
+) -> Bool {
+  clauses = lines.flat_map(line => without_unlinked_results(line, are_values, names, site))
+  not clauses.any(clause => clause.has('%')) or result_among(clauses, site) == apparent
 }
 
 // A result has to be next to an anchor, but for links.
@@ -87,10 +91,15 @@ const bad_endings: List<Text> = failed_words + aborted_words + trouble_words + [
 pub fn says_test_failed(line: Str, site: Site) -> Bool {
   clauses = clauses_for_result(line, site)
   if not is_about_a_test(clauses) { return false }
-  if not tells_of_failure(clauses) { return apparent_result(line, site) is :failed | :aborted }
 
-  // "Self-test OK, no cells failed" is a pass.
-  linked_result([line], false, [], site) != :passed
+  // A line that would be shown as a pass is one, as "Self-test OK, no cells failed" is.
+  if tells_of_failure(clauses) {
+    return apparent_result(line, site) != :passed or not is_linked(:passed, [line], false, [], site)
+  }
+
+  // Likewise for a failure, such as "Self-test failed: 0".
+  clauses.any(clause => mentions(clause, bad_endings))
+    and apparent_result(line, site) is :failed | :aborted
 }
 
 // "Test failed" and "Status: failed" are, and "Fan failed" isn't.

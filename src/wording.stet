@@ -162,6 +162,8 @@ fn events_among(clauses: [Text], line: Str, site: Site) -> List<Event> {
 }
 
 fn has_restart(clauses: [Text], line: Str, site: Site) -> Bool {
+  if not any_reading(clauses, site, clause => mentions(clause, restart_phrases)) { return false }
+
   any_reading(clauses, site, clause => states_restart(clause))
     or (any_reading(
       clauses,
@@ -240,7 +242,7 @@ fn answer_in(later: [Text]) -> Str? {
 }
 
 // A result that is negated, mixed, unknown or about something else is kept in the line's own words.
-// Any other still has to agree with `linked_result` before it's shown.
+// Any other still has to pass `is_linked` before it's shown.
 pub fn apparent_result(line: Str, site: Site) -> TestResult {
   result_among(clauses_of(line, site), site) else :other(line)
 }
@@ -320,7 +322,10 @@ fn clauses_of(line: Str, site: Site) -> List<Text> {
     spelled = spelled.words().map(word => word.cut_text("://").0).join(" ")
   }
 
-  for joint in [" - ", " -- ", "="] { spelled = spelled.replace(joint, ",") }
+  for joint in [" - ", " -- ", "="] {
+    if spelled.contains(joint) { spelled = spelled.replace(joint, ",") }
+  }
+
   spelled.split_in(clause_ends).map(clause => {
     var words = clause.split_in(word_ends).map(word => word.trim_chars("'"))
     words.retain(word => not word.is_empty())
@@ -499,6 +504,8 @@ pub data Mention { name: Text, is_certain: Bool }
 // Returns each name that follows the word "string", as in "battery string 2 is on battery", or a
 // site's own word for it.
 pub fn strings_in(line: Str, site: Site) -> List<Mention> {
+  if site.string_nouns.is_empty() and not line.lower_ascii().contains("string") { return [] }
+
   plain = with_plain_punctuation(line)
   words = plain.words().list().flat_map(word => with_string_apart(word, site))
   names_after(
@@ -525,6 +532,8 @@ fn is_second_noun(word: Str, site: Site) -> Bool {
 
 // "UPS" is followed by all kinds of words, so only "UPS 2", "UPS east@host" or "UPS-2" names one.
 pub fn upses_in(line: Str, site: Site) -> List<Mention> {
+  if not line.lower_ascii().contains("ups") { return [] }
+
   plain = with_plain_punctuation(line)
   words = plain.words().list().flat_map(word => with_string_apart(word, site))
   var mentions = names_after(
