@@ -296,8 +296,8 @@ With a site file:
 The proofs begin once the mailbox has been split into mails and each mail has been read, and they
 end before the report is turned into text. So they don't stop a mail from being lost where archives
 were joined, a self-test from being missed or given the wrong result, or an outage from being
-counted across a restart that was misread. [REVIEWS.md](REVIEWS.md) has cases of each. Nor do they
-rule out a crash.
+counted across a restart that was misread. [The limits above](#where-these-rules-fall-short) have
+cases of each. Nor do they rule out a crash.
 
 **Proved** of each string's history, with or without `--repeat`:
 - Each string with a self-test or a transfer has exactly one history, and there are no others. It
@@ -336,6 +336,9 @@ rule out a crash.
   Notices are generated in each wording above, with names on lines or in passing, as plain text or
   HTML and in several encodings, and have to be read back exactly. A self-test also has to be read
   back when a restart is added to its mail. None of the tests uses real UPS mail.
+- That a result counts only if it's linked to its test, and that no pass is shown beside a line that
+  says that the test failed. Both are tried on generated mails. Each denial is tried after each
+  transfer's wording, and in `Result:` lines.
 - Reading a site file, refusing its other bad lines, and using its wordings, labels and filler.
   Mails that use them have to be read as the same mails with built-in ones are. No other wording may
   hide a restart, in generated lines.
@@ -345,5 +348,5 @@ rule out a crash.
   mail's subject, `Event:` line and first line. That's also done with a site file, on mails in any
   mix of its words and the built-in ones, and with `--repeat`, on notices near its limit. So that
   each reminder is printed once, on its run's line, is only tested.
-- Splitting the mailbox into mails, including where archives were joined, the command line, and the
-  exit codes.
+- Splitting the mailbox into mails, the command line, and the exit codes. Archives with generated
+  last lines have to give the same report with and without a last line break.
