@@ -24,7 +24,7 @@ pub fn is_linked(
 // A result has to be next to an anchor, but for links.
 type Role = anchor | link | result | other
 
-// Returns the line's clauses, with a % in place of each such result.
+// Returns the line's clauses, with a % in place of each result that isn't linked.
 fn without_unlinked_results(line: Str, is_value: Bool, names: [Text], site: Site) -> List<Text> {
   var words = words_of(clauses_of(line, site))
   roles = roles_of(words, names, site)

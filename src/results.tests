@@ -62,16 +62,15 @@ type Place = subject | first_line | event_line
 // The words between a test's wording and a result, each with the joint that follows it.
 data Gap { links: List<(u8, u8)>, other: u8?, other_at: u8 }
 
-fn Gap.text(self) -> Text {
-  var pieces = @links.map(
+// Returns the text before the other word, that word, and the text after it.
+fn Gap.parts(self) -> [Text; 3] {
+  pieces = @links.map(
     ((word, joint)) => samples.pick(linking_words + names_and_numbers, word)
       + samples.pick(joints, joint)
   )
-  if @other is some(word) {
-    pieces.insert(Int(@other_at) % (pieces.size + 1), "{samples.pick(other_words, word)}, ")
-  }
-
-  pieces.join("")
+  at = Int(@other_at) % (pieces.size + 1)
+  other = @other.map(word => "{samples.pick(other_words, word)}, ") else ""
+  [pieces[..at].join(""), other, pieces[at..].join("")]
 }
 
 test "a result counts just if only names, numbers and linking words part it from its test" (
@@ -82,10 +81,12 @@ test "a result counts just if only names, numbers and linking words part it from
 ) {
   (word, result) = samples.pick(verdicts, picks.0)
   wording = samples.pick(wordings, picks.1)
+  [before, other, after] = gap.parts()
+  between = "{before}{other}{after}"
   line = match form {
-    :test_first => "{wording}: {gap.text()}; battery {word}"
-    :result_first => "Battery {word}: {gap.text()}; {wording}"
-    :result_line => "{gap.text()}; battery {word}"
+    :test_first => "{wording}: {between}; battery {word}"
+    :result_first => "Battery {word}: {between}; {wording}"
+    :result_line => "{between}; battery {word}"
   }
 
   (subject, body) = match (form, place) {
@@ -95,9 +96,13 @@ test "a result counts just if only names, numbers and linking words part it from
     (_, :event_line) => ("Alert", "Event: {line}")
   }
 
+  // Two linking words may spell another wording of the test, beside the result.
+  beside = if form == :result_first { before } else { after }
+  is_linked =
+    other == "" or beside.replace(" * ", " ").replace("tests", "#").contains("battery test")
   names = "UPS: east@host.example.com\nString: North-east"
   expect result_in(subject, "{body}\n{names}", "self-test: power failure drill")
-    == if gap.other is none { result } else { :other(line) }
+    == if is_linked { result } else { :other(line) }
 }
 
 test "each linking word, name and number may stand before a result, and no other word may" {
