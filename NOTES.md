@@ -1,12 +1,5 @@
 # Notes
 
-## Open questions
-- **Should an undated "From " line begin a mail after other text?** Rule 14 would need that, for an
-  archive that begins with a line such as `From ups@example.com`. But a notice's own "Sent From
-  ups@example.com" above `String: A` would then split it. So only a dated line does.
-- **Is "> " only ">" marks?** It's taken not to be, since an archive may end in that. A quotation
-  that puts "> " before every line is still safe, because no header follows its "From " line.
-
 ## Rules that must always hold
 1. An outage is counted only between an on-battery notice and a later on-mains notice for the same
    string, with no restart of that string between them. That holds whether the restart is stated in
@@ -29,7 +22,8 @@
 13. A self-test is never shown as passed if its subject, first line or an `Event:` line plainly says
     that it failed.
 14. Archives that are joined without a last line break give the same report as with one, unless
-    that last line has only ">" marks. The next has to begin with a dated "From " line and a header.
+    that last line has only ">" marks, which "> " with its space doesn't. The next has to begin with
+    a dated "From " line and a header, since an undated one begins no mail after other text.
 
 ## Other rules
 - Of two on-battery notices before one on-mains notice, the later starts the outage, and the earlier
