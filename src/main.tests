@@ -1,17 +1,9 @@
 // These tests run the real main on a simulated machine.
 import server/scenarios { CommandResult, run_command, start_command, write_file }
 import ./samples
+import ./tool { alert, example, expect_report, with_tool }
 
-const example: [u8] = embed "../example/alerts.mbox"
 const example_report: [u8] = embed "../example/alerts.txt"
-
-fn with_tool(scene: fn()) {
-  scenarios.run(main, autostart: false, files: [("alerts.mbox", example.utf8_lossy())], scene)
-}
-
-fn mail(headers: Str, body: Str = "") -> Text {
-  "From ups@example.com Fri Mar  1 12:00:00 2024\nFrom: ups@example.com\n{headers}\n\n{body}\n\n"
-}
 
 test "the example, from a file and from standard input" with scenarios {
   with_tool(() => {
@@ -32,7 +24,7 @@ test "an empty mailbox has no strings" with scenarios {
 
 test "an unreadable notice is listed, and the exit code is 1" with scenarios {
   with_tool(() => {
-    run = run_command("", input: mail("Subject: On battery"))
+    run = run_command("", input: alert(none, "On battery"))
     expect run.exit_code == 1
     expect run.stdout.starts_with(
       "Mails not used\n  mail 1  has no readable date and time: \"On battery\"\n"
@@ -42,18 +34,17 @@ test "an unreadable notice is listed, and the exit code is 1" with scenarios {
 }
 
 test "each other kind of unreadable notice is listed with its reason" with scenarios {
-  date = "Date: 1 Mar 2024 10:00 +0000"
   (input, listed) = each(
     (
-      mail("{date}\nSubject: Alert", "Event: on battery\nEvent: on mains"),
+      alert("10:00", "Alert", "Event: on battery\nEvent: on mains"),
       "states more than one event: \"Alert\"",
     ),
     (
-      mail("{date}\nSubject: On mains\nContent-Transfer-Encoding: base64", "U3R*a"),
+      alert("10:00", "On mains", "U3R*a", "From: a@x\nContent-Transfer-Encoding: base64"),
       "is damaged or cut short: \"On mains\"",
     ),
     (
-      "From MAILER-DAEMON Fri Mar  1 12:00:00 2024\n{date}\nSubject: Restart\n\n",
+      "From MAILER-DAEMON Fri Mar  1 12:00:00 2024\nDate: 1 Mar 2024 10:00 +0000\nSubject: Restart\n\n",
       "has no single sender: \"Restart\"",
     ),
   )
@@ -82,8 +73,8 @@ test "a mailbox that can't be read prints no ledger" with scenarios {
 
 test "a mail can't put escapes or lines of its own in the report" with scenarios {
   with_tool(() => {
-    input = mail("Subject: =?utf-8?Q?a=0Ab=1B?=")
-      + mail("Date: 1 Mar 2024 10:00 +0000\nSubject: Self-test", "String: c\u{1b}\nResult: d\u{1b}")
+    input = alert(none, "=?utf-8?Q?a=0Ab=1B?=")
+      + alert("10:00", "Self-test", "String: c\u{1b}\nResult: d\u{1b}")
     report = run_command("", input: input).stdout
     expect report.contains("\"a�b�\"")
       and report.contains("string C�")
@@ -96,21 +87,6 @@ test "a reader that goes away ends the tool with 141" with scenarios {
     process = start_command("alerts.mbox")
     process.close_output()
     expect process.wait_for_exit(1m) == 141
-  })
-}
-
-fn alert(time: Str, subject: Str, body: Str, headers: Str = "From: ups1@example.com") -> Text {
-  "From ups1@example.com Tue Mar 12 {time}:00 2024\n{headers}\n"
-    + "Date: Tue, 12 Mar 2024 {time}:00 +0000\nSubject: {subject}\n\n{body}\n\n"
-}
-
-// The tool has to print just this report, and exit with 0, with no site file or an empty one.
-fn expect_report(mails: [Text], expected: Str) {
-  with_tool(() => {
-    write_file("site.txt", "# Nothing yet\n")
-    for args in ["", "--site site.txt"] {
-      expect run_command(args, input: mails.join("")) == CommandResult { stdout: "{expected}\n" }
-    }
   })
 }
 
@@ -345,7 +321,7 @@ fn expect_outage_is_broken_by(subject: Str) {
   expect_report(
     [
       alert("10:00", "On battery", "String: 2"),
-      alert("10:30", subject, ""),
+      alert("10:30", subject),
       alert("11:00", "On mains", "String: 2"),
     ],
     """
@@ -375,7 +351,7 @@ test "a restart of a range of strings breaks the outage of one inside it" with s
 test "notices that write their strings' numbers in other ways aren't paired" with scenarios {
   form = each("String-", "String No. ", "String number ", "Alarm:string ")
   expect_report(
-    [alert("10:00", "{form}1 on battery", ""), alert("11:00", "{form}2 on mains", "")],
+    [alert("10:00", "{form}1 on battery"), alert("11:00", "{form}2 on mains")],
     two_unpaired_strings,
   )
 }
@@ -439,7 +415,7 @@ test "a reply or a forward isn't a notice, though its subject doesn't begin with
 test "a mail isn't lost when it's joined to an archive with no last line break" with scenarios {
   first = alert("10:00", "On battery", "String: 2\n\nRegards").trim_end()
   with_tool(() => {
-    rest = alert("10:30", "Controller restarted", "") + alert("11:00", "On mains", "String: 2")
+    rest = alert("10:30", "Controller restarted") + alert("11:00", "On mains", "String: 2")
     expect run_command("", input: "{first}{rest}") == run_command("", input: "{first}\n\n{rest}")
   })
 }
@@ -459,7 +435,7 @@ test "an archive may end in any way, and the next may begin with a byte-order ma
 }
 
 test "a mail that's quoted in another stays part of it" with scenarios {
-  inner = alert("10:30", "Controller restarted", "")
+  inner = alert("10:30", "Controller restarted")
   quoted = each(
     ">{inner}",
     ">>{inner}",
@@ -718,11 +694,11 @@ test "an on-battery alarm that's cleared ends its outage" with scenarios {
 test "one string's restart doesn't hide another's self-test in its mail" with scenarios {
   expect_report(
     [
-      alert("10:00", "String A on battery", ""),
-      alert("10:00", "String B on battery", ""),
+      alert("10:00", "String A on battery"),
+      alert("10:00", "String B on battery"),
       alert("10:10", "String B restarted", "String A self-test failed"),
-      alert("10:20", "String A on mains", ""),
-      alert("10:20", "String B on mains", ""),
+      alert("10:20", "String A on mains"),
+      alert("10:20", "String B on mains"),
     ],
     """
       ups1@example.com, string A
@@ -760,22 +736,8 @@ test "a mail whose self-test is used isn't listed, though its restart is of no k
     """)
 }
 
-fn expect_site_report(site: Str, mails: [Text], expected: Str) {
-  with_tool(() => {
-    write_file("site.txt", site)
-    write_file("alerts.mbox", mails.join(""))
-    expect run_command("--site site.txt alerts.mbox") == CommandResult { stdout: "{expected}\n" }
-  })
-}
-
 test "aliases are replaced before names, copies, restarts and pairs are judged" with scenarios {
-  expect_site_report(
-    """
-      same sender: Old@example.com = ups1@example.com
-      same ups: UPS-2 = 2
-      same string: A (rack 4) = A
-      same string: Alpha=a
-      """,
+  expect_report(
     [
       alert(
         "10:00",
@@ -822,13 +784,18 @@ test "aliases are replaced before names, copies, restarts and pairs are judged" 
 
       Read 7 mails, with 6 notices for 2 strings. Times are UTC, and durations are h:mm:ss.
       """,
+    site: """
+      same sender: Old@example.com = ups1@example.com
+      same ups: UPS-2 = 2
+      same string: A (rack 4) = A
+      same string: Alpha=a
+      """,
   )
 }
 
 test "a restart's address is replaced even if it comes from the mailbox's From line"
     with scenarios {
-  expect_site_report(
-    "same sender: ups1@example.com = new@example.com",
+  expect_report(
     [
       alert("10:00", "On battery", "", "From: new@example.com"),
       alert("10:10", "Restarted", "", "To: staff@example.com"),
@@ -843,6 +810,7 @@ test "a restart's address is replaced even if it comes from the mailbox's From l
 
       Read 2 mails, with 2 notices for 1 string. Times are UTC, and durations are h:mm:ss.
       """,
+    site: "same sender: ups1@example.com = new@example.com",
   )
 }
 
@@ -877,8 +845,7 @@ test "a site file that can't be read prints no ledger" with scenarios {
 }
 
 test "a site's labels and filler keep its strings apart" with scenarios {
-  expect_site_report(
-    "ups label: Name\r\nstring label: bank\r\nevent label: Alarm\r\nfiller: not set\r\n",
+  expect_report(
     [
       alert("10:00", "Bank 1 on battery", "Name : east"),
       alert("10:01", "Alert", "Name : west\nBank: 1\nAlarm: on battery"),
@@ -918,21 +885,12 @@ test "a site's labels and filler keep its strings apart" with scenarios {
 
       Read 10 mails, with 10 notices for 3 strings. Times are UTC, and durations are h:mm:ss.
       """,
+    site: "ups label: Name\r\nstring label: bank\r\nevent label: Alarm\r\nfiller: not set\r\n",
   )
 }
 
 test "a site's wordings state events, as whole words and unless they're denied" with scenarios {
-  expect_site_report(
-    """
-      # Our controllers
-
-      on battery: Power Failure
-      On Mains :  power has returned
-      restart: Network service started
-      self-test: Battery check
-      on battery: on battery backup
-      on battery: power failure
-      """,
+  expect_report(
     [
       alert("06:00", "Battery check passed", "String: A"),
       alert("10:00", "east Power Failure !!!", "String: A"),
@@ -962,17 +920,21 @@ test "a site's wordings state events, as whole words and unless they're denied" 
 
       Read 9 mails, with 7 notices for 1 string. Times are UTC, and durations are h:mm:ss.
       """,
+    site: """
+      # Our controllers
+
+      on battery: Power Failure
+      On Mains :  power has returned
+      restart: Network service started
+      self-test: Battery check
+      on battery: on battery backup
+      on battery: power failure
+      """,
   )
 }
 
 test "only the longer of two wordings counts, unless the shorter is a restart's" with scenarios {
-  expect_site_report(
-    """
-      on battery: power failure
-      on mains: recovered from power failure
-      on battery: no input power
-      on mains: power back after restart
-      """,
+  expect_report(
     [
       alert("10:00", "Power failure detected", "String: A"),
       alert("10:05", "Recovered from power failure", "String: A"),
@@ -993,12 +955,17 @@ test "only the longer of two wordings counts, unless the shorter is a restart's"
 
       Read 6 mails, with 6 notices for 1 string. Times are UTC, and durations are h:mm:ss.
       """,
+    site: """
+      on battery: power failure
+      on mains: recovered from power failure
+      on battery: no input power
+      on mains: power back after restart
+      """,
   )
 }
 
 test "a site's self-test wording gives a result only by its last word" with scenarios {
-  expect_site_report(
-    "self-test: Power failure test\nself-test: Diagnostics failed\n",
+  expect_report(
     [
       alert("06:00", "Power failure test", "String: A"),
       alert("07:00", "Power failure test passed", "String: A"),
@@ -1023,35 +990,19 @@ test "a site's self-test wording gives a result only by its last word" with scen
 
       Read 7 mails, with 7 notices for 1 string. Times are UTC, and durations are h:mm:ss.
       """,
+    site: "self-test: Power failure test\nself-test: Diagnostics failed\n",
   )
 }
 
-// A mail about string A. `at` is a day in March 2024 and a time, such as "12 10:00:30".
-fn alert_at(at: Str, subject: Str) -> Text {
-  "From ups1@example.com Tue Mar 12 00:00:00 2024\nFrom: ups1@example.com\n"
-    + "Date: {at.replace(" ", " Mar 2024 ")} +0000\nSubject: {subject}\n\nString: A\n\n"
-}
-
-fn expect_repeat_report(minutes: Int, mails: [Text], expected: Str, site: Str? = none) {
-  with_tool(() => {
-    write_file("site.txt", site else "")
-    write_file("alerts.mbox", mails.join(""))
-    site_option = if site is none { "" } else { " --site site.txt" }
-    expect run_command("--repeat {minutes}{site_option} alerts.mbox")
-      == CommandResult { stdout: "{expected}\n" }
-  })
-}
-
 test "a run has one line, as an outage or as unpaired" with scenarios {
-  expect_repeat_report(
-    10,
+  expect_report(
     [
-      alert_at("12 10:00:00", "On battery"),
-      alert_at("12 10:10:00", "On battery"),
-      alert_at("12 10:20:00", "On battery"),
-      alert_at("12 10:25:00", "On mains"),
-      alert_at("12 12:00:00", "On battery"),
-      alert_at("12 12:10:00", "On battery"),
+      alert("10:00:00", "On battery", "String: A"),
+      alert("10:10:00", "On battery", "String: A"),
+      alert("10:20:00", "On battery", "String: A"),
+      alert("10:25:00", "On mains", "String: A"),
+      alert("12:00:00", "On battery", "String: A"),
+      alert("12:10:00", "On battery", "String: A"),
     ],
     """
       ups1@example.com, string A
@@ -1064,18 +1015,18 @@ test "a run has one line, as an outage or as unpaired" with scenarios {
 
       Read 6 mails, with 6 notices for 1 string. Times are UTC, and durations are h:mm:ss.
       """,
+    repeat: 10,
   )
 }
 
 test "a notice that's a second too late begins another run" with scenarios {
-  expect_repeat_report(
-    10,
+  expect_report(
     [
-      alert_at("12 10:00:00", "On battery"),
-      alert_at("12 10:10:00", "On battery"),
-      alert_at("12 10:20:01", "On battery"),
-      alert_at("12 10:30:01", "On battery"),
-      alert_at("12 11:30:00", "On mains"),
+      alert("10:00:00", "On battery", "String: A"),
+      alert("10:10:00", "On battery", "String: A"),
+      alert("10:20:01", "On battery", "String: A"),
+      alert("10:30:01", "On battery", "String: A"),
+      alert("11:30:00", "On mains", "String: A"),
     ],
     """
       ups1@example.com, string A
@@ -1088,23 +1039,23 @@ test "a notice that's a second too late begins another run" with scenarios {
 
       Read 5 mails, with 5 notices for 1 string. Times are UTC, and durations are h:mm:ss.
       """,
+    repeat: 10,
   )
 }
 
 test "an on-mains notice ends a run, and a reminder may come at once or a day later"
     with scenarios {
-  expect_repeat_report(
-    1440,
+  expect_report(
     [
-      alert_at("12 10:00:00", "On battery"),
-      alert_at("12 10:01:00", "On mains"),
-      alert_at("12 10:02:00", "On battery"),
-      alert_at("12 10:02:00", "On battery"),
-      alert_at("12 10:03:00", "On mains"),
-      alert_at("12 10:04:00", "On mains"),
-      alert_at("12 11:00:00", "On battery"),
-      alert_at("13 11:00:00", "On battery"),
-      alert_at("13 12:00:00", "On mains"),
+      alert("10:00:00", "On battery", "String: A"),
+      alert("10:01:00", "On mains", "String: A"),
+      alert("10:02:00", "On battery", "String: A"),
+      alert("10:02:00", "On battery", "String: A"),
+      alert("10:03:00", "On mains", "String: A"),
+      alert("10:04:00", "On mains", "String: A"),
+      alert("11:00:00", "On battery", "String: A"),
+      alert("11:00:00", "On battery", "String: A", day: 13),
+      alert("12:00:00", "On mains", "String: A", day: 13),
     ],
     """
       ups1@example.com, string A
@@ -1119,13 +1070,13 @@ test "an on-mains notice ends a run, and a reminder may come at once or a day la
 
       Read 9 mails, with 9 notices for 1 string. Times are UTC, and durations are h:mm:ss.
       """,
+    repeat: 1440,
   )
 }
 
 test "reminders are in time order, whatever else comes between them, and a copy isn't one"
     with scenarios {
-  expect_repeat_report(
-    15,
+  expect_report(
     [
       alert("10:20", "On battery", "String: A"),
       alert("10:00", "On battery", "String: A"),
@@ -1167,17 +1118,17 @@ test "reminders are in time order, whatever else comes between them, and a copy 
 
       Read 8 mails, with 7 notices for 2 strings. Times are UTC, and durations are h:mm:ss.
       """,
+    repeat: 15,
   )
 }
 
 test "a reminder may be in a site's words and names" with scenarios {
-  expect_repeat_report(
-    1,
+  expect_report(
     [
       alert("10:00", "Power Failure", "String: A", "From: old@example.com"),
       alert("10:01", "On battery", "String: A"),
       alert("10:02", "Power Failure", "String: 01"),
-      alert_at("12 10:02:30", "On mains"),
+      alert("10:02:30", "On mains", "String: A"),
     ],
     """
       ups1@example.com, string A
@@ -1190,6 +1141,7 @@ test "a reminder may be in a site's words and names" with scenarios {
       Read 4 mails, with 4 notices for 1 string. Times are UTC, and durations are h:mm:ss.
       """,
     site: "on battery: Power Failure\nsame sender: old@example.com = ups1@example.com\nsame string: 01 = A\n",
+    repeat: 1,
   )
 }
 
@@ -1202,13 +1154,12 @@ test "--repeat takes only a whole number from 1 to 1440" with scenarios {
 }
 
 test "a run that would start an outage is split at its last restart" with scenarios {
-  expect_repeat_report(
-    10,
+  expect_report(
     [
       alert("10:00", "On battery", "String: A"),
       alert("10:05", "Restarted", "String: A"),
       alert("10:10", "On battery", "String: A"),
-      alert("10:15", "Controller restarted", ""),
+      alert("10:15", "Controller restarted"),
       alert("10:20", "On battery", "String: A"),
       alert("10:25", "Restarted", "String: B"),
       alert("10:30", "On battery", "String: A"),
@@ -1228,6 +1179,7 @@ test "a run that would start an outage is split at its last restart" with scenar
 
       Read 8 mails, with 7 notices for 1 string. Times are UTC, and durations are h:mm:ss.
       """,
+    repeat: 10,
   )
 }
 
@@ -1293,12 +1245,12 @@ test "a line that says that a self-test failed is quoted before one that says th
 test "a transfer to battery that didn't happen starts no outage" with scenarios {
   expect_report(
     [
-      alert("10:00", "String A transfer to battery did not occur", ""),
-      alert("10:10", "String A transfer to battery inhibited", ""),
+      alert("10:00", "String A transfer to battery did not occur"),
+      alert("10:10", "String A transfer to battery inhibited"),
       alert("10:20", "UPS alert", "String: A\nEvent: transfer to battery\nResult: failed"),
-      alert("11:00", "String A on mains", ""),
+      alert("11:00", "String A on mains"),
       alert("12:00", "String A switched to battery, mains lost", "Test result: failed"),
-      alert("12:05", "String A on mains, not on battery", ""),
+      alert("12:05", "String A on mains, not on battery"),
     ],
     """
       ups1@example.com, string A
@@ -1322,11 +1274,11 @@ test "a transfer to battery that didn't happen starts no outage" with scenarios 
 test "a transfer to mains that didn't happen ends no outage" with scenarios {
   expect_report(
     [
-      alert("10:00", "String A on battery", ""),
-      alert("10:10", "String A transfer to mains not completed", ""),
-      alert("10:20", "String A transfer to mains aborted", ""),
-      alert("10:30", "String A return to mains was delayed", ""),
-      alert("10:40", "String A on line power lost", ""),
+      alert("10:00", "String A on battery"),
+      alert("10:10", "String A transfer to mains not completed"),
+      alert("10:20", "String A transfer to mains aborted"),
+      alert("10:30", "String A return to mains was delayed"),
+      alert("10:40", "String A on line power lost"),
       alert("10:50", "UPS alert", "String: A\nEvent: transfer to mains\nResult: aborted"),
       alert("11:00", "UPS alert", "String: A\nEvent: transfer to mains\nResult: OK"),
     ],
@@ -1362,9 +1314,9 @@ fn two_versions(time: Str, subject: Str, plain: Str, html: Str) -> Text {
 test "a restart in HTML breaks an outage, beside an empty plain version" with scenarios {
   expect_report(
     [
-      alert("10:00", "String A on battery", ""),
+      alert("10:00", "String A on battery"),
       two_versions("10:30", "String A on mains", "", "<p>Controller restarted</p>"),
-      alert("11:00", "String A on mains", ""),
+      alert("11:00", "String A on mains"),
     ],
     """
       ups1@example.com, string A
@@ -1414,12 +1366,12 @@ test "a mail isn't lost when it's joined to an archive that ends in a space or a
     with scenarios {
   expect_report(
     [
-      alert("10:00", "String A on battery", ""),
+      alert("10:00", "String A on battery"),
       alert("10:10", "String A self-test passed", "Load 40%\nRegards").trim_end() + " ",
-      alert("10:30", "Controller restarted", ""),
+      alert("10:30", "Controller restarted"),
       alert("11:00", "String A on mains", "Regards").trim_end() + "\t",
-      alert("12:00", "String A self-test failed", ""),
-      alert("13:00", "Fwd: last week", ">" + alert("10:02", "String A on mains", "").trim_end()),
+      alert("12:00", "String A self-test failed"),
+      alert("13:00", "Fwd: last week", ">" + alert("10:02", "String A on mains").trim_end()),
     ],
     """
       ups1@example.com, string A
@@ -1478,8 +1430,8 @@ const next_mails: List<Text> = [
 ]
 
 fn expect_joins_cleanly(last_line: Str, from_line: Str, next_mail: Str) {
-  first = "{alert("10:00", "String A on battery", "").trim_end()}\n\n{last_line}"
-  second = "{from_line}\n{next_mail}{alert("11:00", "String A on mains", "")}"
+  first = "{alert("10:00", "String A on battery").trim_end()}\n\n{last_line}"
+  second = "{from_line}\n{next_mail}{alert("11:00", "String A on mains")}"
   expect run_command("", input: "{first}{second}") == run_command("", input: "{first}\n{second}")
 }
 
@@ -1511,13 +1463,13 @@ test "each dated From line begins a mail after other text" with scenarios {
 test "a transfer may be followed by now, backup, with or and" with scenarios {
   expect_report(
     [
-      alert("10:00", "String A is on battery now", ""),
-      alert("11:00", "String A is on mains now", ""),
-      alert("12:00", "String A on battery with 20 minutes left", ""),
+      alert("10:00", "String A is on battery now"),
+      alert("11:00", "String A is on mains now"),
+      alert("12:00", "String A on battery with 20 minutes left"),
       alert("12:05", "High temperature on battery pack 2", "String: A"),
-      alert("12:10", "String A on mains and charging", ""),
+      alert("12:10", "String A on mains and charging"),
       alert("13:00", "UPS on battery backup", "String: A"),
-      alert("13:01", "String A on mains", ""),
+      alert("13:01", "String A on mains"),
     ],
     """
       ups1@example.com, string A
