@@ -1,24 +1,7 @@
-import ./site_file
-
-const sender = "From: East UPS <UPS@Example.com>\n"
-const date = "Date: Fri, 1 Mar 2024 11:00:00 +0100\n"
-const usual = "{sender}{date}"
-
-fn read_all(headers: Str, subject: Str, body: Str) -> List<Notice> {
-  read_notices(
-    7,
-    mbox.Message { bytes: concat([headers, "Subject: {subject}\n\n", body]) },
-    Site {},
-  )
-}
-
-fn read(headers: Str, subject: Str, body: Str) -> Notice {
-  [only] = read_all(headers, subject, body) else panic("the mail gives one notice")
-  only
-}
+import ./mails { date_header, from_header, read, read_all, read_bytes, usual_headers }
 
 test "a notice with labeled lines" {
-  expect read(usual, "Alert", "UPS: east  wing\r\nstring : a\r\nEvent: On battery\r\n") == Notice {
+  expect read("Alert", "UPS: east  wing\r\nstring : a\r\nEvent: On battery\r\n") == Notice {
     mail: 7,
     at: 1_709_287_200,
     source: Source { sender: "ups@example.com", ups: "EAST WING", string: "A" },
@@ -27,11 +10,11 @@ test "a notice with labeled lines" {
 }
 
 test "an Event line outranks the subject, which outranks the body's first line" {
-  expect read(usual, "On battery", "Event: on mains").event == :on_mains
-  expect read(usual, "On battery", "Event: low battery") fails Problem.not_a_notice
-  expect read(usual, "On battery", "Don't restart it.").event == :on_battery
-  expect read(usual, "Alert", "\nString: A\nBack on mains.").event == :on_mains
-  expect read(usual, "Weekly status", "All is well.\nStatus: on mains") fails Problem.not_a_notice
+  expect read("On battery", "Event: on mains").event == :on_mains
+  expect read("On battery", "Event: low battery") fails Problem.not_a_notice
+  expect read("On battery", "Don't restart it.").event == :on_battery
+  expect read("Alert", "\nString: A\nBack on mains.").event == :on_mains
+  expect read("Weekly status", "All is well.\nStatus: on mains") fails Problem.not_a_notice
 }
 
 const statements: List<Text> = [
@@ -53,75 +36,80 @@ test "no other line hides a restart in the subject, the first line or an Event l
   lines.grow_to(2, "")
   var body = lines[2..].map(line => "Event: {line}")
   body.insert(each(0, body.size), lines[1])
-  expect read_all(usual, lines[0], body.join("\n"))[0].event == :restart
+  expect read_all(lines[0], body.join("\n"))[0].event == :restart
 }
 
 test "a string is named by its line, or else in passing" {
-  expect read(usual, "String 1 on battery", "Battery string: 2").source.string == "2"
-  expect read(usual, "String b on battery", "String B carries the load.").source.string == "B"
-  expect read(usual, "Alert", "String: A on battery").source.string == "A"
-  expect read(usual, "On battery", each("", "String:", "String: all")).source.string is none
+  expect read("String 1 on battery", "Battery string: 2").source.string == "2"
+  expect read("String b on battery", "String B carries the load.").source.string == "B"
+  expect read("Alert", "String: A on battery").source.string == "A"
+  expect read("On battery", each("", "String:", "String: all")).source.string is none
 }
 
 test "a line of filler acts as one that says all" {
   line = "{each("String", "UPS")}: "
   subject = "UPS 2 string B {each("restarted", "on battery")}"
   other_line = each("", "String: A", "UPS: 1")
-  expect read(usual, subject, "{line}{each("N/A", "--", "All strings")}\n{other_line}")
-    == read(usual, subject, "{line}all\n{other_line}")
+  expect read(subject, "{line}{each("N/A", "--", "All strings")}\n{other_line}")
+    == read(subject, "{line}all\n{other_line}")
 }
 
 test "any other value is a name" {
   name = each("NA", "N/A 2", "NONE.", "ALL UNITS", "-1", "Б", "東", "٣", "Ⅱ", "②")
-  source = read(usual, each("Restart", "On mains"), "UPS: {name}\nString: {name}").source
+  source = read(each("Restart", "On mains"), "UPS: {name}\nString: {name}").source
   expect source.ups == name and source.string == name
-  expect read(
-    usual,
-    "On mains",
-    each("String: A, none", "String: A, -"),
-  ) fails Problem.several_names
+  expect read("On mains", each("String: A, none", "String: A, -")) fails Problem.several_names
 }
 
 test "a UPS is named in the same ways, so that several can share a sender" {
-  expect read(usual, "UPS 2 on battery", "Device: East").source.ups == "EAST"
-  expect read(usual, "UPS east@host on battery", "").source.ups == "EAST@HOST"
+  expect read("UPS 2 on battery", "Device: East").source.ups == "EAST"
+  expect read("UPS east@host on battery").source.ups == "EAST@HOST"
 }
 
 test "a sentence that begins with UPS isn't a name" {
-  found = read(usual, "Alert", "UPS: No longer on battery power.")
+  found = read("Alert", "UPS: No longer on battery power.")
   expect found.event == :on_mains and found.source.ups is none
 }
 
 test "a self-test's result may be in the body" {
-  expect read(usual, "Self-test", "Test result: OK").event == :self_test(:passed)
-  expect read(usual, "Self-test", "Result: FAIL").event == :self_test(:failed)
-  expect read(usual, "Self-test report", "The self-test passed.").event == :self_test(:passed)
+  expect read("Self-test", "Test result: OK").event == :self_test(:passed)
+  expect read("Self-test", "Result: FAIL").event == :self_test(:failed)
+  expect read("Self-test report", "The self-test passed.").event == :self_test(:passed)
   for line in ["The self-test found a weak cell.", "The last self-test passed on 3 May."] {
-    expect read(usual, "Self-test postponed", line).event == :self_test(:other(line))
+    expect read("Self-test postponed", line).event == :self_test(:other(line))
   }
 
-  expect read(usual, "Self-test", "Result: weak cell").event == :self_test(:other("weak cell"))
+  expect read("Self-test", "Result: weak cell").event == :self_test(:other("weak cell"))
 }
 
 test "encoded subjects and bodies are decoded" {
-  headers = "{usual}Content-Transfer-Encoding: base64\n"
-  found = read(headers, "=?utf-8?Q?On_battery?=", "U3RyaW5nOiBzw7xk\n")
+  headers = "{usual_headers}Content-Transfer-Encoding: base64\n"
+  found = read("=?utf-8?Q?On_battery?=", "U3RyaW5nOiBzw7xk\n", headers: headers)
   expect found.event == :on_battery and found.source.string == "SÜD"
 }
 
 test "a date without a known zone is in UTC" {
   zone_name = each("", " IST")
-  expect read("{sender}Date: 1 Mar 2024 10:00:00{zone_name}\n", "On mains", "").at == 1_709_287_200
-}
-
-test "a colon in a date's comment isn't a time of day" {
-  expect read("{sender}Date: 1 Mar 2024 (GMT+01:00)\n", "On mains", "") fails Problem.no_date
-  expect read("{sender}Date: 1 Mar 2024 (Fri) 11:00 +0100 (GMT+01:00)\n", "On mains", "").at
+  expect read("On mains", headers: "{from_header}Date: 1 Mar 2024 10:00:00{zone_name}\n").at
     == 1_709_287_200
 }
 
+test "a colon in a date's comment isn't a time of day" {
+  expect read(
+    "On mains",
+    headers: "{from_header}Date: 1 Mar 2024 (GMT+01:00)\n",
+  ) fails Problem.no_date
+  expect read(
+    "On mains",
+    headers: "{from_header}Date: 1 Mar 2024 (Fri) 11:00 +0100 (GMT+01:00)\n",
+  ).at == 1_709_287_200
+}
+
 test "a colon in a nested comment isn't a time of day" {
-  expect read("{sender}Date: 1 Mar 2024 (GMT+01:00 (CET))\n", "On mains", "") fails Problem.no_date
+  expect read(
+    "On mains",
+    headers: "{from_header}Date: 1 Mar 2024 (GMT+01:00 (CET))\n",
+  ) fails Problem.no_date
 }
 
 test "no comment changes whether a date has a time of day" (depths: List<u8>) {
@@ -131,60 +119,69 @@ test "no comment changes whether a date has a time of day" (depths: List<u8>) {
     comments.add(" {"(1:00 ".repeat(times)}{" 2:00)".repeat(times)}")
   }
 
-  expect read("{sender}Date: 1 Mar 2024{comments}\n", "On mains", "") fails Problem.no_date
-  expect read("{sender}Date: 1 Mar 2024{comments} 10:00 GMT\n", "On mains", "").at == 1_709_287_200
+  expect read(
+    "On mains",
+    headers: "{from_header}Date: 1 Mar 2024{comments}\n",
+  ) fails Problem.no_date
+  expect read("On mains", headers: "{from_header}Date: 1 Mar 2024{comments} 10:00 GMT\n").at
+    == 1_709_287_200
 }
 
 test "an unclear notice is refused" {
-  expect read(usual, "Alert", "Event: on battery\nEvent: on mains") fails Problem.several_events
+  expect read("Alert", "Event: on battery\nEvent: on mains") fails Problem.several_events
   expect read(
-    usual,
     "On battery",
     each("String: A, B", "String: A\nString: B", "UPS: 1 and 2"),
   ) fails Problem.several_names
 
   bad_sender = each("", "From: <a@b\n", "From: a@b, c@d\n", "From: <>\n")
-  expect read("{bad_sender}{date}", "On mains", "") fails Problem.no_sender
+  expect read("On mains", headers: "{bad_sender}{date_header}") fails Problem.no_sender
 
   bad_date = each("", "Date: soon\n", "Date: 1 Mar 2024\n", "Date: 30 Feb 2024 10:00 +0000\n")
-  expect read("{sender}{bad_date}", "On mains", "") fails Problem.no_date
+  expect read("On mains", headers: "{from_header}{bad_date}") fails Problem.no_date
 }
 
 test "a reply, a forward or a bounce isn't a notice" {
   prefix = each("Re", "FWD", "Fw", "Undeliverable", "Automatic reply")
-  expect read(usual, "{prefix}: On battery", "") fails Problem.secondhand
+  expect read("{prefix}: On battery") fails Problem.secondhand
   expect read(
-    "{usual}Content-Type: multipart/report; boundary=b\n",
     "On battery",
-    "",
+    headers: "{usual_headers}Content-Type: multipart/report; boundary=b\n",
   ) fails Problem.secondhand
 }
 
-const cut_short = "{usual}Content-Type: multipart/mixed; boundary=b\n"
+const cut_short = "{usual_headers}Content-Type: multipart/mixed; boundary=b\n"
 
 test "a damaged notice is refused" {
-  expect read(cut_short, each("On battery", "Alert"), "--b\n\nString: 1") fails Problem.damaged
   expect read(
-    "{usual}Content-Transfer-Encoding: base64\n",
+    each("On battery", "Alert"),
+    "--b\n\nString: 1",
+    headers: cut_short,
+  ) fails Problem.damaged
+  expect read(
     "On mains",
     "U3R*a",
+    headers: "{usual_headers}Content-Transfer-Encoding: base64\n",
   ) fails Problem.damaged
 }
 
 test "a badly wrapped header isn't damage" {
-  expect read("X-Location: the east\nwing\n{usual}", "On mains", "String: A").source.string == "A"
+  expect read(
+    "On mains",
+    "String: A",
+    headers: "X-Location: the east\nwing\n{usual_headers}",
+  ).source.string == "A"
 }
 
 test "a restart is narrowed only by a name that's certain" {
-  expect read(usual, "String 2 restarted", "").source.string == "2"
-  expect read(usual, "Restart", "String: north").source.string == "NORTH"
+  expect read("String 2 restarted").source.string == "2"
+  expect read("Restart", "String: north").source.string == "NORTH"
 
   whole = Source { sender: "ups@example.com" }
-  expect read(usual, "Restart", each("String: A, B", "UPS: 1\nUPS: 2")).source == whole
-  expect read(usual, each("String monitor restarted", "String A and B restarted"), "").source
-    == whole
-  expect read(cut_short, "Restart", "--b\n\nUPS: 1").source == whole
-  expect read(cut_short, "Restart", "--b\n\nString: 1").source == whole
+  expect read("Restart", each("String: A, B", "UPS: 1\nUPS: 2")).source == whole
+  expect read(each("String monitor restarted", "String A and B restarted")).source == whole
+  expect read("Restart", "--b\n\nUPS: 1", headers: cut_short).source == whole
+  expect read("Restart", "--b\n\nString: 1", headers: cut_short).source == whole
 }
 
 test "only a restart falls back on the mailbox's sender and date" {
@@ -197,9 +194,9 @@ test "only a restart falls back on the mailbox's sender and date" {
   expect read_notices(1, message, Site {})
     == [Notice { mail: 1, at: 500, source: Source { sender: "ups@example.com" }, event: :restart }]
 
-  message.bytes = concat([sender, "Subject: On mains\n\n"])
+  message.bytes = concat([from_header, "Subject: On mains\n\n"])
   expect read_notices(1, message, Site {}) fails Problem.no_date
-  expect read(sender, "Restart", "") fails Problem.no_date
+  expect read("Restart", headers: from_header) fails Problem.no_date
 }
 
 test "a notice may be in HTML alone" {
@@ -208,7 +205,7 @@ test "a notice may be in HTML alone" {
     "<table><tr><th>String:</th>\n<td>A</td></tr><tr><td>Event:<td>On\nbattery</table>",
     "<pre>String: A\nEvent: On battery</pre>",
   )
-  found = read("{usual}Content-Type: text/html\n", "Alert", page)
+  found = read("Alert", page, headers: "{usual_headers}Content-Type: text/html\n")
   expect found.event == :on_battery and found.source.string == "A"
 }
 
@@ -220,15 +217,16 @@ test "only a label's own cell is joined to it" {
     "<tr><td>Details:<td><p>UPS: East</p></table>",
     "<tr><td><p>String: none</p><td><p>UPS: East</p><p>Thank you</p></table>",
   )
-  found = read("{usual}Content-Type: text/html\n", "On battery", "<table>{page}")
+  found = read("On battery", "<table>{page}", headers: "{usual_headers}Content-Type: text/html\n")
   expect found.source.string is none and found.source.ups == "EAST"
 }
 
 test "a name that isn't in its mail's charset is damaged" {
   // These are the strings Ä and Ö, in Latin-1.
   letter: [u8; 1] = [each(0xc4, 0xd6)]
-  bytes = concat([usual, "Content-Type: text/plain; charset=utf-8\n\nOn mains\nString: ", letter])
-  expect read_notices(1, mbox.Message { bytes }, Site {}) fails Problem.damaged
+  bytes =
+    concat([usual_headers, "Content-Type: text/plain; charset=utf-8\n\nOn mains\nString: ", letter])
+  expect read_bytes(bytes) fails Problem.damaged
 }
 
 test "a self-test isn't given a result that's about something else" {
@@ -237,20 +235,18 @@ test "a self-test isn't given a result that's about something else" {
     "Self-test successfully started",
     "Self-test completed without failure",
   )
-  expect read(usual, line, "").event == :self_test(:other(line))
+  expect read(line).event == :self_test(:other(line))
 }
 
 test "another line doesn't hide a self-test's failure" {
-  expect read(usual, "Self-test failed", each("Result:", "Event: self-test")).event
-    == :self_test(:failed)
-  expect read(usual, "Self-test did not pass", "The last self-test passed on 3 May.").event
+  expect read("Self-test failed", each("Result:", "Event: self-test")).event == :self_test(:failed)
+  expect read("Self-test did not pass", "The last self-test passed on 3 May.").event
     == :self_test(:other("Self-test did not pass"))
 }
 
-fn read_versions(subject: Str, plain: Str, html: Str, site: Site = Site {}) -> List<Notice> {
-  text = "{usual}Subject: {subject}\nContent-Type: multipart/alternative; boundary=b\n\n"
-    + "--b\nContent-Type: text/plain\n{plain}\n--b\nContent-Type: text/html\n{html}\n--b--\n"
-  read_notices(7, mbox.Message { bytes: text.into_bytes() }, site)
+fn read_versions(subject: Str, plain: Str, html: Str, rules: Str = "") -> List<Notice> {
+  body = "--b\nContent-Type: text/plain\n{plain}\n--b\nContent-Type: text/html\n{html}\n--b--\n"
+  read_all(subject, body, rules, "{usual_headers}Content-Type: multipart/alternative; boundary=b\n")
 }
 
 test "a plain version decides if it has a labeled line, or an event or a name in its first line" {
@@ -267,13 +263,13 @@ test "a plain version decides if it has a labeled line, or an event or a name in
     "UPS-2",
   )
   expect read_versions("On mains", "\n{plain}", "\n<p>Restarted</p><p>String: C</p>")
-    == read_all(usual, "On mains", plain)
+    == read_all("On mains", plain)
 }
 
 test "a site's labels, wordings and filler count in a plain version too" {
-  site = site_file.parse("ups label: Name\nstring label: Bank\non mains: AC normal\nfiller: 0")
+  rules = "ups label: Name\nstring label: Bank\non mains: AC normal\nfiller: 0"
   for plain in ["Name: East", "AC normal", "Bank 2", "Bank 0"] {
-    expect read_versions("On mains", "\n{plain}", "\nRestarted", site)[0].event
+    expect read_versions("On mains", "\n{plain}", "\nRestarted", rules)[0].event
       == if plain == "Bank 0" { :restart } else { :on_mains }
   }
 }

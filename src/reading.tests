@@ -1,12 +1,13 @@
 // Writes a notice in each way that README.md allows, and checks that it's read back exactly. So no
 // restart or self-test is lost, and no notice goes to another string.
 import unicode
-import extra/mbox
 import ./mail
+import ./mails {
+  in_each_place, notice_of, outcome_of, read, read_all, read_bytes, source_named, usual_headers,
+}
 import ./notice { Event, Notice, Source, TestResult }
 import ./packaging { Packaging }
-import ./samples { Filler }
-import ./site { Site }
+import ./samples { Filler, verdicts }
 
 // These come from README.md, and mustn't be taken from the program's own lists.
 const wordings: List<(Text, Event)> = [
@@ -107,7 +108,7 @@ fn Draft.subject(self) -> Text {
   @case.apply(if @place == :subject { @sentence() } else { "Alert" })
 }
 
-fn Draft.body(self) -> List<Text> {
+fn Draft.body(self) -> Text {
   var lines = List<Text>()
   if @ups is :line(name, has_other_label) {
     lines.push("{if has_other_label { "Device" } else { "UPS" }}: {name.written}")
@@ -123,7 +124,7 @@ fn Draft.body(self) -> List<Text> {
     lines.extend(["", "Status: UPS 9 string Z on mains", "Last restart: 3 May"])
   }
 
-  lines.map(line => @case.apply(line))
+  @case.apply(lines.join("\n"))
 }
 
 fn Case.apply(self, text: Str) -> Text {
@@ -136,11 +137,10 @@ fn Case.apply(self, text: Str) -> Text {
 
 // In passing, an ordinary word never names a UPS, and doesn't narrow a restart to one string.
 fn Draft.source(self) -> Source {
-  Source {
-    sender: "ups@example.com",
-    ups: @ups.known_as(allows_words: false),
-    string: @string.known_as(allows_words: @event() != :restart),
-  }
+  source_named(
+    @ups.known_as(allows_words: false),
+    @string.known_as(allows_words: @event() != :restart),
+  )
 }
 
 fn Naming.known_as(self, allows_words: Bool) -> Text? {
@@ -151,23 +151,9 @@ fn Naming.known_as(self, allows_words: Bool) -> Text? {
   }
 }
 
-fn message_of(subject: Str, body: [Text], packaging: Packaging = Packaging {}) -> mbox.Message {
-  headers = "From: ups@example.com\nDate: 1 Jan 1970 00:01 +0000\n"
-  mbox.Message { bytes: packaging.mail(headers, subject, body) }
-}
-
-fn read_all(subject: Str, body: [Text], packaging: Packaging = Packaging {}) -> List<Notice> {
-  mail.read_notices(1, message_of(subject, body, packaging), Site {})
-}
-
-fn read(subject: Str, body: [Text]) -> Notice {
-  [only] = read_all(subject, body) else panic("the mail gives one notice")
-  only
-}
-
 fn expect_read_back(draft: Draft, packaging: Packaging = Packaging {}) {
-  expect read_all(draft.subject(), draft.body(), packaging)
-    == [Notice { mail: 1, at: 60, source: draft.source(), event: draft.event() }]
+  expect read_all(draft.subject(), draft.body(), packaging: packaging)
+    == [notice_of(draft.event(), draft.source())]
 }
 
 test "a notice is read back however it's worded and encoded" (draft: Draft, packaging: Packaging) {
@@ -194,8 +180,8 @@ test "a restart is found beside another event, or the denial of one" {
   for other in others {
     for link in Link.all {
       for line in ["{other}{link.text}{restart}", "{restart}{link.text}{other}"] {
-        expect read_all(line, [])[0].event == :restart
-        expect read_all("Alert", ["Event: {line}"])[0].event == :restart
+        expect read_all(line)[0].event == :restart
+        expect read_all("Alert", "Event: {line}")[0].event == :restart
       }
     }
   }
@@ -206,8 +192,8 @@ test "what follows UPS or string isn't a name if it's the event, or only a mark"
   for noun in ["UPS", "Battery string", "UPS string"] {
     for mark in ["", "- ", "– ", "• ", "* ", "/ "] {
       for gap in Gap.all {
-        found = read("{noun} {mark}{words.replace(" ", gap.text)}", [])
-        expect found.event == event and found.source == Source { sender: "ups@example.com" }
+        found = read("{noun} {mark}{words.replace(" ", gap.text)}")
+        expect found.event == event and found.source == source_named()
       }
     }
   }
@@ -224,10 +210,9 @@ test "a notice about several strings or UPSes never goes to just one" {
           (words, "{noun}: {list}"),
         ] {
           if event == :restart {
-            expect read(case.apply(subject), [case.apply(line)]).source
-              == Source { sender: "ups@example.com" }
+            expect read(case.apply(subject), case.apply(line)).source == source_named()
           } else {
-            expect read(case.apply(subject), [case.apply(line)]) fails mail.Problem.several_names
+            expect read(case.apply(subject), case.apply(line)) fails mail.Problem.several_names
           }
         }
       }
@@ -244,14 +229,14 @@ test "a denied event is no notice, and a denied pass is no pass" {
   denial = each(Case.all).apply(each(denials))
   for (words, event) in wordings {
     if event is not :self_test(_) {
-      expect read("String A {denial} {words}", []) fails mail.Problem.not_a_notice
+      expect read("String A {denial} {words}") fails mail.Problem.not_a_notice
     }
   }
 
   for result in ["pass", "passed", "OK", "successful"] {
     line = "Self-test {denial} {result}"
     is_failure = denial.equals_no_case_ascii("failed to")
-    expect read(line, []).event == :self_test(if is_failure { :failed } else { :other(line) })
+    expect read(line).event == :self_test(if is_failure { :failed } else { :other(line) })
   }
 }
 
@@ -277,16 +262,16 @@ test "what follows a transfer can deny it, but other news doesn't" {
   (words, event) = each(wordings.filter(wording => wording.1 is :on_battery | :on_mains))
   for link in [" ", " is ", " was ", ": ", " - ", " ("] {
     for setback in ["failed", "unsuccessful", "not possible", "not successful", "pending"] {
-      expect read("{words}{link}{setback}", []) fails mail.Problem.not_a_notice
+      expect read("{words}{link}{setback}") fails mail.Problem.not_a_notice
     }
   }
 
   for answer in ["no", "No.", "FALSE", "no (string A)"] {
-    expect read("{words}: {answer}", []) fails mail.Problem.not_a_notice
+    expect read("{words}: {answer}") fails mail.Problem.not_a_notice
   }
 
   for news in ["yes", "no action needed", "No. 2", "fan failed", "fault cleared"] {
-    expect read("{words}: {news}", []).event == event
+    expect read("{words}: {news}").event == event
   }
 }
 
@@ -309,7 +294,7 @@ test "each denial undoes any transfer that it follows, and none that it doesn't"
     }
 
     for form in [", input *", ", * input", ": yes, *"] {
-      expect read("{words}{form.replace("*", denial)}", []).event == event
+      expect read("{words}{form.replace("*", denial)}").event == event
     }
   }
 }
@@ -323,28 +308,30 @@ test "a Result line that begins with a denial undoes any transfer, and no other 
   word = samples.pick(transfer_denials, denial)
   for form in ["*", "* (code 7)", "[*]", "did * occur"] {
     line = draft.case.apply("Result: {form.replace("*", word)}")
-    for body in [[line] + draft.body(), draft.body() + ["Result: OK", line]] {
-      expect read_all(draft.subject(), body, packaging) fails mail.Problem.not_a_notice
+    for body in ["{line}\n{draft.body()}", "{draft.body()}\nResult: OK\n{line}"] {
+      expect read_all(draft.subject(), body, packaging: packaging) fails mail.Problem.not_a_notice
     }
   }
 
   for form in ["Test result: *", "Result: OK, *", "Result: *able", "Result:"] {
-    expect read_all(draft.subject(), draft.body() + [form.replace("*", word)], packaging)
-      == read_all(draft.subject(), draft.body(), packaging)
+    expect read_all(
+      draft.subject(),
+      "{draft.body()}\n{form.replace("*", word)}",
+      packaging: packaging,
+    ) == read_all(draft.subject(), draft.body(), packaging: packaging)
   }
 }
 
 test "a transfer's denial undoes no restart and no self-test's result" {
   denial = each(transfer_denials)
-  expect read("Restarted {denial}", ["Result: {denial}"]).event == :restart
-  expect read("Self-test", ["Result: {denial}"]).event is :self_test(_)
-  expect read("Alert", [
-    "Event: self-test",
-    "Event: on mains",
-    "Result: {denial}",
-  ]) fails mail.Problem.several_events
+  expect read("Restarted {denial}", "Result: {denial}").event == :restart
+  expect read("Self-test", "Result: {denial}").event is :self_test(_)
+  expect read(
+    "Alert",
+    "Event: self-test\nEvent: on mains\nResult: {denial}",
+  ) fails mail.Problem.several_events
   if denial is "inhibited" | "delayed" | "lost" {
-    expect read("Self-test failed ({denial})", []).event == :self_test(:failed)
+    expect read("Self-test failed ({denial})").event == :self_test(:failed)
   }
 }
 
@@ -360,20 +347,20 @@ test "each word that may follow a transfer leaves it as it was, in any place" {
       for (subject, body) in in_each_place(line) { expect read(subject, body).event == event }
     }
 
-    expect read("Still {words} {follower}", []) fails mail.Problem.not_a_notice
-    expect read("{words} {follower}: no", []) fails mail.Problem.not_a_notice
+    expect read("Still {words} {follower}") fails mail.Problem.not_a_notice
+    expect read("{words} {follower}: no") fails mail.Problem.not_a_notice
   }
 }
 
 test "no other word may follow on battery or on mains, and no denial may follow now or backup" {
   state = each("on battery", "on mains")
   for rest in ["pack 2", "input", "nowhere", "backups", "without load", "android"] {
-    expect read("Alarm {state} {rest}", []) fails mail.Problem.not_a_notice
+    expect read("Alarm {state} {rest}") fails mail.Problem.not_a_notice
   }
 
   for denial in transfer_denials {
     for link in ["now", "backup", "backup is", "backup now"] {
-      expect read("String A {state} {link} {denial}", []) fails mail.Problem.not_a_notice
+      expect read("String A {state} {link} {denial}") fails mail.Problem.not_a_notice
     }
   }
 }
@@ -396,18 +383,18 @@ test "a transfer that's cleared is on mains, in any place" {
 test "clearing something else, or not clearing, ends no outage" {
   words = each(wordings.filter(wording => wording.1 == :on_battery)).0
   for line in ["{words}, overload cleared", "{words} (not resolved)", "Fault cleared: {words}"] {
-    expect read(line, []).event == :on_battery
+    expect read(line).event == :on_battery
   }
 
   for line in ["Cleared: fan failure", "Cleared: not {words}", "{words}, resolved: no"] {
-    expect read(line, []) fails mail.Problem.not_a_notice
+    expect read(line) fails mail.Problem.not_a_notice
   }
 }
 
 test "a subject that clears on battery yields to any Event line but on battery" {
   battery = each(wordings.filter(wording => wording.1 == :on_battery)).0
   for (words, event) in wordings {
-    expect read("[Resolved] {battery}", ["Event: {words}"]).event
+    expect read("[Resolved] {battery}", "Event: {words}").event
       == if event == :on_battery { :on_mains } else { event }
     for subject in [
       "On mains",
@@ -415,12 +402,12 @@ test "a subject that clears on battery yields to any Event line but on battery" 
       "Cleared",
       "Cleared: {battery} for self-test",
     ] {
-      expect read_all(subject, ["Event: {words}"])[0].event == event
+      expect read_all(subject, "Event: {words}")[0].event == event
     }
   }
 
-  expect read("Cleared: {battery}", ["Event: {battery}", "Event: on mains"]).event == :on_mains
-  expect read("Cleared: {battery}", ["Event: 0x0002"]) fails mail.Problem.not_a_notice
+  expect read("Cleared: {battery}", "Event: {battery}\nEvent: on mains").event == :on_mains
+  expect read("Cleared: {battery}", "Event: 0x0002") fails mail.Problem.not_a_notice
 }
 
 test "no mark hides an event, or its denial" {
@@ -429,14 +416,14 @@ test "no mark hides an event, or its denial" {
   // An @ is left out, since it makes a word part of an address.
   for mark in "!\"#$%&'()*+,-./:;<=>?[\\]^_`\{|}~«»„“•→⚠🔋\u{200b}".chars {
     for line in ["{mark}{words}{mark}", "Alert {mark}{mark}{words}{mark}{mark}"] {
-      expect read(line, []).event == event
+      expect read(line).event == event
     }
   }
 
-  expect read("⚠\u{fe0f}{words}", []).event == event
+  expect read("⚠\u{fe0f}{words}").event == event
   for mark in "*_'`~".chars {
     if event is not :self_test(_) {
-      expect read("Is {mark}not{mark} {words}", []) fails mail.Problem.not_a_notice
+      expect read("Is {mark}not{mark} {words}") fails mail.Problem.not_a_notice
     }
   }
 }
@@ -444,7 +431,7 @@ test "no mark hides an event, or its denial" {
 test "an address or a link states no event" {
   (words, event) = each(wordings)
   for aside in ["restart@example.com", "http://example.com/help/restart"] {
-    expect read("{words}, see {aside}", []).event == event
+    expect read("{words}, see {aside}").event == event
   }
 }
 
@@ -453,13 +440,13 @@ test "a number isn't a denial" {
   for noun in ["String", "UPS", "Unit", "Rack"] {
     for number in [" no 2", " No 12", "-NO-1", " no B"] {
       if event == :restart or noun is "String" | "UPS" {
-        expect read("{noun}{number} {words}", []).event == event
+        expect read("{noun}{number} {words}").event == event
       }
     }
   }
 
   if event is :on_battery | :on_mains {
-    expect read("There is no 230 V {words}", []) fails mail.Problem.not_a_notice
+    expect read("There is no 230 V {words}") fails mail.Problem.not_a_notice
   }
 }
 
@@ -474,33 +461,32 @@ test "a name is read however it's joined to its noun, but doesn't narrow a resta
     expected: Text? = if event == :restart { none } else { name }
     for sign in number_signs + ["-", "_", "#", ":", "="] {
       for line in ["String{sign}{name} {words}", "{words} (string{sign}{name})"] {
-        expect read(line, []).source == Source { sender: "ups@example.com", string: expected }
+        expect read(line).source == source_named(string: expected)
       }
     }
 
     for sign in number_signs {
-      expect read("UPS{sign}{name} {words}", []).source.ups == expected
+      expect read("UPS{sign}{name} {words}").source.ups == expected
     }
 
-    expect read("STRING_{name}_{words.replace(" ", "_")}", []).source.string == expected
+    expect read("STRING_{name}_{words.replace(" ", "_")}").source.string == expected
   }
 }
 
 test "no mark before its noun hides a name" {
   (words, event) = each(wordings)
   for (open, close) in [("(", ")"), ("[", "]"), (":", ""), (",", ""), ("|", "|"), (": *", "*")] {
-    found = read("{words}{open}string B{close}", ["Alert{open}UPS 2{close}"])
+    found = read("{words}{open}string B{close}", "Alert{open}UPS 2{close}")
     expect found.event == event and found.source.ups == "2" and found.source.string == "B"
   }
 
-  expect read("UPS2/String B {words}", []).source
-    == Source { sender: "ups@example.com", ups: "UPS2", string: "B" }
+  expect read("UPS2/String B {words}").source == source_named(ups: "UPS2", string: "B")
 }
 
 test "other words that hold or follow a noun name nothing" {
   words = each(wordings).0
   for phrase in ["String-level alarm", "Substring 2", "String no longer idle", "Smart-UPS 1500"] {
-    expect read("{phrase}: {words}", []).source == Source { sender: "ups@example.com" }
+    expect read("{phrase}: {words}").source == source_named()
   }
 }
 
@@ -511,9 +497,9 @@ test "a notice about a range, a choice or a plural never goes to just one string
     "Strings A and B", "Strings 1, 2 and 3", "Strings 1 to 4", "UPSes 1 and 2",
   ] {
     if event == :restart {
-      expect read("{names} {words}", []).source == Source { sender: "ups@example.com" }
+      expect read("{names} {words}").source == source_named()
     } else {
-      expect read("{names} {words}", []) fails mail.Problem.several_names
+      expect read("{names} {words}") fails mail.Problem.several_names
     }
   }
 }
@@ -521,26 +507,22 @@ test "a notice about a range, a choice or a plural never goes to just one string
 test "a restart that may be about several strings isn't narrowed to one" {
   restart = each(wordings.filter(wording => wording.1 == :restart)).0
   for names in ["String 1 - 4", "String 1 – 4", "String A / B", "Strings 1-4"] {
-    expect read("{names} {restart}", []).source.string is none
+    expect read("{names} {restart}").source.string is none
   }
 
   for names in ["String B - UPS 2", "String B / 230V", "String B to a"] {
-    expect read("{names} {restart}", []).source.string == "B"
+    expect read("{names} {restart}").source.string == "B"
   }
 }
 
 test "a garbled name is never used, and other garbled text is harmless" (draft: Draft) {
-  headers = "From: ups@example.com\nDate: 1 Jan 1970 00:01 +0000\nSubject: {draft.subject()}\n"
-    + "Content-Type: text/plain; charset=utf-8\n\n"
+  headers =
+    "{usual_headers}Subject: {draft.subject()}\n" + "Content-Type: text/plain; charset=utf-8\n\n"
   not_utf_8: [u8; 1] = [0xe4]
-  var body = concat([draft.body().join("\n"), "\nIt's 20°C here."])
+  var body = concat([draft.body(), "\nIt's 20°C here."])
   for char in ["ä", "Ä", "ü", "Ü", "°"] { body = body.replace(char, not_utf_8) }
 
-  found = mail.read_notices(
-    1,
-    mbox.Message { bytes: concat([headers, body]) },
-    Site {},
-  )[0] catch problem {
+  found = read_bytes(concat([headers, body]))[0] catch problem {
     expect problem == :damaged and draft.event() != :restart and draft.has_umlaut_in_body()
     return
   }
@@ -555,7 +537,7 @@ test "a garbled name is never used, and other garbled text is harmless" (draft: 
 }
 
 fn Draft.has_umlaut_in_body(self) -> Bool {
-  @body().any(line => unicode.lower(line).contains("ä") or unicode.lower(line).contains("ü"))
+  unicode.lower(@body()).chars.any(char => char is 'ä' | 'ü')
 }
 
 // How mail programs mark a reply or a forward, where * is the first mail's subject.
@@ -569,25 +551,16 @@ test "the tags that gateways and lists add don't tell a notice from a reply" {
   (words, event) = each(wordings)
   for tags in ["", "[EXT] ", "[EXTERNAL]: ", "[ups-alerts][SPAM] ", "***SPAM*** ", "EXTERNAL: "] {
     for form in secondhand_forms {
-      expect read(tags + form.replace("*", words), []) fails mail.Problem.secondhand
+      expect read(tags + form.replace("*", words)) fails mail.Problem.secondhand
     }
 
     for lead in [
       "", "UPS: ", "Core: ", "[RE] ", "Alarm (FW 2.1): ", "UPS TR: ", "TR1: ", "Auto: ",
     ] {
-      expect read("{tags}{lead}{words}", []).event == event
+      expect read("{tags}{lead}{words}").event == event
     }
   }
 }
-
-const verdicts: List<(Text, TestResult)> = [
-  ("passed", :passed),
-  ("OK", :passed),
-  ("successful", :passed),
-  ("failed", :failed),
-  ("failure", :failed),
-  ("aborted", :aborted),
-]
 
 test "a result counts only if it's plainly the test's" {
   (word, result) = each(verdicts)
@@ -603,7 +576,7 @@ test "a result counts only if it's plainly the test's" {
     "Self-test: UPS 2 has *",
     "Self-test *: yes",
   ] {
-    expect read(form.replace("*", word), []).event == :self_test(result)
+    expect read(form.replace("*", word)).event == :self_test(result)
   }
 
   for form in [
@@ -619,7 +592,7 @@ test "a result counts only if it's plainly the test's" {
     "Self-test: 0 *",
   ] {
     line = form.replace("*", word)
-    expect read(line, []).event == :self_test(:other(line))
+    expect read(line).event == :self_test(:other(line))
   }
 }
 
@@ -636,7 +609,7 @@ test "a test that didn't end well is never shown as passed, whatever else its ma
       ("Self-test passed", "Result: {trouble}"),
       ("Self-test report", "Result: {trouble}, {comfort}"),
     ] {
-      :self_test(result) = read(subject, [line]).event else panic("it's a self-test")
+      :self_test(result) = read(subject, line).event else panic("it's a self-test")
       expect match result {
         :passed => false
         :failed => trouble == "failed"
@@ -653,11 +626,11 @@ test "a test that has only begun hasn't passed" {
     "Successfully began self-test",
     "Self-test started OK",
   ] {
-    expect read(line, []).event == :self_test(:other(line))
+    expect read(line).event == :self_test(:other(line))
   }
 
   for line in ["Self-test completed successfully", "Successfully finished self-test"] {
-    expect read(line, []).event == :self_test(:passed)
+    expect read(line).event == :self_test(:passed)
   }
 }
 
@@ -665,16 +638,11 @@ test "a denial that's quoted or stressed doesn't reach a restart outside its mar
   restart = each(wordings.filter(wording => wording.1 == :restart)).0
   for (open, close) in [("'", "'"), ("*", "*"), ("<", ">"), ("‘", "’"), ("«", "»"), ("\"", "\"")] {
     for denial in ["No input", "Not on mains", "Failed to respond"] {
-      expect read("{open}{denial}{close} controller {restart}", []).event == :restart
+      expect read("{open}{denial}{close} controller {restart}").event == :restart
     }
 
-    expect read("{open}No {restart}{close} is needed", []) fails mail.Problem.not_a_notice
+    expect read("{open}No {restart}{close} is needed") fails mail.Problem.not_a_notice
   }
-}
-
-// Returns a subject and a body for each place where a mail may state its event.
-fn in_each_place(line: Str) -> List<(Text, List<Text>)> {
-  [(line, []), ("Alert", ["Event: {line}"]), ("Alert", [line])]
 }
 
 const restart_mentions: List<Text> = [
@@ -704,7 +672,7 @@ test "a mention of a restart is no event, and leaves any other event as it is" {
     }
 
     for line in [mention, "UPS: {mention}", "String: {mention}"] {
-      found = read(words, [line])
+      found = read(words, line)
       expect found.event == event and found.source.ups is none
     }
   }
@@ -719,20 +687,20 @@ test "only the listed phrases are mentions, and they hide no restart in their ow
     "Restart required restart done",
     "Not ready will restart when rebooted",
   ] {
-    expect read(line, []).event == :restart
+    expect read(line).event == :restart
   }
 }
 
 test "an earlier self-test is only mentioned beside a transfer, and is a self-test elsewhere" {
   earlier = "{each("last", "Previous")} {each("self-test", "selftest", "battery test")} failed"
-  expect read(earlier, []).event == :self_test(:failed)
+  expect read(earlier).event == :self_test(:failed)
   for (words, event) in wordings.filter(wording => wording.1 is :on_battery | :on_mains) {
     for line in ["{words} ({earlier})", "{earlier}; {words}", "{words}, {earlier} {earlier}"] {
       for (subject, body) in in_each_place(line) { expect read(subject, body).event == event }
     }
 
     for line in ["Not {words} ({earlier})", "{words} for a self-test ({earlier})"] {
-      expect read(line, []).event == :self_test(:failed)
+      expect read(line).event == :self_test(:failed)
     }
   }
 }
@@ -743,7 +711,7 @@ const other_news: List<Text> = [
 
 // Puts the lines in a subject, a body's first line and Event lines, in that order.
 fn read_lines(lines: [Text]) -> Notice {
-  read(lines[0], [lines[1]] + lines[2..].map(line => "Event: {line}"))
+  read(lines[0], ([lines[1]] + lines[2..].map(line => "Event: {line}")).join("\n"))
 }
 
 test "only the line that states a restart narrows it to a string" (news: [(Name, u8); 3]) {
@@ -756,9 +724,8 @@ test "only the line that states a restart narrows it to a string" (news: [(Name,
 }
 
 test "any of its lines may name a restart's UPS" {
-  expect read("Controller restarted", [
-    each("UPS 2 has failed", "Event: UPS 2 on mains"),
-  ]).source.ups == "2"
+  expect read("Controller restarted", each("UPS 2 has failed", "Event: UPS 2 on mains")).source.ups
+    == "2"
 }
 
 test "a name line with filler widens a restart, but not another notice" (
@@ -768,9 +735,9 @@ test "a name line with filler widens a restart, but not another notice" (
   (label, other_label) = each(("String", "Battery string"), ("UPS", "Device"))
   var lines: List<Text> = ["{label}: {name.written}"]
   lines.insert(each(0, 1), "{each(label, other_label)}: {filler.text()}")
-  expect read("Restarted", lines).source == Source { sender: "ups@example.com" }
+  expect read("Restarted", lines.join("\n")).source == source_named()
   for subject in ["On battery", "Self-test passed"] {
-    expect read(subject, lines) == read(subject, ["{label}: {name.written}"])
+    expect read(subject, lines.join("\n")) == read(subject, "{label}: {name.written}")
   }
 }
 
@@ -786,13 +753,13 @@ test "a restart in its mail leaves a self-test as it was" (drawn: Draft) {
 
   (subject, body) = each(
     ("{draft.subject()} - rebooted", draft.body()),
-    (draft.subject(), draft.body() + ["Event: controller restarted"]),
-    (draft.subject(), ["Event: restart after a self-test"] + draft.body()),
-    (draft.subject(), [first_line] + draft.body()),
+    (draft.subject(), "{draft.body()}\nEvent: controller restarted"),
+    (draft.subject(), "Event: restart after a self-test\n{draft.body()}"),
+    (draft.subject(), "{first_line}\n{draft.body()}"),
   )
   [restart, self_test] = read_all(subject, body) else panic("the mail gives two notices")
   expect restart.event == :restart and restart.source.may_be(self_test.source)
-  expect self_test == Notice { mail: 1, at: 60, source: draft.source(), event: draft.event() }
+  expect self_test == notice_of(draft.event(), draft.source())
 }
 
 test "a restart and a self-test in one mail are each named by their own rules" {
@@ -802,7 +769,7 @@ test "a restart and a self-test in one mail are each named by their own rules" {
     ("String B restarted", "Event: self-test failed\nEvent: on mains", some("B"), "B"),
     ("Self-test failed after restart", "String: B\nString: N/A", none, "B"),
   )
-  expect read_all(subject, [line]).map(notice => (notice.event, notice.source.string))
+  expect read_all(subject, line).map(notice => (notice.event, notice.source.string))
     == [(:restart, restarted), (:self_test(:failed), some(tested))]
 }
 
@@ -817,15 +784,16 @@ test "of several names in a restart's mail, its self-test takes those in its own
     ("String A and B restarted", "Self-test failed", none, none),
     ("String B restarted", "String A self-test failed\nString: C", none, "C"),
   )
-  [restart, self_test] = read_all(subject, [line]) else panic("the mail gives two notices")
+  [restart, self_test] = read_all(subject, line) else panic("the mail gives two notices")
   expect restart.event == :restart and self_test.event == :self_test(:failed)
-  expect self_test.source == Source { sender: "ups@example.com", ups, string }
+  expect self_test.source == source_named(ups, string)
 }
 
 test "without a restart, a self-test is refused if another line names another string" {
-  expect read("String B on mains", [
+  expect read(
+    "String B on mains",
     "Event: string A self-test failed",
-  ]) fails mail.Problem.several_names
+  ) fails mail.Problem.several_names
 }
 
 test "a restart whose self-test would be refused, or is only mentioned, is only a restart" {
@@ -839,13 +807,13 @@ test "a restart whose self-test would be refused, or is only mentioned, is only 
     ("Restarted", "Please check the log.\nSelf-test failed"),
     ("Restarted, on battery (last self-test passed)", ""),
   )
-  expect read_all(subject, [line]).map(notice => notice.event) == [:restart]
+  expect read_all(subject, line).map(notice => notice.event) == [:restart]
 }
 
 test "filler hides a name in passing only from a restart" (draft: Draft, filler: Filler) {
   var body = draft.body(), expected = draft.source()
-  if draft.ups is not :line(_, _) { body.push("UPS: {filler.text()}") }
-  if draft.string is not :line(_, _) { body.push("String: {filler.text()}") }
+  if draft.ups is not :line(_, _) { body.add("\nUPS: {filler.text()}") }
+  if draft.string is not :line(_, _) { body.add("\nString: {filler.text()}") }
   if draft.event() == :restart {
     if draft.ups is :in_passing(_) { expected.ups = none }
     if draft.string is :in_passing(_) { expected.string = none }
@@ -856,7 +824,7 @@ test "filler hides a name in passing only from a restart" (draft: Draft, filler:
 
 test "filler that the subject repeats is still no name" {
   filler = each("N/A", "unknown", "None")
-  expect read("On battery (string {filler})", ["String: {filler}"]).source.string is none
+  expect read("On battery (string {filler})", "String: {filler}").source.string is none
 }
 
 table Label      | text: Str {
@@ -882,10 +850,6 @@ fn Field.text(self) -> Text {
   "{@label.text}{if @has_space_before_colon { " " } else { "" }}: {@name?.written else "N/A"}"
 }
 
-fn outcome_of(subject: Str, body: [Text], packaging: Packaging) -> (List<Notice>, mail.Problem?) {
-  (read_all(subject, body, packaging) catch problem { return ([], problem) }, none)
-}
-
 test "names on one line are read as if each had its own" (
   fields: List<Field>,
   joint: Joint,
@@ -894,31 +858,30 @@ test "names on one line are read as if each had its own" (
 ) {
   subject = each("On battery", "Self-test failed after restart")
   lines = fields.map(field => case.apply(field.text()))
-  expect outcome_of(subject, [lines.join(joint.text)], packaging)
-    == outcome_of(subject, lines, packaging)
+  expect outcome_of(subject, lines.join(joint.text), packaging: packaging)
+    == outcome_of(subject, lines.join("\n"), packaging: packaging)
 }
 
 test "only a whole label with its colon begins a new field" {
   for name in [
     "EAST STRING A", "EAST BACKUPS: 2", "APC SMART-UPS: 2", "EAST SUBSTRING: 2", "EAST RACK: 4",
   ] {
-    expect read("On battery", ["Device: {name}"]).source
-      == Source { sender: "ups@example.com", ups: name }
+    expect read("On battery", "Device: {name}").source == source_named(ups: name)
   }
 }
 
 test "a line that states an event stays one sentence, whatever labels it holds" {
-  found = read("Alert", [each("UPS: No input, String: A restarted", "UPS: Restarted, String: A")])
-  expect found.event == :restart
-    and found.source == Source { sender: "ups@example.com", string: "A" }
+  found = read("Alert", each("UPS: No input, String: A restarted", "UPS: Restarted, String: A"))
+  expect found.event == :restart and found.source == source_named(string: "A")
 }
 
-fn events_of(subject: Str, line: Str) -> List<Event> {
-  (read_all(subject, [line]) catch :not_a_notice { return [] }).map(notice => notice.event)
+// A mail that's refused in any other way fails the test.
+fn events_if_any(subject: Str, line: Str) -> List<Event> {
+  (read_all(subject, line) catch :not_a_notice { return [] }).map(notice => notice.event)
 }
 
 // README.md gives these as the limits of its rules.
-test events_of {
+test events_if_any {
   "On mains", "Hello,\nController restarted"    => [:on_mains]
   "Failed to respond controller restarted", ""  => []
   "Last restart: just now", ""                  => []
@@ -946,6 +909,6 @@ test events_of {
   "Self-test of string skipped, UPS OK", ""     => [:self_test(:passed)]
 }
 
-expect read("Controller restarted, string B has failed", []).source.string == "B"
-expect read("Was on battery and is now on mains", []) fails mail.Problem.several_events
-expect read("On battery", ["Site: 4  UPS: East"]).source.ups is none
+expect read("Controller restarted, string B has failed").source.string == "B"
+expect read("Was on battery and is now on mains") fails mail.Problem.several_events
+expect read("On battery", "Site: 4  UPS: East").source.ups is none

@@ -1,24 +1,7 @@
 // Checks that a self-test is shown only with a result that its mail gives the test.
-import extra/mbox
-import ./mail
+import ./mails { result_in }
 import ./notice { TestResult }
-import ./samples
-import ./site_file
-
-fn result_in(subject: Str, body: Str = "", rules: Str = "") -> TestResult {
-  try_result_in(subject, body, rules) else panic("the mail shows a self-test")
-}
-
-fn try_result_in(subject: Str, body: Str, rules: Str) -> TestResult? {
-  site = site_file.parse(rules) catch _ { panic("the rules are good") }
-  text = "From: ups@example.com\nDate: 1 Jan 1970 00:01 +0000\nSubject: {subject}\n\n{body}"
-  notices = mail.read_notices(1, mbox.Message { bytes: text.into_bytes() }, site) catch _ {
-    return none
-  }
-
-  some(:self_test(result)) = notices.last()?.event else return none
-  result
-}
+import ./samples { verdicts }
 
 // These come from README.md, and mustn't be taken from the program's own lists.
 const linking_words: List<Text> = [
@@ -41,16 +24,6 @@ const names_and_numbers: List<Text> = [
 const other_words: List<Text> = [
   "bad", "skipped", "postponed", "interrupted", "scheduled", "due to", "mains", "fan", "after",
   "übersprungen", "no battery", "string skipped", "UPS overloaded", "north",
-]
-
-const verdicts: List<(Text, TestResult)> = [
-  ("passed", :passed),
-  ("OK", :passed),
-  ("successfully", :passed),
-  ("failed", :failed),
-  ("failure", :failed),
-  ("aborted", :aborted),
-  ("cancelled", :aborted),
 ]
 
 const wordings: List<Text> = ["Self-test", "selftest", "Battery test", "Power failure drill"]
@@ -204,7 +177,7 @@ const other_lines: List<Text> = [
 // self-test.
 fn result_of_lines(lines: [Text], written: Str) -> TestResult? {
   body = [lines[1], "Result: {written}"] + lines[2..].map(line => "Event: {line}")
-  try_result_in(lines[0], body.join("\n"), "self-test: power failure drill")
+  result_in(lines[0], body.join("\n"), "self-test: power failure drill")
 }
 
 test "no mail is shown as passed if one of its lines says that the test failed" (

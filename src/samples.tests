@@ -1,5 +1,6 @@
 // The parts from which the generated tests write their mails. None of it uses the program's code.
 import time
+import ./notice { TestResult }
 
 pub table Word | text: Str {
   n_a          | "n/a"
@@ -48,3 +49,14 @@ pub fn clock(moment: Moment) -> Text {
 expect date_header(1_709_251_200, -210) == "29 Feb 2024 20:30:00 -0330"
 
 pub fn pick<T: Copy>(items: [T], choice: u8) -> T { items[Int(choice) % items.size] }
+
+pub const verdicts: List<(Text, TestResult)> = [
+  ("passed", :passed),
+  ("OK", :passed),
+  ("successful", :passed),
+  ("successfully", :passed),
+  ("failed", :failed),
+  ("failure", :failed),
+  ("aborted", :aborted),
+  ("cancelled", :aborted),
+]

@@ -1,29 +1,10 @@
 // Checks that what a site file teaches is read just as the built-in rules are.
 import unicode
-import extra/mbox
-import ./mail
-import ./notice { Event, Source, TestResult }
+import ./mails { Outcome, events_of, notice_of, one, outcome_of, source_named }
+import ./notice { Event, Notice, TestResult }
 import ./packaging { Packaging }
 import ./samples
 import ./site_file
-
-// A mail's notices, or why it has none.
-type Reading = notices(List<(Event, Source)>) | refused(mail.Problem)
-
-fn read(rules: Str, subject: Str, body: Str = "", packaging: Packaging = Packaging {}) -> Reading {
-  site = site_file.parse(rules) catch _ { panic("the rules are good") }
-  headers = "From: ups@example.com\nDate: 1 Jan 1970 00:01 +0000\n"
-  message = mbox.Message {
-    bytes: packaging.mail(headers, subject, body.lines().map(line => copy line)),
-  }
-
-  notices = mail.read_notices(1, message, site) catch problem { return :refused(problem) }
-  :notices(notices.map(notice => (notice.event, notice.source)))
-}
-
-fn one(event: Event, ups: Text? = none, string: Text? = none) -> Reading {
-  :notices([(event, Source { sender: "ups@example.com", ups, string })])
-}
 
 const subjects: List<Text> = [
   "On battery",
@@ -38,17 +19,19 @@ test "a site's filler on a name line acts as N/A does" {
     each(("not set", "Not  Set"), ("0", "0"), ("(nicht verfügbar)", "(NICHT VERFÜGBAR)"))
   for subject in subjects {
     for body in ["String: *", "UPS: *", "String: A\nString: *", "UPS: *, String: A", "UPS: 1, *"] {
-      expect read("filler: {rule}", subject, body.replace("*", written))
-        == read("", subject, body.replace("*", "N/A"))
+      expect outcome_of(subject, body.replace("*", written), "filler: {rule}")
+        == outcome_of(subject, body.replace("*", "N/A"))
     }
   }
 }
 
 test "a site's filler names nothing in passing, and doesn't narrow a restart" {
-  expect read("filler: 0", "UPS 0 string 0 on battery") == one(:on_battery)
-  expect read("filler: 0", each("UPS 0 string 0 restarted", "String 0 and 1 restarted"))
-    == one(:restart)
-  expect read("filler: 0", "On battery", "String: 01") == one(:on_battery, string: "01")
+  expect outcome_of("UPS 0 string 0 on battery", rules: "filler: 0") == one(:on_battery)
+  expect outcome_of(
+    each("UPS 0 string 0 restarted", "String 0 and 1 restarted"),
+    rules: "filler: 0",
+  ) == one(:restart)
+  expect outcome_of("On battery", "String: 01", "filler: 0") == one(:on_battery, string: "01")
 }
 
 test "an alias replaces a whole name of its own kind, wherever it's given" {
@@ -59,19 +42,19 @@ test "an alias replaces a whole name of its own kind, wherever it's given" {
     (words, "Device: ups-2\nString: 1"),
     (words, "UPS: East and UPS-2\nString: north, 1"),
   ] {
-    expect read(rules, subject, body) == one(event, "EAST", "NORTH")
+    expect outcome_of(subject, body, rules) == one(event, "EAST", "NORTH")
   }
 
-  expect read(rules, words, "UPS: 1\nString: 1 B") == one(event, "1", "1 B")
+  expect outcome_of(words, "UPS: 1\nString: 1 B", rules) == one(event, "1", "1 B")
 }
 
 test "names that are the same aren't several in a restart's mail" {
-  source = Source { sender: "ups@example.com", string: "A" }
-  expect read(
-    "same string: 1 = A",
+  source = source_named(string: "A")
+  expect outcome_of(
     "String 1 restarted",
     "String A restarted\nEvent: self-test failed",
-  ) == :notices([(:restart, source), (:self_test(:failed), source)])
+    "same string: 1 = A",
+  ) == :notices([notice_of(:restart, source), notice_of(:self_test(:failed), source)])
 }
 
 // Each has the labels for a UPS, a string and an event. Some end in another label.
@@ -104,13 +87,14 @@ test "a site's label is read as a built-in one is" (packaging: Packaging) {
     for body in labeled_bodies {
       own = body.replace("<u>", ups).replace("<s>", string).replace("<e>", event)
       built_in = body.replace("<u>", "UPS").replace("<s>", "String").replace("<e>", "Event")
-      expect read(rules, subject, own, packaging) == read("", subject, built_in, packaging)
+      expect outcome_of(subject, own, rules, packaging)
+        == outcome_of(subject, built_in, packaging: packaging)
     }
   }
 }
 
 test "only a site's whole label begins a field" {
-  expect read("ups label: Name", "On battery", "Device: East Hostname: x\nNames: West")
+  expect outcome_of("On battery", "Device: East Hostname: x\nNames: West", "ups label: Name")
     == one(:on_battery, "EAST HOSTNAME: X")
 }
 
@@ -126,21 +110,21 @@ test "a one-word string label names a string in passing, as the word string does
   for form in passing_forms {
     for sentence in ["<> on battery", "On mains: <>", "<> restarted", "Self-test: <> passed"] {
       line = sentence.replace("<>", form)
-      own = read("string label: {rule}", line.replace("*", written))
-      expect "{own}".replace(written, "string") == "{read("", line.replace("*", "string"))}"
+      own = outcome_of(line.replace("*", written), rules: "string label: {rule}")
+      expect "{own}".replace(written, "string") == "{outcome_of(line.replace("*", "string"))}"
     }
   }
 }
 
 test "no other label names anything in passing" {
   rules = "string label: Battery bank\nups label: Unit\nevent label: Alarm"
-  expect read(rules, "Unit 1 alarm 3 battery bank 2 on battery") == one(:on_battery)
+  expect outcome_of("Unit 1 alarm 3 battery bank 2 on battery", rules: rules) == one(:on_battery)
 }
 
 test "a site's word and the word string may stand together" {
-  expect read(
-    "string label: Battery",
+  expect outcome_of(
     each("Battery string 2 on mains", "String battery 2 on mains"),
+    rules: "string label: Battery",
   ) == one(:on_mains, string: "2")
 }
 
@@ -192,16 +176,16 @@ const wording_forms: List<Text> = [
 ]
 
 // Leaves out a result's own words, which differ.
-fn Reading.unquoted(self) -> Reading {
-  :notices(notices) = self else return self
-  :notices(
-    notices.map(
-      ((event, source)) => (
-        if event is :self_test(:other(_)) { Event.self_test(:other("")) } else { event },
-        source,
-      )
-    )
-  )
+fn unquoted(outcome: Outcome) -> Outcome {
+  :notices(notices) = outcome else return outcome
+  :notices(notices.map(notice => Notice {
+    ..notice,
+    event: if notice.event is :self_test(:other(_)) {
+      :self_test(:other(""))
+    } else {
+      notice.event
+    },
+  }))
 }
 
 test "a site's wording follows the rules of a built-in one, in every place" {
@@ -214,8 +198,8 @@ test "a site's wording follows the rules of a built-in one, in every place" {
       ("Alert", "Event: {form}"),
       ("Cleared: *", "Event: {form}"),
     ] {
-      expect read(rule, subject.replace("*", own), body.replace("*", own)).unquoted()
-        == read("", subject.replace("*", built_in), body.replace("*", built_in)).unquoted()
+      expect unquoted(outcome_of(subject.replace("*", own), body.replace("*", own), rule))
+        == unquoted(outcome_of(subject.replace("*", built_in), body.replace("*", built_in)))
     }
   }
 }
@@ -242,12 +226,9 @@ const site_wordings = """
   restart: restart
   """
 
-fn events_of(line: Str) -> List<Event> {
-  :notices(notices) = read(site_wordings, line) else return []
-  notices.map(notice => notice.0)
-}
+fn site_events_of(line: Str) -> List<Event> { events_of(line, rules: site_wordings) }
 
-test events_of {
+test site_events_of {
   "Power failure detected"                      => [:on_battery]
   "POWER_FAILURE"                               => [:on_battery]
   "Power failure no 2"                          => [:on_battery]
@@ -294,18 +275,18 @@ test "a self-test's wording gives a result only by its last word" {
     ("Power failure test aborted", :aborted),
     ("Pass through test failed", :failed),
   ] {
-    expect read("self-test: {wording}", wording) == one(:self_test(result))
+    expect outcome_of(wording, rules: "self-test: {wording}") == one(:self_test(result))
   }
 
   for wording in ["Power failure test", "Pass through test", "Diagnostics failed today"] {
-    expect read("self-test: {wording}", wording) == one(:self_test(:other(wording)))
+    expect outcome_of(wording, rules: "self-test: {wording}") == one(:self_test(:other(wording)))
   }
 }
 
 test "a wording's last word isn't a pass if the others cast doubt on it" {
   doubt = each("not OK", "did not fully pass", "failed to pass", "non-OK", "incomplete but OK")
   wording = "Diagnostics {doubt}"
-  expect read("self-test: {wording}", wording) == one(:self_test(:other(wording)))
+  expect outcome_of(wording, rules: "self-test: {wording}") == one(:self_test(:other(wording)))
 }
 
 test "a result inside a wording doesn't change the one that its mail gives" {
@@ -322,7 +303,7 @@ test "a result inside a wording doesn't change the one that its mail gives" {
       (wording, "Result: {word}"),
       (wording, "Self-test {word}"),
     ] {
-      expect read("self-test: {wording}", subject, body) == one(:self_test(result))
+      expect outcome_of(subject, body, "self-test: {wording}") == one(:self_test(result))
     }
   }
 }
@@ -340,12 +321,14 @@ test "the words of a site's wording aren't a name, unless one has to be" {
     ("bank 2 on bypass", "Bank 2 on bypass", "2"),
     ("lost power on string", "Lost power on string north", "NORTH"),
   )
-  expect read("on battery: {wording}\nstring label: bank", line) == one(:on_battery, string: string)
+  expect outcome_of(line, rules: "on battery: {wording}\nstring label: bank")
+    == one(:on_battery, string: string)
 }
 
 test "a list of names may end where a site's wording begins" {
-  expect read("on battery: input lost", "String A, B input lost") == :refused(:several_names)
-  expect read("restart: card reset", "String A, B card reset") == one(:restart)
+  expect outcome_of("String A, B input lost", rules: "on battery: input lost")
+    == :refused(:several_names)
+  expect outcome_of("String A, B card reset", rules: "restart: card reset") == one(:restart)
 }
 
 test "a name of several words is read in passing if an alias has it, on either side" {
@@ -353,17 +336,17 @@ test "a name of several words is read in passing if an alias has it, on either s
   rules = "same string: {rule}\nsame string: A (rack = C"
   for (words, event) in [("on battery", Event.on_battery), ("restarted", :restart)] {
     for line in ["String A (rack 4) {words}", "{words} (string a (Rack 4)).", "String B {words}"] {
-      expect read(rules, line) == one(event, string: string)
+      expect outcome_of(line, rules: rules) == one(event, string: string)
     }
 
-    expect read(rules, "String A (row 4) {words}") == one(event, string: "A")
+    expect outcome_of("String A (row 4) {words}", rules: rules) == one(event, string: "A")
   }
 
-  expect read(rules, "String A (rack 4) and D restarted") == one(:restart)
+  expect outcome_of("String A (rack 4) and D restarted", rules: rules) == one(:restart)
 }
 
 test "filler of several words names nothing in passing" {
-  expect read("filler: not set", "On battery (string not set)", each("", "String: not set"))
+  expect outcome_of("On battery (string not set)", each("", "String: not set"), "filler: not set")
     == one(:on_battery)
 }
 
@@ -374,7 +357,7 @@ const vocabulary: List<Text> = [
 
 fn phrase_of(picks: [u8]) -> Text { picks.map(pick => samples.pick(vocabulary, pick)).join(" ") }
 
-fn is_restart(reading: Reading) -> Bool { reading is :notices([(:restart, _), ..]) }
+fn is_restart(line: Str, rules: Str = "") -> Bool { events_of(line, "", rules).first() == :restart }
 
 test "no other wording hides a restart, built in or the site's" (
   picks: List<u8>,
@@ -390,22 +373,26 @@ test "no other wording hides a restart, built in or the site's" (
   }
 
   line = phrase_of(picks)
-  if is_restart(read("", line)) { expect is_restart(read(rules, line)) }
-  if is_restart(read("", "{line} rebooted")) and not is_restart(read("", line)) {
-    expect is_restart(read(rules, "{line} card reset"))
+  if is_restart(line) { expect is_restart(line, rules) }
+  if is_restart("{line} rebooted") and not is_restart(line) {
+    expect is_restart("{line} card reset", rules)
   }
 }
 
 test "a site's rules have the limits that README.md gives" {
   for line in ["Power failure alarm disabled", "Power failure cleared"] {
-    expect read("on battery: power failure", line) == one(:on_battery)
+    expect outcome_of(line, rules: "on battery: power failure") == one(:on_battery)
   }
 
-  expect read("on battery: power failure", "Alert", "Hello,\nPower failure")
+  expect outcome_of("Alert", "Hello,\nPower failure", "on battery: power failure")
     == :refused(:not_a_notice)
-  expect read("self-test: Diagnostics failed today", "Diagnostics failed today, battery OK")
-    == one(:self_test(:passed))
-  expect read("string label: Battery", "On battery power") == one(:on_battery, string: "POWER")
-  expect read("ups label: Name", "On mains", "String: A, Host name: x") == :refused(:several_names)
-  expect read("same ups: East = 2", "UPS East on battery") == one(:on_battery)
+  expect outcome_of(
+    "Diagnostics failed today, battery OK",
+    rules: "self-test: Diagnostics failed today",
+  ) == one(:self_test(:passed))
+  expect outcome_of("On battery power", rules: "string label: Battery")
+    == one(:on_battery, string: "POWER")
+  expect outcome_of("On mains", "String: A, Host name: x", "ups label: Name")
+    == :refused(:several_names)
+  expect outcome_of("UPS East on battery", rules: "same ups: East = 2") == one(:on_battery)
 }
