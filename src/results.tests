@@ -1,7 +1,8 @@
 // Checks that a self-test is shown only with a result that its mail gives the test.
+import ./drafts { Place }
 import ./mails { result_in }
 import ./notice { TestResult }
-import ./samples { verdicts }
+import ./samples { pick, verdicts }
 
 // These come from README.md, and mustn't be taken from the program's own lists.
 const linking_words: List<Text> = [
@@ -26,17 +27,16 @@ const other_words: List<Text> = [
   "übersprungen", "no battery", "string skipped", "UPS overloaded", "north",
 ]
 
-const wordings: List<Text> = ["Self-test", "selftest", "Battery test", "Power failure drill"]
+const test_wordings: List<Text> = ["Self-test", "selftest", "Battery test", "Power failure drill"]
 const joints: List<Text> = [" ", ", ", ": ", " - ", " (", "; ", " * "]
 
 type Form = test_first | result_first | result_line
-type Place = subject | first_line | event_line
 
 // The words between a test's wording and a result, each with the joint that follows it.
-data Gap { links: List<(u8, u8)>, other: u8?, other_at: u8 }
+data Between { links: List<(u8, u8)>, other: u8?, other_at: u8 }
 
 // Returns the text before the other word, that word, and the text after it.
-fn Gap.parts(self) -> [Text; 3] {
+fn Between.parts(self) -> [Text; 3] {
   pieces = @links.map(
     ((word, joint)) => samples.pick(linking_words + names_and_numbers, word)
       + samples.pick(joints, joint)
@@ -47,13 +47,13 @@ fn Gap.parts(self) -> [Text; 3] {
 }
 
 test "a result counts just if only names, numbers and linking words part it from its test" (
-  gap: Gap,
+  gap: Between,
   picks: (u8, u8),
   form: Form,
   place: Place,
 ) {
   (word, result) = samples.pick(verdicts, picks.0)
-  wording = samples.pick(wordings, picks.1)
+  wording = samples.pick(test_wordings, picks.1)
   [before, other, after] = gap.parts()
   between = "{before}{other}{after}"
   line = match form {

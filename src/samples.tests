@@ -1,6 +1,6 @@
 // The parts from which the generated tests write their mails. None of it uses the program's code.
 import time
-import ./notice { TestResult }
+import ./notice { Event, TestResult }
 
 pub table Word | text: Str {
   n_a          | "n/a"
@@ -59,4 +59,40 @@ pub const verdicts: List<(Text, TestResult)> = [
   ("failure", :failed),
   ("aborted", :aborted),
   ("cancelled", :aborted),
+]
+
+// These come from README.md, and mustn't be taken from the program's own lists.
+pub const wordings: List<(Text, Event)> = [
+  ("restart", :restart),
+  ("restarted", :restart),
+  ("restarting", :restart),
+  ("reboot", :restart),
+  ("rebooted", :restart),
+  ("rebooting", :restart),
+  ("re start", :restart),
+  ("re booted", :restart),
+  ("cold start", :restart),
+  ("warm start", :restart),
+  ("self test passed", :self_test(:passed)),
+  ("self test failed", :self_test(:failed)),
+  ("self test aborted", :self_test(:aborted)),
+  ("battery test passed", :self_test(:passed)),
+  ("battery test failed", :self_test(:failed)),
+  ("battery test aborted", :self_test(:aborted)),
+  ("on battery", :on_battery),
+  ("transfer to battery", :on_battery),
+  ("transferred to battery", :on_battery),
+  ("switched to battery", :on_battery),
+  ("on mains", :on_mains),
+  ("on line power", :on_mains),
+  ("on utility power", :on_mains),
+  ("no longer on battery", :on_mains),
+  ("mains restored", :on_mains),
+  ("power restored", :on_mains),
+  ("return to mains", :on_mains),
+  ("returned to mains", :on_mains),
+  ("back to mains", :on_mains),
+  ("transfer to mains", :on_mains),
+  ("transferred to mains", :on_mains),
+  ("switched to mains", :on_mains),
 ]
