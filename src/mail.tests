@@ -1,4 +1,4 @@
-import ./mails { date_header, from_header, read, read_all, read_bytes, usual_headers }
+import ./mails { cut_short, read, read_all, read_bytes, usual_date, usual_from, usual_headers }
 
 test "a notice with labeled lines" {
   expect read("Alert", "UPS: east  wing\r\nstring : a\r\nEvent: On battery\r\n") == Notice {
@@ -90,25 +90,25 @@ test "encoded subjects and bodies are decoded" {
 
 test "a date without a known zone is in UTC" {
   zone_name = each("", " IST")
-  expect read("On mains", headers: "{from_header}Date: 1 Mar 2024 10:00:00{zone_name}\n").at
+  expect read("On mains", headers: "{usual_from}Date: 1 Mar 2024 10:00:00{zone_name}\n").at
     == 1_709_287_200
 }
 
 test "a colon in a date's comment isn't a time of day" {
   expect read(
     "On mains",
-    headers: "{from_header}Date: 1 Mar 2024 (GMT+01:00)\n",
+    headers: "{usual_from}Date: 1 Mar 2024 (GMT+01:00)\n",
   ) fails Problem.no_date
   expect read(
     "On mains",
-    headers: "{from_header}Date: 1 Mar 2024 (Fri) 11:00 +0100 (GMT+01:00)\n",
+    headers: "{usual_from}Date: 1 Mar 2024 (Fri) 11:00 +0100 (GMT+01:00)\n",
   ).at == 1_709_287_200
 }
 
 test "a colon in a nested comment isn't a time of day" {
   expect read(
     "On mains",
-    headers: "{from_header}Date: 1 Mar 2024 (GMT+01:00 (CET))\n",
+    headers: "{usual_from}Date: 1 Mar 2024 (GMT+01:00 (CET))\n",
   ) fails Problem.no_date
 }
 
@@ -119,11 +119,8 @@ test "no comment changes whether a date has a time of day" (depths: List<u8>) {
     comments.add(" {"(1:00 ".repeat(times)}{" 2:00)".repeat(times)}")
   }
 
-  expect read(
-    "On mains",
-    headers: "{from_header}Date: 1 Mar 2024{comments}\n",
-  ) fails Problem.no_date
-  expect read("On mains", headers: "{from_header}Date: 1 Mar 2024{comments} 10:00 GMT\n").at
+  expect read("On mains", headers: "{usual_from}Date: 1 Mar 2024{comments}\n") fails Problem.no_date
+  expect read("On mains", headers: "{usual_from}Date: 1 Mar 2024{comments} 10:00 GMT\n").at
     == 1_709_287_200
 }
 
@@ -135,10 +132,10 @@ test "an unclear notice is refused" {
   ) fails Problem.several_names
 
   bad_sender = each("", "From: <a@b\n", "From: a@b, c@d\n", "From: <>\n")
-  expect read("On mains", headers: "{bad_sender}{date_header}") fails Problem.no_sender
+  expect read("On mains", headers: "{bad_sender}{usual_date}") fails Problem.no_sender
 
   bad_date = each("", "Date: soon\n", "Date: 1 Mar 2024\n", "Date: 30 Feb 2024 10:00 +0000\n")
-  expect read("On mains", headers: "{from_header}{bad_date}") fails Problem.no_date
+  expect read("On mains", headers: "{usual_from}{bad_date}") fails Problem.no_date
 }
 
 test "a reply, a forward or a bounce isn't a notice" {
@@ -149,8 +146,6 @@ test "a reply, a forward or a bounce isn't a notice" {
     headers: "{usual_headers}Content-Type: multipart/report; boundary=b\n",
   ) fails Problem.secondhand
 }
-
-const cut_short = "{usual_headers}Content-Type: multipart/mixed; boundary=b\n"
 
 test "a damaged notice is refused" {
   expect read(
@@ -194,9 +189,9 @@ test "only a restart falls back on the mailbox's sender and date" {
   expect read_notices(1, message, Site {})
     == [Notice { mail: 1, at: 500, source: Source { sender: "ups@example.com" }, event: :restart }]
 
-  message.bytes = concat([from_header, "Subject: On mains\n\n"])
+  message.bytes = concat([usual_from, "Subject: On mains\n\n"])
   expect read_notices(1, message, Site {}) fails Problem.no_date
-  expect read("Restart", headers: from_header) fails Problem.no_date
+  expect read("Restart", headers: usual_from) fails Problem.no_date
 }
 
 test "a notice may be in HTML alone" {

@@ -5,9 +5,9 @@ import ./notice { Event, Notice, Source, TestResult }
 import ./packaging { Packaging }
 import ./site_file
 
-pub const from_header = "From: East UPS <UPS@Example.com>\n"
-pub const date_header = "Date: Fri, 1 Mar 2024 11:00:00 +0100\n"
-pub const usual_headers = "{from_header}{date_header}"
+pub const usual_from = "From: East UPS <UPS@Example.com>\n"
+pub const usual_date = "Date: Fri, 1 Mar 2024 11:00:00 +0100\n"
+pub const usual_headers = "{usual_from}{usual_date}"
 
 // The source of a mail that has the usual headers.
 pub fn source_named(ups: Text? = none, string: Text? = none) -> Source {
@@ -80,3 +80,6 @@ pub fn result_in(subject: Str, body: Str = "", rules: Str = "") -> TestResult? {
 pub fn in_each_place(line: Str) -> List<(Text, Text)> {
   [(line, ""), ("Alert", "Event: {line}"), ("Alert", line)]
 }
+
+// A multipart mail with these headers is cut short unless its body ends in "--b--".
+pub const cut_short = "{usual_headers}Content-Type: multipart/mixed; boundary=b\n"

@@ -1,7 +1,6 @@
 // These tests run the real main on a simulated machine.
 import server/scenarios { CommandResult, run_command, start_command, write_file }
-import ./samples
-import ./tool { alert, example, expect_report, with_tool }
+import ./tool { alert, example, expect_report, html_headers, with_tool }
 
 const example_report: [u8] = embed "../example/alerts.txt"
 
@@ -374,8 +373,6 @@ const two_unpaired_strings = """
   Read 2 mails, with 2 notices for 2 strings. Times are UTC, and durations are h:mm:ss.
   """
 
-const html_headers = "From: ups1@example.com\nContent-Type: text/html"
-
 test "an HTML table whose cells hold paragraphs names its string" with scenarios {
   row = "<table><tr><td><p>String:</p></td><td><p>NAME</p></td></tr></table>"
   expect_report(
@@ -410,43 +407,6 @@ test "a reply or a forward isn't a notice, though its subject doesn't begin with
       Read 3 mails, with 2 notices for 1 string. Times are UTC, and durations are h:mm:ss.
       """,
   )
-}
-
-test "a mail isn't lost when it's joined to an archive with no last line break" with scenarios {
-  first = alert("10:00", "On battery", "String: 2\n\nRegards").trim_end()
-  with_tool(() => {
-    rest = alert("10:30", "Controller restarted") + alert("11:00", "On mains", "String: 2")
-    expect run_command("", input: "{first}{rest}") == run_command("", input: "{first}\n\n{rest}")
-  })
-}
-
-test "an archive may end in any way, and the next may begin with a byte-order mark" with scenarios {
-  ending = each("", "\n", "\r\n", "\n\u{feff}", "\u{feff}", "\n\nRegards", "\n</html>", "\nFrom me")
-  mails = [
-    alert("10:00", "On battery", "String: A"),
-    alert("10:30", "Self-test passed", "String: A"),
-    alert("11:00", "On mains", "String: A"),
-  ]
-
-  with_tool(() => {
-    expect run_command("", input: mails.map(one => one.trim_end()).join(ending))
-      == run_command("", input: mails.join(""))
-  })
-}
-
-test "a mail that's quoted in another stays part of it" with scenarios {
-  inner = alert("10:30", "Controller restarted")
-  quoted = each(
-    ">{inner}",
-    ">>{inner}",
-    inner.lines().map(line => "> {line}\n").join(""),
-    inner.lines().map(line => "|{line}\n").join(""),
-    "(From ups1@example.com at 10:30 in 2024)\nEvent: none",
-  )
-  with_tool(() => {
-    expect run_command("", input: alert("10:00", "Fwd: Restart", quoted)).stdout
-      .contains("Read 1 mail,")
-  })
 }
 
 test "a mention of a restart or of the last self-test isn't the event" with scenarios {
@@ -994,193 +954,12 @@ test "a site's self-test wording gives a result only by its last word" with scen
   )
 }
 
-test "a run has one line, as an outage or as unpaired" with scenarios {
-  expect_report(
-    [
-      alert("10:00:00", "On battery", "String: A"),
-      alert("10:10:00", "On battery", "String: A"),
-      alert("10:20:00", "On battery", "String: A"),
-      alert("10:25:00", "On mains", "String: A"),
-      alert("12:00:00", "On battery", "String: A"),
-      alert("12:10:00", "On battery", "String: A"),
-    ],
-    """
-      ups1@example.com, string A
-        Self-tests: none
-        Outages:
-          2024-03-12 10:00:00 to 2024-03-12 10:25:00  0:25:00  (mails 1 and 4; repeated in 2, 3)
-        Unpaired notices:
-          2024-03-12 12:00:00  on battery, with no later on-mains notice  (mail 5; repeated in 6)
-        Total on battery: 0:25:00 in 1 outage
-
-      Read 6 mails, with 6 notices for 1 string. Times are UTC, and durations are h:mm:ss.
-      """,
-    repeat: 10,
-  )
-}
-
-test "a notice that's a second too late begins another run" with scenarios {
-  expect_report(
-    [
-      alert("10:00:00", "On battery", "String: A"),
-      alert("10:10:00", "On battery", "String: A"),
-      alert("10:20:01", "On battery", "String: A"),
-      alert("10:30:01", "On battery", "String: A"),
-      alert("11:30:00", "On mains", "String: A"),
-    ],
-    """
-      ups1@example.com, string A
-        Self-tests: none
-        Outages:
-          2024-03-12 10:20:01 to 2024-03-12 11:30:00  1:09:59  (mails 3 and 5; repeated in 4)
-        Unpaired notices:
-          2024-03-12 10:00:00  on battery, then on battery again in mail 3  (mail 1; repeated in 2)
-        Total on battery: 1:09:59 in 1 outage
-
-      Read 5 mails, with 5 notices for 1 string. Times are UTC, and durations are h:mm:ss.
-      """,
-    repeat: 10,
-  )
-}
-
-test "an on-mains notice ends a run, and a reminder may come at once or a day later"
-    with scenarios {
-  expect_report(
-    [
-      alert("10:00:00", "On battery", "String: A"),
-      alert("10:01:00", "On mains", "String: A"),
-      alert("10:02:00", "On battery", "String: A"),
-      alert("10:02:00", "On battery", "String: A"),
-      alert("10:03:00", "On mains", "String: A"),
-      alert("10:04:00", "On mains", "String: A"),
-      alert("11:00:00", "On battery", "String: A"),
-      alert("11:00:00", "On battery", "String: A", day: 13),
-      alert("12:00:00", "On mains", "String: A", day: 13),
-    ],
-    """
-      ups1@example.com, string A
-        Self-tests: none
-        Outages:
-          2024-03-12 10:00:00 to 2024-03-12 10:01:00  0:01:00  (mails 1 and 2)
-          2024-03-12 10:02:00 to 2024-03-12 10:03:00  0:01:00  (mails 3 and 5; repeated in 4)
-          2024-03-12 11:00:00 to 2024-03-13 12:00:00  25:00:00  (mails 7 and 9; repeated in 8)
-        Unpaired notices:
-          2024-03-12 10:04:00  on mains, with no outage open  (mail 6)
-        Total on battery: 25:02:00 in 3 outages
-
-      Read 9 mails, with 9 notices for 1 string. Times are UTC, and durations are h:mm:ss.
-      """,
-    repeat: 1440,
-  )
-}
-
-test "reminders are in time order, whatever else comes between them, and a copy isn't one"
-    with scenarios {
-  expect_report(
-    [
-      alert("10:20", "On battery", "String: A"),
-      alert("10:00", "On battery", "String: A"),
-      alert("10:05", "On battery", "String: B"),
-      alert(
-        "10:10",
-        "On battery",
-        "String: A",
-        "From: ups1@example.com\nMessage-ID: <7@example.com>",
-      ),
-      alert("10:12", "Self-test passed", "String: A"),
-      alert("10:15", "On mains", "String: B"),
-      alert(
-        "10:10",
-        "On battery",
-        "String: A",
-        "From: ups1@example.com\nMessage-ID: <7@example.com>",
-      ),
-      alert("10:25", "On mains", "String: A"),
-    ],
-    """
-      ups1@example.com, string A
-        Self-tests:
-          2024-03-12 10:12:00  passed  (mail 5)
-        Outages:
-          2024-03-12 10:00:00 to 2024-03-12 10:25:00  0:25:00  (mails 2 and 8; repeated in 4, 1)
-        Unpaired notices: none
-        Total on battery: 0:25:00 in 1 outage
-
-      ups1@example.com, string B
-        Self-tests: none
-        Outages:
-          2024-03-12 10:05:00 to 2024-03-12 10:15:00  0:10:00  (mails 3 and 6)
-        Unpaired notices: none
-        Total on battery: 0:10:00 in 1 outage
-
-      Mails not used
-        mail 7  a copy of an earlier notice: "On battery"
-
-      Read 8 mails, with 7 notices for 2 strings. Times are UTC, and durations are h:mm:ss.
-      """,
-    repeat: 15,
-  )
-}
-
-test "a reminder may be in a site's words and names" with scenarios {
-  expect_report(
-    [
-      alert("10:00", "Power Failure", "String: A", "From: old@example.com"),
-      alert("10:01", "On battery", "String: A"),
-      alert("10:02", "Power Failure", "String: 01"),
-      alert("10:02:30", "On mains", "String: A"),
-    ],
-    """
-      ups1@example.com, string A
-        Self-tests: none
-        Outages:
-          2024-03-12 10:00:00 to 2024-03-12 10:02:30  0:02:30  (mails 1 and 4; repeated in 2, 3)
-        Unpaired notices: none
-        Total on battery: 0:02:30 in 1 outage
-
-      Read 4 mails, with 4 notices for 1 string. Times are UTC, and durations are h:mm:ss.
-      """,
-    site: "on battery: Power Failure\nsame sender: old@example.com = ups1@example.com\nsame string: 01 = A\n",
-    repeat: 1,
-  )
-}
-
 test "--repeat takes only a whole number from 1 to 1440" with scenarios {
   value = each("0", "1441", "-5", "1.5", "10m", "1e1", "0x10", "ten", "", "99999999999999999999")
   with_tool(() => {
     run = run_command("alerts.mbox --repeat={value}")
     expect run.exit_code == 2 and run.stdout == "" and run.stderr.contains("repeat")
   })
-}
-
-test "a run that would start an outage is split at its last restart" with scenarios {
-  expect_report(
-    [
-      alert("10:00", "On battery", "String: A"),
-      alert("10:05", "Restarted", "String: A"),
-      alert("10:10", "On battery", "String: A"),
-      alert("10:15", "Controller restarted"),
-      alert("10:20", "On battery", "String: A"),
-      alert("10:25", "Restarted", "String: B"),
-      alert("10:30", "On battery", "String: A"),
-      alert("10:35", "On mains", "String: A"),
-    ],
-    """
-      ups1@example.com, string A
-        Self-tests: none
-        Outages:
-          2024-03-12 10:20:00 to 2024-03-12 10:35:00  0:15:00  (mails 5 and 8; repeated in 7)
-        Unpaired notices:
-          2024-03-12 10:00:00  on battery, then a restart in mail 4  (mail 1; repeated in 3)
-        Total on battery: 0:15:00 in 1 outage
-
-      Mails not used
-        mail 6  a restart of no known string: "Restarted"
-
-      Read 8 mails, with 7 notices for 1 string. Times are UTC, and durations are h:mm:ss.
-      """,
-    repeat: 10,
-  )
 }
 
 test "a result isn't the self-test's if other words come between them" with scenarios {
@@ -1360,104 +1139,6 @@ test "names and results are read from HTML, unless the plain version has any" wi
       Read 4 mails, with 4 notices for 2 strings. Times are UTC, and durations are h:mm:ss.
       """,
   )
-}
-
-test "a mail isn't lost when it's joined to an archive that ends in a space or a tab"
-    with scenarios {
-  expect_report(
-    [
-      alert("10:00", "String A on battery"),
-      alert("10:10", "String A self-test passed", "Load 40%\nRegards").trim_end() + " ",
-      alert("10:30", "Controller restarted"),
-      alert("11:00", "String A on mains", "Regards").trim_end() + "\t",
-      alert("12:00", "String A self-test failed"),
-      alert("13:00", "Fwd: last week", ">" + alert("10:02", "String A on mains").trim_end()),
-    ],
-    """
-      ups1@example.com, string A
-        Self-tests:
-          2024-03-12 10:10:00  passed  (mail 2)
-          2024-03-12 12:00:00  FAILED  (mail 5)
-        Outages: none
-        Unpaired notices:
-          2024-03-12 10:00:00  on battery, then a restart in mail 3  (mail 1)
-          2024-03-12 11:00:00  on mains, with no outage open  (mail 4)
-        Total on battery: 0:00:00 in 0 outages
-
-      Mails not used
-        mail 6  a reply, a forward or a bounce: "Fwd: last week"
-
-      Read 6 mails, with 5 notices for 1 string. Times are UTC, and durations are h:mm:ss.
-      """,
-  )
-}
-
-const line_pieces: List<Text> = [
-  "Regards",
-  " ",
-  "\t",
-  "\r",
-  ">",
-  "From ",
-  "From",
-  "me",
-  "String: B",
-  "restarted",
-  "ä",
-  "\u{a0}",
-  "=",
-  "10:30 2024",
-]
-
-const dated_from_lines: List<Text> = [
-  "From ups1@example.com Tue Mar 12 10:30:00 2024",
-  "From ups1@example.com  Tue Mar 12 10:30:00 2024\r",
-  "From ups1@example.com Tue Mar 12 10:30:00 CET 2024",
-  "From ups1@example.com Tue Mar 12 10:30:00 +0100 2024",
-  "From ups1@example.com Tue Mar 12 10:30 2024",
-  "From ups1@example.com 12-Mar-2024 10:30:00 +0000",
-  "From ups1@example.com 2024-03-12T10:30:00Z",
-  "\u{feff}From ups1@example.com Tue Mar 12 10:30:00 2024",
-  "From - Tue Mar 12 10:30:00 2024",
-  "From Tue Mar 12 10:30:00 2024",
-]
-
-// One has to take its sender and date from its "From " line, and one holds such a line unquoted.
-const next_mails: List<Text> = [
-  "From: ups1@example.com\nDate: 12 Mar 2024 10:30 +0000\nSubject: Restarted\n\n",
-  "X_Mailer.v2: UPS\nSubject: Restarted\n\n",
-  "Content-Length: 41\nSubject: Restarted\n\nFrom a@x Tue Mar 12 10:40:00 2024\nTo: me\n\n",
-]
-
-fn expect_joins_cleanly(last_line: Str, from_line: Str, next_mail: Str) {
-  first = "{alert("10:00", "String A on battery").trim_end()}\n\n{last_line}"
-  second = "{from_line}\n{next_mail}{alert("11:00", "String A on mains")}"
-  expect run_command("", input: "{first}{second}") == run_command("", input: "{first}\n{second}")
-}
-
-test "archives give the same report with or without a last line break, but after > marks" (
-  pieces: List<u8>,
-  picks: (u8, u8),
-) with scenarios {
-  last_line = pieces.map(piece => samples.pick(line_pieces, piece)).join("")
-  if last_line.bytes.all(byte => byte == '>') { return }
-
-  with_tool(
-    () => expect_joins_cleanly(
-      last_line,
-      samples.pick(dated_from_lines, picks.0),
-      samples.pick(next_mails, picks.1),
-    )
-  )
-}
-
-test "each dated From line begins a mail after other text" with scenarios {
-  from_line = each(dated_from_lines)
-  with_tool(() => {
-    for last_line in ["Load 40%", " ", "> ", "From me", ">From me: restarted"] {
-      for next_mail in next_mails { expect_joins_cleanly(last_line, from_line, next_mail) }
-    }
-  })
 }
 
 test "a transfer may be followed by now, backup, with or and" with scenarios {

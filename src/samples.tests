@@ -96,3 +96,12 @@ pub const wordings: List<(Text, Event)> = [
   ("transferred to mains", :on_mains),
   ("switched to mains", :on_mains),
 ]
+
+// Subjects of each kind of notice, with and without names.
+pub const subjects: List<Text> = [
+  "On battery",
+  "Restarted",
+  "Self-test failed after restart",
+  "UPS 2 string B on mains",
+  "UPS 2 string B restarted",
+]

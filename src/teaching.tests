@@ -3,16 +3,8 @@ import unicode
 import ./mails { Outcome, events_of, notice_of, one, outcome_of, source_named }
 import ./notice { Event, Notice, TestResult }
 import ./packaging { Packaging }
-import ./samples
+import ./samples { subjects }
 import ./site_file
-
-const subjects: List<Text> = [
-  "On battery",
-  "Restarted",
-  "Self-test failed after restart",
-  "UPS 2 string B on mains",
-  "UPS 2 string B restarted",
-]
 
 test "a site's filler on a name line acts as N/A does" {
   (rule, written) =

@@ -49,3 +49,5 @@ pub fn expect_report(
     }
   })
 }
+
+pub const html_headers = "From: ups1@example.com\nContent-Type: text/html"
