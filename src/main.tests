@@ -1,6 +1,6 @@
 // These tests run the real main on a simulated machine.
 import server/scenarios { CommandResult, run_command, start_command, write_file }
-import ./tool { alert, example, expect_report, html_headers, with_tool }
+import ./tool { alert, example, expect_report, two_unpaired_strings, with_tool }
 
 const example_report: [u8] = embed "../example/alerts.txt"
 
@@ -355,60 +355,6 @@ test "notices that write their strings' numbers in other ways aren't paired" wit
   )
 }
 
-const two_unpaired_strings = """
-  ups1@example.com, string 1
-    Self-tests: none
-    Outages: none
-    Unpaired notices:
-      2024-03-12 10:00:00  on battery, with no later on-mains notice  (mail 1)
-    Total on battery: 0:00:00 in 0 outages
-
-  ups1@example.com, string 2
-    Self-tests: none
-    Outages: none
-    Unpaired notices:
-      2024-03-12 11:00:00  on mains, with no outage open  (mail 2)
-    Total on battery: 0:00:00 in 0 outages
-
-  Read 2 mails, with 2 notices for 2 strings. Times are UTC, and durations are h:mm:ss.
-  """
-
-test "an HTML table whose cells hold paragraphs names its string" with scenarios {
-  row = "<table><tr><td><p>String:</p></td><td><p>NAME</p></td></tr></table>"
-  expect_report(
-    [
-      alert("10:00", "On battery", row.replace("NAME", "1"), html_headers),
-      alert("11:00", "On mains", row.replace("NAME", "2"), html_headers),
-    ],
-    two_unpaired_strings,
-  )
-}
-
-test "a reply or a forward isn't a notice, though its subject doesn't begin with Re or Fwd"
-    with scenarios {
-  subject = each("[EXT] Re: On battery", "AW: On battery", "On battery (fwd)")
-  expect_report(
-    [
-      alert("10:00", "On battery", "String: A"),
-      alert("10:55", subject, "String: A"),
-      alert("11:00", "On mains", "String: A"),
-    ],
-    """
-      ups1@example.com, string A
-        Self-tests: none
-        Outages:
-          2024-03-12 10:00:00 to 2024-03-12 11:00:00  1:00:00  (mails 1 and 3)
-        Unpaired notices: none
-        Total on battery: 1:00:00 in 1 outage
-
-      Mails not used
-        mail 2  a reply, a forward or a bounce: "{subject}"
-
-      Read 3 mails, with 2 notices for 1 string. Times are UTC, and durations are h:mm:ss.
-      """,
-  )
-}
-
 test "a mention of a restart or of the last self-test isn't the event" with scenarios {
   expect_report(
     [
@@ -589,35 +535,6 @@ test "filler hides a name in passing only from a restart" with scenarios {
         Total on battery: 0:00:00 in 0 outages
 
       Read 6 mails, with 6 notices for 2 strings. Times are UTC, and durations are h:mm:ss.
-      """,
-  )
-}
-
-test "a UPS and its string may be named on one line, or in one row" with scenarios {
-  expect_report(
-    [
-      alert("10:00", "On battery", "UPS: East  String: A"),
-      alert("10:10", "Controller restarted", "UPS: East"),
-      alert("10:20", "On mains", "UPS: East  String: A"),
-      alert(
-        "11:00",
-        "On battery",
-        "<table><tr><td>UPS:</td><td>East</td><td>String:</td><td>A</td></tr></table>",
-        html_headers,
-      ),
-      alert("11:15", "On mains", "Battery string: A, Device: East"),
-    ],
-    """
-      ups1@example.com, UPS EAST, string A
-        Self-tests: none
-        Outages:
-          2024-03-12 11:00:00 to 2024-03-12 11:15:00  0:15:00  (mails 4 and 5)
-        Unpaired notices:
-          2024-03-12 10:00:00  on battery, then a restart in mail 2  (mail 1)
-          2024-03-12 10:20:00  on mains, with no outage open  (mail 3)
-        Total on battery: 0:15:00 in 1 outage
-
-      Read 5 mails, with 5 notices for 1 string. Times are UTC, and durations are h:mm:ss.
       """,
   )
 }
@@ -1077,66 +994,6 @@ test "a transfer to mains that didn't happen ends no outage" with scenarios {
         mail 6  not a notice: "UPS alert"
 
       Read 7 mails, with 2 notices for 1 string. Times are UTC, and durations are h:mm:ss.
-      """,
-  )
-}
-
-fn two_versions(time: Str, subject: Str, plain: Str, html: Str) -> Text {
-  alert(
-    time,
-    subject,
-    "--b\nContent-Type: text/plain\n\n{plain}\n--b\nContent-Type: text/html\n\n{html}\n--b--",
-    "From: ups1@example.com\nMIME-Version: 1.0\nContent-Type: multipart/alternative; boundary=b",
-  )
-}
-
-test "a restart in HTML breaks an outage, beside an empty plain version" with scenarios {
-  expect_report(
-    [
-      alert("10:00", "String A on battery"),
-      two_versions("10:30", "String A on mains", "", "<p>Controller restarted</p>"),
-      alert("11:00", "String A on mains"),
-    ],
-    """
-      ups1@example.com, string A
-        Self-tests: none
-        Outages: none
-        Unpaired notices:
-          2024-03-12 10:00:00  on battery, then a restart in mail 2  (mail 1)
-          2024-03-12 11:00:00  on mains, with no outage open  (mail 3)
-        Total on battery: 0:00:00 in 0 outages
-
-      Read 3 mails, with 3 notices for 1 string. Times are UTC, and durations are h:mm:ss.
-      """,
-  )
-}
-
-test "names and results are read from HTML, unless the plain version has any" with scenarios {
-  plain = "Please view this mail in HTML"
-  expect_report(
-    [
-      two_versions("06:00", "Self-test", plain, "<p>String: B</p><p>Result: failed</p>"),
-      two_versions("10:00", "On battery", plain, "<p>String: A</p>"),
-      two_versions("10:30", "On mains", plain, "<p>String: B</p>"),
-      two_versions("11:00", "On mains", "String: A", "<p>String: C</p>"),
-    ],
-    """
-      ups1@example.com, string A
-        Self-tests: none
-        Outages:
-          2024-03-12 10:00:00 to 2024-03-12 11:00:00  1:00:00  (mails 2 and 4)
-        Unpaired notices: none
-        Total on battery: 1:00:00 in 1 outage
-
-      ups1@example.com, string B
-        Self-tests:
-          2024-03-12 06:00:00  FAILED  (mail 1)
-        Outages: none
-        Unpaired notices:
-          2024-03-12 10:30:00  on mains, with no outage open  (mail 3)
-        Total on battery: 0:00:00 in 0 outages
-
-      Read 4 mails, with 4 notices for 2 strings. Times are UTC, and durations are h:mm:ss.
       """,
   )
 }

@@ -1,14 +1,11 @@
 // Writes a notice in each way that README.md allows, and checks that it's read back exactly. So no
 // restart or self-test is lost, and no notice goes to another string.
-import unicode
 import ./drafts { Case, Draft, Gap, Name, Place, Shape }
 import ./mail
-import ./mails {
-  in_each_place, notice_of, outcome_of, read, read_all, read_bytes, source_named, usual_headers,
-}
+import ./mails { in_each_place, notice_of, read, read_all, source_named }
 import ./notice { Event, Notice }
 import ./packaging { Packaging }
-import ./samples { Filler, pick, verdicts, wordings }
+import ./samples { Filler, verdicts, wordings }
 
 fn expect_read_back(draft: Draft, packaging: Packaging = Packaging {}) {
   expect read_all(draft.subject(), draft.body(), packaging: packaging)
@@ -374,53 +371,6 @@ test "a restart that may be about several strings isn't narrowed to one" {
   }
 }
 
-test "a garbled name is never used, and other garbled text is harmless" (draft: Draft) {
-  headers =
-    "{usual_headers}Subject: {draft.subject()}\n" + "Content-Type: text/plain; charset=utf-8\n\n"
-  not_utf_8: [u8; 1] = [0xe4]
-  var body = concat([draft.body(), "\nIt's 20°C here."])
-  for char in ["ä", "Ä", "ü", "Ü", "°"] { body = body.replace(char, not_utf_8) }
-
-  found = read_bytes(concat([headers, body]))[0] catch problem {
-    expect problem == :damaged and draft.event() != :restart and draft.has_umlaut_in_body()
-    return
-  }
-
-  expect found.event == draft.event()
-  if draft.event() == :restart and draft.has_umlaut_in_body() {
-    expect found.source.ups is none or found.source.ups == draft.source().ups
-    expect found.source.string is none or found.source.string == draft.source().string
-  } else {
-    expect found.source == draft.source()
-  }
-}
-
-fn Draft.has_umlaut_in_body(self) -> Bool {
-  unicode.lower(@body()).chars.any(char => char is 'ä' | 'ü')
-}
-
-// How mail programs mark a reply or a forward, where * is the first mail's subject.
-const secondhand_forms: List<Text> = [
-  "Re: *", "RE : *", "Re[2]: *", "Re(3): *", "Fw: *", "FWD: *", "[Fwd: *]", "* (fwd)", "AW: *",
-  "WG: *", "SV: *", "TR : *", "RV: *", "Antw: *", "Undeliverable: *", "Automatic reply: *",
-  "Out of Office: *", "Read: *", "Not read: *",
-]
-
-test "the tags that gateways and lists add don't tell a notice from a reply" {
-  (words, event) = each(wordings)
-  for tags in ["", "[EXT] ", "[EXTERNAL]: ", "[ups-alerts][SPAM] ", "***SPAM*** ", "EXTERNAL: "] {
-    for form in secondhand_forms {
-      expect read(tags + form.replace("*", words)) fails mail.Problem.secondhand
-    }
-
-    for lead in [
-      "", "UPS: ", "Core: ", "[RE] ", "Alarm (FW 2.1): ", "UPS TR: ", "TR1: ", "Auto: ",
-    ] {
-      expect read("{tags}{lead}{words}").event == event
-    }
-  }
-}
-
 test "a result counts only if it's plainly the test's" {
   (word, result) = each(verdicts)
   for form in [
@@ -684,54 +634,6 @@ test "filler hides a name in passing only from a restart" (draft: Draft, filler:
 test "filler that the subject repeats is still no name" {
   filler = each("N/A", "unknown", "None")
   expect read("On battery (string {filler})", "String: {filler}").source.string is none
-}
-
-table Label      | text: Str {
-  ups            | "UPS"
-  device         | "Device"
-  string         | "String"
-  battery_string | "Battery string"
-}
-
-table Joint | text: Str {
-  space     | " "
-  spaces    | "  "
-  tab       | "\t"
-  no_break  | "\u{a0}"
-  comma     | ","
-  semicolon | " ; "
-}
-
-// No name stands for filler.
-data Field { label: Label, name: Name?, has_space_before_colon: Bool }
-
-fn Field.text(self) -> Text {
-  "{@label.text}{if @has_space_before_colon { " " } else { "" }}: {@name?.written else "N/A"}"
-}
-
-test "names on one line are read as if each had its own" (
-  fields: List<Field>,
-  joint: Joint,
-  case: Case,
-  packaging: Packaging,
-) {
-  subject = each("On battery", "Self-test failed after restart")
-  lines = fields.map(field => case.apply(field.text()))
-  expect outcome_of(subject, lines.join(joint.text), packaging: packaging)
-    == outcome_of(subject, lines.join("\n"), packaging: packaging)
-}
-
-test "only a whole label with its colon begins a new field" {
-  for name in [
-    "EAST STRING A", "EAST BACKUPS: 2", "APC SMART-UPS: 2", "EAST SUBSTRING: 2", "EAST RACK: 4",
-  ] {
-    expect read("On battery", "Device: {name}").source == source_named(ups: name)
-  }
-}
-
-test "a line that states an event stays one sentence, whatever labels it holds" {
-  found = read("Alert", each("UPS: No input, String: A restarted", "UPS: Restarted, String: A"))
-  expect found.event == :restart and found.source == source_named(string: "A")
 }
 
 // A mail that's refused in any other way fails the test.

@@ -51,3 +51,22 @@ pub fn expect_report(
 }
 
 pub const html_headers = "From: ups1@example.com\nContent-Type: text/html"
+
+// The report if string 1 goes on battery at 10:00, and string 2 on mains at 11:00.
+pub const two_unpaired_strings = """
+  ups1@example.com, string 1
+    Self-tests: none
+    Outages: none
+    Unpaired notices:
+      2024-03-12 10:00:00  on battery, with no later on-mains notice  (mail 1)
+    Total on battery: 0:00:00 in 0 outages
+
+  ups1@example.com, string 2
+    Self-tests: none
+    Outages: none
+    Unpaired notices:
+      2024-03-12 11:00:00  on mains, with no outage open  (mail 2)
+    Total on battery: 0:00:00 in 0 outages
+
+  Read 2 mails, with 2 notices for 2 strings. Times are UTC, and durations are h:mm:ss.
+  """
