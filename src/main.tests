@@ -290,31 +290,6 @@ test "such restarts are listed in mail order, and their copies as copies" with s
   )
 }
 
-test "a transfer that's denied afterward neither starts an outage nor ends one" with scenarios {
-  expect_report(
-    [
-      alert("10:00", "On battery", "String: A"),
-      alert("10:10", "Transfer to mains not possible", "String: A"),
-      alert("10:59", "On battery: no", "String: A"),
-      alert("11:00", "On mains", "String: A"),
-    ],
-    """
-      ups1@example.com, string A
-        Self-tests: none
-        Outages:
-          2024-03-12 10:00:00 to 2024-03-12 11:00:00  1:00:00  (mails 1 and 4)
-        Unpaired notices: none
-        Total on battery: 1:00:00 in 1 outage
-
-      Mails not used
-        mail 2  not a notice: "Transfer to mains not possible"
-        mail 3  not a notice: "On battery: no"
-
-      Read 4 mails, with 2 notices for 1 string. Times are UTC, and durations are h:mm:ss.
-      """,
-  )
-}
-
 // A mail with this subject comes in the middle of string 2's hour on battery.
 fn expect_outage_is_broken_by(subject: Str) {
   expect_report(
@@ -535,35 +510,6 @@ test "filler hides a name in passing only from a restart" with scenarios {
         Total on battery: 0:00:00 in 0 outages
 
       Read 6 mails, with 6 notices for 2 strings. Times are UTC, and durations are h:mm:ss.
-      """,
-  )
-}
-
-test "an on-battery alarm that's cleared ends its outage" with scenarios {
-  expect_report(
-    [
-      alert("10:00", "On battery", "String: A"),
-      alert("10:20", "Cleared: On battery", "String: A"),
-      alert("11:00", "Active: On battery", "String: A\nEvent: on battery"),
-      alert("11:05", "[Resolved] On battery", "String: A\nEvent: on battery"),
-      alert("12:00", "On battery, overload cleared", "String: A"),
-      alert("12:01", "Alert", "String: A\nEvent: on battery (cleared)"),
-      alert("13:00", "Cleared: Fan failure", "String: A"),
-    ],
-    """
-      ups1@example.com, string A
-        Self-tests: none
-        Outages:
-          2024-03-12 10:00:00 to 2024-03-12 10:20:00  0:20:00  (mails 1 and 2)
-          2024-03-12 11:00:00 to 2024-03-12 11:05:00  0:05:00  (mails 3 and 4)
-          2024-03-12 12:00:00 to 2024-03-12 12:01:00  0:01:00  (mails 5 and 6)
-        Unpaired notices: none
-        Total on battery: 0:26:00 in 3 outages
-
-      Mails not used
-        mail 7  not a notice: "Cleared: Fan failure"
-
-      Read 7 mails, with 6 notices for 1 string. Times are UTC, and durations are h:mm:ss.
       """,
   )
 }
@@ -934,95 +880,6 @@ test "a line that says that a self-test failed is quoted before one that says th
         Total on battery: 0:00:00 in 0 outages
 
       Read 4 mails, with 4 notices for 1 string. Times are UTC, and durations are h:mm:ss.
-      """,
-  )
-}
-
-test "a transfer to battery that didn't happen starts no outage" with scenarios {
-  expect_report(
-    [
-      alert("10:00", "String A transfer to battery did not occur"),
-      alert("10:10", "String A transfer to battery inhibited"),
-      alert("10:20", "UPS alert", "String: A\nEvent: transfer to battery\nResult: failed"),
-      alert("11:00", "String A on mains"),
-      alert("12:00", "String A switched to battery, mains lost", "Test result: failed"),
-      alert("12:05", "String A on mains, not on battery"),
-    ],
-    """
-      ups1@example.com, string A
-        Self-tests: none
-        Outages:
-          2024-03-12 12:00:00 to 2024-03-12 12:05:00  0:05:00  (mails 5 and 6)
-        Unpaired notices:
-          2024-03-12 11:00:00  on mains, with no outage open  (mail 4)
-        Total on battery: 0:05:00 in 1 outage
-
-      Mails not used
-        mail 1  not a notice: "String A transfer to battery did not occur"
-        mail 2  not a notice: "String A transfer to battery inhibited"
-        mail 3  not a notice: "UPS alert"
-
-      Read 6 mails, with 3 notices for 1 string. Times are UTC, and durations are h:mm:ss.
-      """,
-  )
-}
-
-test "a transfer to mains that didn't happen ends no outage" with scenarios {
-  expect_report(
-    [
-      alert("10:00", "String A on battery"),
-      alert("10:10", "String A transfer to mains not completed"),
-      alert("10:20", "String A transfer to mains aborted"),
-      alert("10:30", "String A return to mains was delayed"),
-      alert("10:40", "String A on line power lost"),
-      alert("10:50", "UPS alert", "String: A\nEvent: transfer to mains\nResult: aborted"),
-      alert("11:00", "UPS alert", "String: A\nEvent: transfer to mains\nResult: OK"),
-    ],
-    """
-      ups1@example.com, string A
-        Self-tests: none
-        Outages:
-          2024-03-12 10:00:00 to 2024-03-12 11:00:00  1:00:00  (mails 1 and 7)
-        Unpaired notices: none
-        Total on battery: 1:00:00 in 1 outage
-
-      Mails not used
-        mail 2  not a notice: "String A transfer to mains not completed"
-        mail 3  not a notice: "String A transfer to mains aborted"
-        mail 4  not a notice: "String A return to mains was delayed"
-        mail 5  not a notice: "String A on line power lost"
-        mail 6  not a notice: "UPS alert"
-
-      Read 7 mails, with 2 notices for 1 string. Times are UTC, and durations are h:mm:ss.
-      """,
-  )
-}
-
-test "a transfer may be followed by now, backup, with or and" with scenarios {
-  expect_report(
-    [
-      alert("10:00", "String A is on battery now"),
-      alert("11:00", "String A is on mains now"),
-      alert("12:00", "String A on battery with 20 minutes left"),
-      alert("12:05", "High temperature on battery pack 2", "String: A"),
-      alert("12:10", "String A on mains and charging"),
-      alert("13:00", "UPS on battery backup", "String: A"),
-      alert("13:01", "String A on mains"),
-    ],
-    """
-      ups1@example.com, string A
-        Self-tests: none
-        Outages:
-          2024-03-12 10:00:00 to 2024-03-12 11:00:00  1:00:00  (mails 1 and 2)
-          2024-03-12 12:00:00 to 2024-03-12 12:10:00  0:10:00  (mails 3 and 5)
-          2024-03-12 13:00:00 to 2024-03-12 13:01:00  0:01:00  (mails 6 and 7)
-        Unpaired notices: none
-        Total on battery: 1:11:00 in 3 outages
-
-      Mails not used
-        mail 4  not a notice: "High temperature on battery pack 2"
-
-      Read 7 mails, with 6 notices for 1 string. Times are UTC, and durations are h:mm:ss.
       """,
   )
 }

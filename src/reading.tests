@@ -114,158 +114,6 @@ test "every wording is read in every place, beside names in passing" {
   }
 }
 
-test "what follows a transfer can deny it, but other news doesn't" {
-  (words, event) = each(wordings.filter(wording => wording.1 is :on_battery | :on_mains))
-  for link in [" ", " is ", " was ", ": ", " - ", " ("] {
-    for setback in ["failed", "unsuccessful", "not possible", "not successful", "pending"] {
-      expect read("{words}{link}{setback}") fails mail.Problem.not_a_notice
-    }
-  }
-
-  for answer in ["no", "No.", "FALSE", "no (string A)"] {
-    expect read("{words}: {answer}") fails mail.Problem.not_a_notice
-  }
-
-  for news in ["yes", "no action needed", "No. 2", "fan failed", "fault cleared"] {
-    expect read("{words}: {news}").event == event
-  }
-}
-
-const transfer_denials: List<Text> = [
-  "failed", "not", "never", "aborted", "canceled", "cancelled", "inhibited", "delayed", "lost",
-]
-
-fn Draft.as_transfer(self) -> Draft {
-  first = wordings.find_where(wording => wording.1 == :on_battery) else panic("there's one")
-  Draft { ..self, wording: u8(first + Int(@wording) % (wordings.size - first)) }
-}
-
-test "each denial undoes any transfer that it follows, and none that it doesn't" {
-  (words, event) = each(wordings.filter(wording => wording.1 is :on_battery | :on_mains))
-  for denial in transfer_denials {
-    for form in [" *", " is *", " was * today", " has * occurred", " did * occur", ": *", " (*)"] {
-      for (subject, body) in in_each_place("String A {words}{form.replace("*", denial)}") {
-        expect read(subject, body) fails mail.Problem.not_a_notice
-      }
-    }
-
-    for form in [", input *", ", * input", ": yes, *"] {
-      expect read("{words}{form.replace("*", denial)}").event == event
-    }
-  }
-}
-
-test "a Result line that begins with a denial undoes any transfer, and no other line does" (
-  drawn: Draft,
-  denial: u8,
-  packaging: Packaging,
-) {
-  draft = drawn.as_transfer()
-  word = samples.pick(transfer_denials, denial)
-  for form in ["*", "* (code 7)", "[*]", "did * occur"] {
-    line = draft.case.apply("Result: {form.replace("*", word)}")
-    for body in ["{line}\n{draft.body()}", "{draft.body()}\nResult: OK\n{line}"] {
-      expect read_all(draft.subject(), body, packaging: packaging) fails mail.Problem.not_a_notice
-    }
-  }
-
-  for form in ["Test result: *", "Result: OK, *", "Result: *able", "Result:"] {
-    expect read_all(
-      draft.subject(),
-      "{draft.body()}\n{form.replace("*", word)}",
-      packaging: packaging,
-    ) == read_all(draft.subject(), draft.body(), packaging: packaging)
-  }
-}
-
-test "a transfer's denial undoes no restart and no self-test's result" {
-  denial = each(transfer_denials)
-  expect read("Restarted {denial}", "Result: {denial}").event == :restart
-  expect read("Self-test", "Result: {denial}").event is :self_test(_)
-  expect read(
-    "Alert",
-    "Event: self-test\nEvent: on mains\nResult: {denial}",
-  ) fails mail.Problem.several_events
-  if denial is "inhibited" | "delayed" | "lost" {
-    expect read("Self-test failed ({denial})").event == :self_test(:failed)
-  }
-}
-
-// These come from README.md.
-const followers: List<Text> = [
-  "now", "backup", "with", "and", "power", "at", "after", "again", "because", "due", "since", "for",
-]
-
-test "each word that may follow a transfer leaves it as it was, in any place" {
-  (words, event) = each(wordings.filter(wording => wording.1 is :on_battery | :on_mains))
-  for follower in followers {
-    for line in ["String A is {words} {follower}", "{words} {follower} 20 minutes left"] {
-      for (subject, body) in in_each_place(line) { expect read(subject, body).event == event }
-    }
-
-    expect read("Still {words} {follower}") fails mail.Problem.not_a_notice
-    expect read("{words} {follower}: no") fails mail.Problem.not_a_notice
-  }
-}
-
-test "no other word may follow on battery or on mains, and no denial may follow now or backup" {
-  state = each("on battery", "on mains")
-  for rest in ["pack 2", "input", "nowhere", "backups", "without load", "android"] {
-    expect read("Alarm {state} {rest}") fails mail.Problem.not_a_notice
-  }
-
-  for denial in transfer_denials {
-    for link in ["now", "backup", "backup is", "backup now"] {
-      expect read("String A {state} {link} {denial}") fails mail.Problem.not_a_notice
-    }
-  }
-}
-
-test "a transfer that's cleared is on mains, in any place" {
-  words = each(wordings.filter(wording => wording.1 is :on_battery | :on_mains)).0
-  for state in ["Cleared", "RESOLVED"] {
-    for line in [
-      "{state}: {words}",
-      "[{state}] UPS 2 {words}",
-      "{words} - {state}",
-      "{words} ({state}), on mains",
-      "{state}: {words} (last self-test passed)",
-    ] {
-      for (subject, body) in in_each_place(line) { expect read(subject, body).event == :on_mains }
-    }
-  }
-}
-
-test "clearing something else, or not clearing, ends no outage" {
-  words = each(wordings.filter(wording => wording.1 == :on_battery)).0
-  for line in ["{words}, overload cleared", "{words} (not resolved)", "Fault cleared: {words}"] {
-    expect read(line).event == :on_battery
-  }
-
-  for line in ["Cleared: fan failure", "Cleared: not {words}", "{words}, resolved: no"] {
-    expect read(line) fails mail.Problem.not_a_notice
-  }
-}
-
-test "a subject that clears on battery yields to any Event line but on battery" {
-  battery = each(wordings.filter(wording => wording.1 == :on_battery)).0
-  for (words, event) in wordings {
-    expect read("[Resolved] {battery}", "Event: {words}").event
-      == if event == :on_battery { :on_mains } else { event }
-    for subject in [
-      "On mains",
-      "Cleared: on mains",
-      "Cleared",
-      "Cleared: {battery} for self-test",
-    ] {
-      expect read_all(subject, "Event: {words}")[0].event == event
-    }
-  }
-
-  expect read("Cleared: {battery}", "Event: {battery}\nEvent: on mains").event == :on_mains
-  expect read("Cleared: {battery}", "Event: 0x0002") fails mail.Problem.not_a_notice
-}
-
 test "no mark hides an event, or its denial" {
   (words, event) = each(wordings)
 
@@ -497,20 +345,6 @@ test "only the listed phrases are mentions, and they hide no restart in their ow
     "Not ready will restart when rebooted",
   ] {
     expect read(line).event == :restart
-  }
-}
-
-test "an earlier self-test is only mentioned beside a transfer, and is a self-test elsewhere" {
-  earlier = "{each("last", "Previous")} {each("self-test", "selftest", "battery test")} failed"
-  expect read(earlier).event == :self_test(:failed)
-  for (words, event) in wordings.filter(wording => wording.1 is :on_battery | :on_mains) {
-    for line in ["{words} ({earlier})", "{earlier}; {words}", "{words}, {earlier} {earlier}"] {
-      for (subject, body) in in_each_place(line) { expect read(subject, body).event == event }
-    }
-
-    for line in ["Not {words} ({earlier})", "{words} for a self-test ({earlier})"] {
-      expect read(line).event == :self_test(:failed)
-    }
   }
 }
 

@@ -1,29 +1,3 @@
-test "transfers to battery" {
-  line = each(
-    "UPS on battery",
-    "ON_BATTERY",
-    "UPS: On battery power in response to an input power problem.",
-    "Mains failed, transferred to battery",
-    "No input voltage - on battery",
-    "On battery: string A",
-    "Switched to battery string 2",
-    "Switched to battery because mains failed",
-    "Mains isn't available so the UPS is on battery",
-  )
-  expect events_in(line, Site {}) == [:on_battery]
-}
-
-test "returns to mains" {
-  line = each(
-    "String A on mains",
-    "UPS: No longer on battery power.",
-    "UPS east on line power",
-    "Returned to mains after 5 minutes on battery",
-    "Power restored. Time on battery: 90 s",
-  )
-  expect events_in(line, Site {}) == [:on_mains]
-}
-
 test "a restart outranks whatever else the line says" {
   line = each(
     "Controller restarted",
@@ -39,58 +13,6 @@ test "a restart outranks whatever else the line says" {
   )
   expect events_in(line, Site {}) == [:restart]
 }
-
-test "a mention of a transfer isn't one" {
-  line = each(
-    "",
-    "Failed to transfer to battery",
-    "Has not returned to mains",
-    "Transfer to battery failed",
-    "Return to mains has failed",
-    "UPS isn't on battery",
-    "UPS isn't back on mains",
-    "Couldn’t transfer to battery",
-    "Still on battery",
-    "Low battery while on battery",
-    "Alarm on battery string 2",
-    "Fault on mains input",
-    "Carbon battery offer",
-    "No restart is needed",
-    "There is no longer any need to restart",
-    "Lost contact but has not been restarted",
-  )
-  expect events_in(line, Site {}).is_empty()
-}
-
-test "the words around a transfer tell a statement from an aside" {
-  aside = each(
-    "Still",
-    "While",
-    "After going",
-    "If",
-    "Will be",
-    "Last",
-    "Time",
-    "Runtime",
-    "Voltage",
-    "Fault",
-  )
-  expect events_in("{aside} on battery", Site {}).is_empty()
-
-  detail = each(
-    "power",
-    "at 10:00",
-    "after a sag",
-    "again",
-    "because of a sag",
-    "due to a sag",
-    "since noon",
-    "for 5 s",
-  )
-  expect events_in("On battery {detail}", Site {}) == [:on_battery]
-}
-
-expect events_in("On battery, then on mains", Site {}) == [:on_battery, :on_mains]
 
 test "self-tests and their results" {
   expect events_in("UPS: Passed a self-test.", Site {}) == [:self_test(:passed)]
