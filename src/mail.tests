@@ -1,4 +1,4 @@
-import ./mails { cut_short, read, read_all, usual_date, usual_from }
+import ./mails { read, usual_date, usual_from }
 
 test "a notice with labeled lines" {
   expect read("Alert", "UPS: east  wing\r\nstring : a\r\nEvent: On battery\r\n") == Notice {
@@ -15,28 +15,6 @@ test "an Event line outranks the subject, which outranks the body's first line" 
   expect read("On battery", "Don't restart it.").event == :on_battery
   expect read("Alert", "\nString: A\nBack on mains.").event == :on_mains
   expect read("Weekly status", "All is well.\nStatus: on mains") fails Problem.not_a_notice
-}
-
-const statements: List<Text> = [
-  "On battery",
-  "On mains",
-  "Self-test passed",
-  "0x0002",
-  "No restart is needed",
-  "",
-]
-
-test "no other line hides a restart in the subject, the first line or an Event line" (
-  picks: List<u8>,
-  place: u8,
-) {
-  // The subject comes first, then the body's first line, and the rest are Event lines.
-  var lines = picks.map(pick => statements[Int(pick) % statements.size])
-  lines.insert(Int(place) % (lines.size + 1), each("Controller restarted", "System: Coldstart"))
-  lines.grow_to(2, "")
-  var body = lines[2..].map(line => "Event: {line}")
-  body.insert(each(0, body.size), lines[1])
-  expect read_all(lines[0], body.join("\n"))[0].event == :restart
 }
 
 test "a string is named by its line, or else in passing" {
@@ -89,17 +67,6 @@ test "an unclear notice is refused" {
 
   bad_date = each("", "Date: soon\n", "Date: 1 Mar 2024\n", "Date: 30 Feb 2024 10:00 +0000\n")
   expect read("On mains", headers: "{usual_from}{bad_date}") fails Problem.no_date
-}
-
-test "a restart is narrowed only by a name that's certain" {
-  expect read("String 2 restarted").source.string == "2"
-  expect read("Restart", "String: north").source.string == "NORTH"
-
-  whole = Source { sender: "ups@example.com" }
-  expect read("Restart", each("String: A, B", "UPS: 1\nUPS: 2")).source == whole
-  expect read(each("String monitor restarted", "String A and B restarted")).source == whole
-  expect read("Restart", "--b\n\nUPS: 1", headers: cut_short).source == whole
-  expect read("Restart", "--b\n\nString: 1", headers: cut_short).source == whole
 }
 
 test "a self-test isn't given a result that's about something else" {

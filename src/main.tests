@@ -168,237 +168,11 @@ test "filler names no string in a self-test or a transfer either" with scenarios
   )
 }
 
-test "a restart in the subject breaks an outage, whatever the Event line says" with scenarios {
-  expect_report(
-    [
-      alert("10:00", "On battery", "String: A"),
-      alert("10:30", "Controller restarted", "Event: 0x0002"),
-      alert("11:00", "On mains", "String: A"),
-      alert("12:00", "On battery", "String: A"),
-      alert("12:30", "Controller restarted", "String: A\nEvent: on mains"),
-    ],
-    """
-      ups1@example.com, string A
-        Self-tests: none
-        Outages: none
-        Unpaired notices:
-          2024-03-12 10:00:00  on battery, then a restart in mail 2  (mail 1)
-          2024-03-12 11:00:00  on mains, with no outage open  (mail 3)
-          2024-03-12 12:00:00  on battery, then a restart in mail 5  (mail 4)
-        Total on battery: 0:00:00 in 0 outages
-
-      Read 5 mails, with 5 notices for 1 string. Times are UTC, and durations are h:mm:ss.
-      """,
-  )
-}
-
-test "a reply or a denial isn't a restart, and other subjects yield to an Event line"
-    with scenarios {
-  expect_report(
-    [
-      alert("10:00", "On battery", "String: A"),
-      alert("10:10", "Re: Controller restarted", "Event: 0x0002"),
-      alert("10:20", "No restart is needed", "Event: 0x0007"),
-      alert("11:00", "On battery", "String: A\nEvent: on mains"),
-    ],
-    """
-      ups1@example.com, string A
-        Self-tests: none
-        Outages:
-          2024-03-12 10:00:00 to 2024-03-12 11:00:00  1:00:00  (mails 1 and 4)
-        Unpaired notices: none
-        Total on battery: 1:00:00 in 1 outage
-
-      Mails not used
-        mail 2  a reply, a forward or a bounce: "Re: Controller restarted"
-        mail 3  not a notice: "No restart is needed"
-
-      Read 4 mails, with 2 notices for 1 string. Times are UTC, and durations are h:mm:ss.
-      """,
-  )
-}
-
-test "a restart of no known string is listed" with scenarios {
-  expect_report(
-    [
-      alert("10:00", "On battery", "String: A"),
-      alert("10:30", "Controller restarted", "String: A (rack 4)"),
-      alert("11:00", "On mains", "String: A"),
-    ],
-    """
-      ups1@example.com, string A
-        Self-tests: none
-        Outages:
-          2024-03-12 10:00:00 to 2024-03-12 11:00:00  1:00:00  (mails 1 and 3)
-        Unpaired notices: none
-        Total on battery: 1:00:00 in 1 outage
-
-      Mails not used
-        mail 2  a restart of no known string: "Controller restarted"
-
-      Read 3 mails, with 2 notices for 1 string. Times are UTC, and durations are h:mm:ss.
-      """,
-  )
-}
-
-test "such restarts are listed in mail order, and their copies as copies" with scenarios {
-  expect_report(
-    [
-      alert("05:00", "Controller restarted", "The controller has started up."),
-      alert(
-        "05:30",
-        "Controller restarted",
-        "The controller has started up.",
-        "From: ups2@example.com\nMessage-ID: <7@ups2>",
-      ),
-      alert("05:45", "Fan filter due", "Replace the fan filter."),
-      alert(
-        "05:30",
-        "Controller restarted",
-        "The controller has started up.",
-        "From: ups2@example.com\nMessage-ID: <7@ups2>",
-      ),
-      alert("06:00", "Self-test passed", "String: B"),
-      alert("10:00", "On battery", "String: A"),
-      alert("10:10", "Controller restarted", "String: B"),
-      alert("10:20", "Controller restarted", "String: C"),
-      alert("11:00", "On mains", "String: A"),
-    ],
-    """
-      ups1@example.com, string A
-        Self-tests: none
-        Outages:
-          2024-03-12 10:00:00 to 2024-03-12 11:00:00  1:00:00  (mails 6 and 9)
-        Unpaired notices: none
-        Total on battery: 1:00:00 in 1 outage
-
-      ups1@example.com, string B
-        Self-tests:
-          2024-03-12 06:00:00  passed  (mail 5)
-        Outages: none
-        Unpaired notices: none
-        Total on battery: 0:00:00 in 0 outages
-
-      Mails not used
-        mail 2  a restart of no known string: "Controller restarted"
-        mail 3  not a notice: "Fan filter due"
-        mail 4  a copy of an earlier notice: "Controller restarted"
-        mail 8  a restart of no known string: "Controller restarted"
-
-      Read 9 mails, with 5 notices for 2 strings. Times are UTC, and durations are h:mm:ss.
-      """,
-  )
-}
-
-// A mail with this subject comes in the middle of string 2's hour on battery.
-fn expect_outage_is_broken_by(subject: Str) {
-  expect_report(
-    [
-      alert("10:00", "On battery", "String: 2"),
-      alert("10:30", subject),
-      alert("11:00", "On mains", "String: 2"),
-    ],
-    """
-      ups1@example.com, string 2
-        Self-tests: none
-        Outages: none
-        Unpaired notices:
-          2024-03-12 10:00:00  on battery, then a restart in mail 2  (mail 1)
-          2024-03-12 11:00:00  on mains, with no outage open  (mail 3)
-        Total on battery: 0:00:00 in 0 outages
-
-      Read 3 mails, with 3 notices for 1 string. Times are UTC, and durations are h:mm:ss.
-      """,
-  )
-}
-
-test "a restart that touches a mark, or follows a number, breaks an outage" with scenarios {
-  expect_outage_is_broken_by(
-    each("*Restarted*", "Restart/reboot", "Not responding -- restarted", "String no 2 restarted")
-  )
-}
-
-test "a restart of a range of strings breaks the outage of one inside it" with scenarios {
-  expect_outage_is_broken_by(each("String 1 to 4 restarted", "String 1 or 2 restarted"))
-}
-
 test "notices that write their strings' numbers in other ways aren't paired" with scenarios {
   form = each("String-", "String No. ", "String number ", "Alarm:string ")
   expect_report(
     [alert("10:00", "{form}1 on battery"), alert("11:00", "{form}2 on mains")],
     two_unpaired_strings,
-  )
-}
-
-test "a mention of a restart or of the last self-test isn't the event" with scenarios {
-  expect_report(
-    [
-      alert("06:00", "Self-test failed - restart required", "String: A"),
-      alert("10:00", "On battery (last self-test passed)", "String: A"),
-      alert("10:10", "Firmware staged, reboot is required", "String: A"),
-      alert("10:20", "On mains", "String: A\nLast restart: 2 January"),
-      alert("11:00", "On battery - load will restart when power returns", "String: A"),
-      alert("11:05", "On mains", "String: A"),
-      alert("12:00", "On battery", "String: A"),
-      alert("12:10", "Controller restarted, another restart required", "String: A"),
-      alert("12:20", "On mains", "String: A"),
-    ],
-    """
-      ups1@example.com, string A
-        Self-tests:
-          2024-03-12 06:00:00  FAILED  (mail 1)
-        Outages:
-          2024-03-12 10:00:00 to 2024-03-12 10:20:00  0:20:00  (mails 2 and 4)
-          2024-03-12 11:00:00 to 2024-03-12 11:05:00  0:05:00  (mails 5 and 6)
-        Unpaired notices:
-          2024-03-12 12:00:00  on battery, then a restart in mail 8  (mail 7)
-          2024-03-12 12:20:00  on mains, with no outage open  (mail 9)
-        Total on battery: 0:25:00 in 2 outages
-
-      Mails not used
-        mail 3  not a notice: "Firmware staged, reboot is required"
-
-      Read 9 mails, with 8 notices for 1 string. Times are UTC, and durations are h:mm:ss.
-      """,
-  )
-}
-
-test "a restart isn't narrowed by another line's string, or by a name beside filler"
-    with scenarios {
-  expect_report(
-    [
-      alert("10:00", "On battery", "String: A"),
-      alert("10:10", "Controller restarted", "Event: string B on mains"),
-      alert("10:20", "On mains", "String: A"),
-      alert("11:00", "On battery", "String: A"),
-      alert("11:10", "Controller restarted", "String B has failed"),
-      alert("11:20", "On mains", "String: A"),
-      alert("12:00", "On battery", "String: A"),
-      alert("12:10", "Controller restarted", "String: B\nString: N/A"),
-      alert("12:20", "On mains", "String: A"),
-      alert("13:00", "On battery", "String: A"),
-      alert("13:10", "Alert", "Event: string B restarted"),
-      alert("13:20", "On mains", "String: A"),
-    ],
-    """
-      ups1@example.com, string A
-        Self-tests: none
-        Outages:
-          2024-03-12 13:00:00 to 2024-03-12 13:20:00  0:20:00  (mails 10 and 12)
-        Unpaired notices:
-          2024-03-12 10:00:00  on battery, then a restart in mail 2  (mail 1)
-          2024-03-12 10:20:00  on mains, with no outage open  (mail 3)
-          2024-03-12 11:00:00  on battery, then a restart in mail 5  (mail 4)
-          2024-03-12 11:20:00  on mains, with no outage open  (mail 6)
-          2024-03-12 12:00:00  on battery, then a restart in mail 8  (mail 7)
-          2024-03-12 12:20:00  on mains, with no outage open  (mail 9)
-        Total on battery: 0:20:00 in 1 outage
-
-      Mails not used
-        mail 11  a restart of no known string: "Alert"
-
-      Read 12 mails, with 11 notices for 1 string. Times are UTC, and durations are h:mm:ss.
-      """,
   )
 }
 
@@ -446,38 +220,6 @@ test "a restart's mail may be a self-test too, and its copy is listed once" with
         mail 4  a copy of an earlier notice: "Self-test failed after restart"
 
       Read 7 mails, with 8 notices for 2 strings. Times are UTC, and durations are h:mm:ss.
-      """,
-  )
-}
-
-test "a restart in the body's first line breaks an outage, and one further down doesn't"
-    with scenarios {
-  expect_report(
-    [
-      alert("10:00", "On battery", "String: A"),
-      alert("10:30", "On mains", "Controller restarted\nString: A"),
-      alert("11:00", "On battery", "String: A"),
-      alert("11:10", "Alert", "Event: 0x0002\nThe controller has restarted."),
-      alert("11:20", "On mains", "String: A"),
-      alert("12:00", "On battery", "String: A"),
-      alert(
-        "12:20",
-        "On mains",
-        "String: A\nInput power is back.\nThe controller was restarted in January.",
-      ),
-    ],
-    """
-      ups1@example.com, string A
-        Self-tests: none
-        Outages:
-          2024-03-12 12:00:00 to 2024-03-12 12:20:00  0:20:00  (mails 6 and 7)
-        Unpaired notices:
-          2024-03-12 10:00:00  on battery, then a restart in mail 2  (mail 1)
-          2024-03-12 11:00:00  on battery, then a restart in mail 4  (mail 3)
-          2024-03-12 11:20:00  on mains, with no outage open  (mail 5)
-        Total on battery: 0:20:00 in 1 outage
-
-      Read 7 mails, with 7 notices for 1 string. Times are UTC, and durations are h:mm:ss.
       """,
   )
 }

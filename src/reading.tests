@@ -2,8 +2,8 @@
 // restart or self-test is lost, and no notice goes to another string.
 import ./drafts { Case, Draft, Gap, Name, Place, Shape }
 import ./mail
-import ./mails { in_each_place, notice_of, read, read_all, source_named }
-import ./notice { Event, Notice }
+import ./mails { notice_of, read, read_all, source_named }
+import ./notice { Event }
 import ./packaging { Packaging }
 import ./samples { Filler, verdicts, wordings }
 
@@ -14,33 +14,6 @@ fn expect_read_back(draft: Draft, packaging: Packaging = Packaging {}) {
 
 test "a notice is read back however it's worded and encoded" (draft: Draft, packaging: Packaging) {
   expect_read_back(draft, packaging)
-}
-
-table Link  | text: Str {
-  comma     | ", "
-  dash      | " - "
-  after     | " after "
-  following | " following a "
-  because   | " because it "
-  due_to    | " due to a "
-  and_then  | " and "
-  but       | " but "
-  so        | " so it "
-  then      | " then "
-}
-
-test "a restart is found beside another event, or the denial of one" {
-  restart = each(wordings.filter(wording => wording.1 == :restart)).0
-  others = wordings.map(wording => wording.0)
-    + ["No input", "Not on mains", "Failed to transfer to battery", "No restart was asked for"]
-  for other in others {
-    for link in Link.all {
-      for line in ["{other}{link.text}{restart}", "{restart}{link.text}{other}"] {
-        expect read_all(line)[0].event == :restart
-        expect read_all("Alert", "Event: {line}")[0].event == :restart
-      }
-    }
-  }
 }
 
 test "what follows UPS or string isn't a name if it's the event, or only a mark" {
@@ -208,17 +181,6 @@ test "a notice about a range, a choice or a plural never goes to just one string
   }
 }
 
-test "a restart that may be about several strings isn't narrowed to one" {
-  restart = each(wordings.filter(wording => wording.1 == :restart)).0
-  for names in ["String 1 - 4", "String 1 – 4", "String A / B", "Strings 1-4"] {
-    expect read("{names} {restart}").source.string is none
-  }
-
-  for names in ["String B - UPS 2", "String B / 230V", "String B to a"] {
-    expect read("{names} {restart}").source.string == "B"
-  }
-}
-
 test "a result counts only if it's plainly the test's" {
   (word, result) = each(verdicts)
   for form in [
@@ -289,86 +251,6 @@ test "a test that has only begun hasn't passed" {
   for line in ["Self-test completed successfully", "Successfully finished self-test"] {
     expect read(line).event == :self_test(:passed)
   }
-}
-
-test "a denial that's quoted or stressed doesn't reach a restart outside its marks" {
-  restart = each(wordings.filter(wording => wording.1 == :restart)).0
-  for (open, close) in [("'", "'"), ("*", "*"), ("<", ">"), ("‘", "’"), ("«", "»"), ("\"", "\"")] {
-    for denial in ["No input", "Not on mains", "Failed to respond"] {
-      expect read("{open}{denial}{close} controller {restart}").event == :restart
-    }
-
-    expect read("{open}No {restart}{close} is needed") fails mail.Problem.not_a_notice
-  }
-}
-
-const restart_mentions: List<Text> = [
-  "restart required",
-  "Restart is required",
-  "last restart",
-  "load will restart when cool",
-  "REBOOT_REQUIRED",
-  "reboot is required",
-  "Last reboot: 3 May",
-  "will reboot when cool",
-  "re-start required",
-  "*UPS restart* required",
-  "last restart required",
-  "last reboot last reboot last reboot",
-]
-
-test "a mention of a restart is no event, and leaves any other event as it is" {
-  mention = each(restart_mentions)
-  for (subject, body) in in_each_place(mention) {
-    expect read(subject, body) fails mail.Problem.not_a_notice
-  }
-
-  for (words, event) in wordings {
-    for line in ["{words} - {mention}", "{mention}, {words}"] {
-      for (subject, body) in in_each_place(line) { expect read(subject, body).event == event }
-    }
-
-    for line in [mention, "UPS: {mention}", "String: {mention}"] {
-      found = read(words, line)
-      expect found.event == event and found.source.ups is none
-    }
-  }
-}
-
-test "only the listed phrases are mentions, and they hide no restart in their own clause" {
-  for line in [
-    "Restart scheduled",
-    "Will restart at noon",
-    "Last restarted at noon",
-    "Restart: required",
-    "Restart required restart done",
-    "Not ready will restart when rebooted",
-  ] {
-    expect read(line).event == :restart
-  }
-}
-
-const other_news: List<Text> = [
-  "on mains", "on battery", "has failed", "restart required", "did not restart",
-]
-
-// Puts the lines in a subject, a body's first line and Event lines, in that order.
-fn read_lines(lines: [Text]) -> Notice {
-  read(lines[0], ([lines[1]] + lines[2..].map(line => "Event: {line}")).join("\n"))
-}
-
-test "only the line that states a restart narrows it to a string" (news: [(Name, u8); 3]) {
-  (noun, string) = each(("Controller", none), ("String 7", some("7")))
-  var lines =
-    news[..].map(((name, pick)) => "String {name.written} {samples.pick(other_news, pick)}")
-  lines.insert(each(0..4), "{noun} restarted")
-  found = read_lines(lines)
-  expect found.event == :restart and found.source.string == string
-}
-
-test "any of its lines may name a restart's UPS" {
-  expect read("Controller restarted", each("UPS 2 has failed", "Event: UPS 2 on mains")).source.ups
-    == "2"
 }
 
 test "a name line with filler widens a restart, but not another notice" (

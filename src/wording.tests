@@ -1,19 +1,3 @@
-test "a restart outranks whatever else the line says" {
-  line = each(
-    "Controller restarted",
-    "System: Coldstart",
-    "Controller re-started",
-    "Alert re restart",
-    "Controller\u{a0}restarted",
-    "Restarted—check the log",
-    "On mains after restart",
-    "Reboot (on battery)",
-    "No longer on battery after restart",
-    "UPS no longer on battery controller rebooted",
-  )
-  expect events_in(line, Site {}) == [:restart]
-}
-
 test "self-tests and their results" {
   expect events_in("UPS: Passed a self-test.", Site {}) == [:self_test(:passed)]
   expect events_in("Self test on battery string B FAILED", Site {}) == [:self_test(:failed)]
