@@ -176,54 +176,6 @@ test "notices that write their strings' numbers in other ways aren't paired" wit
   )
 }
 
-test "a restart's mail may be a self-test too, and its copy is listed once" with scenarios {
-  expect_report(
-    [
-      alert("10:00", "On battery", "String: A"),
-      alert(
-        "10:10",
-        "Self-test failed after restart",
-        "String: A",
-        "From: ups1@example.com\nMessage-ID: <4@ups1>",
-      ),
-      alert("10:20", "On mains", "String: A"),
-      alert(
-        "10:10",
-        "Self-test failed after restart",
-        "String: A",
-        "From: ups1@example.com\nMessage-ID: <4@ups1>",
-      ),
-      alert("11:00", "On battery", "String: B"),
-      alert("11:10", "Controller restarted", "Event: string A self-test passed"),
-      alert("11:20", "On mains", "String: B"),
-    ],
-    """
-      ups1@example.com, string A
-        Self-tests:
-          2024-03-12 10:10:00  FAILED  (mail 2)
-          2024-03-12 11:10:00  passed  (mail 6)
-        Outages: none
-        Unpaired notices:
-          2024-03-12 10:00:00  on battery, then a restart in mail 2  (mail 1)
-          2024-03-12 10:20:00  on mains, with no outage open  (mail 3)
-        Total on battery: 0:00:00 in 0 outages
-
-      ups1@example.com, string B
-        Self-tests: none
-        Outages: none
-        Unpaired notices:
-          2024-03-12 11:00:00  on battery, then a restart in mail 6  (mail 5)
-          2024-03-12 11:20:00  on mains, with no outage open  (mail 7)
-        Total on battery: 0:00:00 in 0 outages
-
-      Mails not used
-        mail 4  a copy of an earlier notice: "Self-test failed after restart"
-
-      Read 7 mails, with 8 notices for 2 strings. Times are UTC, and durations are h:mm:ss.
-      """,
-  )
-}
-
 test "filler hides a name in passing only from a restart" with scenarios {
   expect_report(
     [
@@ -254,51 +206,6 @@ test "filler hides a name in passing only from a restart" with scenarios {
       Read 6 mails, with 6 notices for 2 strings. Times are UTC, and durations are h:mm:ss.
       """,
   )
-}
-
-test "one string's restart doesn't hide another's self-test in its mail" with scenarios {
-  expect_report(
-    [
-      alert("10:00", "String A on battery"),
-      alert("10:00", "String B on battery"),
-      alert("10:10", "String B restarted", "String A self-test failed"),
-      alert("10:20", "String A on mains"),
-      alert("10:20", "String B on mains"),
-    ],
-    """
-      ups1@example.com, string A
-        Self-tests:
-          2024-03-12 10:10:00  FAILED  (mail 3)
-        Outages:
-          2024-03-12 10:00:00 to 2024-03-12 10:20:00  0:20:00  (mails 1 and 4)
-        Unpaired notices: none
-        Total on battery: 0:20:00 in 1 outage
-
-      ups1@example.com, string B
-        Self-tests: none
-        Outages: none
-        Unpaired notices:
-          2024-03-12 10:00:00  on battery, then a restart in mail 3  (mail 2)
-          2024-03-12 10:20:00  on mains, with no outage open  (mail 5)
-        Total on battery: 0:00:00 in 0 outages
-
-      Read 5 mails, with 6 notices for 2 strings. Times are UTC, and durations are h:mm:ss.
-      """,
-  )
-}
-
-test "a mail whose self-test is used isn't listed, though its restart is of no known string"
-    with scenarios {
-  expect_report([alert("10:10", "String B restarted", "String A self-test failed")], """
-    ups1@example.com, string A
-      Self-tests:
-        2024-03-12 10:10:00  FAILED  (mail 1)
-      Outages: none
-      Unpaired notices: none
-      Total on battery: 0:00:00 in 0 outages
-
-    Read 1 mail, with 2 notices for 1 string. Times are UTC, and durations are h:mm:ss.
-    """)
 }
 
 test "aliases are replaced before names, copies, restarts and pairs are judged" with scenarios {

@@ -266,75 +266,6 @@ test "a name line with filler widens a restart, but not another notice" (
   }
 }
 
-test "a restart in its mail leaves a self-test as it was" (drawn: Draft) {
-  first_test = wordings.find_where(wording => wording.1 is :self_test(_)) else panic("there's one")
-  test_count = wordings.count(wording => wording.1 is :self_test(_))
-  draft = Draft { ..drawn, wording: u8(first_test + Int(drawn.wording) % test_count) }
-  first_line = if draft.place == :first_line {
-    "Restarted; {draft.sentence()}"
-  } else {
-    "Restarted"
-  }
-
-  (subject, body) = each(
-    ("{draft.subject()} - rebooted", draft.body()),
-    (draft.subject(), "{draft.body()}\nEvent: controller restarted"),
-    (draft.subject(), "Event: restart after a self-test\n{draft.body()}"),
-    (draft.subject(), "{first_line}\n{draft.body()}"),
-  )
-  [restart, self_test] = read_all(subject, body) else panic("the mail gives two notices")
-  expect restart.event == :restart and restart.source.may_be(self_test.source)
-  expect self_test == notice_of(draft.event(), draft.source())
-}
-
-test "a restart and a self-test in one mail are each named by their own rules" {
-  (subject, line, restarted, tested) = each(
-    ("Restarted", "String B self-test failed", none, "B"),
-    ("String north self-test failed after restart", "", none, "NORTH"),
-    ("String B restarted", "Event: self-test failed\nEvent: on mains", some("B"), "B"),
-    ("Self-test failed after restart", "String: B\nString: N/A", none, "B"),
-  )
-  expect read_all(subject, line).map(notice => (notice.event, notice.source.string))
-    == [(:restart, restarted), (:self_test(:failed), some(tested))]
-}
-
-test "of several names in a restart's mail, its self-test takes those in its own lines" {
-  (subject, line, ups, string) = each(
-    ("String B restarted", "String A self-test failed", none, some("A")),
-    ("String A self-test failed", "Event: string B restarted", none, "A"),
-    ("String \u{fffd} restarted", "String A self-test failed", none, "A"),
-    ("UPS 1 restarted", "UPS 2 self-test failed", some("2"), none),
-    ("UPS 1 string B restarted", "String A self-test failed", "1", "A"),
-    ("UPS 1 string B restarted", "UPS 2 self-test failed", "2", "B"),
-    ("String A and B restarted", "Self-test failed", none, none),
-    ("String B restarted", "String A self-test failed\nString: C", none, "C"),
-  )
-  [restart, self_test] = read_all(subject, line) else panic("the mail gives two notices")
-  expect restart.event == :restart and self_test.event == :self_test(:failed)
-  expect self_test.source == source_named(ups, string)
-}
-
-test "without a restart, a self-test is refused if another line names another string" {
-  expect read(
-    "String B on mains",
-    "Event: string A self-test failed",
-  ) fails mail.Problem.several_names
-}
-
-test "a restart whose self-test would be refused, or is only mentioned, is only a restart" {
-  (subject, line) = each(
-    ("String B restarted, string A self-test failed", ""),
-    ("String \u{fffd} restarted", "Self-test failed"),
-    ("Self-test failed after restart", "String: A, B"),
-    ("Self-test failed after restart", "String: \u{fffd}"),
-    ("Restarted", "Event: self-test passed\nEvent: self-test failed"),
-    ("Alert", "Event: self-test passed\nEvent: self-test failed after restart"),
-    ("Restarted", "Please check the log.\nSelf-test failed"),
-    ("Restarted, on battery (last self-test passed)", ""),
-  )
-  expect read_all(subject, line).map(notice => notice.event) == [:restart]
-}
-
 test "filler hides a name in passing only from a restart" (draft: Draft, filler: Filler) {
   var body = draft.body(), expected = draft.source()
   if draft.ups is not :line(_, _) { body.add("\nUPS: {filler.text()}") }

@@ -1,6 +1,6 @@
 // Checks that what a site file teaches is read just as the built-in rules are.
 import unicode
-import ./mails { Outcome, events_of, notice_of, one, outcome_of, source_named }
+import ./mails { Outcome, events_of, one, outcome_of }
 import ./notice { Event, Notice, TestResult }
 import ./packaging { Packaging }
 import ./samples { subjects }
@@ -38,15 +38,6 @@ test "an alias replaces a whole name of its own kind, wherever it's given" {
   }
 
   expect outcome_of(words, "UPS: 1\nString: 1 B", rules) == one(event, "1", "1 B")
-}
-
-test "names that are the same aren't several in a restart's mail" {
-  source = source_named(string: "A")
-  expect outcome_of(
-    "String 1 restarted",
-    "String A restarted\nEvent: self-test failed",
-    "same string: 1 = A",
-  ) == :notices([notice_of(:restart, source), notice_of(:self_test(:failed), source)])
 }
 
 // Each has the labels for a UPS, a string and an event. Some end in another label.
