@@ -44,17 +44,6 @@ test "a UPS is named in the same ways, so that several can share a sender" {
   expect read("UPS east@host on battery").source.ups == "EAST@HOST"
 }
 
-test "a self-test's result may be in the body" {
-  expect read("Self-test", "Test result: OK").event == :self_test(:passed)
-  expect read("Self-test", "Result: FAIL").event == :self_test(:failed)
-  expect read("Self-test report", "The self-test passed.").event == :self_test(:passed)
-  for line in ["The self-test found a weak cell.", "The last self-test passed on 3 May."] {
-    expect read("Self-test postponed", line).event == :self_test(:other(line))
-  }
-
-  expect read("Self-test", "Result: weak cell").event == :self_test(:other("weak cell"))
-}
-
 test "an unclear notice is refused" {
   expect read("Alert", "Event: on battery\nEvent: on mains") fails Problem.several_events
   expect read(
@@ -67,19 +56,4 @@ test "an unclear notice is refused" {
 
   bad_date = each("", "Date: soon\n", "Date: 1 Mar 2024\n", "Date: 30 Feb 2024 10:00 +0000\n")
   expect read("On mains", headers: "{usual_from}{bad_date}") fails Problem.no_date
-}
-
-test "a self-test isn't given a result that's about something else" {
-  line = each(
-    "Self-test unsuccessful, mains OK",
-    "Self-test successfully started",
-    "Self-test completed without failure",
-  )
-  expect read(line).event == :self_test(:other(line))
-}
-
-test "another line doesn't hide a self-test's failure" {
-  expect read("Self-test failed", each("Result:", "Event: self-test")).event == :self_test(:failed)
-  expect read("Self-test did not pass", "The last self-test passed on 3 May.").event
-    == :self_test(:other("Self-test did not pass"))
 }

@@ -436,99 +436,10 @@ test "only the longer of two wordings counts, unless the shorter is a restart's"
   )
 }
 
-test "a site's self-test wording gives a result only by its last word" with scenarios {
-  expect_report(
-    [
-      alert("06:00", "Power failure test", "String: A"),
-      alert("07:00", "Power failure test passed", "String: A"),
-      alert("08:00", "Power failure test failed", "String: A"),
-      alert("09:00", "Diagnostics failed", "String: A"),
-      alert("10:00", "On battery", "String: A"),
-      alert("10:10", "On battery", "String: A"),
-      alert("10:15", "On mains", "String: A"),
-    ],
-    """
-      ups1@example.com, string A
-        Self-tests:
-          2024-03-12 06:00:00  "Power failure test"  (mail 1)
-          2024-03-12 07:00:00  passed  (mail 2)
-          2024-03-12 08:00:00  FAILED  (mail 3)
-          2024-03-12 09:00:00  FAILED  (mail 4)
-        Outages:
-          2024-03-12 10:10:00 to 2024-03-12 10:15:00  0:05:00  (mails 6 and 7)
-        Unpaired notices:
-          2024-03-12 10:00:00  on battery, then on battery again in mail 6  (mail 5)
-        Total on battery: 0:05:00 in 1 outage
-
-      Read 7 mails, with 7 notices for 1 string. Times are UTC, and durations are h:mm:ss.
-      """,
-    site: "self-test: Power failure test\nself-test: Diagnostics failed\n",
-  )
-}
-
 test "--repeat takes only a whole number from 1 to 1440" with scenarios {
   value = each("0", "1441", "-5", "1.5", "10m", "1e1", "0x10", "ten", "", "99999999999999999999")
   with_tool(() => {
     run = run_command("alerts.mbox --repeat={value}")
     expect run.exit_code == 2 and run.stdout == "" and run.stderr.contains("repeat")
   })
-}
-
-test "a result isn't the self-test's if other words come between them" with scenarios {
-  expect_report(
-    [
-      alert("01:00", "Self-test: battery bad, UPS OK", "String: A"),
-      alert("02:00", "Self-test skipped, battery OK", "String: A"),
-      alert("03:00", "Self-test postponed due to mains failure", "String: A"),
-      alert("04:00", "Self-test scheduled successfully", "String: A"),
-      alert("05:00", "Self-test", "String: A\nResult: battery bad, UPS OK"),
-      alert("06:00", "Self-test of string A completed successfully", "String: A"),
-      alert("07:00", "UPS: Passed a self-test.", "String: A"),
-      alert("08:00", "Self-test has failed after 20 seconds", "String: A"),
-      alert("09:00", "Self-test aborted by user", "String: A"),
-    ],
-    """
-      ups1@example.com, string A
-        Self-tests:
-          2024-03-12 01:00:00  "Self-test: battery bad, UPS OK"  (mail 1)
-          2024-03-12 02:00:00  "Self-test skipped, battery OK"  (mail 2)
-          2024-03-12 03:00:00  "Self-test postponed due to mains failure"  (mail 3)
-          2024-03-12 04:00:00  "Self-test scheduled successfully"  (mail 4)
-          2024-03-12 05:00:00  "battery bad, UPS OK"  (mail 5)
-          2024-03-12 06:00:00  passed  (mail 6)
-          2024-03-12 07:00:00  passed  (mail 7)
-          2024-03-12 08:00:00  FAILED  (mail 8)
-          2024-03-12 09:00:00  aborted  (mail 9)
-        Outages: none
-        Unpaired notices: none
-        Total on battery: 0:00:00 in 0 outages
-
-      Read 9 mails, with 9 notices for 1 string. Times are UTC, and durations are h:mm:ss.
-      """,
-  )
-}
-
-test "a line that says that a self-test failed is quoted before one that says that it passed"
-    with scenarios {
-  expect_report(
-    [
-      alert("01:00", "String A self-test completed successfully", "Self-test result: FAILED"),
-      alert("02:00", "String A self-test failed", "Event: self-test passed"),
-      alert("03:00", "String A self-test passed", "Event: self-test failed"),
-      alert("04:00", "String A self-test passed", "Self-test result: OK"),
-    ],
-    """
-      ups1@example.com, string A
-        Self-tests:
-          2024-03-12 01:00:00  "Self-test result: FAILED; String A self-test completed successfully"  (mail 1)
-          2024-03-12 02:00:00  "String A self-test failed; self-test passed"  (mail 2)
-          2024-03-12 03:00:00  FAILED  (mail 3)
-          2024-03-12 04:00:00  passed  (mail 4)
-        Outages: none
-        Unpaired notices: none
-        Total on battery: 0:00:00 in 0 outages
-
-      Read 4 mails, with 4 notices for 1 string. Times are UTC, and durations are h:mm:ss.
-      """,
-  )
 }

@@ -5,7 +5,7 @@ import ./mail
 import ./mails { notice_of, read, read_all, source_named }
 import ./notice { Event }
 import ./packaging { Packaging }
-import ./samples { Filler, verdicts, wordings }
+import ./samples { Filler, wordings }
 
 fn expect_read_back(draft: Draft, packaging: Packaging = Packaging {}) {
   expect read_all(draft.subject(), draft.body(), packaging: packaging)
@@ -178,78 +178,6 @@ test "a notice about a range, a choice or a plural never goes to just one string
     } else {
       expect read("{names} {words}") fails mail.Problem.several_names
     }
-  }
-}
-
-test "a result counts only if it's plainly the test's" {
-  (word, result) = each(verdicts)
-  for form in [
-    "Self-test *",
-    "Scheduled self-test of the battery *",
-    "Self-test: *",
-    "*: self-test",
-    "Self-test: string north *",
-    "Self-test (string A): battery *",
-    "Self-test *, no errors",
-    "Self-test completed, result *",
-    "Self-test: UPS 2 has *",
-    "Self-test *: yes",
-  ] {
-    expect read(form.replace("*", word)).event == :self_test(result)
-  }
-
-  for form in [
-    "Scheduled self-test of the east wing *",
-    "Self-test postponed, mains *",
-    "Self-test: fan *",
-    "Self-test non-*",
-    "Self-test un-*",
-    "Self-test ended without *",
-    "Self-test ended without any *",
-    "Self-test *: no",
-    "Self-test *=false",
-    "Self-test: 0 *",
-  ] {
-    line = form.replace("*", word)
-    expect read(line).event == :self_test(:other(line))
-  }
-}
-
-test "a test that didn't end well is never shown as passed, whatever else its mail says" {
-  trouble = each("failed", "aborted", "did not pass", "unsuccessful", "error", "incomplete")
-  for comfort in ["OK", "battery OK", "the last self-test passed"] {
-    for (subject, line) in [
-      ("Self-test {trouble}, {comfort}", ""),
-      ("Self-test {trouble}", comfort),
-      ("Self-test {trouble}", "Result: {comfort}"),
-      ("Self-test {trouble}", "Result:"),
-      ("Self-test {trouble}", "Event: self-test"),
-      ("Self-test passed", "Event: self-test {trouble}"),
-      ("Self-test passed", "Result: {trouble}"),
-      ("Self-test report", "Result: {trouble}, {comfort}"),
-    ] {
-      :self_test(result) = read(subject, line).event else panic("it's a self-test")
-      expect match result {
-        :passed => false
-        :failed => trouble == "failed"
-        :aborted => trouble == "aborted"
-        :other(words) => words.contains(trouble)
-      }
-    }
-  }
-}
-
-test "a test that has only begun hasn't passed" {
-  for line in [
-    "Self-test started successfully",
-    "Successfully began self-test",
-    "Self-test started OK",
-  ] {
-    expect read(line).event == :self_test(:other(line))
-  }
-
-  for line in ["Self-test completed successfully", "Successfully finished self-test"] {
-    expect read(line).event == :self_test(:passed)
   }
 }
 

@@ -1,8 +1,90 @@
 // Checks that a self-test is shown only with a result that its mail gives the test.
+import server/scenarios
 import ./drafts { Place }
-import ./mails { result_in }
+import ./mails { events_of, one, outcome_of, read, result_in }
 import ./notice { TestResult }
-import ./samples { pick, verdicts }
+import ./samples { verdicts }
+import ./tool { alert, expect_report }
+
+test "self-tests and their results" {
+  expect events_of("UPS: Passed a self-test.") == [:self_test(:passed)]
+  expect events_of("Self test on battery string B FAILED") == [:self_test(:failed)]
+  expect events_of("Selftest passed, no failure found") == [:self_test(:passed)]
+  expect events_of("Battery test cancelled") == [:self_test(:aborted)]
+}
+
+test "an unclear result is never taken for a pass" {
+  line = each("Self-test did not pass", "Self-test: 3 passed, 1 failed", "On battery for self-test")
+  expect events_of(line) == [:self_test(:other(line))]
+}
+
+test "a self-test's result may be in the body" {
+  expect read("Self-test", "Test result: OK").event == :self_test(:passed)
+  expect read("Self-test", "Result: FAIL").event == :self_test(:failed)
+  expect read("Self-test report", "The self-test passed.").event == :self_test(:passed)
+  for line in ["The self-test found a weak cell.", "The last self-test passed on 3 May."] {
+    expect read("Self-test postponed", line).event == :self_test(:other(line))
+  }
+
+  expect read("Self-test", "Result: weak cell").event == :self_test(:other("weak cell"))
+}
+
+test "a result counts only if it's plainly the test's" {
+  (word, result) = each(verdicts)
+  for form in [
+    "Self-test *",
+    "Scheduled self-test of the battery *",
+    "Self-test: *",
+    "*: self-test",
+    "Self-test: string north *",
+    "Self-test (string A): battery *",
+    "Self-test *, no errors",
+    "Self-test completed, result *",
+    "Self-test: UPS 2 has *",
+    "Self-test *: yes",
+  ] {
+    expect read(form.replace("*", word)).event == :self_test(result)
+  }
+
+  for form in [
+    "Scheduled self-test of the east wing *",
+    "Self-test postponed, mains *",
+    "Self-test: fan *",
+    "Self-test non-*",
+    "Self-test un-*",
+    "Self-test ended without *",
+    "Self-test ended without any *",
+    "Self-test *: no",
+    "Self-test *=false",
+    "Self-test: 0 *",
+  ] {
+    line = form.replace("*", word)
+    expect read(line).event == :self_test(:other(line))
+  }
+}
+
+test "a test that has only begun hasn't passed" {
+  for line in [
+    "Self-test started successfully",
+    "Successfully began self-test",
+    "Self-test started OK",
+  ] {
+    expect read(line).event == :self_test(:other(line))
+  }
+
+  for line in ["Self-test completed successfully", "Successfully finished self-test"] {
+    expect read(line).event == :self_test(:passed)
+  }
+}
+
+test "a self-test isn't given a result that's about something else" {
+  line = each(
+    "Self-test unsuccessful, mains OK",
+    "Self-test successfully started",
+    "Self-test completed without failure",
+  )
+  expect read(line).event == :self_test(:other(line))
+}
 
 // These come from README.md, and mustn't be taken from the program's own lists.
 const linking_words: List<Text> = [
@@ -126,6 +208,70 @@ test result_in {
   "Restarted", "Self-test skipped, battery OK", ""            => :other("Self-test skipped, battery OK")
 }
 
+test "a result isn't the self-test's if other words come between them" with scenarios {
+  expect_report(
+    [
+      alert("01:00", "Self-test: battery bad, UPS OK", "String: A"),
+      alert("02:00", "Self-test skipped, battery OK", "String: A"),
+      alert("03:00", "Self-test postponed due to mains failure", "String: A"),
+      alert("04:00", "Self-test scheduled successfully", "String: A"),
+      alert("05:00", "Self-test", "String: A\nResult: battery bad, UPS OK"),
+      alert("06:00", "Self-test of string A completed successfully", "String: A"),
+      alert("07:00", "UPS: Passed a self-test.", "String: A"),
+      alert("08:00", "Self-test has failed after 20 seconds", "String: A"),
+      alert("09:00", "Self-test aborted by user", "String: A"),
+    ],
+    """
+      ups1@example.com, string A
+        Self-tests:
+          2024-03-12 01:00:00  "Self-test: battery bad, UPS OK"  (mail 1)
+          2024-03-12 02:00:00  "Self-test skipped, battery OK"  (mail 2)
+          2024-03-12 03:00:00  "Self-test postponed due to mains failure"  (mail 3)
+          2024-03-12 04:00:00  "Self-test scheduled successfully"  (mail 4)
+          2024-03-12 05:00:00  "battery bad, UPS OK"  (mail 5)
+          2024-03-12 06:00:00  passed  (mail 6)
+          2024-03-12 07:00:00  passed  (mail 7)
+          2024-03-12 08:00:00  FAILED  (mail 8)
+          2024-03-12 09:00:00  aborted  (mail 9)
+        Outages: none
+        Unpaired notices: none
+        Total on battery: 0:00:00 in 0 outages
+
+      Read 9 mails, with 9 notices for 1 string. Times are UTC, and durations are h:mm:ss.
+      """,
+  )
+}
+
+test "a test that didn't end well is never shown as passed, whatever else its mail says" {
+  trouble = each("failed", "aborted", "did not pass", "unsuccessful", "error", "incomplete")
+  for comfort in ["OK", "battery OK", "the last self-test passed"] {
+    for (subject, line) in [
+      ("Self-test {trouble}, {comfort}", ""),
+      ("Self-test {trouble}", comfort),
+      ("Self-test {trouble}", "Result: {comfort}"),
+      ("Self-test {trouble}", "Result:"),
+      ("Self-test {trouble}", "Event: self-test"),
+      ("Self-test passed", "Event: self-test {trouble}"),
+      ("Self-test passed", "Result: {trouble}"),
+      ("Self-test report", "Result: {trouble}, {comfort}"),
+    ] {
+      :self_test(result) = read(subject, line).event else panic("it's a self-test")
+      expect match result {
+        :passed => false
+        :failed => trouble == "failed"
+        :aborted => trouble == "aborted"
+        :other(words) => words.contains(trouble)
+      }
+    }
+  }
+}
+
+test "another line doesn't hide a self-test's failure" {
+  expect read("Self-test failed", each("Result:", "Event: self-test")).event == :self_test(:failed)
+  expect read("Self-test did not pass", "The last self-test passed on 3 May.").event
+    == :self_test(:other("Self-test did not pass"))
+}
+
 const failures: List<Text> = [
   "Self-test failed",
   "Self-test result: FAILED",
@@ -210,4 +356,100 @@ test "of several lines that say that a test failed, the subject is quoted, or el
     == :other("{if subject == "Alert" { "Test failed" } else { subject }}; self-test OK")
   expect result_of_lines(["Alert", "Hello", "self-test OK", "aborted"], "")
     == :other("aborted; self-test OK")
+}
+
+test "a line that says that a self-test failed is quoted before one that says that it passed"
+    with scenarios {
+  expect_report(
+    [
+      alert("01:00", "String A self-test completed successfully", "Self-test result: FAILED"),
+      alert("02:00", "String A self-test failed", "Event: self-test passed"),
+      alert("03:00", "String A self-test passed", "Event: self-test failed"),
+      alert("04:00", "String A self-test passed", "Self-test result: OK"),
+    ],
+    """
+      ups1@example.com, string A
+        Self-tests:
+          2024-03-12 01:00:00  "Self-test result: FAILED; String A self-test completed successfully"  (mail 1)
+          2024-03-12 02:00:00  "String A self-test failed; self-test passed"  (mail 2)
+          2024-03-12 03:00:00  FAILED  (mail 3)
+          2024-03-12 04:00:00  passed  (mail 4)
+        Outages: none
+        Unpaired notices: none
+        Total on battery: 0:00:00 in 0 outages
+
+      Read 4 mails, with 4 notices for 1 string. Times are UTC, and durations are h:mm:ss.
+      """,
+  )
+}
+
+test "a self-test's wording gives a result only by its last word" {
+  for (wording, result) in [
+    ("Diagnostics failed", TestResult.failed),
+    ("Power failure test passed", :passed),
+    ("Power failure test - OK", :passed),
+    ("Power failure test aborted", :aborted),
+    ("Pass through test failed", :failed),
+  ] {
+    expect outcome_of(wording, rules: "self-test: {wording}") == one(:self_test(result))
+  }
+
+  for wording in ["Power failure test", "Pass through test", "Diagnostics failed today"] {
+    expect outcome_of(wording, rules: "self-test: {wording}") == one(:self_test(:other(wording)))
+  }
+}
+
+test "a wording's last word isn't a pass if the others cast doubt on it" {
+  doubt = each("not OK", "did not fully pass", "failed to pass", "non-OK", "incomplete but OK")
+  wording = "Diagnostics {doubt}"
+  expect outcome_of(wording, rules: "self-test: {wording}") == one(:self_test(:other(wording)))
+}
+
+test "a result inside a wording doesn't change the one that its mail gives" {
+  wording = each("Power failure test", "Pass through test", "No error check")
+  for (word, result) in [
+    ("passed", TestResult.passed),
+    ("failed", :failed),
+    ("aborted", :aborted),
+  ] {
+    for (subject, body) in [
+      ("{wording} {word}", ""),
+      ("{wording}: {word}", ""),
+      ("{wording} has {word}", ""),
+      (wording, "Result: {word}"),
+      (wording, "Self-test {word}"),
+    ] {
+      expect outcome_of(subject, body, "self-test: {wording}") == one(:self_test(result))
+    }
+  }
+}
+
+test "a site's self-test wording gives a result only by its last word" with scenarios {
+  expect_report(
+    [
+      alert("06:00", "Power failure test", "String: A"),
+      alert("07:00", "Power failure test passed", "String: A"),
+      alert("08:00", "Power failure test failed", "String: A"),
+      alert("09:00", "Diagnostics failed", "String: A"),
+      alert("10:00", "On battery", "String: A"),
+      alert("10:10", "On battery", "String: A"),
+      alert("10:15", "On mains", "String: A"),
+    ],
+    """
+      ups1@example.com, string A
+        Self-tests:
+          2024-03-12 06:00:00  "Power failure test"  (mail 1)
+          2024-03-12 07:00:00  passed  (mail 2)
+          2024-03-12 08:00:00  FAILED  (mail 3)
+          2024-03-12 09:00:00  FAILED  (mail 4)
+        Outages:
+          2024-03-12 10:10:00 to 2024-03-12 10:15:00  0:05:00  (mails 6 and 7)
+        Unpaired notices:
+          2024-03-12 10:00:00  on battery, then on battery again in mail 6  (mail 5)
+        Total on battery: 0:05:00 in 1 outage
+
+      Read 7 mails, with 7 notices for 1 string. Times are UTC, and durations are h:mm:ss.
+      """,
+    site: "self-test: Power failure test\nself-test: Diagnostics failed\n",
+  )
 }

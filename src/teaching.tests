@@ -1,7 +1,7 @@
 // Checks that what a site file teaches is read just as the built-in rules are.
 import unicode
 import ./mails { Outcome, events_of, one, outcome_of }
-import ./notice { Event, Notice, TestResult }
+import ./notice { Event, Notice }
 import ./packaging { Packaging }
 import ./samples { subjects }
 import ./site_file
@@ -248,47 +248,6 @@ test site_events_of {
   "Power failure during self-test"              => [:self_test(:other("Power failure during self-test"))]
   "Alarm on battery string 2"                   => []
   "Restart required"                            => []
-}
-
-test "a self-test's wording gives a result only by its last word" {
-  for (wording, result) in [
-    ("Diagnostics failed", TestResult.failed),
-    ("Power failure test passed", :passed),
-    ("Power failure test - OK", :passed),
-    ("Power failure test aborted", :aborted),
-    ("Pass through test failed", :failed),
-  ] {
-    expect outcome_of(wording, rules: "self-test: {wording}") == one(:self_test(result))
-  }
-
-  for wording in ["Power failure test", "Pass through test", "Diagnostics failed today"] {
-    expect outcome_of(wording, rules: "self-test: {wording}") == one(:self_test(:other(wording)))
-  }
-}
-
-test "a wording's last word isn't a pass if the others cast doubt on it" {
-  doubt = each("not OK", "did not fully pass", "failed to pass", "non-OK", "incomplete but OK")
-  wording = "Diagnostics {doubt}"
-  expect outcome_of(wording, rules: "self-test: {wording}") == one(:self_test(:other(wording)))
-}
-
-test "a result inside a wording doesn't change the one that its mail gives" {
-  wording = each("Power failure test", "Pass through test", "No error check")
-  for (word, result) in [
-    ("passed", TestResult.passed),
-    ("failed", :failed),
-    ("aborted", :aborted),
-  ] {
-    for (subject, body) in [
-      ("{wording} {word}", ""),
-      ("{wording}: {word}", ""),
-      ("{wording} has {word}", ""),
-      (wording, "Result: {word}"),
-      (wording, "Self-test {word}"),
-    ] {
-      expect outcome_of(subject, body, "self-test: {wording}") == one(:self_test(result))
-    }
-  }
 }
 
 test "the words of a site's wording aren't a name, unless one has to be" {

@@ -1,15 +1,3 @@
-test "self-tests and their results" {
-  expect events_in("UPS: Passed a self-test.", Site {}) == [:self_test(:passed)]
-  expect events_in("Self test on battery string B FAILED", Site {}) == [:self_test(:failed)]
-  expect events_in("Selftest passed, no failure found", Site {}) == [:self_test(:passed)]
-  expect events_in("Battery test cancelled", Site {}) == [:self_test(:aborted)]
-}
-
-test "an unclear result is never taken for a pass" {
-  line = each("Self-test did not pass", "Self-test: 3 passed, 1 failed", "On battery for self-test")
-  expect events_in(line, Site {}) == [:self_test(:other(line))]
-}
-
 fn string_names_in(line: Str) -> List<Text> {
   strings_in(line, Site {}).map(mention => mention.name)
 }
