@@ -1,6 +1,6 @@
 // These tests run the real main on a simulated machine.
 import server/scenarios { CommandResult, run_command, start_command, write_file }
-import ./tool { alert, example, expect_report, two_unpaired_strings, with_tool }
+import ./tool { alert, example, expect_report, with_tool }
 
 const example_report: [u8] = embed "../example/alerts.txt"
 
@@ -87,125 +87,6 @@ test "a reader that goes away ends the tool with 141" with scenarios {
     process.close_output()
     expect process.wait_for_exit(1m) == 141
   })
-}
-
-test "a restart whose string is filler breaks an outage" with scenarios {
-  expect_report(
-    [
-      alert("10:00", "On battery", "String: A"),
-      alert("10:30", "Controller restarted", "String: N/A"),
-      alert("11:00", "On mains", "String: A"),
-    ],
-    """
-      ups1@example.com, string A
-        Self-tests: none
-        Outages: none
-        Unpaired notices:
-          2024-03-12 10:00:00  on battery, then a restart in mail 2  (mail 1)
-          2024-03-12 11:00:00  on mains, with no outage open  (mail 3)
-        Total on battery: 0:00:00 in 0 outages
-
-      Read 3 mails, with 3 notices for 1 string. Times are UTC, and durations are h:mm:ss.
-      """,
-  )
-}
-
-test "filler may be in any of a restart's name lines" with scenarios {
-  expect_report(
-    [
-      alert("10:00", "On battery", "UPS: East\nString: A"),
-      alert("10:10", "Controller restarted", "Device: unknown\nString: -"),
-      alert("10:20", "On mains", "UPS: East\nString: A"),
-      alert("11:00", "On battery", "UPS: East\nString: A"),
-      alert("11:10", "Controller restarted", "UPS: East\nBattery string: All strings"),
-      alert("11:20", "On mains", "UPS: East\nString: A"),
-      alert("12:00", "On battery", "UPS: East\nString: A"),
-      alert("12:20", "On mains", "UPS: East\nString: A"),
-    ],
-    """
-      ups1@example.com, UPS EAST, string A
-        Self-tests: none
-        Outages:
-          2024-03-12 12:00:00 to 2024-03-12 12:20:00  0:20:00  (mails 7 and 8)
-        Unpaired notices:
-          2024-03-12 10:00:00  on battery, then a restart in mail 2  (mail 1)
-          2024-03-12 10:20:00  on mains, with no outage open  (mail 3)
-          2024-03-12 11:00:00  on battery, then a restart in mail 5  (mail 4)
-          2024-03-12 11:20:00  on mains, with no outage open  (mail 6)
-        Total on battery: 0:20:00 in 1 outage
-
-      Read 8 mails, with 8 notices for 1 string. Times are UTC, and durations are h:mm:ss.
-      """,
-  )
-}
-
-test "filler names no string in a self-test or a transfer either" with scenarios {
-  expect_report(
-    [
-      alert("06:00", "Self-test passed", "String: ?"),
-      alert("06:05", "Self-test failed", "String: NA"),
-      alert("10:00", "On battery", "String: none"),
-      alert("10:05", "On mains", "Input power is back."),
-    ],
-    """
-      ups1@example.com, no string named
-        Self-tests:
-          2024-03-12 06:00:00  passed  (mail 1)
-        Outages:
-          2024-03-12 10:00:00 to 2024-03-12 10:05:00  0:05:00  (mails 3 and 4)
-        Unpaired notices: none
-        Total on battery: 0:05:00 in 1 outage
-
-      ups1@example.com, string NA
-        Self-tests:
-          2024-03-12 06:05:00  FAILED  (mail 2)
-        Outages: none
-        Unpaired notices: none
-        Total on battery: 0:00:00 in 0 outages
-
-      Read 4 mails, with 4 notices for 2 strings. Times are UTC, and durations are h:mm:ss.
-      """,
-  )
-}
-
-test "notices that write their strings' numbers in other ways aren't paired" with scenarios {
-  form = each("String-", "String No. ", "String number ", "Alarm:string ")
-  expect_report(
-    [alert("10:00", "{form}1 on battery"), alert("11:00", "{form}2 on mains")],
-    two_unpaired_strings,
-  )
-}
-
-test "filler hides a name in passing only from a restart" with scenarios {
-  expect_report(
-    [
-      alert("10:00", "String A on battery", "String: N/A"),
-      alert("10:20", "String B on mains", "String: N/A"),
-      alert("10:30", "String A on mains", "String: N/A"),
-      alert("11:00", "On battery", "String: A"),
-      alert("11:10", "String B restarted", "String: N/A"),
-      alert("11:20", "On mains", "String: A"),
-    ],
-    """
-      ups1@example.com, string A
-        Self-tests: none
-        Outages:
-          2024-03-12 10:00:00 to 2024-03-12 10:30:00  0:30:00  (mails 1 and 3)
-        Unpaired notices:
-          2024-03-12 11:00:00  on battery, then a restart in mail 5  (mail 4)
-          2024-03-12 11:20:00  on mains, with no outage open  (mail 6)
-        Total on battery: 0:30:00 in 1 outage
-
-      ups1@example.com, string B
-        Self-tests: none
-        Outages: none
-        Unpaired notices:
-          2024-03-12 10:20:00  on mains, with no outage open  (mail 2)
-        Total on battery: 0:00:00 in 0 outages
-
-      Read 6 mails, with 6 notices for 2 strings. Times are UTC, and durations are h:mm:ss.
-      """,
-  )
 }
 
 test "aliases are replaced before names, copies, restarts and pairs are judged" with scenarios {

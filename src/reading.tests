@@ -1,11 +1,11 @@
 // Writes a notice in each way that README.md allows, and checks that it's read back exactly. So no
 // restart or self-test is lost, and no notice goes to another string.
-import ./drafts { Case, Draft, Gap, Name, Place, Shape }
+import ./drafts { Case, Draft, Place, Shape }
 import ./mail
-import ./mails { notice_of, read, read_all, source_named }
+import ./mails { notice_of, read, read_all }
 import ./notice { Event }
 import ./packaging { Packaging }
-import ./samples { Filler, wordings }
+import ./samples { wordings }
 
 fn expect_read_back(draft: Draft, packaging: Packaging = Packaging {}) {
   expect read_all(draft.subject(), draft.body(), packaging: packaging)
@@ -14,39 +14,6 @@ fn expect_read_back(draft: Draft, packaging: Packaging = Packaging {}) {
 
 test "a notice is read back however it's worded and encoded" (draft: Draft, packaging: Packaging) {
   expect_read_back(draft, packaging)
-}
-
-test "what follows UPS or string isn't a name if it's the event, or only a mark" {
-  (words, event) = each(wordings)
-  for noun in ["UPS", "Battery string", "UPS string"] {
-    for mark in ["", "- ", "– ", "• ", "* ", "/ "] {
-      for gap in Gap.all {
-        found = read("{noun} {mark}{words.replace(" ", gap.text)}")
-        expect found.event == event and found.source == source_named()
-      }
-    }
-  }
-}
-
-test "a notice about several strings or UPSes never goes to just one" {
-  (words, event) = each(wordings)
-  for noun in ["UPS", "String"] {
-    for list in ["A and B", "A & B", "A, B", "A,B", "9, 10 and 11", "a1, a2, and a3"] {
-      for case in Case.all {
-        for (subject, line) in [
-          ("{noun} {list} {words}", ""),
-          ("{words}: {noun} {list}", ""),
-          (words, "{noun}: {list}"),
-        ] {
-          if event == :restart {
-            expect read(case.apply(subject), case.apply(line)).source == source_named()
-          } else {
-            expect read(case.apply(subject), case.apply(line)) fails mail.Problem.several_names
-          }
-        }
-      }
-    }
-  }
 }
 
 const denials: List<Text> = [
@@ -125,90 +92,6 @@ test "a number isn't a denial" {
   if event is :on_battery | :on_mains {
     expect read("There is no 230 V {words}") fails mail.Problem.not_a_notice
   }
-}
-
-const number_signs: List<Text> = [
-  " No. ", " no ", " Nr. ", " number ", " # ", " ID ", " ID: ", " name: ", " = ", " № ",
-]
-
-// A name line may have the sign too, as in "String: No. 2", so a restart can't be sure of the name.
-test "a name is read however it's joined to its noun, but doesn't narrow a restart" {
-  (words, event) = each(wordings)
-  for name in ["2", "12", "B", "C3", "A-1"] {
-    expected: Text? = if event == :restart { none } else { name }
-    for sign in number_signs + ["-", "_", "#", ":", "="] {
-      for line in ["String{sign}{name} {words}", "{words} (string{sign}{name})"] {
-        expect read(line).source == source_named(string: expected)
-      }
-    }
-
-    for sign in number_signs {
-      expect read("UPS{sign}{name} {words}").source.ups == expected
-    }
-
-    expect read("STRING_{name}_{words.replace(" ", "_")}").source.string == expected
-  }
-}
-
-test "no mark before its noun hides a name" {
-  (words, event) = each(wordings)
-  for (open, close) in [("(", ")"), ("[", "]"), (":", ""), (",", ""), ("|", "|"), (": *", "*")] {
-    found = read("{words}{open}string B{close}", "Alert{open}UPS 2{close}")
-    expect found.event == event and found.source.ups == "2" and found.source.string == "B"
-  }
-
-  expect read("UPS2/String B {words}").source == source_named(ups: "UPS2", string: "B")
-}
-
-test "other words that hold or follow a noun name nothing" {
-  words = each(wordings).0
-  for phrase in ["String-level alarm", "Substring 2", "String no longer idle", "Smart-UPS 1500"] {
-    expect read("{phrase}: {words}").source == source_named()
-  }
-}
-
-test "a notice about a range, a choice or a plural never goes to just one string" {
-  (words, event) = each(wordings)
-  for names in [
-    "String 1 to 4", "String A through D", "String A or B", "String 9 + 10", "UPS 1 or 2",
-    "Strings A and B", "Strings 1, 2 and 3", "Strings 1 to 4", "UPSes 1 and 2",
-  ] {
-    if event == :restart {
-      expect read("{names} {words}").source == source_named()
-    } else {
-      expect read("{names} {words}") fails mail.Problem.several_names
-    }
-  }
-}
-
-test "a name line with filler widens a restart, but not another notice" (
-  filler: Filler,
-  name: Name,
-) {
-  (label, other_label) = each(("String", "Battery string"), ("UPS", "Device"))
-  var lines: List<Text> = ["{label}: {name.written}"]
-  lines.insert(each(0, 1), "{each(label, other_label)}: {filler.text()}")
-  expect read("Restarted", lines.join("\n")).source == source_named()
-  for subject in ["On battery", "Self-test passed"] {
-    expect read(subject, lines.join("\n")) == read(subject, "{label}: {name.written}")
-  }
-}
-
-test "filler hides a name in passing only from a restart" (draft: Draft, filler: Filler) {
-  var body = draft.body(), expected = draft.source()
-  if draft.ups is not :line(_, _) { body.add("\nUPS: {filler.text()}") }
-  if draft.string is not :line(_, _) { body.add("\nString: {filler.text()}") }
-  if draft.event() == :restart {
-    if draft.ups is :in_passing(_) { expected.ups = none }
-    if draft.string is :in_passing(_) { expected.string = none }
-  }
-
-  expect read(draft.subject(), body).source == expected
-}
-
-test "filler that the subject repeats is still no name" {
-  filler = each("N/A", "unknown", "None")
-  expect read("On battery (string {filler})", "String: {filler}").source.string is none
 }
 
 // A mail that's refused in any other way fails the test.

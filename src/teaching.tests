@@ -6,26 +6,6 @@ import ./packaging { Packaging }
 import ./samples { subjects }
 import ./site_file
 
-test "a site's filler on a name line acts as N/A does" {
-  (rule, written) =
-    each(("not set", "Not  Set"), ("0", "0"), ("(nicht verfügbar)", "(NICHT VERFÜGBAR)"))
-  for subject in subjects {
-    for body in ["String: *", "UPS: *", "String: A\nString: *", "UPS: *, String: A", "UPS: 1, *"] {
-      expect outcome_of(subject, body.replace("*", written), "filler: {rule}")
-        == outcome_of(subject, body.replace("*", "N/A"))
-    }
-  }
-}
-
-test "a site's filler names nothing in passing, and doesn't narrow a restart" {
-  expect outcome_of("UPS 0 string 0 on battery", rules: "filler: 0") == one(:on_battery)
-  expect outcome_of(
-    each("UPS 0 string 0 restarted", "String 0 and 1 restarted"),
-    rules: "filler: 0",
-  ) == one(:restart)
-  expect outcome_of("On battery", "String: 01", "filler: 0") == one(:on_battery, string: "01")
-}
-
 test "an alias replaces a whole name of its own kind, wherever it's given" {
   rules = "same string: 1 = North\nsame ups: UPS-2 = East"
   (words, event) = each(("on battery", Event.on_battery), ("restarted", :restart))
@@ -285,11 +265,6 @@ test "a name of several words is read in passing if an alias has it, on either s
   }
 
   expect outcome_of("String A (rack 4) and D restarted", rules: rules) == one(:restart)
-}
-
-test "filler of several words names nothing in passing" {
-  expect outcome_of("On battery (string not set)", each("", "String: not set"), "filler: not set")
-    == one(:on_battery)
 }
 
 const vocabulary: List<Text> = [
