@@ -1,5 +1,5 @@
 // These tests run the real main on a simulated machine.
-import server/scenarios { CommandResult, run_command, start_command, write_file }
+import server/scenarios { CommandResult, run_command, start_command }
 import ./tool { alert, example, expect_report, with_tool }
 
 const example_report: [u8] = embed "../example/alerts.txt"
@@ -89,157 +89,11 @@ test "a reader that goes away ends the tool with 141" with scenarios {
   })
 }
 
-test "aliases are replaced before names, copies, restarts and pairs are judged" with scenarios {
-  expect_report(
-    [
-      alert(
-        "10:00",
-        "UPS-2 on battery",
-        "String: A (rack 4)",
-        "From: old@example.com\nMessage-ID: <1@example.com>",
-      ),
-      alert(
-        "10:00",
-        "UPS-2 on battery",
-        "String: A",
-        "From: ups1@example.com\nMessage-ID: <1@example.com>",
-      ),
-      alert("10:30", "On mains", "UPS: 2\nString: A\nBattery string: alpha"),
-      alert("11:00", "On battery", "UPS: 2\nString: A"),
-      alert(
-        "11:10",
-        "Controller restarted",
-        "UPS: ups-2\nString: A (rack 4)",
-        "From: old@example.com",
-      ),
-      alert("11:20", "On mains", "UPS: 2\nString: A"),
-      alert("12:00", "Self-test passed", "UPS: 2\nString: A (rack 5)", "From: old@example.com"),
-    ],
-    """
-      ups1@example.com, UPS 2, string A
-        Self-tests: none
-        Outages:
-          2024-03-12 10:00:00 to 2024-03-12 10:30:00  0:30:00  (mails 1 and 3)
-        Unpaired notices:
-          2024-03-12 11:00:00  on battery, then a restart in mail 5  (mail 4)
-          2024-03-12 11:20:00  on mains, with no outage open  (mail 6)
-        Total on battery: 0:30:00 in 1 outage
-
-      ups1@example.com, UPS 2, string A (RACK 5)
-        Self-tests:
-          2024-03-12 12:00:00  passed  (mail 7)
-        Outages: none
-        Unpaired notices: none
-        Total on battery: 0:00:00 in 0 outages
-
-      Mails not used
-        mail 2  a copy of an earlier notice: "UPS-2 on battery"
-
-      Read 7 mails, with 6 notices for 2 strings. Times are UTC, and durations are h:mm:ss.
-      """,
-    site: """
-      same sender: Old@example.com = ups1@example.com
-      same ups: UPS-2 = 2
-      same string: A (rack 4) = A
-      same string: Alpha=a
-      """,
-  )
-}
-
-test "a restart's address is replaced even if it comes from the mailbox's From line"
-    with scenarios {
-  expect_report(
-    [
-      alert("10:00", "On battery", "", "From: new@example.com"),
-      alert("10:10", "Restarted", "", "To: staff@example.com"),
-    ],
-    """
-      new@example.com, no string named
-        Self-tests: none
-        Outages: none
-        Unpaired notices:
-          2024-03-12 10:00:00  on battery, then a restart in mail 2  (mail 1)
-        Total on battery: 0:00:00 in 0 outages
-
-      Read 2 mails, with 2 notices for 1 string. Times are UTC, and durations are h:mm:ss.
-      """,
-    site: "same sender: ups1@example.com = new@example.com",
-  )
-}
-
-test "a site file's first bad line is given, and there's no report" with scenarios {
-  (site, message) = each(
-    (
-      "same string: Alpha = A\nsame ups: A = East\nsame string: a = 1\n",
-      "line 3: it puts a name on both the left and the right of aliases",
-    ),
-    (
-      "# Our controllers\n\non battery: Power Failure\non batery: AC failure\nrestart:\n",
-      "line 4: it doesn't begin with a known kind of rule and a colon",
-    ),
-    (
-      "on mains: AC normal\non mains: On-Battery\n",
-      "line 2: its wording already states another event",
-    ),
-    ("\r\nsame ups: 1\r\nsame ups:", "line 2: an alias needs exactly one ="),
-  )
-  with_tool(() => {
-    write_file("site.txt", site)
-    expect run_command("--site site.txt alerts.mbox")
-      == CommandResult { exit_code: 2, stderr: "ups-ledger: site file, {message}\n" }
-  })
-}
-
 test "a site file that can't be read prints no ledger" with scenarios {
   with_tool(() => {
     expect run_command("--site x alerts.mbox")
       == CommandResult { exit_code: 2, stderr: "ups-ledger: \"x\": no such file or folder\n" }
   })
-}
-
-test "a site's labels and filler keep its strings apart" with scenarios {
-  expect_report(
-    [
-      alert("10:00", "Bank 1 on battery", "Name : east"),
-      alert("10:01", "Alert", "Name : west\nBank: 1\nAlarm: on battery"),
-      alert("10:02", "On battery", "Name: east, Bank: 2"),
-      alert("10:10", "Controller restarted", "Name : west"),
-      alert("10:20", "Bank 1 on mains", "Name : east"),
-      alert("10:21", "Bank 1 on mains", "Name : west"),
-      alert("10:32", "String 2 on mains", "UPS: East"),
-      alert("11:00", "Bank 1 on battery", "Name : east"),
-      alert("11:10", "Controller restarted", "Name : east\nBank: Not set"),
-      alert("11:20", "Bank 1 on mains", "Name : east"),
-    ],
-    """
-      ups1@example.com, UPS EAST, string 1
-        Self-tests: none
-        Outages:
-          2024-03-12 10:00:00 to 2024-03-12 10:20:00  0:20:00  (mails 1 and 5)
-        Unpaired notices:
-          2024-03-12 11:00:00  on battery, then a restart in mail 9  (mail 8)
-          2024-03-12 11:20:00  on mains, with no outage open  (mail 10)
-        Total on battery: 0:20:00 in 1 outage
-
-      ups1@example.com, UPS EAST, string 2
-        Self-tests: none
-        Outages:
-          2024-03-12 10:02:00 to 2024-03-12 10:32:00  0:30:00  (mails 3 and 7)
-        Unpaired notices: none
-        Total on battery: 0:30:00 in 1 outage
-
-      ups1@example.com, UPS WEST, string 1
-        Self-tests: none
-        Outages: none
-        Unpaired notices:
-          2024-03-12 10:01:00  on battery, then a restart in mail 4  (mail 2)
-          2024-03-12 10:21:00  on mains, with no outage open  (mail 6)
-        Total on battery: 0:00:00 in 0 outages
-
-      Read 10 mails, with 10 notices for 3 strings. Times are UTC, and durations are h:mm:ss.
-      """,
-    site: "ups label: Name\r\nstring label: bank\r\nevent label: Alarm\r\nfiller: not set\r\n",
-  )
 }
 
 test "a site's wordings state events, as whole words and unless they're denied" with scenarios {

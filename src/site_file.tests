@@ -1,3 +1,6 @@
+import server/scenarios { CommandResult, run_command, write_file }
+import ./tool { with_tool }
+
 // Puts the lines below a comment and a blank line, which count too.
 fn last_is_bad(lines: Str) -> Mistake? {
   _ = parse("# Ours\n\n{lines}\nbad too") catch bad {
@@ -97,4 +100,27 @@ test "any file is read, or refused at one of its lines" (file: List<u8>) {
     expect 1 <= bad.number <= file.count(byte => byte == '\n') + 1
     return
   }
+}
+
+test "a site file's first bad line is given, and there's no report" with scenarios {
+  (site, message) = each(
+    (
+      "same string: Alpha = A\nsame ups: A = East\nsame string: a = 1\n",
+      "line 3: it puts a name on both the left and the right of aliases",
+    ),
+    (
+      "# Our controllers\n\non battery: Power Failure\non batery: AC failure\nrestart:\n",
+      "line 4: it doesn't begin with a known kind of rule and a colon",
+    ),
+    (
+      "on mains: AC normal\non mains: On-Battery\n",
+      "line 2: its wording already states another event",
+    ),
+    ("\r\nsame ups: 1\r\nsame ups:", "line 2: an alias needs exactly one ="),
+  )
+  with_tool(() => {
+    write_file("site.txt", site)
+    expect run_command("--site site.txt alerts.mbox")
+      == CommandResult { exit_code: 2, stderr: "ups-ledger: site file, {message}\n" }
+  })
 }

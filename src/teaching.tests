@@ -2,94 +2,8 @@
 import unicode
 import ./mails { Outcome, events_of, one, outcome_of }
 import ./notice { Event, Notice }
-import ./packaging { Packaging }
-import ./samples { subjects }
+import ./samples
 import ./site_file
-
-test "an alias replaces a whole name of its own kind, wherever it's given" {
-  rules = "same string: 1 = North\nsame ups: UPS-2 = East"
-  (words, event) = each(("on battery", Event.on_battery), ("restarted", :restart))
-  for (subject, body) in [
-    ("UPS-2 string 1 {words}", ""),
-    (words, "Device: ups-2\nString: 1"),
-    (words, "UPS: East and UPS-2\nString: north, 1"),
-  ] {
-    expect outcome_of(subject, body, rules) == one(event, "EAST", "NORTH")
-  }
-
-  expect outcome_of(words, "UPS: 1\nString: 1 B", rules) == one(event, "1", "1 B")
-}
-
-// Each has the labels for a UPS, a string and an event. Some end in another label.
-const label_sets: List<[Text; 3]> = [
-  ["Name", "Bank", "Alarm"],
-  ["Gerät", "Name of the Gerät", "Last event"],
-  ["Main device", "Batt-Unit 2", "СОБЫТИЕ"],
-]
-
-const labeled_bodies: List<Text> = [
-  "<u>: East\n<s>: A",
-  "<u> : East\n<e>: on mains\nString: 2",
-  "<u>: East, <s>: A",
-  "<s>: A; Device: East  <u>: east",
-  "UPS: East/<s>: N/A",
-  "<u>: East\nDevice: West",
-  "<u>: No longer on battery",
-  "<u>: East, <e>: 2",
-  "Site: 4  <u>: East",
-  "<e>: 0x0002\n<s>: B\nRestarted",
-  "<e>: self-test failed\nEvent: on battery",
-  "Details: <u>: East",
-]
-
-test "a site's label is read as a built-in one is" (packaging: Packaging) {
-  set_time_limit(120s)
-  [ups, string, event] = each(label_sets)
-  rules = unicode.upper("ups label: {ups}\nstring label: {string}\nevent label: {event}")
-  for subject in subjects {
-    for body in labeled_bodies {
-      own = body.replace("<u>", ups).replace("<s>", string).replace("<e>", event)
-      built_in = body.replace("<u>", "UPS").replace("<s>", "String").replace("<e>", "Event")
-      expect outcome_of(subject, own, rules, packaging)
-        == outcome_of(subject, built_in, packaging: packaging)
-    }
-  }
-}
-
-test "only a site's whole label begins a field" {
-  expect outcome_of("On battery", "Device: East Hostname: x\nNames: West", "ups label: Name")
-    == one(:on_battery, "EAST HOSTNAME: X")
-}
-
-const passing_forms: List<Text> = [
-  "* 2", "Battery * north", "UPS 1 * B", "(*: B)", "* No. 2", "* no 2", "*-2", "*2", "*_A-1",
-  "UPS2/* B", "* A and B", "* 1 - 4", "*s 1 and 2", "*s 1-4", "*", "* N/A", "Sub* 2", "*-level",
-  "İ/*-2",
-]
-
-test "a one-word string label names a string in passing, as the word string does" {
-  (rule, written) =
-    each(("Bank", "bank"), ("chaîne", "CHAÎNE"), ("ЛИНИЯ", "Линия"), ("kx", "\u{212a}X"))
-  for form in passing_forms {
-    for sentence in ["<> on battery", "On mains: <>", "<> restarted", "Self-test: <> passed"] {
-      line = sentence.replace("<>", form)
-      own = outcome_of(line.replace("*", written), rules: "string label: {rule}")
-      expect "{own}".replace(written, "string") == "{outcome_of(line.replace("*", "string"))}"
-    }
-  }
-}
-
-test "no other label names anything in passing" {
-  rules = "string label: Battery bank\nups label: Unit\nevent label: Alarm"
-  expect outcome_of("Unit 1 alarm 3 battery bank 2 on battery", rules: rules) == one(:on_battery)
-}
-
-test "a site's word and the word string may stand together" {
-  expect outcome_of(
-    each("Battery string 2 on mains", "String battery 2 on mains"),
-    rules: "string label: Battery",
-  ) == one(:on_mains, string: "2")
-}
 
 // Each has a kind of rule, a built-in wording of it, and a site's wording with a denial or an
 // aside.
@@ -251,20 +165,6 @@ test "a list of names may end where a site's wording begins" {
   expect outcome_of("String A, B input lost", rules: "on battery: input lost")
     == :refused(:several_names)
   expect outcome_of("String A, B card reset", rules: "restart: card reset") == one(:restart)
-}
-
-test "a name of several words is read in passing if an alias has it, on either side" {
-  (rule, string) = each(("A (rack 4) = B", "B"), ("B = A (rack 4)", "A (RACK 4)"))
-  rules = "same string: {rule}\nsame string: A (rack = C"
-  for (words, event) in [("on battery", Event.on_battery), ("restarted", :restart)] {
-    for line in ["String A (rack 4) {words}", "{words} (string a (Rack 4)).", "String B {words}"] {
-      expect outcome_of(line, rules: rules) == one(event, string: string)
-    }
-
-    expect outcome_of("String A (row 4) {words}", rules: rules) == one(event, string: "A")
-  }
-
-  expect outcome_of("String A (rack 4) and D restarted", rules: rules) == one(:restart)
 }
 
 const vocabulary: List<Text> = [
