@@ -1,4 +1,8 @@
-import ./mails { read, usual_date, usual_from }
+// Checks that a mail's notice is read back exactly, from the line that decides, or else refused.
+import ./drafts { Draft, Place, Shape }
+import ./mails { notice_of, read, read_all, usual_date, usual_from }
+import ./packaging { Packaging }
+import ./samples { wordings }
 
 test "a notice with labeled lines" {
   expect read("Alert", "UPS: east  wing\r\nstring : a\r\nEvent: On battery\r\n") == Notice {
@@ -29,4 +33,31 @@ test "an unclear notice is refused" {
 
   bad_date = each("", "Date: soon\n", "Date: 1 Mar 2024\n", "Date: 30 Feb 2024 10:00 +0000\n")
   expect read("On mains", headers: "{usual_from}{bad_date}") fails Problem.no_date
+}
+
+fn expect_read_back(draft: Draft, packaging: Packaging = Packaging {}) {
+  expect read_all(draft.subject(), draft.body(), packaging: packaging)
+    == [notice_of(draft.event(), draft.source())]
+}
+
+test "a notice is read back however it's worded and encoded" (draft: Draft, packaging: Packaging) {
+  expect_read_back(draft, packaging)
+}
+
+test "every wording is read in every place, beside names in passing" {
+  wording = u8(each(0..wordings.size))
+  for place in Place.all {
+    for shape in Shape.all {
+      expect_read_back(Draft {
+        wording,
+        ups: :in_passing(:number),
+        string: :in_passing(:letter),
+        place,
+        shape,
+        case: :as_written,
+        gap: :space,
+        has_footer: true,
+      })
+    }
+  }
 }

@@ -1,6 +1,6 @@
-// These tests run the real main on a simulated machine.
+// Checks the command line, the input and output, and the exit codes.
 import server/scenarios { CommandResult, run_command, start_command }
-import ./tool { alert, example, expect_report, with_tool }
+import ./tool { alert, example, with_tool }
 
 const example_report: [u8] = embed "../example/alerts.txt"
 
@@ -94,81 +94,6 @@ test "a site file that can't be read prints no ledger" with scenarios {
     expect run_command("--site x alerts.mbox")
       == CommandResult { exit_code: 2, stderr: "ups-ledger: \"x\": no such file or folder\n" }
   })
-}
-
-test "a site's wordings state events, as whole words and unless they're denied" with scenarios {
-  expect_report(
-    [
-      alert("06:00", "Battery check passed", "String: A"),
-      alert("10:00", "east Power Failure !!!", "String: A"),
-      alert("10:20", "east Power has returned", "String: A"),
-      alert("11:00", "UPS on battery backup", "String: A"),
-      alert("11:10", "System: Network service started.", "Location: B2"),
-      alert("11:20", "On mains", "String: A"),
-      alert("12:00", "No power failure", "String: A"),
-      alert("12:30", "Power failures this month", "String: A"),
-      alert("13:00", "Alert", "String: A\nEvent: battery-check\nResult: failed"),
-    ],
-    """
-      ups1@example.com, string A
-        Self-tests:
-          2024-03-12 06:00:00  passed  (mail 1)
-          2024-03-12 13:00:00  FAILED  (mail 9)
-        Outages:
-          2024-03-12 10:00:00 to 2024-03-12 10:20:00  0:20:00  (mails 2 and 3)
-        Unpaired notices:
-          2024-03-12 11:00:00  on battery, then a restart in mail 5  (mail 4)
-          2024-03-12 11:20:00  on mains, with no outage open  (mail 6)
-        Total on battery: 0:20:00 in 1 outage
-
-      Mails not used
-        mail 7  not a notice: "No power failure"
-        mail 8  not a notice: "Power failures this month"
-
-      Read 9 mails, with 7 notices for 1 string. Times are UTC, and durations are h:mm:ss.
-      """,
-    site: """
-      # Our controllers
-
-      on battery: Power Failure
-      On Mains :  power has returned
-      restart: Network service started
-      self-test: Battery check
-      on battery: on battery backup
-      on battery: power failure
-      """,
-  )
-}
-
-test "only the longer of two wordings counts, unless the shorter is a restart's" with scenarios {
-  expect_report(
-    [
-      alert("10:00", "Power failure detected", "String: A"),
-      alert("10:05", "Recovered from power failure", "String: A"),
-      alert("11:00", "No input power", "String: A"),
-      alert("11:10", "Cleared: No input power", "String: A"),
-      alert("12:00", "Power failure", "String: A"),
-      alert("12:30", "Power back after restart", "String: A"),
-    ],
-    """
-      ups1@example.com, string A
-        Self-tests: none
-        Outages:
-          2024-03-12 10:00:00 to 2024-03-12 10:05:00  0:05:00  (mails 1 and 2)
-          2024-03-12 11:00:00 to 2024-03-12 11:10:00  0:10:00  (mails 3 and 4)
-        Unpaired notices:
-          2024-03-12 12:00:00  on battery, then a restart in mail 6  (mail 5)
-        Total on battery: 0:15:00 in 2 outages
-
-      Read 6 mails, with 6 notices for 1 string. Times are UTC, and durations are h:mm:ss.
-      """,
-    site: """
-      on battery: power failure
-      on mains: recovered from power failure
-      on battery: no input power
-      on mains: power back after restart
-      """,
-  )
 }
 
 test "--repeat takes only a whole number from 1 to 1440" with scenarios {

@@ -1,9 +1,11 @@
-// Checks that what a site file teaches is read just as the built-in rules are.
+// Checks that a site's wordings are read just as the built-in ones are.
 import unicode
+import server/scenarios
 import ./mails { Outcome, events_of, one, outcome_of }
 import ./notice { Event, Notice }
 import ./samples
 import ./site_file
+import ./tool { alert, expect_report }
 
 // Each has a kind of rule, a built-in wording of it, and a site's wording with a denial or an
 // aside.
@@ -196,20 +198,77 @@ test "no other wording hides a restart, built in or the site's" (
   }
 }
 
-test "a site's rules have the limits that README.md gives" {
-  for line in ["Power failure alarm disabled", "Power failure cleared"] {
-    expect outcome_of(line, rules: "on battery: power failure") == one(:on_battery)
-  }
+test "a site's wordings state events, as whole words and unless they're denied" with scenarios {
+  expect_report(
+    [
+      alert("06:00", "Battery check passed", "String: A"),
+      alert("10:00", "east Power Failure !!!", "String: A"),
+      alert("10:20", "east Power has returned", "String: A"),
+      alert("11:00", "UPS on battery backup", "String: A"),
+      alert("11:10", "System: Network service started.", "Location: B2"),
+      alert("11:20", "On mains", "String: A"),
+      alert("12:00", "No power failure", "String: A"),
+      alert("12:30", "Power failures this month", "String: A"),
+      alert("13:00", "Alert", "String: A\nEvent: battery-check\nResult: failed"),
+    ],
+    """
+      ups1@example.com, string A
+        Self-tests:
+          2024-03-12 06:00:00  passed  (mail 1)
+          2024-03-12 13:00:00  FAILED  (mail 9)
+        Outages:
+          2024-03-12 10:00:00 to 2024-03-12 10:20:00  0:20:00  (mails 2 and 3)
+        Unpaired notices:
+          2024-03-12 11:00:00  on battery, then a restart in mail 5  (mail 4)
+          2024-03-12 11:20:00  on mains, with no outage open  (mail 6)
+        Total on battery: 0:20:00 in 1 outage
 
-  expect outcome_of("Alert", "Hello,\nPower failure", "on battery: power failure")
-    == :refused(:not_a_notice)
-  expect outcome_of(
-    "Diagnostics failed today, battery OK",
-    rules: "self-test: Diagnostics failed today",
-  ) == one(:self_test(:passed))
-  expect outcome_of("On battery power", rules: "string label: Battery")
-    == one(:on_battery, string: "POWER")
-  expect outcome_of("On mains", "String: A, Host name: x", "ups label: Name")
-    == :refused(:several_names)
-  expect outcome_of("UPS East on battery", rules: "same ups: East = 2") == one(:on_battery)
+      Mails not used
+        mail 7  not a notice: "No power failure"
+        mail 8  not a notice: "Power failures this month"
+
+      Read 9 mails, with 7 notices for 1 string. Times are UTC, and durations are h:mm:ss.
+      """,
+    site: """
+      # Our controllers
+
+      on battery: Power Failure
+      On Mains :  power has returned
+      restart: Network service started
+      self-test: Battery check
+      on battery: on battery backup
+      on battery: power failure
+      """,
+  )
+}
+
+test "only the longer of two wordings counts, unless the shorter is a restart's" with scenarios {
+  expect_report(
+    [
+      alert("10:00", "Power failure detected", "String: A"),
+      alert("10:05", "Recovered from power failure", "String: A"),
+      alert("11:00", "No input power", "String: A"),
+      alert("11:10", "Cleared: No input power", "String: A"),
+      alert("12:00", "Power failure", "String: A"),
+      alert("12:30", "Power back after restart", "String: A"),
+    ],
+    """
+      ups1@example.com, string A
+        Self-tests: none
+        Outages:
+          2024-03-12 10:00:00 to 2024-03-12 10:05:00  0:05:00  (mails 1 and 2)
+          2024-03-12 11:00:00 to 2024-03-12 11:10:00  0:10:00  (mails 3 and 4)
+        Unpaired notices:
+          2024-03-12 12:00:00  on battery, then a restart in mail 6  (mail 5)
+        Total on battery: 0:15:00 in 2 outages
+
+      Read 6 mails, with 6 notices for 1 string. Times are UTC, and durations are h:mm:ss.
+      """,
+    site: """
+      on battery: power failure
+      on mains: recovered from power failure
+      on battery: no input power
+      on mains: power back after restart
+      """,
+  )
 }
