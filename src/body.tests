@@ -279,3 +279,110 @@ test "names and results are read from HTML, unless the plain version has any" wi
       """,
   )
 }
+
+test "encodings, CR LF and an attachment don't change a notice" with scenarios {
+  expect_report(
+    [
+      alert(
+        "10:00",
+        "=?utf-8?Q?On_battery?=",
+        "U3RyaW5nOiBzw7xkCg==",
+        "From: ups1@example.com\nContent-Type: text/plain; charset=utf-8\n"
+          + "Content-Transfer-Encoding: base64",
+      ),
+      alert("10:10", "[EXT] AW: On mains"),
+      alert("10:15", "Controller restarted (fwd)"),
+      alert(
+        "10:20",
+        "On\n mains",
+        "--b\nContent-Type: text/plain; charset=iso-8859-1\n"
+          + "Content-Transfer-Encoding: quoted-printable\n\nString: S=DCD\n"
+          + "--b\nContent-Disposition: attachment; filename=log.txt\n\nEvent: restart\n--b--",
+        "From: ups1@example.com\nMIME-Version: 1.0\n" + "Content-Type: multipart/mixed; boundary=b",
+      ),
+    ].map(mail => mail.replace("\n", "\r\n")),
+    """
+      ups1@example.com, string SÜD
+        Self-tests: none
+        Outages:
+          2024-03-12 10:00:00 to 2024-03-12 10:20:00  0:20:00  (mails 1 and 4)
+        Unpaired notices: none
+        Total on battery: 0:20:00 in 1 outage
+
+      Mails not used
+        mail 2  a reply, a forward or a bounce: "[EXT] AW: On mains"
+        mail 3  a reply, a forward or a bounce: "Controller restarted (fwd)"
+
+      Read 4 mails, with 2 notices for 1 string. Times are UTC, and durations are h:mm:ss.
+      """,
+  )
+}
+
+test "a space before the colon hides a built-in label in a cell, but not a site's" with scenarios {
+  expect_report(
+    [
+      alert(
+        "01:00",
+        "Self-test",
+        "<title>String Z restarted</title>"
+          + "<dl><dt>String:</dt><dd>A</dd><dt>Test result:</dt><dd>OK</dd></dl>",
+        html_headers,
+      ),
+      alert(
+        "02:00",
+        "Self-test",
+        "<table><tr><td>Details:</td><td><p>Battery string: A</p></td></tr>"
+          + "<tr><td>Result:</td><td><p>failed</p></td></tr></table>",
+        html_headers,
+      ),
+      alert(
+        "03:00",
+        "Self-test",
+        "<table><tr><td>Details:</td><td><p>Bank : A</p></td></tr>"
+          + "<tr><td>Outcome:</td><td><p>Test result: aborted</p></td></tr></table>",
+        html_headers,
+      ),
+      alert(
+        "04:00",
+        "Self-test",
+        "<table><tr><td>Result:</td><td><p>OK</p></td></tr>"
+          + "<tr><td>Details:</td><td><p>Device: East</p></td></tr></table>",
+        html_headers,
+      ),
+      alert(
+        "05:00",
+        "Self-test",
+        "<table><tr><td>Result:</td><td><p>OK</p></td></tr>"
+          + "<tr><td>Details:</td><td><p>Device : East</p></td></tr></table>",
+        html_headers,
+      ),
+    ],
+    """
+      ups1@example.com, no string named
+        Self-tests:
+          2024-03-12 05:00:00  passed  (mail 5)
+        Outages: none
+        Unpaired notices: none
+        Total on battery: 0:00:00 in 0 outages
+
+      ups1@example.com, string A
+        Self-tests:
+          2024-03-12 01:00:00  passed  (mail 1)
+          2024-03-12 02:00:00  FAILED  (mail 2)
+          2024-03-12 03:00:00  aborted  (mail 3)
+        Outages: none
+        Unpaired notices: none
+        Total on battery: 0:00:00 in 0 outages
+
+      ups1@example.com, UPS EAST, no string named
+        Self-tests:
+          2024-03-12 04:00:00  passed  (mail 4)
+        Outages: none
+        Unpaired notices: none
+        Total on battery: 0:00:00 in 0 outages
+
+      Read 5 mails, with 5 notices for 3 strings. Times are UTC, and durations are h:mm:ss.
+      """,
+    site: "string label: Bank\n",
+  )
+}

@@ -1,8 +1,10 @@
 // Checks that a mail's notice is read back exactly, from the line that decides, or else refused.
+import server/scenarios
 import ./drafts { Draft, Place, Shape }
 import ./mails { notice_of, read, read_all, usual_date, usual_from }
 import ./packaging { Packaging }
 import ./samples { wordings }
+import ./tool { alert, expect_report }
 
 test "a notice with labeled lines" {
   expect read("Alert", "UPS: east  wing\r\nstring : a\r\nEvent: On battery\r\n") == Notice {
@@ -60,4 +62,43 @@ test "every wording is read in every place, beside names in passing" {
       })
     }
   }
+}
+
+test "an unclear transfer is refused where a restart isn't" with scenarios {
+  expect_report(
+    [
+      alert("10:00", "String A on battery"),
+      alert(none, "String A on mains"),
+      alert("10:10", "Alert", "String: A\nEvent: on battery\nEvent: on mains"),
+      alert("10:15", "On mains", "String: A, B"),
+      alert(
+        "10:20",
+        "On mains",
+        "U3R*a",
+        "From: ups1@example.com\nContent-Transfer-Encoding: base64",
+      ),
+      alert("10:25", "String A on mains", headers: "From: a@example.com, b@example.com"),
+      alert(none, "Controller restarted", "String: A, B"),
+      alert("11:00", "String A on mains"),
+    ],
+    """
+      ups1@example.com, string A
+        Self-tests: none
+        Outages: none
+        Unpaired notices:
+          2024-03-12 10:00:00  on battery, then a restart in mail 7  (mail 1)
+          2024-03-12 11:00:00  on mains, with no outage open  (mail 8)
+        Total on battery: 0:00:00 in 0 outages
+
+      Mails not used
+        mail 2  has no readable date and time: "String A on mains"
+        mail 3  states more than one event: "Alert"
+        mail 4  names more than one UPS or string: "On mains"
+        mail 5  is damaged or cut short: "On mains"
+        mail 6  has no single sender: "String A on mains"
+
+      Read 8 mails, with 3 notices for 1 string. Times are UTC, and durations are h:mm:ss.
+      """,
+    has_faults: true,
+  )
 }

@@ -118,3 +118,44 @@ test "notices that write their strings' numbers in other ways aren't paired" wit
     two_unpaired_strings,
   )
 }
+
+test "a mail's own # and % are only punctuation" with scenarios {
+  expect_report(
+    [
+      alert("10:00", "String No. 2 on battery"),
+      alert("10:10", "STRING_2_ON_MAINS"),
+      alert("11:00", "String no 2 on battery, load 40%"),
+      alert("11:05", "String 1 to 4 restarted"),
+      alert("11:10", "On mains (String #2)"),
+      alert("11:20", "%restart_required"),
+      alert("11:30", "%battery"),
+      alert("12:00", "UPS-2 string north self-test passed, charge 100%"),
+      alert("13:00", "Strings 1 and 2 on battery"),
+    ],
+    """
+      ups1@example.com, string 2
+        Self-tests: none
+        Outages:
+          2024-03-12 10:00:00 to 2024-03-12 10:10:00  0:10:00  (mails 1 and 2)
+        Unpaired notices:
+          2024-03-12 11:00:00  on battery, then a restart in mail 4  (mail 3)
+          2024-03-12 11:10:00  on mains, with no outage open  (mail 5)
+        Total on battery: 0:10:00 in 1 outage
+
+      ups1@example.com, UPS UPS-2, string NORTH
+        Self-tests:
+          2024-03-12 12:00:00  passed  (mail 8)
+        Outages: none
+        Unpaired notices: none
+        Total on battery: 0:00:00 in 0 outages
+
+      Mails not used
+        mail 6  not a notice: "%restart_required"
+        mail 7  not a notice: "%battery"
+        mail 9  names more than one UPS or string: "Strings 1 and 2 on battery"
+
+      Read 9 mails, with 6 notices for 2 strings. Times are UTC, and durations are h:mm:ss.
+      """,
+    has_faults: true,
+  )
+}

@@ -182,3 +182,37 @@ test "a run that would start an outage is split at its last restart" with scenar
     repeat: 10,
   )
 }
+
+test "a restart splits a run that would start an outage, and not an unpaired one" with scenarios {
+  expect_report(
+    [
+      alert("10:00", "String A on battery"),
+      alert("10:05", "String A on battery"),
+      alert("10:07", "Controller restarted"),
+      alert("10:10", "String A on battery"),
+      alert("10:15", "String A on battery"),
+      alert("10:20", "String A on mains"),
+      alert("10:00", "String B on battery"),
+      alert("10:10", "String B on battery"),
+    ],
+    """
+      ups1@example.com, string A
+        Self-tests: none
+        Outages:
+          2024-03-12 10:10:00 to 2024-03-12 10:20:00  0:10:00  (mails 4 and 6; repeated in 5)
+        Unpaired notices:
+          2024-03-12 10:00:00  on battery, then a restart in mail 3  (mail 1; repeated in 2)
+        Total on battery: 0:10:00 in 1 outage
+
+      ups1@example.com, string B
+        Self-tests: none
+        Outages: none
+        Unpaired notices:
+          2024-03-12 10:00:00  on battery, with no later on-mains notice  (mail 7; repeated in 8)
+        Total on battery: 0:00:00 in 0 outages
+
+      Read 8 mails, with 8 notices for 2 strings. Times are UTC, and durations are h:mm:ss.
+      """,
+    repeat: 10,
+  )
+}

@@ -453,3 +453,44 @@ test "a site's self-test wording gives a result only by its last word" with scen
     site: "self-test: Power failure test\nself-test: Diagnostics failed\n",
   )
 }
+
+test "a result and a transfer each have their own denials" with scenarios {
+  expect_report(
+    [
+      alert("01:00", "Self-test failed (delayed)"),
+      alert("02:00", "Self-test passed: pending"),
+      alert("03:00", "Self-test OK, no cells failed"),
+      alert("04:00", "Self-test with no load failed", "Event: self-test passed"),
+      alert("05:00", "Self-test of the east wing passed", "Result: OK"),
+      alert("06:00", "Self-test completed, mains OK"),
+      alert("07:00", "Self-test: done, OK"),
+      alert("08:00", "Self-test: report OK"),
+      alert("09:00", "On battery: pending"),
+      alert("10:00", "On battery", "Result: pending"),
+      alert("10:10", "On mains now delayed"),
+      alert("10:20", "On mains: No. 2 feed"),
+    ],
+    """
+      ups1@example.com, no string named
+        Self-tests:
+          2024-03-12 01:00:00  FAILED  (mail 1)
+          2024-03-12 02:00:00  "Self-test passed: pending"  (mail 2)
+          2024-03-12 03:00:00  passed  (mail 3)
+          2024-03-12 04:00:00  "Self-test with no load failed; self-test passed"  (mail 4)
+          2024-03-12 05:00:00  passed  (mail 5)
+          2024-03-12 06:00:00  "Self-test completed, mains OK"  (mail 6)
+          2024-03-12 07:00:00  passed  (mail 7)
+          2024-03-12 08:00:00  "Self-test: report OK"  (mail 8)
+        Outages:
+          2024-03-12 10:00:00 to 2024-03-12 10:20:00  0:20:00  (mails 10 and 12)
+        Unpaired notices: none
+        Total on battery: 0:20:00 in 1 outage
+
+      Mails not used
+        mail 9  not a notice: "On battery: pending"
+        mail 11  not a notice: "On mains now delayed"
+
+      Read 12 mails, with 10 notices for 1 string. Times are UTC, and durations are h:mm:ss.
+      """,
+  )
+}
