@@ -1,11 +1,13 @@
 // Collects a mailbox's notices, a mail at a time, and remembers the mails that gave none.
 import extra/mbox
 import extra/mime
+import ./headers { subject_of }
 import ./mail
 import ./notice { Event, MailNumber, Notice, Source, Time }
+import ./problem { Problem }
 import ./site { Site, is_resolved }
 
-pub data Unused { mail: MailNumber, subject: Text, problem: mail.Problem }
+pub data Unused { mail: MailNumber, subject: Text, problem: Problem }
 
 // Some controllers give every mail the same Message-ID, so that alone doesn't make a copy.
 data Fingerprint { message_id: Text, at: Time, source: Source, event: Event }
@@ -78,12 +80,12 @@ pub fn Archive.add(edit self, message: mbox.Message) {
   {
     notices = without_copies(edit @seen, mail.read_notices(number, message, @site), headers)
     if notices.any(notice => notice.event is :restart) {
-      @restart_subjects[number] = mail.subject_of(headers)
+      @restart_subjects[number] = subject_of(headers)
     }
 
     @notices.append(notices)
   } catch problem {
-    @unused.push(Unused { mail: number, subject: mail.subject_of(headers), problem })
+    @unused.push(Unused { mail: number, subject: subject_of(headers), problem })
   }
 
   @mail_count = number
@@ -98,7 +100,7 @@ fn without_copies(
 ) -> List<Notice> {
   message_id = headers.get_text("message-id") else return notices
   originals = notices.filter(notice => not seen.has(Fingerprint.of(notice, message_id)))
-  if originals.is_empty() { fail mail.Problem.duplicate }
+  if originals.is_empty() { fail Problem.duplicate }
 
   for notice in originals { seen.add(Fingerprint.of(notice, message_id)) }
   originals

@@ -2,10 +2,10 @@
 import unicode
 import server/scenarios
 import ./drafts { Case, Draft, Name }
-import ./mail
 import ./mails { cut_short, outcome_of, read, read_all, read_bytes, source_named, usual_headers }
 import ./notice { Notice }
 import ./packaging { Packaging }
+import ./problem { Problem }
 import ./tool { alert, expect_report, html_headers, two_unpaired_strings }
 
 test "encoded subjects and bodies are decoded" {
@@ -19,12 +19,12 @@ test "a damaged notice is refused" {
     each("On battery", "Alert"),
     "--b\n\nString: 1",
     headers: cut_short,
-  ) fails mail.Problem.damaged
+  ) fails Problem.damaged
   expect read(
     "On mains",
     "U3R*a",
     headers: "{usual_headers}Content-Transfer-Encoding: base64\n",
-  ) fails mail.Problem.damaged
+  ) fails Problem.damaged
 }
 
 test "a badly wrapped header isn't damage" {
@@ -40,7 +40,7 @@ test "a name that isn't in its mail's charset is damaged" {
   letter: [u8; 1] = [each(0xc4, 0xd6)]
   bytes =
     concat([usual_headers, "Content-Type: text/plain; charset=utf-8\n\nOn mains\nString: ", letter])
-  expect read_bytes(bytes) fails mail.Problem.damaged
+  expect read_bytes(bytes) fails Problem.damaged
 }
 
 test "a garbled name is never used, and other garbled text is harmless" (draft: Draft) {
@@ -217,7 +217,7 @@ test "only the version that's read can be damaged" {
   damaged = "Content-Transfer-Encoding: base64\n\nU3R*a"
   expect read_versions("On mains", damaged, "\nString: A")[0].source.string == "A"
   expect read_versions("On mains", "\nString: A", damaged)[0].source.string == "A"
-  expect read_versions("On mains", "\nHello", damaged) fails mail.Problem.damaged
+  expect read_versions("On mains", "\nHello", damaged) fails Problem.damaged
 }
 
 fn two_versions(time: Str, subject: Str, plain: Str, html: Str) -> Text {

@@ -1,7 +1,7 @@
 // Checks what hides an event of any kind, and what doesn't.
 import ./drafts { Case }
-import ./mail
 import ./mails { read }
+import ./problem { Problem }
 import ./samples { wordings }
 
 const denials: List<Text> = [
@@ -13,7 +13,7 @@ test "a denied event is no notice, and a denied pass is no pass" {
   denial = each(Case.all).apply(each(denials))
   for (words, event) in wordings {
     if event is not :self_test(_) {
-      expect read("String A {denial} {words}") fails mail.Problem.not_a_notice
+      expect read("String A {denial} {words}") fails Problem.not_a_notice
     }
   }
 
@@ -37,7 +37,7 @@ test "no mark hides an event, or its denial" {
   expect read("⚠\u{fe0f}{words}").event == event
   for mark in "*_'`~".chars {
     if event is not :self_test(_) {
-      expect read("Is {mark}not{mark} {words}") fails mail.Problem.not_a_notice
+      expect read("Is {mark}not{mark} {words}") fails Problem.not_a_notice
     }
   }
 }
@@ -60,6 +60,6 @@ test "a number isn't a denial" {
   }
 
   if event is :on_battery | :on_mains {
-    expect read("There is no 230 V {words}") fails mail.Problem.not_a_notice
+    expect read("There is no 230 V {words}") fails Problem.not_a_notice
   }
 }

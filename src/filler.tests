@@ -1,8 +1,8 @@
 // Checks which values name nothing, and where.
 import server/scenarios
 import ./drafts { Draft, Name }
-import ./mail
 import ./mails { one, outcome_of, read, source_named }
+import ./problem { Problem }
 import ./samples { Filler, subjects }
 import ./tool { alert, expect_report }
 
@@ -18,7 +18,7 @@ test "any other value is a name" {
   name = each("NA", "N/A 2", "NONE.", "ALL UNITS", "-1", "Б", "東", "٣", "Ⅱ", "②")
   source = read(each("Restart", "On mains"), "UPS: {name}\nString: {name}").source
   expect source.ups == name and source.string == name
-  expect read("On mains", each("String: A, none", "String: A, -")) fails mail.Problem.several_names
+  expect read("On mains", each("String: A, none", "String: A, -")) fails Problem.several_names
 }
 
 test "a name line with filler widens a restart, but not another notice" (

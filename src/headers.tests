@@ -1,9 +1,9 @@
 // Checks how a mail's sender and date are read.
-import extra/mbox
 import server/scenarios
 import ./mail
 import ./mails { read, usual_from }
 import ./notice { Notice, Source }
+import ./problem { Problem }
 import ./site { Site }
 import ./tool { alert, expect_report }
 
@@ -17,7 +17,7 @@ test "a colon in a date's comment isn't a time of day" {
   expect read(
     "On mains",
     headers: "{usual_from}Date: 1 Mar 2024 (GMT+01:00)\n",
-  ) fails mail.Problem.no_date
+  ) fails Problem.no_date
   expect read(
     "On mains",
     headers: "{usual_from}Date: 1 Mar 2024 (Fri) 11:00 +0100 (GMT+01:00)\n",
@@ -28,7 +28,7 @@ test "a colon in a nested comment isn't a time of day" {
   expect read(
     "On mains",
     headers: "{usual_from}Date: 1 Mar 2024 (GMT+01:00 (CET))\n",
-  ) fails mail.Problem.no_date
+  ) fails Problem.no_date
 }
 
 test "no comment changes whether a date has a time of day" (depths: List<u8>) {
@@ -38,10 +38,7 @@ test "no comment changes whether a date has a time of day" (depths: List<u8>) {
     comments.add(" {"(1:00 ".repeat(times)}{" 2:00)".repeat(times)}")
   }
 
-  expect read(
-    "On mains",
-    headers: "{usual_from}Date: 1 Mar 2024{comments}\n",
-  ) fails mail.Problem.no_date
+  expect read("On mains", headers: "{usual_from}Date: 1 Mar 2024{comments}\n") fails Problem.no_date
   expect read("On mains", headers: "{usual_from}Date: 1 Mar 2024{comments} 10:00 GMT\n").at
     == 1_709_287_200
 }
@@ -57,8 +54,8 @@ test "only a restart falls back on the mailbox's sender and date" {
     == [Notice { mail: 1, at: 500, source: Source { sender: "ups@example.com" }, event: :restart }]
 
   message.bytes = concat([usual_from, "Subject: On mains\n\n"])
-  expect mail.read_notices(1, message, Site {}) fails mail.Problem.no_date
-  expect read("Restart", headers: usual_from) fails mail.Problem.no_date
+  expect mail.read_notices(1, message, Site {}) fails Problem.no_date
+  expect read("Restart", headers: usual_from) fails Problem.no_date
 }
 
 test "notices go by their times in UTC, and within a second by the mailbox's order" with scenarios {

@@ -1,7 +1,7 @@
 // Pins the wrong answers that README.md gives as the limits of its rules.
-import ./mail
 import ./mails { one, outcome_of, read, read_all }
 import ./notice { Event }
+import ./problem { Problem }
 
 // A mail that's refused in any other way fails the test.
 fn events_if_any(subject: Str, line: Str) -> List<Event> {
@@ -37,7 +37,7 @@ test events_if_any {
 }
 
 expect read("Controller restarted, string B has failed").source.string == "B"
-expect read("Was on battery and is now on mains") fails mail.Problem.several_events
+expect read("Was on battery and is now on mains") fails Problem.several_events
 expect read("On battery", "Site: 4  UPS: East").source.ups is none
 
 test "a site's rules have the limits that README.md gives" {

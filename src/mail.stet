@@ -1,27 +1,16 @@
 // Reads the notices out of one mail.
 import unicode
-import zone
 import extra/mbox
 import extra/mime
 import ./aliases { Aliases }
+import ./headers { date_of, delivery_time, envelope_sender, sender_of, subject_of }
 import ./html_text
 import ./names { names_in }
-import ./notice { Event, MailNumber, Notice, Source, TestResult, Time }
+import ./notice { Event, MailNumber, Notice, Source, TestResult }
+import ./problem { Problem }
+import ./secondhand { is_secondhand }
 import ./site { Site, is_resolved }
 import ./wording
-
-// Why a mail isn't used. `is_fault` means that the ledger may be missing something.
-pub table Problem | message: Str                        | is_fault: Bool {
-  not_a_notice    | "not a notice"                      | false
-  secondhand      | "a reply, a forward or a bounce"    | false
-  duplicate       | "a copy of an earlier notice"       | false
-  no_known_string | "a restart of no known string"      | false
-  damaged         | "is damaged or cut short"           | true
-  several_events  | "states more than one event"        | true
-  several_names   | "names more than one UPS or string" | true
-  no_sender       | "has no single sender"              | true
-  no_date         | "has no readable date and time"     | true
-}
 
 // A line that may state an event, and the events that it does.
 type Sentence { text: Text = "", events: List<Event> = [] }
@@ -183,45 +172,6 @@ fn Alert.string_names(self, lines: [Sentence]) -> Names {
     in_passing: lines.flat_map(line => wording.strings_in(line.text, @site)),
     site: @site,
     aliases: @site.strings,
-  }
-}
-
-pub fn subject_of(headers: mime.Headers) -> Text { headers.get_text("subject") else "" }
-
-// What mail programs put before the colon of a reply, a forward, a bounce or a receipt.
-const secondhand_prefixes: List<Text> = [
-  "re", "aw", "sv", "antw", "fw", "fwd", "wg", "tr", "rv", "undeliverable", "automatic reply",
-  "out of office", "read", "not read",
-]
-
-const reply_counts = ascii_set("[]()0123456789 ")
-
-// Such a mail repeats a notice's words under another date, and often another sender.
-fn is_secondhand(headers: mime.Headers) -> Bool {
-  subject = subject_of(headers).lower_ascii()
-  (prefix, rest) = without_tags(subject).cut(':')
-  has_count = prefix.ends_with("]") or prefix.ends_with(")")  // As in "Re[2]"
-  word = if has_count { prefix.trim_chars(reply_counts) } else { prefix.trim_prefix("[").trim() }
-  (rest is not none and secondhand_prefixes.has(word))
-    or subject.trim().ends_with("(fwd)")
-    or headers.content_type() == "multipart/report"
-}
-
-const after_tags = ascii_set(": \t")
-
-// Skips what gateways and lists put before a subject, such as "[ext]" or "***spam***".
-fn without_tags(subject: Str) -> Str {
-  var rest = subject.trim()
-  loop {
-    untagged = if rest.starts_with("[") and not rest.starts_with("[fwd:") {
-      rest.cut(']').1
-    } else if rest.strip_prefix("***") is some(tagged) {
-      tagged.cut_text("***").1
-    } else {
-      rest.strip_prefix("external:")
-    }
-
-    rest = (untagged else return rest).trim_chars(after_tags)
   }
 }
 
@@ -469,44 +419,3 @@ fn Names.certain(self) -> Text? {
 
   @only() catch :several_names | :damaged { none }
 }
-
-fn sender_of(headers: mime.Headers) -> Text? { address_in(try headers.get("from")) }
-
-// Returns the one address in a value such as "East UPS <ups@example.com>".
-pub fn address_in(value: [u8]) -> Text? {
-  mailboxes = mime.parse_mailboxes_strict(value) catch _ { return none }
-  [mailbox] = mailboxes else return none
-  if mailbox.address.is_empty() { none } else { unicode.name_key(mailbox.address) }
-}
-
-fn date_of(headers: mime.Headers) -> Time? {
-  written = try headers.get_text("date")
-
-  // The parser takes a day alone for its midnight, which would make up a duration.
-  if not has_time_of_day(written) { return none }
-
-  var date = try zone.parse_email_date(written)
-  date.offset = date.offset else 0  // RFC 5322 says to take an unknown zone as UTC.
-  Time.of((try date.moment()).seconds())
-}
-
-// A comment, such as "(GMT+01:00)", doesn't count.
-fn has_time_of_day(date: Str) -> Bool {
-  var depth = 0
-  for byte in date.bytes {
-    match byte {
-      '(' => depth += 1
-      ')' => depth -= 1
-      ':' if depth == 0 => return true
-      else => {}
-    }
-  }
-
-  false
-}
-
-fn envelope_sender(message: mbox.Message) -> Text? {
-  if message.sender.has('@') { unicode.name_key(message.sender) } else { none }
-}
-
-fn delivery_time(message: mbox.Message) -> Time? { Time.of((try message.received_at).seconds()) }

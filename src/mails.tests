@@ -3,6 +3,7 @@ import extra/mbox
 import ./mail
 import ./notice { Event, Notice, Source, TestResult }
 import ./packaging { Packaging }
+import ./problem { Problem }
 import ./site_file
 
 pub const usual_from = "From: East UPS <UPS@Example.com>\n"
@@ -47,7 +48,7 @@ pub fn read(subject: Str, body: Str = "", rules: Str = "", headers: Str = usual_
 }
 
 // A mail's notices, or why it has none, so that any two mails can be compared.
-pub type Outcome = notices(List<Notice>) | refused(mail.Problem)
+pub type Outcome = notices(List<Notice>) | refused(Problem)
 
 pub fn outcome_of(
   subject: Str,

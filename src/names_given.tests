@@ -1,7 +1,7 @@
 // Checks which one name a mail gives its UPS and its string.
 import ./drafts { Case }
-import ./mail
 import ./mails { read, source_named }
+import ./problem { Problem }
 import ./samples { wordings }
 
 test "a string is named by its line, or else in passing" {
@@ -29,7 +29,7 @@ test "a notice about several strings or UPSes never goes to just one" {
           if event == :restart {
             expect read(case.apply(subject), case.apply(line)).source == source_named()
           } else {
-            expect read(case.apply(subject), case.apply(line)) fails mail.Problem.several_names
+            expect read(case.apply(subject), case.apply(line)) fails Problem.several_names
           }
         }
       }
@@ -46,7 +46,7 @@ test "a notice about a range, a choice or a plural never goes to just one string
     if event == :restart {
       expect read("{names} {words}").source == source_named()
     } else {
-      expect read("{names} {words}") fails mail.Problem.several_names
+      expect read("{names} {words}") fails Problem.several_names
     }
   }
 }

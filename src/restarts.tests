@@ -1,9 +1,9 @@
 // Checks that no restart is missed, and that it breaks the outage of every string it may be about.
 import server/scenarios
 import ./drafts { Name }
-import ./mail
 import ./mails { cut_short, in_each_place, read, read_all }
 import ./notice { Notice, Source }
+import ./problem { Problem }
 import ./samples { wordings }
 import ./site { Site }
 import ./tool { alert, expect_report }
@@ -59,7 +59,7 @@ test "a denial that's quoted or stressed doesn't reach a restart outside its mar
       expect read("{open}{denial}{close} controller {restart}").event == :restart
     }
 
-    expect read("{open}No {restart}{close} is needed") fails mail.Problem.not_a_notice
+    expect read("{open}No {restart}{close} is needed") fails Problem.not_a_notice
   }
 }
 
@@ -213,7 +213,7 @@ const restart_mentions: List<Text> = [
 test "a mention of a restart is no event, and leaves any other event as it is" {
   mention = each(restart_mentions)
   for (subject, body) in in_each_place(mention) {
-    expect read(subject, body) fails mail.Problem.not_a_notice
+    expect read(subject, body) fails Problem.not_a_notice
   }
 
   for (words, event) in wordings {

@@ -1,17 +1,17 @@
 // Checks that a reply, a forward or a bounce is told from a notice.
 import server/scenarios
-import ./mail
 import ./mails { read, usual_headers }
+import ./problem { Problem }
 import ./samples { wordings }
 import ./tool { alert, expect_report }
 
 test "a reply, a forward or a bounce isn't a notice" {
   prefix = each("Re", "FWD", "Fw", "Undeliverable", "Automatic reply")
-  expect read("{prefix}: On battery") fails mail.Problem.secondhand
+  expect read("{prefix}: On battery") fails Problem.secondhand
   expect read(
     "On battery",
     headers: "{usual_headers}Content-Type: multipart/report; boundary=b\n",
-  ) fails mail.Problem.secondhand
+  ) fails Problem.secondhand
 }
 
 // How mail programs mark a reply or a forward, where * is the first mail's subject.
@@ -25,7 +25,7 @@ test "the tags that gateways and lists add don't tell a notice from a reply" {
   (words, event) = each(wordings)
   for tags in ["", "[EXT] ", "[EXTERNAL]: ", "[ups-alerts][SPAM] ", "***SPAM*** ", "EXTERNAL: "] {
     for form in secondhand_forms {
-      expect read(tags + form.replace("*", words)) fails mail.Problem.secondhand
+      expect read(tags + form.replace("*", words)) fails Problem.secondhand
     }
 
     for lead in [

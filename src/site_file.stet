@@ -1,7 +1,7 @@
 // Reads a site file, which has one rule such as "same string: Alpha = A" on each line.
 import unicode
 import ./aliases { Aliases }
-import ./mail
+import ./headers
 import ./names
 import ./phrases { Kind }
 import ./site { Field, Site }
@@ -157,6 +157,6 @@ fn address_in(side: Str) -> Text {
   parts = names.names_in(side.replace(" & ", ",").replace("&", ""))
   if parts.size > 1 or side.count("@") > 1 { fail Mistake.list_in_alias }
 
-  named = if side.has('<') { mail.address_in(side) } else { none }
+  named = if side.has('<') { headers.address_in(side) } else { none }
   named else unicode.name_key(side)
 }

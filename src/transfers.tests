@@ -1,9 +1,9 @@
 // Checks which lines and mails state a transfer to battery or to mains.
 import server/scenarios
 import ./drafts { Draft }
-import ./mail
 import ./mails { in_each_place, read, read_all }
 import ./packaging { Packaging }
+import ./problem { Problem }
 import ./samples { wordings }
 import ./site { Site }
 import ./tool { alert, expect_report }
@@ -99,20 +99,20 @@ test "each word that may follow a transfer leaves it as it was, in any place" {
       for (subject, body) in in_each_place(line) { expect read(subject, body).event == event }
     }
 
-    expect read("Still {words} {follower}") fails mail.Problem.not_a_notice
-    expect read("{words} {follower}: no") fails mail.Problem.not_a_notice
+    expect read("Still {words} {follower}") fails Problem.not_a_notice
+    expect read("{words} {follower}: no") fails Problem.not_a_notice
   }
 }
 
 test "no other word may follow on battery or on mains, and no denial may follow now or backup" {
   state = each("on battery", "on mains")
   for rest in ["pack 2", "input", "nowhere", "backups", "without load", "android"] {
-    expect read("Alarm {state} {rest}") fails mail.Problem.not_a_notice
+    expect read("Alarm {state} {rest}") fails Problem.not_a_notice
   }
 
   for denial in transfer_denials {
     for link in ["now", "backup", "backup is", "backup now"] {
-      expect read("String A {state} {link} {denial}") fails mail.Problem.not_a_notice
+      expect read("String A {state} {link} {denial}") fails Problem.not_a_notice
     }
   }
 }
@@ -150,12 +150,12 @@ test "what follows a transfer can deny it, but other news doesn't" {
   (words, event) = each(wordings.filter(wording => wording.1 is :on_battery | :on_mains))
   for link in [" ", " is ", " was ", ": ", " - ", " ("] {
     for setback in ["failed", "unsuccessful", "not possible", "not successful", "pending"] {
-      expect read("{words}{link}{setback}") fails mail.Problem.not_a_notice
+      expect read("{words}{link}{setback}") fails Problem.not_a_notice
     }
   }
 
   for answer in ["no", "No.", "FALSE", "no (string A)"] {
-    expect read("{words}: {answer}") fails mail.Problem.not_a_notice
+    expect read("{words}: {answer}") fails Problem.not_a_notice
   }
 
   for news in ["yes", "no action needed", "No. 2", "fan failed", "fault cleared"] {
@@ -177,7 +177,7 @@ test "each denial undoes any transfer that it follows, and none that it doesn't"
   for denial in transfer_denials {
     for form in [" *", " is *", " was * today", " has * occurred", " did * occur", ": *", " (*)"] {
       for (subject, body) in in_each_place("String A {words}{form.replace("*", denial)}") {
-        expect read(subject, body) fails mail.Problem.not_a_notice
+        expect read(subject, body) fails Problem.not_a_notice
       }
     }
 
@@ -197,7 +197,7 @@ test "a Result line that begins with a denial undoes any transfer, and no other 
   for form in ["*", "* (code 7)", "[*]", "did * occur"] {
     line = draft.case.apply("Result: {form.replace("*", word)}")
     for body in ["{line}\n{draft.body()}", "{draft.body()}\nResult: OK\n{line}"] {
-      expect read_all(draft.subject(), body, packaging: packaging) fails mail.Problem.not_a_notice
+      expect read_all(draft.subject(), body, packaging: packaging) fails Problem.not_a_notice
     }
   }
 
@@ -217,7 +217,7 @@ test "a transfer's denial undoes no restart and no self-test's result" {
   expect read(
     "Alert",
     "Event: self-test\nEvent: on mains\nResult: {denial}",
-  ) fails mail.Problem.several_events
+  ) fails Problem.several_events
   if denial is "inhibited" | "delayed" | "lost" {
     expect read("Self-test failed ({denial})").event == :self_test(:failed)
   }
@@ -330,7 +330,7 @@ test "clearing something else, or not clearing, ends no outage" {
   }
 
   for line in ["Cleared: fan failure", "Cleared: not {words}", "{words}, resolved: no"] {
-    expect read(line) fails mail.Problem.not_a_notice
+    expect read(line) fails Problem.not_a_notice
   }
 }
 
@@ -350,7 +350,7 @@ test "a subject that clears on battery yields to any Event line but on battery" 
   }
 
   expect read("Cleared: {battery}", "Event: {battery}\nEvent: on mains").event == :on_mains
-  expect read("Cleared: {battery}", "Event: 0x0002") fails mail.Problem.not_a_notice
+  expect read("Cleared: {battery}", "Event: 0x0002") fails Problem.not_a_notice
 }
 
 test "an on-battery alarm that's cleared ends its outage" with scenarios {

@@ -1,8 +1,8 @@
 // Checks a mail that states both a restart and a self-test.
 import server/scenarios
 import ./drafts { Draft }
-import ./mail
 import ./mails { notice_of, outcome_of, read, read_all, source_named }
+import ./problem { Problem }
 import ./samples { wordings }
 import ./tool { alert, expect_report }
 
@@ -55,10 +55,7 @@ test "of several names in a restart's mail, its self-test takes those in its own
 }
 
 test "without a restart, a self-test is refused if another line names another string" {
-  expect read(
-    "String B on mains",
-    "Event: string A self-test failed",
-  ) fails mail.Problem.several_names
+  expect read("String B on mains", "Event: string A self-test failed") fails Problem.several_names
 }
 
 test "a restart whose self-test would be refused, or is only mentioned, is only a restart" {
