@@ -2,11 +2,11 @@
 // nothing.
 import html
 import html/appearance
-import ./site { Site }
+import ./labels { Labels }
 
 // A table's row becomes one line, so a label and its value may be in separate cells. That holds
 // even if those cells have paragraphs in them.
-pub fn of(page: Str, site: Site) -> Text {
+pub fn of(page: Str, labels: Labels) -> Text {
   var text = "", is_hidden = false, keeps_lines = false
   var label_end: Size? = none  // Set if the row's text so far ends with a colon.
   var is_in_next_cell = false, joints = List<Size>()
@@ -38,33 +38,23 @@ pub fn of(page: Str, site: Site) -> Text {
     }
   }
 
-  joined_at(joints, text, site)
+  joined_at(joints, text, labels)
 }
 
-// A cell that begins with one of these keeps its own line, as it may after "Details:".
-const labels: List<Text> = [
-  "event:", "result:", "test result:", "ups:", "device:", "string:", "battery string:",
-]
-
 // Takes the line breaks out of the gap that follows each of these positions.
-fn joined_at(joints: [Size], text: Str, site: Site) -> Text {
+fn joined_at(joints: [Size], text: Str, labels: Labels) -> Text {
   var joined = "", start = 0
   for joint in joints {
     rest = text[joint..].trim_start()
-    if starts_with_label(rest, site) { continue }
+
+    // A cell that begins with a label keeps its own line, as it may after "Details:".
+    if labels.begins_cell(rest) { continue }
 
     joined.add("{text[start..joint]} ")
     start = text.size - rest.size
   }
 
   joined + text[start..]
-}
-
-fn starts_with_label(text: Str, site: Site) -> Bool {
-  labels.any(label => text.first_bytes(label.size).equals_no_case_ascii(label))
-    or (text.cut(':') is (label, some(_))
-      and not label.has('\n')
-      and site.own_field(label) is not none)
 }
 
 fn separator(element: Str) -> Str {

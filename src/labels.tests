@@ -1,5 +1,4 @@
 // Checks that a site's labels are read just as the built-in ones are.
-import unicode
 import server/scenarios
 import ./mails { one, outcome_of }
 import ./packaging { Packaging }

@@ -177,7 +177,7 @@ fn Alert.string_names(self, lines: [Sentence]) -> Names {
 
 fn text_of(part: mime.Part, site: Site) -> Text {
   text = part.text_lossy()
-  if part.headers.content_type() == "text/html" { html_text.of(text, site) } else { text }
+  if part.headers.content_type() == "text/html" { html_text.of(text, site.labels) } else { text }
 }
 
 fn is_intact(part: mime.Part) -> Bool {
@@ -215,7 +215,7 @@ fn Body.says_nothing(self, site: Site) -> Bool {
 fn fields_in(line: Str, site: Site) -> List<Str> {
   (label, some(value)) = line.cut(':') else return [line]
   (middle, some(_)) = value.cut_last(':') else return [line]
-  if not site.is_name_label(label) or wording.is_sentence(value, site) { return [line] }
+  if not site.labels.is_name_label(label) or wording.is_sentence(value, site) { return [line] }
 
   var fields = List<Str>(), start = 0, piece_start = label.size + 1
   for piece in middle.split(':') {
@@ -241,13 +241,14 @@ fn find_final_label(text: Str, site: Site) -> Size? {
   }
 
   // The longest is tried first, so "Battery string" is found and not just "string".
-  word_starts.last_items(site.most_label_words).first_where(at => site.is_name_label(text[at..]))
+  word_starts.last_items(site.labels.most_words)
+    .first_where(at => site.labels.is_name_label(text[at..]))
 }
 
 // Returns false if the line isn't a field that notices have.
 fn Body.add_field(edit self, line: Str, site: Site) -> Bool {
   (label, some(rest)) = line.cut(':') else return false
-  field = site.field_of(label) else return false
+  field = site.labels.field_of(label) else return false
   value = unicode.trim(rest)
   match field {
     :event => @event_lines.push(Sentence.of(value, site))

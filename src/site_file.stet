@@ -2,9 +2,10 @@
 import unicode
 import ./aliases { Aliases }
 import ./headers
+import ./labels { Field }
 import ./names
 import ./phrases { Kind }
-import ./site { Field, Site }
+import ./site { Site }
 import ./wording
 
 pub table Mistake  | message: LogLine {
@@ -31,7 +32,6 @@ pub fn parse(file: [u8]) -> Site {
     add_line(edit site, line) catch mistake { fail BadLine { number: index + 1, mistake } }
   }
 
-  site.string_nouns.sort_by(noun => -noun.size)
   for name in site.fillers.keys() + site.upses.names() + site.strings.names() {
     add_if_long(edit site, name)
   }
@@ -101,16 +101,12 @@ fn add_wording(edit site: Site, value: Str, kind: Kind) {
 }
 
 fn add_label(edit site: Site, value: Str, field: Field) {
-  label = names.canonical(value)
-  if site.field_of(label) is some(earlier) {
-    if earlier != field { fail Mistake.two_uses }
-    return
+  earlier = site.labels.field_of(names.canonical(value))
+  if earlier is none {
+    site.labels.add(value, field)
+  } else if earlier != field {
+    fail Mistake.two_uses
   }
-
-  site.labels[label] = field
-  word_count = unicode.words(label).size
-  site.most_label_words = max(site.most_label_words, word_count)
-  if field == :string and word_count == 1 { site.string_nouns.push(unicode.fold_simple(value)) }
 }
 
 fn add_filler(edit site: Site, value: Str) {

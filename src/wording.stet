@@ -312,7 +312,9 @@ fn is_subject_of_a_test(words: [Str], site: Site) -> Bool {
 }
 
 // Whether a name may follow this word of a clause.
-fn is_noun(word: Str, site: Site) -> Bool { word is "string" | "ups" or site.has_string_noun(word) }
+fn is_noun(word: Str, site: Site) -> Bool {
+  word is "string" | "ups" or site.labels.has_string_noun(word)
+}
 
 // Each clause is in lower case with one space around every word, so a search finds whole words.
 fn clauses_of(line: Str, site: Site) -> List<Text> {
@@ -504,7 +506,7 @@ pub data Mention { name: Text, is_certain: Bool }
 // Returns each name that follows the word "string", as in "battery string 2 is on battery", or a
 // site's own word for it.
 pub fn strings_in(line: Str, site: Site) -> List<Mention> {
-  if site.string_nouns.is_empty() and not line.lower_ascii().contains("string") { return [] }
+  if site.labels.string_nouns.is_empty() and not line.lower_ascii().contains("string") { return [] }
 
   plain = with_plain_punctuation(line)
   words = plain.words().list().flat_map(word => with_string_apart(word, site))
@@ -518,7 +520,7 @@ pub fn strings_in(line: Str, site: Site) -> List<Mention> {
 }
 
 fn means_string(word: Str, site: Site) -> Bool {
-  word.equals_no_case_ascii("string") or site.has_string_noun(word)
+  word.equals_no_case_ascii("string") or site.labels.has_string_noun(word)
 }
 
 fn means_strings(word: Str, site: Site) -> Bool {
@@ -527,7 +529,8 @@ fn means_strings(word: Str, site: Site) -> Bool {
 
 // Where a site calls its strings "battery", "battery string 2" still names just one.
 fn is_second_noun(word: Str, site: Site) -> Bool {
-  not site.string_nouns.is_empty() and (means_string(word, site) or means_strings(word, site))
+  not site.labels.string_nouns.is_empty()
+    and (means_string(word, site) or means_strings(word, site))
 }
 
 // "UPS" is followed by all kinds of words, so only "UPS 2", "UPS east@host" or "UPS-2" names one.
@@ -561,7 +564,7 @@ fn with_string_apart(word: Str, site: Site) -> List<Str> {
     return words
   }
 
-  for noun in site.string_nouns {
+  for noun in site.labels.string_nouns {
     // Folding keeps a word's count of characters, but not its size.
     (before, some(_)) = unicode.fold_simple(word).cut_text(noun) else continue
     start = word.first_chars(before.char_count()).size
