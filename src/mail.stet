@@ -3,6 +3,8 @@ import unicode
 import extra/mbox
 import extra/mime
 import ./aliases { Aliases }
+import ./characters { is_garbled }
+import ./filler
 import ./headers { date_of, delivery_time, envelope_sender, sender_of, subject_of }
 import ./html_text
 import ./names { names_in }
@@ -207,7 +209,7 @@ fn Body.says_nothing(self, site: Site) -> Bool {
     and @string_names.is_empty()
     and @first_line.events.is_empty()
     and (wording.upses_in(@first_line.text, site) + wording.strings_in(@first_line.text, site)).all(
-      mention => site.has_filler(mention.name)
+      mention => filler.is_in_passing(mention.name, site, has_name_line: false)
     )
 }
 
@@ -373,28 +375,27 @@ fn Alert.if_linked(self, apparent: TestResult, lines: [Text], are_values: Bool) 
 fn Names.given(self) -> List<Text> {
   claim every name in result { not @aliases.replacements.has(name) }
 
-  var written = @labeled.filter(value => not @is_filler(value))
+  var written = @labeled.filter(value => not filler.is_on_name_line(value, @site))
   if written.is_empty() {
-    written = @in_passing.map(mention => mention.name).filter(name => not @site.has_filler(name))
+    written = @in_passing.filter(mention => not @is_filler(mention)).map(mention => mention.name)
   }
-
-  // A subject may repeat a line's filler, as in "String N/A on battery".
-  if not @labeled.is_empty() { written.retain(name => not wording.is_filler(name)) }
 
   written
     .flat_map(list => names_in(list))
-    .filter(name => name is not "" | "ALL")
+    .filter(name => not filler.is_in_list(name))
     .map(name => @aliases.resolve(name))
 }
 
-fn Names.is_filler(self, value: Str) -> Bool { wording.is_filler(value) or @site.has_filler(value) }
+fn Names.is_filler(self, mention: wording.Mention) -> Bool {
+  filler.is_in_passing(mention.name, @site, has_name_line: not @labeled.is_empty())
+}
 
 fn Names.are_several(self) -> Bool { Set.of(@given()).size > 1 }
 
 // Returns the one name that's given, or none if none is.
 fn Names.only(self) -> Text? {
   names = @given()
-  if names.any(name => wording.is_garbled(name)) { fail Problem.damaged }
+  if names.any(name => is_garbled(name)) { fail Problem.damaged }
 
   name = try names.first()
   if names.any(other => other != name) { fail Problem.several_names }
@@ -412,9 +413,9 @@ fn Names.spellings(self) -> List<Text> {
 // Like `only`, but returns none where that fails, if any name line is filler, or if a name in
 // passing is filler or isn't certain.
 fn Names.certain(self) -> Text? {
-  if @labeled.any(value => @is_filler(value)) { return none }
+  if @labeled.any(value => filler.is_on_name_line(value, @site)) { return none }
   if @labeled.is_empty()
-      and @in_passing.any(mention => not mention.is_certain or @site.has_filler(mention.name)) {
+      and @in_passing.any(mention => not mention.is_certain or @is_filler(mention)) {
     return none
   }
 

@@ -72,14 +72,16 @@ fn roles_of(words: [Text], names: [Text], site: Site) -> List<Role> {
 
 fn is_link(words: [Text], at: Size, site: Site) -> Bool {
   word = words[at]
-  if word == "," or linking_words.has(word) or is_label(word) or is_noun(word, site) { return true }
+  if word == "," or linking_words.has(word) or must_be_name(word) or is_noun(word, site) {
+    return true
+  }
 
   // A sign belongs to its name, as in "string No. 2".
   number_signs.has(word)
     and at > 0
     and is_noun(words[at - 1], site)
     and (word != "no"
-      or words[at + 1..].first_where(next => next != ",") is some(next) and is_label(next))
+      or words[at + 1..].first_where(next => next != ",") is some(next) and must_be_name(next))
 }
 
 fn is_result_word(word: Str) -> Bool { result_words.any(each => each.1.has(word)) }

@@ -1,7 +1,6 @@
 // What a site has taught the program, beyond the built-in rules.
 import ./aliases { Aliases }
 import ./labels { Labels }
-import ./names
 import ./notice { Source }
 import ./phrases { Phrases }
 
@@ -10,16 +9,12 @@ pub data Site {
   wordings: Phrases = Phrases.new(),  // None of these is built in.
   labels: Labels = Labels.new(),
   fillers: Set<Text> = Set(),
-  // The filler and the aliases' names that have several words, by `wording.bare_name`.
+  // The filler and the aliases' names that have several words, by `names.bare_name`.
   long_names: Map<Text, Text> = Map(),
   most_name_words: Size = 1,
   senders: Aliases = Aliases.new(),
   upses: Aliases = Aliases.new(),
   strings: Aliases = Aliases.new(),
-}
-
-pub fn Site.has_filler(self, value: Str) -> Bool {
-  not @fillers.is_empty() and @fillers.has(names.canonical(value))
 }
 
 // Whether the source has no address or name that's on the left of an alias.

@@ -1,6 +1,8 @@
 // Reads a site file, which has one rule such as "same string: Alpha = A" on each line.
 import unicode
 import ./aliases { Aliases }
+import ./characters { is_letter_or_digit }
+import ./filler
 import ./headers
 import ./labels { Field }
 import ./names
@@ -43,7 +45,7 @@ fn add_if_long(edit site: Site, name: Str) {
   word_count = name.words().count()
   if word_count < 2 { return }
 
-  site.long_names[wording.bare_name(name)] = name
+  site.long_names[names.bare_name(name)] = name
   site.most_name_words = max(site.most_name_words, word_count)
 }
 
@@ -69,7 +71,7 @@ fn add_line(edit site: Site, bytes: [u8]) {
 }
 
 fn value_in(rest: Str) -> Str {
-  if not rest.chars.any(char => wording.is_letter_or_digit(char)) { fail Mistake.no_value }
+  if not rest.chars.any(char => is_letter_or_digit(char)) { fail Mistake.no_value }
 
   unicode.trim(rest)
 }
@@ -79,7 +81,7 @@ fn plain_value_in(rest: Str) -> Str {
   var is_in_word = false
   for char in value.chars {
     // An accent or a vowel sign is part of the letter before it.
-    is_in_word = wording.is_letter_or_digit(char)
+    is_in_word = is_letter_or_digit(char)
       or (is_in_word and unicode.category(char) is :nonspacing_mark | :spacing_mark)
     if not is_in_word and not char.is_space() and char is not '-' | '\u{2010}' | '\u{2011}' {
       fail Mistake.not_plain
@@ -110,7 +112,7 @@ fn add_label(edit site: Site, value: Str, field: Field) {
 }
 
 fn add_filler(edit site: Site, value: Str) {
-  if wording.is_filler(value) { return }
+  if filler.is_built_in(value) { return }
 
   name = names.canonical(value)
   if site.senders.has(unicode.name_key(value)) or site.upses.has(name) or site.strings.has(name) {
@@ -124,12 +126,10 @@ fn add_filler(edit site: Site, value: Str) {
 fn sides_of(rest: Str, site: Site, key_of: fn(Str) -> Text fails Mistake) -> (Text, Text) {
   [left, right] =
     value_in(rest).split('=').map(side => unicode.trim(side)) else fail Mistake.not_one_equals
-  if wording.is_filler(left) or wording.is_filler(right) { fail Mistake.filler_in_alias }
+  if filler.is_built_in(left) or filler.is_built_in(right) { fail Mistake.filler_in_alias }
 
   (from, to) = (key_of(left), key_of(right))
-  if [from, to].any(key => wording.is_filler(key) or site.has_filler(key)) {
-    fail Mistake.filler_in_alias
-  }
+  if [from, to].any(key => filler.is_on_name_line(key, site)) { fail Mistake.filler_in_alias }
 
   (from, to)
 }

@@ -2,7 +2,8 @@
 part result_wording, site_wording
 
 import unicode
-import ./names
+import ./characters { has_only_marks, is_letter_or_digit, with_plain_punctuation }
+import ./names { around_names, must_be_name, number_signs }
 import ./notice { Event, TestResult }
 import ./phrases { Kind, Phrases }
 import ./site { Site }
@@ -237,7 +238,7 @@ fn takes_back(later: [Text], denials: [Text]) -> Bool {
 fn answer_in(later: [Text]) -> Str? {
   answer = (try later.first()).trim()
   is_number =
-    answer is "no" | "0" and later.get(1)?.words().first().map(word => is_label(word)) == true
+    answer is "no" | "0" and later.get(1)?.words().first().map(word => must_be_name(word)) == true
   if is_number { none } else { answer }
 }
 
@@ -343,7 +344,7 @@ fn clauses_of(line: Str, site: Site) -> List<Text> {
 }
 
 // Whether the first word is a "no" that stands for "number", as in "no 2".
-fn starts_with_number(words: [Str]) -> Bool { words is ["no", next, ..] and is_label(next) }
+fn starts_with_number(words: [Str]) -> Bool { words is ["no", next, ..] and must_be_name(next) }
 
 // Replaces each character outside ASCII that isn't part of a word. An accent that's typed apart
 // from its letter is part of one.
@@ -353,24 +354,6 @@ fn with_hyphens_for_marks(line: Str) -> Text {
     is_in_word =
       is_letter_or_digit(char) or (is_in_word and unicode.category(char) == :nonspacing_mark)
     plain.push_char(if is_in_word or Int(char) < 128 { char } else { '-' })
-  }
-
-  plain
-}
-
-// Hyphens are left as they are, since a name may have one and has to match its name line.
-fn with_plain_punctuation(line: Str) -> Text {
-  if line.is_ascii() { return line }
-
-  var plain = ""
-  for char in line.chars {
-    match char {
-      '—' => plain.add(" - ")
-      '…' => plain.add("... ")
-      '‘' | '’' => plain.add("'")
-      '“' | '”' => plain.add("\"")
-      else => plain.push_char(if char.is_space() { ' ' } else { char })
-    }
   }
 
   plain
@@ -470,34 +453,12 @@ fn starts_with_any(words: Str, phrases: [Text]) -> Bool {
   phrases.any(phrase => rest.starts_with(phrase) and rest.get(phrase.size) == ' ')
 }
 
-const fillers: List<Text> = ["n/a", "none", "unknown", "all", "all strings"]
-
-// Whether the whole value of a line such as "String: N/A" names nothing.
-pub fn is_filler(value: Str) -> Bool {
-  has_only_marks(value) or fillers.any(filler => unicode.equals_no_case(value, filler))
-}
-
-fn has_only_marks(text: Str) -> Bool {
-  not text.chars.any(char => is_letter_or_digit(char)) and not is_garbled(text)
-}
-
-// Whether the text had bytes that weren't in its charset, and so may have lost a letter.
-pub fn is_garbled(text: Str) -> Bool { text.contains("\u{fffd}") }
-
-// Numerals such as Ⅱ and ② count too, or strings that are named by them would be taken for one.
-pub fn is_letter_or_digit(char: Char) -> Bool {
-  unicode.is_letter(char)
-    or unicode.category(char) is :decimal_number | :letter_number | :other_number
-}
-
 // These may follow the word "string" without being its name.
 const not_names: List<Text> = [
   "is", "are", "has", "have", "was", "were", "on", "no", "now", "back", "alert", "notice",
   "controller", "self", "self-test", "selftest", "test", "passed", "failed", "transferred",
   "switched", "returned", "restarted",
 ]
-
-const around_names = ascii_set(".,:;!?()[]<>\{}|\"'#-_*/")
 
 // A name in passing. It isn't certain if it may be an ordinary word, or if a name line may spell it
 // differently, as "String: No. 2" does.
@@ -514,7 +475,7 @@ pub fn strings_in(line: Str, site: Site) -> List<Mention> {
     noun => means_string(noun, site),
     words,
     site,
-    (name, rest) => is_label(name)
+    (name, rest) => must_be_name(name)
       or (starts_with_name(rest, site) and not is_second_noun(name, site)),
   ) + lists_after(noun => means_strings(noun, site), words, site)
 }
@@ -543,11 +504,11 @@ pub fn upses_in(line: Str, site: Site) -> List<Mention> {
     noun => noun.equals_no_case_ascii("ups"),
     words,
     site,
-    (name, _) => is_label(name) or is_list_of_labels(name),
+    (name, _) => must_be_name(name) or must_be_names(name),
   ) + lists_after(noun => noun.equals_no_case_ascii("upses"), words, site)
   for word in words {
     name = word.trim_chars(around_names)
-    if name.lower_ascii().starts_with("ups") and is_label(name) {
+    if name.lower_ascii().starts_with("ups") and must_be_name(name) {
       mentions.push(Mention { name, is_certain: true })
     }
   }
@@ -591,22 +552,16 @@ fn joined_name(text: Str) -> Str? {
 
   var end = start
   for part in text[start..].split_in(name_joints) {
-    if not is_label(part.trim_chars(around_names)) { break }
+    if not must_be_name(part.trim_chars(around_names)) { break }
     end += part.size + 1
   }
 
   if end == start { none } else { text[start..end - 1] }
 }
 
-// Whether a word has to be a name, because it's one letter or has a digit or an @.
-fn is_label(word: Str) -> Bool {
-  word.bytes.any(byte => byte.is_digit() or byte == '@')
-    or (word.char_count() == 1 and not is_filler(word))
-}
-
 const list_marks = ascii_set(",&")
 
-fn is_list_of_labels(word: Str) -> Bool { word.split_in(list_marks).all(part => is_label(part)) }
+fn must_be_names(word: Str) -> Bool { word.split_in(list_marks).all(part => must_be_name(part)) }
 
 // Whether the first word may be a name, and isn't the rest of the sentence, as in "battery string
 // transfer to battery".
@@ -618,9 +573,6 @@ fn starts_with_name(words: [Str], site: Site) -> Bool {
   clause = clauses_of(words.first_items(4).join(" "), site)[0]
   not event_phrases.any(phrase => around(clause, phrase) is some((" ", _)))
 }
-
-// These may come between a noun and its name, as in "string number 2".
-const number_signs: List<Text> = ["#", "=", "№", "no", "nr", "number", "id", "name"]
 
 // `is_name` gets a word that follows the noun, and the line's words from that one on.
 fn names_after(
@@ -638,13 +590,14 @@ fn names_after(
     has_sign = number_signs.has(sign)
       and words.get(next + 1)?.trim_chars(around_names) is some(following)
       and is_name(following, words[next + 1..])
-      and (sign != "no" or is_label(following))
+      and (sign != "no" or must_be_name(following))
     rest = words[if has_sign { next + 1 } else { next }..]
     name = rest[0].trim_chars(around_names)
     if not is_name(name, rest) { continue }
 
     // A site's wording may hold the noun, as "string discharging" and "string 2 on bypass" do.
-    if place_in_wording(words, next, site) is some(place) and (place == 0 or not is_label(name)) {
+    if place_in_wording(words, next, site) is some(place)
+        and (place == 0 or not must_be_name(name)) {
       continue
     }
 
@@ -652,7 +605,7 @@ fn names_after(
     (whole, size) = long_name_at(rest, site) else (name, 1)
     mentions.push(Mention {
       name: whole,
-      is_certain: is_label(name) and not has_sign and not may_be_list,
+      is_certain: must_be_name(name) and not has_sign and not may_be_list,
     })
 
     if second_name(rest[size - 1..], site) is some(second) {
@@ -667,14 +620,13 @@ fn names_after(
 // of words.
 fn long_name_at(words: [Str], site: Site) -> (Text, Int)? {
   for size in reverse 2..min(words.size, site.most_name_words) + 1 {
-    if site.long_names.get(bare_name(words[..size].join(" "))) is some(name) { return (name, size) }
+    if site.long_names.get(names.bare_name(words[..size].join(" "))) is some(name) {
+      return (name, size)
+    }
   }
 
   none
 }
-
-// A sentence may put marks around a name, and a name such as "A (rack 4)" may end in one.
-pub fn bare_name(text: Str) -> Text { names.canonical(text.trim_chars(around_names)) }
 
 // A plural never names just one, as "strings 1-4" would.
 fn lists_after(is_plural: fn(Str) -> Bool, words: [Str], site: Site) -> List<Mention> {
@@ -682,7 +634,7 @@ fn lists_after(is_plural: fn(Str) -> Bool, words: [Str], site: Site) -> List<Men
     is_plural,
     words,
     site,
-    (name, rest) => is_label(name) and second_name(rest, site) is not none,
+    (name, rest) => must_be_name(name) and second_name(rest, site) is not none,
   )
 }
 
@@ -697,7 +649,7 @@ fn second_name(words: [Str], site: Site) -> Str? {
   [first, second, ..] = words else return none
   if is_and(second) {
     name = (try words.get(2)).trim_chars(around_names)
-    return if is_label(name) { name } else { none }
+    return if must_be_name(name) { name } else { none }
   }
 
   if second.lower_ascii() is "or" | "to" | "through" | "+" {
@@ -720,7 +672,7 @@ fn is_and(word: Str) -> Bool { word == "&" or word.equals_no_case_ascii("and") }
 // Whether the second word is a name of the same form as the first.
 fn are_alike(first: Str, second: Str) -> Bool {
   name = second.trim_chars(around_names)
-  is_label(name) and form_of(name) == form_of(first.trim_chars(around_names))
+  must_be_name(name) and form_of(name) == form_of(first.trim_chars(around_names))
 }
 
 const digits = ascii_set("0123456789")
