@@ -8,6 +8,7 @@ import ./filler
 import ./headers { date_of, delivery_time, envelope_sender, sender_of, subject_of }
 import ./html_text
 import ./names { names_in }
+import ./names_in_passing { Mention }
 import ./notice { Event, MailNumber, Notice, Source, TestResult }
 import ./problem { Problem }
 import ./secondhand { is_secondhand }
@@ -46,7 +47,7 @@ type Alert {
 // What a mail calls its UPS, or its string.
 type Names {
   labeled: List<Text>,
-  in_passing: List<wording.Mention>,
+  in_passing: List<Mention>,
   site: read Site,
   aliases: read Aliases,
 }
@@ -160,7 +161,7 @@ fn Alert.ups_names(self, lines: [Sentence]) -> Names {
 
   Names {
     labeled: @body.ups_names,
-    in_passing: lines.flat_map(line => wording.upses_in(line.text, @site)),
+    in_passing: lines.flat_map(line => names_in_passing.upses_in(line.text, @site)),
     site: @site,
     aliases: @site.upses,
   }
@@ -171,7 +172,7 @@ fn Alert.string_names(self, lines: [Sentence]) -> Names {
 
   Names {
     labeled: @body.string_names,
-    in_passing: lines.flat_map(line => wording.strings_in(line.text, @site)),
+    in_passing: lines.flat_map(line => names_in_passing.strings_in(line.text, @site)),
     site: @site,
     aliases: @site.strings,
   }
@@ -208,9 +209,10 @@ fn Body.says_nothing(self, site: Site) -> Bool {
     and @ups_names.is_empty()
     and @string_names.is_empty()
     and @first_line.events.is_empty()
-    and (wording.upses_in(@first_line.text, site) + wording.strings_in(@first_line.text, site)).all(
-      mention => filler.is_in_passing(mention.name, site, has_name_line: false)
-    )
+    and (
+      names_in_passing.upses_in(@first_line.text, site)
+        + names_in_passing.strings_in(@first_line.text, site)
+    ).all(mention => filler.is_in_passing(mention.name, site, has_name_line: false))
 }
 
 // Splits a name line such as "UPS: East, String: A" before each label. Any other line stays whole.
@@ -386,7 +388,7 @@ fn Names.given(self) -> List<Text> {
     .map(name => @aliases.resolve(name))
 }
 
-fn Names.is_filler(self, mention: wording.Mention) -> Bool {
+fn Names.is_filler(self, mention: Mention) -> Bool {
   filler.is_in_passing(mention.name, @site, has_name_line: not @labeled.is_empty())
 }
 

@@ -3,17 +3,13 @@ import server/scenarios
 import ./drafts { Gap }
 import ./mails { read, source_named }
 import ./samples { wordings }
-import ./site { Site }
 import ./tool { alert, expect_report, two_unpaired_strings }
-import ./wording
 
 fn string_names_in(line: Str) -> List<Text> {
-  wording.strings_in(line, Site {}).map(mention => mention.name)
+  strings_in(line, Site {}).map(mention => mention.name)
 }
 
-fn ups_names_in(line: Str) -> List<Text> {
-  wording.upses_in(line, Site {}).map(mention => mention.name)
-}
+fn ups_names_in(line: Str) -> List<Text> { upses_in(line, Site {}).map(mention => mention.name) }
 
 test "a string's name follows the word string" {
   expect string_names_in("Battery string B2 is on battery") == ["B2"]
@@ -71,7 +67,7 @@ test "what follows UPS or string isn't a name if it's the event, or only a mark"
   }
 }
 
-const number_signs: List<Text> = [
+const signs_before_names: List<Text> = [
   " No. ", " no ", " Nr. ", " number ", " # ", " ID ", " ID: ", " name: ", " = ", " № ",
 ]
 
@@ -80,13 +76,13 @@ test "a name is read however it's joined to its noun, but doesn't narrow a resta
   (words, event) = each(wordings)
   for name in ["2", "12", "B", "C3", "A-1"] {
     expected: Text? = if event == :restart { none } else { name }
-    for sign in number_signs + ["-", "_", "#", ":", "="] {
+    for sign in signs_before_names + ["-", "_", "#", ":", "="] {
       for line in ["String{sign}{name} {words}", "{words} (string{sign}{name})"] {
         expect read(line).source == source_named(string: expected)
       }
     }
 
-    for sign in number_signs {
+    for sign in signs_before_names {
       expect read("UPS{sign}{name} {words}").source.ups == expected
     }
 

@@ -119,7 +119,7 @@ fn with_restarts_marked(clauses: [Text], site: Site) -> List<Text>? {
 
 // Takes a line's words as they're written, and returns how many words of a site's wording come
 // before the one at `at`. Returns none if that one isn't in such a wording.
-fn place_in_wording(words: [Str], at: Size, site: Site) -> Int? {
+pub fn place_in_wording(words: [Str], at: Size, site: Site) -> Int? {
   reach = try site.wordings.most_words()
   onward = words[at..].first_items(reach).join(" ")
   keys = keys_of(words_of(clauses_of("{words[..at].last_items(reach).join(" ")} {onward}", site)))
