@@ -1,5 +1,4 @@
 // Checks how a body is decoded, which of its versions is read, and how it's split into fields.
-import unicode
 import server/scenarios
 import ./drafts { Case, Draft, Name }
 import ./mails { cut_short, outcome_of, read, read_all, read_bytes, source_named, usual_headers }

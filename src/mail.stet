@@ -1,39 +1,18 @@
 // Reads the notices out of one mail.
-import unicode
 import extra/mbox
 import extra/mime
 import ./aliases { Aliases }
+import ./body { Body }
 import ./characters { is_garbled }
 import ./filler
 import ./headers { date_of, delivery_time, envelope_sender, sender_of, subject_of }
-import ./html_text
 import ./names { names_in }
 import ./names_in_passing { Mention }
 import ./notice { Event, MailNumber, Notice, Source, TestResult }
 import ./problem { Problem }
 import ./secondhand { is_secondhand }
 import ./site { Site, is_resolved }
-import ./wording
-
-// A line that may state an event, and the events that it does.
-type Sentence { text: Text = "", events: List<Event> = [] }
-
-fn Sentence.of(text: Str, site: Site) -> Sentence {
-  Sentence { text, events: wording.events_in(text, site) }
-}
-
-fn Sentence.states_restart(self) -> Bool { @events.has(:restart) }
-fn Sentence.states_test(self) -> Bool { @events.any(event => event is :self_test(_)) }
-
-// The values of a body's "Label: value" lines, and the first line that isn't one of those.
-type Body {
-  event_lines: List<Sentence> = [],
-  results: List<Text> = [],
-  transfer_results: List<Text> = [],  // Those that aren't labeled "Test result".
-  ups_names: List<Text> = [],
-  string_names: List<Text> = [],
-  first_line: Sentence = Sentence {},
-}
+import ./wording { Sentence }
 
 // The parts of a mail that its notices are read from.
 type Alert {
@@ -84,17 +63,10 @@ fn Alert.of(message: mbox.Message, site: Site) -> Alert {
   (mail, flaws) = mime.parse(message.bytes, mime.Limits {})
   if is_secondhand(mail.headers) { fail Problem.secondhand }
 
-  var parts = mail.body_parts("text/plain"), body = Body.of(parts, site)
-  if mail.is_multipart and body.says_nothing(site) {
-    html = mail.body_parts("text/html")
-    if html.map(part => part.start) != parts.map(part => part.start) {
-      body = Body.of(html, site)
-      parts = html
-    }
-  }
+  body = Body.of(mail, site)
 
   // Controllers often wrap a header line badly, which loses nothing.
-  is_damaged = flaws.any(flaw => flaw is not :stray_line) or parts.any(part => not is_intact(part))
+  is_damaged = body.is_damaged or flaws.any(flaw => flaw is not :stray_line)
   Alert {
     subject: Sentence.of(subject_of(mail.headers), site),
     headers: mail.headers,
@@ -178,96 +150,6 @@ fn Alert.string_names(self, lines: [Sentence]) -> Names {
   }
 }
 
-fn text_of(part: mime.Part, site: Site) -> Text {
-  text = part.text_lossy()
-  if part.headers.content_type() == "text/html" { html_text.of(text, site.labels) } else { text }
-}
-
-fn is_intact(part: mime.Part) -> Bool {
-  _ = part.decoded_body_strict() catch _ { return false }
-  true
-}
-
-fn Body.of(parts: [mime.Part], site: Site) -> Body {
-  text = parts.map(part => text_of(part, site)).join("\n")
-  var body = Body {}
-  for line in text.lines() {
-    for field in fields_in(line, site) {
-      if not body.add_field(field, site) and body.first_line.text.is_empty() {
-        body.first_line = Sentence.of(unicode.trim(field), site)
-      }
-    }
-  }
-
-  body
-}
-
-// Whether it has no labeled line, and its first line gives no event or name.
-fn Body.says_nothing(self, site: Site) -> Bool {
-  @event_lines.is_empty()
-    and @results.is_empty()
-    and @ups_names.is_empty()
-    and @string_names.is_empty()
-    and @first_line.events.is_empty()
-    and (
-      names_in_passing.upses_in(@first_line.text, site)
-        + names_in_passing.strings_in(@first_line.text, site)
-    ).all(mention => filler.is_in_passing(mention.name, site, has_name_line: false))
-}
-
-// Splits a name line such as "UPS: East, String: A" before each label. Any other line stays whole.
-fn fields_in(line: Str, site: Site) -> List<Str> {
-  (label, some(value)) = line.cut(':') else return [line]
-  (middle, some(_)) = value.cut_last(':') else return [line]
-  if not site.labels.is_name_label(label) or wording.is_sentence(value, site) { return [line] }
-
-  var fields = List<Str>(), start = 0, piece_start = label.size + 1
-  for piece in middle.split(':') {
-    if find_final_label(piece, site) is some(at) {
-      field = unicode.trim(line[start..piece_start + at])
-      fields.push(field.strip_suffix(",") else field.trim_suffix(";"))
-      start = piece_start + at
-    }
-
-    piece_start += piece.size + 1
-  }
-
-  fields.push(line[start..])
-  fields
-}
-
-// Returns where a name's label begins, if the text ends with one. "Smart-UPS" isn't one.
-fn find_final_label(text: Str, site: Site) -> Size? {
-  var word_starts = List<Size>(), is_apart = true
-  for (at, char) in unicode.char_indices(text) {
-    if is_apart and not char.is_space() { word_starts.push(at) }
-    is_apart = char.is_space() or char is ',' | ';' | '|' | '/'
-  }
-
-  // The longest is tried first, so "Battery string" is found and not just "string".
-  word_starts.last_items(site.labels.most_words)
-    .first_where(at => site.labels.is_name_label(text[at..]))
-}
-
-// Returns false if the line isn't a field that notices have.
-fn Body.add_field(edit self, line: Str, site: Site) -> Bool {
-  (label, some(rest)) = line.cut(':') else return false
-  field = site.labels.field_of(label) else return false
-  value = unicode.trim(rest)
-  match field {
-    :event => @event_lines.push(Sentence.of(value, site))
-    :result | :test_result => {
-      @results.push(value)
-      if field == :result { @transfer_results.push(value) }
-    }
-    :ups if not wording.is_sentence(value, site) => @ups_names.push(value)
-    :string if not wording.is_sentence(value, site) => @string_names.push(value)
-    else => return false
-  }
-
-  true
-}
-
 // For a mail with no restart. Event lines decide if there are any, or else the subject, or else the
 // body's first line.
 fn Alert.event(self) -> Event {
@@ -291,7 +173,11 @@ fn Alert.event(self) -> Event {
   event = events.first() else fail Problem.not_a_notice
   if events.any(other => other != event) { fail Problem.several_events }
   if event is :self_test(_) { return :self_test(@result_of(lines)) }
-  if @body.transfer_results.any(value => wording.denies_transfer(value, @site)) {
+
+  // A "Test result:" line is about a self-test, so it can't deny a transfer.
+  if @body.results.any(
+    line => line.field == :result and wording.denies_transfer(line.value, @site)
+  ) {
     fail Problem.not_a_notice
   }
 
@@ -322,7 +208,7 @@ fn Alert.result_of(self, lines: [Sentence]) -> TestResult {
     ((text, result)) => result is not :other(_) or wording.tells_a_result(text, @site)
   )
   (line, stated) = telling else (opening.first() else candidates[0])
-  values = @body.results.filter(result => not result.is_empty())
+  values = @body.results.map(each => each.value).filter(value => not value.is_empty())
   if values.is_empty() {
     return @contradiction_of(stated, line) else @if_linked(stated, [line], are_values: false)
   }

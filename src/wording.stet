@@ -458,3 +458,14 @@ pub fn starts_with_event(text: Str, site: Site) -> Bool {
   clause = clauses_of(text, site)[0]
   event_phrases.any(phrase => around(clause, phrase) is some((" ", _)))
 }
+
+// A line that may state an event, and the events that it does.
+pub data Sentence { text: Text = "", events: List<Event> = [] }
+
+pub fn Sentence.of(text: Str, site: Site) -> Sentence {
+  Sentence { text, events: events_in(text, site) }
+}
+
+pub fn Sentence.states_restart(self) -> Bool { @events.has(:restart) }
+
+pub fn Sentence.states_test(self) -> Bool { @events.any(event => event is :self_test(_)) }
