@@ -1,7 +1,6 @@
 // Checks which one name a mail gives its UPS and its string.
 import ./drafts { Case }
 import ./mails { read, source_named }
-import ./problem { Problem }
 import ./samples { wordings }
 
 test "a string is named by its line, or else in passing" {
