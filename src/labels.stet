@@ -61,3 +61,8 @@ pub fn Labels.begins_cell(self, text: Str) -> Bool {
 pub fn Labels.has_string_noun(self, word: Str) -> Bool {
   not @string_nouns.is_empty() and @own_field(word) == :string
 }
+
+// Whether a name may follow this word, which is in lower case.
+pub fn Labels.is_noun(self, word: Str) -> Bool {
+  word is "string" | "ups" or @has_string_noun(word)
+}

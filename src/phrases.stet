@@ -1,12 +1,7 @@
 // Wordings of events, to be found in a line as whole words.
 
-// A mark stands for a site's wording in a clause. No word of a mail can have a %.
-pub table Kind | mark: Str {
-  restart      | "%restart"
-  self_test    | "%test"
-  on_battery   | "%battery"
-  on_mains     | "%mains"
-}
+// Which event a wording states.
+pub type Kind = restart | self_test | on_battery | on_mains
 
 pub type Phrases { kinds: Map<List<Text>, Kind> = Map(), sizes: List<Size> = [] }
 
@@ -23,7 +18,7 @@ pub fn Phrases.add(edit self, take words: List<Text>, kind: Kind) {
   @kinds[words] = kind
 }
 
-// Returns every place where one of them stands, even inside another.
+// Returns every place where one of them stands, even inside another, in the order of their starts.
 pub fn Phrases.find_in(self, words: [Text]) -> List<Found> {
   var found = List<Found>()
   for start in 0..words.size {

@@ -18,15 +18,15 @@ pub fn is_linked(
   site: Site,
 ) -> Bool {
   clauses = lines.flat_map(line => without_unlinked_results(line, are_values, names, site))
-  not clauses.any(clause => clause.has('%')) or result_among(clauses, site) == apparent
+  not clauses.any(clause => clause.has(left_out)) or result_among(clauses, site) == apparent
 }
 
 // A result has to be next to an anchor, but for links.
 type Role = anchor | link | result | other
 
-// Returns the line's clauses, with a % in place of each result that isn't linked.
-fn without_unlinked_results(line: Str, is_value: Bool, names: [Text], site: Site) -> List<Text> {
-  var words = words_of(clauses_of(line, site))
+// Returns the line's clauses, without each result that isn't linked.
+fn without_unlinked_results(line: Str, is_value: Bool, names: [Text], site: Site) -> List<Clause> {
+  var words = words_across(clauses_of(line, site))
   roles = roles_of(words, names, site)
   for at, role in roles {
     if role != :result { continue }
@@ -34,7 +34,7 @@ fn without_unlinked_results(line: Str, is_value: Bool, names: [Text], site: Site
     before =
       roles[..at].last_where(each => each != :link) else (if is_value { :anchor } else { :other })
     after = roles[at + 1..].first_where(each => each != :link) else :other
-    if before != :anchor and after != :anchor { words[at] = "%" }
+    if before != :anchor and after != :anchor { words[at] = left_out }
   }
 
   clauses_from(words)
@@ -72,16 +72,20 @@ fn roles_of(words: [Text], names: [Text], site: Site) -> List<Role> {
 
 fn is_link(words: [Text], at: Size, site: Site) -> Bool {
   word = words[at]
-  if word == "," or linking_words.has(word) or must_be_name(word) or is_noun(word, site) {
+  if word == clause_break
+      or linking_words.has(word)
+      or must_be_name(word)
+      or site.labels.is_noun(word) {
     return true
   }
 
   // A sign belongs to its name, as in "string No. 2".
-  number_signs.has(word)
+  (word == number_sign or number_signs.has(word))
     and at > 0
-    and is_noun(words[at - 1], site)
+    and site.labels.is_noun(words[at - 1])
     and (word != "no"
-      or words[at + 1..].first_where(next => next != ",") is some(next) and must_be_name(next))
+      or words[at + 1..].first_where(next => next != clause_break) is some(next)
+        and must_be_name(next))
 }
 
 fn is_result_word(word: Str) -> Bool { result_words.any(each => each.1.has(word)) }
@@ -100,27 +104,27 @@ pub fn says_test_failed(line: Str, site: Site) -> Bool {
   }
 
   // Likewise for a failure, such as "Self-test failed: 0".
-  clauses.any(clause => mentions(clause, bad_endings))
+  clauses.any(clause => clause.has_any(bad_endings))
     and apparent_result(line, site) is :failed | :aborted
 }
 
 // "Test failed" and "Status: failed" are, and "Fan failed" isn't.
-fn is_about_a_test(clauses: [Text]) -> Bool {
-  clauses.any(clause => mentions(clause, test_phrases) or around(clause, "test") is not none)
+fn is_about_a_test(clauses: [Clause]) -> Bool {
+  clauses.any(clause => clause.has_any(test_phrases) or clause.has("test"))
     or clauses.all(clause => clause.words().all(word => word == "status" or bad_endings.has(word)))
 }
 
-fn tells_of_failure(clauses: [Text]) -> Bool {
+fn tells_of_failure(clauses: [Clause]) -> Bool {
   for at, clause in clauses {
     is_so = answer_in(clauses[at + 1..]) is not some("no" | "false" | "none" | "0")
     for word in bad_endings {
-      if around(clause, word) is some((before, _)) and is_so and not rules_out(before, word) {
+      if clause.around(word) is some((before, _)) and is_so and not rules_out(before, word) {
         return true
       }
     }
 
     for word in passed_words {
-      if around(clause, word) is some((before, _)) and (not is_so or rules_out(before, word)) {
+      if clause.around(word) is some((before, _)) and (not is_so or rules_out(before, word)) {
         return true
       }
     }
@@ -131,10 +135,10 @@ fn tells_of_failure(clauses: [Text]) -> Bool {
 
 // Unlike `denies`, this takes only a denial that's close to the word. So "self-test with no load
 // failed" is a failure, and "without any errors" isn't.
-fn rules_out(before: Str, word: Str) -> Bool {
+fn rules_out(before: Clause, word: Str) -> Bool {
   words = before.words().filter(each => each != "been")
   near = words.last_items(if word is "failure" | "error" | "errors" | "pass" { 2 } else { 1 })
   words is ["0"] | [.., "with", "0"]
-    or denies(" {near.join(" ")} ")
+    or denies(Clause.of(near))
     or near.any(each => each is "without" | "non" | "un")
 }

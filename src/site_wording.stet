@@ -22,20 +22,13 @@ pub fn built_in_kind(words: [Text]) -> Kind? { built_in_wordings.kind_of(words) 
 // Returns the words that a site's wording stands for. A spaced hyphen ends a clause in a mail, so
 // "System - started" is spelled both with that break and without it.
 pub fn spellings_of(value: Str) -> List<List<Text>> {
-  keys = keys_of(words_of(clauses_of(value, Site {}).filter(clause => not clause.is_blank())))
-  [keys.filter(key => key != ","), keys]
+  keys = keys_of(words_across(clauses_of(value, Site {}).filter(clause => not clause.is_blank())))
+  [keys.filter(key => key != clause_break), keys]
 }
 
-// A comma stands between two clauses.
-fn words_of(clauses: [Text]) -> List<Text> { clauses.join(",").words().map(word => copy word) }
-
-fn clauses_from(words: [Text]) -> List<Text> {
-  " {words.join(" ")} ".split(',').map(clause => copy clause)
-}
-
-// Clauses are in lower case only within ASCII, and may have a # for "no".
+// Returns a line's words in the form in which a site's wordings are compared with them.
 fn keys_of(words: [Text]) -> List<Text> {
-  words.map(word => if word == "#" {
+  words.map(word => if word == number_sign {
     "no"
   } else if word.is_ascii() {
     word
@@ -46,10 +39,14 @@ fn keys_of(words: [Text]) -> List<Text> {
 
 // Replaces each of the site's wordings by its mark, and leaves out any wording that's inside a
 // longer one. Returns none if the line has none of the site's.
-fn with_wordings_marked(clauses: [Text], site: Site, keeps_results: Bool = false) -> List<Text>? {
+fn with_wordings_marked(
+  clauses: [Clause],
+  site: Site,
+  keeps_results: Bool = false,
+) -> List<Clause>? {
   if site.wordings.is_empty() { return none }
 
-  words = words_of(clauses)
+  words = words_across(clauses)
   keys = keys_of(words)
   own = site.wordings.find_in(keys)
   if own.is_empty() { return none }
@@ -61,7 +58,7 @@ fn with_wordings_marked(clauses: [Text], site: Site, keeps_results: Bool = false
 
     if done < each.start { marked.extend(words[done..each.start]) }
     if built_in_kind(keys[each.start..each.end]) is none {
-      marked.push(each.kind.mark)
+      marked.push(stand_in_for(each.kind))
       if keeps_results and each.kind == :self_test {
         marked.extend(words_for_result(words[each.start..each.end], words.get(each.end) else ""))
       }
@@ -83,38 +80,42 @@ const denial_words: List<Text> =
 // Returns the words of a site's self-test wording that bear on its result. Only its last word can
 // give one, and not if another is next, as in "power failure" before "passed".
 fn words_for_result(own: [Text], next: Str) -> List<Text> {
-  if has_result(" {own.join(" ")} ") and has_result(" {next} ") { return [] }
+  if own.any(word => is_result_or_trouble(word)) and is_result_or_trouble(next) { return [] }
 
   last = own[own.size - 1]
-  if not has_result(" {last} ") {
-    return own.filter(word => not denial_words.has(word) and not has_result(" {word} "))
+  if not is_result_or_trouble(last) {
+    return own.filter(word => not denial_words.has(word) and not is_result_or_trouble(word))
   }
 
   // The other words may still cast doubt on it, as in "not OK" or "failed to pass".
-  others = " {own[..own.size - 1].join(" ")} ".replace(" failed to ", " unable to ")
-  words_of([others]).filter(word => not is_result_word(word)) + [last]
+  others = clauses_from(own[..own.size - 1]).map(clause => clause.replace("failed to", "unable to"))
+  words_across(others).filter(word => not is_result_word(word)) + [last]
 }
 
 // A restart counts even inside another wording. So here the site's wordings keep their words, but
 // for denials, and each restart gets its mark before it.
-fn with_restarts_marked(clauses: [Text], site: Site) -> List<Text>? {
+fn with_restarts_marked(clauses: [Clause], site: Site) -> List<Clause>? {
   if site.wordings.is_empty() { return none }
 
-  var words = words_of(clauses)
+  var words = words_across(clauses)
   own = site.wordings.find_in(keys_of(words))
   if own.is_empty() { return none }
 
   for each in own {
     for edit word in words[each.start..each.end] {
-      if denial_words.has(word) { word = "#" }
+      if denial_words.has(word) { word = left_out }
     }
   }
 
-  for each in own {
-    if each.kind == :restart { words[each.start] = "{each.kind.mark} {words[each.start]}" }
+  var marked = List<Text>(), done = 0
+  for each in own.filter(each => each.kind == :restart) {
+    marked.extend(words[done..each.start])
+    marked.push(stand_in_for(:restart))
+    done = each.start
   }
 
-  clauses_from(words)
+  marked.extend(words[done..])
+  clauses_from(marked)
 }
 
 // Takes a line's words as they're written, and returns how many words of a site's wording come
@@ -122,9 +123,10 @@ fn with_restarts_marked(clauses: [Text], site: Site) -> List<Text>? {
 pub fn place_in_wording(words: [Str], at: Size, site: Site) -> Int? {
   reach = try site.wordings.most_words()
   onward = words[at..].first_items(reach).join(" ")
-  keys = keys_of(words_of(clauses_of("{words[..at].last_items(reach).join(" ")} {onward}", site)))
-  later = words_of(clauses_of(onward, site))
-  position = keys.size - later.size + try later.find_where(word => word != ",")
+  keys =
+    keys_of(words_across(clauses_of("{words[..at].last_items(reach).join(" ")} {onward}", site)))
+  later = words_across(clauses_of(onward, site))
+  position = keys.size - later.size + try later.find_where(word => word != clause_break)
   site.wordings.find_in(keys)
     .filter(each => each.start <= position < each.end)
     .map(each => position - each.start)
@@ -132,8 +134,7 @@ pub fn place_in_wording(words: [Str], at: Size, site: Site) -> Int? {
 }
 
 // Takes the words after a site's transfer, as in "power failure not detected".
-fn starts_with_denial(after: Str) -> Bool {
-  words = after.trim_prefix("did ").words().list()
-  first = words.first() else return false
-  denies(" {first} ") and not starts_with_number(words)
+fn starts_with_denial(after: Clause) -> Bool {
+  words = after.words()
+  denies(Clause.of(words.first_items(1))) and not starts_with_number(words)
 }

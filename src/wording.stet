@@ -2,7 +2,11 @@
 part result_wording, site_wording
 
 import unicode
-import ./characters { is_letter_or_digit, with_plain_punctuation }
+import ./characters { is_letter_or_digit }
+import ./clauses {
+  Clause, clause_break, clauses_from, clauses_of, left_out, number_sign, stand_in_for,
+  starts_with_number, words_across,
+}
 import ./names { must_be_name, number_signs }
 import ./notice { Event, TestResult }
 import ./phrases { Kind, Phrases }
@@ -19,7 +23,7 @@ const restart_phrases: List<Text> = [
   "coldstart",
   "warm start",
   "warmstart",
-  Kind.restart.mark,
+  stand_in_for(:restart),
 ]
 
 // These tell of a restart that's past or still to come, and state none.
@@ -30,14 +34,14 @@ const other_restarts: List<Text> = ["restart", "reboot"].flat_map(word => [
   "will {word} when",
 ])
 
-const test_phrases: List<Text> = ["self test", "selftest", "battery test", Kind.self_test.mark]
+const test_phrases: List<Text> = ["self test", "selftest", "battery test", stand_in_for(:self_test)]
 
 const battery_phrases: List<Text> = [
   "on battery",
   "transfer to battery",
   "transferred to battery",
   "switched to battery",
-  Kind.on_battery.mark,
+  stand_in_for(:on_battery),
 ]
 
 const mains_phrases: List<Text> = [
@@ -53,7 +57,7 @@ const mains_phrases: List<Text> = [
   "switched to mains",
   "mains restored",
   "power restored",
-  Kind.on_mains.mark,
+  stand_in_for(:on_mains),
 ]
 
 const passed_words: List<Text> = ["passed", "pass", "ok", "successful", "successfully"]
@@ -131,9 +135,6 @@ const state_followers: List<Text> = [
   "power", "at", "after", "again", "because", "due", "since", "for", "now", "backup", "with", "and",
 ]
 
-const clause_ends = ascii_set(".,:;!?()[]|\"")
-const word_ends = ascii_set(" \t-_*/\\<>\{}+&#$%^`~")
-
 // Returns the event that the line states, or both transfers, or a restart and then a self-test.
 //
 // A restart outranks a transfer, since missing one could count a false outage. So does a self-test,
@@ -146,11 +147,11 @@ pub fn events_in(line: Str, site: Site) -> List<Event> {
 pub fn is_sentence(value: Str, site: Site) -> Bool {
   clauses = clauses_of(value, site)
   not events_among(clauses, value, site).is_empty()
-    or clauses.any(clause => mentions(clause, other_restarts))
+    or clauses.any(clause => clause.has_any(other_restarts))
 }
 
 // Here and below, `worded` is `clauses` with the site's wordings marked.
-fn events_among(clauses: [Text], line: Str, site: Site) -> List<Event> {
+fn events_among(clauses: [Clause], line: Str, site: Site) -> List<Event> {
   marked = with_wordings_marked(clauses, site)
   worded = marked else clauses
   var events = List<Event>()
@@ -162,14 +163,14 @@ fn events_among(clauses: [Text], line: Str, site: Site) -> List<Event> {
   if events.is_empty() { transfers_in(clauses, worded) } else { events }
 }
 
-fn has_restart(clauses: [Text], line: Str, site: Site) -> Bool {
-  if not any_reading(clauses, site, clause => mentions(clause, restart_phrases)) { return false }
+fn has_restart(clauses: [Clause], line: Str, site: Site) -> Bool {
+  if not any_reading(clauses, site, clause => clause.has_any(restart_phrases)) { return false }
 
   any_reading(clauses, site, clause => states_restart(clause))
     or (any_reading(
       clauses,
       site,
-      clause => mentions(without(other_restarts, clause), restart_phrases),
+      clause => clause.without(other_restarts).has_any(restart_phrases),
     )
       and any_reading(
         clauses_of(with_quotations_closed(line), site),
@@ -179,19 +180,19 @@ fn has_restart(clauses: [Text], line: Str, site: Site) -> Bool {
 }
 
 // The clauses are also read as they are, so that no site's wording can hide a restart.
-fn any_reading(clauses: [Text], site: Site, holds: fn(Str) -> Bool) -> Bool {
+fn any_reading(clauses: [Clause], site: Site, holds: fn(Clause) -> Bool) -> Bool {
   clauses.any(clause => holds(clause))
     or (with_restarts_marked(clauses, site) is some(marked) and marked.any(clause => holds(clause)))
 }
 
 // Beside a transfer, "last self-test passed" is only background.
-fn states_test(clauses: [Text], worded: [Text]) -> Bool {
-  worded.any(clause => mentions(clause, test_phrases))
-    and (worded.any(clause => mentions(without(earlier_tests, clause), test_phrases))
+fn states_test(clauses: [Clause], worded: [Clause]) -> Bool {
+  worded.any(clause => clause.has_any(test_phrases))
+    and (worded.any(clause => clause.without(earlier_tests).has_any(test_phrases))
       or transfers_in(clauses, worded).is_empty())
 }
 
-fn transfers_in(clauses: [Text], worded: [Text]) -> List<Event> {
+fn transfers_in(clauses: [Clause], worded: [Clause]) -> List<Event> {
   if clears_on_battery(clauses, worded) { return [:on_mains] }
 
   var events = List<Event>()
@@ -209,20 +210,20 @@ pub fn is_cleared_on_battery(line: Str, site: Site) -> Bool {
   clears_on_battery(clauses, with_wordings_marked(clauses, site) else clauses)
 }
 
-fn clears_on_battery(clauses: [Text], worded: [Text]) -> Bool {
+fn clears_on_battery(clauses: [Clause], worded: [Clause]) -> Bool {
   any_upheld(clauses, transfer_setbacks, clause => is_clearing(clause))
     and has_transfer(worded, battery_phrases)
 }
 
 // The word has to stand alone, since "overload cleared" is about something else.
-fn is_clearing(clause: Str) -> Bool { clause is " cleared " | " resolved " }
+fn is_clearing(clause: Clause) -> Bool { clause.is_just("cleared") or clause.is_just("resolved") }
 
-fn has_transfer(clauses: [Text], phrases: [Text]) -> Bool {
+fn has_transfer(clauses: [Clause], phrases: [Text]) -> Bool {
   any_upheld(clauses, transfer_setbacks, clause => states_transfer(clause, phrases))
 }
 
 // Whether a clause states something that the next one doesn't take back, as in "on mains: no".
-fn any_upheld(clauses: [Text], denials: [Text], states: fn(Str) -> Bool) -> Bool {
+fn any_upheld(clauses: [Clause], denials: [Text], states: fn(Clause) -> Bool) -> Bool {
   for at, clause in clauses {
     if states(clause) and not takes_back(clauses[at + 1..], denials) { return true }
   }
@@ -230,15 +231,15 @@ fn any_upheld(clauses: [Text], denials: [Text], states: fn(Str) -> Bool) -> Bool
   false
 }
 
-fn takes_back(later: [Text], denials: [Text]) -> Bool {
+fn takes_back(later: [Clause], denials: [Text]) -> Bool {
   answer_in(later) is some(answer) and (answer is "no" | "false" or denials.has(answer))
 }
 
 // Returns the first clause's words, unless they only begin a number, as in "No. 2" or "0.5".
-fn answer_in(later: [Text]) -> Str? {
-  answer = (try later.first()).trim()
+fn answer_in(later: [Clause]) -> Str? {
+  answer = (try later.first()).text()
   is_number =
-    answer is "no" | "0" and later.get(1)?.words().first().map(word => must_be_name(word)) == true
+    answer is "no" | "0" and later.get(1)?.first_word().map(word => must_be_name(word)) == true
   if is_number { none } else { answer }
 }
 
@@ -248,7 +249,7 @@ pub fn apparent_result(line: Str, site: Site) -> TestResult {
   result_among(clauses_of(line, site), site) else :other(line)
 }
 
-fn result_among(written: [Text], site: Site) -> TestResult? {
+fn result_among(written: [Clause], site: Site) -> TestResult? {
   marked = with_wordings_marked(written, site, keeps_results: true)
   clauses = marked else written
   var results = List<(TestResult, Bool)>()
@@ -264,149 +265,78 @@ fn result_among(written: [Text], site: Site) -> TestResult? {
   if only == :passed and clauses.any(clause => doubts_a_pass(clause)) { none } else { only }
 }
 
-fn doubts_a_pass(clause: Str) -> Bool {
+fn doubts_a_pass(clause: Clause) -> Bool {
   affirms(clause, bad_endings)
-    or (mentions(clause, passed_words) and not affirms(clause, passed_words))
-    or mentions(clause, earlier_tests)
-    or (not mentions(clause, passed_words)
-      and mentions(clause, test_phrases)
+    or (clause.has_any(passed_words) and not affirms(clause, passed_words))
+    or clause.has_any(earlier_tests)
+    or (not clause.has_any(passed_words)
+      and clause.has_any(test_phrases)
       and tells_of_failure([clause]))
 }
 
 // Whether the line says how a test ended, even unclearly, and isn't just a heading.
 pub fn tells_a_result(line: Str, site: Site) -> Bool {
-  clauses_for_result(line, site).any(clause => has_result(clause))
+  clauses_for_result(line, site).any(
+    clause => clause.has_any(trouble_words) or result_words.any(each => clause.has_any(each.1))
+  )
 }
 
-fn clauses_for_result(line: Str, site: Site) -> List<Text> {
+fn clauses_for_result(line: Str, site: Site) -> List<Clause> {
   clauses = clauses_of(line, site)
   with_wordings_marked(clauses, site, keeps_results: true) else clauses
 }
 
-fn has_result(clause: Str) -> Bool {
-  mentions(clause, trouble_words) or result_words.any(each => mentions(clause, each.1))
-}
+fn is_result_or_trouble(word: Str) -> Bool { is_result_word(word) or trouble_words.has(word) }
 
-fn is_said_of_the_test(clause: Str, phrases: [Text], site: Site) -> Bool {
+fn is_said_of_the_test(clause: Clause, phrases: [Text], site: Site) -> Bool {
   phrases.any(phrase => {
-    (before, after) = around(clause, phrase) else return false
-    words = before.words().list()
+    (before, after) = clause.around(phrase) else return false
+    words = before.words()
     if denies(before) or words.last_items(2).has("without") { return false }
     if words.last() is some("non" | "un") { return false }
 
     // "Self-test started OK" doesn't say how it ended.
-    neighbors = [words.last(), after.words().first()]
+    neighbors = [words.last(), after.first_word()]
     if neighbors.any(word => word is some("started" | "began" | "initiated")) { return false }
 
-    mentions(clause, test_phrases) or is_subject_of_a_test(words, site)
+    clause.has_any(test_phrases) or is_subject_of_a_test(words, site)
   })
 }
 
 // Whether the words are like "the battery" or "string north has", and not like "mains".
 fn is_subject_of_a_test(words: [Str], site: Site) -> Bool {
   for at, word in words {
-    is_name = at > 0 and (is_noun(words[at - 1], site) or words[at - 1] == "#")
-    if not is_name and not is_noun(word, site) and not test_subjects.has(word) { return false }
+    is_name = at > 0 and (site.labels.is_noun(words[at - 1]) or words[at - 1] == number_sign)
+    if not is_name and not site.labels.is_noun(word) and not test_subjects.has(word) {
+      return false
+    }
   }
 
   true
 }
 
-// Whether a name may follow this word of a clause.
-fn is_noun(word: Str, site: Site) -> Bool {
-  word is "string" | "ups" or site.labels.has_string_noun(word)
-}
-
-// Each clause is in lower case with one space around every word, so a search finds whole words.
-fn clauses_of(line: Str, site: Site) -> List<Text> {
-  var spelled = with_plain_punctuation(line).lower_ascii()
-  if not spelled.is_ascii() { spelled = with_hyphens_for_marks(spelled) }
-  if spelled.contains("://") {
-    spelled = spelled.words().map(word => word.cut_text("://").0).join(" ")
-  }
-
-  for joint in [" - ", " -- ", "="] {
-    if spelled.contains(joint) { spelled = spelled.replace(joint, ",") }
-  }
-
-  spelled.split_in(clause_ends).map(clause => {
-    var words = clause.split_in(word_ends).map(word => word.trim_chars("'"))
-    words.retain(word => not word.is_empty())
-    for at in 1..words.size {
-      if starts_with_number(words[at..]) and is_noun(words[at - 1], site) { words[at] = "#" }
-    }
-
-    spaced = " {words.join(" ")} "
-    if not words.has("re") { return spaced }
-
-    spaced.replace(" re start", " restart").replace(" re boot", " reboot")
-  })
-}
-
-// Whether the first word is a "no" that stands for "number", as in "no 2".
-fn starts_with_number(words: [Str]) -> Bool { words is ["no", next, ..] and must_be_name(next) }
-
-// Replaces each character outside ASCII that isn't part of a word. An accent that's typed apart
-// from its letter is part of one.
-fn with_hyphens_for_marks(line: Str) -> Text {
-  var plain = "", is_in_word = false
-  for char in line.chars {
-    is_in_word =
-      is_letter_or_digit(char) or (is_in_word and unicode.category(char) == :nonspacing_mark)
-    plain.push_char(if is_in_word or Int(char) < 128 { char } else { '-' })
-  }
-
-  plain
-}
-
-// Returns the clause's words before and after the phrase, if it has the phrase.
-fn around(clause: Str, phrase: Str) -> (Str, Str)? {
-  // This usually saves building the padded text.
-  if clause.size < phrase.size + 2 or not clause.contains(phrase) { return none }
-
-  at = try clause.find_bytes(" {phrase} ")
-  (clause[..at + 1], clause[at + phrase.size + 2..])
-}
-
-fn mentions(clause: Str, phrases: [Text]) -> Bool {
-  phrases.any(phrase => around(clause, phrase) is not none)
-}
-
-// Puts a # in place of each of the phrases.
-fn without(phrases: [Text], clause: Str) -> Text {
-  var rest: Text = clause
-  for phrase in phrases {
-    // Two in a row share a space, so one pass may leave some.
-    while around(rest, phrase) is not none { rest = rest.replace(" {phrase} ", " # ") }
-  }
-
-  rest
-}
-
 // Takes the words before a phrase. Other words that end in "n't" have to be close to it, since
 // "mains isn't available so the UPS is on battery" is no denial.
-fn denies(before: Str) -> Bool {
-  mentions(before, negations)
-    or before.words().list().last_items(2).any(word => word.ends_with("n't"))
+fn denies(before: Clause) -> Bool {
+  before.has_any(negations) or before.words().last_items(2).any(word => word.ends_with("n't"))
 }
 
-fn affirms(clause: Str, phrases: [Text]) -> Bool {
-  phrases.any(phrase => around(clause, phrase) is some((before, _)) and not denies(before))
+fn affirms(clause: Clause, phrases: [Text]) -> Bool {
+  phrases.any(phrase => clause.around(phrase) is some((before, _)) and not denies(before))
 }
 
-fn states_restart(clause: Str) -> Bool {
-  if not mentions(clause, restart_phrases) { return false }
+fn states_restart(clause: Clause) -> Bool {
+  if not clause.has_any(restart_phrases) { return false }
 
   // Missing a restart could count a false outage, so here any noun may have a number.
-  var words = clause.words().list()
+  var words = clause.words()
   for at in 0..words.size {
-    if starts_with_number(words[at..]) { words[at] = "#" }
+    if starts_with_number(words[at..]) { words[at] = number_sign }
   }
 
-  var statements = " {words.join(" ")} "
-  for end in denial_ends { statements = statements.replace(" {end} ", " {end} , ") }
-  statements.split(',')
-    .any(statement => affirms(without(other_restarts, statement), restart_phrases))
+  Clause.of(words)
+    .split_after(denial_ends)
+    .any(statement => affirms(statement.without(other_restarts), restart_phrases))
 }
 
 // Ends a clause after several words in marks, so that the denial in "'No input' restart" stays
@@ -423,40 +353,35 @@ fn with_quotations_closed(line: Str) -> Text {
   closed
 }
 
-fn states_transfer(clause: Str, phrases: [Text]) -> Bool {
+fn states_transfer(clause: Clause, phrases: [Text]) -> Bool {
   phrases.any(phrase => {
-    (before, after) = around(clause, phrase) else return false
-    if denies(before) or mentions(before, asides) { return false }
+    (before, after) = clause.around(phrase) else return false
+    if denies(before) or before.has_any(asides) { return false }
+
+    is_state = phrase is "on battery" | "on mains"
+    if is_state and after.first_word() is some(next) and not state_followers.has(next) {
+      return false
+    }
 
     // These are part of a state, so "on battery backup failed" is denied too.
-    is_state = phrase is "on battery" | "on mains"
-    rest = if is_state { after.trim_prefix("backup ").trim_prefix("now ") } else { after }
-    outcome = rest.trim_prefix("has ").trim_prefix("is ").trim_prefix("was ")
-    if starts_with_any(outcome, transfer_setbacks) { return false }
-    if phrase.starts_with("%") { return not starts_with_denial(outcome) }
-    if not is_state { return true }
+    rest = if is_state { after.past("backup").past("now") } else { after }
+    outcome = rest.past("has").past("is").past("was").past("did")
+    if outcome.starts_with_any(transfer_setbacks) { return false }
 
-    next_word = after.words().first() else return true
-    state_followers.has(next_word)
+    is_sites_own = phrase == stand_in_for(:on_battery) or phrase == stand_in_for(:on_mains)
+    not (is_sites_own and starts_with_denial(outcome))
   })
 }
 
 // Whether the value of a Result line says that its mail's transfer didn't happen.
 pub fn denies_transfer(value: Str, site: Site) -> Bool {
   clauses_of(value, site).first_where(clause => not clause.is_blank()) is some(clause)
-    and starts_with_any(clause[1..], transfer_denials)
-}
-
-// Takes the rest of a clause, from a word on. A "did" may come before the phrase.
-fn starts_with_any(words: Str, phrases: [Text]) -> Bool {
-  rest = words.trim_prefix("did ")
-  phrases.any(phrase => rest.starts_with(phrase) and rest.get(phrase.size) == ' ')
+    and clause.past("did").starts_with_any(transfer_denials)
 }
 
 // Whether the text begins with the built-in wording of an event or of a result.
 pub fn starts_with_event(text: Str, site: Site) -> Bool {
-  clause = clauses_of(text, site)[0]
-  event_phrases.any(phrase => around(clause, phrase) is some((" ", _)))
+  clauses_of(text, site)[0].starts_with_any(event_phrases)
 }
 
 // A line that may state an event, and the events that it does.
