@@ -1,6 +1,7 @@
 // Reads the notices out of one mail.
 import extra/mbox
 import ./alert { Alert }
+import ./denials
 import ./headers { date_of, delivery_time, envelope_sender, sender_of }
 import ./names_given
 import ./notice { Event, MailNumber, Notice, Source, TestResult }
@@ -91,7 +92,7 @@ fn event_of(alert: Alert) -> Event {
 
   // A "Test result:" line is about a self-test, so it can't deny a transfer.
   if alert.body.results.any(
-    line => line.field == :result and wording.denies_transfer(line.value, alert.site)
+    line => line.field == :result and denials.denies_transfer(line.value, alert.site)
   ) {
     fail Problem.not_a_notice
   }

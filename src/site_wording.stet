@@ -73,10 +73,6 @@ fn with_wordings_marked(
   clauses_from(marked)
 }
 
-// Each of these begins a denial, of an event or of a result.
-const denial_words: List<Text> =
-  negations.map(negation => copy negation.cut(' ').0) + ["without", "non", "un"]
-
 // Returns the words of a site's self-test wording that bear on its result. Only its last word can
 // give one, and not if another is next, as in "power failure" before "passed".
 fn words_for_result(own: [Text], next: Str) -> List<Text> {
@@ -84,7 +80,9 @@ fn words_for_result(own: [Text], next: Str) -> List<Text> {
 
   last = own[own.size - 1]
   if not is_result_or_trouble(last) {
-    return own.filter(word => not denial_words.has(word) and not is_result_or_trouble(word))
+    return own.filter(
+      word => not denials.inside_site_wording.has(word) and not is_result_or_trouble(word)
+    )
   }
 
   // The other words may still cast doubt on it, as in "not OK" or "failed to pass".
@@ -103,7 +101,7 @@ fn with_restarts_marked(clauses: [Clause], site: Site) -> List<Clause>? {
 
   for each in own {
     for edit word in words[each.start..each.end] {
-      if denial_words.has(word) { word = left_out }
+      if denials.inside_site_wording.has(word) { word = left_out }
     }
   }
 
@@ -131,10 +129,4 @@ pub fn place_in_wording(words: [Str], at: Size, site: Site) -> Int? {
     .filter(each => each.start <= position < each.end)
     .map(each => position - each.start)
     .min()
-}
-
-// Takes the words after a site's transfer, as in "power failure not detected".
-fn starts_with_denial(after: Clause) -> Bool {
-  words = after.words()
-  denies(Clause.of(words.first_items(1))) and not starts_with_number(words)
 }

@@ -7,6 +7,7 @@ import ./clauses {
   Clause, clause_break, clauses_from, clauses_of, left_out, number_sign, stand_in_for,
   starts_with_number, words_across,
 }
+import ./denials { affirms, answer_in, any_upheld, denies }
 import ./names { must_be_name, number_signs }
 import ./notice { Event, TestResult }
 import ./phrases { Kind, Phrases }
@@ -90,11 +91,6 @@ const event_phrases: List<Text> = restart_phrases
   + failed_words
   + aborted_words
 
-// After one of these, a phrase tells of something that didn't happen.
-const negations: List<Text> = [
-  "no", "not", "never", "cannot", "can't", "didn't", "couldn't", "hasn't", "failed to", "unable to",
-]
-
 // A denial doesn't reach a restart past one of these, as in "not on mains after restart".
 const denial_ends: List<Text> = [
   "no longer on battery",
@@ -117,17 +113,6 @@ const denial_ends: List<Text> = [
 const asides: List<Text> = [
   "still", "while", "after", "if", "will", "last", "time", "runtime", "voltage", "fault",
 ]
-
-// As the next clause, one of these takes back a result.
-const setbacks: List<Text> = ["failed", "unsuccessful", "not possible", "not successful", "pending"]
-
-// At the start of a Result line, one of these says that its mail's transfer didn't happen.
-const transfer_denials: List<Text> = [
-  "failed", "not", "never", "aborted", "canceled", "cancelled", "inhibited", "delayed", "lost",
-]
-
-// Right after a transfer, or as the next clause, one of these says that it didn't happen.
-const transfer_setbacks: List<Text> = setbacks + transfer_denials
 
 // "On battery" is a state only at the end of a clause or before one of these words. That tells it
 // from "alarm on battery string 2".
@@ -211,7 +196,7 @@ pub fn is_cleared_on_battery(line: Str, site: Site) -> Bool {
 }
 
 fn clears_on_battery(clauses: [Clause], worded: [Clause]) -> Bool {
-  any_upheld(clauses, transfer_setbacks, clause => is_clearing(clause))
+  any_upheld(clauses, denials.after_transfer, clause => is_clearing(clause))
     and has_transfer(worded, battery_phrases)
 }
 
@@ -219,28 +204,7 @@ fn clears_on_battery(clauses: [Clause], worded: [Clause]) -> Bool {
 fn is_clearing(clause: Clause) -> Bool { clause.is_just("cleared") or clause.is_just("resolved") }
 
 fn has_transfer(clauses: [Clause], phrases: [Text]) -> Bool {
-  any_upheld(clauses, transfer_setbacks, clause => states_transfer(clause, phrases))
-}
-
-// Whether a clause states something that the next one doesn't take back, as in "on mains: no".
-fn any_upheld(clauses: [Clause], denials: [Text], states: fn(Clause) -> Bool) -> Bool {
-  for at, clause in clauses {
-    if states(clause) and not takes_back(clauses[at + 1..], denials) { return true }
-  }
-
-  false
-}
-
-fn takes_back(later: [Clause], denials: [Text]) -> Bool {
-  answer_in(later) is some(answer) and (answer is "no" | "false" or denials.has(answer))
-}
-
-// Returns the first clause's words, unless they only begin a number, as in "No. 2" or "0.5".
-fn answer_in(later: [Clause]) -> Str? {
-  answer = (try later.first()).text()
-  is_number =
-    answer is "no" | "0" and later.get(1)?.first_word().map(word => must_be_name(word)) == true
-  if is_number { none } else { answer }
+  any_upheld(clauses, denials.after_transfer, clause => states_transfer(clause, phrases))
 }
 
 // A result that is negated, mixed, unknown or about something else is kept in the line's own words.
@@ -256,7 +220,14 @@ fn result_among(written: [Clause], site: Site) -> TestResult? {
   for (result, words) in result_words {
     if clauses.any(clause => affirms(clause, words)) {
       results.push(
-        (result, any_upheld(clauses, setbacks, clause => is_said_of_the_test(clause, words, site)))
+        (
+          result,
+          any_upheld(
+            clauses,
+            denials.after_result,
+            clause => is_said_of_the_test(clause, words, site),
+          ),
+        )
       )
     }
   }
@@ -315,16 +286,6 @@ fn is_subject_of_a_test(words: [Str], site: Site) -> Bool {
   true
 }
 
-// Takes the words before a phrase. Other words that end in "n't" have to be close to it, since
-// "mains isn't available so the UPS is on battery" is no denial.
-fn denies(before: Clause) -> Bool {
-  before.has_any(negations) or before.words().last_items(2).any(word => word.ends_with("n't"))
-}
-
-fn affirms(clause: Clause, phrases: [Text]) -> Bool {
-  phrases.any(phrase => clause.around(phrase) is some((before, _)) and not denies(before))
-}
-
 fn states_restart(clause: Clause) -> Bool {
   if not clause.has_any(restart_phrases) { return false }
 
@@ -366,17 +327,11 @@ fn states_transfer(clause: Clause, phrases: [Text]) -> Bool {
     // These are part of a state, so "on battery backup failed" is denied too.
     rest = if is_state { after.past("backup").past("now") } else { after }
     outcome = rest.past("has").past("is").past("was").past("did")
-    if outcome.starts_with_any(transfer_setbacks) { return false }
+    if outcome.starts_with_any(denials.after_transfer) { return false }
 
     is_sites_own = phrase == stand_in_for(:on_battery) or phrase == stand_in_for(:on_mains)
-    not (is_sites_own and starts_with_denial(outcome))
+    not (is_sites_own and denials.starts_with_denial(outcome))
   })
-}
-
-// Whether the value of a Result line says that its mail's transfer didn't happen.
-pub fn denies_transfer(value: Str, site: Site) -> Bool {
-  clauses_of(value, site).first_where(clause => not clause.is_blank()) is some(clause)
-    and clause.past("did").starts_with_any(transfer_denials)
 }
 
 // Whether the text begins with the built-in wording of an event or of a result.
