@@ -3,6 +3,7 @@ import unicode
 import ./characters { has_only_marks, is_letter_or_digit, with_plain_punctuation }
 import ./names { around_names, must_be_name, number_signs }
 import ./site { Site }
+import ./site_wordings
 import ./wording
 
 // A name in passing. It isn't certain if it may be an ordinary word, or if a name line may spell it
@@ -120,7 +121,7 @@ fn must_be_names(word: Str) -> Bool { word.split_in(list_marks).all(part => must
 fn starts_with_name(words: [Str], site: Site) -> Bool {
   name = (words.first() else return false).trim_chars(around_names)
   if has_only_marks(name) or not_names.has(name.lower_ascii()) { return false }
-  if wording.place_in_wording(words, 0, site) == 0 { return false }
+  if site_wordings.place_in_wording(words, 0, site) == 0 { return false }
 
   not wording.starts_with_event(words.first_items(4).join(" "), site)
 }
@@ -147,7 +148,7 @@ fn names_after(
     if not is_name(name, rest) { continue }
 
     // A site's wording may hold the noun, as "string discharging" and "string 2 on bypass" do.
-    if wording.place_in_wording(words, next, site) is some(place)
+    if site_wordings.place_in_wording(words, next, site) is some(place)
         and (place == 0 or not must_be_name(name)) {
       continue
     }

@@ -49,8 +49,8 @@ fn roles_of(words: [Text], names: [Text], site: Site) -> List<Role> {
     :other
   })
 
-  keys = keys_of(words)
-  for name in names.flat_map(name => spellings_of(name)) {
+  keys = site_wordings.keys_of(words)
+  for name in names.flat_map(name => site_wordings.spellings_of(name)) {
     for at in 0..keys.size {
       if not keys[at..].starts_with(name) { continue }
 
@@ -95,7 +95,8 @@ const bad_endings: List<Text> = failed_words + aborted_words + trouble_words + [
 // Whether the line says that a test failed or was aborted, even unclearly. This errs toward yes,
 // since it only gets a pass quoted.
 pub fn says_test_failed(line: Str, site: Site) -> Bool {
-  clauses = clauses_for_result(line, site)
+  cut = line_for_result(clauses_of(line, site), site)
+  clauses = cut.worded()
   if not is_about_a_test(clauses) { return false }
 
   // A line that would be shown as a pass is one, as "Self-test OK, no cells failed" is.
@@ -141,4 +142,21 @@ fn rules_out(before: Clause, word: Str) -> Bool {
   words is ["0"] | [.., "with", "0"]
     or denies(Clause.of(near))
     or near.any(each => each is "without" | "non" | "un")
+}
+
+// Returns the words of a site's self-test wording that bear on its result. Only its last word can
+// give one, and not if another is next, as in "power failure" before "passed".
+fn words_for_result(own: [Text], next: Str) -> List<Text> {
+  if own.any(word => is_result_or_trouble(word)) and is_result_or_trouble(next) { return [] }
+
+  last = own[own.size - 1]
+  if not is_result_or_trouble(last) {
+    return own.filter(
+      word => not denials.inside_site_wording.has(word) and not is_result_or_trouble(word)
+    )
+  }
+
+  // The other words may still cast doubt on it, as in "not OK" or "failed to pass".
+  others = clauses_from(own[..own.size - 1]).map(clause => clause.replace("failed to", "unable to"))
+  words_across(others).filter(word => not is_result_word(word)) + [last]
 }

@@ -8,6 +8,7 @@ import ./labels { Field }
 import ./names
 import ./phrases { Kind }
 import ./site { Site }
+import ./site_wordings
 import ./wording
 
 pub table Mistake  | message: LogLine {
@@ -92,8 +93,8 @@ fn plain_value_in(rest: Str) -> Str {
 }
 
 fn add_wording(edit site: Site, value: Str, kind: Kind) {
-  for words in wording.spellings_of(value) {
-    earlier = wording.built_in_kind(words) else site.wordings.kind_of(words)
+  for words in site_wordings.spellings_of(value) {
+    earlier = wording.built_in_wordings.kind_of(words) else site.wordings.kind_of(words)
     if earlier is none {
       site.wordings.add(words, kind)
     } else if earlier != kind {

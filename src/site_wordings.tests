@@ -1,5 +1,4 @@
 // Checks that a site's wordings are read just as the built-in ones are.
-import unicode
 import server/scenarios
 import ./mails { Outcome, events_of, one, outcome_of }
 import ./notice { Event, Notice }
@@ -83,7 +82,7 @@ test "a site's wording follows the rules of a built-in one, in every place" {
   }
 }
 
-const site_wordings = """
+const own_wordings = """
   on battery: power failure
   on battery: mains not OK
   on battery: line power
@@ -105,7 +104,7 @@ const site_wordings = """
   restart: restart
   """
 
-fn site_events_of(line: Str) -> List<Event> { events_of(line, rules: site_wordings) }
+fn site_events_of(line: Str) -> List<Event> { events_of(line, rules: own_wordings) }
 
 test site_events_of {
   "Power failure detected"                      => [:on_battery]

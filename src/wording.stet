@@ -1,7 +1,6 @@
 // Recognizes what one line of a notice says. Case, hyphens and spacing don't matter.
-part result_wording, site_wording
+part result_wording
 
-import unicode
 import ./characters { is_letter_or_digit }
 import ./clauses {
   Clause, clause_break, clauses_from, clauses_of, left_out, number_sign, stand_in_for,
@@ -12,6 +11,7 @@ import ./names { must_be_name, number_signs }
 import ./notice { Event, TestResult }
 import ./phrases { Kind, Phrases }
 import ./site { Site }
+import ./site_wordings { Line }
 
 const restart_phrases: List<Text> = [
   "restart",
@@ -125,27 +125,24 @@ const state_followers: List<Text> = [
 // A restart outranks a transfer, since missing one could count a false outage. So does a self-test,
 // since going on battery for a test isn't an outage. A self-test has its `apparent_result`.
 pub fn events_in(line: Str, site: Site) -> List<Event> {
-  events_among(clauses_of(line, site), line, site)
+  events_among(Line.of(line, site), line, site)
 }
 
 // Whether the value of a line such as "UPS: On battery" is a sentence, and so not a name.
 pub fn is_sentence(value: Str, site: Site) -> Bool {
-  clauses = clauses_of(value, site)
-  not events_among(clauses, value, site).is_empty()
-    or clauses.any(clause => clause.has_any(other_restarts))
+  line = Line.of(value, site)
+  not events_among(line, value, site).is_empty()
+    or line.written.any(clause => clause.has_any(other_restarts))
 }
 
-// Here and below, `worded` is `clauses` with the site's wordings marked.
-fn events_among(clauses: [Clause], line: Str, site: Site) -> List<Event> {
-  marked = with_wordings_marked(clauses, site)
-  worded = marked else clauses
+fn events_among(line: Line, text: Str, site: Site) -> List<Event> {
   var events = List<Event>()
-  if has_restart(clauses, line, site) { events.push(:restart) }
-  if states_test(clauses, worded) {
-    events.push(:self_test(result_among(clauses, site) else :other(line)))
+  if has_restart(line.written, text, site) { events.push(:restart) }
+  if states_test(line) {
+    events.push(:self_test(result_among(line.written, site) else :other(text)))
   }
 
-  if events.is_empty() { transfers_in(clauses, worded) } else { events }
+  if events.is_empty() { transfers_in(line) } else { events }
 }
 
 fn has_restart(clauses: [Clause], line: Str, site: Site) -> Bool {
@@ -167,44 +164,44 @@ fn has_restart(clauses: [Clause], line: Str, site: Site) -> Bool {
 // The clauses are also read as they are, so that no site's wording can hide a restart.
 fn any_reading(clauses: [Clause], site: Site, holds: fn(Clause) -> Bool) -> Bool {
   clauses.any(clause => holds(clause))
-    or (with_restarts_marked(clauses, site) is some(marked) and marked.any(clause => holds(clause)))
+    or (site_wordings.with_restarts_marked(clauses, site) is some(marked)
+      and marked.any(clause => holds(clause)))
 }
 
 // Beside a transfer, "last self-test passed" is only background.
-fn states_test(clauses: [Clause], worded: [Clause]) -> Bool {
-  worded.any(clause => clause.has_any(test_phrases))
-    and (worded.any(clause => clause.without(earlier_tests).has_any(test_phrases))
-      or transfers_in(clauses, worded).is_empty())
+fn states_test(line: Line) -> Bool {
+  line.worded().any(clause => clause.has_any(test_phrases))
+    and (line.worded().any(clause => clause.without(earlier_tests).has_any(test_phrases))
+      or transfers_in(line).is_empty())
 }
 
-fn transfers_in(clauses: [Clause], worded: [Clause]) -> List<Event> {
-  if clears_on_battery(clauses, worded) { return [:on_mains] }
+fn transfers_in(line: Line) -> List<Event> {
+  if clears_on_battery(line) { return [:on_mains] }
 
   var events = List<Event>()
-  if not clauses.any(clause => is_clearing(clause)) and has_transfer(worded, battery_phrases) {
+  if not line.written.any(clause => is_clearing(clause)) and has_transfer(line, battery_phrases) {
     events.push(:on_battery)
   }
 
-  if has_transfer(worded, mains_phrases) { events.push(:on_mains) }
+  if has_transfer(line, mains_phrases) { events.push(:on_mains) }
   events
 }
 
 // Tells "Cleared: On battery" from the other lines that state on mains.
-pub fn is_cleared_on_battery(line: Str, site: Site) -> Bool {
-  clauses = clauses_of(line, site)
-  clears_on_battery(clauses, with_wordings_marked(clauses, site) else clauses)
+pub fn is_cleared_on_battery(text: Str, site: Site) -> Bool {
+  clears_on_battery(Line.of(text, site))
 }
 
-fn clears_on_battery(clauses: [Clause], worded: [Clause]) -> Bool {
-  any_upheld(clauses, denials.after_transfer, clause => is_clearing(clause))
-    and has_transfer(worded, battery_phrases)
+fn clears_on_battery(line: Line) -> Bool {
+  any_upheld(line.written, denials.after_transfer, clause => is_clearing(clause))
+    and has_transfer(line, battery_phrases)
 }
 
 // The word has to stand alone, since "overload cleared" is about something else.
 fn is_clearing(clause: Clause) -> Bool { clause.is_just("cleared") or clause.is_just("resolved") }
 
-fn has_transfer(clauses: [Clause], phrases: [Text]) -> Bool {
-  any_upheld(clauses, denials.after_transfer, clause => states_transfer(clause, phrases))
+fn has_transfer(line: Line, phrases: [Text]) -> Bool {
+  any_upheld(line.worded(), denials.after_transfer, clause => states_transfer(clause, phrases))
 }
 
 // A result that is negated, mixed, unknown or about something else is kept in the line's own words.
@@ -214,8 +211,8 @@ pub fn apparent_result(line: Str, site: Site) -> TestResult {
 }
 
 fn result_among(written: [Clause], site: Site) -> TestResult? {
-  marked = with_wordings_marked(written, site, keeps_results: true)
-  clauses = marked else written
+  line = line_for_result(written, site)
+  clauses = line.worded()
   var results = List<(TestResult, Bool)>()
   for (result, words) in result_words {
     if clauses.any(clause => affirms(clause, words)) {
@@ -247,14 +244,15 @@ fn doubts_a_pass(clause: Clause) -> Bool {
 
 // Whether the line says how a test ended, even unclearly, and isn't just a heading.
 pub fn tells_a_result(line: Str, site: Site) -> Bool {
-  clauses_for_result(line, site).any(
-    clause => clause.has_any(trouble_words) or result_words.any(each => clause.has_any(each.1))
-  )
+  line_for_result(clauses_of(line, site), site)
+    .worded()
+    .any(
+      clause => clause.has_any(trouble_words) or result_words.any(each => clause.has_any(each.1))
+    )
 }
 
-fn clauses_for_result(line: Str, site: Site) -> List<Clause> {
-  clauses = clauses_of(line, site)
-  with_wordings_marked(clauses, site, keeps_results: true) else clauses
+fn line_for_result(written: [Clause], site: Site) -> Line {
+  Line.keeping(written, site, (own, next) => words_for_result(own, next))
 }
 
 fn is_result_or_trouble(word: Str) -> Bool { is_result_word(word) or trouble_words.has(word) }
@@ -349,3 +347,19 @@ pub fn Sentence.of(text: Str, site: Site) -> Sentence {
 pub fn Sentence.states_restart(self) -> Bool { @events.has(:restart) }
 
 pub fn Sentence.states_test(self) -> Bool { @events.any(event => event is :self_test(_)) }
+
+pub const built_in_wordings: Phrases = built_in_phrases()
+
+fn built_in_phrases() -> Phrases {
+  var phrases = Phrases.new()
+  for (kind, list) in [
+    (Kind.restart, restart_phrases),
+    (Kind.self_test, test_phrases),
+    (Kind.on_battery, battery_phrases),
+    (Kind.on_mains, mains_phrases),
+  ] {
+    for phrase in list { phrases.add(phrase.words().map(word => copy word), kind) }
+  }
+
+  phrases
+}
