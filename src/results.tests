@@ -2,7 +2,6 @@
 import server/scenarios
 import ./drafts { Place }
 import ./mails { events_of, one, outcome_of, read, result_in }
-import ./notice { TestResult }
 import ./samples { verdicts }
 import ./tool { alert, expect_report }
 
@@ -87,7 +86,7 @@ test "a self-test isn't given a result that's about something else" {
 }
 
 // These come from README.md, and mustn't be taken from the program's own lists.
-const linking_words: List<Text> = [
+const readme_links: List<Text> = [
   "a", "the", "its", "all", "of", "on", "for", "at", "with", "and", "has", "been", "is", "was",
   "battery", "batteries", "string", "UPS", "test", "tests", "result", "results", "report", "status",
   "complete", "completed", "done", "ended", "finished",
@@ -120,7 +119,7 @@ data Between { links: List<(u8, u8)>, other: u8?, other_at: u8 }
 // Returns the text before the other word, that word, and the text after it.
 fn Between.parts(self) -> [Text; 3] {
   pieces = @links.map(
-    ((word, joint)) => samples.pick(linking_words + names_and_numbers, word)
+    ((word, joint)) => samples.pick(readme_links + names_and_numbers, word)
       + samples.pick(joints, joint)
   )
   at = Int(@other_at) % (pieces.size + 1)
@@ -162,7 +161,7 @@ test "a result counts just if only names, numbers and linking words part it from
 
 test "each linking word, name and number may stand before a result, and no other word may" {
   (word, result) = each(verdicts)
-  for between in linking_words + names_and_numbers + other_words {
+  for between in readme_links + names_and_numbers + other_words {
     line = "Self-test {between}: {word}"
     expect result_in(line, "String: North-east")
       == if other_words.has(between) { :other(line) } else { result }

@@ -1,14 +1,7 @@
 // Recognizes what one line of a notice says. Case, hyphens and spacing don't matter.
-part result_wording
-
 import ./characters { is_letter_or_digit }
-import ./clauses {
-  Clause, clause_break, clauses_from, clauses_of, left_out, number_sign, stand_in_for,
-  starts_with_number, words_across,
-}
-import ./denials { affirms, answer_in, any_upheld, denies }
-import ./names { must_be_name, number_signs }
-import ./notice { Event, TestResult }
+import ./clauses { Clause, clauses_of, number_sign, stand_in_for, starts_with_number }
+import ./denials { affirms, any_upheld, denies }
 import ./phrases { Kind, Phrases }
 import ./site { Site }
 import ./site_wordings { Line }
@@ -35,7 +28,12 @@ const other_restarts: List<Text> = ["restart", "reboot"].flat_map(word => [
   "will {word} when",
 ])
 
-const test_phrases: List<Text> = ["self test", "selftest", "battery test", stand_in_for(:self_test)]
+pub const test_phrases: List<Text> = [
+  "self test",
+  "selftest",
+  "battery test",
+  stand_in_for(:self_test),
+]
 
 const battery_phrases: List<Text> = [
   "on battery",
@@ -61,27 +59,12 @@ const mains_phrases: List<Text> = [
   stand_in_for(:on_mains),
 ]
 
-const passed_words: List<Text> = ["passed", "pass", "ok", "successful", "successfully"]
-const failed_words: List<Text> = ["failed", "fail", "failure"]
-const aborted_words: List<Text> = ["aborted", "canceled", "cancelled"]
+pub const passed_words: List<Text> = ["passed", "pass", "ok", "successful", "successfully"]
+pub const failed_words: List<Text> = ["failed", "fail", "failure"]
+pub const aborted_words: List<Text> = ["aborted", "canceled", "cancelled"]
 
-const result_words: List<(TestResult, List<Text>)> = [
-  (:passed, passed_words),
-  (:failed, failed_words),
-  (:aborted, aborted_words),
-]
-
-// Beside one of these, a test hasn't plainly passed.
-const trouble_words: List<Text> = ["unsuccessful", "incomplete", "error", "errors"]
-
-const earlier_tests: List<Text> =
+pub const earlier_tests: List<Text> =
   test_phrases.flat_map(phrase => ["last {phrase}", "previous {phrase}"])
-
-// These may come before a result in a clause that doesn't name the test.
-const test_subjects: List<Text> = [
-  "the", "all", "test", "tests", "result", "status", "battery", "batteries", "string", "ups", "has",
-  "is", "was", "completed", "finished",
-]
 
 const event_phrases: List<Text> = restart_phrases
   + test_phrases
@@ -123,8 +106,8 @@ const state_followers: List<Text> = [
 // Returns the event that the line states, or both transfers, or a restart and then a self-test.
 //
 // A restart outranks a transfer, since missing one could count a false outage. So does a self-test,
-// since going on battery for a test isn't an outage. A self-test has its `apparent_result`.
-pub fn events_in(line: Str, site: Site) -> List<Event> {
+// since going on battery for a test isn't an outage.
+pub fn events_in(line: Str, site: Site) -> List<Kind> {
   events_among(Line.of(line, site), line, site)
 }
 
@@ -135,12 +118,10 @@ pub fn is_sentence(value: Str, site: Site) -> Bool {
     or line.written.any(clause => clause.has_any(other_restarts))
 }
 
-fn events_among(line: Line, text: Str, site: Site) -> List<Event> {
-  var events = List<Event>()
+fn events_among(line: Line, text: Str, site: Site) -> List<Kind> {
+  var events = List<Kind>()
   if has_restart(line.written, text, site) { events.push(:restart) }
-  if states_test(line) {
-    events.push(:self_test(result_among(line.written, site) else :other(text)))
-  }
+  if states_test(line) { events.push(:self_test) }
 
   if events.is_empty() { transfers_in(line) } else { events }
 }
@@ -175,10 +156,10 @@ fn states_test(line: Line) -> Bool {
       or transfers_in(line).is_empty())
 }
 
-fn transfers_in(line: Line) -> List<Event> {
+fn transfers_in(line: Line) -> List<Kind> {
   if clears_on_battery(line) { return [:on_mains] }
 
-  var events = List<Event>()
+  var events = List<Kind>()
   if not line.written.any(clause => is_clearing(clause)) and has_transfer(line, battery_phrases) {
     events.push(:on_battery)
   }
@@ -202,86 +183,6 @@ fn is_clearing(clause: Clause) -> Bool { clause.is_just("cleared") or clause.is_
 
 fn has_transfer(line: Line, phrases: [Text]) -> Bool {
   any_upheld(line.worded(), denials.after_transfer, clause => states_transfer(clause, phrases))
-}
-
-// A result that is negated, mixed, unknown or about something else is kept in the line's own words.
-// Any other still has to pass `is_linked` before it's shown.
-pub fn apparent_result(line: Str, site: Site) -> TestResult {
-  result_among(clauses_of(line, site), site) else :other(line)
-}
-
-fn result_among(written: [Clause], site: Site) -> TestResult? {
-  line = line_for_result(written, site)
-  clauses = line.worded()
-  var results = List<(TestResult, Bool)>()
-  for (result, words) in result_words {
-    if clauses.any(clause => affirms(clause, words)) {
-      results.push(
-        (
-          result,
-          any_upheld(
-            clauses,
-            denials.after_result,
-            clause => is_said_of_the_test(clause, words, site),
-          ),
-        )
-      )
-    }
-  }
-
-  [(only, true)] = results else return none
-  if only == :passed and clauses.any(clause => doubts_a_pass(clause)) { none } else { only }
-}
-
-fn doubts_a_pass(clause: Clause) -> Bool {
-  affirms(clause, bad_endings)
-    or (clause.has_any(passed_words) and not affirms(clause, passed_words))
-    or clause.has_any(earlier_tests)
-    or (not clause.has_any(passed_words)
-      and clause.has_any(test_phrases)
-      and tells_of_failure([clause]))
-}
-
-// Whether the line says how a test ended, even unclearly, and isn't just a heading.
-pub fn tells_a_result(line: Str, site: Site) -> Bool {
-  line_for_result(clauses_of(line, site), site)
-    .worded()
-    .any(
-      clause => clause.has_any(trouble_words) or result_words.any(each => clause.has_any(each.1))
-    )
-}
-
-fn line_for_result(written: [Clause], site: Site) -> Line {
-  Line.keeping(written, site, (own, next) => words_for_result(own, next))
-}
-
-fn is_result_or_trouble(word: Str) -> Bool { is_result_word(word) or trouble_words.has(word) }
-
-fn is_said_of_the_test(clause: Clause, phrases: [Text], site: Site) -> Bool {
-  phrases.any(phrase => {
-    (before, after) = clause.around(phrase) else return false
-    words = before.words()
-    if denies(before) or words.last_items(2).has("without") { return false }
-    if words.last() is some("non" | "un") { return false }
-
-    // "Self-test started OK" doesn't say how it ended.
-    neighbors = [words.last(), after.first_word()]
-    if neighbors.any(word => word is some("started" | "began" | "initiated")) { return false }
-
-    clause.has_any(test_phrases) or is_subject_of_a_test(words, site)
-  })
-}
-
-// Whether the words are like "the battery" or "string north has", and not like "mains".
-fn is_subject_of_a_test(words: [Str], site: Site) -> Bool {
-  for at, word in words {
-    is_name = at > 0 and (site.labels.is_noun(words[at - 1]) or words[at - 1] == number_sign)
-    if not is_name and not site.labels.is_noun(word) and not test_subjects.has(word) {
-      return false
-    }
-  }
-
-  true
 }
 
 fn states_restart(clause: Clause) -> Bool {
@@ -338,7 +239,7 @@ pub fn starts_with_event(text: Str, site: Site) -> Bool {
 }
 
 // A line that may state an event, and the events that it does.
-pub data Sentence { text: Text = "", events: List<Event> = [] }
+pub data Sentence { text: Text = "", events: List<Kind> = [] }
 
 pub fn Sentence.of(text: Str, site: Site) -> Sentence {
   Sentence { text, events: events_in(text, site) }
@@ -346,7 +247,7 @@ pub fn Sentence.of(text: Str, site: Site) -> Sentence {
 
 pub fn Sentence.states_restart(self) -> Bool { @events.has(:restart) }
 
-pub fn Sentence.states_test(self) -> Bool { @events.any(event => event is :self_test(_)) }
+pub fn Sentence.states_test(self) -> Bool { @events.has(:self_test) }
 
 pub const built_in_wordings: Phrases = built_in_phrases()
 
