@@ -2,11 +2,11 @@
 import extra/mbox
 import extra/mime
 import ./body { Body }
+import ./events { Sentence }
 import ./headers { subject_of }
 import ./problem { Problem }
 import ./secondhand { is_secondhand }
 import ./site { Site }
-import ./wording { Sentence }
 
 pub data Alert {
   headers: mime.Headers,

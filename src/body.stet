@@ -1,12 +1,12 @@
 // Picks the version of a mail's body to read, and splits it into its labeled lines and the rest.
 import unicode
 import extra/mime
+import ./events { Sentence }
 import ./filler
 import ./html_text
 import ./labels { Field }
 import ./names_in_passing
 import ./site { Site }
-import ./wording { Sentence }
 
 // `field` tells "Result:" from "Test result:".
 pub data ResultLine { field: Field, value: Text }
@@ -63,8 +63,8 @@ fn Body.add_field(edit self, line: Str, site: Site) -> Bool {
   match field {
     :event => @event_lines.push(Sentence.of(value, site))
     :result | :test_result => @results.push(ResultLine { field, value })
-    :ups if not wording.is_sentence(value, site) => @ups_names.push(value)
-    :string if not wording.is_sentence(value, site) => @string_names.push(value)
+    :ups if not events.is_sentence(value, site) => @ups_names.push(value)
+    :string if not events.is_sentence(value, site) => @string_names.push(value)
     else => return false
   }
 
@@ -75,7 +75,7 @@ fn Body.add_field(edit self, line: Str, site: Site) -> Bool {
 fn fields_in(line: Str, site: Site) -> List<Str> {
   (label, some(value)) = line.cut(':') else return [line]
   (middle, some(_)) = value.cut_last(':') else return [line]
-  if not site.labels.is_name_label(label) or wording.is_sentence(value, site) { return [line] }
+  if not site.labels.is_name_label(label) or events.is_sentence(value, site) { return [line] }
 
   var fields = List<Str>(), start = 0, piece_start = label.size + 1
   for piece in middle.split(':') {

@@ -4,13 +4,13 @@ import ./mails { read }
 import ./problem { Problem }
 import ./samples { wordings }
 
-const denials: List<Text> = [
+const denial_forms: List<Text> = [
   "not", "never", "cannot", "failed to", "unable to", "isn't", "wasn't", "hasn't", "didn't",
   "doesn't", "won't", "can't", "couldn’t",
 ]
 
 test "a denied event is no notice, and a denied pass is no pass" {
-  denial = each(Case.all).apply(each(denials))
+  denial = each(Case.all).apply(each(denial_forms))
   for (words, event) in wordings {
     if event is not :self_test(_) {
       expect read("String A {denial} {words}") fails Problem.not_a_notice

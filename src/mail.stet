@@ -2,13 +2,13 @@
 import extra/mbox
 import ./alert { Alert }
 import ./denials
+import ./events { Sentence }
 import ./headers { date_of, delivery_time, envelope_sender, sender_of }
 import ./names_given
 import ./notice { Event, MailNumber, Notice, Source }
 import ./problem { Problem }
 import ./results
 import ./site { Site, is_resolved }
-import ./wording { Sentence }
 
 // Returns the mail's one notice, or its restart and its self-test.
 pub fn read_notices(number: MailNumber, message: mbox.Message, site: Site) -> List<Notice> {
@@ -78,17 +78,17 @@ fn event_of(alert: Alert) -> Event {
     [alert.body.first_line]
   }
 
-  var events = lines.flat_map(line => line.events)
+  var stated = lines.flat_map(line => line.events)
 
   // Below "Cleared: On battery", an Event line only says which alarm was cleared.
-  if events.has(:on_battery)
+  if stated.has(:on_battery)
       and alert.subject.events == [:on_mains]
-      and wording.is_cleared_on_battery(alert.subject.text, alert.site) {
-    events = events.map(event => if event == :on_battery { :on_mains } else { event })
+      and events.is_cleared_on_battery(alert.subject.text, alert.site) {
+    stated = stated.map(event => if event == :on_battery { :on_mains } else { event })
   }
 
-  event = events.first() else fail Problem.not_a_notice
-  if events.any(other => other != event) { fail Problem.several_events }
+  event = stated.first() else fail Problem.not_a_notice
+  if stated.any(other => other != event) { fail Problem.several_events }
   if event == :self_test {
     return :self_test(results.result_of(alert) else fail Problem.several_events)
   }

@@ -2,12 +2,12 @@
 import ./alert { Alert }
 import ./aliases { Aliases }
 import ./characters { is_garbled }
+import ./events { Sentence }
 import ./filler
 import ./names { names_in }
 import ./names_in_passing { Mention }
 import ./problem { Problem }
 import ./site { Site }
-import ./wording { Sentence }
 
 // What a mail calls its UPS, or its string.
 pub type Names {

@@ -1,6 +1,7 @@
 // Checks which words of a sentence are names.
 import server/scenarios
 import ./drafts { Gap }
+import ./events
 import ./mails { read, source_named }
 import ./samples { wordings }
 import ./tool { alert, expect_report, two_unpaired_strings }
@@ -45,7 +46,7 @@ test "a UPS is named in passing only by a word that has to be a name" {
 }
 
 test "any line can be read" (line: Text) {
-  expect wording.events_in(line, Site {}).size <= 2
+  expect events.events_in(line, Site {}).size <= 2
   expect string_names_in(line).all(name => line.contains(name))
 }
 

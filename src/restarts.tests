@@ -1,13 +1,13 @@
 // Checks that no restart is missed, and that it breaks the outage of every string it may be about.
 import server/scenarios
 import ./drafts { Name }
+import ./events
 import ./mails { cut_short, in_each_place, read, read_all }
 import ./notice { Notice, Source }
 import ./problem { Problem }
 import ./samples { wordings }
 import ./site { Site }
 import ./tool { alert, expect_report }
-import ./wording
 
 test "a restart outranks whatever else the line says" {
   line = each(
@@ -22,7 +22,7 @@ test "a restart outranks whatever else the line says" {
     "No longer on battery after restart",
     "UPS no longer on battery controller rebooted",
   )
-  expect wording.events_in(line, Site {}) == [:restart]
+  expect events.events_in(line, Site {}) == [:restart]
 }
 
 table Link  | text: Str {

@@ -5,15 +5,14 @@ import ./clauses {
   Clause, clause_break, clauses_from, clauses_of, left_out, number_sign, words_across,
 }
 import ./denials { affirms, answer_in, any_upheld, denies }
+import ./events { Sentence }
 import ./labels { Labels }
 import ./names { must_be_name, number_signs }
 import ./names_given
 import ./notice { TestResult }
 import ./site { Site }
 import ./site_wordings { Line }
-import ./wording {
-  Sentence, aborted_words, earlier_tests, failed_words, passed_words, test_phrases,
-}
+import ./wording { aborted_words, earlier_tests, failed_words, passed_words, test_phrases }
 
 // Returns none if the mail states no self-test, or if its Event lines disagree about one.
 pub fn result_of(alert: Alert) -> TestResult? {

@@ -1,13 +1,13 @@
 // Checks which lines and mails state a transfer to battery or to mains.
 import server/scenarios
 import ./drafts { Draft }
+import ./events
 import ./mails { in_each_place, read, read_all }
 import ./packaging { Packaging }
 import ./problem { Problem }
 import ./samples { wordings }
 import ./site { Site }
 import ./tool { alert, expect_report }
-import ./wording
 
 test "transfers to battery" {
   line = each(
@@ -21,7 +21,7 @@ test "transfers to battery" {
     "Switched to battery because mains failed",
     "Mains isn't available so the UPS is on battery",
   )
-  expect wording.events_in(line, Site {}) == [:on_battery]
+  expect events.events_in(line, Site {}) == [:on_battery]
 }
 
 test "returns to mains" {
@@ -32,7 +32,7 @@ test "returns to mains" {
     "Returned to mains after 5 minutes on battery",
     "Power restored. Time on battery: 90 s",
   )
-  expect wording.events_in(line, Site {}) == [:on_mains]
+  expect events.events_in(line, Site {}) == [:on_mains]
 }
 
 test "a mention of a transfer isn't one" {
@@ -54,7 +54,7 @@ test "a mention of a transfer isn't one" {
     "There is no longer any need to restart",
     "Lost contact but has not been restarted",
   )
-  expect wording.events_in(line, Site {}).is_empty()
+  expect events.events_in(line, Site {}).is_empty()
 }
 
 test "the words around a transfer tell a statement from an aside" {
@@ -70,7 +70,7 @@ test "the words around a transfer tell a statement from an aside" {
     "Voltage",
     "Fault",
   )
-  expect wording.events_in("{aside} on battery", Site {}).is_empty()
+  expect events.events_in("{aside} on battery", Site {}).is_empty()
 
   detail = each(
     "power",
@@ -82,10 +82,10 @@ test "the words around a transfer tell a statement from an aside" {
     "since noon",
     "for 5 s",
   )
-  expect wording.events_in("On battery {detail}", Site {}) == [:on_battery]
+  expect events.events_in("On battery {detail}", Site {}) == [:on_battery]
 }
 
-expect wording.events_in("On battery, then on mains", Site {}) == [:on_battery, :on_mains]
+expect events.events_in("On battery, then on mains", Site {}) == [:on_battery, :on_mains]
 
 // These come from README.md.
 const followers: List<Text> = [
