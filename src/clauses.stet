@@ -10,7 +10,10 @@ import ./site { Site }
 //
 // Every word has one space on each side, so that a search of the text finds whole words. Only this
 // module relies on that.
-pub type Clause { padded: Text }
+pub type Clause {
+  padded: Text,
+  initials: u64,  // This has at least the `initial_bit` of each word, to skip hopeless searches.
+}
 
 // A stand-in counts as one word. Each has a %, which no word of a mail can have.
 
@@ -54,7 +57,7 @@ pub fn clauses_of(line: Str, site: Site) -> List<Clause> {
     clause = Clause.of(words)
     if not words.has("re") { return clause }
 
-    Clause { padded: clause.padded.replace(" re start", " restart").replace(" re boot", " reboot") }
+    Clause.of_padded(clause.padded.replace(" re start", " restart").replace(" re boot", " reboot"))
   })
 }
 
@@ -75,7 +78,23 @@ fn with_hyphens_for_marks(line: Str) -> Text {
 pub fn starts_with_number(words: [Str]) -> Bool { words is ["no", next, ..] and must_be_name(next) }
 
 // The words have to come from clauses.
-pub fn Clause.of(words: [Str]) -> Clause { Clause { padded: " {words.join(" ")} " } }
+pub fn Clause.of(words: [Str]) -> Clause { Clause.of_padded(" {words.join(" ")} ") }
+
+fn Clause.of_padded(take padded: Text) -> Clause {
+  var initials: u64 = 0
+  for at in 1..padded.size {
+    if padded[at - 1] == ' ' { initials |= initial_bit(padded[at]) }
+  }
+
+  Clause { padded, initials }
+}
+
+fn initial_bit(first_byte: u8) -> u64 { u64(1) << (first_byte % 64) }
+
+// The range has to begin and end with a space.
+fn Clause.part(self, start: Size, end: Size) -> Clause {
+  Clause { padded: @padded[start..end], initials: @initials }
+}
 
 pub fn Clause.words(self) -> List<Str> { @padded.words().list() }
 pub fn Clause.first_word(self) -> Str? { @padded.words().first() }
@@ -102,11 +121,13 @@ pub fn Clause.is_just(self, phrase: Str) -> Bool {
 // Returns the words before and after the phrase's first place, if it has one.
 pub fn Clause.around(self, phrase: Str) -> (Clause, Clause)? {
   at = try @find(phrase)
-  (Clause { padded: @padded[..at + 1] }, Clause { padded: @padded[at + phrase.size + 1..] })
+  (@part(0, at + 1), @part(at + phrase.size + 1, @padded.size))
 }
 
 // Returns the position of the space before the phrase.
 fn Clause.find(self, phrase: Str) -> Size? {
+  if (@initials & initial_bit(phrase[0])) == 0 { return none }
+
   // This usually saves building the padded phrase.
   if @padded.size < phrase.size + 2 or not @padded.contains(phrase) { return none }
 
@@ -115,12 +136,12 @@ fn Clause.find(self, phrase: Str) -> Size? {
 
 // Drops this word, if the clause begins with it.
 pub fn Clause.past(take self, word: Str) -> Clause {
-  if @starts_with(word) { Clause { padded: @padded[word.size + 1..] } } else { self }
+  if @starts_with(word) { @part(word.size + 1, @padded.size) } else { self }
 }
 
 // Two places in a row share a space, so this may leave the second.
 pub fn Clause.replace(self, phrase: Str, replacement: Str) -> Clause {
-  Clause { padded: @padded.replace(" {phrase} ", " {replacement} ") }
+  Clause.of_padded(@padded.replace(" {phrase} ", " {replacement} "))
 }
 
 // Puts `left_out` in every place of each of the phrases.
@@ -154,5 +175,5 @@ pub fn words_across(clauses: [Clause]) -> List<Text> {
 pub fn clauses_from(words: [Text]) -> List<Clause> { split_at_breaks(" {words.join(" ")} ") }
 
 fn split_at_breaks(padded: Str) -> List<Clause> {
-  padded.split_text(clause_break).map(part => Clause { padded: part })
+  padded.split_text(clause_break).map(part => Clause.of_padded(part))
 }
