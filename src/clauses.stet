@@ -118,7 +118,10 @@ pub fn Clause.is_just(self, phrase: Str) -> Bool {
   @padded.size == phrase.size + 2 and @starts_with(phrase)
 }
 
-// Returns the words before and after the phrase's first place, if it has one.
+// Returns the words before the phrase's first place, if it has one.
+pub fn Clause.before(self, phrase: Str) -> Clause? { @part(0, (try @find(phrase)) + 1) }
+
+// Like `before`, but also returns the words after it.
 pub fn Clause.around(self, phrase: Str) -> (Clause, Clause)? {
   at = try @find(phrase)
   (@part(0, at + 1), @part(at + phrase.size + 1, @padded.size))
@@ -155,13 +158,15 @@ pub fn Clause.without(take self, phrases: [Text]) -> Clause {
 }
 
 // Ends a clause after each of the phrases.
-pub fn Clause.split_after(take self, phrases: [Text]) -> List<Clause> {
-  var rest = self
+pub fn Clause.split_after(self, phrases: [Text]) -> List<Clause> {
+  var padded = @padded
   for phrase in phrases {
-    if rest.has(phrase) { rest = rest.replace(phrase, "{phrase} {clause_break}") }
+    if @has(phrase) {
+      padded = padded.replace(" {phrase} ", " {phrase} {clause_break} ")
+    }
   }
 
-  split_at_breaks(rest.padded)
+  split_at_breaks(padded)
 }
 
 // In a list of a whole line's words, this one stands between two clauses.

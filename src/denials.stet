@@ -37,7 +37,7 @@ pub fn denies(before: Clause) -> Bool {
 
 // Whether the clause has one of the phrases, with no denial before it.
 pub fn affirms(clause: Clause, phrases: [Text]) -> Bool {
-  phrases.any(phrase => clause.around(phrase) is some((before, _)) and not denies(before))
+  phrases.any(phrase => clause.before(phrase) is some(before) and not denies(before))
 }
 
 // Whether a clause states something that the next one doesn't take back, as in "on mains: no".

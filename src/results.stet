@@ -26,26 +26,23 @@ pub fn result_of(alert: Alert) -> TestResult? {
   // 3. What that statement appears to say counts only if it's plain, and is said of the test.
   apparent = statement.apparent_result(alert.site)
 
-  // 4. It also has to be linked to the test's wording, or to its label.
-  result: TestResult = if apparent is :other(_) or is_linked_in(alert, statement, apparent) {
-    apparent
-  } else {
-    :other(statement.text)
-  }
-
-  // 5. Result lines mustn't hide a sentence that says that the test didn't pass. That sentence
-  // needn't be linked, since it only gets them quoted.
+  // 4. Result lines mustn't hide a sentence that says that the test didn't pass, so both are quoted
+  // unless they agree. That sentence needn't be linked, since it can only get them quoted.
   if written is not none and sentence.tells_a_result() {
     stated = sentence.apparent_result(alert.site)
-    if stated != :passed and stated != result { return :other("{sentence.text}; {statement.text}") }
+    if stated != :passed {
+      agrees = stated == linked_result(statement, apparent, alert)
+      return if agrees { stated } else { :other("{sentence.text}; {statement.text}") }
+    }
   }
 
-  // 6. Nor may a pass, even one that's quoted, hide any line that says that the test failed.
+  // 5. Nor may an apparent pass hide any line that says that the test failed.
   if apparent == :passed and failure_beside(statement, alert) is some(failure) {
     return :other("{failure}; {statement.text}")
   }
 
-  result
+  // 6. The result is shown only if it's linked to the test's wording, or to its label.
+  linked_result(statement, apparent, alert)
 }
 
 const result_words: List<(TestResult, List<Text>)> = [
@@ -145,7 +142,7 @@ fn words_for_result(own: [Text], next: Str) -> List<Text> {
   words_across(others).filter(word => not is_result_word(word)) + [last]
 }
 
-// ---- Step 3: the apparent result
+// ---- Steps 3 and 4: the apparent result
 
 // Where a result's clause doesn't name the test, only these may come before the result. They have
 // to make the test or its battery the subject, so there are fewer than `linking_words`, which only
@@ -201,7 +198,7 @@ fn is_subject_of_a_test(words: [Str], labels: Labels) -> Bool {
   true
 }
 
-// A false pass is the worst mistake, so only a pass can be undone by the rest of its own line.
+// A false pass is the worst mistake, so any clause of its line may cast doubt on a pass.
 fn doubts_a_pass(clause: Clause) -> Bool {
   affirms(clause, bad_endings)
     or (clause.has_any(passed_words) and not affirms(clause, passed_words))
@@ -211,7 +208,71 @@ fn doubts_a_pass(clause: Clause) -> Bool {
       and tells_of_failure([clause]))
 }
 
-// ---- Step 4: the link between the test and its result
+// ---- Step 5: another line that says that the test failed
+
+// Returns the first such line.
+fn failure_beside(statement: Statement, alert: Alert) -> Str? {
+  from alert
+
+  lines = [alert.subject.text[..], alert.body.first_line.text[..]]
+    + alert.body.event_lines.map(line => line.text[..])
+  lines.first_where(
+    text => text != statement.text and says_test_failed(Statement.of(text, alert.site), alert.site)
+  )
+}
+
+// Whether it says that a test failed or was aborted, even unclearly. Unlike step 3, this errs
+// toward yes, since it only gets a pass quoted.
+fn says_test_failed(statement: Statement, site: Site) -> Bool {
+  clauses = statement.line.worded()
+  if not is_about_a_test(clauses) { return false }
+
+  // A line that would be shown as a pass is one, as "Self-test OK, no cells failed" is.
+  if tells_of_failure(clauses) {
+    return statement.apparent_result(site) != :passed or not statement.is_linked(:passed, [], site)
+  }
+
+  // Likewise for a failure, such as "Self-test failed: 0".
+  clauses.any(clause => clause.has_any(bad_endings))
+    and statement.apparent_result(site) is :failed | :aborted
+}
+
+// "Test failed" and "Status: failed" are, and "Fan failed" isn't.
+fn is_about_a_test(clauses: [Clause]) -> Bool {
+  clauses.any(clause => clause.has_any(test_phrases) or clause.has("test"))
+    or clauses.all(clause => clause.words().all(word => word == "status" or bad_endings.has(word)))
+}
+
+fn tells_of_failure(clauses: [Clause]) -> Bool {
+  for at, clause in clauses {
+    is_so = answer_in(clauses[at + 1..]) is not some("no" | "false" | "none" | "0")
+    for word in bad_endings {
+      if clause.before(word) is some(before) and is_so and not rules_out(before, word) {
+        return true
+      }
+    }
+
+    for word in passed_words {
+      if clause.before(word) is some(before) and (not is_so or rules_out(before, word)) {
+        return true
+      }
+    }
+  }
+
+  false
+}
+
+// Unlike `denies`, this takes only a denial that's close to the word. So "self-test with no load
+// failed" is a failure, and "without any errors" isn't.
+fn rules_out(before: Clause, word: Str) -> Bool {
+  words = before.words().filter(each => each != "been")
+  near = words.last_items(if word is "failure" | "error" | "errors" | "pass" { 2 } else { 1 })
+  words is ["0"] | [.., "with", "0"]
+    or denies(Clause.of(near))
+    or near.any(each => each is "without" | "non" | "un")
+}
+
+// ---- Step 6: the link between the test and its result
 
 // Besides names, numbers and punctuation, only these may stand between a test and its result, in
 // however many clauses. Step 3 looks only inside the result's own clause, and so can't see the
@@ -221,12 +282,14 @@ const linking_words: List<Text> = test_subjects + [
   "done", "ended",
 ]
 
-fn is_linked_in(alert: Alert, statement: Statement, apparent: TestResult) -> Bool {
+// Quotes the statement unless its apparent result is linked.
+fn linked_result(statement: Statement, apparent: TestResult, alert: Alert) -> TestResult {
   // Most need no names, which are slow to read.
-  if statement.is_linked(apparent, [], alert.site) { return true }
+  if apparent is :other(_) or statement.is_linked(apparent, [], alert.site) { return apparent }
 
   (upses, strings) = names_given.of_notice(alert)
-  statement.is_linked(apparent, upses.spellings() + strings.spellings(), alert.site)
+  names = upses.spellings() + strings.spellings()
+  if statement.is_linked(apparent, names, alert.site) { apparent } else { :other(statement.text) }
 }
 
 // Whether it still gives its apparent result once each result that isn't linked is left out.
@@ -313,68 +376,4 @@ fn is_link(words: [Text], at: Size, site: Site) -> Bool {
     and (word != "no"
       or words[at + 1..].first_where(next => next != clause_break) is some(next)
         and must_be_name(next))
-}
-
-// ---- Step 6: another line that says that the test failed
-
-// Returns the first such line.
-fn failure_beside(statement: Statement, alert: Alert) -> Str? {
-  from alert
-
-  lines = [alert.subject.text[..], alert.body.first_line.text[..]]
-    + alert.body.event_lines.map(line => line.text[..])
-  lines.first_where(
-    text => text != statement.text and says_test_failed(Statement.of(text, alert.site), alert.site)
-  )
-}
-
-// Whether it says that a test failed or was aborted, even unclearly. Unlike step 3, this errs
-// toward yes, since it only gets a pass quoted.
-fn says_test_failed(statement: Statement, site: Site) -> Bool {
-  clauses = statement.line.worded()
-  if not is_about_a_test(clauses) { return false }
-
-  // A line that would be shown as a pass is one, as "Self-test OK, no cells failed" is.
-  if tells_of_failure(clauses) {
-    return statement.apparent_result(site) != :passed or not statement.is_linked(:passed, [], site)
-  }
-
-  // Likewise for a failure, such as "Self-test failed: 0".
-  clauses.any(clause => clause.has_any(bad_endings))
-    and statement.apparent_result(site) is :failed | :aborted
-}
-
-// "Test failed" and "Status: failed" are, and "Fan failed" isn't.
-fn is_about_a_test(clauses: [Clause]) -> Bool {
-  clauses.any(clause => clause.has_any(test_phrases) or clause.has("test"))
-    or clauses.all(clause => clause.words().all(word => word == "status" or bad_endings.has(word)))
-}
-
-fn tells_of_failure(clauses: [Clause]) -> Bool {
-  for at, clause in clauses {
-    is_so = answer_in(clauses[at + 1..]) is not some("no" | "false" | "none" | "0")
-    for word in bad_endings {
-      if clause.around(word) is some((before, _)) and is_so and not rules_out(before, word) {
-        return true
-      }
-    }
-
-    for word in passed_words {
-      if clause.around(word) is some((before, _)) and (not is_so or rules_out(before, word)) {
-        return true
-      }
-    }
-  }
-
-  false
-}
-
-// Unlike `denies`, this takes only a denial that's close to the word. So "self-test with no load
-// failed" is a failure, and "without any errors" isn't.
-fn rules_out(before: Clause, word: Str) -> Bool {
-  words = before.words().filter(each => each != "been")
-  near = words.last_items(if word is "failure" | "error" | "errors" | "pass" { 2 } else { 1 })
-  words is ["0"] | [.., "with", "0"]
-    or denies(Clause.of(near))
-    or near.any(each => each is "without" | "non" | "un")
 }
