@@ -15,7 +15,6 @@ pub fn Sentence.of(text: Str, site: Site) -> Sentence {
 }
 
 pub fn Sentence.states_restart(self) -> Bool { @events.has(:restart) }
-
 pub fn Sentence.states_test(self) -> Bool { @events.has(:self_test) }
 
 // Returns the event that the line states, or both transfers, or a restart and then a self-test.

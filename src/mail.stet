@@ -1,4 +1,4 @@
-// Reads the notices out of one mail.
+// Picks the event that a mail states, and makes its notices or refuses it.
 import extra/mbox
 import ./alert { Alert }
 import ./denials
@@ -89,16 +89,19 @@ fn event_of(alert: Alert) -> Event {
 
   event = stated.first() else fail Problem.not_a_notice
   if stated.any(other => other != event) { fail Problem.several_events }
-  if event == :self_test {
-    return :self_test(results.result_of(alert) else fail Problem.several_events)
-  }
 
-  // A "Test result:" line is about a self-test, so it can't deny a transfer.
-  if alert.body.results.any(
+  match event {
+    :self_test => :self_test(results.result_of(alert) else fail Problem.several_events)
+    :on_battery | :on_mains if is_transfer_denied(alert) => fail Problem.not_a_notice
+    :on_battery => :on_battery
+    :on_mains => :on_mains
+    :restart => panic("the mail has no restart")
+  }
+}
+
+// A "Test result:" line is about a self-test, so it can't deny a transfer.
+fn is_transfer_denied(alert: Alert) -> Bool {
+  alert.body.results.any(
     line => line.field == :result and denials.denies_transfer(line.value, alert.site)
-  ) {
-    fail Problem.not_a_notice
-  }
-
-  if event == :on_battery { :on_battery } else { :on_mains }
+  )
 }

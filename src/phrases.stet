@@ -1,4 +1,4 @@
-// Wordings of events, to be found in a line as whole words.
+// A set of wordings of events, to be found among a line's words.
 
 // Which event a wording states.
 pub type Kind = restart | self_test | on_battery | on_mains
