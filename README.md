@@ -213,39 +213,54 @@ the first bad line as "line N", counting every line from 1, and says what's wron
 
 Wording can't always settle what a mail means, and the rules above are kept simple.
 
+### False outages
+
 A false outage may be counted:
-- across a restart that's further down the body than its first line, even just below a greeting.
+- across a restart that's further down the body than its first line, even just below a greeting, a
+  line of dashes or a gateway's banner. Hidden HTML or a lone `&zwnj;` counts as that first line,
+  and a `format=flowed` line ends where it was wrapped.
 - across a restart that's only in the HTML, if the plain version has a labeled line, even
   `String: N/A`, or an event or a name in its first line. The HTML's names and results are then
   lost too.
 - across a restart that reads as a denial or a mention, such as "Failed to respond controller
-  restarted" or "Last restart: just now", or one that follows "Restart required" and sends no mail.
+  restarted", "No mains UPS restarted" or "Last restart: just now", or one that follows "Restart
+  required" and sends no mail.
 - across a restart whose own line names another string, as in "Controller restarted, string B has
   failed", or whose subject, `Event:` line or first line names another UPS.
+- across a restart whose names are misread. "String B, A both restarted" and "All strings except
+  string B restarted" reach only string B, and "UPS: A restart has occurred" only a UPS A.
 - from "On battery" above a body that says it's for a self-test, or from "Previous self-test ran on
   battery", which reads as a transfer.
 - from a transfer that's denied in another way, such as "Transfer to battery didn't occur", "… has
   been aborted", "…: not completed", "Transfer to battery power aborted" or `Result: unsuccessful`.
 - from other news that has a transfer's words, such as "Alarm on battery and charger".
-- between strings whose names aren't read. Only a line or a row that begins with a name's label and
-  states no event is split into fields, so `Site: 4  UPS: East` names no UPS.
+- between strings whose [names aren't read](#names).
 - with `--repeat`, across a return to mains whose notice is missing, if the next outage begins
   within MINUTES of the last on-battery notice. The two are then counted as one.
 
+### Lost outages
+
 A real outage may be lost or cut short:
-- by any other mention of a restart, such as "Restart scheduled", "Will restart at noon" or "Last
-  restarted in May", even in the body's first line.
+- by any other mention of a restart, such as "Restart scheduled", "Restart cancelled", "restart not
+  required", "Will restart at noon" or "Last restarted in May", even in the body's first line.
 - by any other mention of a self-test beside its transfer, as in "On battery (latest self-test OK)".
 - by "On battery, overload: cleared", which is on mains, or by "On battery cleared", which is no
   notice. A space, a hyphen or a mark such as `*` doesn't set the word off, so "\*Cleared\* on
   battery" is on battery.
 - by any other word after "on battery" or "on mains", as in "On battery mode", which is no notice.
 - by "Was on battery and is now on mains", which states both, and so is refused.
+- by a return to mains that's only awaited. "On battery until mains restored", "On battery awaiting
+  return to mains" and "Shutdown in 5 minutes unless mains restored" are all on mains.
+- by an earlier word that reads as an aside or a denial. "Mains fault caused string A transfer to
+  battery" and "Room No 2 string A on battery" are no notices.
+- by an `Event:` line that's empty or has only a code, since it still outranks the subject.
 - by a transfer to mains that's denied in one of those other ways, or by "On mains power lost".
 - by a denial that's about something else, as in "Switched to battery lost mains", or in a
   `Result: failed` or `Result: not applicable` that's meant for a self-test.
 - by a repeated on-battery notice, since the later one starts the outage, unless `--repeat` makes it
   a reminder.
+
+### Wrong results
 
 A self-test's result:
 - is quoted if any other word is in the way, however harmless, as in "Self-test of the east wing
@@ -258,6 +273,10 @@ A self-test's result:
   "Battery failed", or further down than the first line.
 - isn't shown as a pass beside a line about a test and some other failure, such as "Self-test after
   mains failure" or "Previous self-test failed". Both lines are quoted.
+- is listed a second time if its alarm is cleared, as in "Cleared: String A self-test failed".
+- is shown for only one string. If a body has a line for each, those after the first aren't read.
+
+### Restarts beside self-tests
 
 In a restart's mail:
 - a self-test that would be refused is shown nowhere, and doesn't change the exit code. That
@@ -267,6 +286,47 @@ In a restart's mail:
   transfer. A result that's linked to it is taken for the test's, so "Restarted OK with self-test"
   is a pass.
 
+### Names
+
+- A name isn't read from `Site: 4  UPS: East`, since only a line or a row that begins with a name's
+  label and states no event is split into fields. Nor is it read from `String ID: 1` or
+  `- String: 1` below the first line, or from an HTML table whose labels are above their values.
+- An HTML cell's value is lost if it's in an inner table. That goes for a result too.
+- A name takes in the rest of its field. So `String: A  Load: 43%` and `String: A  Result: failed`
+  each name a string of their own, and `UPS: East | String: A` names a UPS "EAST |". Likewise, the
+  first field of `String: N/A | UPS: East` isn't filler.
+- A possessive stays in a name, so "String 1's controller restarted" misses string 1, and "String
+  A's self-test failed" goes to a string A'S.
+- A word that begins with "ups" and has a digit or an @ names a UPS, even `ups-team@example.com` or
+  "Upstream-1". So does a reading or a time after "UPS", as in "UPS 80% charged". A restart may then
+  miss its strings, and another notice may be misplaced or refused.
+- A name such as `R&D`, `Accident and Emergency` or `Building 4, east wing` is taken for a list, and
+  a model in `Device:` beside `UPS:` for a second name. Such a UPS's self-tests and transfers are
+  all refused, and an alias can't have a list.
+- A last mail that's cut off at `String: 1`, of `String: 12`, goes to string 1.
+
+### Replies, copies and damage
+
+- A bounce or a reply is read as a notice if its subject's prefix isn't known. That includes a
+  plain-text "Mail delivery failed", "Returned mail:", "Out of Office AutoReply:", and "Re:" after
+  "(External)", "[EXTERNAL] -" or "\*\*\*\*\*SPAM\*\*\*\*\*".
+- A mail with no Message-ID is never a copy, so archives that overlap list it twice.
+- If every mail has the same Message-ID, a real notice is taken for a copy of one with the same
+  date, string and event. That can happen when dates are in whole minutes.
+- `Content-Transfer-Encoding: 8-bit`, with that hyphen, counts as damage.
+
+### Times
+
+- A clock that was reset isn't noticed. A restart that's dated 1970 breaks no outage, and an
+  on-battery notice that's dated 1970 starts one of decades.
+- A time zone that's missing or unknown, such as `MEZ` or `(GMT+01:00)`, is taken for UTC. So an
+  outage across a change of clocks is an hour out.
+- A restart with no Date takes its "From " line's time for UTC, and so may miss its outage.
+- A mailbox that's newest first reverses the notices that share a second. Two outages of zero
+  seconds then become one, from the first to the second.
+
+### Joined archives
+
 Where archives are joined:
 - without a last line break, the next one's first mail is lost if the last line has only ">" marks,
   or if that mail's "From " line has no date.
@@ -274,6 +334,11 @@ Where archives are joined:
   header. So "Sent From East on 12 March 2024 10:30" above `String: A` splits its mail in two, and
   so does a header such as `Received: From …` with its date on that line. A mail whose source is
   pasted into a forward is read as a mail of its own, unless it's quoted with ">".
+- a subject such as "Message From UPS 2, 12 Mar 2024 10:00: on battery" likewise splits its mail, if
+  another header follows it.
+- a gzipped archive after a plain one is taken for part of the last mail.
+
+### Site files
 
 With a site file:
 - a wording has no patterns or other forms, so "Power failure" misses "Power failures" and "Power:
@@ -282,7 +347,12 @@ With a site file:
   are on battery, and "Card reset required" is a restart if "Card reset" is. Add the longer wording
   if it's another event. No rule takes a wording away.
 - a result before a wording's last word isn't read. So if "Diagnostics failed today" is a wording,
-  "Diagnostics failed today, battery OK" is a pass. End such a wording at its result.
+  "Diagnostics failed today, battery OK" is a pass. End such a wording at its result. Even then, a
+  result right after it outranks its own, so "Diagnostics failed OK" is a pass.
+- "Power failure: not detected" is on battery, since that denial doesn't stand alone.
+- filler that holds a denial still denies its line's event. So with `filler: not set`, "String not
+  set restarted" and "String not set on battery" are no notices.
+- a comment after a rule is part of it, so `same sender: a@x = b@x # moved` gives "b@x # moved".
 - a one-word string label takes the next word for a name wherever it stands. So with
   `string label: Battery`, "On battery power" names a string POWER.
 - a label begins a field after any space, so with `ups label: Name`, the line
@@ -290,6 +360,12 @@ With a site file:
 - an alias holds for every sender and UPS, so it can't rename just one UPS's string A. It replaces
   only names that are read, and "UPS East on battery" still names no UPS. Nothing warns of a rule
   that no mail uses.
+
+### Running it
+
+- Only the last of a repeated option counts, so `--site a.txt --site b.txt` doesn't even open a.txt.
+- Memory grows with the strings times the restarts that affect them all. 2,000 strings and 5,000
+  such restarts from one address take 1.2 GB.
 
 ## What's proved, and what's only tested
 
