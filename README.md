@@ -1,17 +1,20 @@
 # Self-Test Mail Ledger
 
-Reads an mbox archive of UPS alert mails. For each battery string, it prints the self-tests with
-their results, the real outages with their durations, and every notice that it couldn't pair.
+This program tells you which of your UPSes' battery strings have actually carried the load. It reads
+an mbox archive of their alert mails. For each string, it prints the self-tests with their results,
+the real outages with their durations, and every notice that it couldn't pair.
+
+An outage counts only if an on-battery notice and a later on-mains notice for the same string
+enclose it, with no restart of that string between them.
+
+## Running it
+
+Build the program, and give it a mailbox:
 
     stet build
     tmp/main example/alerts.mbox
-    cat example/*.mbox | tmp/main    # standard input, so several archives can be joined
 
-If your UPSes use other wordings or names than those below, add `--site FILE`, as in
-[Teaching it a site's words](#teaching-it-a-sites-words). If they repeat their on-battery notice,
-add `--repeat MINUTES`, as in [Reminders](#reminders).
-
-The example prints [example/alerts.txt](example/alerts.txt), which begins:
+That prints this report, which is also in [example/alerts.txt](example/alerts.txt):
 
     ups1@example.com, string A
       Self-tests:
@@ -21,14 +24,78 @@ The example prints [example/alerts.txt](example/alerts.txt), which begins:
       Unpaired notices: none
       Total on battery: 0:17:30 in 1 outage
 
-Mails are numbered by their place in the mailbox. One that gives no notice is listed at the end,
-under "Mails not used", with the reason. So is a restart that affects none of the report's strings,
-as "a restart of no known string". That isn't counted as a notice, and doesn't change the exit code.
-**Read that list:** a restart ends up there, and doesn't break an outage, if its wording isn't known
-or it writes its string's name differently, as in `A (rack 4)` for `A`.
+    ups1@example.com, string B
+      Self-tests:
+        2024-03-04 06:05:00  FAILED  (mail 2)
+      Outages: none
+      Unpaired notices:
+        2024-04-06 23:50:00  on battery, then a restart in mail 6  (mail 5)
+        2024-04-07 00:32:00  on mains, with no outage open  (mail 7)
+      Total on battery: 0:00:00 in 0 outages
+
+    Mails not used
+      mail 8  not a notice: "Fan filter due"
+
+    Read 8 mails, with 7 notices for 2 strings. Times are UTC, and durations are h:mm:ss.
+
+Mails are numbered by their place in the mailbox. **Read the list of mails not used.** A restart
+ends up there, and doesn't break an outage, if its wording isn't known or it writes its string's
+name differently, as in `A (rack 4)` for `A`.
+
+If you name no mailbox, the program reads standard input, so you can join several archives:
+
+    cat example/*.mbox | tmp/main
+
+If your UPSes have their own wordings or names, add [`--site FILE`](#teaching-it-a-sites-words). If
+they repeat their on-battery notice, add [`--repeat MINUTES`](#reminders).
+
+## What's proved, and what's only tested
+
+The proofs cover what happens to notices after they've been read, and before the report is turned
+into text. They don't stop a mail from being lost or misread, and they don't rule out a crash.
+[The limits below](#where-these-rules-fall-short) list the mistakes that we know of.
+
+These things are **proved**, with or without `--repeat`:
+- Each string with a self-test or a transfer has exactly one history, and there are no others. It
+  holds all of that string's notices and the restarts that affect it, and nothing else.
+- A counted outage runs from an on-battery notice to a later on-mains notice for the same string,
+  with no restart or on-mains notice of that string between them.
+- Two such notices always make an outage if no restart or transfer of that string comes between
+  them. If the first is a reminder, the outage may start earlier in its run.
+- Each on-battery and on-mains notice is in exactly one outage or unpaired entry. The reason given
+  for an unpaired entry is true of its last notice.
+- An outage's duration is exactly the time from its first on-battery notice to its on-mains notice,
+  and is never negative. A string's total is exactly the sum of its outages, and no two overlap.
+- In a run, each notice after the first is a reminder of the one before it. A reminder never begins
+  a run, except to start an outage after a restart. Without `--repeat`, there are no reminders.
+- Every mail is either in some string's history or once in the list of mails not used, and never
+  both. That list is in the mailbox's order.
+- A notice that has been read is left out only if an earlier one has the same time, string and
+  event, or if it's a restart that affects none of the report's strings.
+- A well-formed alias is refused just if it would give a name two replacements, or put a name on
+  both the left and the right. Any other is recorded, and changes no other name's replacement. No
+  notice or history keeps a name or an address that's on the left of a recorded alias.
+
+Everything else is **only tested**, and none of the tests uses real UPS mail:
+- Reading a mail's event, result, names, sender and date is tested on generated notices, in many
+  wordings and encodings. So are denials, and the rule that a pass never hides a failure.
+- A site's wordings, labels and filler have to be read as the built-in ones are. Refusing a site
+  file's other bad lines, and giving a name its right replacement, are tested too.
+- Spotting copies, ordering the strings, counting notices and printing are tested by comparing whole
+  reports with a simple model's, also with `--site` and `--repeat`.
+- Splitting a mailbox into mails, the command line and the exit codes have tests of their own.
+
+The rest of this page gives the exact rules, and then their limits.
+
+## The mailbox and the report
 
 An archive needn't end in a line break before it's joined. A dated "From " line begins a mail after
 other text too, if a header follows it. After nothing but ">" marks, it's a quotation.
+
+A mail that gives no notice is listed under "Mails not used", with the reason. So is a restart that
+affects none of the report's strings, as "a restart of no known string". That isn't counted as a
+notice, and doesn't change the exit code. Any other restart is printed only as the reason for an
+unpaired entry, so you won't see every mail's number.
 
 The exit code is 0 for a full report, 1 if the report lacks notices that were damaged or unclear,
 2 if the command line, the site file or the mailbox can't be read, and 3 if the report can't be
@@ -113,7 +180,8 @@ words, with or without "Status".
 case. The names are in `UPS:` (or `Device:`) and `String:` (or `Battery string:`) lines, or in
 passing, as in "UPS 2 string B on battery". Either may be missing, but UPSes that share an address
 have to give their names. In passing, a UPS's name has to be one letter, or have a digit or an @. A
-restart that names no string affects all of that UPS's strings.
+restart affects every string with its sender, unless the two name different UPSes or different
+strings. So one that names no string affects all of that UPS's strings.
 
 A name line, or a table row that begins like one, may hold several of those four labels, as in
 `UPS: East, String: A`. Each begins a new field, and a comma or semicolon before it is dropped.
@@ -135,7 +203,7 @@ such as `NA` or `not set`, is taken for a name, unless a site file lists it.
 Some UPSes repeat their on-battery notice until mains returns. Ordinarily only the last one starts
 the outage, and the others are unpaired. To count from the first, give the longest gap between them:
 
-    tmp/main --repeat 10 alerts.mbox
+    tmp/main --repeat 10 example/alerts.mbox
 
 MINUTES is a whole number from 1 to 1440. Any other value gives exit code 2 and no report. The
 option works with or without `--site`.
@@ -361,68 +429,8 @@ With a site file:
   only names that are read, and "UPS East on battery" still names no UPS. Nothing warns of a rule
   that no mail uses.
 
-### Running it
+### Options and memory
 
 - Only the last of a repeated option counts, so `--site a.txt --site b.txt` doesn't even open a.txt.
 - Memory grows with the strings times the restarts that affect them all. 2,000 strings and 5,000
   such restarts from one address take 1.2 GB.
-
-## What's proved, and what's only tested
-
-The proofs begin once the mailbox has been split into mails and each mail has been read, and they
-end before the report is turned into text. So they don't stop a mail from being lost where archives
-were joined, a self-test from being missed or given the wrong result, or an outage from being
-counted across a restart that was misread. [The limits above](#where-these-rules-fall-short) have
-cases of each. Nor do they rule out a crash.
-
-**Proved** of each string's history, with or without `--repeat`:
-- Each string with a self-test or a transfer has exactly one history, and there are no others. It
-  holds all of that string's notices and the restarts that affect it, and nothing else. A restart
-  affects every string with its sender, unless the two name different UPSes or different strings.
-- A counted outage runs from an on-battery notice to a later on-mains notice for the same string,
-  with no restart or on-mains notice of that string between them.
-- An on-battery notice and a later on-mains notice for the same string always make an outage, if no
-  restart or transfer of that string comes between them. If the on-battery notice is a reminder, the
-  outage may start earlier in its run.
-- Each on-battery and on-mains notice is in exactly one outage or unpaired entry. The reason given
-  for an unpaired entry is true of its last notice.
-- In a run, each notice after the first is a reminder of the one before it. A reminder never begins
-  a run, except to start an outage after a restart. Without `--repeat`, there are no reminders.
-- An outage's duration is exactly the time from its first on-battery notice to its on-mains notice,
-  and is never negative.
-- A string's total is exactly the sum of its outages, and no two of them overlap.
-
-**Proved** of the mails:
-- Every mail is either in some string's history or once in the list of mails not used, and never
-  both. That list is in the mailbox's order. You won't see every mail's number, though, since a
-  restart in a history is printed only as the reason for an unpaired entry.
-- A notice that has been read is left out only if an earlier one has the same time, string and
-  event, or if it's a restart that affects none of the report's strings. If a mail has two notices,
-  that holds for each.
-
-**Proved** of a site's aliases, once their lines have been read:
-- A well-formed alias is refused only if it would give a name two replacements, or put a name on
-  both the left and the right. Those two are always refused. Any other is recorded, and changes no
-  other name's replacement.
-- No notice or history keeps a name or an address that's on the left of a recorded alias. That it
-  gets the right replacement, and so joins the right history, is only tested.
-
-**Only tested:**
-- Reading a mail: its event, test result, names, sender and date, and whether it's refused and why.
-  Notices are generated in each wording above, with names on lines or in passing, as plain text or
-  HTML and in several encodings, and have to be read back exactly. A self-test also has to be read
-  back when a restart is added to its mail. None of the tests uses real UPS mail.
-- That a result counts only if it's linked to its test, and that no pass is shown beside a line that
-  says that the test failed. Both are tried on generated mails. Each denial is tried after each
-  transfer's wording, and in `Result:` lines.
-- Reading a site file, refusing its other bad lines, and using its wordings, labels and filler.
-  Mails that use them have to be read as the same mails with built-in ones are. No other wording may
-  hide a restart, in generated lines.
-- Spotting a copy by its Message-ID, the order of the strings, the count of notices, and printing.
-  The report's whole text is compared with a simple model's, on generated mailboxes with several
-  senders, UPSes, strings and time zones, with copies and refused mails, and with any events in a
-  mail's subject, `Event:` line and first line. That's also done with a site file, on mails in any
-  mix of its words and the built-in ones, and with `--repeat`, on notices near its limit. So that
-  each reminder is printed once, on its run's line, is only tested.
-- Splitting the mailbox into mails, the command line, and the exit codes. Archives with generated
-  last lines have to give the same report with and without a last line break.
