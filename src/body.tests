@@ -43,8 +43,7 @@ test "a name that isn't in its mail's charset is damaged" {
 }
 
 test "a garbled name is never used, and other garbled text is harmless" (draft: Draft) {
-  headers =
-    "{usual_headers}Subject: {draft.subject()}\n" + "Content-Type: text/plain; charset=utf-8\n\n"
+  headers = "{usual_headers}Subject: {draft.subject()}\nContent-Type: text/plain; charset=utf-8\n\n"
   not_utf_8: [u8; 1] = [0xe4]
   var body = concat([draft.body(), "\nIt's 20°C here."])
   for char in ["ä", "Ä", "ü", "Ü", "°"] { body = body.replace(char, not_utf_8) }
@@ -297,7 +296,7 @@ test "encodings, CR LF and an attachment don't change a notice" with scenarios {
         "--b\nContent-Type: text/plain; charset=iso-8859-1\n"
           + "Content-Transfer-Encoding: quoted-printable\n\nString: S=DCD\n"
           + "--b\nContent-Disposition: attachment; filename=log.txt\n\nEvent: restart\n--b--",
-        "From: ups1@example.com\nMIME-Version: 1.0\n" + "Content-Type: multipart/mixed; boundary=b",
+        "From: ups1@example.com\nMIME-Version: 1.0\nContent-Type: multipart/mixed; boundary=b",
       ),
     ].map(mail => mail.replace("\n", "\r\n")),
     """

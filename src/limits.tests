@@ -1,4 +1,4 @@
-// Pins the wrong answers that README.md gives as the limits of its rules.
+// Pins some of the wrong answers that README.md gives as the limits of its rules.
 import ./mails { one, outcome_of, read, read_all }
 import ./notice { Event }
 import ./problem { Problem }

@@ -1,4 +1,5 @@
-// The parts from which the generated tests write their mails. None of it uses the program's code.
+// The parts from which the generated tests write their mails. They share nothing with the program
+// but the types of its answers.
 import time
 import ./notice { Event, TestResult }
 
